@@ -1,0 +1,18 @@
+# Notes
+## Open questions
+SPEC.md doesn't describe the machine, so these are decisions that its owner may want to change.
+- **What is a writer?** Any 64-bit number that the recorder chooses, such as a program counter.
+- **Can a step make several stores?** Yes. They happened in the order in which they were recorded.
+- **Is "at a step" before its stores or after them?** The caller says which, in every query.
+- **What did memory start with?** An image that the caller gives, and one fill byte everywhere else, which is 0 by default.
+- **Which byte order has a word?** Little-endian. A big-endian machine uses the calls that take bytes.
+- **Must a history be saved?** It isn't. It lives in memory.
+
+## Rules that must always hold
+1. Memory that I read at a past step is what the machine held then, even after overlapping writes of different widths.
+2. The previous or next writer that I'm given touched my bytes, and no store in between did.
+3. A store that left the value unchanged still counts as a write.
+4. A byte is called initial exactly when nothing had written it yet.
+5. The periods that I'm given for a value cover every moment at which the word held it, and no other.
+6. A store is recorded whole, or else it's refused and changes nothing.
+7. A query doesn't unpack chunks that never touched my bytes.
