@@ -14,6 +14,12 @@ pub fn Extent.overlaps(self, other: Extent) -> Bool {
   (@first <= other.last) & (other.first <= @last)
 }
 
+pub fn Extent.intersection(self, other: Extent) -> Extent {
+  require @overlaps(other)
+
+  Extent { first: max(@first, other.first), last: min(@last, other.last) }
+}
+
 // A range of memory, which may be empty.
 pub data Span { address: u64, size: Size } where fits(address, size)
 
