@@ -26,6 +26,12 @@ pub data Span { address: u64, size: Size } where fits(address, size)
 // The bytes of a span that lie in one region. `lead` counts the span's bytes before them.
 pub data Piece { region: u64, extent: Extent, lead: Size }
 
+// Given a byte for each address of the whole span, returns those of this piece.
+pub fn Piece.share_of(self, bytes: [u8]) -> [u8] { bytes[@lead..@lead + @extent.size()] }
+
+// Returns where one of this piece's bytes is in the whole span.
+pub fn Piece.position_of(self, offset: Offset) -> Size { @lead + offset - @extent.first }
+
 // Whether a range ends at or before the end of the address space.
 pub fn fits(address: u64, size: Size) -> Bool { i128(address) + i128(size) <= 1 << 64 }
 

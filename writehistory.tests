@@ -1,0 +1,54 @@
+const top = u64.max_value()
+
+// Three stores of different widths, by writers 1, 2 and 3, that overlap across a region's edge.
+fn overlapping() -> History {
+  var history = History.new()
+  history.record_word(10, 1, 0xfc, 8, 0x1817_1615_1413_1211)
+  history.record_word(20, 2, 0xff, 2, 0x2221)
+  history.record_word(30, 3, 0xfa, 4, 0x31)
+  history
+}
+
+test "memory is what it was then, after overlapping writes of different widths" {
+  history = overlapping()
+  expect history.read_word(0xfc, 8, :before_step(10)) == 0
+  expect history.read_word(0xfc, 8, :after_step(10)) == 0x1817_1615_1413_1211
+  expect history.read_word(0xfc, 8, :after_step(25)) == 0x1817_1622_2113_1211
+  expect history.read_word(0xfc, 8, :end) == 0x1817_1622_2113_0000
+  expect history.read(0xf9, 3, :end) == [0, 0x31, 0]
+}
+
+test "bytes that weren't written have their initial contents" {
+  initial = [Segment { address: 254, bytes: [1, 2, 3, 4] }, Segment { address: 257, bytes: [5] }]
+  var history = History.new(initial, fill: 0xee)
+  history.record(0, 1, 255, [0])
+  expect history.read(253, 6, :start) == [0xee, 1, 2, 3, 5, 0xee]
+  expect history.read(253, 6, :after_step(-1)) == [0xee, 1, 2, 3, 5, 0xee]
+  expect history.read(253, 6, :after_step(0)) == [0xee, 1, 0, 3, 5, 0xee]
+  expect history.read(9000, 1, :end) == [0xee]
+}
+
+test "the last address and the last step can be used" {
+  var history = History.new()
+  history.record_word(Int.max_value(), top, top - 7, 8, top)
+  expect history.read(top, 1, :before_step(Int.max_value())) == [0]
+  expect history.read(top, 1, :after_step(Int.max_value())) == [0xff]
+  expect history.read_word(top - 7, 8, :end) == top
+}
+
+test "what's refused changes nothing" {
+  var history = overlapping()
+  expect history.record(29, 4, 0, [1]) fails OutOfOrder { step: 29, last_step: 30 }
+  expect history.record(40, 4, top, [1, 2]) fails PastEnd { size: 2, .. }
+  expect history.record_word(40, 4, 0, 1, 256) fails TooWide { value: 256, width: 1 }
+  expect history == overlapping()
+  expect history.read(top, 2, :end) fails PastEnd { .. }
+  expect History.new([Segment { address: top, bytes: [1, 2] }]) fails PastEnd { .. }
+}
+
+test "a failure says what was wrong" {
+  expect "{PastEnd { address: top, size: 2 }}"
+    == "2 bytes at 0xffffffffffffffff go past the last address"
+  expect "{OutOfOrder { step: 1, last_step: 2 }}" == "a store at step 1 can't follow one at step 2"
+  expect "{TooWide { value: 256, width: 1 }}" == "0x100 doesn't fit in a 1-byte word"
+}
