@@ -9,7 +9,7 @@ pub module
 import ./index/entry { Entry, Stamp }
 import ./index/image { Image }
 import ./index/region { Region }
-import ./index/span { Span, fits }
+import ./index/span { Piece, Span, fits, region_size }
 
 // The machine's clock, such as a count of instructions. A step may make any number of stores.
 pub type Step = Int where it >= 0
@@ -20,8 +20,15 @@ pub type Width = Int where 1 <= it <= 8
 // Bytes that were in memory before the run.
 pub data Segment { address: u64, bytes: List<u8> }
 
+// A store that a query found. `order` counts the stores that its step had already made. The address
+// and the size are those of the whole store, even if the query asked about only some of its bytes.
+pub data Write { step: Step, order: Size, writer: u64, address: u64, size: Size }
+
+// Where a byte's value came from.
+pub type Origin = initial | written(Write)
+
 // A moment between two stores. `:end` is after all that have been recorded so far.
-pub type When = start | before_step(Int) | after_step(Int) | end
+pub type When = start | before_step(Int) | after_step(Int) | before(Write) | after(Write) | end
 
 // A range of bytes goes past the last 64-bit address.
 pub data PastEnd { address: u64, size: Size }
@@ -135,12 +142,102 @@ pub fn History.read_word(self, address: u64, width: Width, at: When) -> u64 fail
   @read(address, width, at).load_le64_padded()
 }
 
+// Returns where each byte of a range had got its value, at a moment.
+pub fn History.origins(self, address: u64, size: Size, at: When) -> List<Origin> fails PastEnd {
+  span = checked_span(address, size)
+  var origins = List.filled(size, Origin.initial)
+  @each_written_piece(span, (piece, region) => {
+    region.each_written_byte(piece.extent, cut_at(at), (offset, entry) => {
+      origins[piece.position_of(offset)] = :written(whole_write(entry, piece))
+    })
+  })
+
+  origins
+}
+
+// Returns the last write to any byte of a range before a moment, or none if they all still had
+// their initial contents.
+pub fn History.previous_write(self, address: u64, size: Size, at: When) -> Write? fails PastEnd {
+  var latest: Write? = none
+  @each_written_piece(checked_span(address, size), (piece, region) => {
+    entry = region.last_entry(piece.extent, cut_at(at)) else return
+    if latest is some(write) and entry.stamp.is_before(cut_at(:after(write))) { return }
+    latest = whole_write(entry, piece)
+  })
+
+  latest
+}
+
+// Returns the first write to any byte of a range after a moment.
+pub fn History.next_write(self, address: u64, size: Size, at: When) -> Write? fails PastEnd {
+  var earliest: Write? = none
+  @each_written_piece(checked_span(address, size), (piece, region) => {
+    until: When = if earliest is some(write) { :before(write) } else { :end }
+    region.scan(piece.extent, cut_at(at), cut_at(until), entry => {
+      earliest = whole_write(entry, piece)
+      false
+    })
+  })
+
+  earliest
+}
+
+// Returns the writes to any byte of a range between two moments, oldest first.
+pub fn History.writes(
+  self,
+  address: u64,
+  size: Size,
+  since: When = :start,
+  until: When = :end,
+) -> List<Write> fails PastEnd {
+  span = checked_span(address, size)
+  var writes = List<Write>()
+  @each_written_piece(span, (piece, region) => {
+    region.scan(piece.extent, cut_at(since), cut_at(until), entry => {
+      // If the store and the range both begin in lower regions, one of those reports it.
+      if entry.lead == 0 or piece.lead == 0 { writes.push(whole_write(entry, piece)) }
+      true
+    })
+  })
+
+  if span.piece_count() > 1 { writes.sort_by(write => (write.step, write.order)) }
+  writes
+}
+
+// Visits the pieces of a span whose regions have any stores, in no particular order.
+fn History.each_written_piece(self, span: Span, visit: fn(Piece, Region)) {
+  // A span can reach trillions of regions, so this goes through whichever are fewer.
+  if span.piece_count() <= @regions.size {
+    for number in 0..span.piece_count() {
+      piece = span.piece(number)
+      if @regions.get(piece.region) is some(region) { visit(piece, region) }
+    }
+  } else {
+    for number, region in @regions {
+      if span.piece_in(number) is some(piece) { visit(piece, region) }
+    }
+  }
+}
+
+// Describes the store that an entry in a piece's region is a part of.
+fn whole_write(entry: Entry, piece: Piece) -> Write {
+  Write {
+    step: entry.stamp.step,
+    order: entry.stamp.order,
+    writer: entry.writer,
+    address: piece.region * region_size + u64(entry.extent.first) - u64(entry.lead),
+    size: entry.lead + entry.extent.size() + entry.trail,
+  }
+}
+
 // Returns a stamp that's after those of the stores that had happened by a moment, and no others.
 fn cut_at(moment: When) -> Stamp {
   match moment {
     :start => Stamp { step: 0, order: 0 }
     :before_step(step) => Stamp { step, order: 0 }
     :after_step(step) => Stamp { step, order: Int.max_value() }
+    :before(write) => Stamp { step: write.step, order: write.order }
+    :after(write) => Stamp { step: write.step, order: write.order + 1 }
     :end => Stamp { step: Int.max_value(), order: Int.max_value() }
   }
 }

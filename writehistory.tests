@@ -52,3 +52,71 @@ test "a failure says what was wrong" {
   expect "{OutOfOrder { step: 1, last_step: 2 }}" == "a store at step 1 can't follow one at step 2"
   expect "{TooWide { value: 256, width: 1 }}" == "0x100 doesn't fit in a 1-byte word"
 }
+
+const wide = Write { step: 10, order: 0, writer: 1, address: 0xfc, size: 8 }
+const narrow = Write { step: 20, order: 0, writer: 2, address: 0xff, size: 2 }
+const lower = Write { step: 30, order: 0, writer: 3, address: 0xfa, size: 4 }
+
+test "the previous and next writes are the nearest that touched the range" {
+  history = overlapping()
+  expect history.previous_write(0x100, 1, :end) == narrow
+  expect history.previous_write(0x100, 1, :before_step(20)) == wide
+  expect history.previous_write(0x100, 1, :before(wide)) is none
+  expect history.next_write(0xfc, 1, :after(wide)) == lower
+  expect history.next_write(0xfc, 8, :after(wide)) == narrow
+  expect history.next_write(0x104, 8, :start) is none
+  expect history.writes(0xfc, 8) == [wide, narrow, lower]
+  expect history.writes(0xfc, 8, :after_step(10), :before_step(30)) == [narrow]
+}
+
+test "each byte has its own origin" {
+  expect overlapping().origins(0x100, 5, :end)
+    == [:written(narrow), :written(wide), :written(wide), :written(wide), :initial]
+}
+
+test "a store that left the value unchanged is a write" {
+  var history = History.new([Segment { address: 8, bytes: [7] }])
+  history.record(1, 41, 8, [7, 0])
+  history.record(2, 42, 8, [7, 0])
+  expect history.writes(8, 1).map(write => write.writer) == [41, 42]
+  expect history.previous_write(9, 1, :end)?.writer == 42
+  expect history.origins(8, 3, :after_step(1)).map(origin => origin is :initial)
+    == [false, false, true]
+}
+
+test "the stores of one step can be told apart" {
+  var history = History.new()
+  for value in 1..=100 { history.record(5, 0, 8, [u8(value)]) }
+
+  var at = When.end
+  for value in reverse 1..=100 {
+    write = try history.previous_write(8, 1, at)
+    expect history.read(8, 1, :after(write)) == [u8(value)]
+    at = :before(write)
+  }
+
+  expect history.previous_write(8, 1, at) is none
+}
+
+test "a store of many regions is one write" {
+  var history = History.new()
+  page = List.filled_by(4096, i => u8(i % 251))
+  history.record(1, 2, 100, page)
+  whole = Write { step: 1, order: 0, writer: 2, address: 100, size: 4096 }
+  expect history.read(100, 4096, :end) == page
+  expect history.writes(0, 9000) == [whole] and history.writes(2000, 600) == [whole]
+}
+
+test "an empty store touches nothing, and an empty range finds nothing" {
+  var history = overlapping()
+  history.record(40, 4, 0xfd, [])
+  expect history.previous_write(0xfc, 8, :end) == lower
+  expect history.previous_write(0xfd, 0, :end) is none and history.read(0xfd, 0, :end) == []
+}
+
+test "a huge range is searched without visiting its empty regions" {
+  var history = overlapping()
+  history.record(40, 4, 1 << 60, [1])
+  expect history.writes(0, 1 << 56) == [wide, narrow, lower]
+  expect history.previous_write(0x100, 1 << 56, :end) == narrow
+}

@@ -64,3 +64,9 @@ pub fn Span.piece(self, number: Size) -> Piece {
     lead: first - start,
   }
 }
+
+// Returns the span's piece in a region, if it reaches that region.
+pub fn Span.piece_in(self, region: u64) -> Piece? {
+  number = try region.checked_sub(@address / region_size)
+  if number < u64(@piece_count()) { @piece(Int(number)) } else { none }
+}
