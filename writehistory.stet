@@ -30,6 +30,10 @@ pub type Origin = initial | written(Write)
 // A moment between two stores. `:end` is after all that have been recorded so far.
 pub type When = start | before_step(Int) | after_step(Int) | before(Write) | after(Write) | end
 
+// An unbroken time for which memory held a value. `began_by` is none if it already held it where
+// the search began, and `ended_by` is none if it still held it where the search ended.
+pub data Period { began_by: Write?, ended_by: Write? }
+
 // A range of bytes goes past the last 64-bit address.
 pub data PastEnd { address: u64, size: Size }
 
@@ -126,12 +130,7 @@ pub fn History.read(self, address: u64, size: Size, at: When) -> List<u8> fails 
   var bytes = List<u8>()
   bytes.reserve(size)
   for number in 0..span.piece_count() {
-    piece = span.piece(number)
-    @image.append_to(edit bytes, piece)
-    region = @regions.get(piece.region) else continue
-    region.each_written_byte(piece.extent, cut_at(at), (offset, entry) => {
-      bytes[piece.position_of(offset)] = entry.byte_at(offset)
-    })
+    @append_contents(edit bytes, span.piece(number), cut_at(at))
   }
 
   bytes
@@ -204,6 +203,90 @@ pub fn History.writes(
   writes
 }
 
+// Returns the periods between two moments for which a word held a value, oldest first. Writing the
+// same value again doesn't end a period.
+pub fn History.periods_holding_word(
+  self,
+  address: u64,
+  width: Width,
+  value: u64,
+  since: When = :start,
+  until: When = :end,
+) -> List<Period> fails PastEnd | TooWide {
+  check_width(value, width)
+  @periods_holding(address, value.le_bytes()[..width], since, until)
+}
+
+// Does the same for any number of bytes.
+pub fn History.periods_holding(
+  self,
+  address: u64,
+  value: [u8],
+  since: When = :start,
+  until: When = :end,
+) -> List<Period> fails PastEnd {
+  span = checked_span(address, value.size)
+  if cut_at(until).is_before(cut_at(since)) { return [] }
+
+  // Each piece is searched only during the periods for which all those below it matched.
+  var periods: List<Period> = [Period { began_by: none, ended_by: none }]
+  for number in 0..span.piece_count() {
+    piece = span.piece(number)
+    for period in periods.take() {
+      @narrow_period(period, piece, piece.share_of(value), since, until, edit periods)
+    }
+  }
+
+  periods
+}
+
+// Adds to `found` the parts of a period for which a piece held a value. `since` and `until` stand
+// for the period's open ends.
+fn History.narrow_period(
+  self,
+  period: Period,
+  piece: Piece,
+  value: [u8],
+  since: When,
+  until: When,
+  edit found: List<Period>,
+) {
+  start = cut_at(if period.began_by is some(write) { :after(write) } else { since })
+  end = cut_at(if period.ended_by is some(write) { :before(write) } else { until })
+  var held = List<u8>()
+  @append_contents(edit held, piece, start)
+
+  var is_holding = held == value, began_by = period.began_by
+  if @regions.get(piece.region) is some(region) {
+    region.scan(piece.extent, start, end, entry => {
+      common = entry.extent.intersection(piece.extent)
+      for offset in common.first..=common.last {
+        held[offset - piece.extent.first] = entry.byte_at(offset)
+      }
+
+      if (held == value) != is_holding {
+        write = whole_write(entry, piece)
+        if is_holding { found.push(Period { began_by, ended_by: write }) } else { began_by = write }
+        is_holding = not is_holding
+      }
+
+      true
+    })
+  }
+
+  if is_holding { found.push(Period { began_by, ended_by: period.ended_by }) }
+}
+
+// Adds what a piece held at a cut to the end of a list.
+fn History.append_contents(self, edit bytes: List<u8>, piece: Piece, cut: Stamp) {
+  base = bytes.size - piece.extent.first
+  @image.append_to(edit bytes, piece)
+  region = @regions.get(piece.region) else return
+  region.each_written_byte(piece.extent, cut, (offset, entry) => {
+    bytes[base + offset] = entry.byte_at(offset)
+  })
+}
+
 // Visits the pieces of a span whose regions have any stores, in no particular order.
 fn History.each_written_piece(self, span: Span, visit: fn(Piece, Region)) {
   // A span can reach trillions of regions, so this goes through whichever are fewer.
@@ -233,7 +316,7 @@ fn whole_write(entry: Entry, piece: Piece) -> Write {
 // Returns a stamp that's after those of the stores that had happened by a moment, and no others.
 fn cut_at(moment: When) -> Stamp {
   match moment {
-    :start => Stamp { step: 0, order: 0 }
+    :start => Stamp { step: Int.min_value(), order: 0 }
     :before_step(step) => Stamp { step, order: 0 }
     :after_step(step) => Stamp { step, order: Int.max_value() }
     :before(write) => Stamp { step: write.step, order: write.order }

@@ -120,3 +120,40 @@ test "a huge range is searched without visiting its empty regions" {
   expect history.writes(0, 1 << 56) == [wide, narrow, lower]
   expect history.previous_write(0x100, 1 << 56, :end) == narrow
 }
+
+fn steps_of(periods: [Period]) -> List<(Int?, Int?)> {
+  periods.map(period => (period.began_by?.step, period.ended_by?.step))
+}
+
+test "a word's periods follow partial writes, and outlast rewrites of the same value" {
+  address = each(u64(8), 255)
+  var history = History.new([Segment { address, bytes: [1, 2] }])
+  history.record(0, 0, address, [9])
+  history.record(2, 0, address + 1, [9])
+  history.record(3, 0, address, [1])
+  history.record(4, 0, address + 1, [2])
+  history.record(5, 0, address, [1, 2])
+  history.record(6, 0, address - 1, [0, 0, 0, 0])
+  history.record(7, 0, address, [1, 2])
+
+  expect steps_of(history.periods_holding_word(address, 2, 0x201)) == [(none, 0), (4, 6), (7, none)]
+  expect history.periods_holding_word(address, 2, 0x102) == []
+  expect steps_of(history.periods_holding(address, [1, 2], :after_step(4), :after_step(5)))
+    == [(none, none)]
+  expect history.periods_holding(address, [1, 2], :after_step(5), :after_step(4)) == []
+  expect history.periods_holding_word(address, 1, 0x201) fails TooWide { .. }
+}
+
+test "a store across a region's edge is never seen half done" {
+  var history = History.new()
+  history.record(1, 0, 255, [1, 1])
+  history.record(2, 0, 255, [0, 0])
+  expect history.periods_holding(255, [1, 0]) == [] and history.periods_holding(255, [0, 1]) == []
+}
+
+test "a value that lasted for only part of a step has a period" {
+  var history = History.new()
+  history.record(5, 0, 8, [1])
+  history.record(5, 0, 8, [0])
+  expect steps_of(history.periods_holding(8, [1])) == [(5, 5)]
+}
