@@ -1,0 +1,158 @@
+// Compares every query with a plain machine that keeps a copy of its memory after each store.
+import random
+import writehistory { History, Origin, Period, Segment, When, Write }
+
+const memory_size = 1024
+
+// The machine's memory begins at `base`, and `memories[n]` is what it held after n stores. Its
+// queries take a moment as a count of stores.
+type Machine { base: u64, writes: List<Write>, memories: List<List<u8>> }
+
+// Some bytes of the machine's memory.
+data Range { start: Int, size: Int }
+
+fn Machine.store(edit self, step: Int, writer: u64, start: Int, bytes: [u8]) {
+  order = @writes.count(write => write.step == step)
+  var memory = copy @memories[@writes.size]
+  memory[start..start + bytes.size].copy_from(bytes)
+  @memories.push(memory)
+  @writes.push(Write { step, order, writer, address: @base + u64(start), size: bytes.size })
+}
+
+fn Machine.stores_by(self, moment: When) -> Int {
+  match moment {
+    :start => 0
+    :before_step(step) => @writes.count(write => write.step < step)
+    :after_step(step) => @writes.count(write => write.step <= step)
+    :before(write) => @writes.find(write) else panic("the write is the machine's")
+    :after(write) => @stores_by(:before(write)) + 1
+    :end => @writes.size
+  }
+}
+
+fn Machine.read(self, range: Range, count: Int) -> [u8] {
+  @memories[count][range.start..range.start + range.size]
+}
+
+fn Machine.writes_to(self, range: Range, since: Int, until: Int) -> List<Write> {
+  @writes[since..until].filter(write => {
+    start = Int(write.address - @base)
+    max(start, range.start) < min(start + write.size, range.start + range.size)
+  })
+}
+
+fn Machine.origins(self, range: Range, count: Int) -> List<Origin> {
+  var origins = List.filled(memory_size, Origin.initial)
+  for write in @writes[..count] {
+    start = Int(write.address - @base)
+    origins[start..start + write.size].fill(:written(write))
+  }
+
+  origins[range.start..range.start + range.size]
+}
+
+fn Machine.periods(self, range: Range, value: [u8], since: Int, until: Int) -> List<Period> {
+  var periods = List<Period>()
+  for count in since..=until {
+    if @read(range, count) != value { continue }
+    if count == since {
+      periods.push(Period { began_by: none, ended_by: none })
+    } else if @read(range, count - 1) != value {
+      periods.push(Period { began_by: @writes[count - 1], ended_by: none })
+    }
+
+    periods[periods.size - 1].ended_by = if count < until { @writes[count] } else { none }
+  }
+
+  periods
+}
+
+// Most ranges crowd around one region's edge, so the bytes elsewhere are written many chunks apart.
+fn random_range(edit rng: random.Rng, crowded_share: F64) -> Range {
+  if rng.chance(crowded_share) {
+    return Range { start: 248 + rng.below(12), size: rng.below(9) }
+  }
+
+  size = rng.below(if rng.chance(0.15) { 700 } else { 9 })
+  Range { start: min(rng.below(memory_size), memory_size - size), size }
+}
+
+fn Machine.random_moment(self, edit rng: random.Rng) -> When {
+  write = rng.choice(@writes) else return :end
+  match rng.below(10) {
+    0 => :start
+    1 => :end
+    2 | 3 => :before(write)
+    4 | 5 => :after(write)
+    6 | 7 => :before_step(write.step + rng.below(3) - 1)
+    else => :after_step(write.step + rng.below(3) - 1)
+  }
+}
+
+fn random_run(edit rng: random.Rng, base: u64, store_count: Int) -> (History, Machine) {
+  image = List.filled_by(300, _ => u8(rng.below(2)))
+  var history = History.new([Segment { address: base + 200, bytes: image }], fill: 1)
+  memory = List.filled(200, u8(1)) + image + List.filled(memory_size - 500, u8(1))
+  var machine = Machine { base, writes: [], memories: [memory] }, step = 0
+  for _ in 0..store_count {
+    step += rng.below(if rng.chance(0.9) { 3 } else { 1 << rng.below(52) })
+    writer = rng.next() >> rng.below(64)
+    range = random_range(edit rng, 0.9)
+
+    // With so few values, words often return to an old one, and stores often change nothing.
+    bytes = List.filled_by(range.size, _ => u8(rng.below(if rng.chance(0.95) { 2 } else { 256 })))
+    machine.store(step, writer, range.start, bytes)
+    address = base + u64(range.start)
+    if 1 <= bytes.size <= 8 and rng.chance(0.5) {
+      history.record_word(step, writer, address, bytes.size, bytes.load_le64_padded())
+    } else {
+      history.record(step, writer, address, bytes)
+    }
+  }
+
+  (history, machine)
+}
+
+fn compare_at(history: History, machine: Machine, range: Range, at: When) {
+  (address, count) = (machine.base + u64(range.start), machine.stores_by(at))
+  expect history.read(address, range.size, at) == machine.read(range, count)
+  expect history.origins(address, range.size, at) == machine.origins(range, count)
+  expect history.previous_write(address, range.size, at)
+    == machine.writes_to(range, 0, count).last()
+  expect history.next_write(address, range.size, at)
+    == machine.writes_to(range, count, machine.writes.size).first()
+}
+
+fn compare_between(history: History, machine: Machine, range: Range, since: When, until: When) {
+  address = machine.base + u64(range.start)
+  (first, last) = (machine.stores_by(since), machine.stores_by(until))
+  expect history.writes(address, range.size, since, until) == machine.writes_to(range, first, last)
+  for count in [first, (first + last) / 2, last] {
+    value = machine.read(range, count)
+    expect history.periods_holding(address, value, since, until)
+      == machine.periods(range, value, first, last)
+  }
+}
+
+fn compare_run(seed: u32, base: u64, store_count: Int, query_count: Int) {
+  var rng = random.new(seed)
+  (history, machine) = random_run(edit rng, base, store_count)
+  for _ in 0..query_count {
+    range = random_range(edit rng, 0.4)
+    (one, other) = (machine.random_moment(edit rng), machine.random_moment(edit rng))
+    compare_at(history, machine, range, one)
+    match (machine.stores_by(other) - machine.stores_by(one)).sign() {
+      1 => compare_between(history, machine, range, one, other)
+      0 => compare_between(history, machine, range, one, one)
+      else => compare_between(history, machine, range, other, one)
+    }
+  }
+}
+
+test "short runs agree with the plain machine" (seed: u32, store_count: u8) {
+  compare_run(seed, 0, store_count, 10)
+}
+
+test "long runs agree with the plain machine, at both ends of memory" {
+  compare_run(each(u32(1), 2), each(u64(0), u64.max_value() - (memory_size - 1)), 5000, 300)
+}
