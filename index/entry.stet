@@ -75,6 +75,7 @@ const code_masks: [u64; 8] = [
 ]
 
 fn size_code(number: u64) -> SizeCode {
+  claim number < 1 << (8 * coded_size(result))
   claim number & code_masks[result] == number
 
   min(significant_bytes(number), 7)
