@@ -16,3 +16,14 @@ SPEC.md doesn't describe the machine, so these are decisions that its owner may 
 5. The periods that I'm given for a value cover every moment at which the word held it, and no other.
 6. A store is recorded whole, or else it's refused and changes nothing.
 7. A query doesn't unpack chunks that never touched my bytes.
+
+## Other rules
+- A value that lasted for only part of a step still has a period.
+- A period has no `began_by` if the value was already there at `since`, and no `ended_by` if it was still there at `until`.
+- If `until` is before `since`, there are no writes and no periods.
+- A query may name any step. A negative one gives the initial contents, and one after the last store gives the final contents.
+- A write that's found has the address and size of the whole store, even if the query asked about only some of its bytes.
+- A store of no bytes is accepted and counted, but no query finds it.
+- An empty range has no writes, and holds the empty value all the time.
+- Addresses don't wrap around.
+- Where initial segments overlap, the later one counts.
