@@ -4,6 +4,9 @@ import writehistory { History, Origin, Period, Segment, When, Write }
 
 const memory_size = 1024
 
+// With this base, the machine's byte 256 begins a region.
+const across_edge: u64 = (1 << 20) - 256
+
 // The machine's memory begins at `base`, and `memories[n]` is what it held after n stores. Its
 // queries take a moment as a count of stores.
 type Machine { base: u64, writes: List<Write>, memories: List<List<u8>> }
@@ -67,7 +70,7 @@ fn Machine.periods(self, range: Range, value: [u8], since: Int, until: Int) -> L
   periods
 }
 
-// Most ranges crowd around one region's edge, so the bytes elsewhere are written many chunks apart.
+// Most ranges crowd around byte 256, so the bytes elsewhere are written many chunks apart.
 fn random_range(edit rng: random.Rng, crowded_share: F64) -> Range {
   if rng.chance(crowded_share) {
     return Range { start: 248 + rng.below(12), size: rng.below(9) }
@@ -150,9 +153,10 @@ fn compare_run(seed: u32, base: u64, store_count: Int, query_count: Int) {
 }
 
 test "short runs agree with the plain machine" (seed: u32, store_count: u8) {
-  compare_run(seed, 0, store_count, 10)
+  compare_run(seed, each(u64(0), across_edge), store_count, 10)
 }
 
-test "long runs agree with the plain machine, at both ends of memory" {
-  compare_run(each(u32(1), 2), each(u64(0), u64.max_value() - (memory_size - 1)), 5000, 300)
+test "long runs agree with the plain machine, at both ends of memory and across an edge" {
+  base = each(u64(0), across_edge, u64.max_value() - (memory_size - 1))
+  compare_run(each(u32(1), 2), base, 5000, 300)
 }

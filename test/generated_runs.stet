@@ -1,0 +1,192 @@
+// Compares every query with a plain version that goes through all of the stores. These runs are too
+// long and too wide for the machine in tests/model.tests.
+import random
+import writehistory { History, Origin, Period, When, Write }
+
+const base: u64 = 0xffff_f000
+const memory_size = 2 << 20
+const fill: u8 = 1
+
+data Range { start: Int, size: Int }
+
+fn Range.address(self) -> u64 { base + u64(@start) }
+
+data Store { write: Write, start: Int, bytes: List<u8> }
+
+// Its queries take a moment as a count of stores.
+type Replay { stores: List<Store> }
+
+// Visits the bytes of a range that a store wrote, each with its position in the range.
+fn Store.each_byte(self, range: Range, visit: fn(Int, u8)) {
+  for at in max(@start, range.start)..min(@start + @bytes.size, range.start + range.size) {
+    visit(at - range.start, @bytes[at - @start])
+  }
+}
+
+fn Store.touches(self, range: Range) -> Bool {
+  max(@start, range.start) < min(@start + @bytes.size, range.start + range.size)
+}
+
+fn Replay.read(self, range: Range, count: Int) -> List<u8> {
+  var bytes = List.filled(range.size, fill)
+  for store in @stores[..count] {
+    store.each_byte(range, (at, byte) => { bytes[at] = byte })
+  }
+
+  bytes
+}
+
+fn Replay.origins(self, range: Range, count: Int) -> List<Origin> {
+  var origins = List.filled(range.size, Origin.initial)
+  for store in @stores[..count] {
+    store.each_byte(range, (at, _) => { origins[at] = :written(store.write) })
+  }
+
+  origins
+}
+
+fn Replay.periods(self, range: Range, value: [u8], since: Int, until: Int) -> List<Period> {
+  var held = @read(range, since), periods = List<Period>()
+  var is_holding = held == value
+  if is_holding { periods.push(Period { began_by: none, ended_by: none }) }
+  for store in @stores[since..until] {
+    if not store.touches(range) { continue }
+    store.each_byte(range, (at, byte) => { held[at] = byte })
+    if (held == value) == is_holding { continue }
+    is_holding = not is_holding
+    if is_holding {
+      periods.push(Period { began_by: store.write, ended_by: none })
+    } else {
+      periods[periods.size - 1].ended_by = store.write
+    }
+  }
+
+  periods
+}
+
+// Returns a moment, and the count of the stores before it.
+fn Replay.random_moment(self, edit rng: random.Rng) -> (When, Int) {
+  count = rng.below(@stores.size)
+  write = @stores[count].write
+  step = write.step + rng.below(3) - 1
+  match rng.below(6) {
+    0 => (:start, 0)
+    1 => (:end, @stores.size)
+    2 => (:before(write), count)
+    3 => (:after(write), count + 1)
+    4 => (:before_step(step), @stores.partition_point(store => store.write.step < step))
+    else => (:after_step(step), @stores.partition_point(store => store.write.step <= step))
+  }
+}
+
+// Where most of a run's stores go.
+type Habit = two_words | aligned_words | mixed_widths | across_edge | rows | everywhere
+
+// How a run's steps advance.
+type Pace = steady | bursts | long_steps
+
+fn random_range(edit rng: random.Rng, habit: Habit) -> Range {
+  (start, size) = match habit {
+    :two_words => (4096 + 8 * rng.below(2), 8)
+    :aligned_words => (5120 + 4 * rng.below(200), 4)
+    :mixed_widths => (4352 + rng.below(40), 1 + rng.below(12))
+    :across_edge => (4088 + rng.below(12), rng.below(9))
+    :rows => (rng.below(12_000), rng.below(if rng.chance(0.002) { 10_000 } else { 120 }))
+    :everywhere => (rng.below(memory_size - 20), rng.below(20))
+  }
+
+  Range { start, size }
+}
+
+fn step_change(edit rng: random.Rng, pace: Pace) -> Int {
+  match pace {
+    :steady => 1 + rng.below(5)
+    :bursts => rng.below(if rng.chance(0.998) { 3 } else { 1 << rng.below(50) })
+    :long_steps => Int(rng.chance(0.0002))
+  }
+}
+
+fn add_store(
+  edit history: History,
+  edit plain: Replay,
+  edit rng: random.Rng,
+  step: Int,
+  at: Range,
+) {
+  // Mostly zeros, so that words often return to an old value.
+  bytes = List.filled_by(at.size, _ => u8(if rng.chance(0.1) { rng.below(256) } else { 0 }))
+  writer = rng.next() >> (if rng.chance(0.001) { rng.below(64) } else { 58 })
+  order = if plain.stores.last() is some(last) and last.write.step == step {
+    last.write.order + 1
+  } else {
+    0
+  }
+
+  if 1 <= at.size <= 8 and rng.chance(0.5) {
+    history.record_word(step, writer, at.address(), at.size, bytes.load_le64_padded())
+  } else {
+    history.record(step, writer, at.address(), bytes)
+  }
+
+  write = Write { step, order, writer, address: at.address(), size: at.size }
+  plain.stores.push(Store { write, start: at.start, bytes })
+}
+
+fn check(is_right: Bool, what: Str, range: Range) {
+  if not is_right { panic("the history is wrong about {what} of {range}") }
+}
+
+fn compare(history: History, plain: Replay, edit rng: random.Rng, range: Range) {
+  (address, size) = (range.address(), range.size)
+  (one, other) = (plain.random_moment(edit rng), plain.random_moment(edit rng))
+  (since, first) = if other.1 < one.1 { other } else { one }
+  (until, last) = if other.1 > one.1 { other } else { one }
+
+  bytes = plain.read(range, last)
+  check(history.read(address, size, until) == bytes, "the contents", range)
+  if 1 <= size <= 8 {
+    check(history.read_word(address, size, until) == bytes.load_le64_padded(), "the word", range)
+  }
+
+  check(history.origins(address, size, until) == plain.origins(range, last), "the origins", range)
+  previous = plain.stores[..last].last_where(store => store.touches(range))?.write
+  check(history.previous_write(address, size, until) == previous, "the previous write", range)
+  next = plain.stores[first..].first_where(store => store.touches(range))?.write
+  check(history.next_write(address, size, since) == next, "the next write", range)
+  writes = plain.stores[first..last].filter(store => store.touches(range)).map(store => store.write)
+  check(history.writes(address, size, since, until) == writes, "the writes", range)
+  periods = plain.periods(range, bytes, first, last)
+  check(history.periods_holding(address, bytes, since, until) == periods, "the periods", range)
+}
+
+fn compare_run(edit rng: random.Rng, habit: Habit, pace: Pace) {
+  var history = History.new(fill: fill), plain = Replay { stores: [] }, step = 0
+
+  // Queries are made between these batches of stores.
+  for count in [300, 20_000, 130_000] {
+    for _ in 0..count {
+      step += step_change(edit rng, pace)
+      range = random_range(edit rng, if rng.chance(0.0002) { :rows } else { habit })
+      add_store(edit history, edit plain, edit rng, step, range)
+    }
+
+    for i in 0..24 {
+      range = random_range(edit rng, if i % 4 == 0 { :rows } else { habit })
+      slack = if i % 3 == 0 { rng.below(6) } else { 0 }
+      compare(history, plain, edit rng, Range { ..range, start: range.start + slack })
+    }
+
+    compare(history, plain, edit rng, Range { start: 4096, size: 4096 })
+    compare(history, plain, edit rng, Range { start: 4000, size: 5000 })
+    if habit is :everywhere {
+      compare(history, plain, edit rng, Range { start: 77, size: memory_size })
+    }
+  }
+}
+
+fn main() {
+  var rng = random.new(1)
+  for habit in Habit.all {
+    for pace in Pace.all { compare_run(edit rng, habit, pace) }
+  }
+}
