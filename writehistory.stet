@@ -6,10 +6,11 @@
 
 pub module
 
-import ./index/entry { Entry, Stamp }
+import ./index/chunk { Chunk, Entry, Index }
 import ./index/image { Image }
 import ./index/region { Region }
-import ./index/span { Piece, Span, fits, region_size }
+import ./index/span { Extent, Piece, Span, fits, region_size }
+import ./index/storage { Contents, Stamp, Storage, simple_shape }
 
 // The machine's clock, such as a count of instructions. A step may make any number of stores.
 pub type Step = Int where it >= 0
@@ -62,6 +63,7 @@ TooWide is Shown {
 pub type History {
   image: Image,
   regions: Map<u64, Region>,
+  storage: Storage,
   stores_in_last_step: Size,
   pub readonly store_count: Size,
   // The step of the last store, or 0 if there are none.
@@ -76,16 +78,23 @@ pub fn History.new(initial: [Segment] = [], fill: u8 = 0) -> History fails PastE
     image.load(checked_span(segment.address, segment.bytes.size), segment.bytes)
   }
 
-  History { image, regions: Map(), stores_in_last_step: 0, store_count: 0, last_step: 0 }
+  History {
+    image,
+    regions: Map(),
+    storage: Storage.new(),
+    stores_in_last_step: 0,
+    store_count: 0,
+    last_step: 0,
+  }
 }
 
 // Records a store of any size. `writer` is whatever says who made it, such as a program counter.
 // Stores have to be recorded in the order in which they happened.
 pub fn History.record(edit self, step: Step, writer: u64, address: u64, bytes: [u8])
     fails OutOfOrder | PastEnd {
-  claim fails == (step < old @last_step or address + bytes.size > 1 << 64)
-  claim if fails { identical(self, old self) }
-  claim if succeeds { @store_count == old @store_count + 1 and @last_step == step }
+  tested claim fails == (step < old @last_step or address + bytes.size > 1 << 64)
+  tested claim if fails { identical(self, old self) }
+  tested claim if succeeds { @store_count == old @store_count + 1 and @last_step == step }
 
   if step < @last_step { fail OutOfOrder { step, last_step: @last_step } }
   span = checked_span(address, bytes.size)
@@ -93,14 +102,14 @@ pub fn History.record(edit self, step: Step, writer: u64, address: u64, bytes: [
   stamp = Stamp { step, order: if step == @last_step { @stores_in_last_step } else { 0 } }
   for number in 0..span.piece_count() {
     piece = span.piece(number)
-    @regions.get_or_insert_by(piece.region, () => Region.new(stamp)).add(Entry {
-      stamp,
-      writer,
-      extent: piece.extent,
-      lead: piece.lead,
-      trail: span.size - piece.lead - piece.extent.size(),
-      bytes: piece.share_of(bytes),
-    })
+    entry = if simple_shape(address, bytes.size, stamp.order) is some(shape) {
+      Entry { step, writer, value: @storage.keep(bytes), shape }
+    } else {
+      @storage.spill(stamp, writer, span, piece, bytes)
+    }
+
+    edit region = @regions.get_or_insert_by(piece.region, () => Region.new(piece.region, stamp))
+    region.add(edit @storage, entry, stamp.order)
   }
 
   @last_step = step
@@ -117,8 +126,9 @@ pub fn History.record_word(
   width: Width,
   value: u64,
 ) fails OutOfOrder | PastEnd | TooWide {
-  claim fails == (step < old @last_step or address + width > 1 << 64 or value >= 1 << (8 * width))
-  claim if fails { identical(self, old self) }
+  tested claim fails
+    == (step < old @last_step or address + width > 1 << 64 or value >= 1 << (8 * width))
+  tested claim if fails { identical(self, old self) }
 
   check_width(value, width)
   @record(step, writer, address, value.le_bytes()[..width])
@@ -127,10 +137,10 @@ pub fn History.record_word(
 // Returns the bytes that memory held at a moment.
 pub fn History.read(self, address: u64, size: Size, at: When) -> List<u8> fails PastEnd {
   span = checked_span(address, size)
-  var bytes = List<u8>()
-  bytes.reserve(size)
+  var bytes = List.filled(size, u8(0))
   for number in 0..span.piece_count() {
-    @append_contents(edit bytes, span.piece(number), cut_at(at))
+    piece = span.piece(number)
+    @read_piece(piece, cut_at(at), edit bytes[piece.lead..][..piece.extent.size()])
   }
 
   bytes
@@ -138,19 +148,17 @@ pub fn History.read(self, address: u64, size: Size, at: When) -> List<u8> fails 
 
 // Returns the word that memory held at a moment.
 pub fn History.read_word(self, address: u64, width: Width, at: When) -> u64 fails PastEnd {
-  @read(address, width, at).load_le64_padded()
+  span = checked_span(address, width)
+  if span.piece_count() > 1 { return @read(address, width, at).load_le64_padded() }
+  @word_in(span.piece(0), cut_at(at))
 }
 
 // Returns where each byte of a range had got its value, at a moment.
 pub fn History.origins(self, address: u64, size: Size, at: When) -> List<Origin> fails PastEnd {
   span = checked_span(address, size)
-  var origins = List.filled(size, Origin.initial)
-  @each_written_piece(span, (piece, region) => {
-    region.each_written_byte(piece.extent, cut_at(at), (offset, entry) => {
-      origins[piece.position_of(offset)] = :written(whole_write(entry, piece))
-    })
-  })
-
+  var origins = List<Origin>()
+  origins.reserve_exact(size)
+  for number in 0..span.piece_count() { @add_origins(span.piece(number), cut_at(at), edit origins) }
   origins
 }
 
@@ -159,9 +167,9 @@ pub fn History.origins(self, address: u64, size: Size, at: When) -> List<Origin>
 pub fn History.previous_write(self, address: u64, size: Size, at: When) -> Write? fails PastEnd {
   var latest: Write? = none
   @each_written_piece(checked_span(address, size), (piece, region) => {
-    entry = region.last_entry(piece.extent, cut_at(at)) else return
-    if latest is some(write) and entry.stamp.is_before(cut_at(:after(write))) { return }
-    latest = whole_write(entry, piece)
+    write = @previous_in(region, piece.extent, cut_at(at)) else return
+    if latest is some(other) and (write.step, write.order) < (other.step, other.order) { return }
+    latest = write
   })
 
   latest
@@ -171,11 +179,9 @@ pub fn History.previous_write(self, address: u64, size: Size, at: When) -> Write
 pub fn History.next_write(self, address: u64, size: Size, at: When) -> Write? fails PastEnd {
   var earliest: Write? = none
   @each_written_piece(checked_span(address, size), (piece, region) => {
-    until: When = if earliest is some(write) { :before(write) } else { :end }
-    region.scan(piece.extent, cut_at(at), cut_at(until), entry => {
-      earliest = whole_write(entry, piece)
-      false
-    })
+    write = @next_in(region, piece.extent, cut_at(at)) else return
+    if earliest is some(other) and (other.step, other.order) < (write.step, write.order) { return }
+    earliest = write
   })
 
   earliest
@@ -192,11 +198,7 @@ pub fn History.writes(
   span = checked_span(address, size)
   var writes = List<Write>()
   @each_written_piece(span, (piece, region) => {
-    region.scan(piece.extent, cut_at(since), cut_at(until), entry => {
-      // If the store and the range both begin in lower regions, one of those reports it.
-      if entry.lead == 0 or piece.lead == 0 { writes.push(whole_write(entry, piece)) }
-      true
-    })
+    @add_writes(region, piece, cut_at(since), cut_at(until), edit writes)
   })
 
   if span.piece_count() > 1 { writes.sort_by(write => (write.step, write.order)) }
@@ -242,7 +244,7 @@ pub fn History.periods_holding(
 
 // Adds to `found` the parts of a period for which a piece held a value. `since` and `until` stand
 // for the period's open ends.
-fn History.narrow_period(
+simd fn History.narrow_period(
   self,
   period: Period,
   piece: Piece,
@@ -253,19 +255,15 @@ fn History.narrow_period(
 ) {
   start = cut_at(if period.began_by is some(write) { :after(write) } else { since })
   end = cut_at(if period.ended_by is some(write) { :before(write) } else { until })
-  var held = List<u8>()
-  @append_contents(edit held, piece, start)
+  var held = List.filled(value.size, u8(0))
+  @read_piece(piece, start, edit held)
 
   var is_holding = held == value, began_by = period.began_by
   if @regions.get(piece.region) is some(region) {
-    region.scan(piece.extent, start, end, entry => {
-      common = entry.extent.intersection(piece.extent)
-      for offset in common.first..=common.last {
-        held[offset - piece.extent.first] = entry.byte_at(offset)
-      }
-
+    region.scan(@storage, piece.extent, start, end, (chunk, index) => {
+      @storage.copy_into(@storage.contents(chunk, index), piece.extent, edit held)
       if (held == value) != is_holding {
-        write = whole_write(entry, piece)
+        write = @whole_write(region, chunk, index)
         if is_holding { found.push(Period { began_by, ended_by: write }) } else { began_by = write }
         is_holding = not is_holding
       }
@@ -277,14 +275,82 @@ fn History.narrow_period(
   if is_holding { found.push(Period { began_by, ended_by: period.ended_by }) }
 }
 
-// Adds what a piece held at a cut to the end of a list.
-fn History.append_contents(self, edit bytes: List<u8>, piece: Piece, cut: Stamp) {
-  base = bytes.size - piece.extent.first
-  @image.append_to(edit bytes, piece)
-  region = @regions.get(piece.region) else return
-  region.each_written_byte(piece.extent, cut, (offset, entry) => {
-    bytes[base + offset] = entry.byte_at(offset)
+simd fn History.previous_in(self, region: Region, extent: Extent, cut: Stamp) -> Write? {
+  region.last_entry(@storage, extent, cut, (chunk, index) => @whole_write(region, chunk, index))
+}
+
+simd fn History.next_in(self, region: Region, extent: Extent, cut: Stamp) -> Write? {
+  var found: Write? = none
+  region.scan(@storage, extent, cut, cut_at(:end), (chunk, index) => {
+    found = @whole_write(region, chunk, index)
+    false
   })
+
+  found
+}
+
+simd fn History.add_writes(
+  self,
+  region: Region,
+  piece: Piece,
+  since: Stamp,
+  until: Stamp,
+  edit writes: List<Write>,
+) {
+  region.scan(@storage, piece.extent, since, until, (chunk, index) => {
+    // If the store and the range both begin in lower regions, one of those reports it.
+    write = @whole_write(region, chunk, index)
+    if piece.lead == 0 or write.address >= piece.address() { writes.push(write) }
+    true
+  })
+}
+
+// Returns what a piece of up to eight bytes held at a cut.
+simd fn History.word_in(self, piece: Piece, cut: Stamp) -> u64 {
+  (value, known) = if @regions.get(piece.region) is some(region) {
+    region.read_word(@storage, piece.extent, cut)
+  } else {
+    (u64(0), u64(0))
+  }
+
+  if known.count_ones() == 8 * piece.extent.size() { return value }
+  var initial = [u8(0); 8]
+  @image.read(piece.address(), edit initial[..piece.extent.size()])
+  value | (initial.load_le64(0) & ~known)
+}
+
+// Fills `bytes` with what a piece held at a cut.
+simd fn History.read_piece(self, piece: Piece, cut: Stamp, edit bytes: [u8]) {
+  var visible = List<Contents>(), is_covered = false
+  if @regions.get(piece.region) is some(region) {
+    visible.reserve(min(bytes.size, 256))
+    is_covered = region.each_visible(@storage, piece.extent, cut, (chunk, index) => {
+      contents = @storage.contents(chunk, index)
+      @storage.prefetch(contents)
+      visible.push(contents)
+    })
+  }
+
+  if not is_covered { @image.read(piece.address(), edit bytes) }
+  for contents in reverse visible { @storage.copy_into(contents, piece.extent, edit bytes) }
+}
+
+// Adds the origins of a piece's bytes to the end of a list.
+simd fn History.add_origins(self, piece: Piece, cut: Stamp, edit origins: List<Origin>) {
+  var sources: List<Origin> = [:initial], extents: List<Extent> = [piece.extent]
+  if @regions.get(piece.region) is some(region) {
+    _ = region.each_visible(@storage, piece.extent, cut, (chunk, index) => {
+      sources.push(:written(@whole_write(region, chunk, index)))
+      extents.push(chunk.shape(index).extent().intersection(piece.extent))
+    })
+  }
+
+  var source_of = List.filled(piece.extent.size(), u16(0))
+  for i in reverse 1..extents.size {
+    source_of[extents[i].first - piece.extent.first..][..extents[i].size()].fill(u16(i))
+  }
+
+  for i in source_of { origins.push(sources[i]) }
 }
 
 // Visits the pieces of a span whose regions have any stores, in no particular order.
@@ -302,15 +368,10 @@ fn History.each_written_piece(self, span: Span, visit: fn(Piece, Region)) {
   }
 }
 
-// Describes the store that an entry in a piece's region is a part of.
-fn whole_write(entry: Entry, piece: Piece) -> Write {
-  Write {
-    step: entry.stamp.step,
-    order: entry.stamp.order,
-    writer: entry.writer,
-    address: piece.region * region_size + u64(entry.extent.first) - u64(entry.lead),
-    size: entry.lead + entry.extent.size() + entry.trail,
-  }
+// Describes the store that an entry of a region is a part of.
+inline fn History.whole_write(self, region: Region, chunk: Chunk, index: Index) -> Write {
+  storage.Store { step, order, writer, address, size } = @storage.write(region.number, chunk, index)
+  Write { step, order, writer, address, size }
 }
 
 // Returns a stamp that's after those of the stores that had happened by a moment, and no others.
@@ -318,10 +379,10 @@ fn cut_at(moment: When) -> Stamp {
   match moment {
     :start => Stamp { step: Int.min_value(), order: 0 }
     :before_step(step) => Stamp { step, order: 0 }
-    :after_step(step) => Stamp { step, order: Int.max_value() }
+    :after_step(step) if step < Int.max_value() => Stamp { step: step + 1, order: 0 }
     :before(write) => Stamp { step: write.step, order: write.order }
     :after(write) => Stamp { step: write.step, order: write.order + 1 }
-    :end => Stamp { step: Int.max_value(), order: Int.max_value() }
+    :after_step(_) | :end => Stamp { step: Int.max_value(), order: Int.max_value() }
   }
 }
 

@@ -3,19 +3,19 @@ const top = u64.max_value()
 // Three stores of different widths, by writers 1, 2 and 3, that overlap across a region's edge.
 fn overlapping() -> History {
   var history = History.new()
-  history.record_word(10, 1, 0xfc, 8, 0x1817_1615_1413_1211)
-  history.record_word(20, 2, 0xff, 2, 0x2221)
-  history.record_word(30, 3, 0xfa, 4, 0x31)
+  history.record_word(10, 1, 0xffc, 8, 0x1817_1615_1413_1211)
+  history.record_word(20, 2, 0xfff, 2, 0x2221)
+  history.record_word(30, 3, 0xffa, 4, 0x31)
   history
 }
 
 test "memory is what it was then, after overlapping writes of different widths" {
   history = overlapping()
-  expect history.read_word(0xfc, 8, :before_step(10)) == 0
-  expect history.read_word(0xfc, 8, :after_step(10)) == 0x1817_1615_1413_1211
-  expect history.read_word(0xfc, 8, :after_step(25)) == 0x1817_1622_2113_1211
-  expect history.read_word(0xfc, 8, :end) == 0x1817_1622_2113_0000
-  expect history.read(0xf9, 3, :end) == [0, 0x31, 0]
+  expect history.read_word(0xffc, 8, :before_step(10)) == 0
+  expect history.read_word(0xffc, 8, :after_step(10)) == 0x1817_1615_1413_1211
+  expect history.read_word(0xffc, 8, :after_step(25)) == 0x1817_1622_2113_1211
+  expect history.read_word(0xffc, 8, :end) == 0x1817_1622_2113_0000
+  expect history.read(0xff9, 3, :end) == [0, 0x31, 0]
 }
 
 test "bytes that weren't written have their initial contents" {
@@ -53,24 +53,24 @@ test "a failure says what was wrong" {
   expect "{TooWide { value: 256, width: 1 }}" == "0x100 doesn't fit in a 1-byte word"
 }
 
-const wide = Write { step: 10, order: 0, writer: 1, address: 0xfc, size: 8 }
-const narrow = Write { step: 20, order: 0, writer: 2, address: 0xff, size: 2 }
-const lower = Write { step: 30, order: 0, writer: 3, address: 0xfa, size: 4 }
+const wide = Write { step: 10, order: 0, writer: 1, address: 0xffc, size: 8 }
+const narrow = Write { step: 20, order: 0, writer: 2, address: 0xfff, size: 2 }
+const lower = Write { step: 30, order: 0, writer: 3, address: 0xffa, size: 4 }
 
 test "the previous and next writes are the nearest that touched the range" {
   history = overlapping()
-  expect history.previous_write(0x100, 1, :end) == narrow
-  expect history.previous_write(0x100, 1, :before_step(20)) == wide
-  expect history.previous_write(0x100, 1, :before(wide)) is none
-  expect history.next_write(0xfc, 1, :after(wide)) == lower
-  expect history.next_write(0xfc, 8, :after(wide)) == narrow
-  expect history.next_write(0x104, 8, :start) is none
-  expect history.writes(0xfc, 8) == [wide, narrow, lower]
-  expect history.writes(0xfc, 8, :after_step(10), :before_step(30)) == [narrow]
+  expect history.previous_write(0x1000, 1, :end) == narrow
+  expect history.previous_write(0x1000, 1, :before_step(20)) == wide
+  expect history.previous_write(0x1000, 1, :before(wide)) is none
+  expect history.next_write(0xffc, 1, :after(wide)) == lower
+  expect history.next_write(0xffc, 8, :after(wide)) == narrow
+  expect history.next_write(0x1004, 8, :start) is none
+  expect history.writes(0xffc, 8) == [wide, narrow, lower]
+  expect history.writes(0xffc, 8, :after_step(10), :before_step(30)) == [narrow]
 }
 
 test "each byte has its own origin" {
-  expect overlapping().origins(0x100, 5, :end)
+  expect overlapping().origins(0x1000, 5, :end)
     == [:written(narrow), :written(wide), :written(wide), :written(wide), :initial]
 }
 
@@ -105,20 +105,21 @@ test "a store of many regions is one write" {
   whole = Write { step: 1, order: 0, writer: 2, address: 100, size: 4096 }
   expect history.read(100, 4096, :end) == page
   expect history.writes(0, 9000) == [whole] and history.writes(2000, 600) == [whole]
+  expect history.writes(4100, 5000) == [whole]
 }
 
 test "an empty store touches nothing, and an empty range finds nothing" {
   var history = overlapping()
-  history.record(40, 4, 0xfd, [])
-  expect history.previous_write(0xfc, 8, :end) == lower
-  expect history.previous_write(0xfd, 0, :end) is none and history.read(0xfd, 0, :end) == []
+  history.record(40, 4, 0xffd, [])
+  expect history.previous_write(0xffc, 8, :end) == lower
+  expect history.previous_write(0xffd, 0, :end) is none and history.read(0xffd, 0, :end) == []
 }
 
 test "a huge range is searched without visiting its empty regions" {
   var history = overlapping()
   history.record(40, 4, 1 << 60, [1])
   expect history.writes(0, 1 << 56) == [wide, narrow, lower]
-  expect history.previous_write(0x100, 1 << 56, :end) == narrow
+  expect history.previous_write(0x1000, 1 << 56, :end) == narrow
 }
 
 fn steps_of(periods: [Period]) -> List<(Int?, Int?)> {
@@ -126,7 +127,7 @@ fn steps_of(periods: [Period]) -> List<(Int?, Int?)> {
 }
 
 test "a word's periods follow partial writes, and outlast rewrites of the same value" {
-  address = each(u64(8), 255)
+  address = each(u64(8), 4095)
   var history = History.new([Segment { address, bytes: [1, 2] }])
   history.record(0, 0, address, [9])
   history.record(2, 0, address + 1, [9])
@@ -146,9 +147,9 @@ test "a word's periods follow partial writes, and outlast rewrites of the same v
 
 test "a store across a region's edge is never seen half done" {
   var history = History.new()
-  history.record(1, 0, 255, [1, 1])
-  history.record(2, 0, 255, [0, 0])
-  expect history.periods_holding(255, [1, 0]) == [] and history.periods_holding(255, [0, 1]) == []
+  history.record(1, 0, 4095, [1, 1])
+  history.record(2, 0, 4095, [0, 0])
+  expect history.periods_holding(4095, [1, 0]) == [] and history.periods_holding(4095, [0, 1]) == []
 }
 
 test "a value that lasted for only part of a step has a period" {

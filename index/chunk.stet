@@ -12,6 +12,7 @@
 // which the entries differ, and the header has the rest. All numbers are little-endian.
 import masks
 import ./arena { Arena, Position }
+import ./search { bisect, gallop }
 import ./span { Extent }
 
 // The part of one store that fell in one region. ./storage says what its value and its tag mean.
@@ -242,4 +243,72 @@ inline fn Chunk.select(self, start: Index, is_wanted: fn(i16, i16) -> Bool) -> u
     (first, length) = (i16(firsts[k] & offset_mask), i16(lengths[k] & offset_mask))
     is_wanted(first, first + length)
   })
+}
+
+// Counts the entries that are before a step, given a guess at the answer.
+pub inline fn Chunk.count_before(self, step: Int, guess: Index) -> Index {
+  if @bytes.is_empty() {
+    return gallop(guess, @size, index => @open[index].step < step)
+  }
+
+  start = (guess - batch_size).clamp(0, @size - 2 * batch_size)
+  end = start + 2 * batch_size
+  @prefetch(start, end)
+  (column, width, wanted) = (@steps_at(), @header.widths.step, u64(step - @header.base.step))
+  count = bisect(start, end - 1, index => @item(column, width, index) < wanted)
+  if start < count < end - 1 { return count }
+  bisect(0, @size, index => @item(column, width, index) < wanted)
+}
+
+// Starts to load some entries' columns together, so that they aren't waited for in turn.
+pub inline fn Chunk.prefetch(self, start: Index, end: Index) {
+  widths = @header.widths
+  var column = 0
+  for width in [widths.first, widths.length, widths.step, widths.writer, widths.value] {
+    for at in column + start * Int(width)..column + end * Int(width) + 63 by 64 {
+      @bytes.prefetch(at)
+    }
+
+    column += @size * Int(width)
+  }
+}
+
+// Visits the entries before `end` that overlap an extent, newest first, while `visit` returns true.
+pub inline fn Chunk.each_before(self, end: Index, extent: Extent, visit: fn(Index) -> Bool) {
+  var rest = end
+  while rest > 0 {
+    start = (rest - 1) & -batch_size
+    var found = @overlapping(start, extent) & (u32.max_value() >> (start + batch_size - rest))
+    while found != 0 {
+      k = found.bit_width() - 1
+      if not visit(start + k) { return }
+      found ^= u32(1) << k
+    }
+
+    rest = start
+  }
+}
+
+// Visits those in `start..end`, oldest first. Returns false as soon as `visit` does.
+pub inline fn Chunk.each_between(
+  self,
+  start: Index,
+  end: Index,
+  extent: Extent,
+  visit: fn(Index) -> Bool,
+) -> Bool {
+  for batch in (start & -batch_size)..end by batch_size {
+    var found = @overlapping(batch, extent) & bits_between(start - batch, end - batch)
+    while found != 0 {
+      if not visit(batch + found.trailing_zeros()) { return false }
+      found &= found - 1
+    }
+  }
+
+  true
+}
+
+// Returns those of a batch's bits that are in `start..end`.
+pub inline fn bits_between(start: Int, end: Int) -> u32 {
+  (u32.max_value() <<% max(start, 0)) & (u32.max_value() >> max(batch_size - end, 0))
 }

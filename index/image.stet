@@ -1,26 +1,41 @@
 // What memory held before the run.
-import ./span { Piece, Span, region_size }
+import ./span { Span }
 
-// A region that nothing was loaded into has `fill` in every byte.
-pub type Image { fill: u8, regions: Map<u64, [u8; region_size]> }
+// This is smaller than a region, so that scattered segments don't each take one.
+const line_size = 256
 
-pub fn Image.new(fill: u8) -> Image { Image { fill, regions: Map() } }
+// A line that nothing was loaded into has `fill` in every byte.
+pub type Image { fill: u8, lines: Map<u64, [u8; line_size]> }
+
+pub fn Image.new(fill: u8) -> Image { Image { fill, lines: Map() } }
 
 pub fn Image.load(edit self, span: Span, bytes: [u8]) {
   require bytes.size == span.size
 
-  for number in 0..span.piece_count() {
-    piece = span.piece(number)
-    edit region = @regions.get_or_insert(piece.region, [@fill; region_size])
-    region[piece.extent.first..=piece.extent.last].copy_from(piece.share_of(bytes))
-  }
+  each_line(span.address, span.size, (number, offset, at, size) => {
+    edit line = @lines.get_or_insert(number, [@fill; line_size])
+    line[offset..offset + size].copy_from(bytes[at..at + size])
+  })
 }
 
-// Adds a piece's initial contents to the end of a list.
-pub fn Image.append_to(self, edit bytes: List<u8>, piece: Piece) {
-  if @regions.get(piece.region) is some(region) {
-    bytes.extend(region[piece.extent.first..=piece.extent.last])
-  } else {
-    bytes.grow_by(piece.extent.size(), @fill)
+// Fills `bytes` with the initial contents from an address on.
+pub fn Image.read(self, address: u64, edit bytes: [u8]) {
+  bytes.fill(@fill)
+  if @lines.is_empty() { return }
+  each_line(address, bytes.size, (number, offset, at, size) => {
+    line = @lines.get(number) else return
+    bytes[at..at + size].copy_from(line[offset..offset + size])
+  })
+}
+
+// Visits a range's part in each line: the line's number, where the part begins in the line and in
+// the range, and its size.
+inline fn each_line(address: u64, size: Size, visit: fn(u64, Int, Int, Int)) {
+  var at = 0
+  while at < size {
+    offset = Int((address + u64(at)) % line_size)
+    count = min(line_size - offset, size - at)
+    visit((address + u64(at)) / line_size, offset, at, count)
+    at += count
   }
 }

@@ -2,60 +2,92 @@
 //
 // A query gives a point in the run as a "cut", which is a Stamp. The stores that had happened by
 // then are those whose stamps are before it.
+import hint
 import ./byte_set { ByteSet }
-import ./entry { Entry, Packer, Stamp, Unpacker }
-import ./span { Extent, Offset }
-import ./summaries { Summaries }
+import ./chunk { Chunk, Entry, Header, Index, batch_size, pack }
+import ./search { bisect, gallop, interpolate }
+import ./span { Extent }
+import ./storage { Stamp, Storage }
+import ./summaries { SetId, Summaries }
 
-// A query unpacks a chunk from its start, so smaller ones are quicker, but each costs about 60
-// bytes of index.
-const chunk_capacity = 32
+// A region's first chunks are small, since each region has one that isn't packed yet. A busy
+// region's later ones are large, so that their headers stay in the processor's cache.
+const small_chunk = 256
+const small_chunk_count = 64
+const large_chunk = 2048
 
-// The stamp of a chunk's first entry, and where that is in the region's packed bytes.
-data Chunk { first: Stamp, start: Size }
-
-// The chunk that's being filled is kept inline, so that adding to it reaches little other memory.
-// Its number is `closed.size`.
-type OpenChunk { chunk: Chunk, touched: ByteSet, count: Size, packer: Packer }
-
-fn OpenChunk.new(chunk: Chunk) -> OpenChunk {
-  OpenChunk { chunk, touched: ByteSet.empty(), count: 0, packer: Packer.new() }
+fn capacity(number: Size) -> Index {
+  if number < small_chunk_count { small_chunk } else { large_chunk }
 }
 
-pub type Region { packed: List<u8>, open: OpenChunk, closed: List<Chunk>, summaries: Summaries }
+data Closed { header: Header, first_order: Int, summary: SetId }
 
-// Makes an empty region, whose first entry will have the given stamp.
-pub fn Region.new(first: Stamp) -> Region {
-  open = OpenChunk.new(Chunk { first, start: 0 })
-  Region { packed: [], open, closed: [], summaries: Summaries.new() }
+// `open` is the chunk that's being filled, whose number is `closed.size`. It has space for `room`
+// entries.
+pub type Region {
+  pub readonly number: u64,
+  open: List<Entry>,
+  room: Size,
+  first_step: Int,
+  open_first: Stamp,
+  closed: List<Closed>,
+  summaries: Summaries,
+}
+
+// Makes an empty region. It has to be given an entry, with this stamp, before it's searched.
+pub fn Region.new(number: u64, first: Stamp) -> Region {
+  Region {
+    number,
+    open: [],
+    room: 0,
+    first_step: first.step,
+    open_first: first,
+    closed: [],
+    summaries: Summaries.new(),
+  }
 }
 
 // Adds an entry, which has to be later than all the others.
-pub inline fn Region.add(edit self, entry: Entry) {
-  if @open.count == chunk_capacity { @start_chunk(entry.stamp) }
-  @open.packer.pack(entry, edit @packed)
-  @open.touched = @open.touched.union(ByteSet.of(entry.extent))
-  @open.count += 1
+pub inline fn Region.add(edit self, edit storage: Storage, entry: Entry, order: Size) {
+  if @open.size == @room { @make_room(edit storage, Stamp { step: entry.step, order }) }
+  @open.push(entry)
 }
 
-fn Region.start_chunk(edit self, first: Stamp) {
-  @closed.push(@open.chunk)
-  @summaries.push(@open.touched)
-  @open = OpenChunk.new(Chunk { first, start: @packed.size })
+fn Region.make_room(edit self, edit storage: Storage, next: Stamp) {
+  hint.no_inline()
+  if @room == capacity(@closed.size) {
+    header = pack(@open, edit storage.chunks)
+    var touched = ByteSet.empty()
+    for entry in @open { touched.add(entry.shape.extent()) }
+    summary = storage.sets.add(touched, @closed.last()?.summary)
+    @closed.push(Closed { header, first_order: @open_first.order, summary })
+    @summaries.update(edit storage.sets, @closed.size, number => @closed[number].summary)
+    @open.clear()
+    @open_first = next
+  }
+
+  @room = (4 * @room).clamp(4, capacity(@closed.size))
+  @open.reserve_exact(@room - @open.size)
 }
 
 // Returns the last entry before a cut that overlaps an extent.
-pub fn Region.last_entry(self, extent: Extent, cut: Stamp) -> Entry? {
-  wanted = ByteSet.of(extent)
-  var end = @chunks_begun(cut), found: Entry? = none
+pub inline fn Region.last_entry<T: Plain>(
+  self,
+  storage: Storage,
+  extent: Extent,
+  cut: Stamp,
+  describe: fn(Chunk, Index) -> T,
+) -> T? {
+  var end = @chunks_begun(cut), found: T? = none
 
   // In the chunk that the cut divides, the entries that overlap may all come too late.
   while found is none {
-    end = try @last_chunk_before(end, wanted)
-    for entry in @unpack(end, extent) {
-      if not entry.stamp.is_before(cut) { break }
-      found = entry
-    }
+    end = try @last_chunk_before(storage, end, set => set.has_any(extent))
+    chunk = @chunk(storage, end)
+    chunk.each_before(@count_before(storage, end, chunk, cut), extent, index => {
+      found = describe(chunk, index)
+      false
+    })
   }
 
   found
@@ -63,66 +95,133 @@ pub fn Region.last_entry(self, extent: Extent, cut: Stamp) -> Entry? {
 
 // Visits the entries between two cuts that overlap an extent, oldest first, for as long as `visit`
 // returns true.
-pub fn Region.scan(self, extent: Extent, since: Stamp, until: Stamp, visit: fn(Entry) -> Bool) {
-  wanted = ByteSet.of(extent)
-  var start: Size = max(@chunks_begun(since) - 1, 0)
-  while @first_chunk_from(start, wanted) is some(number) and @chunk(number).first.is_before(until) {
-    for entry in @unpack(number, extent) {
-      if entry.stamp.is_before(since) { continue }
-      if not entry.stamp.is_before(until) or not visit(entry) { return }
-    }
-
-    start = number + 1
+pub inline fn Region.scan(
+  self,
+  storage: Storage,
+  extent: Extent,
+  since: Stamp,
+  until: Stamp,
+  visit: fn(Chunk, Index) -> Bool,
+) {
+  var next: Size = max(@chunks_begun(since) - 1, 0)
+  while @first_chunk_from(storage, next, extent) is some(number) {
+    if not @first_stamp(number).is_before(until) { return }
+    chunk = @chunk(storage, number)
+    start = @count_before(storage, number, chunk, since)
+    end = @count_before(storage, number, chunk, until)
+    if not chunk.each_between(start, end, extent, index => visit(chunk, index)) { return }
+    next = number + 1
   }
 }
 
-// Visits each byte of an extent that was written before a cut, once, with its last entry by then.
-pub fn Region.each_written_byte(self, extent: Extent, cut: Stamp, visit: fn(Offset, Entry)) {
-  var missing = ByteSet.of(extent), end = @chunks_begun(cut), entries = List<Entry>()
-  entries.reserve(chunk_capacity)
-  while not missing.is_empty() {
-    end = @last_chunk_before(end, missing) else return
-    entries.clear()
-    for entry in @unpack(end, extent) {
-      if not entry.stamp.is_before(cut) { break }
-      entries.push(entry)
-    }
-
-    for entry in reverse entries {
-      written = ByteSet.of(entry.extent)
-      if not written.meets(missing) { continue }
-
-      common = entry.extent.intersection(extent)
-      for offset in common.first..=common.last {
-        if missing.has(offset) { visit(offset, entry) }
-      }
-
-      missing = missing.without(written)
-    }
+// Returns what had been written to a word of up to eight bytes by a cut, and a mask of those bits.
+pub inline fn Region.read_word(self, storage: Storage, word: Extent, cut: Stamp) -> (u64, u64) {
+  var value: u64 = 0, known: u64 = 0, missing = u8((1 << word.size()) - 1)
+  var end = @chunks_begun(cut)
+  while missing != 0 {
+    end = @last_chunk_before(storage, end, set => set.eight_from(word.first) & missing != 0)
+      else break
+    chunk = @chunk(storage, end)
+    chunk.each_before(@count_before(storage, end, chunk, cut), word, index => {
+      contents = storage.contents(chunk, index)
+      (bits, mask) = storage.bits_in(contents, word)
+      (value, known) = (value | (bits & ~known), known | mask)
+      common = contents.extent.intersection(word)
+      missing &= ~u8(((1 << common.size()) - 1) << (common.first - word.first))
+      missing != 0
+    })
   }
+
+  (value, known)
+}
+
+// Visits each entry that's the last before a cut to write some byte of an extent, newest first.
+// Returns whether they cover all of it.
+pub inline fn Region.each_visible(
+  self,
+  storage: Storage,
+  extent: Extent,
+  cut: Stamp,
+  visit: fn(Chunk, Index),
+) -> Bool {
+  var missing = ByteSet.of(extent), missing_count: Int = extent.size(), end = @chunks_begun(cut)
+  while missing_count > 0 {
+    end = @last_chunk_before(storage, end, set => set.meets(missing)) else return false
+    chunk = @chunk(storage, end)
+    chunk.each_before(@count_before(storage, end, chunk, cut), extent, index => {
+      count = missing.remove(chunk.shape(index).extent())
+      if count > 0 { visit(chunk, index) }
+      missing_count -= count
+      missing_count > 0
+    })
+  }
+
+  true
 }
 
 // Counts the chunks that have an entry before a cut.
-fn Region.chunks_begun(self, cut: Stamp) -> Size {
-  if @open.chunk.first.is_before(cut) { return @closed.size + 1 }
-  @closed.partition_point(chunk => chunk.first.is_before(cut))
+inline fn Region.chunks_begun(self, cut: Stamp) -> Size {
+  if @open_first.is_before(cut) { return @closed.size + 1 }
+  if @closed.is_empty() or cut.step < @first_step { return 0 }
+
+  guess = interpolate(cut.step, @first_step, @open_first.step, @closed.size)
+  @closed.prefetch(guess - 1)
+  @closed.prefetch(guess + 1)
+  gallop(guess, @closed.size, number => @first_stamp(number).is_before(cut))
 }
 
-fn Region.last_chunk_before(self, end: Size, wanted: ByteSet) -> Size? {
-  if end > @closed.size and @open.touched.meets(wanted) { return @closed.size }
-  @summaries.last_before(min(end, @closed.size), wanted)
+// Counts a chunk's entries that are before a cut.
+inline fn Region.count_before(
+  self,
+  storage: Storage,
+  number: Size,
+  chunk: Chunk,
+  cut: Stamp,
+) -> Index {
+  first = @first_stamp(number)
+  if not first.is_before(cut) { return 0 }
+  last_step = if number < @closed.size {
+    @first_stamp(number + 1).step
+  } else {
+    chunk.step(chunk.size - 1)
+  }
+
+  if cut.step > last_step { return chunk.size }
+
+  count = chunk.count_before(cut.step, interpolate(cut.step, first.step, last_step, chunk.size))
+  if cut.order == 0 { return count }
+  bisect(count, chunk.size, index => storage.stamp(chunk, index).is_before(cut))
 }
 
-fn Region.first_chunk_from(self, start: Size, wanted: ByteSet) -> Size? {
-  if @summaries.first_from(start, wanted) is some(number) { return number }
-  if start <= @closed.size and @open.touched.meets(wanted) { @closed.size } else { none }
+// The open chunk has no summary yet, so these two never skip it.
+inline fn Region.last_chunk_before(
+  self,
+  storage: Storage,
+  end: Size,
+  is_wanted: fn(ByteSet) -> Bool,
+) -> Size? {
+  if end > @closed.size { return @closed.size }
+  @summaries.last_before(end, n => @closed[n].summary, id => is_wanted(storage.sets.get(id)))
 }
 
-fn Region.chunk(self, number: Size) -> Chunk {
-  if number == @closed.size { @open.chunk } else { @closed[number] }
+inline fn Region.first_chunk_from(self, storage: Storage, start: Size, extent: Extent) -> Size? {
+  if start > @closed.size { return none }
+  found = @summaries.first_from(
+    start,
+    @closed.size,
+    n => @closed[n].summary,
+    id => { storage.sets.get(id).has_any(extent) },
+  )
+
+  found else @closed.size
 }
 
-fn Region.unpack(self, number: Size, wanted: Extent) -> Unpacker {
-  end = if number == @closed.size { @packed.size } else { @chunk(number + 1).start }
-  Unpacker.new(@packed[@chunk(number).start..end], wanted)
+inline fn Region.first_stamp(self, number: Size) -> Stamp {
+  closed = @closed.get(number) else return @open_first
+  Stamp { step: closed.header.first_step(), order: closed.first_order }
+}
+
+inline fn Region.chunk(self, storage: Storage, number: Size) -> Chunk {
+  closed = @closed.get(number) else return Chunk.unpacked(@open)
+  Chunk.packed(closed.header, capacity(number), storage.chunks)
 }

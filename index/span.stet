@@ -1,6 +1,6 @@
 // Ranges of addresses, and how they divide among the regions that stores are filed under.
 
-pub const region_size = 256
+pub const region_size = 4096
 
 // A byte's position in its region.
 pub type Offset = Int where 0 <= it < region_size
@@ -29,8 +29,7 @@ pub data Piece { region: u64, extent: Extent, lead: Size }
 // Given a byte for each address of the whole span, returns those of this piece.
 pub fn Piece.share_of(self, bytes: [u8]) -> [u8] { bytes[@lead..@lead + @extent.size()] }
 
-// Returns where one of this piece's bytes is in the whole span.
-pub fn Piece.position_of(self, offset: Offset) -> Size { @lead + offset - @extent.first }
+pub fn Piece.address(self) -> u64 { @region * region_size + u64(@extent.first) }
 
 // Whether a range ends at or before the end of the address space.
 pub fn fits(address: u64, size: Size) -> Bool { i128(address) + i128(size) <= 1 << 64 }

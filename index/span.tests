@@ -8,8 +8,8 @@ test fits {
 
 test "a span's pieces have each of its bytes once, in order" {
   span = Span {
-    address: each(u64(0), 1, 255, 256, u64.max_value() - 599),
-    size: each(0, 1, 2, 256, 257, 600),
+    address: each(u64(0), 1, 4095, 4096, u64.max_value() - 8999),
+    size: each(0, 1, 2, 4096, 4097, 9000),
   }
 
   var addresses = List<u64>()

@@ -1,35 +1,65 @@
-// Records which bytes each of a region's chunks touched, and finds the nearest chunk that touched
-// some given bytes in logarithmic time.
+// Finds the nearest of a region's chunks that touched some given bytes, in logarithmic time.
 import ./byte_set { ByteSet }
+import ./span { Extent, region_size }
 
-const fan_out = 8
+const fan_out = 16
 
-// Level 0 has a set for each chunk. Each level above has the union of every complete group of
-// `fan_out` sets below it, so one test there can skip a whole group.
-pub type Summaries { levels: List<List<ByteSet>> }
+// The position of a set in Sets.
+pub type SetId = Size
 
-pub fn Summaries.new() -> Summaries { Summaries { levels: [] } }
+// All regions' summaries. A busy region's chunks tend to touch the same bytes as each other, or
+// every byte, so those sets are shared.
+pub type Sets { all: List<ByteSet>, full: SetId? }
 
-// Adds the next chunk's set.
-pub fn Summaries.push(edit self, touched: ByteSet) {
-  var summary = touched, level = 0
-  loop {
-    if level == @levels.size { @levels.push([]) }
-    edit sets = @levels[level]
-    sets.push(summary)
-    if sets.size % fan_out != 0 { return }
+const every_byte = ByteSet.of(Extent { first: 0, last: region_size - 1 })
 
-    for set in sets.last_items(fan_out) { summary = summary.union(set) }
-    level += 1
+pub fn Sets.new() -> Sets { Sets { all: [], full: none } }
+
+pub inline fn Sets.get(self, id: SetId) -> read ByteSet { @all[id] }
+
+pub fn Sets.add(edit self, set: ByteSet, likely: SetId?) -> SetId {
+  is_full = set == every_byte
+  if (if is_full { @full } else { likely }) is some(id) and @all[id] == set { return id }
+  if is_full { @full = @all.size }
+  @all.push(set)
+  @all.size - 1
+}
+
+// Level 0 has a set for each chunk. Those are kept with the chunks, and `of_chunk` returns them.
+// Each level above has the union of every complete group of `fan_out` sets below it, so one test
+// there can skip a whole group.
+pub type Summaries { upper_levels: List<List<SetId>> }
+
+pub fn Summaries.new() -> Summaries { Summaries { upper_levels: [] } }
+
+inline fn Summaries.id(self, level: Int, at: Int, of_chunk: fn(Int) -> SetId) -> SetId {
+  if level == 0 { of_chunk(at) } else { @upper_levels[level - 1][at] }
+}
+
+// Takes in a new chunk, which is the last of `count`.
+pub fn Summaries.update(edit self, edit sets: Sets, count: Size, of_chunk: fn(Int) -> SetId) {
+  var level = 0, size = count
+  while size % fan_out == 0 {
+    var group = ByteSet.empty()
+    for at in size - fan_out..size { group = group.union(sets.get(@id(level, at, of_chunk))) }
+    id = sets.add(group, @id(level, size - 1, of_chunk))
+    if level == @upper_levels.size { @upper_levels.push([]) }
+    @upper_levels[level].push(id)
+    (level, size) = (level + 1, size / fan_out)
   }
 }
 
-// Returns the last chunk before `end` that touched any wanted byte. `end` can't be more than the
-// number of chunks.
-pub fn Summaries.last_before(self, end: Size, wanted: ByteSet) -> Size? {
+// Returns the last chunk before `end` whose set is wanted. A union has to be wanted just if one of
+// its parts is. `end` can't be more than the number of chunks.
+pub inline fn Summaries.last_before(
+  self,
+  end: Size,
+  of_chunk: fn(Int) -> SetId,
+  is_wanted: fn(SetId) -> Bool,
+) -> Size? {
   var level = 0, at: Int = end
   while at > 0 {
-    if @levels[level][at - 1].meets(wanted) {
+    if is_wanted(@id(level, at - 1, of_chunk)) {
       if level == 0 { return at - 1 }
       (level, at) = (level - 1, at * fan_out)
     } else {
@@ -41,15 +71,19 @@ pub fn Summaries.last_before(self, end: Size, wanted: ByteSet) -> Size? {
   none
 }
 
-// Returns the first chunk from `start` on that touched any wanted byte.
-pub fn Summaries.first_from(self, start: Size, wanted: ByteSet) -> Size? {
-  if @levels.is_empty() { return none }
-
+// Returns the first of `count` chunks, from `start` on, whose set is wanted.
+pub inline fn Summaries.first_from(
+  self,
+  start: Size,
+  count: Size,
+  of_chunk: fn(Int) -> SetId,
+  is_wanted: fn(SetId) -> Bool,
+) -> Size? {
   var level = 0, at: Int = start
   loop {
     // Past a level's end, the level below may still have an incomplete group.
-    is_past_end = at >= @levels[level].size
-    if is_past_end or @levels[level][at].meets(wanted) {
+    is_past_end = at >= (if level == 0 { count } else { @upper_levels[level - 1].size })
+    if is_past_end or is_wanted(@id(level, at, of_chunk)) {
       if level == 0 {
         return if is_past_end { none } else { at }
       }
