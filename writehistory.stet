@@ -8,7 +8,7 @@ pub module
 
 import ./index/chunk { Chunk, Entry, Index }
 import ./index/image { Image }
-import ./index/region { Region }
+import ./index/regions { Regions }
 import ./index/span { Extent, Piece, Span, fits, region_size }
 import ./index/storage { Contents, Stamp, Storage, simple_shape }
 
@@ -62,7 +62,7 @@ TooWide is Shown {
 
 pub type History {
   image: Image,
-  regions: Map<u64, Region>,
+  regions: Regions,
   storage: Storage,
   stores_in_last_step: Size,
   pub readonly store_count: Size,
@@ -80,7 +80,7 @@ pub fn History.new(initial: [Segment] = [], fill: u8 = 0) -> History fails PastE
 
   History {
     image,
-    regions: Map(),
+    regions: Regions.new(),
     storage: Storage.new(),
     stores_in_last_step: 0,
     store_count: 0,
@@ -99,22 +99,19 @@ pub fn History.record(edit self, step: Step, writer: u64, address: u64, bytes: [
   if step < @last_step { fail OutOfOrder { step, last_step: @last_step } }
   span = checked_span(address, bytes.size)
 
-  stamp = Stamp { step, order: if step == @last_step { @stores_in_last_step } else { 0 } }
-  for number in 0..span.piece_count() {
-    piece = span.piece(number)
-    entry = if simple_shape(address, bytes.size, stamp.order) is some(shape) {
-      Entry { step, writer, value: @storage.keep(bytes), shape }
-    } else {
-      @storage.spill(stamp, writer, span, piece, bytes)
+  stamp = @next_stamp(step)
+  if simple_shape(address, bytes.size, stamp.order) is some(shape) {
+    entry = Entry { step, writer, value: @storage.keep(bytes), shape }
+    @regions.add(address / region_size, entry, edit @storage)
+  } else {
+    for number in 0..span.piece_count() {
+      piece = span.piece(number)
+      entry = @storage.spill(stamp, writer, span, piece, bytes)
+      @regions.add(piece.region, entry, edit @storage)
     }
-
-    edit region = @regions.get_or_insert_by(piece.region, () => Region.new(piece.region, stamp))
-    region.add(edit @storage, entry, stamp.order)
   }
 
-  @last_step = step
-  @stores_in_last_step = stamp.order + 1
-  @store_count += 1
+  @count_store(stamp)
 }
 
 // Records a store of one word.
@@ -131,7 +128,23 @@ pub fn History.record_word(
   tested claim if fails { identical(self, old self) }
 
   check_width(value, width)
-  @record(step, writer, address, value.le_bytes()[..width])
+  stamp = @next_stamp(step)
+  if step >= @last_step and simple_shape(address, width, stamp.order) is some(shape) {
+    @regions.add(address / region_size, Entry { step, writer, value, shape }, edit @storage)
+    @count_store(stamp)
+  } else {
+    @record(step, writer, address, value.le_bytes()[..width])
+  }
+}
+
+inline fn History.next_stamp(self, step: Step) -> Stamp {
+  Stamp { step, order: if step == @last_step { @stores_in_last_step } else { 0 } }
+}
+
+inline fn History.count_store(edit self, stamp: Stamp) {
+  @last_step = stamp.step
+  @stores_in_last_step = stamp.order + 1
+  @store_count += 1
 }
 
 // Returns the bytes that memory held at a moment.
@@ -166,8 +179,8 @@ pub fn History.origins(self, address: u64, size: Size, at: When) -> List<Origin>
 // their initial contents.
 pub fn History.previous_write(self, address: u64, size: Size, at: When) -> Write? fails PastEnd {
   var latest: Write? = none
-  @each_written_piece(checked_span(address, size), (piece, region) => {
-    write = @previous_in(region, piece.extent, cut_at(at)) else return
+  @each_written_piece(checked_span(address, size), piece => {
+    write = @previous_in(piece, cut_at(at)) else return
     if latest is some(other) and (write.step, write.order) < (other.step, other.order) { return }
     latest = write
   })
@@ -178,8 +191,8 @@ pub fn History.previous_write(self, address: u64, size: Size, at: When) -> Write
 // Returns the first write to any byte of a range after a moment.
 pub fn History.next_write(self, address: u64, size: Size, at: When) -> Write? fails PastEnd {
   var earliest: Write? = none
-  @each_written_piece(checked_span(address, size), (piece, region) => {
-    write = @next_in(region, piece.extent, cut_at(at)) else return
+  @each_written_piece(checked_span(address, size), piece => {
+    write = @next_in(piece, cut_at(at)) else return
     if earliest is some(other) and (other.step, other.order) < (write.step, write.order) { return }
     earliest = write
   })
@@ -197,8 +210,8 @@ pub fn History.writes(
 ) -> List<Write> fails PastEnd {
   span = checked_span(address, size)
   var writes = List<Write>()
-  @each_written_piece(span, (piece, region) => {
-    @add_writes(region, piece, cut_at(since), cut_at(until), edit writes)
+  @each_written_piece(span, piece => {
+    @add_writes(piece, cut_at(since), cut_at(until), edit writes)
   })
 
   if span.piece_count() > 1 { writes.sort_by(write => (write.step, write.order)) }
@@ -259,31 +272,39 @@ simd fn History.narrow_period(
   @read_piece(piece, start, edit held)
 
   var is_holding = held == value, began_by = period.began_by
-  if @regions.get(piece.region) is some(region) {
-    region.scan(@storage, piece.extent, start, end, (chunk, index) => {
+  @regions.search(piece.region, @storage, timeline => {
+    timeline.scan(piece.extent, start, end, (chunk, index) => {
       @storage.copy_into(@storage.contents(chunk, index), piece.extent, edit held)
       if (held == value) != is_holding {
-        write = @whole_write(region, chunk, index)
+        write = @whole_write(piece, chunk, index)
         if is_holding { found.push(Period { began_by, ended_by: write }) } else { began_by = write }
         is_holding = not is_holding
       }
 
       true
     })
-  }
+  })
 
   if is_holding { found.push(Period { began_by, ended_by: period.ended_by }) }
 }
 
-simd fn History.previous_in(self, region: Region, extent: Extent, cut: Stamp) -> Write? {
-  region.last_entry(@storage, extent, cut, (chunk, index) => @whole_write(region, chunk, index))
+simd fn History.previous_in(self, piece: Piece, cut: Stamp) -> Write? {
+  var found: Write? = none
+  @regions.search(piece.region, @storage, timeline => {
+    found =
+      timeline.last_entry(piece.extent, cut, (chunk, index) => @whole_write(piece, chunk, index))
+  })
+
+  found
 }
 
-simd fn History.next_in(self, region: Region, extent: Extent, cut: Stamp) -> Write? {
+simd fn History.next_in(self, piece: Piece, cut: Stamp) -> Write? {
   var found: Write? = none
-  region.scan(@storage, extent, cut, cut_at(:end), (chunk, index) => {
-    found = @whole_write(region, chunk, index)
-    false
+  @regions.search(piece.region, @storage, timeline => {
+    timeline.scan(piece.extent, cut, cut_at(:end), (chunk, index) => {
+      found = @whole_write(piece, chunk, index)
+      false
+    })
   })
 
   found
@@ -291,27 +312,27 @@ simd fn History.next_in(self, region: Region, extent: Extent, cut: Stamp) -> Wri
 
 simd fn History.add_writes(
   self,
-  region: Region,
   piece: Piece,
   since: Stamp,
   until: Stamp,
   edit writes: List<Write>,
 ) {
-  region.scan(@storage, piece.extent, since, until, (chunk, index) => {
-    // If the store and the range both begin in lower regions, one of those reports it.
-    write = @whole_write(region, chunk, index)
-    if piece.lead == 0 or write.address >= piece.address() { writes.push(write) }
-    true
+  @regions.search(piece.region, @storage, timeline => {
+    timeline.scan(piece.extent, since, until, (chunk, index) => {
+      // If the store and the range both begin in lower regions, one of those reports it.
+      write = @whole_write(piece, chunk, index)
+      if piece.lead == 0 or write.address >= piece.address() { writes.push(write) }
+      true
+    })
   })
 }
 
 // Returns what a piece of up to eight bytes held at a cut.
 simd fn History.word_in(self, piece: Piece, cut: Stamp) -> u64 {
-  (value, known) = if @regions.get(piece.region) is some(region) {
-    region.read_word(@storage, piece.extent, cut)
-  } else {
-    (u64(0), u64(0))
-  }
+  var value: u64 = 0, known: u64 = 0
+  @regions.search(piece.region, @storage, timeline => {
+    (value, known) = timeline.read_word(piece.extent, cut)
+  })
 
   if known.count_ones() == 8 * piece.extent.size() { return value }
   var initial = [u8(0); 8]
@@ -322,14 +343,14 @@ simd fn History.word_in(self, piece: Piece, cut: Stamp) -> u64 {
 // Fills `bytes` with what a piece held at a cut.
 simd fn History.read_piece(self, piece: Piece, cut: Stamp, edit bytes: [u8]) {
   var visible = List<Contents>(), is_covered = false
-  if @regions.get(piece.region) is some(region) {
+  @regions.search(piece.region, @storage, timeline => {
     visible.reserve(min(bytes.size, 256))
-    is_covered = region.each_visible(@storage, piece.extent, cut, (chunk, index) => {
+    is_covered = timeline.each_visible(piece.extent, cut, (chunk, index) => {
       contents = @storage.contents(chunk, index)
       @storage.prefetch(contents)
       visible.push(contents)
     })
-  }
+  })
 
   if not is_covered { @image.read(piece.address(), edit bytes) }
   for contents in reverse visible { @storage.copy_into(contents, piece.extent, edit bytes) }
@@ -338,12 +359,12 @@ simd fn History.read_piece(self, piece: Piece, cut: Stamp, edit bytes: [u8]) {
 // Adds the origins of a piece's bytes to the end of a list.
 simd fn History.add_origins(self, piece: Piece, cut: Stamp, edit origins: List<Origin>) {
   var sources: List<Origin> = [:initial], extents: List<Extent> = [piece.extent]
-  if @regions.get(piece.region) is some(region) {
-    _ = region.each_visible(@storage, piece.extent, cut, (chunk, index) => {
-      sources.push(:written(@whole_write(region, chunk, index)))
+  @regions.search(piece.region, @storage, timeline => {
+    _ = timeline.each_visible(piece.extent, cut, (chunk, index) => {
+      sources.push(:written(@whole_write(piece, chunk, index)))
       extents.push(chunk.shape(index).extent().intersection(piece.extent))
     })
-  }
+  })
 
   var source_of = List.filled(piece.extent.size(), u16(0))
   for i in reverse 1..extents.size {
@@ -353,24 +374,19 @@ simd fn History.add_origins(self, piece: Piece, cut: Stamp, edit origins: List<O
   for i in source_of { origins.push(sources[i]) }
 }
 
-// Visits the pieces of a span whose regions have any stores, in no particular order.
-fn History.each_written_piece(self, span: Span, visit: fn(Piece, Region)) {
-  // A span can reach trillions of regions, so this goes through whichever are fewer.
-  if span.piece_count() <= @regions.size {
-    for number in 0..span.piece_count() {
-      piece = span.piece(number)
-      if @regions.get(piece.region) is some(region) { visit(piece, region) }
-    }
-  } else {
-    for number, region in @regions {
-      if span.piece_in(number) is some(piece) { visit(piece, region) }
-    }
+// Visits some of a span's pieces in no particular order, including all that have any stores.
+inline fn History.each_written_piece(self, span: Span, visit: fn(Piece)) {
+  if span.piece_count() == 1 { return visit(span.piece(0)) }
+  first = span.address / region_size
+  for number in @regions.numbers_among(first, span.piece_count()) {
+    visit(span.piece(Int(number - first)))
   }
 }
 
 // Describes the store that an entry of a region is a part of.
-inline fn History.whole_write(self, region: Region, chunk: Chunk, index: Index) -> Write {
-  storage.Store { step, order, writer, address, size } = @storage.write(region.number, chunk, index)
+inline fn History.whole_write(self, piece: Piece, chunk: Chunk, index: Index) -> Write {
+  storage.Store { step, order, writer, address, size } =
+    @storage.store_at(piece.region, chunk, index)
   Write { step, order, writer, address, size }
 }
 

@@ -1,8 +1,12 @@
 // Bytes that are only ever added to. They're kept in blocks, so they never move.
 import hint
 
-const block_bits = 23
+const block_bits = 27
 const largest_block = 1 << block_bits
+
+// A large block's memory is taken from the system this much at a time.
+const stretch = 4 * huge_page
+const huge_page = 2 << 20
 
 // How many bytes after an allocation may be read, and for the latest one, overwritten. That lets
 // numbers of any width be loaded and stored eight bytes at a time.
@@ -16,9 +20,9 @@ pub type Arena { blocks: List<List<u8>>, next: Position, room: Size }
 pub fn Arena.new() -> Arena { Arena { blocks: [], next: 0, room: 0 } }
 
 pub inline fn Arena.allocate(edit self, size: Size) -> Position {
-  require 0 < size <= largest_block - slack
+  require 0 < size <= stretch - slack
 
-  if size > @room { @add_block(size) }
+  if size > @room { @make_room(size) }
   position = @next
   @next += size
   @room -= size
@@ -30,18 +34,23 @@ pub fn Arena.at(self, position: Position) -> edit [u8] {
   @blocks[position >> block_bits][position % largest_block..]
 }
 
-fn Arena.add_block(edit self, needed: Size) {
+fn Arena.make_room(edit self, needed: Size) {
   hint.no_inline()
-  size = (2 * (@blocks.last()?.size else 0)).clamp(needed + slack, largest_block)
-  var block = List.filled(size, u8(0))
+  last_size = @blocks.last()?.size else 0
+  if @next % largest_block + needed + slack > last_size {
+    size = if last_size >= 1 << 20 { largest_block } else { max(2 * last_size, needed + slack) }
+    (@next, @room) = (@blocks.size << block_bits, 0)
+    @blocks.push(List.filled(size, u8(0)))
+  }
+
+  edit rest = @blocks[@blocks.size - 1][@next % largest_block + @room..]
+  edit fresh = rest[..min(rest.size - slack, stretch)]
+  @room += fresh.size
 
   // The system clears fresh memory when it's first touched, which is quicker on several cores.
-  if size == largest_block {
-    block.parallel_chunks(2 << 20, (_, edit part) => {
+  if fresh.size > huge_page {
+    fresh.parallel_chunks(huge_page, (_, edit part) => {
       for at in 0..part.size by 4096 { part[at] = 1 }
     })
   }
-
-  (@next, @room) = (@blocks.size << block_bits, size - slack)
-  @blocks.push(block)
 }

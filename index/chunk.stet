@@ -12,8 +12,9 @@
 // which the entries differ, and the header has the rest. All numbers are little-endian.
 import masks
 import ./arena { Arena, Position }
+import ./byte_set { ByteSet }
 import ./search { bisect, gallop }
-import ./span { Extent }
+import ./span { Extent, whole_region }
 
 // The part of one store that fell in one region. ./storage says what its value and its tag mean.
 pub data Entry { step: Int, writer: u64, value: u64, shape: Shape }
@@ -200,6 +201,35 @@ pub inline fn Chunk.shape(self, index: Index) -> Shape {
 
   if widths.tag != 0 { bits |= @item(@tags_at(), widths.tag, index) << 32 }
   Shape { bits }
+}
+
+pub fn Chunk.entry(self, index: Index) -> Entry {
+  Entry { step: @step(index), writer: @writer(index), value: @value(index), shape: @shape(index) }
+}
+
+// Returns the bytes that a packed chunk's entries wrote.
+pub simd fn Chunk.touched(self) -> ByteSet {
+  (widths, base) = (@header.widths, @header.base.shape)
+  var touched = ByteSet.empty()
+  if widths.length == 0 {
+    // The entries are all of one size, and have at most 256 different extents.
+    var is_used = [false; 256]
+    for item in @bytes[..@size] { is_used[item] = true }
+    for item in 0..256 {
+      if not is_used[item] { continue }
+      first = base.first() | (item << widths.first_shift)
+      touched.add(Extent { first, last: first + base.size() - 1 })
+    }
+
+    return touched
+  }
+
+  for start in 0..@size by batch_size {
+    if @matching(start, whole_region) != 0 { return ByteSet.of(whole_region) }
+  }
+
+  for index in 0..@size { touched.add(@shape(index).extent()) }
+  touched
 }
 
 // Returns a bit for each entry of the batch at `start`, which says whether it overlaps an extent.

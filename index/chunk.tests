@@ -5,18 +5,16 @@ fn sample(step: Int, writer: u64, value: u64, first: Int, size: Int, tag: u32 = 
   Entry { step, writer, value, shape: Shape.new(Extent { first, last: first + size - 1 }, tag) }
 }
 
-fn Chunk.entries(self) -> List<Entry> {
-  List.filled_by(@size, i => {
-    Entry { step: @step(i), writer: @writer(i), value: @value(i), shape: @shape(i) }
-  })
-}
-
 // Checks a chunk's entries, and its searches for an extent, both before and after packing.
 fn expect_round_trip(entries: [Entry], wanted: Extent = Extent { first: 0, last: 0 }) {
   var arena = Arena.new()
   header = pack(entries, edit arena)
+  var touched = ByteSet.empty()
+  for entry in entries { touched.add(entry.shape.extent()) }
+  expect Chunk.packed(header, entries.size, arena).touched() == touched
+
   for chunk in [Chunk.unpacked(entries), Chunk.packed(header, entries.size, arena)] {
-    expect chunk.entries() == entries
+    expect List.filled_by(chunk.size, i => chunk.entry(i)) == entries
     for start in 0..entries.size by batch_size {
       extents = entries[start..start + batch_size].map(entry => entry.shape.extent())
       expect chunk.overlapping(start, wanted) == masks.bitmask_x32(k => extents[k].overlaps(wanted))

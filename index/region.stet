@@ -26,7 +26,7 @@ data Closed { header: Header, first_order: Int, summary: SetId }
 // entries.
 pub type Region {
   pub readonly number: u64,
-  open: List<Entry>,
+  pub readonly open: List<Entry>,
   room: Size,
   first_step: Int,
   open_first: Stamp,
@@ -48,17 +48,22 @@ pub fn Region.new(number: u64, first: Stamp) -> Region {
 }
 
 // Adds an entry, which has to be later than all the others.
-pub inline fn Region.add(edit self, edit storage: Storage, entry: Entry, order: Size) {
-  if @open.size == @room { @make_room(edit storage, Stamp { step: entry.step, order }) }
+pub inline fn Region.add(edit self, entry: Entry, edit storage: Storage) {
+  if @open.size == @room { @make_room(edit storage, storage.stamp_of(entry)) }
   @open.push(entry)
+}
+
+// Starts to load the memory that the next few entries will go in.
+pub inline fn Region.prefetch_end(self) {
+  @open.prefetch(@open.size)
+  @open.prefetch(@open.size + 2)
 }
 
 fn Region.make_room(edit self, edit storage: Storage, next: Stamp) {
   hint.no_inline()
   if @room == capacity(@closed.size) {
     header = pack(@open, edit storage.chunks)
-    var touched = ByteSet.empty()
-    for entry in @open { touched.add(entry.shape.extent()) }
+    touched = Chunk.packed(header, @open.size, storage.chunks).touched()
     summary = storage.sets.add(touched, @closed.last()?.summary)
     @closed.push(Closed { header, first_order: @open_first.order, summary })
     @summaries.update(edit storage.sets, @closed.size, number => @closed[number].summary)
@@ -70,10 +75,17 @@ fn Region.make_room(edit self, edit storage: Storage, next: Stamp) {
   @open.reserve_exact(@room - @open.size)
 }
 
+// A region's stores, for searching. `open` is the region's open chunk, followed by any entries that
+// are still to be added to it.
+pub type Timeline { region: read Region, open: [Entry], storage: read Storage }
+
+pub inline fn Timeline.new(region: Region, open: [Entry], storage: Storage) -> Timeline {
+  Timeline { region, open, storage }
+}
+
 // Returns the last entry before a cut that overlaps an extent.
-pub inline fn Region.last_entry<T: Plain>(
+pub inline fn Timeline.last_entry<T: Plain>(
   self,
-  storage: Storage,
   extent: Extent,
   cut: Stamp,
   describe: fn(Chunk, Index) -> T,
@@ -82,9 +94,9 @@ pub inline fn Region.last_entry<T: Plain>(
 
   // In the chunk that the cut divides, the entries that overlap may all come too late.
   while found is none {
-    end = try @last_chunk_before(storage, end, set => set.has_any(extent))
-    chunk = @chunk(storage, end)
-    chunk.each_before(@count_before(storage, end, chunk, cut), extent, index => {
+    end = try @last_chunk_before(end, set => set.has_any(extent))
+    chunk = @chunk(end)
+    chunk.each_before(@count_before(end, chunk, cut), extent, index => {
       found = describe(chunk, index)
       false
     })
@@ -95,36 +107,34 @@ pub inline fn Region.last_entry<T: Plain>(
 
 // Visits the entries between two cuts that overlap an extent, oldest first, for as long as `visit`
 // returns true.
-pub inline fn Region.scan(
+pub inline fn Timeline.scan(
   self,
-  storage: Storage,
   extent: Extent,
   since: Stamp,
   until: Stamp,
   visit: fn(Chunk, Index) -> Bool,
 ) {
   var next: Size = max(@chunks_begun(since) - 1, 0)
-  while @first_chunk_from(storage, next, extent) is some(number) {
+  while @first_chunk_from(next, extent) is some(number) {
     if not @first_stamp(number).is_before(until) { return }
-    chunk = @chunk(storage, number)
-    start = @count_before(storage, number, chunk, since)
-    end = @count_before(storage, number, chunk, until)
+    chunk = @chunk(number)
+    start = @count_before(number, chunk, since)
+    end = @count_before(number, chunk, until)
     if not chunk.each_between(start, end, extent, index => visit(chunk, index)) { return }
     next = number + 1
   }
 }
 
 // Returns what had been written to a word of up to eight bytes by a cut, and a mask of those bits.
-pub inline fn Region.read_word(self, storage: Storage, word: Extent, cut: Stamp) -> (u64, u64) {
+pub inline fn Timeline.read_word(self, word: Extent, cut: Stamp) -> (u64, u64) {
   var value: u64 = 0, known: u64 = 0, missing = u8((1 << word.size()) - 1)
   var end = @chunks_begun(cut)
   while missing != 0 {
-    end = @last_chunk_before(storage, end, set => set.eight_from(word.first) & missing != 0)
-      else break
-    chunk = @chunk(storage, end)
-    chunk.each_before(@count_before(storage, end, chunk, cut), word, index => {
-      contents = storage.contents(chunk, index)
-      (bits, mask) = storage.bits_in(contents, word)
+    end = @last_chunk_before(end, set => set.eight_from(word.first) & missing != 0) else break
+    chunk = @chunk(end)
+    chunk.each_before(@count_before(end, chunk, cut), word, index => {
+      contents = @storage.contents(chunk, index)
+      (bits, mask) = @storage.bits_in(contents, word)
       (value, known) = (value | (bits & ~known), known | mask)
       common = contents.extent.intersection(word)
       missing &= ~u8(((1 << common.size()) - 1) << (common.first - word.first))
@@ -137,18 +147,17 @@ pub inline fn Region.read_word(self, storage: Storage, word: Extent, cut: Stamp)
 
 // Visits each entry that's the last before a cut to write some byte of an extent, newest first.
 // Returns whether they cover all of it.
-pub inline fn Region.each_visible(
+pub inline fn Timeline.each_visible(
   self,
-  storage: Storage,
   extent: Extent,
   cut: Stamp,
   visit: fn(Chunk, Index),
 ) -> Bool {
   var missing = ByteSet.of(extent), missing_count: Int = extent.size(), end = @chunks_begun(cut)
   while missing_count > 0 {
-    end = @last_chunk_before(storage, end, set => set.meets(missing)) else return false
-    chunk = @chunk(storage, end)
-    chunk.each_before(@count_before(storage, end, chunk, cut), extent, index => {
+    end = @last_chunk_before(end, set => set.meets(missing)) else return false
+    chunk = @chunk(end)
+    chunk.each_before(@count_before(end, chunk, cut), extent, index => {
       count = missing.remove(chunk.shape(index).extent())
       if count > 0 { visit(chunk, index) }
       missing_count -= count
@@ -160,27 +169,21 @@ pub inline fn Region.each_visible(
 }
 
 // Counts the chunks that have an entry before a cut.
-inline fn Region.chunks_begun(self, cut: Stamp) -> Size {
-  if @open_first.is_before(cut) { return @closed.size + 1 }
-  if @closed.is_empty() or cut.step < @first_step { return 0 }
+inline fn Timeline.chunks_begun(self, cut: Stamp) -> Size {
+  if @region.open_first.is_before(cut) { return @region.closed.size + 1 }
+  if @region.closed.is_empty() or cut.step < @region.first_step { return 0 }
 
-  guess = interpolate(cut.step, @first_step, @open_first.step, @closed.size)
-  @closed.prefetch(guess - 1)
-  @closed.prefetch(guess + 1)
-  gallop(guess, @closed.size, number => @first_stamp(number).is_before(cut))
+  guess = interpolate(cut.step, @region.first_step, @region.open_first.step, @region.closed.size)
+  @region.closed.prefetch(guess - 1)
+  @region.closed.prefetch(guess + 1)
+  gallop(guess, @region.closed.size, number => @first_stamp(number).is_before(cut))
 }
 
 // Counts a chunk's entries that are before a cut.
-inline fn Region.count_before(
-  self,
-  storage: Storage,
-  number: Size,
-  chunk: Chunk,
-  cut: Stamp,
-) -> Index {
+inline fn Timeline.count_before(self, number: Size, chunk: Chunk, cut: Stamp) -> Index {
   first = @first_stamp(number)
   if not first.is_before(cut) { return 0 }
-  last_step = if number < @closed.size {
+  last_step = if number < @region.closed.size {
     @first_stamp(number + 1).step
   } else {
     chunk.step(chunk.size - 1)
@@ -190,38 +193,37 @@ inline fn Region.count_before(
 
   count = chunk.count_before(cut.step, interpolate(cut.step, first.step, last_step, chunk.size))
   if cut.order == 0 { return count }
-  bisect(count, chunk.size, index => storage.stamp(chunk, index).is_before(cut))
+  bisect(count, chunk.size, index => @storage.stamp_of(chunk.entry(index)).is_before(cut))
 }
 
 // The open chunk has no summary yet, so these two never skip it.
-inline fn Region.last_chunk_before(
-  self,
-  storage: Storage,
-  end: Size,
-  is_wanted: fn(ByteSet) -> Bool,
-) -> Size? {
-  if end > @closed.size { return @closed.size }
-  @summaries.last_before(end, n => @closed[n].summary, id => is_wanted(storage.sets.get(id)))
+inline fn Timeline.last_chunk_before(self, end: Size, is_wanted: fn(ByteSet) -> Bool) -> Size? {
+  if end > @region.closed.size { return @region.closed.size }
+  @region.summaries.last_before(
+    end,
+    n => @region.closed[n].summary,
+    id => is_wanted(@storage.sets.get(id)),
+  )
 }
 
-inline fn Region.first_chunk_from(self, storage: Storage, start: Size, extent: Extent) -> Size? {
-  if start > @closed.size { return none }
-  found = @summaries.first_from(
+inline fn Timeline.first_chunk_from(self, start: Size, extent: Extent) -> Size? {
+  if start > @region.closed.size { return none }
+  found = @region.summaries.first_from(
     start,
-    @closed.size,
-    n => @closed[n].summary,
-    id => { storage.sets.get(id).has_any(extent) },
+    @region.closed.size,
+    n => @region.closed[n].summary,
+    id => { @storage.sets.get(id).has_any(extent) },
   )
 
-  found else @closed.size
+  found else @region.closed.size
 }
 
-inline fn Region.first_stamp(self, number: Size) -> Stamp {
-  closed = @closed.get(number) else return @open_first
+inline fn Timeline.first_stamp(self, number: Size) -> Stamp {
+  closed = @region.closed.get(number) else return @region.open_first
   Stamp { step: closed.header.first_step(), order: closed.first_order }
 }
 
-inline fn Region.chunk(self, storage: Storage, number: Size) -> Chunk {
-  closed = @closed.get(number) else return Chunk.unpacked(@open)
-  Chunk.packed(closed.header, capacity(number), storage.chunks)
+inline fn Timeline.chunk(self, number: Size) -> Chunk {
+  closed = @region.closed.get(number) else return Chunk.unpacked(@open)
+  Chunk.packed(closed.header, capacity(number), @storage.chunks)
 }

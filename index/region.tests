@@ -12,19 +12,21 @@ fn busy_region() -> Filed {
   var region = Region.new(0, stamp(0)), storage = Storage.new()
   for step in 0..2000 {
     shape = Shape.new(only(if step is 40 | 900 { 200 } else { 0 }), 0)
-    region.add(edit storage, Entry { step, writer: 0, value: 1, shape }, 0)
+    region.add(Entry { step, writer: 0, value: 1, shape }, edit storage)
   }
 
   Filed { region, storage }
 }
 
+fn Filed.timeline(self) -> Timeline { Timeline.new(@region, @region.open, @storage) }
+
 fn Filed.last_step(self, extent: Extent, cut: Int) -> Int? {
-  @region.last_entry(@storage, extent, stamp(cut), (chunk, index) => chunk.step(index))
+  @timeline().last_entry(extent, stamp(cut), (chunk, index) => chunk.step(index))
 }
 
 fn Filed.steps_between(self, extent: Extent, since: Int, until: Int) -> List<Int> {
   var steps = List<Int>()
-  @region.scan(@storage, extent, stamp(since), stamp(until), (chunk, index) => {
+  @timeline().scan(extent, stamp(since), stamp(until), (chunk, index) => {
     steps.push(chunk.step(index))
     true
   })
@@ -34,7 +36,7 @@ fn Filed.steps_between(self, extent: Extent, since: Int, until: Int) -> List<Int
 
 fn Filed.last_steps(self, extent: Extent, cut: Int) -> List<(Int, Int)> {
   var found = List<(Int, Int)>()
-  _ = @region.each_visible(@storage, extent, stamp(cut), (chunk, index) => {
+  _ = @timeline().each_visible(extent, stamp(cut), (chunk, index) => {
     found.push((chunk.shape(index).first(), chunk.step(index)))
   })
 
@@ -72,7 +74,7 @@ test "chunks that can't change the answer aren't unpacked" {
   }
 
   word = Extent { first: 199, last: 200 }
-  expect region.region.read_word(region.storage, word, stamp(500)) == (0x100, 0xff00)
+  expect region.timeline().read_word(word, stamp(500)) == (0x100, 0xff00)
   expect region.last_step(only(200), 500) == 40
   expect region.last_step(only(7), 500) is none
   expect region.steps_between(only(200), 0, 1000) == [40, 900]

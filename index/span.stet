@@ -8,6 +8,8 @@ pub type Offset = Int where 0 <= it < region_size
 // One or more neighboring bytes of a region. Both ends are included.
 pub data Extent { first: Offset, last: Offset } where first <= last
 
+pub const whole_region = Extent { first: 0, last: region_size - 1 }
+
 pub fn Extent.size(self) -> Size { @last - @first + 1 }
 
 pub fn Extent.overlaps(self, other: Extent) -> Bool {
@@ -62,10 +64,4 @@ pub fn Span.piece(self, number: Size) -> Piece {
     extent: Extent { first: first - base, last: last - base },
     lead: first - start,
   }
-}
-
-// Returns the span's piece in a region, if it reaches that region.
-pub fn Span.piece_in(self, region: u64) -> Piece? {
-  number = try region.checked_sub(@address / region_size)
-  if number < u64(@piece_count()) { @piece(Int(number)) } else { none }
 }

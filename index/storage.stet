@@ -54,37 +54,46 @@ pub fn Storage.spill(
   Entry { step: stamp.step, writer, value: @keep(record), shape: Shape.new(piece.extent, spilled) }
 }
 
-inline fn Storage.spilled_field(self, chunk: Chunk, index: Index, number: Int) -> u64 {
-  @payloads.at(Int(chunk.value(index))).load_le64(8 * number)
+inline fn Storage.spilled_field(self, value: u64, number: Int) -> u64 {
+  @payloads.at(Int(value)).load_le64(8 * number)
 }
 
-pub fn Storage.stamp(self, chunk: Chunk, index: Index) -> Stamp {
-  write = @write(0, chunk, index)
-  Stamp { step: write.step, order: write.order }
+pub inline fn Storage.stamp_of(self, entry: Entry) -> Stamp {
+  store = @store_of(0, entry)
+  Stamp { step: store.step, order: store.order }
 }
 
 // A store, apart from its bytes.
 pub data Store { step: Int, order: Size, writer: u64, address: u64, size: Size }
 
 // Describes the whole store that an entry of a region is a part of.
-pub inline fn Storage.write(self, region: u64, chunk: Chunk, index: Index) -> Store {
-  (step, writer, shape) = (chunk.step(index), chunk.writer(index), chunk.shape(index))
+pub inline fn Storage.store_of(self, region: u64, entry: Entry) -> Store {
+  Entry { step, writer, value, shape } = entry
   if shape.tag() == spilled {
-    (order, size) = (Int(@spilled_field(chunk, index, 1)), Int(@spilled_field(chunk, index, 3)))
-    return Store { step, order, writer, address: @spilled_field(chunk, index, 2), size }
+    (order, size) = (Int(@spilled_field(value, 1)), Int(@spilled_field(value, 3)))
+    return Store { step, order, writer, address: @spilled_field(value, 2), size }
   }
 
   address = region * region_size + u64(shape.first())
   Store { step, order: Int(shape.tag() / 2), writer, address, size: shape.size() }
 }
 
+// Does the same for a chunk's entry, and only loads its value if it has to.
+pub inline fn Storage.store_at(self, region: u64, chunk: Chunk, index: Index) -> Store {
+  (step, writer, shape) = (chunk.step(index), chunk.writer(index), chunk.shape(index))
+  value = if shape.tag() == spilled { chunk.value(index) } else { 0 }
+  @store_of(region, Entry { step, writer, value, shape })
+}
+
 // What an entry wrote. Its value is never a spilled one.
 pub data Contents { extent: Extent, value: u64 }
 
 pub inline fn Storage.contents(self, chunk: Chunk, index: Index) -> Contents {
-  shape = chunk.shape(index)
-  value = if shape.tag() == spilled { @spilled_field(chunk, index, 0) } else { chunk.value(index) }
-  Contents { extent: shape.extent(), value }
+  (shape, value) = (chunk.shape(index), chunk.value(index))
+  Contents {
+    extent: shape.extent(),
+    value: if shape.tag() == spilled { @spilled_field(value, 0) } else { value },
+  }
 }
 
 pub inline fn Storage.prefetch(self, contents: Contents) {

@@ -1,6 +1,6 @@
 // Finds the nearest of a region's chunks that touched some given bytes, in logarithmic time.
 import ./byte_set { ByteSet }
-import ./span { Extent, region_size }
+import ./span { whole_region }
 
 const fan_out = 16
 
@@ -11,7 +11,7 @@ pub type SetId = Size
 // every byte, so those sets are shared.
 pub type Sets { all: List<ByteSet>, full: SetId? }
 
-const every_byte = ByteSet.of(Extent { first: 0, last: region_size - 1 })
+const every_byte = ByteSet.of(whole_region)
 
 pub fn Sets.new() -> Sets { Sets { all: [], full: none } }
 

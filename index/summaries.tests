@@ -1,5 +1,5 @@
 import random
-import ./span { Offset }
+import ./span { Extent, Offset }
 
 fn only(offset: Offset) -> ByteSet { ByteSet.of(Extent { first: offset, last: offset }) }
 
