@@ -6,8 +6,12 @@
 
 pub module
 
+part periods
+
+import parallel
 import ./index/chunk { Chunk, Entry, Index }
 import ./index/image { Image }
+import ./index/region { Batch }
 import ./index/regions { Regions }
 import ./index/span { Extent, Piece, Span, fits, region_size }
 import ./index/storage { Contents, Stamp, Storage, simple_shape }
@@ -248,44 +252,12 @@ pub fn History.periods_holding(
   for number in 0..span.piece_count() {
     piece = span.piece(number)
     for period in periods.take() {
-      @narrow_period(period, piece, piece.share_of(value), since, until, edit periods)
+      found = @narrow_period(period, piece, piece.share_of(value), since, until)
+      if periods.is_empty() { periods = found } else { periods.append(found) }
     }
   }
 
   periods
-}
-
-// Adds to `found` the parts of a period for which a piece held a value. `since` and `until` stand
-// for the period's open ends.
-simd fn History.narrow_period(
-  self,
-  period: Period,
-  piece: Piece,
-  value: [u8],
-  since: When,
-  until: When,
-  edit found: List<Period>,
-) {
-  start = cut_at(if period.began_by is some(write) { :after(write) } else { since })
-  end = cut_at(if period.ended_by is some(write) { :before(write) } else { until })
-  var held = List.filled(value.size, u8(0))
-  @read_piece(piece, start, edit held)
-
-  var is_holding = held == value, began_by = period.began_by
-  @regions.search(piece.region, @storage, timeline => {
-    timeline.scan(piece.extent, start, end, (chunk, index) => {
-      @storage.copy_into(@storage.contents(chunk, index), piece.extent, edit held)
-      if (held == value) != is_holding {
-        write = @whole_write(piece, chunk, index)
-        if is_holding { found.push(Period { began_by, ended_by: write }) } else { began_by = write }
-        is_holding = not is_holding
-      }
-
-      true
-    })
-  })
-
-  if is_holding { found.push(Period { began_by, ended_by: period.ended_by }) }
 }
 
 simd fn History.previous_in(self, piece: Piece, cut: Stamp) -> Write? {
@@ -347,7 +319,11 @@ simd fn History.read_piece(self, piece: Piece, cut: Stamp, edit bytes: [u8]) {
     visible.reserve(min(bytes.size, 256))
     is_covered = timeline.each_visible(piece.extent, cut, (chunk, index) => {
       contents = @storage.contents(chunk, index)
-      @storage.prefetch(contents)
+      common = contents.extent.intersection(piece.extent)
+      for offset in [common.first, (common.first + common.last) / 2, common.last] {
+        @storage.prefetch(contents, offset)
+      }
+
       visible.push(contents)
     })
   })

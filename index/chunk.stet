@@ -244,6 +244,17 @@ pub inline fn Chunk.matching(self, start: Index, extent: Extent) -> u32 {
   @select(start, (first, last) => (first == low) & (last == high))
 }
 
+// Does the same for whether its tag is odd.
+pub inline fn Chunk.odd_tags(self, start: Index) -> u32 {
+  if not @bytes.is_empty() and @header.widths.tag == 0 {
+    return 0 -% (@header.base.shape.tag() & 1)
+  }
+
+  var found: u32 = 0
+  for k in 0..min(@size - start, batch_size) { found |= (@shape(start + k).tag() & 1) << k }
+  found
+}
+
 inline fn Chunk.select(self, start: Index, is_wanted: fn(i16, i16) -> Bool) -> u32 {
   if @bytes.is_empty() {
     var found: u32 = 0
@@ -303,6 +314,13 @@ pub inline fn Chunk.prefetch(self, start: Index, end: Index) {
   }
 }
 
+// Starts to load every entry's extent and value.
+pub inline fn Chunk.prefetch_contents(self) {
+  for index in 0..@open.size by 2 { @open.prefetch(index) }
+  for at in 0..@steps_at() by 64 { @bytes.prefetch(at) }
+  for at in @values_at()..@tags_at() by 64 { @bytes.prefetch(at) }
+}
+
 // Visits the entries before `end` that overlap an extent, newest first, while `visit` returns true.
 pub inline fn Chunk.each_before(self, end: Index, extent: Extent, visit: fn(Index) -> Bool) {
   var rest = end
@@ -341,4 +359,12 @@ pub inline fn Chunk.each_between(
 // Returns those of a batch's bits that are in `start..end`.
 pub inline fn bits_between(start: Int, end: Int) -> u32 {
   (u32.max_value() <<% max(start, 0)) & (u32.max_value() >> max(batch_size - end, 0))
+}
+
+pub inline fn each_bit(bits: u32, visit: fn(masks.Lane32)) {
+  var rest = bits
+  while rest != 0 {
+    visit(rest.trailing_zeros())
+    rest &= rest - 1
+  }
 }

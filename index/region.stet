@@ -4,7 +4,7 @@
 // then are those whose stamps are before it.
 import hint
 import ./byte_set { ByteSet }
-import ./chunk { Chunk, Entry, Header, Index, batch_size, pack }
+import ./chunk { Chunk, Entry, Header, Index, batch_size, bits_between, each_bit, pack }
 import ./search { bisect, gallop, interpolate }
 import ./span { Extent }
 import ./storage { Stamp, Storage }
@@ -114,15 +114,9 @@ pub inline fn Timeline.scan(
   until: Stamp,
   visit: fn(Chunk, Index) -> Bool,
 ) {
-  var next: Size = max(@chunks_begun(since) - 1, 0)
-  while @first_chunk_from(next, extent) is some(number) {
-    if not @first_stamp(number).is_before(until) { return }
-    chunk = @chunk(number)
-    start = @count_before(number, chunk, since)
-    end = @count_before(number, chunk, until)
-    if not chunk.each_between(start, end, extent, index => visit(chunk, index)) { return }
-    next = number + 1
-  }
+  @each_chunk(extent, since, until, (_, chunk, start, end) => {
+    chunk.each_between(start, end, extent, index => visit(chunk, index))
+  })
 }
 
 // Returns what had been written to a word of up to eight bytes by a cut, and a mask of those bits.
@@ -166,6 +160,129 @@ pub inline fn Timeline.each_visible(
   }
 
   true
+}
+
+// Some of the entries in one batch of a chunk. Bit k stands for the one at `start + k`.
+pub data Batch { chunk: Size, start: u16, chosen: u32 }
+
+// How many chunks are worth giving to another core.
+const stage_size = 96
+
+// Adds cuts that divide the time between two others into stages of equal work, if it's long enough.
+pub fn Timeline.divide(self, since: Stamp, until: Stamp, edit cuts: List<Stamp>) {
+  if @region.closed.size <= stage_size { return }
+  (start, end) = (@chunks_begun(since), @chunks_begun(until))
+  stride = max(stage_size, (end - start).ceil_div(16))
+  for number in start + stride..end by stride { cuts.push(@first_stamp(number)) }
+}
+
+// Returns the entries between two cuts that overlap an extent, and starts to load what they wrote.
+pub inline fn Timeline.batches(self, extent: Extent, since: Stamp, until: Stamp) -> List<Batch> {
+  var batches = List<Batch>()
+  @each_chunk(extent, since, until, (number, chunk, start, end) => {
+    if number + 1 < small_chunk_count and number < @region.closed.size {
+      @chunk(number + 1).prefetch_contents()
+    }
+
+    for batch in (start & -batch_size)..end by batch_size {
+      chosen = chunk.overlapping(batch, extent) & bits_between(start - batch, end - batch)
+      if chosen == 0 { continue }
+      batches.push(Batch { chunk: number, start: u16(batch), chosen })
+      each_bit(chosen & ~chunk.matching(batch, extent), k => {
+        @storage.prefetch(@storage.contents(chunk, batch + k), extent.first)
+      })
+    }
+
+    true
+  })
+
+  batches
+}
+
+// Of all the writes to an extent in some time, keeps those after which it began or ceased to hold
+// the wanted value. `held` is what it held before them.
+pub inline fn Timeline.keep_changes(
+  self,
+  edit batches: [Batch],
+  extent: Extent,
+  edit held: [u8],
+  wanted: [u8],
+) {
+  var is_holding = held == wanted
+  for edit batch in batches {
+    chunk = @chunk(batch.chunk)
+    var holding: u32 = 0
+    each_bit(batch.chosen, k => {
+      @storage.copy_into(@storage.contents(chunk, batch.start + k), extent, edit held)
+      holding |= u32(held == wanted) << k
+    })
+
+    batch.chosen = changes_among(batch.chosen, holding, edit is_holding)
+  }
+}
+
+// Does the same for a word of up to eight bytes.
+pub inline fn Timeline.keep_word_changes(
+  self,
+  edit batches: [Batch],
+  word: Extent,
+  before: u64,
+  wanted: u64,
+) {
+  var held = before, is_holding = before == wanted
+  for edit batch in batches {
+    chunk = @chunk(batch.chunk)
+    exact = chunk.matching(batch.start, word) & ~chunk.odd_tags(batch.start)
+    var holding: u32 = 0
+    each_bit(batch.chosen, k => {
+      if (exact >> k) & 1 == 1 {
+        held = chunk.value(batch.start + k)
+      } else {
+        (bits, mask) = @storage.bits_in(@storage.contents(chunk, batch.start + k), word)
+        held = (held & ~mask) | bits
+      }
+
+      holding |= u32(held == wanted) << k
+    })
+
+    batch.chosen = changes_among(batch.chosen, holding, edit is_holding)
+  }
+}
+
+// Returns the writes whose bit in `holding` differs from that of the write before. `is_holding` is
+// the bit before the first, and becomes that of the last.
+inline fn changes_among(writes: u32, holding: u32, edit is_holding: Bool) -> u32 {
+  // The sum carries each write's bit across the gap to the next write.
+  carried = u64(~writes) + 2 * u64(holding) + u64(is_holding)
+  is_holding = carried >> 32 != 0
+  (u32.wrap(carried) & writes) ^ holding
+}
+
+pub inline fn Timeline.each_chosen(self, batches: [Batch], visit: fn(Chunk, Index)) {
+  for batch in batches {
+    if batch.chosen == 0 { continue }
+    chunk = @chunk(batch.chunk)
+    each_bit(batch.chosen, k => visit(chunk, batch.start + k))
+  }
+}
+
+// Visits the chunks that may have written to an extent between two cuts, oldest first, while
+// `visit` returns true. Each comes with its number, and the range of its entries that are between
+// the cuts.
+inline fn Timeline.each_chunk(
+  self,
+  extent: Extent,
+  since: Stamp,
+  until: Stamp,
+  visit: fn(Size, Chunk, Index, Index) -> Bool,
+) {
+  var next: Size = max(@chunks_begun(since) - 1, 0)
+  while @first_chunk_from(next, extent) is some(number) and @first_stamp(number).is_before(until) {
+    chunk = @chunk(number)
+    (start, end) = (@count_before(number, chunk, since), @count_before(number, chunk, until))
+    if not visit(number, chunk, start, end) { return }
+    next = number + 1
+  }
 }
 
 // Counts the chunks that have an entry before a cut.

@@ -96,12 +96,10 @@ pub inline fn Storage.contents(self, chunk: Chunk, index: Index) -> Contents {
   }
 }
 
-pub inline fn Storage.prefetch(self, contents: Contents) {
+// Starts to load what was written at an offset, or from the start if that's later.
+pub inline fn Storage.prefetch(self, contents: Contents, offset: Int) {
   if contents.extent.size() <= 8 { return }
-  bytes = @payloads.at(Int(contents.value))
-  bytes.prefetch(0)
-  bytes.prefetch(contents.extent.size() / 2)
-  bytes.prefetch(contents.extent.size() - 1)
+  @payloads.at(Int(contents.value)).prefetch(max(offset - contents.extent.first, 0))
 }
 
 // Returns what was written to a word of up to eight bytes, and a mask of the bits that were.

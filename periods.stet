@@ -1,0 +1,96 @@
+// Finds the periods for which memory held a value.
+part of writehistory
+
+// The writes between two cuts after which a piece began or ceased to hold a value.
+type Changes { was_holding: Bool, batches: List<Batch> }
+
+fn Changes.periods_begun(self) -> Size {
+  (@batches.sum(batch => batch.chosen.count_ones()) + Int(not @was_holding)) / 2
+}
+
+// Returns the parts of a period for which a piece held a value. `since` and `until` stand for the
+// period's open ends.
+fn History.narrow_period(
+  self,
+  period: Period,
+  piece: Piece,
+  value: [u8],
+  since: When,
+  until: When,
+) -> List<Period> {
+  start = cut_at(if period.began_by is some(write) { :after(write) } else { since })
+  end = cut_at(if period.ended_by is some(write) { :before(write) } else { until })
+
+  // A long search is divided into stages, which run on several cores.
+  var cuts: List<Stamp> = [start]
+  @regions.search(piece.region, @storage, timeline => timeline.divide(start, end, edit cuts))
+  cuts.push(end)
+  stages = parallel.filled_by(cuts.size - 1, i => @changes(piece, value, cuts[i], cuts[i + 1]))
+
+  // Each stage fills in the periods that begin in it.
+  var bounds: List<Int> = [Int(stages[0].was_holding)]
+  for i, stage in stages { bounds.push(bounds[i] + stage.periods_begun()) }
+  var found = List.filled(bounds[stages.size], Period { began_by: none, ended_by: none })
+  earlier_ends = parallel.map_parts(edit found, bounds, (i, edit periods) => {
+    @describe_changes(piece, stages[i], edit periods)
+  })
+
+  for i, write in earlier_ends {
+    if write is not none { found[bounds[i] - 1].ended_by = write }
+  }
+
+  if stages[0].was_holding { found[0].began_by = period.began_by }
+  if edit found.last() is some(last) and last.ended_by is none { last.ended_by = period.ended_by }
+  found
+}
+
+simd fn History.changes(self, piece: Piece, value: [u8], since: Stamp, until: Stamp) -> Changes {
+  var batches = List<Batch>()
+  if value.size <= 8 {
+    (held, wanted) = (@word_in(piece, since), value.load_le64_padded())
+    @regions.search(piece.region, @storage, timeline => {
+      batches = timeline.batches(piece.extent, since, until)
+      timeline.keep_word_changes(edit batches, piece.extent, held, wanted)
+    })
+
+    return Changes { was_holding: held == wanted, batches }
+  }
+
+  var held = List.filled(value.size, u8(0))
+  @read_piece(piece, since, edit held)
+  was_holding = held == value
+  @regions.search(piece.region, @storage, timeline => {
+    batches = timeline.batches(piece.extent, since, until)
+    timeline.keep_changes(edit batches, piece.extent, edit held, value)
+  })
+
+  Changes { was_holding, batches }
+}
+
+// Fills in the periods that some changes begin. Returns the write that ended an earlier period, if
+// one of them did.
+simd fn History.describe_changes(
+  self,
+  piece: Piece,
+  changes: Changes,
+  edit periods: [Period],
+) -> Write? {
+  var earlier_end: Write? = none, count = 0, is_holding = changes.was_holding
+  @regions.search(piece.region, @storage, timeline => {
+    timeline.each_chosen(changes.batches, (chunk, index) => {
+      write = @whole_write(piece, chunk, index)
+      if not is_holding {
+        periods[count].began_by = write
+        count += 1
+      } else if count > 0 {
+        periods[count - 1].ended_by = write
+      } else {
+        earlier_end = write
+      }
+
+      is_holding = not is_holding
+    })
+  })
+
+  earlier_end
+}
