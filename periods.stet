@@ -2,10 +2,10 @@
 part of writehistory
 
 // The writes between two cuts after which a piece began or ceased to hold a value.
-type Changes { was_holding: Bool, batches: List<Batch> }
+type Changes { was_holding: Bool, choices: List<Choice> }
 
 fn Changes.periods_begun(self) -> Size {
-  (@batches.sum(batch => batch.chosen.count_ones()) + Int(not @was_holding)) / 2
+  (@choices.sum(choice => choice.lanes.count_ones()) + Int(not @was_holding)) / 2
 }
 
 // Returns the parts of a period for which a piece held a value. `since` and `until` stand for the
@@ -45,26 +45,26 @@ fn History.narrow_period(
 }
 
 simd fn History.changes(self, piece: Piece, value: [u8], since: Stamp, until: Stamp) -> Changes {
-  var batches = List<Batch>()
+  var choices = List<Choice>()
   if value.size <= 8 {
     (held, wanted) = (@word_in(piece, since), value.load_le64_padded())
     @regions.search(piece.region, @storage, timeline => {
-      batches = timeline.batches(piece.extent, since, until)
-      timeline.keep_word_changes(edit batches, piece.extent, held, wanted)
+      choices = timeline.choose(piece.extent, since, until)
+      timeline.keep_word_changes(edit choices, piece.extent, held, wanted)
     })
 
-    return Changes { was_holding: held == wanted, batches }
+    return Changes { was_holding: held == wanted, choices }
   }
 
   var held = List.filled(value.size, u8(0))
   @read_piece(piece, since, edit held)
   was_holding = held == value
   @regions.search(piece.region, @storage, timeline => {
-    batches = timeline.batches(piece.extent, since, until)
-    timeline.keep_changes(edit batches, piece.extent, edit held, value)
+    choices = timeline.choose(piece.extent, since, until)
+    timeline.keep_changes(edit choices, piece.extent, edit held, value)
   })
 
-  Changes { was_holding, batches }
+  Changes { was_holding, choices }
 }
 
 // Fills in the periods that some changes begin. Returns the write that ended an earlier period, if
@@ -77,8 +77,8 @@ simd fn History.describe_changes(
 ) -> Write? {
   var earlier_end: Write? = none, count = 0, is_holding = changes.was_holding
   @regions.search(piece.region, @storage, timeline => {
-    timeline.each_chosen(changes.batches, (chunk, index) => {
-      write = @whole_write(piece, chunk, index)
+    timeline.each_chosen(changes.choices, (batch, k) => {
+      write = @whole_write(piece, batch, k)
       if not is_holding {
         periods[count].began_by = write
         count += 1

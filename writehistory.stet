@@ -9,9 +9,9 @@ pub module
 part periods
 
 import parallel
-import ./index/chunk { Chunk, Entry, Index }
+import ./index/chunk { Batch, Entry, Lane }
 import ./index/image { Image }
-import ./index/region { Batch }
+import ./index/region { Choice }
 import ./index/regions { Regions }
 import ./index/span { Extent, Piece, Span, fits, region_size }
 import ./index/storage { Contents, Stamp, Storage, simple_shape }
@@ -263,8 +263,7 @@ pub fn History.periods_holding(
 simd fn History.previous_in(self, piece: Piece, cut: Stamp) -> Write? {
   var found: Write? = none
   @regions.search(piece.region, @storage, timeline => {
-    found =
-      timeline.last_entry(piece.extent, cut, (chunk, index) => @whole_write(piece, chunk, index))
+    found = timeline.last_entry(piece.extent, cut, (batch, k) => @whole_write(piece, batch, k))
   })
 
   found
@@ -273,8 +272,8 @@ simd fn History.previous_in(self, piece: Piece, cut: Stamp) -> Write? {
 simd fn History.next_in(self, piece: Piece, cut: Stamp) -> Write? {
   var found: Write? = none
   @regions.search(piece.region, @storage, timeline => {
-    timeline.scan(piece.extent, cut, cut_at(:end), (chunk, index) => {
-      found = @whole_write(piece, chunk, index)
+    timeline.scan(piece.extent, cut, cut_at(:end), (batch, k) => {
+      found = @whole_write(piece, batch, k)
       false
     })
   })
@@ -290,9 +289,9 @@ simd fn History.add_writes(
   edit writes: List<Write>,
 ) {
   @regions.search(piece.region, @storage, timeline => {
-    timeline.scan(piece.extent, since, until, (chunk, index) => {
+    timeline.scan(piece.extent, since, until, (batch, k) => {
       // If the store and the range both begin in lower regions, one of those reports it.
-      write = @whole_write(piece, chunk, index)
+      write = @whole_write(piece, batch, k)
       if piece.lead == 0 or write.address >= piece.address() { writes.push(write) }
       true
     })
@@ -317,8 +316,8 @@ simd fn History.read_piece(self, piece: Piece, cut: Stamp, edit bytes: [u8]) {
   var visible = List<Contents>(), is_covered = false
   @regions.search(piece.region, @storage, timeline => {
     visible.reserve(min(bytes.size, 256))
-    is_covered = timeline.each_visible(piece.extent, cut, (chunk, index) => {
-      contents = @storage.contents(chunk, index)
+    is_covered = timeline.each_visible(piece.extent, cut, (batch, k) => {
+      contents = @storage.contents(batch, k)
       common = contents.extent.intersection(piece.extent)
       for offset in [common.first, (common.first + common.last) / 2, common.last] {
         @storage.prefetch(contents, offset)
@@ -336,9 +335,9 @@ simd fn History.read_piece(self, piece: Piece, cut: Stamp, edit bytes: [u8]) {
 simd fn History.add_origins(self, piece: Piece, cut: Stamp, edit origins: List<Origin>) {
   var sources: List<Origin> = [:initial], extents: List<Extent> = [piece.extent]
   @regions.search(piece.region, @storage, timeline => {
-    _ = timeline.each_visible(piece.extent, cut, (chunk, index) => {
-      sources.push(:written(@whole_write(piece, chunk, index)))
-      extents.push(chunk.shape(index).extent().intersection(piece.extent))
+    _ = timeline.each_visible(piece.extent, cut, (batch, k) => {
+      sources.push(:written(@whole_write(piece, batch, k)))
+      extents.push(batch.shape(k).extent().intersection(piece.extent))
     })
   })
 
@@ -360,9 +359,8 @@ inline fn History.each_written_piece(self, span: Span, visit: fn(Piece)) {
 }
 
 // Describes the store that an entry of a region is a part of.
-inline fn History.whole_write(self, piece: Piece, chunk: Chunk, index: Index) -> Write {
-  storage.Store { step, order, writer, address, size } =
-    @storage.store_at(piece.region, chunk, index)
+inline fn History.whole_write(self, piece: Piece, batch: Batch, k: Lane) -> Write {
+  storage.Store { step, order, writer, address, size } = @storage.store_at(piece.region, batch, k)
   Write { step, order, writer, address, size }
 }
 

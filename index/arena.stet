@@ -8,9 +8,9 @@ const largest_block = 1 << block_bits
 const stretch = 4 * huge_page
 const huge_page = 2 << 20
 
-// How many bytes after an allocation may be read, and for the latest one, overwritten. That lets
-// numbers of any width be loaded and stored eight bytes at a time.
-pub const slack = 8
+// How many bytes after an allocation may be read, and for the latest one, overwritten. That lets a
+// whole batch of entries be read or written with one check of its bounds.
+pub const slack = 2048
 
 // A block's number, and then `block_bits` bits of offset.
 pub type Position = Size

@@ -1,5 +1,5 @@
-// A chunk is a run of one region's entries. It's packed into a column for each field, in which all
-// items have the same width, so any entry can be read without those before it.
+// A chunk is a run of one region's entries, packed in batches of 32. A batch has a column for each
+// field, whose width is the same throughout the chunk, so any entry can be read by itself.
 //
 //   firsts   1 or 2 bytes each
 //   lengths  0 to 2
@@ -11,7 +11,7 @@
 // A step is kept less the chunk's first. Of any other field, a column has just the low bytes in
 // which the entries differ, and the header has the rest. All numbers are little-endian.
 import masks
-import ./arena { Arena, Position }
+import ./arena { Arena, Position, slack }
 import ./byte_set { ByteSet }
 import ./search { bisect, gallop }
 import ./span { Extent, whole_region }
@@ -39,9 +39,10 @@ pub inline fn Shape.extent(self) -> Extent { Extent { first: @first(), last: @la
 
 pub inline fn Shape.tag(self) -> u32 { u32(@bits >> 32) }
 
-// Entries are searched this many at a time.
 pub const batch_size = 32
 
+// An entry's place in its batch, and in its chunk.
+pub type Lane = masks.Lane32
 pub type Index = Int where 0 <= it <= 1 << 16
 type Width = u8 where it <= 8
 type Shift = u8 where it <= 8
@@ -61,7 +62,18 @@ data Widths {
   writer: Width,
   value: Width,
   tag: Width,
+  total: u8,
 }
+
+inline fn Widths.lengths_at(self) -> Size { batch_size * Int(@first) }
+
+inline fn Widths.steps_at(self) -> Size { @lengths_at() + batch_size * Int(@length) }
+
+inline fn Widths.writers_at(self) -> Size { @steps_at() + batch_size * Int(@step) }
+
+inline fn Widths.values_at(self) -> Size { @writers_at() + batch_size * Int(@writer) }
+
+inline fn Widths.tags_at(self) -> Size { @values_at() + batch_size * Int(@value) }
 
 // `base` is what's added to the columns' items.
 pub type Header { base: Entry, position: Position, widths: Widths }
@@ -86,7 +98,7 @@ pub simd fn pack(entries: [Entry], edit arena: Arena) -> Header {
   alignment = (firsts | 0x100).trailing_zeros()
   is_narrow = (firsts >> alignment) | lengths <= 0xff
   shift = if is_narrow { alignment } else { 0 }
-  widths = Widths {
+  var widths = Widths {
     first: if is_narrow { 1 } else { 2 },
     first_shift: u8(shift),
     length: if is_narrow { width_of(lengths) } else { 2 },
@@ -94,24 +106,22 @@ pub simd fn pack(entries: [Entry], edit arena: Arena) -> Header {
     writer: width_of(writers),
     value: width_of(values),
     tag: width_of(shapes >> 32),
+    total: 0,
   }
 
-  total = widths.first + widths.length + widths.step + widths.writer + widths.value + widths.tag
-  position = arena.allocate(entries.size * Int(total))
-  edit out = arena.at(position)
-  var at = 0
-  put_column(
-    entries,
-    widths.first,
-    edit out,
-    edit at,
-    entry => (entry.shape.bits & 0xffff) >> shift,
-  )
-  put_column(entries, widths.length, edit out, edit at, entry => entry.shape.bits >> 16)
-  put_column(entries, widths.step, edit out, edit at, entry => u64(entry.step - head.step))
-  put_column(entries, widths.writer, edit out, edit at, entry => entry.writer)
-  put_column(entries, widths.value, edit out, edit at, entry => entry.value)
-  put_column(entries, widths.tag, edit out, edit at, entry => entry.shape.bits >> 32)
+  widths.total =
+    widths.first + widths.length + widths.step + widths.writer + widths.value + widths.tag
+  position = arena.allocate(entries.size * Int(widths.total))
+  for start in 0..entries.size by batch_size {
+    batch = entries[start..][..batch_size]
+    edit out = arena.at(position)[start * Int(widths.total)..][..slack]
+    put_column(batch, edit out, 0, widths.first, it => (it.shape.bits & 0xffff) >> shift)
+    put_column(batch, edit out, widths.lengths_at(), widths.length, it => it.shape.bits >> 16)
+    put_column(batch, edit out, widths.steps_at(), widths.step, it => u64(it.step - head.step))
+    put_column(batch, edit out, widths.writers_at(), widths.writer, it => it.writer)
+    put_column(batch, edit out, widths.values_at(), widths.value, it => it.value)
+    put_column(batch, edit out, widths.tags_at(), widths.tag, it => it.shape.bits >> 32)
+  }
 
   kept_shape = (low_bytes[widths.first] << shift)
     | (low_bytes[widths.length] << 16)
@@ -128,19 +138,14 @@ pub simd fn pack(entries: [Entry], edit arena: Arena) -> Header {
 
 // Each item is stored as eight bytes, and the next overwrites those that aren't wanted.
 inline fn put_column(
-  entries: [Entry],
-  width: Width,
+  batch: [Entry],
   edit out: [u8],
-  edit at: Int,
+  column: Size,
+  width: Width,
   field: fn(Entry) -> u64,
 ) {
   if width == 0 { return }
-  for start in 0..entries.size by 8 {
-    group = entries[start..start + 8]
-    edit to = out[at..at + 7 * Int(width) + 8]
-    for k in 0..8 { to.store_le64(k * Int(width), field(group[k])) }
-    at += 8 * Int(width)
-  }
+  for k in 0..batch_size { out.store_le64(column + k * Int(width), field(batch[k])) }
 }
 
 // Reads a chunk. If it hasn't been packed yet, its entries are in `open` and `bytes` is empty.
@@ -149,7 +154,16 @@ pub type Chunk { header: read Header, bytes: [u8], open: [Entry], pub readonly s
 const no_header = Header {
   base: Entry { step: 0, writer: 0, value: 0, shape: Shape { bits: 0 } },
   position: 0,
-  widths: Widths { first: 0, first_shift: 0, length: 0, step: 0, writer: 0, value: 0, tag: 0 },
+  widths: Widths {
+    first: 0,
+    first_shift: 0,
+    length: 0,
+    step: 0,
+    writer: 0,
+    value: 0,
+    tag: 0,
+    total: 0,
+  },
 }
 
 pub inline fn Chunk.packed(header: Header, size: Index, arena: Arena) -> Chunk {
@@ -160,51 +174,111 @@ pub inline fn Chunk.unpacked(entries: [Entry]) -> Chunk {
   Chunk { header: no_header, bytes: [], open: entries, size: entries.size }
 }
 
-inline fn Chunk.steps_at(self) -> Size {
-  @size * (Int(@header.widths.first) + Int(@header.widths.length))
-}
+// Reads the entries of one batch, in the same way. The last of an open chunk may have fewer
+// than 32.
+pub type Batch { header: read Header, bytes: [u8], open: [Entry] }
 
-inline fn Chunk.writers_at(self) -> Size { @steps_at() + @size * Int(@header.widths.step) }
-
-inline fn Chunk.values_at(self) -> Size { @writers_at() + @size * Int(@header.widths.writer) }
-
-inline fn Chunk.tags_at(self) -> Size { @values_at() + @size * Int(@header.widths.value) }
-
-inline fn Chunk.item(self, column: Size, width: Width, index: Index) -> u64 {
-  @bytes.load_le64(column + index * Int(width)) & low_bytes[width]
-}
-
-pub inline fn Chunk.step(self, index: Index) -> Int {
-  if @bytes.is_empty() { return @open[index].step }
-  @header.base.step + Int(@item(@steps_at(), @header.widths.step, index))
-}
-
-pub inline fn Chunk.value(self, index: Index) -> u64 {
-  if @bytes.is_empty() { return @open[index].value }
-  @header.base.value | @item(@values_at(), @header.widths.value, index)
-}
-
-pub inline fn Chunk.writer(self, index: Index) -> u64 {
-  if @bytes.is_empty() { return @open[index].writer }
-  @header.base.writer | @item(@writers_at(), @header.widths.writer, index)
-}
-
-pub inline fn Chunk.shape(self, index: Index) -> Shape {
-  if @bytes.is_empty() { return @open[index].shape }
-  widths = @header.widths
-  var bits = @header.base.shape.bits | (@item(0, widths.first, index) << widths.first_shift)
-
-  // Loading from an empty column would wait for memory for nothing.
-  if widths.length != 0 {
-    bits |= @item(@size * Int(widths.first), widths.length, index) << 16
+pub inline fn Chunk.batch(self, start: Index) -> Batch {
+  if @bytes.is_empty() {
+    return Batch { header: @header, bytes: [], open: @open[start..].first_items(batch_size) }
   }
 
-  if widths.tag != 0 { bits |= @item(@tags_at(), widths.tag, index) << 32 }
+  Batch { header: @header, bytes: @bytes[start * Int(@header.widths.total)..][..slack], open: [] }
+}
+
+inline fn Batch.is_open(self) -> Bool { @bytes.size < slack }
+
+inline fn Batch.item(self, column: Size, width: Width, k: Lane) -> u64 {
+  @bytes.load_le64(column + k * Int(width)) & low_bytes[width]
+}
+
+pub inline fn Batch.step(self, k: Lane) -> Int {
+  if @is_open() { return @open[k].step }
+  @header.base.step + Int(@item(@header.widths.steps_at(), @header.widths.step, k))
+}
+
+pub inline fn Batch.value(self, k: Lane) -> u64 {
+  if @is_open() { return @open[k].value }
+  @header.base.value | @item(@header.widths.values_at(), @header.widths.value, k)
+}
+
+pub inline fn Batch.writer(self, k: Lane) -> u64 {
+  if @is_open() { return @open[k].writer }
+  @header.base.writer | @item(@header.widths.writers_at(), @header.widths.writer, k)
+}
+
+pub inline fn Batch.shape(self, k: Lane) -> Shape {
+  if @is_open() { return @open[k].shape }
+  widths = @header.widths
+  var bits = @header.base.shape.bits | (@item(0, widths.first, k) << widths.first_shift)
+  if widths.length != 0 { bits |= @item(widths.lengths_at(), widths.length, k) << 16 }
+  if widths.tag != 0 { bits |= @item(widths.tags_at(), widths.tag, k) << 32 }
   Shape { bits }
 }
 
-pub fn Chunk.entry(self, index: Index) -> Entry {
-  Entry { step: @step(index), writer: @writer(index), value: @value(index), shape: @shape(index) }
+// Returns a bit for each entry, which says whether it overlaps an extent.
+pub inline fn Batch.overlapping(self, extent: Extent) -> u32 {
+  (low, high) = (i16(extent.first), i16(extent.last))
+  @select((first, last) => (first <= high) & (last >= low))
+}
+
+// Does the same for whether it has just the bytes of the extent.
+pub inline fn Batch.matching(self, extent: Extent) -> u32 {
+  (low, high) = (i16(extent.first), i16(extent.last))
+  @select((first, last) => (first == low) & (last == high))
+}
+
+// Does the same for whether its tag is odd.
+pub inline fn Batch.odd_tags(self) -> u32 {
+  if not @is_open() and @header.widths.tag == 0 {
+    return u32.max_value() * (@header.base.shape.tag() & 1)
+  }
+
+  var found: u32 = 0
+  for k in 0..(if @is_open() { @open.size } else { batch_size }) {
+    found |= (@shape(k).tag() & 1) << k
+  }
+
+  found
+}
+
+inline fn Batch.select(self, is_wanted: fn(i16, i16) -> Bool) -> u32 {
+  if @is_open() {
+    var found: u32 = 0
+    for k, entry in @open {
+      found |= u32(is_wanted(i16(entry.shape.first()), i16(entry.shape.last()))) << k
+    }
+
+    return found
+  }
+
+  (widths, bytes) = (@header.widths, @bytes)
+  var firsts = [u16(0); batch_size], lengths = [u16(0); batch_size]
+  if widths.first == 2 {
+    for k in 0..batch_size { firsts[k] = bytes.load_le16(2 * k) }
+    for k in 0..batch_size { lengths[k] = bytes.load_le16(2 * batch_size + 2 * k) }
+  } else {
+    base = @header.base.shape
+    (first, length) = (u16(base.first()), u16(base.size() - 1))
+    kept: u16 = if widths.length == 0 { 0 } else { 0xff }
+    for k in 0..batch_size { firsts[k] = first | (u16(bytes[k]) << widths.first_shift) }
+    for k in 0..batch_size { lengths[k] = length | (u16(bytes[batch_size + k]) & kept) }
+  }
+
+  masks.bitmask_x32(k => {
+    (first, length) = (i16(firsts[k] & offset_mask), i16(lengths[k] & offset_mask))
+    is_wanted(first, first + length)
+  })
+}
+
+pub inline fn Chunk.entry(self, index: Index) -> Entry {
+  (batch, k) = (@batch(index & -batch_size), index % batch_size)
+  Entry {
+    step: batch.step(k),
+    writer: batch.writer(k),
+    value: batch.value(k),
+    shape: batch.shape(k),
+  }
 }
 
 // Returns the bytes that a packed chunk's entries wrote.
@@ -214,7 +288,11 @@ pub simd fn Chunk.touched(self) -> ByteSet {
   if widths.length == 0 {
     // The entries are all of one size, and have at most 256 different extents.
     var is_used = [false; 256]
-    for item in @bytes[..@size] { is_used[item] = true }
+    for start in 0..@size by batch_size {
+      items = @bytes[start * Int(widths.total)..][..batch_size]
+      for k in 0..batch_size { is_used[items[k]] = true }
+    }
+
     for item in 0..256 {
       if not is_used[item] { continue }
       first = base.first() | (item << widths.first_shift)
@@ -225,65 +303,15 @@ pub simd fn Chunk.touched(self) -> ByteSet {
   }
 
   for start in 0..@size by batch_size {
-    if @matching(start, whole_region) != 0 { return ByteSet.of(whole_region) }
+    if @batch(start).matching(whole_region) != 0 { return ByteSet.of(whole_region) }
   }
 
-  for index in 0..@size { touched.add(@shape(index).extent()) }
+  for start in 0..@size by batch_size {
+    batch = @batch(start)
+    for k in 0..batch_size { touched.add(batch.shape(k).extent()) }
+  }
+
   touched
-}
-
-// Returns a bit for each entry of the batch at `start`, which says whether it overlaps an extent.
-pub inline fn Chunk.overlapping(self, start: Index, extent: Extent) -> u32 {
-  (low, high) = (i16(extent.first), i16(extent.last))
-  @select(start, (first, last) => (first <= high) & (last >= low))
-}
-
-// Does the same for whether it has just the bytes of the extent.
-pub inline fn Chunk.matching(self, start: Index, extent: Extent) -> u32 {
-  (low, high) = (i16(extent.first), i16(extent.last))
-  @select(start, (first, last) => (first == low) & (last == high))
-}
-
-// Does the same for whether its tag is odd.
-pub inline fn Chunk.odd_tags(self, start: Index) -> u32 {
-  if not @bytes.is_empty() and @header.widths.tag == 0 {
-    return 0 -% (@header.base.shape.tag() & 1)
-  }
-
-  var found: u32 = 0
-  for k in 0..min(@size - start, batch_size) { found |= (@shape(start + k).tag() & 1) << k }
-  found
-}
-
-inline fn Chunk.select(self, start: Index, is_wanted: fn(i16, i16) -> Bool) -> u32 {
-  if @bytes.is_empty() {
-    var found: u32 = 0
-    for k, entry in @open[start..].first_items(batch_size) {
-      found |= u32(is_wanted(i16(entry.shape.first()), i16(entry.shape.last()))) << k
-    }
-
-    return found
-  }
-
-  widths = @header.widths
-  var firsts = [u16(0); batch_size], lengths = [u16(0); batch_size]
-  if widths.first == 2 {
-    (one, other) = (@bytes[2 * start..][..64], @bytes[2 * (@size + start)..][..64])
-    for k in 0..batch_size { firsts[k] = one.load_le16(2 * k) }
-    for k in 0..batch_size { lengths[k] = other.load_le16(2 * k) }
-  } else {
-    base = @header.base.shape
-    (first, length) = (u16(base.first()), u16(base.size() - 1))
-    kept = u16(low_bytes[widths.length])
-    (one, other) = (@bytes[start..][..32], @bytes[@size * Int(widths.length) + start..][..32])
-    for k in 0..batch_size { firsts[k] = first | (u16(one[k]) << widths.first_shift) }
-    for k in 0..batch_size { lengths[k] = length | (u16(other[k]) & kept) }
-  }
-
-  masks.bitmask_x32(k => {
-    (first, length) = (i16(firsts[k] & offset_mask), i16(lengths[k] & offset_mask))
-    is_wanted(first, first + length)
-  })
 }
 
 // Counts the entries that are before a step, given a guess at the answer.
@@ -292,44 +320,43 @@ pub inline fn Chunk.count_before(self, step: Int, guess: Index) -> Index {
     return gallop(guess, @size, index => @open[index].step < step)
   }
 
-  start = (guess - batch_size).clamp(0, @size - 2 * batch_size)
-  end = start + 2 * batch_size
-  @prefetch(start, end)
-  (column, width, wanted) = (@steps_at(), @header.widths.step, u64(step - @header.base.step))
-  count = bisect(start, end - 1, index => @item(column, width, index) < wanted)
-  if start < count < end - 1 { return count }
-  bisect(0, @size, index => @item(column, width, index) < wanted)
+  (widths, wanted) = (@header.widths, u64(step - @header.base.step))
+  begun = gallop(guess / batch_size, @size / batch_size, number => {
+    @batch(number * batch_size).item(widths.steps_at(), widths.step, 0) < wanted
+  })
+
+  if begun == 0 { return 0 }
+  start = (begun - 1) * batch_size
+  batch = @batch(start)
+  start + bisect(1, batch_size, k => batch.item(widths.steps_at(), widths.step, k) < wanted)
 }
 
-// Starts to load some entries' columns together, so that they aren't waited for in turn.
-pub inline fn Chunk.prefetch(self, start: Index, end: Index) {
-  widths = @header.widths
-  var column = 0
-  for width in [widths.first, widths.length, widths.step, widths.writer, widths.value] {
-    for at in column + start * Int(width)..column + end * Int(width) + 63 by 64 {
-      @bytes.prefetch(at)
-    }
+// Starts to load the entries around an index together, so that they aren't waited for in turn.
+pub inline fn Chunk.prefetch(self, index: Index, behind: Size, ahead: Size) {
+  (start, end) = (max(index - behind, 0), min(index + ahead, @size))
+  if @bytes.is_empty() {
+    for at in start..end by 2 { @open.prefetch(at) }
+    return
+  }
 
-    column += @size * Int(width)
+  total = Int(@header.widths.total)
+  var low = start * total, high = end * total
+  while low < high {
+    @bytes.prefetch(if behind > ahead { high - 1 } else { low })
+    if behind > ahead { high -= 64 } else { low += 64 }
   }
 }
 
-// Starts to load every entry's extent and value.
-pub inline fn Chunk.prefetch_contents(self) {
-  for index in 0..@open.size by 2 { @open.prefetch(index) }
-  for at in 0..@steps_at() by 64 { @bytes.prefetch(at) }
-  for at in @values_at()..@tags_at() by 64 { @bytes.prefetch(at) }
-}
-
 // Visits the entries before `end` that overlap an extent, newest first, while `visit` returns true.
-pub inline fn Chunk.each_before(self, end: Index, extent: Extent, visit: fn(Index) -> Bool) {
+pub inline fn Chunk.each_before(self, end: Index, extent: Extent, visit: fn(Batch, Lane) -> Bool) {
   var rest = end
   while rest > 0 {
     start = (rest - 1) & -batch_size
-    var found = @overlapping(start, extent) & (u32.max_value() >> (start + batch_size - rest))
+    batch = @batch(start)
+    var found = batch.overlapping(extent) & bits_between(0, rest - start)
     while found != 0 {
       k = found.bit_width() - 1
-      if not visit(start + k) { return }
+      if not visit(batch, k) { return }
       found ^= u32(1) << k
     }
 
@@ -337,31 +364,32 @@ pub inline fn Chunk.each_before(self, end: Index, extent: Extent, visit: fn(Inde
   }
 }
 
-// Visits those in `start..end`, oldest first. Returns false as soon as `visit` does.
-pub inline fn Chunk.each_between(
+// Visits each batch that has such entries in `start..end`, oldest first, with its first index and a
+// bit for each of them. Returns false as soon as `visit` does.
+pub inline fn Chunk.each_batch(
   self,
   start: Index,
   end: Index,
   extent: Extent,
-  visit: fn(Index) -> Bool,
+  visit: fn(Batch, Index, u32) -> Bool,
 ) -> Bool {
-  for batch in (start & -batch_size)..end by batch_size {
-    var found = @overlapping(batch, extent) & bits_between(start - batch, end - batch)
-    while found != 0 {
-      if not visit(batch + found.trailing_zeros()) { return false }
-      found &= found - 1
-    }
+  var at = start & -batch_size
+  while at < end {
+    batch = @batch(at)
+    found = batch.overlapping(extent) & bits_between(start - at, end - at)
+    if found != 0 and not visit(batch, at, found) { return false }
+    at += batch_size
   }
 
   true
 }
 
 // Returns those of a batch's bits that are in `start..end`.
-pub inline fn bits_between(start: Int, end: Int) -> u32 {
+inline fn bits_between(start: Int, end: Int) -> u32 {
   (u32.max_value() <<% max(start, 0)) & (u32.max_value() >> max(batch_size - end, 0))
 }
 
-pub inline fn each_bit(bits: u32, visit: fn(masks.Lane32)) {
+pub inline fn each_bit(bits: u32, visit: fn(Lane)) {
   var rest = bits
   while rest != 0 {
     visit(rest.trailing_zeros())

@@ -17,8 +17,9 @@ fn expect_round_trip(entries: [Entry], wanted: Extent = Extent { first: 0, last:
     expect List.filled_by(chunk.size, i => chunk.entry(i)) == entries
     for start in 0..entries.size by batch_size {
       extents = entries[start..start + batch_size].map(entry => entry.shape.extent())
-      expect chunk.overlapping(start, wanted) == masks.bitmask_x32(k => extents[k].overlaps(wanted))
-      expect chunk.matching(start, wanted) == masks.bitmask_x32(k => extents[k] == wanted)
+      expect chunk.batch(start).overlapping(wanted)
+        == masks.bitmask_x32(k => extents[k].overlaps(wanted))
+      expect chunk.batch(start).matching(wanted) == masks.bitmask_x32(k => extents[k] == wanted)
     }
   }
 }
@@ -30,7 +31,7 @@ test "the format, worked by hand" {
   expect bytes[..32] == List.filled_by(32, i => u8(i))
   expect bytes[32..64] == List.filled_by(32, i => u8(3 * i))
   expect bytes[64..96] == List.filled_by(32, i => u8(i))
-  expect bytes.size == 96 + 8
+  expect bytes.size == 96 + slack
 }
 
 test "differences of every size survive packing" {

@@ -4,7 +4,7 @@
 // then are those whose stamps are before it.
 import hint
 import ./byte_set { ByteSet }
-import ./chunk { Chunk, Entry, Header, Index, batch_size, bits_between, each_bit, pack }
+import ./chunk { Batch, Chunk, Entry, Header, Index, Lane, each_bit, pack }
 import ./search { bisect, gallop, interpolate }
 import ./span { Extent }
 import ./storage { Stamp, Storage }
@@ -19,6 +19,21 @@ const large_chunk = 2048
 fn capacity(number: Size) -> Index {
   if number < small_chunk_count { small_chunk } else { large_chunk }
 }
+
+// Counts the entries in a region's first chunks.
+fn entries_in(chunks: Size) -> Int {
+  chunks * small_chunk + max(chunks - small_chunk_count, 0) * (large_chunk - small_chunk)
+}
+
+// Returns the chunk that has the entry after a number of others.
+fn chunk_of(entries: Size) -> Size {
+  in_small = min(entries, small_chunk * small_chunk_count)
+  in_small / small_chunk + (entries - in_small) / large_chunk
+}
+
+// How many entries a search starts to load in the direction that it's going, and in the other.
+const far = 128
+const near = 40
 
 data Closed { header: Header, first_order: Int, summary: SetId }
 
@@ -88,7 +103,7 @@ pub inline fn Timeline.last_entry<T: Plain>(
   self,
   extent: Extent,
   cut: Stamp,
-  describe: fn(Chunk, Index) -> T,
+  describe: fn(Batch, Lane) -> T,
 ) -> T? {
   var end = @chunks_begun(cut), found: T? = none
 
@@ -96,8 +111,8 @@ pub inline fn Timeline.last_entry<T: Plain>(
   while found is none {
     end = try @last_chunk_before(end, set => set.has_any(extent))
     chunk = @chunk(end)
-    chunk.each_before(@count_before(end, chunk, cut), extent, index => {
-      found = describe(chunk, index)
+    chunk.each_before(@count_before(end, chunk, cut, far, near), extent, (batch, k) => {
+      found = describe(batch, k)
       false
     })
   }
@@ -112,10 +127,14 @@ pub inline fn Timeline.scan(
   extent: Extent,
   since: Stamp,
   until: Stamp,
-  visit: fn(Chunk, Index) -> Bool,
+  visit: fn(Batch, Lane) -> Bool,
 ) {
   @each_chunk(extent, since, until, (_, chunk, start, end) => {
-    chunk.each_between(start, end, extent, index => visit(chunk, index))
+    chunk.each_batch(start, end, extent, (batch, _, lanes) => {
+      var rest = lanes
+      while rest != 0 and visit(batch, rest.trailing_zeros()) { rest &= rest - 1 }
+      rest == 0
+    })
   })
 }
 
@@ -126,8 +145,8 @@ pub inline fn Timeline.read_word(self, word: Extent, cut: Stamp) -> (u64, u64) {
   while missing != 0 {
     end = @last_chunk_before(end, set => set.eight_from(word.first) & missing != 0) else break
     chunk = @chunk(end)
-    chunk.each_before(@count_before(end, chunk, cut), word, index => {
-      contents = @storage.contents(chunk, index)
+    chunk.each_before(@count_before(end, chunk, cut, far, near), word, (batch, k) => {
+      contents = @storage.contents(batch, k)
       (bits, mask) = @storage.bits_in(contents, word)
       (value, known) = (value | (bits & ~known), known | mask)
       common = contents.extent.intersection(word)
@@ -145,15 +164,15 @@ pub inline fn Timeline.each_visible(
   self,
   extent: Extent,
   cut: Stamp,
-  visit: fn(Chunk, Index),
+  visit: fn(Batch, Lane),
 ) -> Bool {
   var missing = ByteSet.of(extent), missing_count: Int = extent.size(), end = @chunks_begun(cut)
   while missing_count > 0 {
     end = @last_chunk_before(end, set => set.meets(missing)) else return false
     chunk = @chunk(end)
-    chunk.each_before(@count_before(end, chunk, cut), extent, index => {
-      count = missing.remove(chunk.shape(index).extent())
-      if count > 0 { visit(chunk, index) }
+    chunk.each_before(@count_before(end, chunk, cut, far, near), extent, (batch, k) => {
+      count = missing.remove(batch.shape(k).extent())
+      if count > 0 { visit(batch, k) }
       missing_count -= count
       missing_count > 0
     })
@@ -163,7 +182,7 @@ pub inline fn Timeline.each_visible(
 }
 
 // Some of the entries in one batch of a chunk. Bit k stands for the one at `start + k`.
-pub data Batch { chunk: Size, start: u16, chosen: u32 }
+pub data Choice { chunk: Size, start: u16, lanes: u32 }
 
 // How many chunks are worth giving to another core.
 const stage_size = 96
@@ -177,75 +196,73 @@ pub fn Timeline.divide(self, since: Stamp, until: Stamp, edit cuts: List<Stamp>)
 }
 
 // Returns the entries between two cuts that overlap an extent, and starts to load what they wrote.
-pub inline fn Timeline.batches(self, extent: Extent, since: Stamp, until: Stamp) -> List<Batch> {
-  var batches = List<Batch>()
+pub inline fn Timeline.choose(self, extent: Extent, since: Stamp, until: Stamp) -> List<Choice> {
+  var choices = List<Choice>()
   @each_chunk(extent, since, until, (number, chunk, start, end) => {
     if number + 1 < small_chunk_count and number < @region.closed.size {
-      @chunk(number + 1).prefetch_contents()
+      @chunk(number + 1).prefetch(0, 0, small_chunk)
     }
 
-    for batch in (start & -batch_size)..end by batch_size {
-      chosen = chunk.overlapping(batch, extent) & bits_between(start - batch, end - batch)
-      if chosen == 0 { continue }
-      batches.push(Batch { chunk: number, start: u16(batch), chosen })
-      each_bit(chosen & ~chunk.matching(batch, extent), k => {
-        @storage.prefetch(@storage.contents(chunk, batch + k), extent.first)
+    chunk.each_batch(start, end, extent, (batch, index, lanes) => {
+      choices.push(Choice { chunk: number, start: u16(index), lanes })
+      each_bit(lanes & ~batch.matching(extent), k => {
+        @storage.prefetch(@storage.contents(batch, k), extent.first)
       })
-    }
 
-    true
+      true
+    })
   })
 
-  batches
+  choices
 }
 
 // Of all the writes to an extent in some time, keeps those after which it began or ceased to hold
 // the wanted value. `held` is what it held before them.
 pub inline fn Timeline.keep_changes(
   self,
-  edit batches: [Batch],
+  edit choices: [Choice],
   extent: Extent,
   edit held: [u8],
   wanted: [u8],
 ) {
   var is_holding = held == wanted
-  for edit batch in batches {
-    chunk = @chunk(batch.chunk)
+  for edit choice in choices {
+    batch = @chunk(choice.chunk).batch(choice.start)
     var holding: u32 = 0
-    each_bit(batch.chosen, k => {
-      @storage.copy_into(@storage.contents(chunk, batch.start + k), extent, edit held)
+    each_bit(choice.lanes, k => {
+      @storage.copy_into(@storage.contents(batch, k), extent, edit held)
       holding |= u32(held == wanted) << k
     })
 
-    batch.chosen = changes_among(batch.chosen, holding, edit is_holding)
+    choice.lanes = changes_among(choice.lanes, holding, edit is_holding)
   }
 }
 
 // Does the same for a word of up to eight bytes.
 pub inline fn Timeline.keep_word_changes(
   self,
-  edit batches: [Batch],
+  edit choices: [Choice],
   word: Extent,
   before: u64,
   wanted: u64,
 ) {
   var held = before, is_holding = before == wanted
-  for edit batch in batches {
-    chunk = @chunk(batch.chunk)
-    exact = chunk.matching(batch.start, word) & ~chunk.odd_tags(batch.start)
+  for edit choice in choices {
+    batch = @chunk(choice.chunk).batch(choice.start)
+    exact = batch.matching(word) & ~batch.odd_tags()
     var holding: u32 = 0
-    each_bit(batch.chosen, k => {
+    each_bit(choice.lanes, k => {
       if (exact >> k) & 1 == 1 {
-        held = chunk.value(batch.start + k)
+        held = batch.value(k)
       } else {
-        (bits, mask) = @storage.bits_in(@storage.contents(chunk, batch.start + k), word)
+        (bits, mask) = @storage.bits_in(@storage.contents(batch, k), word)
         held = (held & ~mask) | bits
       }
 
       holding |= u32(held == wanted) << k
     })
 
-    batch.chosen = changes_among(batch.chosen, holding, edit is_holding)
+    choice.lanes = changes_among(choice.lanes, holding, edit is_holding)
   }
 }
 
@@ -258,11 +275,11 @@ inline fn changes_among(writes: u32, holding: u32, edit is_holding: Bool) -> u32
   (u32.wrap(carried) & writes) ^ holding
 }
 
-pub inline fn Timeline.each_chosen(self, batches: [Batch], visit: fn(Chunk, Index)) {
-  for batch in batches {
-    if batch.chosen == 0 { continue }
-    chunk = @chunk(batch.chunk)
-    each_bit(batch.chosen, k => visit(chunk, batch.start + k))
+pub inline fn Timeline.each_chosen(self, choices: [Choice], visit: fn(Batch, Lane)) {
+  for choice in choices {
+    if choice.lanes == 0 { continue }
+    batch = @chunk(choice.chunk).batch(choice.start)
+    each_bit(choice.lanes, k => visit(batch, k))
   }
 }
 
@@ -279,7 +296,8 @@ inline fn Timeline.each_chunk(
   var next: Size = max(@chunks_begun(since) - 1, 0)
   while @first_chunk_from(next, extent) is some(number) and @first_stamp(number).is_before(until) {
     chunk = @chunk(number)
-    (start, end) = (@count_before(number, chunk, since), @count_before(number, chunk, until))
+    (start, end) =
+      (@count_before(number, chunk, since, near, far), @count_before(number, chunk, until, 0, 0))
     if not visit(number, chunk, start, end) { return }
     next = number + 1
   }
@@ -290,27 +308,45 @@ inline fn Timeline.chunks_begun(self, cut: Stamp) -> Size {
   if @region.open_first.is_before(cut) { return @region.closed.size + 1 }
   if @region.closed.is_empty() or cut.step < @region.first_step { return 0 }
 
-  guess = interpolate(cut.step, @region.first_step, @region.open_first.step, @region.closed.size)
-  @region.closed.prefetch(guess - 1)
-  @region.closed.prefetch(guess + 1)
-  gallop(guess, @region.closed.size, number => @first_stamp(number).is_before(cut))
+  count = @region.closed.size
+  index = interpolate(cut.step, @region.first_step, @region.open_first.step, entries_in(count))
+  guess = chunk_of(index)
+  for k in -2..4 { @region.closed.prefetch(guess + k) }
+  gallop(guess, count, number => @first_stamp(number).is_before(cut))
 }
 
-// Counts a chunk's entries that are before a cut.
-inline fn Timeline.count_before(self, number: Size, chunk: Chunk, cut: Stamp) -> Index {
+// Counts a chunk's entries that are before a cut, and starts to load some on each side of it.
+inline fn Timeline.count_before(
+  self,
+  number: Size,
+  chunk: Chunk,
+  cut: Stamp,
+  behind: Size,
+  ahead: Size,
+) -> Index {
   first = @first_stamp(number)
-  if not first.is_before(cut) { return 0 }
+  if not first.is_before(cut) {
+    chunk.prefetch(0, 0, ahead)
+    return 0
+  }
+
   last_step = if number < @region.closed.size {
     @first_stamp(number + 1).step
   } else {
-    chunk.step(chunk.size - 1)
+    @open[@open.size - 1].step
   }
 
-  if cut.step > last_step { return chunk.size }
+  if cut.step > last_step {
+    chunk.prefetch(chunk.size, behind, 0)
+    return chunk.size
+  }
 
-  count = chunk.count_before(cut.step, interpolate(cut.step, first.step, last_step, chunk.size))
+  guess = interpolate(cut.step, first.step, last_step, chunk.size)
+  chunk.prefetch(guess, behind, ahead)
+  count = chunk.count_before(cut.step, guess)
   if cut.order == 0 { return count }
-  bisect(count, chunk.size, index => @storage.stamp_of(chunk.entry(index)).is_before(cut))
+  count
+    + gallop(0, chunk.size - count, i => @storage.stamp_of(chunk.entry(count + i)).is_before(cut))
 }
 
 // The open chunk has no summary yet, so these two never skip it.

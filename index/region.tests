@@ -21,13 +21,13 @@ fn busy_region() -> Filed {
 fn Filed.timeline(self) -> Timeline { Timeline.new(@region, @region.open, @storage) }
 
 fn Filed.last_step(self, extent: Extent, cut: Int) -> Int? {
-  @timeline().last_entry(extent, stamp(cut), (chunk, index) => chunk.step(index))
+  @timeline().last_entry(extent, stamp(cut), (batch, k) => batch.step(k))
 }
 
 fn Filed.steps_between(self, extent: Extent, since: Int, until: Int) -> List<Int> {
   var steps = List<Int>()
-  @timeline().scan(extent, stamp(since), stamp(until), (chunk, index) => {
-    steps.push(chunk.step(index))
+  @timeline().scan(extent, stamp(since), stamp(until), (batch, k) => {
+    steps.push(batch.step(k))
     true
   })
 
@@ -36,8 +36,8 @@ fn Filed.steps_between(self, extent: Extent, since: Int, until: Int) -> List<Int
 
 fn Filed.last_steps(self, extent: Extent, cut: Int) -> List<(Int, Int)> {
   var found = List<(Int, Int)>()
-  _ = @timeline().each_visible(extent, stamp(cut), (chunk, index) => {
-    found.push((chunk.shape(index).first(), chunk.step(index)))
+  _ = @timeline().each_visible(extent, stamp(cut), (batch, k) => {
+    found.push((batch.shape(k).first(), batch.step(k)))
   })
 
   found.sorted()

@@ -13,7 +13,7 @@ pub inline fn bisect(start: Int, end: Int, is_before: fn(Int) -> Bool) -> Int {
   low
 }
 
-// Searches outward from a guess in `0..end`, in strides that double.
+// Searches outward from a guess in `0..=end`, in strides that double.
 pub inline fn gallop(guess: Int, end: Int, is_before: fn(Int) -> Bool) -> Int {
   var low = guess, high = guess, stride = 1
   while high < end and is_before(high) {

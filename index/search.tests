@@ -3,7 +3,7 @@ test "every boundary is found, from every guess" {
     for boundary in 0..=end {
       flags = List.filled_by(end, i => i < boundary)
       expect bisect(0, end, i => flags[i]) == boundary
-      for guess in 0..end { expect gallop(guess, end, i => flags[i]) == boundary }
+      for guess in 0..=end { expect gallop(guess, end, i => flags[i]) == boundary }
     }
   }
 }

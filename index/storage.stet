@@ -5,7 +5,7 @@
 // for that, is "spilled": its tag is 1, and its value is the position of a payload that has the
 // usual value, the order, and the whole store's address and size.
 import ./arena { Arena }
-import ./chunk { Chunk, Entry, Index, Shape, low_bytes }
+import ./chunk { Batch, Entry, Lane, Shape, low_bytes }
 import ./payloads { Payloads }
 import ./span { Extent, Piece, Span, region_size }
 import ./summaries { Sets }
@@ -78,18 +78,18 @@ pub inline fn Storage.store_of(self, region: u64, entry: Entry) -> Store {
   Store { step, order: Int(shape.tag() / 2), writer, address, size: shape.size() }
 }
 
-// Does the same for a chunk's entry, and only loads its value if it has to.
-pub inline fn Storage.store_at(self, region: u64, chunk: Chunk, index: Index) -> Store {
-  (step, writer, shape) = (chunk.step(index), chunk.writer(index), chunk.shape(index))
-  value = if shape.tag() == spilled { chunk.value(index) } else { 0 }
+// Does the same for a batch's entry, and only loads its value if it has to.
+pub inline fn Storage.store_at(self, region: u64, batch: Batch, k: Lane) -> Store {
+  (step, writer, shape) = (batch.step(k), batch.writer(k), batch.shape(k))
+  value = if shape.tag() == spilled { batch.value(k) } else { 0 }
   @store_of(region, Entry { step, writer, value, shape })
 }
 
 // What an entry wrote. Its value is never a spilled one.
 pub data Contents { extent: Extent, value: u64 }
 
-pub inline fn Storage.contents(self, chunk: Chunk, index: Index) -> Contents {
-  (shape, value) = (chunk.shape(index), chunk.value(index))
+pub inline fn Storage.contents(self, batch: Batch, k: Lane) -> Contents {
+  (shape, value) = (batch.shape(k), batch.value(k))
   Contents {
     extent: shape.extent(),
     value: if shape.tag() == spilled { @spilled_field(value, 0) } else { value },
