@@ -12,9 +12,8 @@
 // which the entries differ, and the header has the rest. All numbers are little-endian.
 import masks
 import ./arena { Arena, Position, slack }
-import ./byte_set { ByteSet }
 import ./search { bisect, gallop }
-import ./span { Extent, whole_region }
+import ./span { Extent }
 
 // The part of one store that fell in one region. ./storage says what its value and its tag mean.
 pub data Entry { step: Int, writer: u64, value: u64, shape: Shape }
@@ -76,9 +75,14 @@ inline fn Widths.values_at(self) -> Size { @writers_at() + batch_size * Int(@wri
 inline fn Widths.tags_at(self) -> Size { @values_at() + batch_size * Int(@value) }
 
 // `base` is what's added to the columns' items.
-pub type Header { base: Entry, position: Position, widths: Widths }
+pub type Header { base: Entry, pub readonly position: Position, widths: Widths }
 
 pub fn Header.first_step(self) -> Int { @base.step }
+
+pub fn Header.entry_size(self) -> u8 { @widths.total }
+
+// Stands in for the header of a chunk that hasn't been packed yet.
+pub fn Header.unpacked(first: Entry) -> Header { Header { ..no_header, base: first } }
 
 inline fn width_of(number: u64) -> Width { u8((number.bit_width() + 7) / 8) }
 
@@ -279,39 +283,6 @@ pub inline fn Chunk.entry(self, index: Index) -> Entry {
     value: batch.value(k),
     shape: batch.shape(k),
   }
-}
-
-// Returns the bytes that a packed chunk's entries wrote.
-pub simd fn Chunk.touched(self) -> ByteSet {
-  (widths, base) = (@header.widths, @header.base.shape)
-  var touched = ByteSet.empty()
-  if widths.length == 0 {
-    // The entries are all of one size, and have at most 256 different extents.
-    var is_used = [false; 256]
-    for start in 0..@size by batch_size {
-      items = @bytes[start * Int(widths.total)..][..batch_size]
-      for k in 0..batch_size { is_used[items[k]] = true }
-    }
-
-    for item in 0..256 {
-      if not is_used[item] { continue }
-      first = base.first() | (item << widths.first_shift)
-      touched.add(Extent { first, last: first + base.size() - 1 })
-    }
-
-    return touched
-  }
-
-  for start in 0..@size by batch_size {
-    if @batch(start).matching(whole_region) != 0 { return ByteSet.of(whole_region) }
-  }
-
-  for start in 0..@size by batch_size {
-    batch = @batch(start)
-    for k in 0..batch_size { touched.add(batch.shape(k).extent()) }
-  }
-
-  touched
 }
 
 // Counts the entries that are before a step, given a guess at the answer.

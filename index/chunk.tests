@@ -9,10 +9,6 @@ fn sample(step: Int, writer: u64, value: u64, first: Int, size: Int, tag: u32 = 
 fn expect_round_trip(entries: [Entry], wanted: Extent = Extent { first: 0, last: 0 }) {
   var arena = Arena.new()
   header = pack(entries, edit arena)
-  var touched = ByteSet.empty()
-  for entry in entries { touched.add(entry.shape.extent()) }
-  expect Chunk.packed(header, entries.size, arena).touched() == touched
-
   for chunk in [Chunk.unpacked(entries), Chunk.packed(header, entries.size, arena)] {
     expect List.filled_by(chunk.size, i => chunk.entry(i)) == entries
     for start in 0..entries.size by batch_size {

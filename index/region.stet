@@ -6,7 +6,7 @@ import hint
 import ./byte_set { ByteSet }
 import ./chunk { Batch, Chunk, Entry, Header, Index, Lane, each_bit, pack }
 import ./search { bisect, gallop, interpolate }
-import ./span { Extent }
+import ./span { Extent, region_size, whole_region }
 import ./storage { Stamp, Storage }
 import ./summaries { SetId, Summaries }
 
@@ -14,7 +14,7 @@ import ./summaries { SetId, Summaries }
 // region's later ones are large, so that their headers stay in the processor's cache.
 const small_chunk = 256
 const small_chunk_count = 64
-const large_chunk = 2048
+const large_chunk = 4096
 
 fn capacity(number: Size) -> Index {
   if number < small_chunk_count { small_chunk } else { large_chunk }
@@ -37,57 +37,127 @@ const near = 40
 
 data Closed { header: Header, first_order: Int, summary: SetId }
 
-// `open` is the chunk that's being filled, whose number is `closed.size`. It has space for `room`
-// entries.
+// The summary of a large chunk that's being filled. `longest` has, for each offset, the size of the
+// longest entry so far that began there, so that most entries needn't be added to the summary.
+type Tally { summary: SetId, longest: [u16; region_size] }
+
+// A quiet region's headers are seldom in the processor's cache. So it also has the positions of its
+// first chunks, in these units, and a search starts to load a chunk along with its header.
+const hint_count = 16
+const hint_unit = 32
+
+// The entries in `unpacked` after the first `settled` are the open chunk, which has no summary, and
+// whose number is `closed.size`. To keep that short, a large chunk is closed as soon as it has a
+// small one's entries, and goes on taking more. Until it's full and packed, it's the settled ones.
 pub type Region {
   pub readonly number: u64,
-  pub readonly open: List<Entry>,
-  room: Size,
+  unpacked: List<Entry>,
+  room: u16,  // The size of `unpacked` at which it next has to grow, settle or be packed.
+  settled: u16,
+  hinted_entry_size: u8,
   first_step: Int,
   open_first: Stamp,
   closed: List<Closed>,
+  hints: [u32; hint_count],
   summaries: Summaries,
+  tally: Box<Tally>?,
 }
 
 // Makes an empty region. It has to be given an entry, with this stamp, before it's searched.
 pub fn Region.new(number: u64, first: Stamp) -> Region {
   Region {
     number,
-    open: [],
+    unpacked: [],
     room: 0,
+    settled: 0,
+    hinted_entry_size: 0,
     first_step: first.step,
     open_first: first,
     closed: [],
+    hints: [0; hint_count],
     summaries: Summaries.new(),
+    tally: none,
   }
 }
 
 // Adds an entry, which has to be later than all the others.
 pub inline fn Region.add(edit self, entry: Entry, edit storage: Storage) {
-  if @open.size == @room { @make_room(edit storage, storage.stamp_of(entry)) }
-  @open.push(entry)
+  if @unpacked.size == @room { @make_room(edit storage, storage.stamp_of(entry)) }
+  @unpacked.push(entry)
 }
+
+pub inline fn Region.open(self) -> [Entry] { @unpacked[@settled..] }
 
 // Starts to load the memory that the next few entries will go in.
 pub inline fn Region.prefetch_end(self) {
-  @open.prefetch(@open.size)
-  @open.prefetch(@open.size + 2)
+  @unpacked.prefetch(@unpacked.size)
+  @unpacked.prefetch(@unpacked.size + 2)
 }
 
 fn Region.make_room(edit self, edit storage: Storage, next: Stamp) {
   hint.no_inline()
-  if @room == capacity(@closed.size) {
-    header = pack(@open, edit storage.chunks)
-    touched = Chunk.packed(header, @open.size, storage.chunks).touched()
-    summary = storage.sets.add(touched, @closed.last()?.summary)
-    @closed.push(Closed { header, first_order: @open_first.order, summary })
-    @summaries.update(edit storage.sets, @closed.size, number => @closed[number].summary)
-    @open.clear()
+  if @room >= small_chunk {
+    if @closed.size < small_chunk_count { @close(edit storage) } else { @settle(edit storage) }
     @open_first = next
   }
 
-  @room = (4 * @room).clamp(4, capacity(@closed.size))
-  @open.reserve_exact(@room - @open.size)
+  @room = @settled + (4 * @room).clamp(4, small_chunk)
+  @unpacked.reserve_exact((if @settled > 0 { large_chunk } else { Int(@room) }) - @unpacked.size)
+}
+
+// Packs the open chunk as a small one.
+fn Region.close(edit self, edit storage: Storage) {
+  for index in 0..small_chunk by 2 { @unpacked.prefetch(index) }
+  var touched = ByteSet.empty()
+  if @unpacked.any(entry => entry.shape.size() == region_size) {
+    touched.add(whole_region)
+  } else {
+    for entry in @unpacked { touched.add(entry.shape.extent()) }
+  }
+
+  @add_packed(edit storage, @open_first.order, touched)
+}
+
+// Adds the open chunk's entries to a large one, and packs that if it's full.
+fn Region.settle(edit self, edit storage: Storage) {
+  if @tally is none {
+    @tally = Box.of(Tally { summary: storage.sets.add_scratch(), longest: [0; region_size] })
+  }
+
+  edit tally = @tally else panic("the tally was just made")
+  if @settled == 0 {
+    (header, first_order) = (Header.unpacked(@unpacked[0]), @open_first.order)
+    @closed.push(Closed { header, first_order, summary: tally.summary })
+  }
+
+  edit touched = storage.sets.get(tally.summary)
+  for entry in @unpacked[@settled..] {
+    if tally.longest[entry.shape.first()] < entry.shape.size() {
+      hint.cold_path()
+      tally.longest[entry.shape.first()] = u16(entry.shape.size())
+      touched.add(entry.shape.extent())
+    }
+  }
+
+  @settled = u16(@unpacked.size % large_chunk)
+  if @settled == 0 {
+    tally.longest.fill(0)
+    summary = replace(edit touched, ByteSet.empty())
+    stand_in = @closed.pop() else panic("a large chunk is closed before it's full")
+    @add_packed(edit storage, stand_in.first_order, summary)
+  }
+}
+
+fn Region.add_packed(edit self, edit storage: Storage, first_order: Int, touched: ByteSet) {
+  header = pack(@unpacked, edit storage.chunks)
+  @unpacked.clear()
+  if @closed.size < hint_count and u32.of(header.position / hint_unit) is some(position) {
+    (@hints[@closed.size], @hinted_entry_size) = (position, header.entry_size())
+  }
+
+  summary = storage.sets.add(touched, @closed.last()?.summary)
+  @closed.push(Closed { header, first_order, summary })
+  @summaries.update(edit storage.sets, @closed.size, number => @closed[number].summary)
 }
 
 // A region's stores, for searching. `open` is the region's open chunk, followed by any entries that
@@ -151,7 +221,7 @@ pub inline fn Timeline.read_word(self, word: Extent, cut: Stamp) -> (u64, u64) {
       (value, known) = (value | (bits & ~known), known | mask)
       common = contents.extent.intersection(word)
       missing &= ~u8(((1 << common.size()) - 1) << (common.first - word.first))
-      missing != 0
+      missing != 0 and @may_have(end, set => set.eight_from(word.first) & missing != 0)
     })
   }
 
@@ -167,12 +237,19 @@ pub inline fn Timeline.each_visible(
   visit: fn(Batch, Lane),
 ) -> Bool {
   var missing = ByteSet.of(extent), missing_count: Int = extent.size(), end = @chunks_begun(cut)
+  var hidden = 0
   while missing_count > 0 {
     end = @last_chunk_before(end, set => set.meets(missing)) else return false
     chunk = @chunk(end)
     chunk.each_before(@count_before(end, chunk, cut, far, near), extent, (batch, k) => {
       count = missing.remove(batch.shape(k).extent())
-      if count > 0 { visit(batch, k) }
+      if count == 0 {
+        // The rest of the chunk may only have bytes that were already found.
+        hidden += 1
+        return hidden % 32 != 0 or @may_have(end, set => set.meets(missing))
+      }
+
+      visit(batch, k)
       missing_count -= count
       missing_count > 0
     })
@@ -309,9 +386,16 @@ inline fn Timeline.chunks_begun(self, cut: Stamp) -> Size {
   if @region.closed.is_empty() or cut.step < @region.first_step { return 0 }
 
   count = @region.closed.size
-  index = interpolate(cut.step, @region.first_step, @region.open_first.step, entries_in(count))
+  entries = entries_in(count - Int(@region.settled > 0)) + @region.settled
+  index = interpolate(cut.step, @region.first_step, @region.open_first.step, entries)
   guess = chunk_of(index)
   for k in -2..4 { @region.closed.prefetch(guess + k) }
+  if guess < hint_count {
+    bytes = @storage.chunks.at(Int(@region.hints[guess]) * hint_unit)
+    middle = (index % small_chunk) * @region.hinted_entry_size
+    for line in -12..12 { bytes.prefetch(middle + 64 * line) }
+  }
+
   gallop(guess, count, number => @first_stamp(number).is_before(cut))
 }
 
@@ -349,7 +433,12 @@ inline fn Timeline.count_before(
     + gallop(0, chunk.size - count, i => @storage.stamp_of(chunk.entry(count + i)).is_before(cut))
 }
 
-// The open chunk has no summary yet, so these two never skip it.
+// The open chunk has no summary yet, so these three never skip it.
+inline fn Timeline.may_have(self, number: Size, is_wanted: fn(ByteSet) -> Bool) -> Bool {
+  closed = @region.closed.get(number) else return true
+  is_wanted(@storage.sets.get(closed.summary))
+}
+
 inline fn Timeline.last_chunk_before(self, end: Size, is_wanted: fn(ByteSet) -> Bool) -> Size? {
   if end > @region.closed.size { return @region.closed.size }
   @region.summaries.last_before(
@@ -378,5 +467,9 @@ inline fn Timeline.first_stamp(self, number: Size) -> Stamp {
 
 inline fn Timeline.chunk(self, number: Size) -> Chunk {
   closed = @region.closed.get(number) else return Chunk.unpacked(@open)
+  if (@region.settled > 0) & (number == @region.closed.size - 1) {
+    return Chunk.unpacked(@region.unpacked[..@region.settled])
+  }
+
   Chunk.packed(closed.header, capacity(number), @storage.chunks)
 }

@@ -18,7 +18,7 @@ fn busy_region() -> Filed {
   Filed { region, storage }
 }
 
-fn Filed.timeline(self) -> Timeline { Timeline.new(@region, @region.open, @storage) }
+fn Filed.timeline(self) -> Timeline { Timeline.new(@region, @region.open(), @storage) }
 
 fn Filed.last_step(self, extent: Extent, cut: Int) -> Int? {
   @timeline().last_entry(extent, stamp(cut), (batch, k) => batch.step(k))
@@ -80,4 +80,19 @@ test "chunks that can't change the answer aren't unpacked" {
   expect region.steps_between(only(200), 0, 1000) == [40, 900]
   expect region.steps_between(only(0), 62, 64) == [62, 63]
   expect region.last_steps(Extent { first: 0, last: 255 }, 1000) == [(0, 999), (200, 900)]
+}
+
+test "a large chunk is searched while it fills, and once it's packed" {
+  rare = [20_000, 20_479, 20_480, 24_000]
+  var filed = Filed { region: Region.new(0, stamp(0)), storage: Storage.new() }
+  for step in 0..25_000 {
+    shape = Shape.new(Extent { first: 0, last: if rare.has(step) { 200 } else { 0 } }, 0)
+    filed.region.add(Entry { step, writer: 0, value: 1, shape }, edit filed.storage)
+    if step % small_chunk is 0 | 255 {
+      earlier = rare.filter(other => other <= step)
+      expect filed.steps_between(only(200), 0, step + 1) == earlier
+      expect filed.last_step(only(200), step + 1) == earlier.last()
+      expect filed.last_step(only(0), step - step / 50 + 1) == step - step / 50
+    }
+  }
 }

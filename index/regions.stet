@@ -83,8 +83,8 @@ pub inline fn Regions.search(self, number: u64, storage: Storage, visit: fn(Time
   region = @all.get(@slots[@slot_of(number)]) else unfiled
   var queued_count = 0
   for other in @queued { queued_count += Int(other == number) }
-  joined = if queued_count > 0 { @with_queued(region.open, number) } else { List<Entry>() }
-  open = if queued_count > 0 { joined[..] } else { region.open[..] }
+  joined = if queued_count > 0 { @with_queued(region.open(), number) } else { List<Entry>() }
+  open = if queued_count > 0 { joined[..] } else { region.open() }
   if not open.is_empty() { visit(Timeline.new(region, open, storage)) }
 }
 

@@ -15,13 +15,19 @@ const every_byte = ByteSet.of(whole_region)
 
 pub fn Sets.new() -> Sets { Sets { all: [], full: none } }
 
-pub inline fn Sets.get(self, id: SetId) -> read ByteSet { @all[id] }
+pub fn Sets.get(self, id: SetId) -> edit ByteSet { @all[id] }
 
 pub fn Sets.add(edit self, set: ByteSet, likely: SetId?) -> SetId {
   is_full = set == every_byte
   if (if is_full { @full } else { likely }) is some(id) and @all[id] == set { return id }
   if is_full { @full = @all.size }
   @all.push(set)
+  @all.size - 1
+}
+
+// Makes a set that's never shared, so that its owner can change it.
+pub fn Sets.add_scratch(edit self) -> SetId {
+  @all.push(ByteSet.empty())
   @all.size - 1
 }
 
