@@ -49,8 +49,7 @@ simd fn History.changes(self, piece: Piece, value: [u8], since: Stamp, until: St
   if value.size <= 8 {
     (held, wanted) = (@word_in(piece, since), value.load_le64_padded())
     @regions.search(piece.region, @storage, timeline => {
-      choices = timeline.choose(piece.extent, since, until)
-      timeline.keep_word_changes(edit choices, piece.extent, held, wanted)
+      choices = timeline.word_changes(piece.extent, since, until, held, wanted)
     })
 
     return Changes { was_holding: held == wanted, choices }
@@ -60,8 +59,7 @@ simd fn History.changes(self, piece: Piece, value: [u8], since: Stamp, until: St
   @read_piece(piece, since, edit held)
   was_holding = held == value
   @regions.search(piece.region, @storage, timeline => {
-    choices = timeline.choose(piece.extent, since, until)
-    timeline.keep_changes(edit choices, piece.extent, edit held, value)
+    choices = timeline.changes(piece.extent, since, until, edit held, value)
   })
 
   Changes { was_holding, choices }
@@ -77,20 +75,48 @@ simd fn History.describe_changes(
 ) -> Write? {
   var earlier_end: Write? = none, count = 0, is_holding = changes.was_holding
   @regions.search(piece.region, @storage, timeline => {
-    timeline.each_chosen(changes.choices, (batch, k) => {
-      write = @whole_write(piece, batch, k)
-      if not is_holding {
-        periods[count].began_by = write
-        count += 1
-      } else if count > 0 {
-        periods[count - 1].ended_by = write
-      } else {
-        earlier_end = write
+    timeline.each_choice(changes.choices, (batch, lanes) => {
+      var rest = lanes
+      if is_holding {
+        write = @whole_write(piece, batch, take_lowest(edit rest))
+        if count > 0 { periods[count - 1].ended_by = write } else { earlier_end = write }
       }
 
-      is_holding = not is_holding
+      edit whole = periods[count..][..rest.count_ones() / 2]
+      count += whole.size
+      if whole.size > 1 and batch.are_alike(rest) and batch.odd_tags() == 0 {
+        // As with a lock, these writes differ only in their steps and writers.
+        like = @whole_write(piece, batch, rest.trailing_zeros())
+        fill_periods(edit whole, edit rest, k => Write {
+          ..like,
+          step: batch.step(k),
+          writer: batch.writer(k),
+        })
+      } else {
+        fill_periods(edit whole, edit rest, k => @whole_write(piece, batch, k))
+      }
+
+      is_holding = rest != 0
+      if is_holding {
+        periods[count].began_by = @whole_write(piece, batch, take_lowest(edit rest))
+        count += 1
+      }
     })
   })
 
   earlier_end
+}
+
+// Takes two lanes for each period.
+inline fn fill_periods(edit periods: [Period], edit lanes: u32, write_in: fn(Lane) -> Write) {
+  for edit period in periods {
+    period.began_by = write_in(take_lowest(edit lanes))
+    period.ended_by = write_in(take_lowest(edit lanes))
+  }
+}
+
+inline fn take_lowest(edit lanes: u32) -> Lane {
+  lowest = lanes.trailing_zeros()
+  lanes &= lanes - 1
+  lowest
 }

@@ -246,6 +246,20 @@ pub inline fn Batch.odd_tags(self) -> u32 {
   found
 }
 
+// Returns those of some entries that have a value.
+pub inline fn Batch.having_value(self, lanes: u32, wanted: u64) -> u32 {
+  var found: u32 = 0
+  each_bit(lanes, k => { found |= u32(@value(k) == wanted) << k })
+  found
+}
+
+// Whether some entries are known to have the same shape as each other.
+pub inline fn Batch.are_alike(self, lanes: u32) -> Bool {
+  not @is_open()
+    and @header.widths.tag == 0
+    and lanes & ~@matching(@shape(lanes.trailing_zeros()).extent()) == 0
+}
+
 inline fn Batch.select(self, is_wanted: fn(i16, i16) -> Bool) -> u32 {
   if @is_open() {
     var found: u32 = 0
@@ -318,6 +332,17 @@ pub inline fn Chunk.prefetch(self, index: Index, behind: Size, ahead: Size) {
   }
 }
 
+// Starts to load one batch, if the chunk has it.
+pub inline fn Chunk.prefetch_batch(self, start: Index) {
+  if start >= @size { return }
+  if @bytes.is_empty() { return @prefetch(start, 0, batch_size) }
+  total = Int(@header.widths.total)
+  for line in 0..4 { @bytes.prefetch(start * total + 64 * line) }
+  if total > 8 {
+    for line in 4..8 { @bytes.prefetch(start * total + 64 * line) }
+  }
+}
+
 // Visits the entries before `end` that overlap an extent, newest first, while `visit` returns true.
 pub inline fn Chunk.each_before(self, end: Index, extent: Extent, visit: fn(Batch, Lane) -> Bool) {
   var rest = end
@@ -335,20 +360,23 @@ pub inline fn Chunk.each_before(self, end: Index, extent: Extent, visit: fn(Batc
   }
 }
 
-// Visits each batch that has such entries in `start..end`, oldest first, with its first index and a
-// bit for each of them. Returns false as soon as `visit` does.
-pub inline fn Chunk.each_batch(
+// Visits those in `start..end`, oldest first. Returns false as soon as `visit` does.
+pub inline fn Chunk.each_between(
   self,
   start: Index,
   end: Index,
   extent: Extent,
-  visit: fn(Batch, Index, u32) -> Bool,
+  visit: fn(Batch, Lane) -> Bool,
 ) -> Bool {
   var at = start & -batch_size
   while at < end {
     batch = @batch(at)
-    found = batch.overlapping(extent) & bits_between(start - at, end - at)
-    if found != 0 and not visit(batch, at, found) { return false }
+    var found = batch.overlapping(extent) & bits_between(start - at, end - at)
+    while found != 0 {
+      if not visit(batch, found.trailing_zeros()) { return false }
+      found &= found - 1
+    }
+
     at += batch_size
   }
 
@@ -356,7 +384,7 @@ pub inline fn Chunk.each_batch(
 }
 
 // Returns those of a batch's bits that are in `start..end`.
-inline fn bits_between(start: Int, end: Int) -> u32 {
+pub inline fn bits_between(start: Int, end: Int) -> u32 {
   (u32.max_value() <<% max(start, 0)) & (u32.max_value() >> max(batch_size - end, 0))
 }
 

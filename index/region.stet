@@ -4,7 +4,9 @@
 // then are those whose stamps are before it.
 import hint
 import ./byte_set { ByteSet }
-import ./chunk { Batch, Chunk, Entry, Header, Index, Lane, each_bit, pack }
+import ./chunk {
+  Batch, Chunk, Entry, Header, Index, Lane, batch_size, bits_between, each_bit, pack,
+}
 import ./search { bisect, gallop, interpolate }
 import ./span { Extent, region_size, whole_region }
 import ./storage { Stamp, Storage }
@@ -200,11 +202,7 @@ pub inline fn Timeline.scan(
   visit: fn(Batch, Lane) -> Bool,
 ) {
   @each_chunk(extent, since, until, (_, chunk, start, end) => {
-    chunk.each_batch(start, end, extent, (batch, _, lanes) => {
-      var rest = lanes
-      while rest != 0 and visit(batch, rest.trailing_zeros()) { rest &= rest - 1 }
-      rest == 0
-    })
+    chunk.each_between(start, end, extent, visit)
   })
 }
 
@@ -272,75 +270,100 @@ pub fn Timeline.divide(self, since: Stamp, until: Stamp, edit cuts: List<Stamp>)
   for number in start + stride..end by stride { cuts.push(@first_stamp(number)) }
 }
 
-// Returns the entries between two cuts that overlap an extent, and starts to load what they wrote.
-pub inline fn Timeline.choose(self, extent: Extent, since: Stamp, until: Stamp) -> List<Choice> {
-  var choices = List<Choice>()
-  @each_chunk(extent, since, until, (number, chunk, start, end) => {
-    if number + 1 < small_chunk_count and number < @region.closed.size {
-      @chunk(number + 1).prefetch(0, 0, small_chunk)
-    }
-
-    chunk.each_batch(start, end, extent, (batch, index, lanes) => {
-      choices.push(Choice { chunk: number, start: u16(index), lanes })
-      each_bit(lanes & ~batch.matching(extent), k => {
-        @storage.prefetch(@storage.contents(batch, k), extent.first)
-      })
-
-      true
-    })
-  })
-
-  choices
-}
-
-// Of all the writes to an extent in some time, keeps those after which it began or ceased to hold
-// the wanted value. `held` is what it held before them.
-pub inline fn Timeline.keep_changes(
+// Returns the entries between two cuts after which an extent began or ceased to hold the wanted
+// value. `held` is what it held at the first cut.
+pub inline fn Timeline.changes(
   self,
-  edit choices: [Choice],
   extent: Extent,
+  since: Stamp,
+  until: Stamp,
   edit held: [u8],
   wanted: [u8],
-) {
-  var is_holding = held == wanted
-  for edit choice in choices {
-    batch = @chunk(choice.chunk).batch(choice.start)
+) -> List<Choice> {
+  @find_changes(extent, since, until, held == wanted, (batch, lanes, _) => {
     var holding: u32 = 0
-    each_bit(choice.lanes, k => {
+    each_bit(lanes, k => {
       @storage.copy_into(@storage.contents(batch, k), extent, edit held)
       holding |= u32(held == wanted) << k
     })
 
-    choice.lanes = changes_among(choice.lanes, holding, edit is_holding)
-  }
+    holding
+  })
 }
 
 // Does the same for a word of up to eight bytes.
-pub inline fn Timeline.keep_word_changes(
+pub inline fn Timeline.word_changes(
   self,
-  edit choices: [Choice],
   word: Extent,
+  since: Stamp,
+  until: Stamp,
   before: u64,
   wanted: u64,
-) {
-  var held = before, is_holding = before == wanted
-  for edit choice in choices {
-    batch = @chunk(choice.chunk).batch(choice.start)
-    exact = batch.matching(word) & ~batch.odd_tags()
-    var holding: u32 = 0
-    each_bit(choice.lanes, k => {
-      if (exact >> k) & 1 == 1 {
-        held = batch.value(k)
-      } else {
-        (bits, mask) = @storage.bits_in(@storage.contents(batch, k), word)
-        held = (held & ~mask) | bits
-      }
+) -> List<Choice> {
+  var held = before
+  @find_changes(word, since, until, before == wanted, (batch, lanes, exact) => {
+    if exact == lanes {
+      held = batch.value(lanes.bit_width() - 1)
+      return batch.having_value(lanes, wanted)
+    }
 
+    var holding: u32 = 0
+    each_bit(lanes, k => {
+      (bits, mask) = @storage.bits_in(@storage.contents(batch, k), word)
+      held = (held & ~mask) | bits
       holding |= u32(held == wanted) << k
     })
 
-    choice.lanes = changes_among(choice.lanes, holding, edit is_holding)
-  }
+    holding
+  })
+}
+
+// Gives `apply` each batch's writes to an extent, and those of them whose stores had just its
+// bytes. It returns the ones after which the value was held. A chunk's writes are all found first,
+// so that their payloads are loaded together.
+inline fn Timeline.find_changes(
+  self,
+  extent: Extent,
+  since: Stamp,
+  until: Stamp,
+  was_holding: Bool,
+  apply: fn(Batch, u32, u32) -> u32,
+) -> List<Choice> {
+  var changes = List<Choice>(), is_holding = was_holding
+  var writes = [u32(0); large_chunk / batch_size], exact = [u32(0); large_chunk / batch_size]
+  @each_chunk(extent, since, until, (number, chunk, start, end) => {
+    following = if end == chunk.size and number < @region.closed.size {
+      @chunk(number + 1)
+    } else {
+      Chunk.unpacked([])
+    }
+
+    (first, last) = (start / batch_size, end.ceil_div(batch_size))
+    for i in first..last {
+      following.prefetch_batch(i * batch_size)
+      batch = chunk.batch(i * batch_size)
+      writes[i] =
+        batch.overlapping(extent) & bits_between(start - i * batch_size, end - i * batch_size)
+      exact[i] = writes[i] & batch.matching(extent) & ~batch.odd_tags()
+      each_bit(
+        writes[i] & ~exact[i],
+        k => @storage.prefetch(@storage.contents(batch, k), extent.first),
+      )
+    }
+
+    for i in first..last {
+      if writes[i] == 0 { continue }
+      holding = apply(chunk.batch(i * batch_size), writes[i], exact[i])
+      lanes = changes_among(writes[i], holding, edit is_holding)
+      if lanes != 0 {
+        changes.push(Choice { chunk: number, start: u16(i * batch_size), lanes })
+      }
+    }
+
+    true
+  })
+
+  changes
 }
 
 // Returns the writes whose bit in `holding` differs from that of the write before. `is_holding` is
@@ -352,11 +375,16 @@ inline fn changes_among(writes: u32, holding: u32, edit is_holding: Bool) -> u32
   (u32.wrap(carried) & writes) ^ holding
 }
 
-pub inline fn Timeline.each_chosen(self, choices: [Choice], visit: fn(Batch, Lane)) {
-  for choice in choices {
-    if choice.lanes == 0 { continue }
-    batch = @chunk(choice.chunk).batch(choice.start)
-    each_bit(choice.lanes, k => visit(batch, k))
+pub inline fn Timeline.each_choice(self, choices: [Choice], visit: fn(Batch, u32)) {
+  var i = 0
+  while i < choices.size {
+    number = choices[i].chunk
+    chunk = @chunk(number)
+    while i < choices.size and choices[i].chunk == number {
+      chunk.prefetch_batch(choices[i].start + 8 * batch_size)
+      visit(chunk.batch(choices[i].start), choices[i].lanes)
+      i += 1
+    }
   }
 }
 
