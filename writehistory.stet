@@ -8,8 +8,9 @@ pub module
 
 part periods
 
+import masks
 import parallel
-import ./index/chunk { Batch, Entry, Lane }
+import ./index/chunk { Batch, Entry, Lane, bits_between, each_bit }
 import ./index/image { Image }
 import ./index/region { Choice }
 import ./index/regions { Regions }
@@ -63,6 +64,9 @@ OutOfOrder is Shown {
 TooWide is Shown {
   fn text(self) -> Text { "0x{@value.hex(1)} doesn't fit in a {@width}-byte word" }
 }
+
+// How many regions are worth giving to another core.
+const regions_per_job = 64
 
 pub type History {
   image: Image,
@@ -155,9 +159,12 @@ inline fn History.count_store(edit self, stamp: Stamp) {
 pub fn History.read(self, address: u64, size: Size, at: When) -> List<u8> fails PastEnd {
   span = checked_span(address, size)
   var bytes = List.filled(size, u8(0))
-  for number in 0..span.piece_count() {
-    piece = span.piece(number)
-    @read_piece(piece, cut_at(at), edit bytes[piece.lead..][..piece.extent.size()])
+  if size <= regions_per_job * region_size {
+    @read_span(span, cut_at(at), edit bytes)
+  } else {
+    bytes.parallel_chunks(regions_per_job * region_size, (start, edit part) => {
+      @read_span(Span { address: address + u64(start), size: part.size }, cut_at(at), edit part)
+    })
   }
 
   bytes
@@ -173,35 +180,45 @@ pub fn History.read_word(self, address: u64, width: Width, at: When) -> u64 fail
 // Returns where each byte of a range had got its value, at a moment.
 pub fn History.origins(self, address: u64, size: Size, at: When) -> List<Origin> fails PastEnd {
   span = checked_span(address, size)
-  var origins = List<Origin>()
-  origins.reserve_exact(size)
-  for number in 0..span.piece_count() { @add_origins(span.piece(number), cut_at(at), edit origins) }
+  if span.piece_count() <= 2 {
+    var origins = List<Origin>()
+    origins.reserve_exact(size + 3)
+    for number in 0..span.piece_count() {
+      @each_origin(span.piece(number), cut_at(at), (_, count, origin) => {
+        // Copying a few at a time uses wider stores than filling does.
+        (end, group) = (origins.size + count, [origin; 4])
+        while origins.size < end { origins.extend(group) }
+        origins.truncate(end)
+      })
+    }
+
+    return origins
+  }
+
+  // A long list of these takes no time or memory until it's written to.
+  var origins = List.filled(size, Origin.initial)
+  for piece in @written_pieces(span) {
+    @each_origin(piece, cut_at(at), (start, count, origin) => {
+      if origin is not :initial { origins[piece.lead + start..][..count].fill(origin) }
+    })
+  }
+
   origins
 }
 
 // Returns the last write to any byte of a range before a moment, or none if they all still had
 // their initial contents.
 pub fn History.previous_write(self, address: u64, size: Size, at: When) -> Write? fails PastEnd {
-  var latest: Write? = none
-  @each_written_piece(checked_span(address, size), piece => {
-    write = @previous_in(piece, cut_at(at)) else return
-    if latest is some(other) and (write.step, write.order) < (other.step, other.order) { return }
-    latest = write
-  })
-
-  latest
+  @nearest_write(
+    checked_span(address, size),
+    piece => @previous_in(piece, cut_at(at)),
+    (one, other) => other.is_before(one),
+  )
 }
 
 // Returns the first write to any byte of a range after a moment.
 pub fn History.next_write(self, address: u64, size: Size, at: When) -> Write? fails PastEnd {
-  var earliest: Write? = none
-  @each_written_piece(checked_span(address, size), piece => {
-    write = @next_in(piece, cut_at(at)) else return
-    if earliest is some(other) and (other.step, other.order) < (write.step, write.order) { return }
-    earliest = write
-  })
-
-  earliest
+  @nearest_write(checked_span(address, size), piece => @next_in(piece, cut_at(at)), Write.is_before)
 }
 
 // Returns the writes to any byte of a range between two moments, oldest first.
@@ -214,9 +231,9 @@ pub fn History.writes(
 ) -> List<Write> fails PastEnd {
   span = checked_span(address, size)
   var writes = List<Write>()
-  @each_written_piece(span, piece => {
+  for piece in @written_pieces(span) {
     @add_writes(piece, cut_at(since), cut_at(until), edit writes)
-  })
+  }
 
   if span.piece_count() > 1 { writes.sort_by(write => (write.step, write.order)) }
   writes
@@ -259,6 +276,32 @@ pub fn History.periods_holding(
 
   periods
 }
+
+// Returns the nearest of the writes that `find` gives for a span's pieces.
+inline fn History.nearest_write(
+  self,
+  span: Span,
+  find: pure fn(Piece) -> Write?,
+  is_nearer: fn(Write, Write) -> Bool,
+) -> Write? {
+  if span.piece_count() == 1 { return find(span.piece(0)) }
+
+  pieces = @written_pieces(span)
+  var nearest: Write? = none
+  for found in (if pieces.size <= regions_per_job {
+    pieces.map(find)
+  } else {
+    parallel.map(pieces, find)
+  }) {
+    write = found else continue
+    if nearest is some(other) and is_nearer(other, write) { continue }
+    nearest = write
+  }
+
+  nearest
+}
+
+fn Write.is_before(self, other: Write) -> Bool { (@step, @order) < (other.step, other.order) }
 
 simd fn History.previous_in(self, piece: Piece, cut: Stamp) -> Write? {
   var found: Write? = none
@@ -311,51 +354,80 @@ simd fn History.word_in(self, piece: Piece, cut: Stamp) -> u64 {
   value | (initial.load_le64(0) & ~known)
 }
 
+fn History.read_span(self, span: Span, cut: Stamp, edit bytes: [u8]) {
+  for number in 0..span.piece_count() {
+    piece = span.piece(number)
+    edit share = bytes[piece.lead..][..piece.extent.size()]
+    if share.size <= 8 {
+      share.copy_from(@word_in(piece, cut).le_bytes()[..share.size])
+    } else {
+      @read_piece(piece, cut, edit share)
+    }
+  }
+}
+
 // Fills `bytes` with what a piece held at a cut.
 simd fn History.read_piece(self, piece: Piece, cut: Stamp, edit bytes: [u8]) {
   var visible = List<Contents>(), is_covered = false
   @regions.search(piece.region, @storage, timeline => {
     visible.reserve(min(bytes.size, 256))
     is_covered = timeline.each_visible(piece.extent, cut, (batch, k) => {
-      contents = @storage.contents(batch, k)
-      common = contents.extent.intersection(piece.extent)
-      for offset in [common.first, (common.first + common.last) / 2, common.last] {
-        @storage.prefetch(contents, offset)
-      }
-
-      visible.push(contents)
+      visible.push(@storage.contents(batch, k))
     })
   })
+
+  for contents in reverse visible { @storage.prefetch(contents, piece.extent.first) }
+  for contents in reverse visible {
+    common = contents.extent.intersection(piece.extent)
+    @storage.prefetch(contents, common.last)
+    @storage.prefetch(contents, (common.first + common.last) / 2)
+  }
 
   if not is_covered { @image.read(piece.address(), edit bytes) }
   for contents in reverse visible { @storage.copy_into(contents, piece.extent, edit bytes) }
 }
 
-// Adds the origins of a piece's bytes to the end of a list.
-simd fn History.add_origins(self, piece: Piece, cut: Stamp, edit origins: List<Origin>) {
-  var sources: List<Origin> = [:initial], extents: List<Extent> = [piece.extent]
+// Visits each run of a piece's bytes that had one origin at a cut, in order, with its start and
+// size.
+simd fn History.each_origin(self, piece: Piece, cut: Stamp, visit: fn(Int, Int, Origin)) {
+  size = piece.extent.size()
+  var sources = List<(Extent, Write)>()
   @regions.search(piece.region, @storage, timeline => {
+    sources.reserve(min(size, 256))
     _ = timeline.each_visible(piece.extent, cut, (batch, k) => {
-      sources.push(:written(@whole_write(piece, batch, k)))
-      extents.push(batch.shape(k).extent().intersection(piece.extent))
+      sources.push(
+        (batch.shape(k).extent().intersection(piece.extent), @whole_write(piece, batch, k))
+      )
     })
   })
 
-  var source_of = List.filled(piece.extent.size(), u16(0))
-  for i in reverse 1..extents.size {
-    source_of[extents[i].first - piece.extent.first..][..extents[i].size()].fill(u16(i))
+  // Each byte gets its source's position. There are some more at the end, for the search below.
+  var source_of = List.filled(size + 32, u16(sources.size))
+  source_of[size] = u16.max_value()
+  for i, (extent, _) in reverse sources {
+    source_of[extent.first - piece.extent.first..][..extent.size()].fill(u16(i))
   }
 
-  for i in source_of { origins.push(sources[i]) }
+  var start = 0
+  for at in 0..size by 32 {
+    near = source_of[at..][..33]
+    each_bit(masks.bitmask_x32(k => near[k] != near[k + 1]) & bits_between(0, size - at), k => {
+      origin: Origin = if sources.get(near[k]) is some(source) {
+        :written(source.1)
+      } else {
+        :initial
+      }
+
+      visit(start, at + k + 1 - start, origin)
+      start = at + k + 1
+    })
+  }
 }
 
-// Visits some of a span's pieces in no particular order, including all that have any stores.
-inline fn History.each_written_piece(self, span: Span, visit: fn(Piece)) {
-  if span.piece_count() == 1 { return visit(span.piece(0)) }
+// Returns some of a span's pieces in no particular order, including all that have any stores.
+fn History.written_pieces(self, span: Span) -> List<Piece> {
   first = span.address / region_size
-  for number in @regions.numbers_among(first, span.piece_count()) {
-    visit(span.piece(Int(number - first)))
-  }
+  @regions.numbers_among(first, span.piece_count()).map(number => span.piece(Int(number - first)))
 }
 
 // Describes the store that an entry of a region is a part of.

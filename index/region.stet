@@ -238,8 +238,12 @@ pub inline fn Timeline.each_visible(
   var hidden = 0
   while missing_count > 0 {
     end = @last_chunk_before(end, set => set.meets(missing)) else return false
+    if end > 0 and missing_count > region_size / 2 {
+      @chunk(end - 1).prefetch(capacity(end - 1), far, 0)
+    }
+
     chunk = @chunk(end)
-    chunk.each_before(@count_before(end, chunk, cut, far, near), extent, (batch, k) => {
+    chunk.each_before(@count_before(end, chunk, cut, 2 * far, near), extent, (batch, k) => {
       count = missing.remove(batch.shape(k).extent())
       if count == 0 {
         // The rest of the chunk may only have bytes that were already found.
@@ -445,7 +449,7 @@ inline fn Timeline.count_before(
   last_step = if number < @region.closed.size {
     @first_stamp(number + 1).step
   } else {
-    @open[@open.size - 1].step
+    chunk.entry(chunk.size - 1).step
   }
 
   if cut.step > last_step {
