@@ -232,6 +232,12 @@ pub inline fn Batch.matching(self, extent: Extent) -> u32 {
   @select((first, last) => (first == low) & (last == high))
 }
 
+// Does the same for whether it has only bytes of the extent.
+inline fn Batch.inside(self, extent: Extent) -> u32 {
+  (low, high) = (i16(extent.first), i16(extent.last))
+  @select((first, last) => (first >= low) & (last <= high))
+}
+
 // Does the same for whether its tag is odd.
 pub inline fn Batch.odd_tags(self) -> u32 {
   if not @is_open() and @header.widths.tag == 0 {
@@ -261,7 +267,7 @@ pub inline fn Batch.are_alike(self, lanes: u32) -> Bool {
 }
 
 inline fn Batch.select(self, is_wanted: fn(i16, i16) -> Bool) -> u32 {
-  if @is_open() {
+  if @is_open() and @open.size < batch_size {
     var found: u32 = 0
     for k, entry in @open {
       found |= u32(is_wanted(i16(entry.shape.first()), i16(entry.shape.last()))) << k
@@ -272,7 +278,12 @@ inline fn Batch.select(self, is_wanted: fn(i16, i16) -> Bool) -> u32 {
 
   (widths, bytes) = (@header.widths, @bytes)
   var firsts = [u16(0); batch_size], lengths = [u16(0); batch_size]
-  if widths.first == 2 {
+  if @is_open() {
+    var shapes = [u32(0); batch_size]
+    for k in 0..batch_size { shapes[k] = u32.wrap(@open[k].shape.bits) }
+    for k in 0..batch_size { firsts[k] = u16.wrap(shapes[k]) }
+    for k in 0..batch_size { lengths[k] = u16(shapes[k] >> 16) }
+  } else if widths.first == 2 {
     for k in 0..batch_size { firsts[k] = bytes.load_le16(2 * k) }
     for k in 0..batch_size { lengths[k] = bytes.load_le16(2 * batch_size + 2 * k) }
   } else {
@@ -344,16 +355,22 @@ pub inline fn Chunk.prefetch_batch(self, start: Index) {
 }
 
 // Visits the entries before `end` that overlap an extent, newest first, while `visit` returns true.
+// It may leave out those whose bytes were all overwritten by one that it has visited.
 pub inline fn Chunk.each_before(self, end: Index, extent: Extent, visit: fn(Batch, Lane) -> Bool) {
-  var rest = end
+  var rest = end, covered: Extent? = none
   while rest > 0 {
     start = (rest - 1) & -batch_size
     batch = @batch(start)
     var found = batch.overlapping(extent) & bits_between(0, rest - start)
-    while found != 0 {
+    loop {
+      if covered is some(newer) { found &= ~batch.inside(newer) }
+      if found == 0 { break }
       k = found.bit_width() - 1
       if not visit(batch, k) { return }
       found ^= u32(1) << k
+
+      // In a short chunk, it's quicker to visit them all.
+      if @size > 8 * batch_size { covered = batch.shape(k).extent() }
     }
 
     rest = start

@@ -248,7 +248,7 @@ pub inline fn Timeline.each_visible(
       if count == 0 {
         // The rest of the chunk may only have bytes that were already found.
         hidden += 1
-        return hidden % 32 != 0 or @may_have(end, set => set.meets(missing))
+        return hidden % 8 != 0 or @may_have(end, set => set.meets(missing))
       }
 
       visit(batch, k)
