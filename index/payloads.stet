@@ -1,8 +1,18 @@
 // Keeps the bytes of stores that are longer than a word. Programs often store the same bytes again,
 // as when they copy a buffer or clear a page, so recent payloads are shared.
-import ./arena { Arena, Position }
+import ./arena { Arena }
+import ./span { region_size }
 
 const slot_bits = 5
+
+// A payload's position, and then from this bit on, how many zeros were dropped from its end. At
+// least eight zeros are kept before those.
+pub type Handle = u64
+const dropped_shift = 50
+type Position = Int where 0 <= it < 1 << dropped_shift
+
+// Dropping fewer than this isn't worth the wider column that their count needs.
+const least_dropped = 512
 
 data Recent { fingerprint: u64, size: Size, position: Position }
 
@@ -13,9 +23,22 @@ pub fn Payloads.new() -> Payloads {
   Payloads { arena: Arena.new(), recent: [unused; 1 << slot_bits] }
 }
 
-pub fn Payloads.add(edit self, bytes: [u8]) -> Position {
-  require bytes.size >= 8
+pub fn Payloads.add(edit self, bytes: [u8]) -> Handle {
+  require 8 <= bytes.size <= region_size
 
+  dropped = droppable_zeros(bytes)
+  u64(@position_for(bytes[..bytes.size - dropped])) | (u64(dropped) << dropped_shift)
+}
+
+inline fn droppable_zeros(bytes: [u8]) -> Size {
+  if bytes.size < least_dropped { return 0 }
+  var end = bytes.size
+  while end >= 8 and bytes.load_le64(end - 8) == 0 { end -= 8 }
+  count = bytes.size - end - 8
+  if count >= least_dropped { count } else { 0 }
+}
+
+inline fn Payloads.position_for(edit self, bytes: [u8]) -> Position {
   size = bytes.size
   fingerprint = (bytes.load_le64(0) +% bytes.load_le64(size - 8).rotate_left(29) +% u64(size))
     *% 0x9e37_79b9_7f4a_7c15
@@ -29,5 +52,27 @@ pub fn Payloads.add(edit self, bytes: [u8]) -> Position {
   position
 }
 
-// Returns a payload, followed by at least the arena's slack.
-pub inline fn Payloads.at(self, position: Position) -> [u8] { @arena.at(position) }
+// Returns what was kept of a payload, and whatever follows that in the arena.
+inline fn Payloads.at(self, handle: Handle) -> [u8] {
+  @arena.at(Int(handle % (1 << dropped_shift)))
+}
+
+inline fn kept_size(handle: Handle, size: Size) -> Int { size - Int(handle >> dropped_shift) }
+
+// Returns eight bytes of a payload of the given size. Any that are past its end mean nothing.
+pub inline fn Payloads.word(self, handle: Handle, size: Size, offset: Size) -> u64 {
+  if offset < kept_size(handle, size) - (if handle >> dropped_shift == 0 { 0 } else { 8 }) {
+    @at(handle).load_le64(offset)
+  } else {
+    0
+  }
+}
+
+// Fills `to` with such a payload's bytes from an offset on.
+pub inline fn Payloads.read(self, handle: Handle, size: Size, offset: Size, edit to: [u8]) {
+  kept = (kept_size(handle, size) - offset).clamp(0, to.size)
+  if kept > 0 { to[..kept].copy_from(@at(handle)[offset..][..kept]) }
+  if kept < to.size { to[kept..].fill(0) }
+}
+
+pub inline fn Payloads.prefetch(self, handle: Handle, offset: Size) { @at(handle).prefetch(offset) }

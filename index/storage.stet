@@ -34,7 +34,7 @@ pub inline fn simple_shape(address: u64, size: Size, order: Size) -> Shape? {
 
 // Returns the value that stands for some bytes.
 pub inline fn Storage.keep(edit self, bytes: [u8]) -> u64 {
-  if bytes.size <= 8 { bytes.load_le64_padded() } else { u64(@payloads.add(bytes)) }
+  if bytes.size <= 8 { bytes.load_le64_padded() } else { @payloads.add(bytes) }
 }
 
 // Makes the entry for one piece of a store.
@@ -55,7 +55,7 @@ pub fn Storage.spill(
 }
 
 inline fn Storage.spilled_field(self, value: u64, number: Int) -> u64 {
-  @payloads.at(Int(value)).load_le64(8 * number)
+  @payloads.word(value, 32, 8 * number)
 }
 
 pub inline fn Storage.stamp_of(self, entry: Entry) -> Stamp {
@@ -99,7 +99,7 @@ pub inline fn Storage.contents(self, batch: Batch, k: Lane) -> Contents {
 // Starts to load what was written at an offset, or from the start if that's later.
 pub inline fn Storage.prefetch(self, contents: Contents, offset: Int) {
   if contents.extent.size() <= 8 { return }
-  @payloads.at(Int(contents.value)).prefetch(max(offset - contents.extent.first, 0))
+  @payloads.prefetch(contents.value, max(offset - contents.extent.first, 0))
 }
 
 // Returns what was written to a word of up to eight bytes, and a mask of the bits that were.
@@ -109,7 +109,7 @@ pub inline fn Storage.bits_in(self, contents: Contents, word: Extent) -> (u64, u
   bits = if contents.extent.size() <= 8 {
     contents.value >> (8 * skipped)
   } else {
-    @payloads.at(Int(contents.value)).load_le64(skipped)
+    @payloads.word(contents.value, contents.extent.size(), skipped)
   }
 
   mask = low_bytes[common.size()]
@@ -124,6 +124,6 @@ pub inline fn Storage.copy_into(self, contents: Contents, extent: Extent, edit b
   if contents.extent.size() <= 8 {
     to.copy_from(contents.value.le_bytes()[skipped..][..to.size])
   } else {
-    to.copy_from(@payloads.at(Int(contents.value))[skipped..][..to.size])
+    @payloads.read(contents.value, contents.extent.size(), skipped, edit to)
   }
 }

@@ -114,7 +114,9 @@ fn add_store(
   at: Range,
 ) {
   // Mostly zeros, so that words often return to an old value.
-  bytes = List.filled_by(at.size, _ => u8(if rng.chance(0.1) { rng.below(256) } else { 0 }))
+  used = if rng.chance(0.5) { at.size } else { rng.below(at.size + 1) }
+  bytes =
+    List.filled_by(at.size, i => u8(if i < used and rng.chance(0.1) { rng.below(256) } else { 0 }))
   writer = rng.next() >> (if rng.chance(0.001) { rng.below(64) } else { 58 })
   order = if plain.stores.last() is some(last) and last.write.step == step {
     last.write.order + 1
