@@ -38,7 +38,7 @@ fn Arena.make_room(edit self, needed: Size) {
   hint.no_inline()
   last_size = @blocks.last()?.size else 0
   if @next % largest_block + needed + slack > last_size {
-    size = if last_size >= 1 << 20 { largest_block } else { max(2 * last_size, needed + slack) }
+    size = (2 * last_size).clamp(needed + slack, largest_block)
     (@next, @room) = (@blocks.size << block_bits, 0)
     @blocks.push(List.filled(size, u8(0)))
   }

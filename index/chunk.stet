@@ -357,6 +357,8 @@ pub inline fn Chunk.prefetch_batch(self, start: Index) {
 // Visits the entries before `end` that overlap an extent, newest first, while `visit` returns true.
 // It may leave out those whose bytes were all overwritten by one that it has visited.
 pub inline fn Chunk.each_before(self, end: Index, extent: Extent, visit: fn(Batch, Lane) -> Bool) {
+  // Leaving them out only pays where many entries have the same few bytes.
+  is_repetitive = @size > 8 * batch_size and (extent.size() <= 256 or @header.widths.first == 1)
   var rest = end, covered: Extent? = none
   while rest > 0 {
     start = (rest - 1) & -batch_size
@@ -368,9 +370,7 @@ pub inline fn Chunk.each_before(self, end: Index, extent: Extent, visit: fn(Batc
       k = found.bit_width() - 1
       if not visit(batch, k) { return }
       found ^= u32(1) << k
-
-      // In a short chunk, it's quicker to visit them all.
-      if @size > 8 * batch_size { covered = batch.shape(k).extent() }
+      if is_repetitive { covered = batch.shape(k).extent() }
     }
 
     rest = start
