@@ -6,7 +6,7 @@
 
 pub module
 
-part periods
+part pieces, periods
 
 import masks
 import parallel
@@ -275,165 +275,6 @@ pub fn History.periods_holding(
   }
 
   periods
-}
-
-// Returns the nearest of the writes that `find` gives for a span's pieces.
-inline fn History.nearest_write(
-  self,
-  span: Span,
-  find: pure fn(Piece) -> Write?,
-  is_nearer: fn(Write, Write) -> Bool,
-) -> Write? {
-  if span.piece_count() == 1 { return find(span.piece(0)) }
-
-  pieces = @written_pieces(span)
-  var nearest: Write? = none
-  for found in (if pieces.size <= regions_per_job {
-    pieces.map(find)
-  } else {
-    parallel.map(pieces, find)
-  }) {
-    write = found else continue
-    if nearest is some(other) and is_nearer(other, write) { continue }
-    nearest = write
-  }
-
-  nearest
-}
-
-fn Write.is_before(self, other: Write) -> Bool { (@step, @order) < (other.step, other.order) }
-
-simd fn History.previous_in(self, piece: Piece, cut: Stamp) -> Write? {
-  var found: Write? = none
-  @regions.search(piece.region, @storage, timeline => {
-    found = timeline.last_entry(piece.extent, cut, (batch, k) => @whole_write(piece, batch, k))
-  })
-
-  found
-}
-
-simd fn History.next_in(self, piece: Piece, cut: Stamp) -> Write? {
-  var found: Write? = none
-  @regions.search(piece.region, @storage, timeline => {
-    timeline.scan(piece.extent, cut, cut_at(:end), (batch, k) => {
-      found = @whole_write(piece, batch, k)
-      false
-    })
-  })
-
-  found
-}
-
-simd fn History.add_writes(
-  self,
-  piece: Piece,
-  since: Stamp,
-  until: Stamp,
-  edit writes: List<Write>,
-) {
-  @regions.search(piece.region, @storage, timeline => {
-    timeline.scan(piece.extent, since, until, (batch, k) => {
-      // If the store and the range both begin in lower regions, one of those reports it.
-      write = @whole_write(piece, batch, k)
-      if piece.lead == 0 or write.address >= piece.address() { writes.push(write) }
-      true
-    })
-  })
-}
-
-// Returns what a piece of up to eight bytes held at a cut.
-simd fn History.word_in(self, piece: Piece, cut: Stamp) -> u64 {
-  var value: u64 = 0, known: u64 = 0
-  @regions.search(piece.region, @storage, timeline => {
-    (value, known) = timeline.read_word(piece.extent, cut)
-  })
-
-  if known.count_ones() == 8 * piece.extent.size() { return value }
-  var initial = [u8(0); 8]
-  @image.read(piece.address(), edit initial[..piece.extent.size()])
-  value | (initial.load_le64(0) & ~known)
-}
-
-fn History.read_span(self, span: Span, cut: Stamp, edit bytes: [u8]) {
-  for number in 0..span.piece_count() {
-    piece = span.piece(number)
-    edit share = bytes[piece.lead..][..piece.extent.size()]
-    if share.size <= 8 {
-      share.copy_from(@word_in(piece, cut).le_bytes()[..share.size])
-    } else {
-      @read_piece(piece, cut, edit share)
-    }
-  }
-}
-
-// Fills `bytes` with what a piece held at a cut.
-simd fn History.read_piece(self, piece: Piece, cut: Stamp, edit bytes: [u8]) {
-  var visible = List<Contents>(), is_covered = false
-  @regions.search(piece.region, @storage, timeline => {
-    visible.reserve(min(bytes.size, 256))
-    is_covered = timeline.each_visible(piece.extent, cut, (batch, k) => {
-      visible.push(@storage.contents(batch, k))
-    })
-  })
-
-  for contents in reverse visible { @storage.prefetch(contents, piece.extent.first) }
-  for contents in reverse visible {
-    common = contents.extent.intersection(piece.extent)
-    @storage.prefetch(contents, common.last)
-    @storage.prefetch(contents, (common.first + common.last) / 2)
-  }
-
-  if not is_covered { @image.read(piece.address(), edit bytes) }
-  for contents in reverse visible { @storage.copy_into(contents, piece.extent, edit bytes) }
-}
-
-// Visits each run of a piece's bytes that had one origin at a cut, in order, with its start and
-// size.
-simd fn History.each_origin(self, piece: Piece, cut: Stamp, visit: fn(Int, Int, Origin)) {
-  size = piece.extent.size()
-  var sources = List<(Extent, Write)>()
-  @regions.search(piece.region, @storage, timeline => {
-    sources.reserve(min(size, 256))
-    _ = timeline.each_visible(piece.extent, cut, (batch, k) => {
-      sources.push(
-        (batch.shape(k).extent().intersection(piece.extent), @whole_write(piece, batch, k))
-      )
-    })
-  })
-
-  // Each byte gets its source's position. There are some more at the end, for the search below.
-  var source_of = List.filled(size + 32, u16(sources.size))
-  source_of[size] = u16.max_value()
-  for i, (extent, _) in reverse sources {
-    source_of[extent.first - piece.extent.first..][..extent.size()].fill(u16(i))
-  }
-
-  var start = 0
-  for at in 0..size by 32 {
-    near = source_of[at..][..33]
-    each_bit(masks.bitmask_x32(k => near[k] != near[k + 1]) & bits_between(0, size - at), k => {
-      origin: Origin = if sources.get(near[k]) is some(source) {
-        :written(source.1)
-      } else {
-        :initial
-      }
-
-      visit(start, at + k + 1 - start, origin)
-      start = at + k + 1
-    })
-  }
-}
-
-// Returns some of a span's pieces in no particular order, including all that have any stores.
-fn History.written_pieces(self, span: Span) -> List<Piece> {
-  first = span.address / region_size
-  @regions.numbers_among(first, span.piece_count()).map(number => span.piece(Int(number - first)))
-}
-
-// Describes the store that an entry of a region is a part of.
-inline fn History.whole_write(self, piece: Piece, batch: Batch, k: Lane) -> Write {
-  storage.Store { step, order, writer, address, size } = @storage.store_at(piece.region, batch, k)
-  Write { step, order, writer, address, size }
 }
 
 // Returns a stamp that's after those of the stores that had happened by a moment, and no others.

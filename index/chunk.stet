@@ -10,6 +10,8 @@
 //
 // A step is kept less the chunk's first. Of any other field, a column has just the low bytes in
 // which the entries differ, and the header has the rest. All numbers are little-endian.
+part batch
+
 import masks
 import ./arena { Arena, Position, slack }
 import ./search { bisect, gallop }
@@ -52,7 +54,8 @@ pub const low_bytes: [u64; 9] = [
   0xffff_ffff_ffff_ffff,
 ]
 
-// `first_shift` counts the low bits that one-byte firsts leave out, as with aligned words.
+// `first_shift` counts the low bits that one-byte firsts leave out, as with aligned words. `total`
+// is the size of a packed entry.
 data Widths {
   first: Width,
   first_shift: Shift,
@@ -178,128 +181,6 @@ pub inline fn Chunk.unpacked(entries: [Entry]) -> Chunk {
   Chunk { header: no_header, bytes: [], open: entries, size: entries.size }
 }
 
-// Reads the entries of one batch, in the same way. The last of an open chunk may have fewer
-// than 32.
-pub type Batch { header: read Header, bytes: [u8], open: [Entry] }
-
-pub inline fn Chunk.batch(self, start: Index) -> Batch {
-  if @bytes.is_empty() {
-    return Batch { header: @header, bytes: [], open: @open[start..].first_items(batch_size) }
-  }
-
-  Batch { header: @header, bytes: @bytes[start * Int(@header.widths.total)..][..slack], open: [] }
-}
-
-inline fn Batch.is_open(self) -> Bool { @bytes.size < slack }
-
-inline fn Batch.item(self, column: Size, width: Width, k: Lane) -> u64 {
-  @bytes.load_le64(column + k * Int(width)) & low_bytes[width]
-}
-
-pub inline fn Batch.step(self, k: Lane) -> Int {
-  if @is_open() { return @open[k].step }
-  @header.base.step + Int(@item(@header.widths.steps_at(), @header.widths.step, k))
-}
-
-pub inline fn Batch.value(self, k: Lane) -> u64 {
-  if @is_open() { return @open[k].value }
-  @header.base.value | @item(@header.widths.values_at(), @header.widths.value, k)
-}
-
-pub inline fn Batch.writer(self, k: Lane) -> u64 {
-  if @is_open() { return @open[k].writer }
-  @header.base.writer | @item(@header.widths.writers_at(), @header.widths.writer, k)
-}
-
-pub inline fn Batch.shape(self, k: Lane) -> Shape {
-  if @is_open() { return @open[k].shape }
-  widths = @header.widths
-  var bits = @header.base.shape.bits | (@item(0, widths.first, k) << widths.first_shift)
-  if widths.length != 0 { bits |= @item(widths.lengths_at(), widths.length, k) << 16 }
-  if widths.tag != 0 { bits |= @item(widths.tags_at(), widths.tag, k) << 32 }
-  Shape { bits }
-}
-
-// Returns a bit for each entry, which says whether it overlaps an extent.
-pub inline fn Batch.overlapping(self, extent: Extent) -> u32 {
-  (low, high) = (i16(extent.first), i16(extent.last))
-  @select((first, last) => (first <= high) & (last >= low))
-}
-
-// Does the same for whether it has just the bytes of the extent.
-pub inline fn Batch.matching(self, extent: Extent) -> u32 {
-  (low, high) = (i16(extent.first), i16(extent.last))
-  @select((first, last) => (first == low) & (last == high))
-}
-
-// Does the same for whether it has only bytes of the extent.
-inline fn Batch.inside(self, extent: Extent) -> u32 {
-  (low, high) = (i16(extent.first), i16(extent.last))
-  @select((first, last) => (first >= low) & (last <= high))
-}
-
-// Does the same for whether its tag is odd.
-pub inline fn Batch.odd_tags(self) -> u32 {
-  if not @is_open() and @header.widths.tag == 0 {
-    return u32.max_value() * (@header.base.shape.tag() & 1)
-  }
-
-  var found: u32 = 0
-  for k in 0..(if @is_open() { @open.size } else { batch_size }) {
-    found |= (@shape(k).tag() & 1) << k
-  }
-
-  found
-}
-
-// Returns those of some entries that have a value.
-pub inline fn Batch.having_value(self, lanes: u32, wanted: u64) -> u32 {
-  var found: u32 = 0
-  each_bit(lanes, k => { found |= u32(@value(k) == wanted) << k })
-  found
-}
-
-// Whether some entries are known to have the same shape as each other.
-pub inline fn Batch.are_alike(self, lanes: u32) -> Bool {
-  not @is_open()
-    and @header.widths.tag == 0
-    and lanes & ~@matching(@shape(lanes.trailing_zeros()).extent()) == 0
-}
-
-inline fn Batch.select(self, is_wanted: fn(i16, i16) -> Bool) -> u32 {
-  if @is_open() and @open.size < batch_size {
-    var found: u32 = 0
-    for k, entry in @open {
-      found |= u32(is_wanted(i16(entry.shape.first()), i16(entry.shape.last()))) << k
-    }
-
-    return found
-  }
-
-  (widths, bytes) = (@header.widths, @bytes)
-  var firsts = [u16(0); batch_size], lengths = [u16(0); batch_size]
-  if @is_open() {
-    var shapes = [u32(0); batch_size]
-    for k in 0..batch_size { shapes[k] = u32.wrap(@open[k].shape.bits) }
-    for k in 0..batch_size { firsts[k] = u16.wrap(shapes[k]) }
-    for k in 0..batch_size { lengths[k] = u16(shapes[k] >> 16) }
-  } else if widths.first == 2 {
-    for k in 0..batch_size { firsts[k] = bytes.load_le16(2 * k) }
-    for k in 0..batch_size { lengths[k] = bytes.load_le16(2 * batch_size + 2 * k) }
-  } else {
-    base = @header.base.shape
-    (first, length) = (u16(base.first()), u16(base.size() - 1))
-    kept: u16 = if widths.length == 0 { 0 } else { 0xff }
-    for k in 0..batch_size { firsts[k] = first | (u16(bytes[k]) << widths.first_shift) }
-    for k in 0..batch_size { lengths[k] = length | (u16(bytes[batch_size + k]) & kept) }
-  }
-
-  masks.bitmask_x32(k => {
-    (first, length) = (i16(firsts[k] & offset_mask), i16(lengths[k] & offset_mask))
-    is_wanted(first, first + length)
-  })
-}
-
 pub inline fn Chunk.entry(self, index: Index) -> Entry {
   (batch, k) = (@batch(index & -batch_size), index % batch_size)
   Entry {
@@ -398,17 +279,4 @@ pub inline fn Chunk.each_between(
   }
 
   true
-}
-
-// Returns those of a batch's bits that are in `start..end`.
-pub inline fn bits_between(start: Int, end: Int) -> u32 {
-  (u32.max_value() <<% max(start, 0)) & (u32.max_value() >> max(batch_size - end, 0))
-}
-
-pub inline fn each_bit(bits: u32, visit: fn(Lane)) {
-  var rest = bits
-  while rest != 0 {
-    visit(rest.trailing_zeros())
-    rest &= rest - 1
-  }
 }

@@ -1,8 +1,8 @@
 // The memory that all regions share, and how a store is turned into entries and back.
 //
-// An entry's value is its bytes if it has up to eight, or else the position of their payload. Its
+// An entry's value is its bytes if it has up to eight, or else the handle of their payload. Its
 // tag is twice its store's order. A store that reaches several regions, or whose order is too large
-// for that, is "spilled": its tag is 1, and its value is the position of a payload that has the
+// for that, is "spilled": its tag is 1, and its value is the handle of a payload that has the
 // usual value, the order, and the whole store's address and size.
 import ./arena { Arena }
 import ./chunk { Batch, Entry, Lane, Shape, low_bytes }

@@ -1,0 +1,223 @@
+// Searches a region's stores.
+//
+// A query gives a point in the run as a "cut", which is a Stamp. The stores that had happened by
+// then are those whose stamps are before it.
+part of region
+
+// How many entries a search starts to load in the direction that it's going, and in the other.
+const far = 128
+const near = 40
+
+// A region's stores, for searching. `open` is the region's open chunk, followed by any entries that
+// are still to be added to it.
+pub type Timeline { region: read Region, open: [Entry], storage: read Storage }
+
+pub inline fn Timeline.new(region: Region, open: [Entry], storage: Storage) -> Timeline {
+  Timeline { region, open, storage }
+}
+
+// Returns the last entry before a cut that overlaps an extent.
+pub inline fn Timeline.last_entry<T: Plain>(
+  self,
+  extent: Extent,
+  cut: Stamp,
+  describe: fn(Batch, Lane) -> T,
+) -> T? {
+  var end = @chunks_begun(cut), found: T? = none
+
+  // In the chunk that the cut divides, the entries that overlap may all come too late.
+  while found is none {
+    end = try @last_chunk_before(end, set => set.has_any(extent))
+    chunk = @chunk(end)
+    chunk.each_before(@count_before(end, chunk, cut, far, near), extent, (batch, k) => {
+      found = describe(batch, k)
+      false
+    })
+  }
+
+  found
+}
+
+// Visits the entries between two cuts that overlap an extent, oldest first, for as long as `visit`
+// returns true.
+pub inline fn Timeline.scan(
+  self,
+  extent: Extent,
+  since: Stamp,
+  until: Stamp,
+  visit: fn(Batch, Lane) -> Bool,
+) {
+  @each_chunk(extent, since, until, (_, chunk, start, end) => {
+    chunk.each_between(start, end, extent, visit)
+  })
+}
+
+// Returns what had been written to a word of up to eight bytes by a cut, and a mask of those bits.
+pub inline fn Timeline.read_word(self, word: Extent, cut: Stamp) -> (u64, u64) {
+  var value: u64 = 0, known: u64 = 0, missing = u8((1 << word.size()) - 1)
+  var end = @chunks_begun(cut)
+  while missing != 0 {
+    end = @last_chunk_before(end, set => set.eight_from(word.first) & missing != 0) else break
+    chunk = @chunk(end)
+    chunk.each_before(@count_before(end, chunk, cut, far, near), word, (batch, k) => {
+      contents = @storage.contents(batch, k)
+      (bits, mask) = @storage.bits_in(contents, word)
+      (value, known) = (value | (bits & ~known), known | mask)
+      common = contents.extent.intersection(word)
+      missing &= ~u8(((1 << common.size()) - 1) << (common.first - word.first))
+      missing != 0 and @may_have(end, set => set.eight_from(word.first) & missing != 0)
+    })
+  }
+
+  (value, known)
+}
+
+// Visits each entry that's the last before a cut to write some byte of an extent, newest first.
+// Returns whether they cover all of it.
+pub inline fn Timeline.each_visible(
+  self,
+  extent: Extent,
+  cut: Stamp,
+  visit: fn(Batch, Lane),
+) -> Bool {
+  var missing = ByteSet.of(extent), missing_count: Int = extent.size(), end = @chunks_begun(cut)
+  var hidden = 0  // Counts the entries that later ones had wholly overwritten.
+  while missing_count > 0 {
+    end = @last_chunk_before(end, set => set.meets(missing)) else return false
+    if end > 0 and missing_count > region_size / 2 {
+      @chunk(end - 1).prefetch(capacity(end - 1), far, 0)
+    }
+
+    chunk = @chunk(end)
+    chunk.each_before(@count_before(end, chunk, cut, 2 * far, near), extent, (batch, k) => {
+      count = missing.remove(batch.shape(k).extent())
+      if count == 0 {
+        // The rest of the chunk may only have bytes that were already found.
+        hidden += 1
+        return hidden % 8 != 0 or @may_have(end, set => set.meets(missing))
+      }
+
+      visit(batch, k)
+      missing_count -= count
+      missing_count > 0
+    })
+  }
+
+  true
+}
+
+// Visits the chunks that may have written to an extent between two cuts, oldest first, while
+// `visit` returns true. Each comes with its number, and the range of its entries that are between
+// the cuts.
+inline fn Timeline.each_chunk(
+  self,
+  extent: Extent,
+  since: Stamp,
+  until: Stamp,
+  visit: fn(Size, Chunk, Index, Index) -> Bool,
+) {
+  var next: Size = max(@chunks_begun(since) - 1, 0)
+  while @first_chunk_from(next, extent) is some(number) and @first_stamp(number).is_before(until) {
+    chunk = @chunk(number)
+    start = @count_before(number, chunk, since, behind: near, ahead: far)
+    end = @count_before(number, chunk, until, behind: 0, ahead: 0)
+    if not visit(number, chunk, start, end) { return }
+    next = number + 1
+  }
+}
+
+// Counts the chunks that have an entry before a cut.
+inline fn Timeline.chunks_begun(self, cut: Stamp) -> Size {
+  if @region.open_first.is_before(cut) { return @region.closed.size + 1 }
+  if @region.closed.is_empty() or cut.step < @region.first_step { return 0 }
+
+  count = @region.closed.size
+  entries = entries_in(count - Int(@region.settled > 0)) + @region.settled
+  index = interpolate(cut.step, @region.first_step, @region.open_first.step, entries)
+  guess = chunk_of(index)
+  for k in -2..4 { @region.closed.prefetch(guess + k) }
+  if guess < hint_count {
+    bytes = @storage.chunks.at(Int(@region.hints[guess]) * hint_unit)
+    middle = (index % small_chunk) * @region.hinted_entry_size
+    for line in -12..12 { bytes.prefetch(middle + 64 * line) }
+  }
+
+  gallop(guess, count, number => @first_stamp(number).is_before(cut))
+}
+
+// Counts a chunk's entries that are before a cut, and starts to load some on each side of it.
+inline fn Timeline.count_before(
+  self,
+  number: Size,
+  chunk: Chunk,
+  cut: Stamp,
+  behind: Size,
+  ahead: Size,
+) -> Index {
+  first = @first_stamp(number)
+  if not first.is_before(cut) {
+    chunk.prefetch(0, 0, ahead)
+    return 0
+  }
+
+  last_step = if number < @region.closed.size {
+    @first_stamp(number + 1).step
+  } else {
+    chunk.entry(chunk.size - 1).step
+  }
+
+  if cut.step > last_step {
+    chunk.prefetch(chunk.size, behind, 0)
+    return chunk.size
+  }
+
+  guess = interpolate(cut.step, first.step, last_step, chunk.size)
+  chunk.prefetch(guess, behind, ahead)
+  count = chunk.count_before(cut.step, guess)
+  if cut.order == 0 { return count }
+
+  // The cut is inside a step.
+  rest = chunk.size - count
+  count + gallop(0, rest, i => @storage.stamp_of(chunk.entry(count + i)).is_before(cut))
+}
+
+// The open chunk has no summary yet, so these three never skip it.
+inline fn Timeline.may_have(self, number: Size, is_wanted: fn(ByteSet) -> Bool) -> Bool {
+  closed = @region.closed.get(number) else return true
+  is_wanted(@storage.sets.get(closed.summary))
+}
+
+inline fn Timeline.last_chunk_before(self, end: Size, is_wanted: fn(ByteSet) -> Bool) -> Size? {
+  if end > @region.closed.size { return @region.closed.size }
+  @region.summaries.last_before(
+    end,
+    n => @region.closed[n].summary,
+    id => is_wanted(@storage.sets.get(id)),
+  )
+}
+
+inline fn Timeline.first_chunk_from(self, start: Size, extent: Extent) -> Size? {
+  if start > @region.closed.size { return none }
+  found = @region.summaries.first_from(
+    start,
+    @region.closed.size,
+    n => @region.closed[n].summary,
+    id => @storage.sets.get(id).has_any(extent),
+  )
+
+  found else @region.closed.size
+}
+
+inline fn Timeline.first_stamp(self, number: Size) -> Stamp {
+  closed = @region.closed.get(number) else return @region.open_first
+  Stamp { step: closed.header.first_step(), order: closed.first_order }
+}
+
+inline fn Timeline.chunk(self, number: Size) -> Chunk {
+  closed = @region.closed.get(number) else return Chunk.unpacked(@open)
+  if (@region.settled > 0) & (number == @region.closed.size - 1) {
+    return Chunk.unpacked(@region.unpacked[..@region.settled])
+  }
+
+  Chunk.packed(closed.header, capacity(number), @storage.chunks)
+}
