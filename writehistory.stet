@@ -100,9 +100,9 @@ pub fn History.new(initial: [Segment] = [], fill: u8 = 0) -> History fails PastE
 // Stores have to be recorded in the order in which they happened.
 pub fn History.record(edit self, step: Step, writer: u64, address: u64, bytes: [u8])
     fails OutOfOrder | PastEnd {
-  tested claim fails == (step < old @last_step or address + bytes.size > 1 << 64)
-  tested claim if fails { identical(self, old self) }
-  tested claim if succeeds { @store_count == old @store_count + 1 and @last_step == step }
+  claim fails == (step < old @last_step or address + bytes.size > 1 << 64)
+  claim if fails { identical(self, old self) }
+  claim if succeeds { @store_count == old @store_count + 1 and @last_step == step }
 
   if step < @last_step { fail OutOfOrder { step, last_step: @last_step } }
   span = checked_span(address, bytes.size)
@@ -131,9 +131,8 @@ pub fn History.record_word(
   width: Width,
   value: u64,
 ) fails OutOfOrder | PastEnd | TooWide {
-  tested claim fails
-    == (step < old @last_step or address + width > 1 << 64 or value >= 1 << (8 * width))
-  tested claim if fails { identical(self, old self) }
+  claim fails == (step < old @last_step or address + width > 1 << 64 or value >= 1 << (8 * width))
+  claim if fails { identical(self, old self) }
 
   check_width(value, width)
   stamp = @next_stamp(step)

@@ -7,7 +7,7 @@ const all_bits = u64.max_value()
 pub type ByteSet { words: [u64; word_count] }
 
 pub fn ByteSet.empty() -> ByteSet {
-  tested claim every offset: Offset { not result.has(offset) }
+  claim every offset: Offset { not result.has(offset) }
 
   ByteSet { words: [0; word_count] }
 }
@@ -67,7 +67,7 @@ pub inline fn ByteSet.eight_from(self, offset: Offset) -> u8 {
 }
 
 pub fn ByteSet.union(self, other: ByteSet) -> ByteSet {
-  tested claim every offset: Offset { result.has(offset) == (@has(offset) or other.has(offset)) }
+  claim every offset: Offset { result.has(offset) == (@has(offset) or other.has(offset)) }
 
   var words = @words
   for i in 0..word_count { words[i] = @words[i] | other.words[i] }
@@ -76,7 +76,7 @@ pub fn ByteSet.union(self, other: ByteSet) -> ByteSet {
 
 // Whether the two sets have a byte in common.
 pub fn ByteSet.meets(self, other: ByteSet) -> Bool {
-  tested claim every offset: Offset {
+  claim every offset: Offset {
     if @has(offset) and other.has(offset) { result }
   }
 
