@@ -1,5 +1,4 @@
 // Bytes that are only ever added to. They're kept in blocks, so they never move.
-import hint
 
 const block_bits = 27
 const largest_block = 1 << block_bits
@@ -35,7 +34,6 @@ pub fn Arena.at(self, position: Position) -> edit [u8] {
 }
 
 fn Arena.make_room(edit self, needed: Size) {
-  hint.no_inline()
   last_size = @blocks.last()?.size else 0
   if @next % largest_block + needed + slack > last_size {
     size = (2 * last_size).clamp(needed + slack, largest_block)

@@ -1,7 +1,6 @@
 // The stores that one region of memory received, filed by time in packed chunks.
 part timeline, changes
 
-import hint
 import ./byte_set { ByteSet }
 import ./chunk {
   Batch, Chunk, Entry, Header, Index, Lane, batch_size, bits_between, each_bit, pack,
@@ -92,7 +91,6 @@ pub inline fn Region.prefetch_end(self) {
 }
 
 fn Region.make_room(edit self, edit storage: Storage, next: Stamp) {
-  hint.no_inline()
   if @room >= small_chunk {
     if @closed.size < small_chunk_count { @close(edit storage) } else { @settle(edit storage) }
     @open_first = next
@@ -130,7 +128,6 @@ fn Region.settle(edit self, edit storage: Storage) {
   edit touched = storage.sets.get(tally.summary)
   for entry in @unpacked[@settled..] {
     if tally.longest[entry.shape.first()] < entry.shape.size() {
-      hint.cold_path()
       tally.longest[entry.shape.first()] = u16(entry.shape.size())
       touched.add(entry.shape.extent())
     }

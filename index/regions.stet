@@ -3,7 +3,6 @@
 // Adding to a region that isn't in the processor's cache takes three waits for memory, one after
 // another. So only a few busy regions get their entries at once. The rest wait in a short queue,
 // and are then filed together, which lets those waits overlap. Searches see the queue too.
-import hint
 import ./chunk { Entry }
 import ./region { Region, Timeline }
 import ./storage { Stamp, Storage }
@@ -44,7 +43,6 @@ pub inline fn Regions.add(edit self, number: u64, entry: Entry, edit storage: St
 }
 
 fn Regions.file_queue(edit self, edit storage: Storage) {
-  hint.no_inline()
   for number in @queued { @all.prefetch(@slots[hash(number, @slot_bits)]) }
 
   var positions = [u32(0); queue_size]
@@ -89,7 +87,6 @@ pub inline fn Regions.search(self, number: u64, storage: Storage, visit: fn(Time
 }
 
 fn Regions.with_queued(self, filed: [Entry], number: u64) -> List<Entry> {
-  hint.no_inline()
   var entries = copy filed
   for i, other in @queued {
     if other == number { entries.push(@queue[i]) }
