@@ -11,12 +11,9 @@ inline fn History.nearest_write(
   if span.piece_count() == 1 { return find(span.piece(0)) }
 
   pieces = @written_pieces(span)
+  finds = if pieces.size <= regions_per_job { pieces.map(find) } else { parallel.map(pieces, find) }
   var nearest: Write? = none
-  for found in (if pieces.size <= regions_per_job {
-    pieces.map(find)
-  } else {
-    parallel.map(pieces, find)
-  }) {
+  for found in finds {
     write = found else continue
     if nearest is some(other) and is_nearer(other, write) { continue }
     nearest = write
@@ -100,6 +97,7 @@ simd fn History.read_piece(self, piece: Piece, cut: Stamp, edit bytes: [u8]) {
     })
   })
 
+  // The payloads are far apart. A short loop gets many of their loads under way at once.
   for contents in reverse visible { @storage.prefetch(contents, piece.extent.first) }
   for contents in reverse visible {
     common = contents.extent.intersection(piece.extent)
@@ -119,9 +117,8 @@ simd fn History.each_origin(self, piece: Piece, cut: Stamp, visit: fn(Int, Int, 
   @regions.search(piece.region, @storage, timeline => {
     sources.reserve(min(size, 256))
     _ = timeline.each_visible(piece.extent, cut, (batch, k) => {
-      sources.push(
-        (batch.shape(k).extent().intersection(piece.extent), @whole_write(piece, batch, k))
-      )
+      common = batch.shape(k).extent().intersection(piece.extent)
+      sources.push((common, @whole_write(piece, batch, k)))
     })
   })
 

@@ -261,7 +261,7 @@ pub fn History.periods_holding(
   until: When = :end,
 ) -> List<Period> fails PastEnd {
   span = checked_span(address, value.size)
-  if cut_at(until).is_before(cut_at(since)) { return [] }
+  if stamp_at(until).is_before(stamp_at(since)) { return [] }
 
   // Each piece is searched only during the periods for which all those below it matched.
   var periods: List<Period> = [Period { began_by: none, ended_by: none }]
@@ -277,14 +277,22 @@ pub fn History.periods_holding(
 }
 
 // Returns a stamp that's after those of the stores that had happened by a moment, and no others.
-fn cut_at(moment: When) -> Stamp {
+fn stamp_at(moment: When) -> Stamp {
   match moment {
     :start => Stamp { step: Int.min_value(), order: 0 }
     :before_step(step) => Stamp { step, order: 0 }
-    :after_step(step) if step < Int.max_value() => Stamp { step: step + 1, order: 0 }
+    :after_step(step) => Stamp { step, order: Int.max_value() }
     :before(write) => Stamp { step: write.step, order: write.order }
     :after(write) => Stamp { step: write.step, order: write.order + 1 }
-    :after_step(_) | :end => Stamp { step: Int.max_value(), order: Int.max_value() }
+    :end => Stamp { step: Int.max_value(), order: Int.max_value() }
+  }
+}
+
+// Returns another such stamp, with an order of 0 if it can, since that's quicker to search for.
+fn cut_at(moment: When) -> Stamp {
+  match moment {
+    :after_step(step) if step < Int.max_value() => Stamp { step: step + 1, order: 0 }
+    else => stamp_at(moment)
   }
 }
 

@@ -158,3 +158,9 @@ test "a value that lasted for only part of a step has a period" {
   history.record(5, 0, 8, [0])
   expect steps_of(history.periods_holding(8, [1])) == [(5, 5)]
 }
+
+test "the end of a step is before the start of the next" {
+  history = overlapping()
+  expect history.periods_holding(8, [0], :after_step(5), :before_step(6)).size == 1
+  expect history.periods_holding(8, [0], :before_step(6), :after_step(5)) == []
+}
