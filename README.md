@@ -46,27 +46,36 @@ demo/main.stet is a whole program to start from. Run it with `stet run demo/main
 - **A call fails** with `OutOfOrder` if the step goes back, `PastEnd` if a range passes the last 64-bit address, and `TooWide` if a value doesn't fit its word.
 
 ## How it works
-Memory is divided into regions of 256 bytes. Each keeps its stores in order, in chunks of 32, with steps and writers packed as differences (index/entry.stet). A chunk's summary has a bit for each byte that it touched, and each group of eight summaries has its own, and so on up. A query finds its moment by binary search, and then uses the summaries to jump to the chunks that touched its bytes.
+Memory is divided into regions of 4 KB. Each keeps its stores in order, in chunks of 256, or of 4,096 once it's busy. A chunk keeps only how its stores differ from each other, in columns of a fixed width, so 32 of them can be searched at once (index/chunk.stet). The bytes of longer stores are kept apart, and only once if they're soon stored again.
 
-These are bench/main.stet's times on one core, for a run over a 16 MB buffer pool, a stack and a counter:
+A chunk's summary has a bit for each byte that it touched, and each group of 16 summaries has its own, and so on up. A query guesses where its moment is from the step, searches outward from there, and then uses the summaries to jump to the chunks that touched its bytes. A region's last few hundred stores have no summary yet, and are searched directly. Searches of wide ranges, and for a busy word's periods, use several cores.
 
-| | 10 million stores | 300 million |
-|-|-:|-:|
-| Making and recording the stores | 0.6 s | 22 s |
-| Peak memory, including the answers | 0.2 GB | 5.7 GB |
-| Reading a word | 0.9 µs | 2.2 µs |
-| Finding a previous write | 0.6 µs | 2.1 µs |
-| Reading a 4 KB page | 24 µs | 75 µs |
-| The periods of a word that got a tenth of the stores | 14 ms | 420 ms |
+## Speed
+bench/engine/main.stet records and searches a storage engine's run of 3 million row updates over a 16 MB pool. On four cores it takes 2.6 s and 1.3 GB, of which 0.3 GB is one answer. Most of a small query's time is spent waiting for memory.
 
-Finding periods goes through every write to the word between the two moments. Each region that's written costs a few hundred bytes, so widely scattered stores take much more memory than these.
+| | Time |
+|-|-:|
+| Making and recording 45 million stores | 0.7 s |
+| Reading a word | 0.5 µs |
+| Finding a word's previous or next write | 0.4 µs |
+| Reading a 4 KB page | 3.6 µs |
+| A page's origins | 5.8 µs |
+| A page's writes in a hundredth of the run | 0.7 µs |
+| The periods of a page's word | 5.7 µs |
+| The one period of a counter that got 3 million stores | 1.5 ms |
+| A lock's 3 million periods | 15 ms |
+| The previous or next write to anywhere in the pool | 0.5 ms |
+| Reading the whole pool | 5 ms |
+
+bench/main.stet times a run of small stores, and holds 300 million of them in 5.4 GB, with its answers. bench/unusual/main.stet times tiny and odd runs.
+
+Finding periods goes through every chunk that touched the word between the two moments, so it's slower if the rest of the word's region is busy. Each region that's written costs over 300 bytes, and up to 8 KB for stores that aren't packed yet (140 KB once it's busy). So widely scattered stores take much more memory than these.
 
 ## What's proved
 - A store is refused exactly when its step goes back, it passes the last address, or its value doesn't fit its word. A refused store changes nothing.
 - Each piece that a range is cut into has just the range's bytes in that piece's region. That no piece is left out is only tested.
-- An entry's header reads back as it was written, and the size chosen for a difference loses none of its bits.
-- Merging two summaries keeps exactly the bytes of both, and comparing two never misses a byte that they share. Making the summary of one store is only tested, for every possible range.
+- Merging two summaries keeps exactly the bytes of both, and comparing two never misses a byte that they share. Adding a range to a summary, removing one and looking one up are only tested.
 
 These are about calls that return. Indexes and arithmetic that the compiler can't show to be safe are checked at run time.
 
-**The answers to queries are only tested.** Contents, origins, writers and periods are compared with a plain machine that copies its memory after every store (tests/model.tests). Contents and writers are also checked on a run of five million stores (test/large_run.stet). That irrelevant chunks are skipped is tested by damaging them first.
+**The answers to queries are only tested,** and so is the packing of chunks. Contents, origins, writers and periods are compared with a plain machine that copies its memory after every store (tests/model.tests), and on longer runs with a plain replay (test/generated_runs.stet). Contents and writers are also checked on a run of five million stores (test/large_run.stet), and checksums of the engine's answers are compared with those from an earlier design (test/engine.sh). That irrelevant chunks are skipped is tested by damaging them first.
