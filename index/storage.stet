@@ -46,6 +46,8 @@ pub fn Storage.spill(
   piece: Piece,
   bytes: [u8],
 ) -> Entry {
+  require bytes.size == span.size
+
   var record = [u8(0); 32]
   record.store_le64(0, @keep(piece.share_of(bytes)))
   record.store_le64(8, u64(stamp.order))
