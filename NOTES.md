@@ -4,6 +4,7 @@ SPEC.md doesn't describe the machine, so these are decisions that its owner may 
 - **What is a writer?** Any 64-bit number that the recorder chooses, such as a program counter.
 - **Can a step make several stores?** Yes. They happened in the order in which they were recorded.
 - **Is "at a step" before its stores or after them?** The caller says which, in every query.
+- **Which of two names for one moment is earlier?** The clock decides, even with no store between them. So a window from `:after(write)` to `:after_step(write.step)` has a period for the value that was held, but the window with those ends swapped has none, even if that write was its step's last. `:end` is later than every other name. `:before_step(n)` and `:before` its first store are at the same time, and so are `:after` a store and `:before` the next one of its step.
 - **What did memory start with?** An image that the caller gives, and one fill byte everywhere else, which is 0 by default.
 - **Which byte order has a word?** Little-endian. A big-endian machine uses the calls that take bytes.
 - **Must a history be saved?** It isn't. It lives in memory.

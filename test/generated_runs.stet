@@ -79,6 +79,14 @@ fn Replay.random_moment(self, edit rng: random.Rng) -> (When, Int) {
   }
 }
 
+// Returns the earliest and the latest name for the moment after some stores.
+fn Replay.names_after(self, count: Int) -> (When, When) {
+  (
+    if @stores.get(count - 1) is some(last) { :after(last.write) } else { :start },
+    if @stores.get(count) is some(next) { :before(next.write) } else { :end },
+  )
+}
+
 // Where most of a run's stores go.
 type Habit = two_words | aligned_words | mixed_widths | across_edge | rows | everywhere
 
@@ -159,6 +167,13 @@ fn compare(history: History, plain: Replay, edit rng: random.Rng, range: Range) 
   check(history.writes(address, size, since, until) == writes, "the writes", range)
   periods = plain.periods(range, bytes, first, last)
   check(history.periods_holding(address, bytes, since, until) == periods, "the periods", range)
+
+  (earliest, latest) = plain.names_after(last)
+  for (from, to) in [(earliest, until), (until, latest), (earliest, latest)] {
+    check(history.writes(address, size, from, to) == [], "one moment's writes", range)
+    found = history.periods_holding(address, bytes, from, to)
+    check(found == [Period { began_by: none, ended_by: none }], "one moment's period", range)
+  }
 }
 
 fn compare_run(edit rng: random.Rng, habit: Habit, pace: Pace) {

@@ -137,6 +137,41 @@ fn compare_between(history: History, machine: Machine, range: Range, since: When
   }
 }
 
+// Returns names for the moment after some stores, in groups that are in the order of the clock.
+// Those in one group are at the same time by the clock too.
+fn Machine.names_after(self, count: Int) -> List<List<When>> {
+  (last, next) = (@writes.get(count - 1), @writes.get(count))
+  if last is some(one) and next is some(other) and one.step == other.step {
+    return [[:after(one), :before(other)]]
+  }
+
+  var names: List<List<When>> = if last is some(write) {
+    [[:after(write)], [:after_step(write.step)]]
+  } else {
+    [[:start]]
+  }
+
+  idle = (last?.step else -2) + 1
+  if next?.step != idle { names.append([[:before_step(idle)], [:after_step(idle)]]) }
+  names.push(if next is some(write) { [:before_step(write.step), :before(write)] } else { [:end] })
+  names
+}
+
+fn compare_names(history: History, machine: Machine, range: Range, count: Int) {
+  (address, groups) = (machine.base + u64(range.start), machine.names_after(count))
+  for i, group in groups {
+    for since in group {
+      expect machine.stores_by(since) == count
+      compare_at(history, machine, range, since)
+      for until in groups[i..].join([]) { compare_between(history, machine, range, since, until) }
+      for until in groups[..i].join([]) {
+        expect history.writes(address, range.size, since, until) == []
+        expect history.periods_holding(address, machine.read(range, count), since, until) == []
+      }
+    }
+  }
+}
+
 fn compare_run(seed: u32, base: u64, store_count: Int, query_count: Int) {
   var rng = random.new(seed)
   (history, machine) = random_run(edit rng, base, store_count)
@@ -159,4 +194,12 @@ test "short runs agree with the plain machine" (seed: u32, store_count: u8) {
 test "long runs agree with the plain machine, at both ends of memory and across an edge" {
   base = each(u64(0), across_edge, u64.max_value() - (memory_size - 1))
   compare_run(each(u32(1), 2), base, 5000, 300)
+}
+
+test "a window between two names for one moment agrees with the plain machine" {
+  var rng = random.new(3)
+  (history, machine) = random_run(edit rng, each(u64(0), across_edge), 800)
+  for count in 0..=800 {
+    compare_names(history, machine, random_range(edit rng, 0.8), count)
+  }
 }
