@@ -176,17 +176,27 @@ fn compare(history: History, plain: Replay, edit rng: random.Rng, range: Range) 
   }
 }
 
+fn add_stores(
+  edit history: History,
+  edit plain: Replay,
+  edit rng: random.Rng,
+  habit: Habit,
+  pace: Pace,
+  count: Int,
+) {
+  for _ in 0..count {
+    step = history.last_step + step_change(edit rng, pace)
+    range = random_range(edit rng, if rng.chance(0.0002) { :rows } else { habit })
+    add_store(edit history, edit plain, edit rng, step, range)
+  }
+}
+
 fn compare_run(edit rng: random.Rng, habit: Habit, pace: Pace) {
-  var history = History.new(fill: fill), plain = Replay { stores: [] }, step = 0
+  var history = History.new(fill: fill), plain = Replay { stores: [] }
 
   // Queries are made between these batches of stores.
   for count in [300, 20_000, 130_000] {
-    for _ in 0..count {
-      step += step_change(edit rng, pace)
-      range = random_range(edit rng, if rng.chance(0.0002) { :rows } else { habit })
-      add_store(edit history, edit plain, edit rng, step, range)
-    }
-
+    add_stores(edit history, edit plain, edit rng, habit, pace, count)
     for i in 0..24 {
       range = random_range(edit rng, if i % 4 == 0 { :rows } else { habit })
       slack = if i % 3 == 0 { rng.below(6) } else { 0 }
@@ -201,9 +211,37 @@ fn compare_run(edit rng: random.Rng, habit: Habit, pace: Pace) {
   }
 }
 
+// A search for periods has a stage for about every 400,000 of a region's stores. Past 16 stages,
+// they get longer instead.
+fn compare_stages(edit rng: random.Rng, habit: Habit, pace: Pace, count: Int) {
+  var history = History.new(fill: fill), plain = Replay { stores: [] }
+  add_stores(edit history, edit plain, edit rng, habit, pace, count)
+
+  // The last two are seldom written, so their periods last through whole stages.
+  for (start, size) in [(4096, 8), (4092, 8), (4352, 12), (8000, 8), (8000, 100)] {
+    range = Range { start, size }
+    (one, other) = (plain.random_moment(edit rng), plain.random_moment(edit rng))
+    windows: List<((When, Int), (When, Int))> = [
+      ((:start, 0), (:end, count)),
+      (if other.1 < one.1 { other } else { one }, if other.1 > one.1 { other } else { one }),
+    ]
+
+    for ((since, first), (until, last)) in windows {
+      for value in [List.filled(size, u8(0)), plain.read(range, first)] {
+        found = history.periods_holding(range.address(), value, since, until)
+        check(found == plain.periods(range, value, first, last), "a long run's periods", range)
+      }
+    }
+  }
+}
+
 fn main() {
   var rng = random.new(1)
   for habit in Habit.all {
     for pace in Pace.all { compare_run(edit rng, habit, pace) }
   }
+
+  compare_stages(edit rng, :mixed_widths, :bursts, 1_500_000)
+  compare_stages(edit rng, :across_edge, :steady, 2_000_000)
+  compare_stages(edit rng, :two_words, :long_steps, 6_500_000)
 }
