@@ -96,3 +96,59 @@ test "a large chunk is searched while it fills, and once it's packed" {
     }
   }
 }
+
+// Makes a chunk's entries write to an extent, without telling its summary. A search that unpacked
+// the chunk would then find them.
+fn Filed.damage(edit self, number: Size, extent: Extent) {
+  chunk = @timeline().chunk(number)
+  decoys = List.filled_by(chunk.size, i => {
+    Entry { ..chunk.entry(i), value: u64(i % 2) << 8, shape: Shape.new(extent, 0) }
+  })
+
+  if decoys.size < capacity(number) {
+    @region.unpacked[..decoys.size].copy_from(decoys)
+  } else {
+    @region.closed[number].header = pack(decoys, edit @storage.chunks)
+  }
+}
+
+fn Filed.steps_of(self, choices: [Choice]) -> List<Int> {
+  var steps = List<Int>()
+  @timeline()
+    .each_choice(choices, (batch, lanes) => each_bit(lanes, k => steps.push(batch.step(k))))
+  steps
+}
+
+test "no search unpacks a small, large or half-filled chunk that never touched its bytes" {
+  // These are in a small chunk and two large ones, with a whole group of large ones between those.
+  rare = [900, 21_000, 160_000]
+  var filed = Filed { region: Region.new(0, stamp(0)), storage: Storage.new() }
+  for step in 0..170_000 {
+    shape = Shape.new(only(if rare.has(step) { 200 } else { 0 }), 0)
+    entry = Entry { step, writer: 0, value: u64(step != 21_000), shape }
+    filed.region.add(entry, edit filed.storage)
+  }
+
+  (word, row) = (Extent { first: 199, last: 200 }, Extent { first: 190, last: 200 })
+  expect filed.region.settled > 0
+  for number in 0..filed.region.closed.size {
+    if rare.all(step => chunk_of(step) != number) { filed.damage(number, word) }
+  }
+
+  (timeline, end) = (filed.timeline(), stamp(170_000))
+  for cut in 0..=170_000 by 1000 {
+    (earlier, later) = (rare.filter(step => step < cut), rare.filter(step => step >= cut))
+    held = u8(earlier.size % 2)
+    expect timeline.read_word(word, stamp(cut))
+      == (u64(held) << 8, if cut > 900 { 0xff00 } else { 0 })
+    expect filed.last_step(word, cut) == earlier.last()
+    expect filed.last_steps(row, cut) == earlier.last_items(1).map(step => (200, step))
+    expect filed.steps_between(word, cut, end.step) == later
+
+    expect filed.steps_of(timeline.word_changes(word, stamp(cut), end, u64(held) << 8, 0x100))
+      == later
+    zeros = List.filled(10, u8(0))
+    var bytes = zeros + [held]
+    expect filed.steps_of(timeline.changes(row, stamp(cut), end, edit bytes, zeros + [1])) == later
+  }
+}
