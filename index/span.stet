@@ -12,6 +12,8 @@ pub const whole_region = Extent { first: 0, last: region_size - 1 }
 
 pub fn Extent.size(self) -> Size { @last - @first + 1 }
 
+pub spec fn Extent.has(self, offset: Int) -> Bool { @first <= offset <= @last }
+
 pub fn Extent.overlaps(self, other: Extent) -> Bool {
   (@first <= other.last) & (other.first <= @last)
 }
