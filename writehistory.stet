@@ -36,6 +36,20 @@ pub type Origin = initial | written(Write)
 // A moment between two stores. `:end` is after all that have been recorded so far.
 pub type When = start | before_step(Int) | after_step(Int) | before(Write) | after(Write) | end
 
+// Whether a store had been made by a moment.
+pub spec fn Write.is_done_by(self, moment: When) -> Bool {
+  match moment {
+    :start => false
+    :before_step(step) => @step < step
+    :after_step(step) => @step <= step
+    :before(other) => @step < other.step or (@step == other.step and @order < other.order)
+    :after(other) => @step < other.step or (@step == other.step and @order <= other.order)
+    :end => true
+  }
+}
+
+spec fn Write.stamp(self) -> Stamp { Stamp { step: @step, order: @order } }
+
 // An unbroken time for which memory held a value. `began_by` is none if it already held it where
 // the search began, and `ended_by` is none if it still held it where the search ended.
 pub data Period { began_by: Write?, ended_by: Write? }
@@ -133,6 +147,7 @@ pub fn History.record_word(
 ) fails OutOfOrder | PastEnd | TooWide {
   claim fails == (step < old @last_step or address + width > 1 << 64 or value >= 1 << (8 * width))
   claim if fails { identical(self, old self) }
+  claim if succeeds { @store_count == old @store_count + 1 and @last_step == step }
 
   check_width(value, width)
   stamp = @next_stamp(step)
@@ -278,6 +293,8 @@ pub fn History.periods_holding(
 
 // Returns a stamp that's after those of the stores that had happened by a moment, and no others.
 fn stamp_at(moment: When) -> Stamp {
+  claim every write: Write { write.stamp().is_before(result) == write.is_done_by(moment) }
+
   match moment {
     :start => Stamp { step: Int.min_value(), order: 0 }
     :before_step(step) => Stamp { step, order: 0 }
@@ -290,6 +307,8 @@ fn stamp_at(moment: When) -> Stamp {
 
 // Returns another such stamp, with an order of 0 if it can, since that's quicker to search for.
 fn cut_at(moment: When) -> Stamp {
+  claim every write: Write { write.stamp().is_before(result) == write.is_done_by(moment) }
+
   match moment {
     :after_step(step) if step < Int.max_value() => Stamp { step: step + 1, order: 0 }
     else => stamp_at(moment)

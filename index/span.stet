@@ -67,3 +67,12 @@ pub fn Span.piece(self, number: Size) -> Piece {
     lead: first - start,
   }
 }
+
+// Returns the number of the piece that has one of the span's bytes, so no byte is left out.
+pub spec fn Span.piece_with(self, at: Int) -> Int {
+  require 0 <= at < @size
+  claim 0 <= result < @piece_count()
+  claim 0 <= at - @piece(result).lead < @piece(result).extent.size()
+
+  (Int(@address % region_size) + at) / region_size
+}
