@@ -15,11 +15,49 @@ pub const slack = 2048
 pub type Position = Size
 
 pub type Arena { blocks: List<List<u8>>, next: Position, room: Size }
+  claim every block in @blocks { block.size <= largest_block }
+  claim if @blocks.last() is some(last) {
+    @next / largest_block == @blocks.size - 1 and @next % largest_block + @room + slack <= last.size
+  } else {
+    @next == 0 and @room == 0
+  }
+
+// The byte at a position, or none if it's past those that have been allocated.
+pub spec fn Arena.byte(self, position: Int) -> u8? {
+  if not (0 <= position < @next) { return none }
+  block = @blocks.get(position / largest_block) else return none
+  block.get(position % largest_block)
+}
+
+pub spec fn Arena.holds(self, position: Int, bytes: [u8]) -> Bool {
+  every i in 0..bytes.size { @byte(position + i) == bytes[i] }
+}
+
+// Whether all that was allocated earlier is still as it was.
+pub spec fn Arena.extends(self, earlier: Arena) -> Bool {
+  every position: Int {
+    if earlier.byte(position) is not none { @byte(position) == earlier.byte(position) }
+  }
+}
+
+pub proof fn Arena.reads_back(self, position: Position) {
+  require @byte(position) is not none
+  claim @at(position).size > 0
+  claim every i, found in @at(position) {
+    if @byte(position + i) is some(byte) { found == byte }
+  }
+}
 
 pub fn Arena.new() -> Arena { Arena { blocks: [], next: 0, room: 0 } }
 
 pub inline fn Arena.allocate(edit self, size: Size) -> Position {
   require 0 < size <= stretch - slack
+
+  claim @extends(old self)
+  claim every position in result..result + size { @byte(position) is not none }
+  claim every position: Int {
+    if position >= result { (old self).byte(position) is none }
+  }
 
   if size > @room { @make_room(size) }
   position = @next
@@ -34,6 +72,9 @@ pub fn Arena.at(self, position: Position) -> edit [u8] {
 }
 
 fn Arena.make_room(edit self, needed: Size) {
+  proved require 0 < needed <= stretch - slack
+  claim @room >= needed and @next >= old @next and @extends(old self)
+
   last_size = @blocks.last()?.size else 0
   if @next % largest_block + needed + slack > last_size {
     size = (2 * last_size).clamp(needed + slack, largest_block)
