@@ -29,8 +29,12 @@ pub spec fn Arena.byte(self, position: Int) -> u8? {
   block.get(position % largest_block)
 }
 
-pub spec fn Arena.holds(self, position: Int, bytes: [u8]) -> Bool {
-  every i in 0..bytes.size { @byte(position + i) == bytes[i] }
+pub spec fn Arena.has(self, start: Int, size: Int) -> Bool {
+  every position in start..start + size { @byte(position) is not none }
+}
+
+pub spec fn Arena.holds(self, start: Int, bytes: [u8]) -> Bool {
+  every position in start..start + bytes.size { @byte(position) == bytes[position - start] }
 }
 
 // Whether all that was allocated earlier is still as it was.
@@ -54,7 +58,7 @@ pub inline fn Arena.allocate(edit self, size: Size) -> Position {
   require 0 < size <= stretch - slack
 
   claim @extends(old self)
-  claim every position in result..result + size { @byte(position) is not none }
+  claim @has(result, size)
   claim every position: Int {
     if position >= result { (old self).byte(position) is none }
   }
