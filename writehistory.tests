@@ -41,7 +41,10 @@ test "what's refused changes nothing" {
   expect history.record(29, 4, 0, [1]) fails OutOfOrder { step: 29, last_step: 30 }
   expect history.record(40, 4, top, [1, 2]) fails PastEnd { size: 2, .. }
   expect history.record_word(40, 4, 0, 1, 256) fails TooWide { value: 256, width: 1 }
-  expect history == overlapping()
+  (storage, before) = (history.storage, overlapping())
+  expect (history.store_count, history.last_step, history.stores_in_last_step) == (3, 30, 1)
+  expect storage.chunks == before.storage.chunks and storage.payloads == before.storage.payloads
+  expect history.writes(0, 1 << 56) == before.writes(0, 1 << 56) and history.writes(top, 1) == []
   expect history.read(top, 2, :end) fails PastEnd { .. }
   expect History.new([Segment { address: top, bytes: [1, 2] }]) fails PastEnd { .. }
 }

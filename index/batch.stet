@@ -4,41 +4,103 @@ part of chunk
 // As in a Chunk, either `bytes` or `open` is empty. An open chunk's last batch may be short.
 pub type Batch { header: read Header, bytes: [u8], open: [Entry] }
 
+// How many entries the batch has.
+pub spec fn Batch.size(self) -> Int {
+  if @is_open() { @open.size } else { batch_size }
+}
+
+// Whether one of its lanes has an entry.
+pub spec fn Batch.has(self, k: Int, entry: Entry) -> Bool {
+  opaque
+  0 <= k < @size()
+    and if @is_open() { @open[k] == entry } else { @header.has_lane(@bytes, k, entry) }
+}
+
+// Whether it's the batch of some entries that begins at an index.
+pub spec fn Batch.is_at(self, entries: [Entry], start: Int) -> Bool {
+  start >= 0
+    and @size() == min(entries.size - start, batch_size)
+    and every i in start..start + @size() { @has(i - start, entries[i]) }
+}
+
 pub inline fn Chunk.batch(self, start: Index) -> Batch {
+  claim identical(result.header, @header) and result.is_open() == @bytes.is_empty()
+
+  claim if @is_valid() and start < @size and start % batch_size == 0 {
+    result.is_at(@entries(), start)
+  }
+
   if @bytes.is_empty() {
     return Batch { header: @header, bytes: [], open: @open[start..].first_items(batch_size) }
   }
 
-  Batch { header: @header, bytes: @bytes[start * Int(@header.widths.total)..][..slack], open: [] }
+  bytes = @bytes[start * Int(@header.widths.total)..][..slack]
+  proof if @is_valid() and start < @size and start % batch_size == 0 {
+    @header.batch_reads_back(@bytes, start, bytes)
+  }
+
+  Batch { header: @header, bytes, open: [] }
 }
 
 inline fn Batch.is_open(self) -> Bool { @bytes.size < slack }
 
 inline fn Batch.item(self, column: Size, width: Width, k: Lane) -> u64 {
+  claim result == item_at(@bytes, column, width, k)
+
   @bytes.load_le64(column + k * Int(width)) & low_bytes[width]
 }
 
+inline fn Batch.step_item(self, k: Lane) -> u64 {
+  claim every entry: Entry {
+    if @has(k, entry) and not @is_open() { result == entry.step - @header.base.step }
+  }
+
+  @item(@header.widths.steps_at(), @header.widths.step, k)
+}
+
 pub inline fn Batch.step(self, k: Lane) -> Int {
+  claim every entry: Entry {
+    if @has(k, entry) { result == entry.step }
+  }
+
   if @is_open() { return @open[k].step }
-  @header.base.step + Int(@item(@header.widths.steps_at(), @header.widths.step, k))
+  @header.base.step + Int(@step_item(k))
 }
 
 pub inline fn Batch.value(self, k: Lane) -> u64 {
+  claim every entry: Entry {
+    if @has(k, entry) { result == entry.value }
+  }
+
   if @is_open() { return @open[k].value }
   @header.base.value | @item(@header.widths.values_at(), @header.widths.value, k)
 }
 
 pub inline fn Batch.writer(self, k: Lane) -> u64 {
+  claim every entry: Entry {
+    if @has(k, entry) { result == entry.writer }
+  }
+
   if @is_open() { return @open[k].writer }
   @header.base.writer | @item(@header.widths.writers_at(), @header.widths.writer, k)
 }
 
 pub inline fn Batch.shape(self, k: Lane) -> Shape {
+  claim every entry: Entry {
+    if @has(k, entry) { result == entry.shape }
+  }
+
   if @is_open() { return @open[k].shape }
   widths = @header.widths
   var bits = @header.base.shape.bits | (@item(0, widths.first, k) << widths.first_shift)
   if widths.length != 0 { bits |= @item(widths.lengths_at(), widths.length, k) << 16 }
   if widths.tag != 0 { bits |= @item(widths.tags_at(), widths.tag, k) << 32 }
+  prove every entry: Entry {
+    if @header.has_lane(@bytes, k, entry) { bits == entry.shape.bits }
+  } by {
+    @header.shape_reads_back(@bytes, k, entry)
+  }
+
   Shape { bits }
 }
 

@@ -10,11 +10,11 @@
 //
 // A step is kept less the chunk's first. Of any other field, a column has just the low bytes in
 // which the entries differ, and the header has the rest. All numbers are little-endian.
-part batch
+part batch, proofs/columns
 
 import masks
 import ./arena { Arena, Position, slack }
-import ./search { bisect, gallop }
+import ./search { bisect, gallop, no_answers }
 import ./span { Extent }
 
 // The part of one store that fell in one region. ./storage says what its value and its tag mean.
@@ -27,6 +27,8 @@ pub type Shape { bits: u64 }
 const offset_mask = 0xfff
 
 pub inline fn Shape.new(extent: Extent, tag: u32) -> Shape {
+  claim result.first() == extent.first and result.last() == extent.last and result.tag() == tag
+
   Shape { bits: u64(extent.first) | (u64(extent.last - extent.first) << 16) | (u64(tag) << 32) }
 }
 
@@ -39,6 +41,12 @@ pub inline fn Shape.last(self) -> Size { @first() + @size() - 1 }
 pub inline fn Shape.extent(self) -> Extent { Extent { first: @first(), last: @last() } }
 
 pub inline fn Shape.tag(self) -> u32 { u32(@bits >> 32) }
+
+pub spec fn Shape.has(self, offset: Int) -> Bool { @first() <= offset <= @last() }
+
+pub spec fn Shape.overlaps(self, extent: Extent) -> Bool {
+  @first() <= extent.last and extent.first <= @last()
+}
 
 pub const batch_size = 32
 
@@ -77,8 +85,35 @@ inline fn Widths.values_at(self) -> Size { @writers_at() + batch_size * Int(@wri
 
 inline fn Widths.tags_at(self) -> Size { @values_at() + batch_size * Int(@value) }
 
-// `base` is what's added to the columns' items.
-pub type Header { base: Entry, pub readonly position: Position, widths: Widths }
+// The bits of a shape that the columns have.
+inline fn Widths.shape_mask(self) -> u64 {
+  (low_bytes[@first] <<% @first_shift) | (low_bytes[@length] <<% 16) | (low_bytes[@tag] <<% 32)
+}
+
+// `base` is what's added to the columns' items. `entries` are those that were packed.
+pub type Header {
+  base: Entry,
+  pub readonly position: Position,
+  widths: Widths,
+  pub readonly entries: ProofOnly<List<Entry>> = proof_only([]),
+}
+
+// Whether an arena has the columns of the header's entries.
+pub spec fn Header.is_in(self, arena: Arena) -> Bool {
+  opaque
+  @is_valid() and arena.holds(@position, @encoded(@entries.size))
+}
+
+pub proof fn Header.stays_in(self, earlier: Arena, later: Arena) {
+  require @is_in(earlier), later.extends(earlier)
+  claim @is_in(later)
+}
+
+pub spec fn steps_rise(entries: [Entry]) -> Bool {
+  every j in 0..entries.size {
+    every i in 0..=j { 0 <= entries[i].step <= entries[j].step }
+  }
+}
 
 pub fn Header.first_step(self) -> Int { @base.step }
 
@@ -87,15 +122,58 @@ pub fn Header.entry_size(self) -> u8 { @widths.total }
 // Stands in for the header of a chunk that hasn't been packed yet.
 pub fn Header.unpacked(first: Entry) -> Header { Header { ..no_header, base: first } }
 
-inline fn width_of(number: u64) -> Width { u8((number.bit_width() + 7) / 8) }
+inline fn width_of(number: u64) -> Width {
+  claim number <= low_bytes[result] and number & low_bytes[result] == number
+  claim result == 0 or number > low_bytes[result - 1]
+
+  u8((number.bit_width() + 7) / 8)
+}
 
 // Packs some whole batches of entries, which have to be in the order of their steps.
 pub simd fn pack(entries: [Entry], edit arena: Arena) -> Header {
   require 0 < entries.size <= 1 << 16, entries.size % batch_size == 0
+  claim arena.extends(old arena)
+    and result.entries == entries
+    and result.first_step() == entries[0].step
+  claim if steps_rise(entries) { result.is_in(arena) }
+
+  var header = plan(entries)
+  header.position = arena.allocate(entries.size * Int(header.widths.total))
+  for start in 0..entries.size by batch_size {
+    invariant arena.extends(old arena)
+      and arena.has(header.position, entries.size * header.widths.total)
+    invariant if header.is_valid() { arena.holds(header.position, header.encoded(start)) }
+
+    spec before = arena
+    at = start * Int(header.widths.total)
+    prove at + batch_size * header.widths.total <= entries.size * header.widths.total
+    put_batch(header, entries[start..][..batch_size], edit arena.at(header.position)[at..][..slack])
+    prove every position in 0..header.position + at {
+      arena.byte(position) == before.byte(position)
+    }
+
+    prove if header.is_valid() {
+      arena.holds(header.position + at, header.columns(entries[start..start + batch_size]))
+    }
+  }
+
+  header
+}
+
+// Returns the header that some entries need, apart from its position.
+inline fn plan(entries: [Entry]) -> Header {
+  claim result.entries == entries and result.first_step() == entries[0].step
+  claim if steps_rise(entries) and entries.size % batch_size == 0 { result.is_valid() }
 
   head = entries[0]
   var writers: u64 = 0, values: u64 = 0, shapes: u64 = 0
-  for entry in entries {
+  for at, entry in entries {
+    invariant every i in 0..at { differs_within(entries[i].writer, head.writer, writers) }
+    invariant every i in 0..at { differs_within(entries[i].value, head.value, values) }
+    invariant every i in 0..at {
+      differs_within(entries[i].shape.bits, head.shape.bits, shapes)
+    }
+
     writers |= entry.writer ^ head.writer
     values |= entry.value ^ head.value
     shapes |= entry.shape.bits ^ head.shape.bits
@@ -118,21 +196,7 @@ pub simd fn pack(entries: [Entry], edit arena: Arena) -> Header {
 
   widths.total =
     widths.first + widths.length + widths.step + widths.writer + widths.value + widths.tag
-  position = arena.allocate(entries.size * Int(widths.total))
-  for start in 0..entries.size by batch_size {
-    batch = entries[start..][..batch_size]
-    edit out = arena.at(position)[start * Int(widths.total)..][..slack]
-    put_column(batch, edit out, 0, widths.first, it => (it.shape.bits & 0xffff) >> shift)
-    put_column(batch, edit out, widths.lengths_at(), widths.length, it => it.shape.bits >> 16)
-    put_column(batch, edit out, widths.steps_at(), widths.step, it => u64(it.step - head.step))
-    put_column(batch, edit out, widths.writers_at(), widths.writer, it => it.writer)
-    put_column(batch, edit out, widths.values_at(), widths.value, it => it.value)
-    put_column(batch, edit out, widths.tags_at(), widths.tag, it => it.shape.bits >> 32)
-  }
-
-  kept_shape = (low_bytes[widths.first] << shift)
-    | (low_bytes[widths.length] << 16)
-    | (low_bytes[widths.tag] << 32)
+  kept_shape = widths.shape_mask()
   base = Entry {
     step: head.step,
     writer: head.writer & ~low_bytes[widths.writer],
@@ -140,7 +204,47 @@ pub simd fn pack(entries: [Entry], edit arena: Arena) -> Header {
     shape: Shape { bits: head.shape.bits & ~kept_shape },
   }
 
-  Header { base, position, widths }
+  prove every entry in entries {
+    base.writer | (entry.writer & low_bytes[widths.writer]) == entry.writer
+  } by {
+    low_bytes_suffice(entry.writer, head.writer, writers, low_bytes[widths.writer])
+  }
+
+  prove every entry in entries {
+    base.value | (entry.value & low_bytes[widths.value]) == entry.value
+  } by {
+    low_bytes_suffice(entry.value, head.value, values, low_bytes[widths.value])
+  }
+
+  proof shapes_fit(widths, shapes, head.shape.bits)
+  prove widths.suit(base.shape)
+  prove every entry in entries {
+    base.shape.bits | (entry.shape.bits & kept_shape) == entry.shape.bits
+  } by {
+    low_bytes_suffice(entry.shape.bits, head.shape.bits, shapes, kept_shape)
+  }
+
+  prove if steps_rise(entries) {
+    every entry in entries { 0 <= entry.step - head.step <= low_bytes[widths.step] }
+  }
+
+  Header { base, position: 0, widths, entries: proof_only(entries) }
+}
+
+inline fn put_batch(header: Header, batch: [Entry], edit out: [u8]) {
+  claim if header.is_valid()
+      and batch.size == batch_size
+      and every entry in batch { header.fits(entry) } {
+    appears_at(out, header.columns(batch), 0)
+  }
+
+  (widths, first_step) = (header.widths, header.base.step)
+  put_column(batch, edit out, 0, widths.first, it => (it.shape.bits & 0xffff) >> widths.first_shift)
+  put_column(batch, edit out, widths.lengths_at(), widths.length, it => it.shape.bits >> 16)
+  put_column(batch, edit out, widths.steps_at(), widths.step, it => u64(it.step - first_step))
+  put_column(batch, edit out, widths.writers_at(), widths.writer, it => it.writer)
+  put_column(batch, edit out, widths.values_at(), widths.value, it => it.value)
+  put_column(batch, edit out, widths.tags_at(), widths.tag, it => it.shape.bits >> 32)
 }
 
 // Each item is stored as eight bytes, and the next overwrites those that aren't wanted.
@@ -151,8 +255,37 @@ inline fn put_column(
   width: Width,
   field: fn(Entry) -> u64,
 ) {
+  claim every i in 0..min(column, out.size) { out[i] == (old out)[i] }
+  claim every items: List<u64> {
+    if column <= out.size and are_fields(items, batch, field) {
+      appears_at(out, column_of(items, width), column)
+    }
+  }
+
   if width == 0 { return }
-  for k in 0..batch_size { out.store_le64(column + k * Int(width), field(batch[k])) }
+  for k in 0..batch_size {
+    invariant every i in 0..min(column, out.size) { out[i] == (old out)[i] }
+    invariant k == 0 or column + k * width <= out.size
+    invariant every items: List<u64> {
+      if are_fields(items, batch, field) {
+        every i in column..column + k * width { out[i] == column_of(items, width)[i - column] }
+      }
+    }
+
+    item = field(batch[k])
+    out.store_le64(column + k * Int(width), item)
+    prove every i in column + k * width..column + k * width + 8 {
+      out[i] == byte_of(item, i - column - k * width)
+    }
+
+    prove every items: List<u64> {
+      if are_fields(items, batch, field) {
+        items[k] == item and has_item(column_of(items, width), k * width, width, item)
+      }
+    } by {
+      if items.size == batch_size { column_has_item(items, width, k) }
+    }
+  }
 }
 
 // Reads a chunk. If it hasn't been packed yet, its entries are in `open` and `bytes` is empty.
@@ -173,15 +306,34 @@ const no_header = Header {
   },
 }
 
+pub spec fn Chunk.entries(self) -> [Entry] {
+  if @bytes.is_empty() { @open } else { @header.entries }
+}
+
+// Whether the chunk's bytes are those of its entries.
+pub spec fn Chunk.is_valid(self) -> Bool {
+  @size == @entries().size and (@bytes.is_empty() or @header.matches(@bytes))
+}
+
 pub inline fn Chunk.packed(header: Header, size: Index, arena: Arena) -> Chunk {
+  claim if header.is_in(arena) and size == header.entries.size {
+    result.is_valid() and result.entries() == header.entries
+  }
+
+  proof if header.is_in(arena) { header.is_read_from(arena) }
+
   Chunk { header, bytes: arena.at(header.position), open: [], size }
 }
 
 pub inline fn Chunk.unpacked(entries: [Entry]) -> Chunk {
+  claim result.is_valid() and result.entries() == entries
+
   Chunk { header: no_header, bytes: [], open: entries, size: entries.size }
 }
 
 pub inline fn Chunk.entry(self, index: Index) -> Entry {
+  claim if @is_valid() and index < @size { result == @entries()[index] }
+
   (batch, k) = (@batch(index & -batch_size), index % batch_size)
   Entry {
     step: batch.step(k),
@@ -191,21 +343,62 @@ pub inline fn Chunk.entry(self, index: Index) -> Entry {
   }
 }
 
+// Whether just the first `count` entries are before a step.
+pub spec fn Chunk.has_before(self, step: Int, count: Int) -> Bool {
+  @is_valid()
+    and 0 <= count <= @size
+    and every i, entry in @entries() { (entry.step < step) == (i < count) }
+}
+
 // Counts the entries that are before a step, given a guess at the answer.
 pub inline fn Chunk.count_before(self, step: Int, guess: Index) -> Index {
-  if @bytes.is_empty() {
-    return gallop(guess, @size, index => @open[index].step < step)
+  claim every count: Int {
+    if @has_before(step, count) { result == count }
   }
 
-  (widths, wanted) = (@header.widths, u64(step - @header.base.step))
-  begun = gallop(guess / batch_size, @size / batch_size, number => {
-    @batch(number * batch_size).item(widths.steps_at(), widths.step, 0) < wanted
+  var answers = no_answers()
+  if @bytes.is_empty() {
+    return gallop(guess, @size, edit answers, index => {
+      invariant every count: Int {
+        if @has_before(step, count) { answers.allow(count) }
+      }
+
+      @open[index].step < step
+    })
+  }
+
+  wanted = u64(step - @header.base.step)
+  begun = gallop(guess / batch_size, @size / batch_size, edit answers, number => {
+    invariant every count: Int {
+      if @has_before(step, count) { answers.allow((count + 31) / batch_size) }
+    }
+
+    probed = @batch(number * batch_size)
+    prove if @is_valid() { probed.has(0, @entries()[number * batch_size]) }
+    probed.step_item(0) < wanted
   })
 
   if begun == 0 { return 0 }
   start = (begun - 1) * batch_size
   batch = @batch(start)
-  start + bisect(1, batch_size, k => batch.item(widths.steps_at(), widths.step, k) < wanted)
+  prove every count: Int {
+    if @has_before(step, count) {
+      start < count <= start + batch_size <= @size and batch.is_at(@entries(), start)
+    }
+  }
+
+  answers = no_answers()
+  start + bisect(1, batch_size, edit answers, k => {
+    invariant every count: Int {
+      if @has_before(step, count) { answers.allow(count - start) }
+    }
+
+    prove every count: Int {
+      if @has_before(step, count) { batch.has(k, @entries()[start + k]) }
+    }
+
+    batch.step_item(k) < wanted
+  })
 }
 
 // Starts to load the entries around an index together, so that they aren't waited for in turn.

@@ -5,7 +5,7 @@ import ./byte_set { ByteSet }
 import ./chunk {
   Batch, Chunk, Entry, Header, Index, Lane, batch_size, bits_between, each_bit, pack,
 }
-import ./search { bisect, gallop, interpolate }
+import ./search { gallop, interpolate, no_answers }
 import ./span { Extent, region_size, whole_region }
 import ./storage { Stamp, Storage }
 import ./summaries { SetId, Summaries }

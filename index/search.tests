@@ -1,9 +1,12 @@
 test "every boundary is found, from every guess" {
+  var answers = no_answers()
   for end in 0..40 {
     for boundary in 0..=end {
       flags = List.filled_by(end, i => i < boundary)
-      expect bisect(0, end, i => flags[i]) == boundary
-      for guess in 0..=end { expect gallop(guess, end, i => flags[i]) == boundary }
+      expect bisect(0, end, edit answers, i => flags[i]) == boundary
+      for guess in 0..=end {
+        expect gallop(guess, end, edit answers, i => flags[i]) == boundary
+      }
     }
   }
 }

@@ -142,7 +142,8 @@ inline fn Timeline.chunks_begun(self, cut: Stamp) -> Size {
     for line in -12..12 { bytes.prefetch(middle + 64 * line) }
   }
 
-  gallop(guess, count, number => @first_stamp(number).is_before(cut))
+  var answers = no_answers()
+  gallop(guess, count, edit answers, number => @first_stamp(number).is_before(cut))
 }
 
 // Counts a chunk's entries that are before a cut, and starts to load some on each side of it.
@@ -178,7 +179,9 @@ inline fn Timeline.count_before(
 
   // The cut is inside a step.
   rest = chunk.size - count
-  count + gallop(0, rest, i => @storage.stamp_of(chunk.entry(count + i)).is_before(cut))
+  var answers = no_answers()
+  count
+    + gallop(0, rest, edit answers, i => @storage.stamp_of(chunk.entry(count + i)).is_before(cut))
 }
 
 // The open chunk has no summary yet, so these three never skip it.
