@@ -104,20 +104,41 @@ pub inline fn Batch.shape(self, k: Lane) -> Shape {
   Shape { bits }
 }
 
+// Whether a mask has the bits of just those entries whose shapes are wanted.
+pub spec fn Batch.is_selection(self, lanes: u32, is_wanted: fn(Shape) -> Bool) -> Bool {
+  every k in 0..batch_size {
+    every entry: Entry {
+      if @has(k, entry) { has_bit32(lanes, k) == is_wanted(entry.shape) }
+    }
+  }
+}
+
 // Returns a bit for each entry, which says whether it overlaps an extent.
 pub inline fn Batch.overlapping(self, extent: Extent) -> u32 {
+  claim @is_selection(result, shape => shape.overlaps(extent))
+
   (low, high) = (i16(extent.first), i16(extent.last))
   @select((first, last) => (first <= high) & (last >= low))
 }
 
 // Does the same for whether it has just the bytes of the extent.
 pub inline fn Batch.matching(self, extent: Extent) -> u32 {
+  claim @is_selection(
+    result,
+    shape => shape.first() == extent.first and shape.last() == extent.last,
+  )
+
   (low, high) = (i16(extent.first), i16(extent.last))
   @select((first, last) => (first == low) & (last == high))
 }
 
 // Does the same for whether it has only bytes of the extent.
 inline fn Batch.inside(self, extent: Extent) -> u32 {
+  claim @is_selection(
+    result,
+    shape => extent.first <= shape.first() and shape.last() <= extent.last,
+  )
+
   (low, high) = (i16(extent.first), i16(extent.last))
   @select((first, last) => (first >= low) & (last <= high))
 }
@@ -151,13 +172,35 @@ pub inline fn Batch.are_alike(self, lanes: u32) -> Bool {
 }
 
 inline fn Batch.select(self, is_wanted: fn(i16, i16) -> Bool) -> u32 {
+  claim @is_selection(result, shape => is_wanted(i16(shape.first()), i16(shape.last())))
+
   if @is_open() and @open.size < batch_size {
     var found: u32 = 0
     for k, entry in @open {
+      invariant every j in 0..batch_size {
+        has_bit32(found, j)
+          == (j < k and is_wanted(i16(@open[j].shape.first()), i16(@open[j].shape.last())))
+      }
+
       found |= u32(is_wanted(i16(entry.shape.first()), i16(entry.shape.last()))) << k
     }
 
     return found
+  }
+
+  (firsts, lengths) = @extents()
+  masks.bitmask_x32(k => {
+    (first, length) = (i16(firsts[k] & offset_mask), i16(lengths[k] & offset_mask))
+    is_wanted(first, first + length)
+  })
+}
+
+// Returns the first offset and the length of each entry in a full batch.
+inline fn Batch.extents(self) -> ([u16; batch_size], [u16; batch_size]) {
+  claim every k in 0..batch_size {
+    every entry: Entry {
+      if @has(k, entry) { entry.shape.has_quarters(result.0[k], result.1[k]) }
+    }
   }
 
   (widths, bytes) = (@header.widths, @bytes)
@@ -178,14 +221,25 @@ inline fn Batch.select(self, is_wanted: fn(i16, i16) -> Bool) -> u32 {
     for k in 0..batch_size { lengths[k] = length | (u16(bytes[batch_size + k]) & kept) }
   }
 
-  masks.bitmask_x32(k => {
-    (first, length) = (i16(firsts[k] & offset_mask), i16(lengths[k] & offset_mask))
-    is_wanted(first, first + length)
-  })
+  prove every k in 0..batch_size {
+    every entry: Entry {
+      if not @is_open() and @header.has_lane(bytes, k, entry) {
+        entry.shape.has_quarters(firsts[k], lengths[k])
+      }
+    }
+  } by {
+    @header.extent_reads_back(bytes, k, entry)
+  }
+
+  (firsts, lengths)
 }
 
 // Returns those of a batch's bits that are in `start..end`.
 pub inline fn bits_between(start: Int, end: Int) -> u32 {
+  claim if start < batch_size and end > 0 {
+    every k in 0..batch_size { has_bit32(result, k) == (start <= k < end) }
+  }
+
   (u32.max_value() <<% max(start, 0)) & (u32.max_value() >> max(batch_size - end, 0))
 }
 

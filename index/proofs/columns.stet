@@ -272,3 +272,66 @@ proof fn fields_join(bits: u64, firsts: u64, shift: Shift, lengths: u64, tags: u
       | (((bits >> 16) & lengths) <<% 16)
       | (((bits >> 32) & tags) <<% 32) by bits
 }
+
+spec fn Shape.has_quarters(self, first: u16, length: u16) -> Bool {
+  first & offset_mask == @bits & offset_mask and length & offset_mask == (@bits >> 16) & offset_mask
+}
+
+// A search reads the shapes' columns with narrower loads.
+proof fn Header.extent_reads_back(self, bytes: [u8], k: Lane, entry: Entry) {
+  require @has_lane(bytes, k, entry)
+  claim bytes.size == slack
+  claim if @widths.first == 2 {
+    entry.shape.has_quarters(bytes.load_le16(2 * k), bytes.load_le16(2 * batch_size + 2 * k))
+  } else {
+    entry.shape.has_quarters(
+      u16(@base.shape.first()) | (u16(bytes[k]) <<% @widths.first_shift),
+      u16(@base.shape.size() - 1)
+        | (if @widths.length == 0 { 0 } else { u16(bytes[batch_size + k]) }),
+    )
+  }
+
+  unfold @has_lane(bytes, k, entry)
+  narrow_items(bytes, 0, k)
+  narrow_items(bytes, @widths.lengths_at(), k)
+  if @widths.first != 2 {
+    narrow_shape(
+      entry.shape.bits,
+      @base.shape.bits,
+      @widths.first_shift,
+      low_bytes[@widths.length],
+      low_bytes[@widths.tag],
+      bytes[k],
+      if @widths.length == 0 { 0 } else { bytes[batch_size + k] },
+    )
+  }
+
+  cases @widths.first, @widths.length
+}
+
+proof fn narrow_shape(
+  bits: u64,
+  base: u64,
+  shift: Shift,
+  lengths: u64,
+  tags: u64,
+  first: u8,
+  length: u8,
+) {
+  require lengths is 0 | 0xff,
+    base | (bits & ((u64(0xff) <<% shift) | (lengths <<% 16) | (tags <<% 32))) == bits
+  require first == ((bits & 0xffff) >> shift) & 0xff, length == (bits >> 16) & lengths
+  claim (u16(base & offset_mask) | (u16(first) <<% shift)) & offset_mask
+    == bits & offset_mask by bits
+  claim (u16((base >> 16) & offset_mask) | u16(length)) & offset_mask
+    == (bits >> 16) & offset_mask by bits
+}
+
+proof fn narrow_items(bytes: [u8], column: Size, k: Lane) {
+  require bytes.size == slack, column <= 256
+  claim item_at(bytes, column, 1, k) == bytes[column + k]
+  claim item_at(bytes, column, 2, k) == bytes.load_le16(column + 2 * k)
+
+  loaded_word_has_bytes(bytes, column + k)
+  loaded_word_has_bytes(bytes, column + 2 * k)
+}
