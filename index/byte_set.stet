@@ -82,6 +82,12 @@ pub inline fn ByteSet.remove(edit self, extent: Extent) -> Int {
 
 pub fn ByteSet.has(self, offset: Offset) -> Bool { (@words[offset / 64] >> (offset % 64)) & 1 == 1 }
 
+pub spec fn ByteSet.includes(self, other: ByteSet) -> Bool {
+  every offset: Offset {
+    if other.has(offset) { @has(offset) }
+  }
+}
+
 // How many bytes the set has.
 pub spec fn ByteSet.size(self) -> Int { @count_below(region_size) }
 

@@ -8,7 +8,7 @@ import ./chunk {
 import ./search { gallop, interpolate, no_answers }
 import ./span { Extent, region_size, whole_region }
 import ./storage { Stamp, Storage }
-import ./summaries { SetId, Summaries }
+import ./summaries { SetId, Summaries, none_refused }
 
 // A region's first chunks are small, since each region has one that isn't packed yet. A busy
 // region's later ones are large, so that their headers stay in the processor's cache.
@@ -116,7 +116,7 @@ fn Region.close(edit self, edit storage: Storage) {
 // Adds the open chunk's entries to a large one, and packs that if it's full.
 fn Region.settle(edit self, edit storage: Storage) {
   if @tally is none {
-    @tally = Box.of(Tally { summary: storage.sets.add_scratch(), longest: [0; region_size] })
+    @tally = Box.of(Tally { summary: storage.sets.add_scratch(@number), longest: [0; region_size] })
   }
 
   edit tally = @tally else panic("the tally was just made")

@@ -15,11 +15,13 @@ fn Chunks.push(edit self, set: ByteSet) {
 }
 
 fn Chunks.last_before(self, end: Size, offset: Offset) -> Size? {
-  @summaries.last_before(end, n => @ids[n], id => @sets.get(id).has(offset))
+  var refused = none_refused()
+  @summaries.last_before(end, @sets, n => @ids[n], edit refused, set => set.has(offset))
 }
 
 fn Chunks.first_from(self, start: Size, offset: Offset) -> Size? {
-  @summaries.first_from(start, @ids.size, n => @ids[n], id => @sets.get(id).has(offset))
+  var refused = none_refused()
+  @summaries.first_from(start, @ids.size, @sets, n => @ids[n], edit refused, set => set.has(offset))
 }
 
 test "the searches agree with looking at every chunk" {

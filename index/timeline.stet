@@ -192,20 +192,26 @@ inline fn Timeline.may_have(self, number: Size, is_wanted: fn(ByteSet) -> Bool) 
 
 inline fn Timeline.last_chunk_before(self, end: Size, is_wanted: fn(ByteSet) -> Bool) -> Size? {
   if end > @region.closed.size { return @region.closed.size }
+  var refused = none_refused()
   @region.summaries.last_before(
     end,
+    @storage.sets,
     n => @region.closed[n].summary,
-    id => is_wanted(@storage.sets.get(id)),
+    edit refused,
+    is_wanted,
   )
 }
 
 inline fn Timeline.first_chunk_from(self, start: Size, extent: Extent) -> Size? {
   if start > @region.closed.size { return none }
+  var refused = none_refused()
   found = @region.summaries.first_from(
     start,
     @region.closed.size,
+    @storage.sets,
     n => @region.closed[n].summary,
-    id => @storage.sets.get(id).has_any(extent),
+    edit refused,
+    set => set.has_any(extent),
   )
 
   found else @region.closed.size
