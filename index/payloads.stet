@@ -39,13 +39,17 @@ pub spec fn Payloads.byte(self, handle: Handle, size: Size, offset: Int) -> u8 {
   }
 }
 
+pub spec fn Payloads.bytes(self, handle: Handle, size: Size) -> [u8] {
+  range_list(0, size).map(offset => @byte(handle, size, offset))
+}
+
 // Whether all the earlier payloads are still as they were.
 pub spec fn Payloads.extends(self, earlier: Payloads) -> Bool { @arena.extends(earlier.arena) }
 
 pub proof fn Payloads.keeps(self, earlier: Payloads, handle: Handle, size: Size) {
   require @extends(earlier), earlier.has(handle, size)
   claim @has(handle, size)
-  claim every i in 0..size { @byte(handle, size, i) == earlier.byte(handle, size, i) }
+  claim @bytes(handle, size) == earlier.bytes(handle, size)
 }
 
 pub fn Payloads.new() -> Payloads {
@@ -56,7 +60,7 @@ pub fn Payloads.new() -> Payloads {
 pub fn Payloads.add(edit self, bytes: [u8]) -> Handle {
   require 8 <= bytes.size <= region_size
   claim @extends(old self) and @has(result, bytes.size)
-  claim every i in 0..bytes.size { @byte(result, bytes.size, i) == bytes[i] }
+  claim @bytes(result, bytes.size) == bytes
 
   dropped = droppable_zeros(bytes)
   handle_for(@position_for(bytes[..bytes.size - dropped]), dropped)
