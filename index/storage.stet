@@ -56,6 +56,31 @@ pub spec fn is_kept(payloads: Payloads, entry: Entry) -> Bool {
     and has_value(payloads, plain_value(payloads, entry), entry.shape.size())
 }
 
+pub spec fn has_stamp(payloads: Payloads, entry: Entry, stamp: Stamp) -> Bool {
+  stamp.step == entry.step and stamp.order == meaning(payloads, entry).order
+}
+
+pub spec fn precedes(payloads: Payloads, one: Entry, other: Entry) -> Bool {
+  one.step < other.step
+    or (one.step == other.step and meaning(payloads, one).order < meaning(payloads, other).order)
+}
+
+// Whether some entries can all be read, and are in the order in which they happened.
+pub spec fn are_in_order(payloads: Payloads, entries: [Entry]) -> Bool {
+  opaque
+  (every entry in entries { entry.step >= 0 and is_kept(payloads, entry) })
+    and every j in 0..entries.size {
+      every i in 0..j { precedes(payloads, entries[i], entries[j]) }
+    }
+}
+
+// Whether all that was stored earlier is as it was, apart from one region's scratch set.
+pub spec fn Storage.extends(self, earlier: Storage, region: u64?) -> Bool {
+  @chunks.extends(earlier.chunks)
+    and @payloads.extends(earlier.payloads)
+    and @sets.extends_except(earlier.sets, region)
+}
+
 // Whether an entry of a region is a part of a store.
 pub spec fn is_part_of(payloads: Payloads, region: u64, entry: Entry, store: Store) -> Bool {
   whole = meaning(payloads, entry)

@@ -96,6 +96,8 @@ spec fn has_chunks(
   }
 }
 
+pub spec fn Summaries.is_empty(self) -> Bool { @upper_levels.is_empty() and @chunks.size == 0 }
+
 pub fn Summaries.new() -> Summaries { Summaries { upper_levels: [] } }
 
 inline fn Summaries.id(self, level: Int, at: Int, of_chunk: fn(Int) -> SetId) -> SetId {

@@ -219,7 +219,7 @@ inline fn Timeline.first_chunk_from(self, start: Size, extent: Extent) -> Size? 
 
 inline fn Timeline.first_stamp(self, number: Size) -> Stamp {
   closed = @region.closed.get(number) else return @region.open_first
-  Stamp { step: closed.header.first_step(), order: closed.first_order }
+  closed.first_stamp()
 }
 
 inline fn Timeline.chunk(self, number: Size) -> Chunk {

@@ -56,3 +56,14 @@ pub proof fn meaning_stays(earlier: Payloads, later: Payloads, entry: Entry) {
   prove plain_value(later, entry) == plain_value(earlier, entry)
   value_stays(earlier, later, plain_value(earlier, entry), entry.shape.size())
 }
+
+pub proof fn order_stays(earlier: Payloads, later: Payloads, entries: [Entry]) {
+  require later.extends(earlier), are_in_order(earlier, entries)
+  claim every entry in entries {
+    is_kept(later, entry) and identical(meaning(later, entry), meaning(earlier, entry))
+  } by {
+    meaning_stays(earlier, later, entry)
+  }
+
+  claim are_in_order(later, entries)
+}
