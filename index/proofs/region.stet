@@ -79,7 +79,10 @@ spec fn Region.has_filed(self, all: [Entry], storage: Storage) -> Bool {
   opaque
 
   claim if result {
-    0 <= @open_start() < all.size and are_in_order(storage.payloads, all)
+    0 <= @open_start() < all.size
+      and @open_start() <= @count() <= all.size
+      and @packed_count() >= 0
+      and are_in_order(storage.payloads, all)
   }
 
   @has_chunks(all, storage)
@@ -166,4 +169,20 @@ pub proof fn Region.stays_filed(self, all: [Entry], earlier: Storage, later: Sto
   unfold @has_filed(all, later)
   order_stays(earlier.payloads, later.payloads, all)
   packed_chunks_stay(@closed[..@packed_count()], @summaries, all, earlier, later, other)
+}
+
+pub proof fn Region.awaits(self, all: [Entry], entry: Entry, storage: Storage) {
+  require @is_start_of(all, storage), are_in_order(storage.payloads, all + [entry])
+  claim @is_start_of(all + [entry], storage)
+
+  chunks = @closed[..@packed_count()]
+  unfold @has_filed(all, storage)
+  unfold @has_filed(all + [entry], storage)
+  unfold are_packed(chunks, @summaries, all, storage)
+  prove every number, closed in chunks { closed.is_packed(number, all + [entry], storage) } by {
+    unfold closed.is_packed(number, all, storage)
+    unfold closed.is_packed(number, all + [entry], storage)
+  }
+
+  prove are_packed(chunks, @summaries, all + [entry], storage)
 }
