@@ -6,7 +6,7 @@
 
 pub module
 
-part pieces, periods
+part pieces, periods, proofs/recording
 
 import masks
 import parallel
@@ -15,7 +15,11 @@ import ./index/image { Image }
 import ./index/region { Choice }
 import ./index/regions { Regions }
 import ./index/span { Extent, Piece, Span, fits, region_size }
-import ./index/storage { Contents, Stamp, Storage, simple_shape }
+import ./index/storage {
+  Contents, Stamp, Storage, are_in_order, is_kept, is_part_of, meaning, meaning_stays, precedes,
+  simple_shape,
+}
+import ./index/payloads { Payloads }
 
 // The machine's clock, such as a count of instructions. A step may make any number of stores.
 pub type Step = Int where it >= 0
@@ -46,6 +50,11 @@ pub spec fn Write.is_done_by(self, moment: When) -> Bool {
     :after(other) => @step < other.step or (@step == other.step and @order <= other.order)
     :end => true
   }
+}
+
+// Whether a store wrote any byte of a range.
+pub spec fn Write.touches(self, address: Int, size: Int) -> Bool {
+  @size > 0 and size > 0 and @address < address + size and address < @address + @size
 }
 
 spec fn Write.stamp(self) -> Stamp { Stamp { step: @step, order: @order } }
@@ -90,11 +99,30 @@ pub type History {
   pub readonly store_count: Size,
   // The step of the last store, or 0 if there are none.
   pub readonly last_step: Step,
+  // Every store that was recorded, for claims to refer to. It takes no memory.
+  pub readonly stores: ProofOnly<List<Recorded>> = proof_only([]),
+}
+  claim is_index_of(@regions, @storage, @stores)
+  claim are_recorded_before(@stores, @last_step, @stores_in_last_step)
+  claim @store_count == @stores.size
+  claim @stores_in_last_step == @stores.count(store => store.write.step == @last_step)
+
+pub spec data Recorded { write: Write, bytes: List<u8> }
+
+// What a store is recorded as, if it's the next one.
+pub spec fn History.as_next(self, step: Step, writer: u64, address: u64, bytes: [u8]) -> Recorded {
+  require bytes.size <= 1 << 56, step >= @last_step
+  claim result.write.order == @stores.count(store => store.write.step == step)
+
+  order = if step == @last_step { @stores_in_last_step } else { 0 }
+  Recorded { write: Write { step, order, writer, address, size: bytes.size }, bytes }
 }
 
 // Starts the history of a machine whose memory holds the given segments, and `fill` everywhere
 // else. Where segments overlap, the later one counts.
 pub fn History.new(initial: [Segment] = [], fill: u8 = 0) -> History fails PastEnd {
+  claim if succeeds { result.stores.size == 0 and result.last_step == 0 }
+
   var image = Image.new(fill)
   for segment in initial {
     image.load(checked_span(segment.address, segment.bytes.size), segment.bytes)
@@ -117,23 +145,37 @@ pub fn History.record(edit self, step: Step, writer: u64, address: u64, bytes: [
   claim fails == (step < old @last_step or address + bytes.size > 1 << 64)
   claim if fails { identical(self, old self) }
   claim if succeeds { @store_count == old @store_count + 1 and @last_step == step }
+  claim if succeeds {
+    @stores == old @stores + [(old self).as_next(step, writer, address, bytes)]
+  }
+
+  claim identical(@image, old @image)
 
   if step < @last_step { fail OutOfOrder { step, last_step: @last_step } }
   span = checked_span(address, bytes.size)
 
   stamp = @next_stamp(step)
+  store: ProofOnly<Recorded> = proof_only(@as_next(step, writer, address, bytes))
+  proof begin_filing(@regions, @storage, @stores, store)
   if simple_shape(address, bytes.size, stamp.order) is some(shape) {
     entry = Entry { step, writer, value: @storage.keep(bytes), shape }
-    @regions.add(address / region_size, entry, edit @storage)
+    proof filing_goes_on(@regions, old @storage, @storage, @stores, store, address / region_size)
+    file_entry(edit @regions, edit @storage, address / region_size, entry, @stores, store)
   } else {
     for number in 0..span.piece_count() {
+      invariant is_filed_below(@regions, @storage, @stores, store, address / region_size + number)
+
+      spec earlier = @storage
       piece = span.piece(number)
       entry = @storage.spill(stamp, writer, span, piece, bytes)
-      @regions.add(piece.region, entry, edit @storage)
+      proof filing_goes_on(@regions, earlier, @storage, @stores, store, piece.region)
+      file_entry(edit @regions, edit @storage, piece.region, entry, @stores, store)
     }
   }
 
-  @count_store(stamp)
+  proof end_filing(@regions, @storage, @stores, store, address / region_size + span.piece_count())
+  @stores = proof_only(@stores + [store])
+  (@last_step, @stores_in_last_step, @store_count) = (step, stamp.order + 1, @store_count + 1)
 }
 
 // Records a store of one word.
@@ -148,12 +190,23 @@ pub fn History.record_word(
   claim fails == (step < old @last_step or address + width > 1 << 64 or value >= 1 << (8 * width))
   claim if fails { identical(self, old self) }
   claim if succeeds { @store_count == old @store_count + 1 and @last_step == step }
+  claim if succeeds {
+    @stores == old @stores + [(old self).as_next(step, writer, address, value.le_bytes()[..width])]
+  }
+
+  claim identical(@image, old @image)
 
   check_width(value, width)
   stamp = @next_stamp(step)
   if step >= @last_step and simple_shape(address, width, stamp.order) is some(shape) {
-    @regions.add(address / region_size, Entry { step, writer, value, shape }, edit @storage)
-    @count_store(stamp)
+    store: ProofOnly<Recorded> =
+      proof_only(@as_next(step, writer, address, value.le_bytes()[..width]))
+    proof begin_filing(@regions, @storage, @stores, store)
+    entry = Entry { step, writer, value, shape }
+    file_entry(edit @regions, edit @storage, address / region_size, entry, @stores, store)
+    proof end_filing(@regions, @storage, @stores, store, address / region_size + 1)
+    @stores = proof_only(@stores + [store])
+    (@last_step, @stores_in_last_step, @store_count) = (step, stamp.order + 1, @store_count + 1)
   } else {
     @record(step, writer, address, value.le_bytes()[..width])
   }
@@ -163,10 +216,25 @@ inline fn History.next_stamp(self, step: Step) -> Stamp {
   Stamp { step, order: if step == @last_step { @stores_in_last_step } else { 0 } }
 }
 
-inline fn History.count_store(edit self, stamp: Stamp) {
-  @last_step = stamp.step
-  @stores_in_last_step = stamp.order + 1
-  @store_count += 1
+// Adds the entry for a store's next piece. `earlier` are the stores before that one.
+inline fn file_entry(
+  edit regions: Regions,
+  edit storage: Storage,
+  number: u64,
+  entry: Entry,
+  earlier: ProofOnly<List<Recorded>>,
+  store: ProofOnly<Recorded>,
+) {
+  proved require is_filed_below(regions, storage, earlier, store, number)
+  proved require stands_for(storage.payloads, number, entry, store)
+  claim is_filed_below(regions, storage, earlier, store, number + 1)
+
+  proof entry_is_next(regions, storage, earlier, store, number, entry)
+  regions.add(number, entry, edit storage)
+  proof {
+    unfold is_filed_below(old regions, old storage, earlier, store, number)
+    unfold is_filed_below(regions, storage, earlier, store, number + 1)
+  }
 }
 
 // Returns the bytes that memory held at a moment.
