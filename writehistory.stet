@@ -30,6 +30,12 @@ pub type Width = Int where 1 <= it <= 8
 // Bytes that were in memory before the run.
 pub data Segment { address: u64, bytes: List<u8> }
 
+// The byte of the last segment that has an address, or else `fill`.
+pub spec fn byte_in(segments: [Segment], fill: u8, address: u64) -> u8 {
+  last = segments.last() else return fill
+  last.bytes.get(address - last.address) else byte_in(segments[..segments.size - 1], fill, address)
+}
+
 // A store that a query found. `order` counts the stores that its step had already made. The address
 // and the size are those of the whole store, even if the query asked about only some of its bytes.
 pub data Write { step: Step, order: Size, writer: u64, address: u64, size: Size }
@@ -109,6 +115,8 @@ pub type History {
 
 pub spec data Recorded { write: Write, bytes: List<u8> }
 
+pub spec fn History.initial_byte(self, address: Int) -> u8 { @image.byte(address) }
+
 // What a store is recorded as, if it's the next one.
 pub spec fn History.as_next(self, step: Step, writer: u64, address: u64, bytes: [u8]) -> Recorded {
   require bytes.size <= 1 << 56, step >= @last_step
@@ -122,9 +130,18 @@ pub spec fn History.as_next(self, step: Step, writer: u64, address: u64, bytes: 
 // else. Where segments overlap, the later one counts.
 pub fn History.new(initial: [Segment] = [], fill: u8 = 0) -> History fails PastEnd {
   claim if succeeds { result.stores.size == 0 and result.last_step == 0 }
+  claim if succeeds {
+    every address: u64 {
+      result.initial_byte(address) == byte_in(initial, fill, address)
+    }
+  }
+
+  claim fails == initial.any(segment => segment.address + segment.bytes.size > 1 << 64)
 
   var image = Image.new(fill)
-  for segment in initial {
+  for at, segment in initial {
+    invariant every address: u64 { image.byte(address) == byte_in(initial[..at], fill, address) }
+
     image.load(checked_span(segment.address, segment.bytes.size), segment.bytes)
   }
 

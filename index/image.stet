@@ -7,12 +7,36 @@ const line_size = 256
 // A line that nothing was loaded into has `fill` in every byte.
 pub type Image { fill: u8, lines: Map<u64, [u8; line_size]> }
 
-pub fn Image.new(fill: u8) -> Image { Image { fill, lines: Map() } }
+pub spec fn Image.byte(self, address: Int) -> u8 {
+  if 0 <= address < 1 << 64 and @lines.get(u64(address) / line_size) is some(line) {
+    line[address % line_size]
+  } else {
+    @fill
+  }
+}
+
+pub fn Image.new(fill: u8) -> Image {
+  claim every address: u64 { result.byte(address) == fill }
+
+  Image { fill, lines: Map() }
+}
 
 pub fn Image.load(edit self, span: Span, bytes: [u8]) {
   require bytes.size == span.size
+  claim every address: u64 {
+    @byte(address) == (bytes.get(address - span.address) else (old self).byte(address))
+  }
 
   each_line(span.address, span.size, (number, offset, at, size) => {
+    invariant every address: u64 {
+      @byte(address)
+        == if 0 <= address - span.address < min(at, bytes.size) {
+          bytes[address - span.address]
+        } else {
+          (old self).byte(address)
+        }
+    }
+
     edit line = @lines.get_or_insert(number, [@fill; line_size])
     line[offset..offset + size].copy_from(bytes[at..at + size])
   })
@@ -20,9 +44,15 @@ pub fn Image.load(edit self, span: Span, bytes: [u8]) {
 
 // Fills `bytes` with the initial contents from an address on.
 pub fn Image.read(self, address: u64, edit bytes: [u8]) {
+  claim every i, byte in bytes { byte == @byte(address + i) }
+
   bytes.fill(@fill)
   if @lines.is_empty() { return }
   each_line(address, bytes.size, (number, offset, at, size) => {
+    invariant every i, byte in bytes {
+      byte == if i < at { @byte(address + i) } else { @fill }
+    }
+
     line = @lines.get(number) else return
     bytes[at..at + size].copy_from(line[offset..offset + size])
   })
