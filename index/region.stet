@@ -1,5 +1,5 @@
 // The stores that one region of memory received, filed by time in packed chunks.
-part timeline, changes, proofs/region
+part timeline, changes, proofs/region, proofs/timeline
 
 import ./byte_set { ByteSet }
 import ./chunk {
@@ -7,7 +7,8 @@ import ./chunk {
 }
 import ./search { gallop, interpolate, no_answers }
 import ./span { Extent, Offset, region_size, whole_region }
-import ./storage { Stamp, Storage, are_in_order, has_stamp, order_stays }
+import ./storage { Stamp, Storage, are_in_order, has_stamp, is_before_cut, is_kept, order_stays }
+import ./payloads { Payloads }
 import ./summaries { SetId, Summaries, none_refused }
 
 // A region's first chunks are small, since each region has one that isn't packed yet. A busy

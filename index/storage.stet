@@ -60,6 +60,10 @@ pub spec fn has_stamp(payloads: Payloads, entry: Entry, stamp: Stamp) -> Bool {
   stamp.step == entry.step and stamp.order == meaning(payloads, entry).order
 }
 
+pub spec fn is_before_cut(payloads: Payloads, entry: Entry, cut: Stamp) -> Bool {
+  entry.step < cut.step or (entry.step == cut.step and meaning(payloads, entry).order < cut.order)
+}
+
 pub spec fn precedes(payloads: Payloads, one: Entry, other: Entry) -> Bool {
   one.step < other.step
     or (one.step == other.step and meaning(payloads, one).order < meaning(payloads, other).order)

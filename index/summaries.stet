@@ -21,6 +21,8 @@ pub spec fn Sets.owned(self, id: SetId, owner: u64?) -> ByteSet? {
   if id < @all.size and @owners[id] == owner { @all[id] } else { none }
 }
 
+pub spec fn Sets.at(self, id: SetId) -> ByteSet? { @all.get(id) }
+
 pub spec fn Sets.find(self, id: SetId) -> ByteSet? { @owned(id, none) }
 
 pub spec fn Sets.extends(self, earlier: Sets) -> Bool { @extends_except(earlier, none) }
@@ -77,10 +79,8 @@ pub spec fn Summaries.are_in(self, sets: Sets) -> Bool {
     and every level in 0..=@upper_levels.size { @size(level + 1) == @size(level) / fan_out }
 }
 
-pub spec fn Summaries.agree_with(self, sets: Sets, of_chunk: fn(Int) -> SetId) -> Bool {
-  @are_in(sets)
-    and @chunks.size <= Int.max_value()
-    and every number, id in @chunks { of_chunk(number) == id }
+pub spec fn Summaries.agree_with(self, sets: Sets, of_chunk: fn(Int) -> SetId, end: Size) -> Bool {
+  @are_in(sets) and every number, id in @chunks { number >= end or of_chunk(number) == id }
 }
 
 // Whether a set has all the bytes of some chunks.
@@ -92,7 +92,7 @@ spec fn has_chunks(
   of_chunk: fn(Int) -> SetId,
 ) -> Bool {
   every number: Size {
-    if start <= number < end and sets.all.get(of_chunk(number)) is some(part) { set.includes(part) }
+    if start <= number < end and sets.at(of_chunk(number)) is some(part) { set.includes(part) }
   }
 }
 
@@ -106,7 +106,7 @@ inline fn Summaries.id(self, level: Int, at: Int, of_chunk: fn(Int) -> SetId) ->
 
 // Takes in a new chunk, which is the last of `count`.
 pub fn Summaries.update(edit self, edit sets: Sets, count: Size, of_chunk: fn(Int) -> SetId) {
-  spec was_valid = (old self).agree_with(old sets, of_chunk)
+  spec was_valid = (old self).agree_with(old sets, of_chunk, count)
     and count == (old @chunks).size + 1
     and (old sets).find(of_chunk(count - 1)) is not none
 
@@ -162,14 +162,21 @@ inline fn Summaries.wants(
   self,
   level: Int,
   at: Int,
+  _end: Size,
   sets: Sets,
   of_chunk: fn(Int) -> SetId,
   edit refused: ProofOnly<ByteSet>,
   is_wanted: fn(ByteSet) -> Bool,
 ) -> Bool {
   claim refused.includes(old refused)
-  claim if @agree_with(sets, of_chunk) and not result {
-    has_chunks(refused, first_chunk(level, at), first_chunk(level, at + 1), sets, of_chunk)
+  claim if @agree_with(sets, of_chunk, _end) and not result {
+    has_chunks(
+      refused,
+      first_chunk(level, at),
+      min(first_chunk(level, at + 1), _end),
+      sets,
+      of_chunk,
+    )
   }
 
   set = sets.get(@id(level, at, of_chunk))
@@ -191,19 +198,19 @@ pub inline fn Summaries.last_before(
 ) -> Size? {
   // A chunk is only skipped if all of its bytes are in sets that weren't wanted.
   claim (result else -1) < end
-  claim if @agree_with(sets, of_chunk) {
+  claim if @agree_with(sets, of_chunk, end) {
     has_chunks(refused, (result else -1) + 1, end, sets, of_chunk)
   }
 
   var level = 0, at: Int = end
   while at > 0 {
     invariant level >= 0 and at >= 0 and first_chunk(level, at) <= end
-    invariant if @agree_with(sets, of_chunk) {
+    invariant if @agree_with(sets, of_chunk, end) {
       has_chunks(refused, first_chunk(level, at), end, sets, of_chunk)
     }
 
     proof groups_are_in_order(level, at - 1)
-    if @wants(level, at - 1, sets, of_chunk, edit refused, is_wanted) {
+    if @wants(level, at - 1, end, sets, of_chunk, edit refused, is_wanted) {
       if level == 0 { return at - 1 }
       (level, at) = (level - 1, at * fan_out)
     } else {
@@ -226,14 +233,14 @@ pub inline fn Summaries.first_from(
   is_wanted: fn(ByteSet) -> Bool,
 ) -> Size? {
   claim if result is some(number) { start <= number < count }
-  claim if @agree_with(sets, of_chunk) {
+  claim if @agree_with(sets, of_chunk, count) {
     has_chunks(refused, start, result else count, sets, of_chunk)
   }
 
   var level = 0, at: Int = start
   loop {
     invariant level >= 0 and at >= 0 and first_chunk(level, at) >= start
-    invariant if @agree_with(sets, of_chunk) {
+    invariant if @agree_with(sets, of_chunk, count) {
       has_chunks(refused, start, min(first_chunk(level, at), count), sets, of_chunk)
     }
 
@@ -241,7 +248,7 @@ pub inline fn Summaries.first_from(
 
     // Past a level's end, the level below may still have an incomplete group.
     is_past_end = at >= (if level == 0 { count } else { @upper_levels[level - 1].size })
-    if is_past_end or @wants(level, at, sets, of_chunk, edit refused, is_wanted) {
+    if is_past_end or @wants(level, at, count, sets, of_chunk, edit refused, is_wanted) {
       if level == 0 {
         return if is_past_end { none } else { at }
       }

@@ -10,10 +10,35 @@ const near = 40
 
 // A region's stores, for searching. `open` is the region's open chunk, followed by any entries that
 // are still to be added to it.
-pub type Timeline { region: read Region, open: [Entry], storage: read Storage }
+pub type Timeline {
+  region: read Region,
+  open: [Entry],
+  storage: read Storage,
+  pub readonly entries: ProofOnly<List<Entry>>,
+}
 
-pub inline fn Timeline.new(region: Region, open: [Entry], storage: Storage) -> Timeline {
-  Timeline { region, open, storage }
+// Whether the chunks have just the timeline's entries. If none has been filed yet, the region's
+// first stamp may be earlier than theirs.
+pub spec fn Timeline.is_valid(self) -> Bool { @region.goes_on_with(@open, @entries, @storage) }
+
+pub spec fn Region.goes_on_with(self, open: [Entry], all: [Entry], storage: Storage) -> Bool {
+  opaque
+
+  claim if result { @has_filed(all, storage) }
+
+  @has_filed(all, storage)
+    and open == all[@open_start()..]
+    and (has_stamp(storage.payloads, open[0], @open_first)
+      or (@closed.is_empty() and not is_before_cut(storage.payloads, open[0], @open_first)))
+}
+
+pub inline fn Timeline.new(
+  region: Region,
+  open: [Entry],
+  storage: Storage,
+  entries: ProofOnly<List<Entry>> = no_entries(),
+) -> Timeline {
+  Timeline { region, open, storage, entries }
 }
 
 // Returns the last entry before a cut that overlaps an extent.
@@ -23,11 +48,11 @@ pub inline fn Timeline.last_entry<T: Plain>(
   cut: Stamp,
   describe: fn(Batch, Lane) -> T,
 ) -> T? {
-  var end = @chunks_begun(cut), found: T? = none
+  var end = @chunks_begun(cut), found: T? = none, refused = none_refused()
 
   // In the chunk that the cut divides, the entries that overlap may all come too late.
   while found is none {
-    end = try @last_chunk_before(end, set => set.has_any(extent))
+    end = try @last_chunk_before(end, edit refused, set => set.has_any(extent))
     chunk = @chunk(end)
     chunk.each_before(@count_before(end, chunk, cut, far, near), extent, (batch, k) => {
       found = describe(batch, k)
@@ -55,9 +80,10 @@ pub inline fn Timeline.scan(
 // Returns what had been written to a word of up to eight bytes by a cut, and a mask of those bits.
 pub inline fn Timeline.read_word(self, word: Extent, cut: Stamp) -> (u64, u64) {
   var value: u64 = 0, known: u64 = 0, missing = u8((1 << word.size()) - 1)
-  var end = @chunks_begun(cut)
+  var end = @chunks_begun(cut), refused = none_refused()
   while missing != 0 {
-    end = @last_chunk_before(end, set => set.eight_from(word.first) & missing != 0) else break
+    end = @last_chunk_before(end, edit refused, set => set.eight_from(word.first) & missing != 0)
+      else break
     chunk = @chunk(end)
     chunk.each_before(@count_before(end, chunk, cut, far, near), word, (batch, k) => {
       contents = @storage.contents(batch, k)
@@ -81,9 +107,10 @@ pub inline fn Timeline.each_visible(
   visit: fn(Batch, Lane),
 ) -> Bool {
   var missing = ByteSet.of(extent), missing_count: Int = extent.size(), end = @chunks_begun(cut)
+  var refused = none_refused()
   var hidden = 0  // Counts the entries that later ones had wholly overwritten.
   while missing_count > 0 {
-    end = @last_chunk_before(end, set => set.meets(missing)) else return false
+    end = @last_chunk_before(end, edit refused, set => set.meets(missing)) else return false
     if end > 0 and missing_count > region_size / 2 {
       @chunk(end - 1).prefetch(capacity(end - 1), far, 0)
     }
@@ -117,7 +144,7 @@ inline fn Timeline.each_chunk(
   visit: fn(Size, Chunk, Index, Index) -> Bool,
 ) {
   var next: Size = max(@chunks_begun(since) - 1, 0)
-  while @first_chunk_from(next, extent) is some(number) and @first_stamp(number).is_before(until) {
+  while @first_chunk_from(next, extent) is some(number) and @begins_before(number, until) {
     chunk = @chunk(number)
     start = @count_before(number, chunk, since, behind: near, ahead: far)
     end = @count_before(number, chunk, until, behind: 0, ahead: 0)
@@ -128,6 +155,16 @@ inline fn Timeline.each_chunk(
 
 // Counts the chunks that have an entry before a cut.
 inline fn Timeline.chunks_begun(self, cut: Stamp) -> Size {
+  claim result <= @region.closed.size + 1
+  claim if @is_valid() {
+    @start_of(max(result - 1, 0)) <= @position(cut) <= @start_of(result)
+  }
+
+  proof if @is_valid() {
+    @first_stamp_divides(0, cut)
+    @first_stamp_divides(@region.closed.size, cut)
+  }
+
   if @region.open_first.is_before(cut) { return @region.closed.size + 1 }
   if @region.closed.is_empty() or cut.step < @region.first_step { return 0 }
 
@@ -143,7 +180,15 @@ inline fn Timeline.chunks_begun(self, cut: Stamp) -> Size {
   }
 
   var answers = no_answers()
-  gallop(guess, count, edit answers, number => @first_stamp(number).is_before(cut))
+  gallop(guess, count, edit answers, number => {
+    invariant if @is_valid() {
+      @start_of(max(answers.last_yes, 0)) <= @position(cut) <= @start_of(answers.first_no)
+    }
+
+    invariant answers.last_yes < count
+
+    @begins_before(number, cut)
+  })
 }
 
 // Counts a chunk's entries that are before a cut, and starts to load some on each side of it.
@@ -155,6 +200,17 @@ inline fn Timeline.count_before(
   behind: Size,
   ahead: Size,
 ) -> Index {
+  spec is_its_chunk = @is_chunk(number, chunk)
+  spec expected = @share(number, cut)
+
+  claim if is_its_chunk { result == expected }
+
+  proof if is_its_chunk {
+    @first_stamp_divides(number, cut)
+    if number < @region.closed.size { @first_stamp_divides(number + 1, cut) }
+    @share_divides(number, chunk, cut)
+  }
+
   first = @first_stamp(number)
   if not first.is_before(cut) {
     chunk.prefetch(0, 0, ahead)
@@ -175,13 +231,24 @@ inline fn Timeline.count_before(
   guess = interpolate(cut.step, first.step, last_step, chunk.size)
   chunk.prefetch(guess, behind, ahead)
   count = chunk.count_before(cut.step, guess)
+  proof if is_its_chunk {
+    step_start = Stamp { step: cut.step, order: 0 }
+    @share_divides(number, chunk, step_start)
+    prove chunk.has_before(cut.step, @share(number, step_start))
+    prove count == 0 or chunk.entries()[count - 1].step < cut.step
+    prove count <= expected
+  }
+
   if cut.order == 0 { return count }
 
   // The cut is inside a step.
   rest = chunk.size - count
   var answers = no_answers()
-  count
-    + gallop(0, rest, edit answers, i => @storage.stamp_of(chunk.entry(count + i)).is_before(cut))
+  count + gallop(0, rest, edit answers, i => {
+    invariant if is_its_chunk { answers.allow(expected - count) }
+
+    @storage.stamp_of(chunk.entry(count + i)).is_before(cut)
+  })
 }
 
 // The open chunk has no summary yet, so these three never skip it.
@@ -190,20 +257,40 @@ inline fn Timeline.may_have(self, number: Size, is_wanted: fn(ByteSet) -> Bool) 
   is_wanted(@storage.sets.get(closed.summary))
 }
 
-inline fn Timeline.last_chunk_before(self, end: Size, is_wanted: fn(ByteSet) -> Bool) -> Size? {
+inline fn Timeline.last_chunk_before(
+  self,
+  end: Size,
+  edit refused: ProofOnly<ByteSet>,
+  is_wanted: fn(ByteSet) -> Bool,
+) -> Size? {
+  claim (result else -1) < min(end, @region.closed.size + 1)
+  claim if @is_valid() { @are_within((result else -1) + 1, end, refused) }
+
   if end > @region.closed.size { return @region.closed.size }
-  var refused = none_refused()
-  @region.summaries.last_before(
+  proof if @is_valid() { @has_summaries() }
+  found = @region.summaries.last_before(
     end,
     @storage.sets,
     n => @region.closed[n].summary,
     edit refused,
     is_wanted,
   )
+
+  proof if @is_valid() { @summaries_suffice((found else -1) + 1, end, refused) }
+  found
 }
 
 inline fn Timeline.first_chunk_from(self, start: Size, extent: Extent) -> Size? {
+  claim if result is some(number) {
+    start <= number <= @region.closed.size
+  } else {
+    start > @region.closed.size
+  }
+
+  claim if @is_valid() and result is some(number) { @all_miss(start, number, extent) }
+
   if start > @region.closed.size { return none }
+  proof if @is_valid() { @has_summaries() }
   var refused = none_refused()
   found = @region.summaries.first_from(
     start,
@@ -211,10 +298,28 @@ inline fn Timeline.first_chunk_from(self, start: Size, extent: Extent) -> Size? 
     @storage.sets,
     n => @region.closed[n].summary,
     edit refused,
-    set => set.has_any(extent),
+    set => {
+      invariant lacks(refused, extent)
+
+      set.has_any(extent)
+    },
   )
 
+  proof if @is_valid() {
+    @summaries_suffice(start, found else @region.closed.size, refused)
+    @skipped_chunks_miss(start, found else @region.closed.size, refused, extent)
+  }
+
   found else @region.closed.size
+}
+
+inline fn Timeline.begins_before(self, number: Size, cut: Stamp) -> Bool {
+  claim if @has_chunk(number) {
+    if result { @start_of(number) <= @position(cut) } else { @position(cut) <= @start_of(number) }
+  }
+
+  proof if @has_chunk(number) { @first_stamp_divides(number, cut) }
+  @first_stamp(number).is_before(cut)
 }
 
 inline fn Timeline.first_stamp(self, number: Size) -> Stamp {
@@ -223,6 +328,10 @@ inline fn Timeline.first_stamp(self, number: Size) -> Stamp {
 }
 
 inline fn Timeline.chunk(self, number: Size) -> Chunk {
+  claim if @has_chunk(number) { @is_chunk(number, result) }
+
+  proof if @has_chunk(number) { @chunk_is_filed(number) }
+
   closed = @region.closed.get(number) else return Chunk.unpacked(@open)
   if (@region.settled > 0) & (number == @region.closed.size - 1) {
     return Chunk.unpacked(@region.unpacked[..@region.settled])

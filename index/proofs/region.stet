@@ -82,11 +82,13 @@ spec fn Region.has_filed(self, all: [Entry], storage: Storage) -> Bool {
     0 <= @open_start() < all.size
       and @open_start() <= @count() <= all.size
       and @packed_count() >= 0
+      and @first_step <= all[0].step
       and are_in_order(storage.payloads, all)
   }
 
   @has_chunks(all, storage)
     and @open_start() < all.size
+    and @first_step <= all[0].step
     and @unpacked.size <= @room
     and if @closed.is_empty() { @room <= small_chunk } else { @room == @settled + small_chunk }
 }
@@ -109,11 +111,15 @@ pub spec fn Region.is_new(self, first: Stamp) -> Bool {
     and @settled == 0
     and @tally is none
     and @open_first == first
+    and @first_step == first.step
     and @summaries.is_empty()
 }
 
 pub proof fn Region.starts_empty(self, first: Stamp, all: [Entry], storage: Storage) {
-  require @is_new(first), all.size > 0, are_in_order(storage.payloads, all)
+  require @is_new(first),
+    all.size > 0,
+    first.step <= all[0].step,
+    are_in_order(storage.payloads, all)
   claim @has_filed(all, storage) and @count() == 0
 
   prove @summaries.are_in(storage.sets)

@@ -1,0 +1,169 @@
+// Where a timeline's chunks and cuts fall among its entries.
+part of region
+
+spec fn Timeline.has_chunk(self, number: Int) -> Bool {
+  @is_valid() and 0 <= number <= @region.closed.size
+}
+
+// The position of a chunk's first entry.
+spec fn Timeline.start_of(self, number: Int) -> Int {
+  if number > @region.closed.size {
+    @entries.size
+  } else {
+    min(chunk_start(number), @region.open_start())
+  }
+}
+
+spec fn Timeline.are_entries_of(self, number: Int, entries: [Entry]) -> Bool {
+  0 <= @start_of(number) < @start_of(number + 1) <= @entries.size
+    and entries == @entries[@start_of(number)..@start_of(number + 1)]
+}
+
+spec fn Timeline.is_chunk(self, number: Int, chunk: Chunk) -> Bool {
+  @has_chunk(number) and chunk.is_valid() and @are_entries_of(number, chunk.entries())
+}
+
+// How many of some entries are before a cut.
+pub spec fn count_by(payloads: Payloads, entries: [Entry], cut: Stamp) -> Int {
+  opaque
+
+  claim 0 <= result <= entries.size
+
+  entries.find_where(entry => not is_before_cut(payloads, entry, cut)) else entries.size
+}
+
+pub proof fn cut_divides(payloads: Payloads, entries: [Entry], cut: Stamp) {
+  require are_in_order(payloads, entries)
+  claim every i, entry in entries {
+    is_kept(payloads, entry)
+      and is_before_cut(payloads, entry, cut) == (i < count_by(payloads, entries, cut))
+  }
+
+  unfold are_in_order(payloads, entries)
+  unfold count_by(payloads, entries, cut)
+}
+
+spec fn Timeline.position(self, cut: Stamp) -> Int { count_by(@storage.payloads, @entries, cut) }
+
+// How many of one chunk's entries are before a cut.
+spec fn Timeline.share(self, number: Int, cut: Stamp) -> Int {
+  max(min(@position(cut), @start_of(number + 1)) - @start_of(number), 0)
+}
+
+proof fn Timeline.share_divides(self, number: Size, chunk: Chunk, cut: Stamp) {
+  require @is_chunk(number, chunk)
+  claim every i, entry in chunk.entries() {
+    is_kept(@storage.payloads, entry)
+      and is_before_cut(@storage.payloads, entry, cut) == (i < @share(number, cut))
+  }
+
+  cut_divides(@storage.payloads, @entries, cut)
+}
+
+proof fn Timeline.chunk_is_filed(self, number: Size) {
+  require @has_chunk(number)
+
+  spec entries = if number == @region.closed.size {
+    @open
+  } else if number == @region.packed_count() {
+    @region.unpacked[..@region.settled]
+  } else {
+    @region.closed[number].header.entries
+  }
+
+  claim @region.settled <= @region.unpacked.size and @are_entries_of(number, entries)
+  claim if number < @region.packed_count() {
+    @region.closed[number].header.is_in(@storage.chunks) and entries.size == capacity(number)
+  }
+
+  claim if @region.closed.get(number) is some(closed) {
+    @storage.sets.at(closed.summary) is some(set) and summarizes(set, entries)
+  }
+
+  claim has_stamp(@storage.payloads, entries[0], @first_stamp(number))
+    or (number == 0 and not is_before_cut(@storage.payloads, entries[0], @first_stamp(number)))
+
+  unfold @region.goes_on_with(@open, @entries, @storage)
+  unfold @region.has_filed(@entries, @storage)
+  if number < @region.packed_count() {
+    unfold are_packed(
+      @region.closed[..@region.packed_count()],
+      @region.summaries,
+      @entries,
+      @storage,
+    )
+    unfold @region.closed[number].is_packed(number, @entries, @storage)
+  }
+}
+
+proof fn Timeline.first_stamp_divides(self, number: Size, cut: Stamp) {
+  require @has_chunk(number)
+  claim if @first_stamp(number).is_before(cut) {
+    @start_of(number) <= @position(cut)
+  } else {
+    @position(cut) <= @start_of(number)
+  }
+
+  claim if cut.step < @region.first_step { @position(cut) == 0 }
+
+  @chunk_is_filed(number)
+  cut_divides(@storage.payloads, @entries, cut)
+  prove is_before_cut(@storage.payloads, @entries[@start_of(number)], cut)
+    == (@start_of(number) < @position(cut))
+}
+
+proof fn Timeline.has_summaries(self) {
+  require @is_valid()
+  claim @region.summaries.are_in(@storage.sets)
+    and @region.summaries.chunks.size <= @region.closed.size
+  claim every number, id in @region.summaries.chunks { @region.closed[number].summary == id }
+
+  unfold @region.has_filed(@entries, @storage)
+  unfold are_packed(@region.closed[..@region.packed_count()], @region.summaries, @entries, @storage)
+}
+
+// Whether a set has every byte that the chunks in `start..end` wrote.
+spec fn Timeline.are_within(self, start: Int, end: Int, set: ByteSet) -> Bool {
+  every i, entry in @entries {
+    if @start_of(start) <= i < @start_of(end) {
+      every offset: Offset {
+        if entry.shape.has(offset) { set.has(offset) }
+      }
+    }
+  }
+}
+
+// Whether none of those chunks' entries overlaps an extent.
+spec fn Timeline.all_miss(self, start: Int, end: Int, extent: Extent) -> Bool {
+  every i, entry in @entries {
+    if @start_of(start) <= i < @start_of(end) { not entry.shape.overlaps(extent) }
+  }
+}
+
+spec fn lacks(set: ByteSet, extent: Extent) -> Bool {
+  every offset: Offset { not (extent.has(offset) and set.has(offset)) }
+}
+
+proof fn Timeline.summaries_suffice(self, start: Size, end: Size, set: ByteSet) {
+  require @is_valid(), start <= end <= @region.closed.size
+  require every number in start..end {
+    if @storage.sets.at(@region.closed[number].summary) is some(part) { set.includes(part) }
+  }
+
+  decreases end
+  claim @are_within(start, end, set)
+
+  if start < end {
+    @summaries_suffice(start, end - 1, set)
+    @chunk_is_filed(end - 1)
+  }
+}
+
+proof fn Timeline.skipped_chunks_miss(self, start: Int, end: Int, set: ByteSet, extent: Extent) {
+  require @are_within(start, end, set), lacks(set, extent)
+  claim @all_miss(start, end, extent)
+
+  prove every entry in @entries {
+    if entry.shape.overlaps(extent) { not set.has(max(entry.shape.first(), extent.first)) }
+  }
+}
