@@ -27,7 +27,7 @@ fn Write.is_before(self, other: Write) -> Bool { (@step, @order) < (other.step, 
 simd fn History.previous_in(self, piece: Piece, cut: Stamp) -> Write? {
   var found: Write? = none
   @regions.search(piece.region, @storage, timeline => {
-    found = timeline.last_entry(piece.extent, cut, (batch, k) => @whole_write(piece, batch, k))
+    found = timeline.last_store(piece.region, piece.extent, cut).map(as_write)
   })
 
   found
@@ -153,6 +153,10 @@ fn History.written_pieces(self, span: Span) -> List<Piece> {
 
 // Describes the store that an entry of a region is a part of.
 inline fn History.whole_write(self, piece: Piece, batch: Batch, k: Lane) -> Write {
-  storage.Store { step, order, writer, address, size } = @storage.store_at(piece.region, batch, k)
+  as_write(@storage.store_at(piece.region, batch, k))
+}
+
+inline fn as_write(store: storage.Store) -> Write {
+  storage.Store { step, order, writer, address, size } = store
   Write { step, order, writer, address, size }
 }

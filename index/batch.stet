@@ -250,3 +250,18 @@ pub inline fn each_bit(bits: u32, visit: fn(Lane)) {
     rest &= rest - 1
   }
 }
+
+inline fn take_highest(edit lanes: u32) -> Lane {
+  claim has_bit32(old lanes, result)
+  claim every k in 0..batch_size {
+    if k < result {
+      has_bit32(lanes, k) == has_bit32(old lanes, k)
+    } else {
+      not has_bit32(lanes, k) and has_bit32(old lanes, k) == (k == result)
+    }
+  }
+
+  highest = lanes.bit_width() - 1
+  lanes ^= u32(1) << highest
+  highest
+}

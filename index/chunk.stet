@@ -16,6 +16,7 @@ import masks
 import ./arena { Arena, Position, slack }
 import ./search { bisect, gallop, no_answers }
 import ./span { Extent }
+import ./trail { Trail, first_in, hides, is_within, newest }
 
 // The part of one store that fell in one region. ./storage says what its value and its tag mean.
 pub data Entry { step: Int, writer: u64, value: u64, shape: Shape }
@@ -430,25 +431,77 @@ pub inline fn Chunk.prefetch_batch(self, start: Index) {
 
 // Visits the entries before `end` that overlap an extent, newest first, while `visit` returns true.
 // It may leave out those whose bytes were all overwritten by one that it has visited.
-pub inline fn Chunk.each_before(self, end: Index, extent: Extent, visit: fn(Batch, Lane) -> Bool) {
+pub inline fn Chunk.each_before(
+  self,
+  end: Index,
+  extent: Extent,
+  edit seen: Trail,
+  visit: fn(Batch, Lane, ProofOnly<Entry>) -> Bool,
+) -> Bool {
+  spec is_sound = @is_valid() and end <= @size
+
+  claim if is_sound {
+    every part: Extent {
+      if is_within(part, extent) and (result or first_in(seen, part) is not none) {
+        first_in(seen, part) == newest(old seen, @entries(), end, part)
+      }
+    }
+  }
+
   // Leaving them out only pays where many entries have the same few bytes.
   is_repetitive = @size > 8 * batch_size and (extent.size() <= 256 or @header.widths.first == 1)
   var rest = end, covered: Extent? = none
   while rest > 0 {
+    invariant rest <= end
+    invariant if is_sound { @is_walked(seen, rest, covered, old seen, end, extent) }
+
     start = (rest - 1) & -batch_size
+    prove start == (rest - 1) / batch_size * batch_size
     batch = @batch(start)
     var found = batch.overlapping(extent) & bits_between(0, rest - start)
+    spec var reached: Int = rest
     loop {
+      invariant start <= reached <= rest and every k in 0..batch_size {
+        if has_bit32(found, k) { start + k < reached }
+      }
+
+      invariant if is_sound { @is_walked(seen, reached, covered, old seen, end, extent) }
+      invariant if is_sound { @are_candidates(found, start, reached, seen, extent) }
+
       if covered is some(newer) { found &= ~batch.inside(newer) }
+      prove if is_sound { @are_candidates(found, start, reached, seen, extent) }
       if found == 0 { break }
-      k = found.bit_width() - 1
-      if not visit(batch, k) { return }
-      found ^= u32(1) << k
+      k = take_highest(edit found)
+      entry = @proof_entry(start + k)
+      prove if is_sound {
+        start + k < reached and batch.has(k, entry) and entry.shape.overlaps(extent)
+      }
+
+      proof if is_sound {
+        trail.hidden_are_skipped(seen, @entries(), start + k + 1, reached, extent)
+        trail.newest_is_visited(seen, @entries(), start + k)
+        trail.trail_grows(seen, entry)
+      }
+
+      goes_on = visit(batch, k, entry)
+      seen = proof_only(seen + [entry])
+      spec reached = start + k
+      if not goes_on { return false }
       if is_repetitive { covered = batch.shape(k).extent() }
+    }
+
+    proof if is_sound {
+      trail.hidden_are_skipped(seen, @entries(), start, reached, extent)
     }
 
     rest = start
   }
+
+  true
+}
+
+inline fn Chunk.proof_entry(self, _index: Int) -> ProofOnly<Entry> {
+  proof_only(@entries().get(_index) else @header.base)
 }
 
 // Visits those in `start..end`, oldest first. Returns false as soon as `visit` does.

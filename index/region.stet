@@ -7,8 +7,12 @@ import ./chunk {
 }
 import ./search { gallop, interpolate, no_answers }
 import ./span { Extent, Offset, region_size, whole_region }
-import ./storage { Stamp, Storage, are_in_order, has_stamp, is_before_cut, is_kept, order_stays }
+import ./storage {
+  Stamp, Storage, Store, is_part_of, meaning, are_in_order, has_stamp, is_before_cut, is_kept,
+  order_stays,
+}
 import ./payloads { Payloads }
+import ./trail { Trail, byte_at, empty_trail, first_in, last_in, newest }
 import ./summaries { SetId, Summaries, none_refused }
 
 // A region's first chunks are small, since each region has one that isn't packed yet. A busy
@@ -90,15 +94,13 @@ pub spec fn Region.is_start_of(self, all: [Entry], storage: Storage) -> Bool {
 
 pub spec fn Region.count(self) -> Int { chunk_start(@packed_count()) + @unpacked.size }
 
-fn no_entries() -> ProofOnly<List<Entry>> { proof_only([]) }
-
 // Adds an entry, which has to be later than all the others. For proofs, `all` lists the region's
 // entries, including this one and any that are still queued.
 pub inline fn Region.add(
   edit self,
   entry: Entry,
   edit storage: Storage,
-  all: ProofOnly<List<Entry>> = no_entries(),
+  all: ProofOnly<List<Entry>> = empty_trail(),
 ) {
   claim @number == old @number
   claim if (old self).is_start_of(all, old storage) and all.get((old self).count()) == entry {

@@ -21,7 +21,7 @@ fn busy_region() -> Filed {
 fn Filed.timeline(self) -> Timeline { Timeline.new(@region, @region.open(), @storage) }
 
 fn Filed.last_step(self, extent: Extent, cut: Int) -> Int? {
-  @timeline().last_entry(extent, stamp(cut), (batch, k) => batch.step(k))
+  @timeline().last_store(0, extent, stamp(cut))?.step
 }
 
 fn Filed.steps_between(self, extent: Extent, since: Int, until: Int) -> List<Int> {

@@ -36,31 +36,68 @@ pub inline fn Timeline.new(
   region: Region,
   open: [Entry],
   storage: Storage,
-  entries: ProofOnly<List<Entry>> = no_entries(),
+  entries: ProofOnly<List<Entry>> = empty_trail(),
 ) -> Timeline {
   Timeline { region, open, storage, entries }
 }
 
-// Returns the last entry before a cut that overlaps an extent.
-pub inline fn Timeline.last_entry<T: Plain>(
-  self,
-  extent: Extent,
-  cut: Stamp,
-  describe: fn(Batch, Lane) -> T,
-) -> T? {
-  var end = @chunks_begun(cut), found: T? = none, refused = none_refused()
+// The last entry before a cut that overlaps an extent.
+pub spec fn Timeline.latest(self, extent: Extent, cut: Stamp) -> Entry? {
+  last_in(@entries, @position(cut), extent)
+}
+
+// Returns the store that such an entry is a part of, given the region's number.
+pub inline fn Timeline.last_store(self, number: u64, extent: Extent, cut: Stamp) -> Store? {
+  claim if @is_valid() {
+    is_store_of(@storage.payloads, number, @latest(extent, cut), result)
+  }
+
+  var end = @chunks_begun(cut), found: Store? = none
+  var seen = empty_trail(), refused = none_refused()
 
   // In the chunk that the cut divides, the entries that overlap may all come too late.
   while found is none {
-    end = try @last_chunk_before(end, edit refused, set => set.has_any(extent))
-    chunk = @chunk(end)
-    chunk.each_before(@count_before(end, chunk, cut, far, near), extent, (batch, k) => {
-      found = describe(batch, k)
-      false
+    invariant lacks(refused, extent)
+    invariant if @is_valid() {
+      @is_walked(seen, end, extent, cut)
+        and is_store_of(@storage.payloads, number, first_in(seen, extent), found)
+    }
+
+    next = @last_chunk_before(end, edit refused, set => {
+      invariant lacks(refused, extent)
+
+      set.has_any(extent)
     })
+
+    proof if @is_valid() {
+      @walk_skips(seen, (next else -1) + 1, end, refused, extent, cut)
+    }
+
+    end = try next
+    chunk = @chunk(end)
+    proof if @is_valid() { @walk_enters(end, chunk, cut) }
+    _ = chunk.each_before(
+      @count_before(end, chunk, cut, far, near),
+      extent,
+      edit seen,
+      (batch, k, _entry) => {
+        invariant if @is_valid() {
+          is_store_of(@storage.payloads, number, first_in(seen, extent), found)
+        }
+
+        proof trail.trail_grows(seen, _entry)
+        found = @storage.store_at(number, batch, k)
+        false
+      },
+    )
   }
 
   found
+}
+
+pub spec fn is_store_of(payloads: Payloads, number: u64, entry: Entry?, store: Store?) -> Bool {
+  part = entry else return store is none
+  store is some(whole) and is_part_of(payloads, number, part, whole)
 }
 
 // Visits the entries between two cuts that overlap an extent, oldest first, for as long as `visit`
@@ -85,14 +122,20 @@ pub inline fn Timeline.read_word(self, word: Extent, cut: Stamp) -> (u64, u64) {
     end = @last_chunk_before(end, edit refused, set => set.eight_from(word.first) & missing != 0)
       else break
     chunk = @chunk(end)
-    chunk.each_before(@count_before(end, chunk, cut, far, near), word, (batch, k) => {
-      contents = @storage.contents(batch, k)
-      (bits, mask) = @storage.bits_in(contents, word)
-      (value, known) = (value | (bits & ~known), known | mask)
-      common = contents.extent.intersection(word)
-      missing &= ~u8(((1 << common.size()) - 1) << (common.first - word.first))
-      missing != 0 and @may_have(end, set => set.eight_from(word.first) & missing != 0)
-    })
+    var seen = empty_trail()
+    _ = chunk.each_before(
+      @count_before(end, chunk, cut, far, near),
+      word,
+      edit seen,
+      (batch, k, _) => {
+        contents = @storage.contents(batch, k)
+        (bits, mask) = @storage.bits_in(contents, word)
+        (value, known) = (value | (bits & ~known), known | mask)
+        common = contents.extent.intersection(word)
+        missing &= ~u8(((1 << common.size()) - 1) << (common.first - word.first))
+        missing != 0 and @may_have(end, set => set.eight_from(word.first) & missing != 0)
+      },
+    )
   }
 
   (value, known)
@@ -116,18 +159,24 @@ pub inline fn Timeline.each_visible(
     }
 
     chunk = @chunk(end)
-    chunk.each_before(@count_before(end, chunk, cut, 2 * far, near), extent, (batch, k) => {
-      count = missing.remove(batch.shape(k).extent())
-      if count == 0 {
-        // The rest of the chunk may only have bytes that were already found.
-        hidden += 1
-        return hidden % 8 != 0 or @may_have(end, set => set.meets(missing))
-      }
+    var seen = empty_trail()
+    _ = chunk.each_before(
+      @count_before(end, chunk, cut, 2 * far, near),
+      extent,
+      edit seen,
+      (batch, k, _) => {
+        count = missing.remove(batch.shape(k).extent())
+        if count == 0 {
+          // The rest of the chunk may only have bytes that were already found.
+          hidden += 1
+          return hidden % 8 != 0 or @may_have(end, set => set.meets(missing))
+        }
 
-      visit(batch, k)
-      missing_count -= count
-      missing_count > 0
-    })
+        visit(batch, k)
+        missing_count -= count
+        missing_count > 0
+      },
+    )
   }
 
   true

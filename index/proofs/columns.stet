@@ -335,3 +335,41 @@ proof fn narrow_items(bytes: [u8], column: Size, k: Lane) {
   loaded_word_has_bytes(bytes, column + k)
   loaded_word_has_bytes(bytes, column + 2 * k)
 }
+
+// Whether a backward search that began at `end` has accounted for the entries from `rest` on.
+spec fn Chunk.is_walked(
+  self,
+  seen: [Entry],
+  rest: Int,
+  covered: Extent?,
+  earlier: [Entry],
+  end: Int,
+  extent: Extent,
+) -> Bool {
+  every part: Extent {
+    if is_within(part, extent) {
+      newest(seen, @entries(), rest, part) == newest(earlier, @entries(), end, part)
+        and not (covered is some(newer) and newer.overlaps(part) and first_in(seen, part) is none)
+    }
+  }
+}
+
+// Whether a mask has the entries in `start..end` that such a search still has to visit.
+spec fn Chunk.are_candidates(
+  self,
+  lanes: u32,
+  start: Int,
+  end: Int,
+  seen: [Entry],
+  extent: Extent,
+) -> Bool {
+  every i, entry in @entries() {
+    if start <= i < end {
+      if has_bit32(lanes, i - start) {
+        entry.shape.overlaps(extent)
+      } else {
+        hides(seen, entry.shape, extent)
+      }
+    }
+  }
+}

@@ -167,3 +167,49 @@ proof fn Timeline.skipped_chunks_miss(self, start: Int, end: Int, set: ByteSet, 
     if entry.shape.overlaps(extent) { not set.has(max(entry.shape.first(), extent.first)) }
   }
 }
+
+// Whether a backward search has accounted for the chunks from `end` on.
+spec fn Timeline.is_walked(self, seen: [Entry], end: Int, extent: Extent, cut: Stamp) -> Bool {
+  newest(seen, @entries, min(@position(cut), @start_of(end)), extent) == @latest(extent, cut)
+}
+
+proof fn Timeline.walk_skips(
+  self,
+  seen: [Entry],
+  start: Int,
+  end: Int,
+  refused: ByteSet,
+  extent: Extent,
+  cut: Stamp,
+) {
+  require @is_valid(),
+    0 <= start <= end,
+    @are_within(start, end, refused),
+    @is_walked(seen, end, extent, cut)
+  require first_in(seen, extent) is not none or lacks(refused, extent)
+  claim @is_walked(seen, start, extent, cut)
+
+  if first_in(seen, extent) is none {
+    @skipped_chunks_miss(start, end, refused, extent)
+    trail.misses_are_skipped(
+      @entries,
+      min(@position(cut), @start_of(start)),
+      min(@position(cut), @start_of(end)),
+      extent,
+    )
+  }
+}
+
+proof fn Timeline.walk_enters(self, number: Size, chunk: Chunk, cut: Stamp) {
+  require @is_chunk(number, chunk)
+  claim every entry in chunk.entries() { is_kept(@storage.payloads, entry) }
+  claim every part: Extent {
+    last_in(@entries, min(@position(cut), @start_of(number + 1)), part)
+      == (last_in(chunk.entries(), @share(number, cut), part)
+        else last_in(@entries, min(@position(cut), @start_of(number)), part))
+  } by {
+    trail.last_in_slice(@entries, chunk.entries(), @start_of(number), @share(number, cut), part)
+  }
+
+  @share_divides(number, chunk, cut)
+}
