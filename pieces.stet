@@ -1,35 +1,68 @@
 // Answers queries a piece at a time. A piece is the part of a range that's in one region.
 part of writehistory
 
-// Returns the nearest of the writes that `find` gives for a span's pieces.
-inline fn History.nearest_write(
-  self,
-  span: Span,
-  find: pure fn(Piece) -> Write?,
-  is_nearer: fn(Write, Write) -> Bool,
-) -> Write? {
-  if span.piece_count() == 1 { return find(span.piece(0)) }
+type Direction = backward | forward
+
+// Returns the write to a span that's nearest to a cut, on one side of it.
+inline fn History.nearest_write(self, span: Span, cut: Stamp, direction: Direction) -> Write? {
+  claim @is_nearest(result, span.address, span.size, cut, direction)
+
+  if span.piece_count() == 1 { return @nearest_in(span.piece(0), cut, direction) }
 
   pieces = @written_pieces(span)
-  finds = if pieces.size <= regions_per_job { pieces.map(find) } else { parallel.map(pieces, find) }
+  finds = if pieces.size <= regions_per_job {
+    pieces.map(piece => @nearest_in(piece, cut, direction))
+  } else {
+    parallel.map(pieces, piece => @nearest_in(piece, cut, direction))
+  }
+
+  nearest = nearest_of(finds, direction)
+  proof @nearest_of_pieces(span, pieces, finds, nearest, cut, direction)
+  nearest
+}
+
+inline fn nearest_of(finds: [Write?], direction: Direction) -> Write? {
+  claim is_nearest_of(result, finds, direction)
+
   var nearest: Write? = none
-  for found in finds {
+  for at, found in finds {
+    invariant is_nearest_of(nearest, finds[..at], direction)
+
     write = found else continue
-    if nearest is some(other) and is_nearer(other, write) { continue }
+    if nearest is some(other) and is_nearer(other, write, direction) { continue }
     nearest = write
   }
 
   nearest
 }
 
+inline fn is_nearer(one: Write, other: Write, direction: Direction) -> Bool {
+  match direction {
+    :backward => other.is_before(one)
+    :forward => one.is_before(other)
+  }
+}
+
+inline fn History.nearest_in(self, piece: Piece, cut: Stamp, direction: Direction) -> Write? {
+  claim @is_nearest(result, start_of(piece), piece.extent.size(), cut, direction)
+
+  match direction {
+    :backward => @previous_in(piece, cut)
+    :forward => @next_in(piece, cut)
+  }
+}
+
 fn Write.is_before(self, other: Write) -> Bool { (@step, @order) < (other.step, other.order) }
 
 simd fn History.previous_in(self, piece: Piece, cut: Stamp) -> Write? {
+  claim @is_nearest(result, start_of(piece), piece.extent.size(), cut, :backward)
+
   var found: Write? = none
   @regions.search(piece.region, @storage, timeline => {
     found = timeline.last_store(piece.region, piece.extent, cut).map(as_write)
   })
 
+  proof @last_entry_is_nearest(piece, cut, found)
   found
 }
 
@@ -147,8 +180,14 @@ simd fn History.each_origin(self, piece: Piece, cut: Stamp, visit: fn(Int, Int, 
 
 // Returns some of a span's pieces in no particular order, including all that have any stores.
 fn History.written_pieces(self, span: Span) -> List<Piece> {
+  claim @are_written_pieces(result, span)
+
   first = span.address / region_size
-  @regions.numbers_among(first, span.piece_count()).map(number => span.piece(Int(number - first)))
+  numbers = @regions.numbers_among(first, span.piece_count())
+  pieces = numbers.map(number => span.piece(Int(number - first)))
+  prove every i, piece in pieces { piece.region == numbers[i] and is_piece_of(piece, span) }
+  proof @pieces_suffice(span, numbers, pieces)
+  pieces
 }
 
 // Describes the store that an entry of a region is a part of.

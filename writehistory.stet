@@ -6,20 +6,21 @@
 
 pub module
 
-part pieces, periods, proofs/recording
+part pieces, periods, proofs/recording, proofs/queries
 
 import masks
 import parallel
 import ./index/chunk { Batch, Entry, Lane, bits_between, each_bit }
 import ./index/image { Image }
-import ./index/region { Choice }
+import ./index/region { Choice, count_by, cut_divides }
 import ./index/regions { Regions }
 import ./index/span { Extent, Piece, Span, fits, region_size }
 import ./index/storage {
-  Contents, Stamp, Storage, are_in_order, is_kept, is_part_of, meaning, meaning_stays, precedes,
-  simple_shape,
+  Contents, Stamp, Storage, are_in_order, is_before_cut, is_kept, is_part_of, meaning,
+  meaning_stays, precedes, simple_shape,
 }
 import ./index/payloads { Payloads }
+import ./index/trail { byte_at, empty_trail, first_in, last_in }
 
 // The machine's clock, such as a count of instructions. A step may make any number of stores.
 pub type Step = Int where it >= 0
@@ -110,12 +111,17 @@ pub type History {
 }
   claim is_index_of(@regions, @storage, @stores)
   claim are_recorded_before(@stores, @last_step, @stores_in_last_step)
-  claim @store_count == @stores.size
+  claim @store_count == @stores.size and are_in_time_order(@stores)
   claim @stores_in_last_step == @stores.count(store => store.write.step == @last_step)
 
 pub spec data Recorded { write: Write, bytes: List<u8> }
 
 pub spec fn History.initial_byte(self, address: Int) -> u8 { @image.byte(address) }
+
+// The last store to any byte of a range that had been made by a moment.
+pub spec fn History.last_store(self, address: Int, size: Int, at: When) -> Recorded? {
+  @stores.last_where(store => store.write.touches(address, size) and store.write.is_done_by(at))
+}
 
 // What a store is recorded as, if it's the next one.
 pub spec fn History.as_next(self, step: Step, writer: u64, address: u64, bytes: [u8]) -> Recorded {
@@ -308,16 +314,17 @@ pub fn History.origins(self, address: u64, size: Size, at: When) -> List<Origin>
 // Returns the last write to any byte of a range before a moment, or none if they all still had
 // their initial contents.
 pub fn History.previous_write(self, address: u64, size: Size, at: When) -> Write? fails PastEnd {
-  @nearest_write(
-    checked_span(address, size),
-    piece => @previous_in(piece, cut_at(at)),
-    (one, other) => other.is_before(one),
-  )
+  claim fails == (address + size > 1 << 64)
+  claim if succeeds { result == @last_store(address, size, at)?.write }
+
+  found = @nearest_write(checked_span(address, size), cut_at(at), :backward)
+  proof @nearest_is_last(address, size, at, cut_at(at), found)
+  found
 }
 
 // Returns the first write to any byte of a range after a moment.
 pub fn History.next_write(self, address: u64, size: Size, at: When) -> Write? fails PastEnd {
-  @nearest_write(checked_span(address, size), piece => @next_in(piece, cut_at(at)), Write.is_before)
+  @nearest_write(checked_span(address, size), cut_at(at), :forward)
 }
 
 // Returns the writes to any byte of a range between two moments, oldest first.

@@ -197,17 +197,42 @@ const unfiled = Region.new(0, Stamp { step: 0, order: 0 })
 
 // Passes a region's stores to `visit`, if it has any.
 pub inline fn Regions.search(self, number: u64, storage: Storage, visit: fn(Timeline)) {
-  region = @all.get(@slots[@slot_of(number)]) else unfiled
-  var queued_count = 0
-  for other in @queued { queued_count += Int(other == number) }
+  position = @slots[@slot_of(number)]
+  region = @all.get(position) else unfiled
+  queued_count = @queued_count(number)
   joined = if queued_count > 0 { @with_queued(region.open(), number) } else { List<Entry>() }
   open = if queued_count > 0 { joined[..] } else { region.open() }
-  if not open.is_empty() { visit(Timeline.new(region, open, storage)) }
+  proof if @are_in(storage) {
+    unfold @are_in(storage)
+    @search_finds_all(number, position, region, storage)
+    prove open == region.open() + @waiting_from(0, number)
+  }
+
+  timeline = Timeline.new(region, open, storage, proof_only(@entries(number)))
+  prove if @are_in(storage) {
+    if open.is_empty() { @entries(number) == [] } else { timeline.is_valid() }
+  }
+
+  if not open.is_empty() { visit(timeline) }
+}
+
+inline fn Regions.queued_count(self, number: u64) -> Int {
+  claim (result > 0) == @queued.has(number)
+
+  var count = 0
+  for other in @queued { count += Int(other == number) }
+  count
 }
 
 fn Regions.with_queued(self, filed: [Entry], number: u64) -> List<Entry> {
+  claim if @queue.size == @queued.size { result == filed + @waiting_from(0, number) }
+
   var entries = copy filed
   for i, other in @queued {
+    invariant if @queue.size == @queued.size {
+      entries == filed + waiting(@queue, @queued, number, 0, i)
+    }
+
     if other == number { entries.push(@queue[i]) }
   }
 

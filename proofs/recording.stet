@@ -210,3 +210,9 @@ proof fn entry_is_next(
   prove every other in regions.entries(number) { precedes(storage.payloads, other, entry) }
   unfold are_in_order(storage.payloads, regions.entries(number))
 }
+
+spec fn are_in_time_order(stores: [Recorded]) -> Bool {
+  every j in 0..stores.size {
+    every i in 0..j { stores[i].write.is_before(stores[j].write) }
+  }
+}

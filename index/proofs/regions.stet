@@ -380,3 +380,32 @@ pub proof fn Regions.stay_in(self, before: Storage, after: Storage) {
 
   prove @is_consistent(after)
 }
+
+proof fn Regions.search_finds_all(
+  self,
+  number: u64,
+  position: Int,
+  region: Region,
+  storage: Storage,
+) {
+  require @is_consistent(storage)
+  require if @all.get(position) is some(found) {
+    identical(found, region) and region.number == number
+  } else {
+    not @numbers().has(number) and region.is_new(Stamp { step: 0, order: 0 })
+  }
+
+  spec open = region.open() + @waiting_from(0, number)
+  claim if open == [] {
+    @entries(number) == []
+  } else {
+    region.goes_on_with(open, @entries(number), storage)
+  }
+
+  if 0 <= position < @all.size {
+    unfold lacks_only(region, @waiting_from(0, number), @entries(number), storage)
+    region.can_be_searched(@waiting_from(0, number), @entries(number), storage)
+  } else {
+    if @entries(number) != [] { region.stands_in(@entries(number), storage) }
+  }
+}

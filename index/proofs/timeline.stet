@@ -213,3 +213,21 @@ proof fn Timeline.walk_enters(self, number: Size, chunk: Chunk, cut: Stamp) {
 
   @share_divides(number, chunk, cut)
 }
+
+pub proof fn Region.can_be_searched(self, rest: [Entry], all: [Entry], storage: Storage) {
+  require @is_start_of(all, storage), all[@count()..] == rest
+  claim @settled <= @unpacked.size
+    and @goes_on_with(@open() + rest, all, storage)
+    and @open() + rest != []
+
+  unfold @has_filed(all, storage)
+}
+
+pub proof fn Region.stands_in(self, all: [Entry], storage: Storage) {
+  require @is_new(Stamp { step: 0, order: 0 }), all.size > 0, are_in_order(storage.payloads, all)
+  claim @goes_on_with(all, all, storage)
+
+  unfold are_in_order(storage.payloads, all)
+  @starts_empty(Stamp { step: 0, order: 0 }, all, storage)
+  unfold @has_filed(all, storage)
+}
