@@ -114,9 +114,3 @@ inline fn fill_periods(edit periods: [Period], edit lanes: u32, write_in: fn(Lan
     period.ended_by = write_in(take_lowest(edit lanes))
   }
 }
-
-inline fn take_lowest(edit lanes: u32) -> Lane {
-  lowest = lanes.trailing_zeros()
-  lanes &= lanes - 1
-  lowest
-}

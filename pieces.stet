@@ -67,14 +67,19 @@ simd fn History.previous_in(self, piece: Piece, cut: Stamp) -> Write? {
 }
 
 simd fn History.next_in(self, piece: Piece, cut: Stamp) -> Write? {
-  var found: Write? = none
+  claim @is_nearest(result, start_of(piece), piece.extent.size(), cut, :forward)
+
+  var found: Write? = none, seen = empty_trail()
   @regions.search(piece.region, @storage, timeline => {
-    timeline.scan(piece.extent, cut, cut_at(:end), (batch, k) => {
+    _ = timeline.scan(piece.extent, cut, cut_at(:end), edit seen, (batch, k) => {
+      invariant found is none and seen.size == 0
+
       found = @whole_write(piece, batch, k)
       false
     })
   })
 
+  proof @first_entry_is_nearest(piece, cut, cut_at(:end), found)
   found
 }
 
@@ -85,14 +90,28 @@ simd fn History.add_writes(
   until: Stamp,
   edit writes: List<Write>,
 ) {
+  claim writes == old writes + reported(piece, @writes_to(piece, since, until))
+
+  var seen = empty_trail()
+  spec var found: List<Write> = []
   @regions.search(piece.region, @storage, timeline => {
-    timeline.scan(piece.extent, since, until, (batch, k) => {
-      // If the store and the range both begin in lower regions, one of those reports it.
+    _ = timeline.scan(piece.extent, since, until, edit seen, (batch, k) => {
+      invariant are_made_of(@storage.payloads, piece.region, found, seen)
+      invariant writes == old writes + reported(piece, found)
+
       write = @whole_write(piece, batch, k)
-      if piece.lead == 0 or write.address >= piece.address() { writes.push(write) }
+      if is_reported_by(piece, write) { writes.push(write) }
+      spec found = found + [write]
       true
     })
   })
+
+  proof @entries_are_writes(piece, since, until, found)
+}
+
+// If the store and the range both begin in lower regions, one of those reports it.
+inline fn is_reported_by(piece: Piece, write: Write) -> Bool {
+  piece.lead == 0 or write.address / region_size == piece.region
 }
 
 // Returns what a piece of up to eight bytes held at a cut.
@@ -180,7 +199,7 @@ simd fn History.each_origin(self, piece: Piece, cut: Stamp, visit: fn(Int, Int, 
 
 // Returns some of a span's pieces in no particular order, including all that have any stores.
 fn History.written_pieces(self, span: Span) -> List<Piece> {
-  claim @are_written_pieces(result, span)
+  claim @are_written_pieces(result, span) and are_apart(result)
 
   first = span.address / region_size
   numbers = @regions.numbers_among(first, span.piece_count())
@@ -192,6 +211,10 @@ fn History.written_pieces(self, span: Span) -> List<Piece> {
 
 // Describes the store that an entry of a region is a part of.
 inline fn History.whole_write(self, piece: Piece, batch: Batch, k: Lane) -> Write {
+  claim every entry: Entry {
+    if batch.has(k, entry) { result.describes(@storage.payloads, piece.region, entry) }
+  }
+
   as_write(@storage.store_at(piece.region, batch, k))
 }
 

@@ -6,11 +6,11 @@
 
 pub module
 
-part pieces, periods, proofs/recording, proofs/queries
+part pieces, periods, proofs/recording, proofs/queries, proofs/writes
 
 import masks
 import parallel
-import ./index/chunk { Batch, Entry, Lane, bits_between, each_bit }
+import ./index/chunk { Batch, Entry, Lane, bits_between, each_bit, take_lowest }
 import ./index/image { Image }
 import ./index/region { Choice, count_by, cut_divides }
 import ./index/regions { Regions }
@@ -121,6 +121,23 @@ pub spec fn History.initial_byte(self, address: Int) -> u8 { @image.byte(address
 // The last store to any byte of a range that had been made by a moment.
 pub spec fn History.last_store(self, address: Int, size: Int, at: When) -> Recorded? {
   @stores.last_where(store => store.write.touches(address, size) and store.write.is_done_by(at))
+}
+
+// The writes to any byte of a range between two moments, oldest first.
+pub spec fn History.writes_between(
+  self,
+  address: Int,
+  size: Int,
+  since: When,
+  until: When,
+) -> [Write] {
+  @stores
+    .map(store => store.write)
+    .filter(
+      write => write.touches(address, size)
+        and write.is_done_by(until)
+        and not write.is_done_by(since)
+    )
 }
 
 // What a store is recorded as, if it's the next one.
@@ -324,7 +341,13 @@ pub fn History.previous_write(self, address: u64, size: Size, at: When) -> Write
 
 // Returns the first write to any byte of a range after a moment.
 pub fn History.next_write(self, address: u64, size: Size, at: When) -> Write? fails PastEnd {
-  @nearest_write(checked_span(address, size), cut_at(at), :forward)
+  claim fails == (address + size > 1 << 64)
+  claim if succeeds { result == @writes_between(address, size, at, :end).first() }
+
+  found = @nearest_write(checked_span(address, size), cut_at(at), :forward)
+  proof @nearest_is_first(address, size, cut_at(at), cut_at(:end), found)
+  proof @cuts_give_same_writes(address, size, at, :end, cut_at(at), cut_at(:end))
+  found
 }
 
 // Returns the writes to any byte of a range between two moments, oldest first.
@@ -335,13 +358,23 @@ pub fn History.writes(
   since: When = :start,
   until: When = :end,
 ) -> List<Write> fails PastEnd {
-  span = checked_span(address, size)
+  claim fails == (address + size > 1 << 64)
+  claim if succeeds { result == @writes_between(address, size, since, until) }
+
+  (span, start, end) = (checked_span(address, size), cut_at(since), cut_at(until))
+  pieces = @written_pieces(span)
   var writes = List<Write>()
-  for piece in @written_pieces(span) {
-    @add_writes(piece, cut_at(since), cut_at(until), edit writes)
+  for at, piece in pieces {
+    invariant @are_gathered(writes, span, pieces, at, start, end)
+
+    proof @gathering_goes_on(writes, span, pieces, at, start, end)
+    @add_writes(piece, start, end, edit writes)
   }
 
+  spec gathered = writes
   if span.piece_count() > 1 { writes.sort_by(write => (write.step, write.order)) }
+  proof @gathering_ends(gathered, writes, span, pieces, start, end)
+  proof @cuts_give_same_writes(address, size, since, until, start, end)
   writes
 }
 

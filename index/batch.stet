@@ -265,3 +265,18 @@ inline fn take_highest(edit lanes: u32) -> Lane {
   lanes ^= u32(1) << highest
   highest
 }
+
+pub inline fn take_lowest(edit lanes: u32) -> Lane {
+  claim has_bit32(old lanes, result)
+  claim every k in 0..batch_size {
+    if k > result {
+      has_bit32(lanes, k) == has_bit32(old lanes, k)
+    } else {
+      not has_bit32(lanes, k) and has_bit32(old lanes, k) == (k == result)
+    }
+  }
+
+  lowest = lanes.trailing_zeros()
+  lanes &= lanes - 1
+  lowest
+}

@@ -76,7 +76,8 @@ inline fn Timeline.find_changes(
 ) -> List<Choice> {
   var changes = List<Choice>(), is_holding = was_holding
   var writes = [u32(0); large_chunk / batch_size], exact = [u32(0); large_chunk / batch_size]
-  @each_chunk(extent, since, until, (number, chunk, start, end) => {
+  var passed = empty_trail()
+  _ = @each_chunk(extent, since, until, edit passed, (number, chunk, start, end) => {
     following = if end == chunk.size and number < @region.closed.size {
       @chunk(number + 1)
     } else {

@@ -16,7 +16,7 @@ import masks
 import ./arena { Arena, Position, slack }
 import ./search { bisect, gallop, no_answers }
 import ./span { Extent }
-import ./trail { Trail, first_in, hides, is_within, newest }
+import ./trail { Trail, first_in, hides, is_within, newest, overlapping }
 
 // The part of one store that fell in one region. ./storage says what its value and its tag mean.
 pub data Entry { step: Int, writer: u64, value: u64, shape: Shape }
@@ -510,15 +510,58 @@ pub inline fn Chunk.each_between(
   start: Index,
   end: Index,
   extent: Extent,
+  edit seen: Trail,
   visit: fn(Batch, Lane) -> Bool,
 ) -> Bool {
+  spec is_sound = @is_valid() and end <= @size
+  spec whole = old seen + overlapping(@entries(), start, end, extent)
+
+  claim if is_sound {
+    if result { seen == whole } else { seen.is_prefix_of(whole) and seen.size > (old seen).size }
+  }
+
   var at = start & -batch_size
+  prove at == start / batch_size * batch_size
   while at < end {
+    invariant at % batch_size == 0 and at >= 0 and start < at + batch_size
+    invariant if is_sound {
+      seen == old seen + overlapping(@entries(), start, min(at, end), extent)
+    }
+
     batch = @batch(at)
     var found = batch.overlapping(extent) & bits_between(start - at, end - at)
+    spec var reached: Int = max(at, start)
     while found != 0 {
-      if not visit(batch, found.trailing_zeros()) { return false }
-      found &= found - 1
+      invariant if is_sound {
+        max(at, start) <= reached <= max(min(at + batch_size, end), start)
+      }
+
+      invariant if is_sound {
+        seen == old seen + overlapping(@entries(), start, reached, extent)
+      }
+
+      invariant if is_sound { @are_left(found, at, reached, end, extent) }
+
+      spec lanes = found
+      k = take_lowest(edit found)
+      entry = @proof_entry(at + k)
+      prove if is_sound {
+        reached <= at + k < end and batch.has(k, entry) and entry.shape.overlaps(extent)
+      }
+
+      proof if is_sound {
+        @gap_is_skipped(lanes, at, start, reached, at + k, end, extent)
+        trail.overlapping_splits(@entries(), start, at + k + 1, end, extent)
+      }
+
+      goes_on = visit(batch, k)
+      seen = proof_only(seen + [entry])
+      spec reached = at + k + 1
+      if not goes_on { return false }
+    }
+
+    proof if is_sound and start < end {
+      @gap_is_skipped(found, at, start, reached, min(at + batch_size, end), end, extent)
     }
 
     at += batch_size

@@ -12,7 +12,7 @@ import ./storage {
   order_stays,
 }
 import ./payloads { Payloads }
-import ./trail { Trail, byte_at, empty_trail, first_in, last_in, newest }
+import ./trail { Trail, byte_at, empty_trail, first_in, last_in, newest, overlapping }
 import ./summaries { SetId, Summaries, none_refused }
 
 // A region's first chunks are small, since each region has one that isn't packed yet. A busy

@@ -26,7 +26,8 @@ fn Filed.last_step(self, extent: Extent, cut: Int) -> Int? {
 
 fn Filed.steps_between(self, extent: Extent, since: Int, until: Int) -> List<Int> {
   var steps = List<Int>()
-  @timeline().scan(extent, stamp(since), stamp(until), (batch, k) => {
+  var seen = empty_trail()
+  _ = @timeline().scan(extent, stamp(since), stamp(until), edit seen, (batch, k) => {
     steps.push(batch.step(k))
     true
   })

@@ -242,6 +242,10 @@ fn Regions.with_queued(self, filed: [Entry], number: u64) -> List<Entry> {
 // Returns, in no particular order, some of `count` numbers from `first` on. They include those of
 // all the regions that have stores.
 pub fn Regions.numbers_among(self, first: u64, count: Size) -> List<u64> {
+  claim every storage: Storage {
+    if @are_in(storage) { are_distinct(result) }
+  }
+
   claim every number in result { first <= number < first + count }
   claim every storage: Storage {
     if @are_in(storage) {
@@ -279,6 +283,11 @@ pub fn Regions.numbers_among(self, first: u64, count: Size) -> List<u64> {
 
   var numbers = List<u64>()
   for at, number in @queued {
+    invariant are_distinct(numbers)
+    invariant if @has_table() {
+      every other in numbers { not @numbers().has(other) }
+    }
+
     invariant if @has_table() {
       every i in 0..at { @numbers().has(@queued[i]) or numbers.has(@queued[i]) }
     }
@@ -293,6 +302,7 @@ pub fn Regions.numbers_among(self, first: u64, count: Size) -> List<u64> {
     numbers.push(region.number)
   }
 
+  prove if @has_table() { are_distinct(numbers) }
   numbers.into_filtered(number => number >= first and number - first < u64(count))
 }
 

@@ -1,5 +1,6 @@
 import ./chunk { Shape }
 import ./span { Extent }
+import ./trail { empty_trail }
 
 const first_byte = Extent { first: 0, last: 0 }
 
@@ -7,7 +8,8 @@ fn Regions.steps_in(self, number: u64, storage: Storage) -> List<Int> {
   var steps = List<Int>()
   (since, until) = (Stamp { step: 0, order: 0 }, Stamp { step: Int.max_value(), order: 0 })
   @search(number, storage, timeline => {
-    timeline.scan(first_byte, since, until, (chunk, index) => {
+    var seen = empty_trail()
+    _ = timeline.scan(first_byte, since, until, edit seen, (chunk, index) => {
       steps.push(chunk.step(index))
       true
     })

@@ -107,11 +107,27 @@ pub inline fn Timeline.scan(
   extent: Extent,
   since: Stamp,
   until: Stamp,
+  edit seen: Trail,
   visit: fn(Batch, Lane) -> Bool,
-) {
-  @each_chunk(extent, since, until, (_, chunk, start, end) => {
-    chunk.each_between(start, end, extent, visit)
+) -> Bool {
+  spec is_sound = @is_valid() and (old seen).size == 0
+  spec whole = @between(extent, since, until)
+
+  claim if is_sound {
+    if result { seen == whole } else { seen.is_prefix_of(whole) and seen.size > 0 }
+  }
+
+  var passed = empty_trail()
+  @each_chunk(extent, since, until, edit passed, (_, chunk, start, end) => {
+    invariant if is_sound { seen == passed }
+
+    chunk.each_between(start, end, extent, edit seen, visit)
   })
+}
+
+// The entries between two cuts that overlap an extent.
+pub spec fn Timeline.between(self, extent: Extent, since: Stamp, until: Stamp) -> [Entry] {
+  overlapping(@entries, @position(since), @position(until), extent)
 }
 
 // Returns what had been written to a word of up to eight bytes by a cut, and a mask of those bits.
@@ -190,16 +206,33 @@ inline fn Timeline.each_chunk(
   extent: Extent,
   since: Stamp,
   until: Stamp,
+  edit passed: Trail,
   visit: fn(Size, Chunk, Index, Index) -> Bool,
-) {
+) -> Bool {
+  spec is_sound = @is_valid() and (old passed).size == 0
+  spec whole = @between(extent, since, until)
+
+  claim if is_sound {
+    if result { passed == whole } else { passed.is_prefix_of(whole) }
+  }
+
   var next: Size = max(@chunks_begun(since) - 1, 0)
-  while @first_chunk_from(next, extent) is some(number) and @begins_before(number, until) {
+  while @first_chunk_from(next, extent) is some(number) {
+    invariant if is_sound { passed == @passed_by(next, extent, since, until) }
+
+    proof if is_sound { @scan_skips(next, number, extent, since, until) }
+    if not @begins_before(number, until) { break }
     chunk = @chunk(number)
     start = @count_before(number, chunk, since, behind: near, ahead: far)
     end = @count_before(number, chunk, until, behind: 0, ahead: 0)
-    if not visit(number, chunk, start, end) { return }
+    proof if is_sound { @scan_enters(number, chunk, extent, since, until) }
+    goes_on = visit(number, chunk, start, end)
+    passed = proof_only(passed + overlapping(chunk.entries(), start, end, extent))
+    if not goes_on { return false }
     next = number + 1
   }
+
+  true
 }
 
 // Counts the chunks that have an entry before a cut.

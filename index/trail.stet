@@ -121,3 +121,60 @@ pub proof fn last_in_slice(
     unfold last_in(slice, count, extent)
   }
 }
+
+// The entries in `start..end` that overlap an extent.
+pub spec fn overlapping(entries: [Entry], start: Int, end: Int, extent: Extent) -> [Entry] {
+  decreases end
+
+  if not (0 <= start < end <= entries.size) { return [] }
+  overlapping(entries, start, end - 1, extent)
+    + if entries[end - 1].shape.overlaps(extent) { [entries[end - 1]] } else { [] }
+}
+
+pub proof fn overlapping_splits(
+  entries: [Entry],
+  start: Int,
+  middle: Int,
+  end: Int,
+  extent: Extent,
+) {
+  require 0 <= start <= middle <= end <= entries.size
+  decreases end
+  claim overlapping(entries, start, end, extent)
+    == overlapping(entries, start, middle, extent) + overlapping(entries, middle, end, extent)
+
+  if middle < end { overlapping_splits(entries, start, middle, end - 1, extent) }
+}
+
+pub proof fn none_overlap(entries: [Entry], start: Int, end: Int, extent: Extent) {
+  require every i, entry in entries {
+    if start <= i < end { not entry.shape.overlaps(extent) }
+  }
+
+  decreases end
+  claim overlapping(entries, start, end, extent) == []
+
+  if 0 <= start < end { none_overlap(entries, start, end - 1, extent) }
+}
+
+pub proof fn overlapping_in_slice(
+  entries: [Entry],
+  slice: [Entry],
+  base: Int,
+  start: Int,
+  end: Int,
+  extent: Extent,
+) {
+  require base >= 0,
+    start >= 0,
+    end <= slice.size,
+    base + slice.size <= entries.size,
+    slice == entries[base..base + slice.size]
+  decreases end
+  claim overlapping(slice, start, end, extent)
+    == overlapping(entries, base + start, base + end, extent)
+
+  if start < end {
+    overlapping_in_slice(entries, slice, base, start, end - 1, extent)
+  }
+}

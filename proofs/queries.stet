@@ -95,7 +95,7 @@ spec fn History.is_nearest(
   direction: Direction,
 ) -> Bool {
   opaque
-  direction is :forward or is_nearest_among(found, @stores, address, size, cut, direction)
+  is_nearest_among(found, @stores, address, size, cut, direction)
 }
 
 spec fn is_nearest_of(nearest: Write?, finds: [Write?], direction: Direction) -> Bool {
@@ -238,7 +238,6 @@ proof fn History.nearest_of_pieces(
 
   claim @is_nearest(nearest, span.address, span.size, cut, direction)
 
-  if direction is :forward { return }
   prove every i, piece in pieces {
     is_nearest_among(finds[i], @stores, start_of(piece), piece.extent.size(), cut, direction)
   }

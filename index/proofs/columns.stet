@@ -373,3 +373,37 @@ spec fn Chunk.are_candidates(
     }
   }
 }
+
+// Whether a mask for the batch at `at` has just the entries in `start..end` that overlap an extent.
+spec fn Chunk.are_left(self, lanes: u32, at: Int, start: Int, end: Int, extent: Extent) -> Bool {
+  every k in 0..batch_size {
+    has_bit32(lanes, k)
+      == (start <= at + k < end
+        and @entries().get(at + k) is some(entry)
+        and entry.shape.overlaps(extent))
+  }
+}
+
+proof fn Chunk.gap_is_skipped(
+  self,
+  lanes: u32,
+  at: Int,
+  start: Int,
+  from: Int,
+  to: Int,
+  end: Int,
+  extent: Extent,
+) {
+  require @are_left(lanes, at, from, end, extent),
+    0 <= start <= from <= to <= end <= @entries().size,
+    at <= from,
+    to <= at + batch_size
+  require every k in 0..batch_size { at + k >= to or not has_bit32(lanes, k) }
+  decreases to
+  claim overlapping(@entries(), start, to, extent) == overlapping(@entries(), start, from, extent)
+
+  if from < to {
+    @gap_is_skipped(lanes, at, start, from, to - 1, end, extent)
+    prove not has_bit32(lanes, to - 1 - at)
+  }
+}

@@ -231,3 +231,62 @@ pub proof fn Region.stands_in(self, all: [Entry], storage: Storage) {
   @starts_empty(Stamp { step: 0, order: 0 }, all, storage)
   unfold @has_filed(all, storage)
 }
+
+// Where a chunk begins, or the nearer of two cuts if it begins outside them.
+spec fn Timeline.start_between(self, number: Int, since: Stamp, until: Stamp) -> Int {
+  max(min(@start_of(number), @position(until)), @position(since))
+}
+
+// What a forward search has found when it comes to a chunk.
+spec fn Timeline.passed_by(
+  self,
+  number: Int,
+  extent: Extent,
+  since: Stamp,
+  until: Stamp,
+) -> [Entry] {
+  overlapping(@entries, @position(since), @start_between(number, since, until), extent)
+}
+
+proof fn Timeline.scan_skips(
+  self,
+  next: Size,
+  number: Size,
+  extent: Extent,
+  since: Stamp,
+  until: Stamp,
+) {
+  require @is_valid(), next <= number, @all_miss(next, number, extent)
+  claim @passed_by(number, extent, since, until) == @passed_by(next, extent, since, until)
+
+  (from, to) = (@start_between(next, since, until), @start_between(number, since, until))
+  trail.overlapping_splits(@entries, @position(since), from, to, extent)
+  trail.none_overlap(@entries, from, to, extent)
+}
+
+proof fn Timeline.scan_enters(
+  self,
+  number: Size,
+  chunk: Chunk,
+  extent: Extent,
+  since: Stamp,
+  until: Stamp,
+) {
+  require @is_chunk(number, chunk)
+  claim @passed_by(number + 1, extent, since, until)
+    == @passed_by(number, extent, since, until)
+      + overlapping(chunk.entries(), @share(number, since), @share(number, until), extent)
+  claim @passed_by(number + 1, extent, since, until).is_prefix_of(@between(extent, since, until))
+
+  (from, to) = (@start_between(number, since, until), @start_between(number + 1, since, until))
+  trail.overlapping_splits(@entries, @position(since), from, to, extent)
+  trail.overlapping_splits(@entries, @position(since), to, max(@position(until), to), extent)
+  trail.overlapping_in_slice(
+    @entries,
+    chunk.entries(),
+    @start_of(number),
+    @share(number, since),
+    @share(number, until),
+    extent,
+  )
+}
