@@ -116,15 +116,26 @@ inline fn is_reported_by(piece: Piece, write: Write) -> Bool {
 
 // Returns what a piece of up to eight bytes held at a cut.
 simd fn History.word_in(self, piece: Piece, cut: Stamp) -> u64 {
-  var value: u64 = 0, known: u64 = 0
+  claim every k in 0..8 {
+    byte_of(result, k) == if k < piece.extent.size() { @held(start_of(piece) + k, cut) } else { 0 }
+  }
+
+  var found = PartialWord.new(piece.extent.size())
   @regions.search(piece.region, @storage, timeline => {
-    (value, known) = timeline.read_word(piece.extent, cut)
+    found = timeline.read_word(piece.extent, cut)
   })
 
-  if known.count_ones() == 8 * piece.extent.size() { return value }
+  prove every k in 0..piece.extent.size() {
+    @held(start_of(piece) + k, cut) == (found.byte(k) else @initial_byte(start_of(piece) + k))
+  } by {
+    @byte_is_held(piece.region, piece.extent.first + k, cut)
+  }
+
+  if found.missing == 0 { return found.value }
   var initial = [u8(0); 8]
   @image.read(piece.address(), edit initial[..piece.extent.size()])
-  value | (initial.load_le64(0) & ~known)
+  proof loaded_word_has_bytes(initial, 0)
+  found.over(initial.load_le64(0))
 }
 
 fn History.read_span(self, span: Span, cut: Stamp, edit bytes: [u8]) {

@@ -14,11 +14,12 @@ import ./index/chunk { Batch, Entry, Lane, bits_between, each_bit, take_lowest }
 import ./index/image { Image }
 import ./index/region { Choice, count_by, cut_divides }
 import ./index/regions { Regions }
-import ./index/span { Extent, Piece, Span, fits, region_size }
+import ./index/span { Extent, Offset, Piece, Span, fits, region_size }
 import ./index/storage {
-  Contents, Stamp, Storage, are_in_order, is_before_cut, is_kept, is_part_of, meaning,
+  Contents, Stamp, Storage, are_in_order, byte_from, is_before_cut, is_kept, is_part_of, meaning,
   meaning_stays, precedes, simple_shape,
 }
+import ./index/partial_word { PartialWord }
 import ./index/payloads { Payloads }
 import ./index/trail { byte_at, empty_trail, first_in, last_in }
 
@@ -121,6 +122,19 @@ pub spec fn History.initial_byte(self, address: Int) -> u8 { @image.byte(address
 // The last store to any byte of a range that had been made by a moment.
 pub spec fn History.last_store(self, address: Int, size: Int, at: When) -> Recorded? {
   @stores.last_where(store => store.write.touches(address, size) and store.write.is_done_by(at))
+}
+
+// What the machine held at an address at a moment.
+pub spec fn History.byte_held(self, address: Int, at: When) -> u8 {
+  @byte_after(@last_store(address, 1, at), address)
+}
+
+spec fn History.byte_after(self, last: Recorded?, address: Int) -> u8 {
+  if last is some(store) and store.bytes.get(address - store.write.address) is some(byte) {
+    byte
+  } else {
+    @initial_byte(address)
+  }
 }
 
 // The writes to any byte of a range between two moments, oldest first.
@@ -294,7 +308,20 @@ pub fn History.read(self, address: u64, size: Size, at: When) -> List<u8> fails 
 
 // Returns the word that memory held at a moment.
 pub fn History.read_word(self, address: u64, width: Width, at: When) -> u64 fails PastEnd {
+  claim fails == (address + width > 1 << 64)
+  claim if succeeds and address % region_size + width <= region_size {
+    every k in 0..8 {
+      byte_of(result, k) == if k < width { @byte_held(address + k, at) } else { 0 }
+    }
+  }
+
   span = checked_span(address, width)
+  prove every k in 0..8 {
+    @held(address + k, cut_at(at)) == @byte_held(address + k, at)
+  } by {
+    @cut_gives_same_store(address + k, at, cut_at(at))
+  }
+
   if span.piece_count() > 1 { return @read(address, width, at).load_le64_padded() }
   @word_in(span.piece(0), cut_at(at))
 }

@@ -448,6 +448,8 @@ pub inline fn Chunk.each_before(
     }
   }
 
+  claim if is_sound { trail.keeps_finds(seen, old seen) }
+
   // Leaving them out only pays where many entries have the same few bytes.
   is_repetitive = @size > 8 * batch_size and (extent.size() <= 256 or @header.widths.first == 1)
   var rest = end, covered: Extent? = none

@@ -8,9 +8,10 @@ import ./chunk {
 import ./search { gallop, interpolate, no_answers }
 import ./span { Extent, Offset, region_size, whole_region }
 import ./storage {
-  Stamp, Storage, Store, is_part_of, meaning, are_in_order, has_stamp, is_before_cut, is_kept,
+  Stamp, Storage, Store, byte_from, is_part_of, are_in_order, has_stamp, is_before_cut, is_kept,
   order_stays,
 }
+import ./partial_word { PartialWord }
 import ./payloads { Payloads }
 import ./trail { Trail, byte_at, empty_trail, first_in, last_in, newest, overlapping }
 import ./summaries { SetId, Summaries, none_refused }

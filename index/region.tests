@@ -24,6 +24,11 @@ fn Filed.last_step(self, extent: Extent, cut: Int) -> Int? {
   @timeline().last_store(0, extent, stamp(cut))?.step
 }
 
+fn Filed.read_word(self, word: Extent, cut: Int) -> (u64, u64) {
+  found = @timeline().read_word(word, stamp(cut))
+  (found.value, found.known)
+}
+
 fn Filed.steps_between(self, extent: Extent, since: Int, until: Int) -> List<Int> {
   var steps = List<Int>()
   var seen = empty_trail()
@@ -75,7 +80,7 @@ test "chunks that can't change the answer aren't unpacked" {
   }
 
   word = Extent { first: 199, last: 200 }
-  expect region.timeline().read_word(word, stamp(500)) == (0x100, 0xff00)
+  expect region.read_word(word, 500) == (0x100, 0xff00)
   expect region.last_step(only(200), 500) == 40
   expect region.last_step(only(7), 500) is none
   expect region.steps_between(only(200), 0, 1000) == [40, 900]
@@ -140,8 +145,7 @@ test "no search unpacks a small, large or half-filled chunk that never touched i
   for cut in 0..=170_000 by 1000 {
     (earlier, later) = (rare.filter(step => step < cut), rare.filter(step => step >= cut))
     held = u8(earlier.size % 2)
-    expect timeline.read_word(word, stamp(cut))
-      == (u64(held) << 8, if cut > 900 { 0xff00 } else { 0 })
+    expect filed.read_word(word, cut) == (u64(held) << 8, if cut > 900 { 0xff00 } else { 0 })
     expect filed.last_step(word, cut) == earlier.last()
     expect filed.last_steps(row, cut) == earlier.last_items(1).map(step => (200, step))
     expect filed.steps_between(word, cut, end.step) == later

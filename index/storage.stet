@@ -56,6 +56,12 @@ pub spec fn is_kept(payloads: Payloads, entry: Entry) -> Bool {
     and has_value(payloads, plain_value(payloads, entry), entry.shape.size())
 }
 
+// What an entry wrote at one of its region's offsets.
+pub spec fn byte_from(payloads: Payloads, entry: Entry?, offset: Int) -> u8? {
+  source = try entry
+  meaning(payloads, source).bytes.get(offset - source.shape.first())
+}
+
 pub spec fn has_stamp(payloads: Payloads, entry: Entry, stamp: Stamp) -> Bool {
   stamp.step == entry.step and stamp.order == meaning(payloads, entry).order
 }

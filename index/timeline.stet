@@ -130,31 +130,79 @@ pub spec fn Timeline.between(self, extent: Extent, since: Stamp, until: Stamp) -
   overlapping(@entries, @position(since), @position(until), extent)
 }
 
-// Returns what had been written to a word of up to eight bytes by a cut, and a mask of those bits.
-pub inline fn Timeline.read_word(self, word: Extent, cut: Stamp) -> (u64, u64) {
-  var value: u64 = 0, known: u64 = 0, missing = u8((1 << word.size()) - 1)
-  var end = @chunks_begun(cut), refused = none_refused()
-  while missing != 0 {
-    end = @last_chunk_before(end, edit refused, set => set.eight_from(word.first) & missing != 0)
-      else break
+// What had last been written to a byte by a cut, if anything.
+pub spec fn Timeline.written(self, offset: Offset, cut: Stamp) -> u8? {
+  byte_from(@storage.payloads, @latest(byte_at(offset), cut), offset)
+}
+
+// Returns what had been written to a word of up to eight bytes by a cut.
+pub inline fn Timeline.read_word(self, word: Extent, cut: Stamp) -> PartialWord {
+  claim result.has_size(word.size())
+  claim if @is_valid() {
+    every offset: Offset {
+      if word.has(offset) { result.byte(offset - word.first) == @written(offset, cut) }
+    }
+  }
+
+  var found = PartialWord.new(word.size()), end = @chunks_begun(cut)
+  var seen = empty_trail(), refused = none_refused()
+  while found.missing != 0 {
+    invariant found.has_size(word.size())
+    invariant if @is_valid() {
+      @bytes_are_walked(seen, end, word, cut)
+        and @is_word_of(found, seen, word)
+        and are_found(seen, refused, word)
+    }
+
+    next = @last_chunk_before(end, edit refused, set => {
+      invariant if @is_valid() { are_found(seen, refused, word) }
+
+      has_missing(set, word, found)
+    })
+
+    proof if @is_valid() {
+      @bytes_skip(seen, (next else -1) + 1, end, refused, word, cut)
+    }
+
+    end = next else break
     chunk = @chunk(end)
-    var seen = empty_trail()
-    _ = chunk.each_before(
+    spec earlier = seen
+    proof if @is_valid() { @walk_enters(end, chunk, cut) }
+    _is_done = chunk.each_before(
       @count_before(end, chunk, cut, far, near),
       word,
       edit seen,
-      (batch, k, _) => {
+      (batch, k, _entry) => {
+        invariant found.has_size(word.size())
+        invariant if @is_valid() {
+          @is_word_of(found, seen, word) and are_found(seen, refused, word)
+        }
+
         contents = @storage.contents(batch, k)
         (bits, mask) = @storage.bits_in(contents, word)
-        (value, known) = (value | (bits & ~known), known | mask)
         common = contents.extent.intersection(word)
-        missing &= ~u8(((1 << common.size()) - 1) << (common.first - word.first))
-        missing != 0 and @may_have(end, set => set.eight_from(word.first) & missing != 0)
+        found.add(bits, mask, common.first - word.first, common.size())
+        proof trail.trail_grows(seen, _entry)
+        prove found.has_size(word.size())
+        prove if @is_valid() { contents.are_of(@storage.payloads, _entry) }
+        prove if @is_valid() { @is_word_of(found, seen + [_entry], word) }
+        found.missing != 0 and @may_have(end, set => has_missing(set, word, found))
       },
     )
+
+    proof if @is_valid() { @walk_leaves(earlier, seen, end, chunk, word, cut, _is_done) }
   }
 
-  (value, known)
+  found
+}
+
+// Whether a set has any of a word's bytes that are still wanted.
+inline fn has_missing(set: ByteSet, word: Extent, found: PartialWord) -> Bool {
+  claim every offset: Offset {
+    if set.has(offset) and has_bit(found.missing, offset - word.first) { result }
+  }
+
+  set.eight_from(word.first) & found.missing != 0
 }
 
 // Visits each entry that's the last before a cut to write some byte of an extent, newest first.

@@ -51,6 +51,12 @@ pub spec fn hides(seen: [Entry], shape: Shape, extent: Extent) -> Bool {
   }
 }
 
+pub spec fn keeps_finds(seen: [Entry], earlier: [Entry]) -> Bool {
+  every part: Extent {
+    first_in(earlier, part) is none or first_in(seen, part) is not none
+  }
+}
+
 pub proof fn trail_grows(seen: [Entry], entry: Entry) {
   claim every part: Extent {
     first_in(seen + [entry], part)

@@ -268,3 +268,37 @@ proof fn History.nearest_is_last(
 
   unfold @is_nearest(found, address, size, cut, :backward)
 }
+
+spec fn History.held(self, address: Int, cut: Stamp) -> u8 {
+  opaque
+  @byte_after(latest_among(@stores, address, 1, cut), address)
+}
+
+proof fn History.byte_is_held(self, number: u64, offset: Offset, cut: Stamp) {
+  spec address = number * region_size + offset
+  claim @held(address, cut)
+    == (byte_from(@storage.payloads, @latest_entry(number, byte_at(offset), cut), offset)
+      else @initial_byte(address))
+
+  @latest_entry_is_right(number, byte_at(offset), cut)
+  unfold @held(address, cut)
+}
+
+proof fn History.cut_gives_same_store(self, address: Int, at: When, cut: Stamp) {
+  require is_cut_for(cut, at)
+  claim identical(latest_among(@stores, address, 1, cut), @last_store(address, 1, at))
+  claim @held(address, cut) == @byte_held(address, at)
+
+  latest_is_last(@stores, address, at, cut)
+}
+
+proof fn latest_is_last(stores: [Recorded], address: Int, at: When, cut: Stamp) {
+  require is_cut_for(cut, at)
+  decreases stores.size
+  claim identical(
+    latest_among(stores, address, 1, cut),
+    stores.last_where(store => store.write.touches(address, 1) and store.write.is_done_by(at)),
+  )
+
+  if stores.size > 0 { latest_is_last(stores[..stores.size - 1], address, at, cut) }
+}

@@ -346,7 +346,7 @@ spec fn Chunk.is_walked(
   end: Int,
   extent: Extent,
 ) -> Bool {
-  every part: Extent {
+  trail.keeps_finds(seen, earlier) and every part: Extent {
     if is_within(part, extent) {
       newest(seen, @entries(), rest, part) == newest(earlier, @entries(), end, part)
         and not (covered is some(newer) and newer.overlaps(part) and first_in(seen, part) is none)

@@ -290,3 +290,91 @@ proof fn Timeline.scan_enters(
     extent,
   )
 }
+
+spec fn Timeline.bytes_are_walked(
+  self,
+  seen: [Entry],
+  end: Int,
+  extent: Extent,
+  cut: Stamp,
+) -> Bool {
+  every offset: Offset {
+    if extent.has(offset) { @is_walked(seen, end, byte_at(offset), cut) }
+  }
+}
+
+// Whether a trail has a write to each byte of an extent that's in a set.
+spec fn are_found(seen: [Entry], set: ByteSet, extent: Extent) -> Bool {
+  every offset: Offset {
+    if extent.has(offset) and set.has(offset) { first_in(seen, byte_at(offset)) is not none }
+  }
+}
+
+spec fn Timeline.is_word_of(self, found: PartialWord, seen: [Entry], word: Extent) -> Bool {
+  every offset: Offset {
+    if word.has(offset) {
+      source = first_in(seen, byte_at(offset))
+      found.byte(offset - word.first) == byte_from(@storage.payloads, source, offset)
+        and has_bit(found.missing, offset - word.first) == (source is none)
+    }
+  }
+}
+
+proof fn Timeline.bytes_skip(
+  self,
+  seen: [Entry],
+  start: Int,
+  end: Int,
+  refused: ByteSet,
+  extent: Extent,
+  cut: Stamp,
+) {
+  require @is_valid(), 0 <= start <= end, @are_within(start, end, refused)
+  require @bytes_are_walked(seen, end, extent, cut), are_found(seen, refused, extent)
+  claim @bytes_are_walked(seen, start, extent, cut)
+
+  prove every offset: Offset {
+    if extent.has(offset) { @is_walked(seen, start, byte_at(offset), cut) }
+  } by {
+    @walk_skips(seen, start, end, refused, byte_at(offset), cut)
+  }
+}
+
+// A search may leave a chunk early, once it has all the bytes that it could get from it.
+proof fn Timeline.walk_leaves(
+  self,
+  earlier: [Entry],
+  seen: [Entry],
+  number: Size,
+  chunk: Chunk,
+  extent: Extent,
+  cut: Stamp,
+  is_done: Bool,
+) {
+  require @is_chunk(number, chunk), @bytes_are_walked(earlier, number + 1, extent, cut)
+  require every part: Extent {
+    if trail.is_within(part, extent) and (is_done or first_in(seen, part) is not none) {
+      first_in(seen, part) == newest(earlier, chunk.entries(), @share(number, cut), part)
+    }
+  }
+
+  require trail.keeps_finds(seen, earlier)
+  require is_done
+    or (every offset: Offset {
+      not extent.has(offset) or first_in(seen, byte_at(offset)) is not none
+    })
+    or (@region.closed.get(number) is some(closed)
+      and @storage.sets.at(closed.summary) is some(set)
+      and are_found(seen, set, extent))
+  claim @bytes_are_walked(seen, number, extent, cut)
+
+  @walk_enters(number, chunk, cut)
+  @chunk_is_filed(number)
+  prove every offset: Offset {
+    if extent.has(offset) { @is_walked(seen, number, byte_at(offset), cut) }
+  } by {
+    trail.misses_are_skipped(chunk.entries(), 0, @share(number, cut), byte_at(offset))
+    prove first_in(seen, byte_at(offset))
+      == newest(earlier, chunk.entries(), @share(number, cut), byte_at(offset))
+  }
+}
