@@ -139,7 +139,16 @@ simd fn History.word_in(self, piece: Piece, cut: Stamp) -> u64 {
 }
 
 fn History.read_span(self, span: Span, cut: Stamp, edit bytes: [u8]) {
+  proved require bytes.size == span.size
+  claim every i, byte in bytes { byte == @held(span.address + i, cut) }
+
   for number in 0..span.piece_count() {
+    invariant every i, byte in bytes {
+      if span.address % region_size + i < number * region_size {
+        byte == @held(span.address + i, cut)
+      }
+    }
+
     piece = span.piece(number)
     edit share = bytes[piece.lead..][..piece.extent.size()]
     if share.size <= 8 {
@@ -152,10 +161,16 @@ fn History.read_span(self, span: Span, cut: Stamp, edit bytes: [u8]) {
 
 // Fills `bytes` with what a piece held at a cut.
 simd fn History.read_piece(self, piece: Piece, cut: Stamp, edit bytes: [u8]) {
-  var visible = List<Contents>(), is_covered = false
+  claim if bytes.size == piece.extent.size() {
+    every i, byte in bytes { byte == @held(start_of(piece) + i, cut) }
+  }
+
+  var visible = List<Contents>(), is_covered = false, shown = empty_trail()
   @regions.search(piece.region, @storage, timeline => {
     visible.reserve(min(bytes.size, 256))
-    is_covered = timeline.each_visible(piece.extent, cut, (batch, k) => {
+    is_covered = timeline.each_visible(piece.extent, cut, edit shown, (batch, k) => {
+      invariant are_contents_of(@storage.payloads, visible, shown)
+
       visible.push(@storage.contents(batch, k))
     })
   })
@@ -169,17 +184,42 @@ simd fn History.read_piece(self, piece: Piece, cut: Stamp, edit bytes: [u8]) {
   }
 
   if not is_covered { @image.read(piece.address(), edit bytes) }
-  for contents in reverse visible { @storage.copy_into(contents, piece.extent, edit bytes) }
+  @overlay(visible, shown, piece.extent, edit bytes)
+  prove every i, byte in bytes {
+    i >= piece.extent.size() or byte == @held(start_of(piece) + i, cut)
+  } by {
+    @byte_is_held(piece.region, piece.extent.first + i, cut)
+  }
+}
+
+// Copies in what some entries wrote to an extent. They're listed newest first.
+inline fn History.overlay(
+  self,
+  visible: [Contents],
+  _shown: Trail,
+  extent: Extent,
+  edit bytes: [u8],
+) {
+  proved require are_contents_of(@storage.payloads, visible, _shown),
+    every entry in _shown { is_kept(@storage.payloads, entry) }
+  claim is_overlaid(@storage.payloads, bytes, old bytes, _shown, extent)
+
+  for at, contents in reverse visible {
+    invariant is_overlaid(@storage.payloads, bytes, old bytes, _shown[at..], extent)
+
+    proof trail.trail_begins(_shown, at)
+    @storage.copy_into(contents, extent, edit bytes)
+  }
 }
 
 // Visits each run of a piece's bytes that had one origin at a cut, in order, with its start and
 // size.
 simd fn History.each_origin(self, piece: Piece, cut: Stamp, visit: fn(Int, Int, Origin)) {
   size = piece.extent.size()
-  var sources = List<(Extent, Write)>()
+  var sources = List<(Extent, Write)>(), shown = empty_trail()
   @regions.search(piece.region, @storage, timeline => {
     sources.reserve(min(size, 256))
-    _ = timeline.each_visible(piece.extent, cut, (batch, k) => {
+    _ = timeline.each_visible(piece.extent, cut, edit shown, (batch, k) => {
       common = batch.shape(k).extent().intersection(piece.extent)
       sources.push((common, @whole_write(piece, batch, k)))
     })

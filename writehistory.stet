@@ -21,7 +21,7 @@ import ./index/storage {
 }
 import ./index/partial_word { PartialWord }
 import ./index/payloads { Payloads }
-import ./index/trail { byte_at, empty_trail, first_in, last_in }
+import ./index/trail { Trail, byte_at, empty_trail, first_in, last_in }
 
 // The machine's clock, such as a count of instructions. A step may make any number of stores.
 pub type Step = Int where it >= 0
@@ -293,14 +293,25 @@ inline fn file_entry(
 
 // Returns the bytes that memory held at a moment.
 pub fn History.read(self, address: u64, size: Size, at: When) -> List<u8> fails PastEnd {
+  claim fails == (address + size > 1 << 64)
+  claim if succeeds {
+    result.size == size and every i, byte in result { byte == @byte_held(address + i, at) }
+  }
+
   span = checked_span(address, size)
   var bytes = List.filled(size, u8(0))
   if size <= regions_per_job * region_size {
     @read_span(span, cut_at(at), edit bytes)
   } else {
     bytes.parallel_chunks(regions_per_job * region_size, (start, edit part) => {
+      invariant every i, byte in bytes { i >= start or byte == @held(address + i, cut_at(at)) }
+
       @read_span(Span { address: address + u64(start), size: part.size }, cut_at(at), edit part)
     })
+  }
+
+  prove every i, byte in bytes { byte == @byte_held(address + i, at) } by {
+    @cut_gives_same_store(address + i, at, cut_at(at))
   }
 
   bytes
@@ -309,7 +320,7 @@ pub fn History.read(self, address: u64, size: Size, at: When) -> List<u8> fails 
 // Returns the word that memory held at a moment.
 pub fn History.read_word(self, address: u64, width: Width, at: When) -> u64 fails PastEnd {
   claim fails == (address + width > 1 << 64)
-  claim if succeeds and address % region_size + width <= region_size {
+  claim if succeeds {
     every k in 0..8 {
       byte_of(result, k) == if k < width { @byte_held(address + k, at) } else { 0 }
     }

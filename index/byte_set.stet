@@ -58,6 +58,7 @@ pub inline fn ByteSet.remove(edit self, extent: Extent) -> Int {
   }
 
   claim result == (old self).size() - @size()
+  claim result >= 0 and (result > 0 or @includes(old self))
 
   var count = 0
   each_word(extent, (number, bits) => {
@@ -77,6 +78,7 @@ pub inline fn ByteSet.remove(edit self, extent: Extent) -> Int {
     ones_are_counted(old self, word_count)
   }
 
+  proof subset_is_smaller(self, old self, region_size)
   count
 }
 
@@ -92,6 +94,11 @@ pub spec fn ByteSet.includes(self, other: ByteSet) -> Bool {
 pub spec fn ByteSet.size(self) -> Int { @count_below(region_size) }
 
 spec fn ByteSet.count_below(self, end: Int) -> Int {
+  claim result >= 0
+  claim result > 0
+    or end > region_size
+    or every offset: Offset { offset >= end or not @has(offset) }
+
   if 0 < end <= region_size { @count_below(end - 1) + Int(@has(end - 1)) } else { 0 }
 }
 

@@ -42,7 +42,8 @@ fn Filed.steps_between(self, extent: Extent, since: Int, until: Int) -> List<Int
 
 fn Filed.last_steps(self, extent: Extent, cut: Int) -> List<(Int, Int)> {
   var found = List<(Int, Int)>()
-  _ = @timeline().each_visible(extent, stamp(cut), (batch, k) => {
+  var shown = empty_trail()
+  _ = @timeline().each_visible(extent, stamp(cut), edit shown, (batch, k) => {
     found.push((batch.shape(k).first(), batch.step(k)))
   })
 

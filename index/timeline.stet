@@ -211,36 +211,82 @@ pub inline fn Timeline.each_visible(
   self,
   extent: Extent,
   cut: Stamp,
+  edit shown: Trail,
   visit: fn(Batch, Lane),
 ) -> Bool {
+  spec is_sound = @is_valid() and (old shown).size == 0
+
+  claim if is_sound {
+    shown.size <= extent.size() and every entry in shown { is_kept(@storage.payloads, entry) }
+  }
+
+  claim if is_sound {
+    every offset: Offset {
+      if extent.has(offset) {
+        first_in(shown, byte_at(offset)) == @latest(byte_at(offset), cut)
+          and (not result or first_in(shown, byte_at(offset)) is not none)
+      }
+    }
+  }
+
   var missing = ByteSet.of(extent), missing_count: Int = extent.size(), end = @chunks_begun(cut)
-  var refused = none_refused()
   var hidden = 0  // Counts the entries that later ones had wholly overwritten.
+  var seen = empty_trail(), refused = none_refused()
   while missing_count > 0 {
-    end = @last_chunk_before(end, edit refused, set => set.meets(missing)) else return false
+    invariant missing_count == missing.size()
+    invariant if is_sound { @bytes_are_walked(seen, end, extent, cut) }
+    invariant if is_sound {
+      @are_shown(shown, seen, missing, extent) and are_found(seen, refused, extent)
+    }
+
+    next = @last_chunk_before(end, edit refused, set => {
+      invariant if is_sound { are_found(seen, refused, extent) }
+
+      set.meets(missing)
+    })
+
+    proof if is_sound {
+      @bytes_skip(seen, (next else -1) + 1, end, refused, extent, cut)
+    }
+
+    end = next else return false
     if end > 0 and missing_count > region_size / 2 {
       @chunk(end - 1).prefetch(capacity(end - 1), far, 0)
     }
 
     chunk = @chunk(end)
-    var seen = empty_trail()
-    _ = chunk.each_before(
-      @count_before(end, chunk, cut, 2 * far, near),
-      extent,
-      edit seen,
-      (batch, k, _) => {
-        count = missing.remove(batch.shape(k).extent())
-        if count == 0 {
-          // The rest of the chunk may only have bytes that were already found.
-          hidden += 1
-          return hidden % 8 != 0 or @may_have(end, set => set.meets(missing))
-        }
+    count = @count_before(end, chunk, cut, 2 * far, near)
+    spec earlier = seen
+    proof if is_sound { @walk_enters(end, chunk, cut) }
+    _is_done = chunk.each_before(count, extent, edit seen, (batch, k, entry) => {
+      invariant missing_count == missing.size()
+      invariant if is_sound {
+        @are_shown(shown, seen, missing, extent) and are_found(seen, refused, extent)
+      }
 
-        visit(batch, k)
-        missing_count -= count
-        missing_count > 0
-      },
-    )
+      proof {
+        trail.trail_grows(seen, entry)
+        trail.trail_grows(shown, entry)
+      }
+
+      removed = missing.remove(batch.shape(k).extent())
+      if removed == 0 {
+        // The rest of the chunk may only have bytes that were already found.
+        prove if is_sound { @are_shown(shown, seen + [entry], missing, extent) }
+        hidden += 1
+        return hidden % 8 != 0 or @may_have(end, set => set.meets(missing))
+      }
+
+      visit(batch, k)
+      shown = trail.extended(shown, entry)
+      prove if is_sound { @are_shown(shown, seen + [entry], missing, extent) }
+      missing_count -= removed
+      missing_count > 0
+    })
+
+    proof if is_sound {
+      @walk_leaves(earlier, seen, end, chunk, extent, cut, _is_done)
+    }
   }
 
   true

@@ -8,6 +8,10 @@ pub type Trail = ProofOnly<List<Entry>>
 
 pub inline fn empty_trail() -> Trail { proof_only([]) }
 
+pub inline fn extended(_seen: Trail, _entry: ProofOnly<Entry>) -> Trail {
+  proof_only(_seen + [_entry])
+}
+
 pub spec fn byte_at(offset: Offset) -> Extent { Extent { first: offset, last: offset } }
 
 pub spec fn is_within(part: Extent, whole: Extent) -> Bool {
@@ -182,5 +186,13 @@ pub proof fn overlapping_in_slice(
 
   if start < end {
     overlapping_in_slice(entries, slice, base, start, end - 1, extent)
+  }
+}
+
+pub proof fn trail_begins(seen: [Entry], at: Int) {
+  require 0 <= at < seen.size
+  claim every part: Extent {
+    first_in(seen[at..], part)
+      == if seen[at].shape.overlaps(part) { some(seen[at]) } else { first_in(seen[at + 1..], part) }
   }
 }

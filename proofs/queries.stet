@@ -302,3 +302,23 @@ proof fn latest_is_last(stores: [Recorded], address: Int, at: When, cut: Stamp) 
 
   if stores.size > 0 { latest_is_last(stores[..stores.size - 1], address, at, cut) }
 }
+
+spec fn are_contents_of(payloads: Payloads, visible: [Contents], entries: [Entry]) -> Bool {
+  visible.size == entries.size and every i, entry in entries {
+    not is_kept(payloads, entry) or visible[i].are_of(payloads, entry)
+  }
+}
+
+spec fn is_overlaid(
+  payloads: Payloads,
+  bytes: [u8],
+  under: [u8],
+  entries: [Entry],
+  extent: Extent,
+) -> Bool {
+  bytes.size == under.size and every i, byte in bytes {
+    offset = extent.first + i
+    offset > extent.last
+      or byte == (byte_from(payloads, first_in(entries, byte_at(offset)), offset) else under[i])
+  }
+}

@@ -60,3 +60,12 @@ proof fn extent_is_counted(set: ByteSet, extent: Extent, end: Int) {
 
   if end > 0 { extent_is_counted(set, extent, end - 1) }
 }
+
+proof fn subset_is_smaller(part: ByteSet, whole: ByteSet, end: Int) {
+  require 0 <= end <= region_size, whole.includes(part)
+  claim part.count_below(end) <= whole.count_below(end)
+  claim part.count_below(end) < whole.count_below(end)
+    or every offset: Offset { offset >= end or part.has(offset) == whole.has(offset) }
+
+  if end > 0 { subset_is_smaller(part, whole, end - 1) }
+}

@@ -378,3 +378,21 @@ proof fn Timeline.walk_leaves(
       == newest(earlier, chunk.entries(), @share(number, cut), byte_at(offset))
   }
 }
+
+// Whether the entries that were shown give each byte the same source as all those that were seen.
+spec fn Timeline.are_shown(
+  self,
+  shown: [Entry],
+  seen: [Entry],
+  missing: ByteSet,
+  extent: Extent,
+) -> Bool {
+  shown.size + missing.size() <= extent.size()
+    and (every entry in shown { is_kept(@storage.payloads, entry) })
+    and every offset: Offset {
+      source = first_in(seen, byte_at(offset))
+      if extent.has(offset) {
+        missing.has(offset) == (source is none) and first_in(shown, byte_at(offset)) == source
+      }
+    }
+}
