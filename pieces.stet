@@ -3,6 +3,9 @@ part of writehistory
 
 type Direction = backward | forward
 
+// A write, and the bytes of a piece that it wrote.
+data Source { extent: Extent, write: Write }
+
 // Returns the write to a span that's nearest to a cut, on one side of it.
 inline fn History.nearest_write(self, span: Span, cut: Stamp, direction: Direction) -> Write? {
   claim @is_nearest(result, span.address, span.size, cut, direction)
@@ -212,40 +215,175 @@ inline fn History.overlay(
   }
 }
 
+inline fn History.few_origins(self, span: Span, cut: Stamp) -> List<Origin> {
+  claim result.size == span.size
+    and every i, origin in result { origin == @origin_by(span.address + i, cut) }
+
+  var origins = List<Origin>()
+  origins.reserve_exact(span.size + 3)
+  for number in 0..span.piece_count() {
+    invariant origins.size
+      == max(min(number * region_size - span.address % region_size, span.size), 0)
+    invariant every i, origin in origins { origin == @origin_by(span.address + i, cut) }
+
+    spec earlier = origins
+    var visited: ProofOnly<List<Origin>> = proof_only([])
+    @each_origin(span.piece(number), cut, edit visited, (_, count, origin) => {
+      invariant origins == earlier + visited
+
+      push_copies(edit origins, count, origin)
+    })
+  }
+
+  origins
+}
+
+// Copying a few at a time uses wider stores than filling does.
+inline fn push_copies(edit origins: List<Origin>, count: Size, origin: Origin) {
+  claim origins.size == (old origins).size + count
+  claim every i, item in origins { item == ((old origins).get(i) else origin) }
+
+  (end, group) = (origins.size + count, [origin; 4])
+  while origins.size < end {
+    invariant origins.size >= (old origins).size
+      and every i, item in origins { item == ((old origins).get(i) else origin) }
+
+    origins.extend(group)
+  }
+
+  origins.truncate(end)
+}
+
+inline fn History.many_origins(self, span: Span, cut: Stamp) -> List<Origin> {
+  claim result.size == span.size
+    and every i, origin in result { origin == @origin_by(span.address + i, cut) }
+
+  // A long list of these takes no time or memory until it's written to.
+  var origins = List.filled(span.size, Origin.initial)
+  pieces = @written_pieces(span)
+  for at, piece in pieces {
+    invariant origins.size == span.size and @are_filled_in(origins, span, pieces, at, cut)
+
+    spec earlier = origins
+    var visited: ProofOnly<List<Origin>> = proof_only([])
+    @each_origin(piece, cut, edit visited, (start, count, origin) => {
+      invariant origins.size == earlier.size and every i, item in origins {
+        item
+          == if visited.get(i - piece.lead) is some(:written(write)) {
+            :written(write)
+          } else {
+            earlier[i]
+          }
+      }
+
+      if origin is not :initial { origins[piece.lead + start..][..count].fill(origin) }
+    })
+  }
+
+  prove every i, origin in origins { origin == @origin_by(span.address + i, cut) } by {
+    @other_bytes_are_initial(span, pieces, i, cut)
+  }
+
+  origins
+}
+
 // Visits each run of a piece's bytes that had one origin at a cut, in order, with its start and
 // size.
-simd fn History.each_origin(self, piece: Piece, cut: Stamp, visit: fn(Int, Int, Origin)) {
+simd fn History.each_origin(
+  self,
+  piece: Piece,
+  cut: Stamp,
+  edit visited: ProofOnly<List<Origin>>,
+  visit: fn(Int, Int, Origin),
+) {
+  proved require visited.size == 0
+  claim visited.size == piece.extent.size()
+  claim every i, origin in visited { origin == @origin_by(start_of(piece) + i, cut) }
+
   size = piece.extent.size()
-  var sources = List<(Extent, Write)>(), shown = empty_trail()
+  sources = @sources(piece, cut)
+  source_of = source_of_each_byte(sources, piece.extent)
+  var start = 0
+  for at in 0..size by 32 {
+    invariant is_run(source_of, size, start, min(at, size))
+      and are_origins(visited, start, sources, source_of)
+
+    near = source_of[at..][..33]
+    var ends = masks.bitmask_x32(k => near[k] != near[k + 1]) & bits_between(0, size - at)
+    while ends != 0 {
+      invariant is_run(source_of, size, start, max(at, start))
+        and are_origins(visited, start, sources, source_of)
+      invariant start <= at + 32 and are_ends(ends, source_of, size, start, at)
+
+      spec lanes = ends
+      k = take_lowest(edit ends)
+      proof run_goes_on(lanes, source_of, size, start, at, at + k)
+      origin = origin_in(sources, near[k])
+      visit(start, at + k + 1 - start, origin)
+      visited = proof_only(visited + range_list(start, at + k + 1).map(_ => origin))
+      start = at + k + 1
+    }
+
+    proof run_goes_on(ends, source_of, size, start, at, min(at + 32, size))
+  }
+}
+
+// Returns the writes that some of a piece's bytes came from, newest first, with their parts of it.
+inline fn History.sources(self, piece: Piece, cut: Stamp) -> List<Source> {
+  claim result.size <= region_size
+    and every source in result { trail.is_within(source.extent, piece.extent) }
+  claim every offset: Offset {
+    if piece.extent.has(offset) {
+      origin_in(result, first_source(result, 0, offset))
+        == @origin_by(piece.region * region_size + offset, cut)
+    }
+  }
+
+  var sources = List<Source>(), shown = empty_trail()
   @regions.search(piece.region, @storage, timeline => {
-    sources.reserve(min(size, 256))
+    sources.reserve(min(piece.extent.size(), 256))
     _ = timeline.each_visible(piece.extent, cut, edit shown, (batch, k) => {
-      common = batch.shape(k).extent().intersection(piece.extent)
-      sources.push((common, @whole_write(piece, batch, k)))
+      invariant are_sources_of(@storage.payloads, piece, sources, shown)
+
+      extent = batch.shape(k).extent().intersection(piece.extent)
+      sources.push(Source { extent, write: @whole_write(piece, batch, k) })
     })
   })
 
-  // Each byte gets its source's position. There are some more at the end, for the search below.
+  prove every offset: Offset {
+    if piece.extent.has(offset) {
+      origin_in(sources, first_source(sources, 0, offset))
+        == @origin_by(piece.region * region_size + offset, cut)
+    }
+  } by {
+    @first_source_is_origin(piece, sources, shown, offset, cut)
+  }
+
+  sources
+}
+
+// Gives each byte its source's position. There are some more at the end, for a search of its runs.
+inline fn source_of_each_byte(sources: [Source], extent: Extent) -> List<u16> {
+  proved require sources.size <= region_size,
+    every source in sources { trail.is_within(source.extent, extent) }
+  claim result.size == extent.size() + 32 and result[extent.size()] == u16.max_value()
+  claim every i in 0..extent.size() { result[i] == first_source(sources, 0, extent.first + i) }
+
+  size = extent.size()
   var source_of = List.filled(size + 32, u16(sources.size))
   source_of[size] = u16.max_value()
-  for i, (extent, _) in reverse sources {
-    source_of[extent.first - piece.extent.first..][..extent.size()].fill(u16(i))
+  for at, source in reverse sources {
+    invariant source_of[size] == u16.max_value()
+    invariant every i in 0..size { source_of[i] == first_source(sources, at, extent.first + i) }
+
+    source_of[source.extent.first - extent.first..][..source.extent.size()].fill(u16(at))
   }
 
-  var start = 0
-  for at in 0..size by 32 {
-    near = source_of[at..][..33]
-    each_bit(masks.bitmask_x32(k => near[k] != near[k + 1]) & bits_between(0, size - at), k => {
-      origin: Origin = if sources.get(near[k]) is some(source) {
-        :written(source.1)
-      } else {
-        :initial
-      }
+  source_of
+}
 
-      visit(start, at + k + 1 - start, origin)
-      start = at + k + 1
-    })
-  }
+inline fn origin_in(sources: [Source], position: Int) -> Origin {
+  if sources.get(position) is some(source) { :written(source.write) } else { :initial }
 }
 
 // Returns some of a span's pieces in no particular order, including all that have any stores.

@@ -6,11 +6,11 @@
 
 pub module
 
-part pieces, periods, proofs/recording, proofs/queries, proofs/writes
+part pieces, periods, proofs/recording, proofs/queries, proofs/writes, proofs/origins
 
 import masks
 import parallel
-import ./index/chunk { Batch, Entry, Lane, bits_between, each_bit, take_lowest }
+import ./index/chunk { Batch, Entry, Lane, bits_between, take_lowest }
 import ./index/image { Image }
 import ./index/region { Choice, count_by, cut_divides }
 import ./index/regions { Regions }
@@ -122,6 +122,10 @@ pub spec fn History.initial_byte(self, address: Int) -> u8 { @image.byte(address
 // The last store to any byte of a range that had been made by a moment.
 pub spec fn History.last_store(self, address: Int, size: Int, at: When) -> Recorded? {
   @stores.last_where(store => store.write.touches(address, size) and store.write.is_done_by(at))
+}
+
+pub spec fn origin_of(last: Recorded?) -> Origin {
+  if last is some(store) { :written(store.write) } else { :initial }
 }
 
 // What the machine held at an address at a moment.
@@ -339,28 +343,16 @@ pub fn History.read_word(self, address: u64, width: Width, at: When) -> u64 fail
 
 // Returns where each byte of a range had got its value, at a moment.
 pub fn History.origins(self, address: u64, size: Size, at: When) -> List<Origin> fails PastEnd {
-  span = checked_span(address, size)
-  if span.piece_count() <= 2 {
-    var origins = List<Origin>()
-    origins.reserve_exact(size + 3)
-    for number in 0..span.piece_count() {
-      @each_origin(span.piece(number), cut_at(at), (_, count, origin) => {
-        // Copying a few at a time uses wider stores than filling does.
-        (end, group) = (origins.size + count, [origin; 4])
-        while origins.size < end { origins.extend(group) }
-        origins.truncate(end)
-      })
-    }
-
-    return origins
+  claim fails == (address + size > 1 << 64)
+  claim if succeeds {
+    result.size == size
+      and every i, origin in result { origin == origin_of(@last_store(address + i, 1, at)) }
   }
 
-  // A long list of these takes no time or memory until it's written to.
-  var origins = List.filled(size, Origin.initial)
-  for piece in @written_pieces(span) {
-    @each_origin(piece, cut_at(at), (start, count, origin) => {
-      if origin is not :initial { origins[piece.lead + start..][..count].fill(origin) }
-    })
+  (span, cut) = (checked_span(address, size), cut_at(at))
+  origins = if span.piece_count() <= 2 { @few_origins(span, cut) } else { @many_origins(span, cut) }
+  prove every i, origin in origins { origin == origin_of(@last_store(address + i, 1, at)) } by {
+    @cut_gives_same_store(address + i, at, cut)
   }
 
   origins
