@@ -145,13 +145,27 @@ inline fn Batch.inside(self, extent: Extent) -> u32 {
 
 // Does the same for whether its tag is odd.
 pub inline fn Batch.odd_tags(self) -> u32 {
+  claim @is_selection(result, shape => shape.tag() % 2 == 1)
+
+  proof @tags_are_alike()
+
   if not @is_open() and @header.widths.tag == 0 {
     return u32.max_value() * (@header.base.shape.tag() & 1)
   }
 
   var found: u32 = 0
   for k in 0..(if @is_open() { @open.size } else { batch_size }) {
-    found |= (@shape(k).tag() & 1) << k
+    invariant every j in 0..batch_size {
+      if j >= k {
+        not has_bit32(found, j)
+      } else {
+        every entry: Entry {
+          if @has(j, entry) { has_bit32(found, j) == (entry.shape.tag() % 2 == 1) }
+        }
+      }
+    }
+
+    set_bit(edit found, k, @shape(k).tag() % 2 == 1)
   }
 
   found
@@ -159,9 +173,30 @@ pub inline fn Batch.odd_tags(self) -> u32 {
 
 // Returns those of some entries that have a value.
 pub inline fn Batch.having_value(self, lanes: u32, wanted: u64) -> u32 {
-  var found: u32 = 0
-  each_bit(lanes, k => { found |= u32(@value(k) == wanted) << k })
+  claim @have_value(result, lanes, 0, wanted)
+
+  var found: u32 = 0, rest = lanes
+  while rest != 0 {
+    invariant @have_value(found, lanes, rest, wanted)
+
+    k = take_lowest(edit rest)
+    set_bit(edit found, k, @value(k) == wanted)
+  }
+
   found
+}
+
+// Whether `found` has just those of some lanes that have a value, apart from the `rest`.
+spec fn Batch.have_value(self, found: u32, lanes: u32, rest: u32, wanted: u64) -> Bool {
+  every k in 0..batch_size {
+    if has_bit32(lanes, k) and not has_bit32(rest, k) {
+      every entry: Entry {
+        if @has(k, entry) { has_bit32(found, k) == (entry.value == wanted) }
+      }
+    } else {
+      not has_bit32(found, k) and has_bit32(lanes, k) == has_bit32(rest, k)
+    }
+  }
 }
 
 // Whether some entries are known to have the same shape as each other.
@@ -261,9 +296,16 @@ inline fn take_highest(edit lanes: u32) -> Lane {
     }
   }
 
-  highest = lanes.bit_width() - 1
-  lanes ^= u32(1) << highest
-  highest
+  k = highest(lanes)
+  lanes ^= u32(1) << k
+  k
+}
+
+pub inline fn highest(lanes: u32) -> Lane {
+  claim has_bit32(lanes, result)
+    and every k in 0..batch_size { k <= result or not has_bit32(lanes, k) }
+
+  lanes.bit_width() - 1
 }
 
 pub inline fn take_lowest(edit lanes: u32) -> Lane {
@@ -279,4 +321,12 @@ pub inline fn take_lowest(edit lanes: u32) -> Lane {
   lowest = lanes.trailing_zeros()
   lanes &= lanes - 1
   lowest
+}
+
+pub inline fn set_bit(edit lanes: u32, k: Lane, is_set: Bool) {
+  claim every j in 0..batch_size {
+    has_bit32(lanes, j) == (has_bit32(old lanes, j) or (j == k and is_set))
+  }
+
+  lanes |= u32(is_set) << k
 }

@@ -25,15 +25,21 @@ pub inline fn Timeline.changes(
   edit held: [u8],
   wanted: [u8],
 ) -> List<Choice> {
-  @find_changes(extent, since, until, held == wanted, (batch, lanes, _) => {
-    var holding: u32 = 0
-    each_bit(lanes, k => {
-      @storage.copy_into(@storage.contents(batch, k), extent, edit held)
-      holding |= u32(held == wanted) << k
-    })
-
-    holding
-  })
+  @find_changes(
+    extent,
+    since,
+    until,
+    held == wanted,
+    (batch, lanes, _, known) => replay.on_bytes(
+      @storage,
+      batch,
+      lanes,
+      extent,
+      edit held,
+      wanted,
+      known,
+    ),
+  )
 }
 
 // Does the same for a word of up to eight bytes.
@@ -46,21 +52,22 @@ pub inline fn Timeline.word_changes(
   wanted: u64,
 ) -> List<Choice> {
   var held = before
-  @find_changes(word, since, until, before == wanted, (batch, lanes, exact) => {
-    if exact == lanes {
-      held = batch.value(lanes.bit_width() - 1)
-      return batch.having_value(lanes, wanted)
-    }
-
-    var holding: u32 = 0
-    each_bit(lanes, k => {
-      (bits, mask) = @storage.bits_in(@storage.contents(batch, k), word)
-      held = (held & ~mask) | bits
-      holding |= u32(held == wanted) << k
-    })
-
-    holding
-  })
+  @find_changes(
+    word,
+    since,
+    until,
+    before == wanted,
+    (batch, lanes, exact, known) => replay.on_word(
+      @storage,
+      batch,
+      lanes,
+      exact,
+      word,
+      edit held,
+      wanted,
+      known,
+    ),
+  )
 }
 
 // Gives `apply` each batch's writes to an extent, and those of them whose stores had just its
@@ -72,10 +79,11 @@ inline fn Timeline.find_changes(
   since: Stamp,
   until: Stamp,
   was_holding: Bool,
-  apply: fn(Batch, u32, u32) -> u32,
+  apply: fn(Batch, u32, u32, ProofOnly<Replay>) -> u32,
 ) -> List<Choice> {
   var changes = List<Choice>(), is_holding = was_holding
   var writes = [u32(0); large_chunk / batch_size], exact = [u32(0); large_chunk / batch_size]
+  known: ProofOnly<Replay> = proof_only(Replay { extent, entries: [], states: [], wanted: [] })
   var passed = empty_trail()
   _ = @each_chunk(extent, since, until, edit passed, (number, chunk, start, end) => {
     following = if end == chunk.size and number < @region.closed.size {
@@ -97,8 +105,8 @@ inline fn Timeline.find_changes(
 
     for i in first..last {
       if writes[i] == 0 { continue }
-      holding = apply(chunk.batch(i * batch_size), writes[i], exact[i])
-      lanes = changes_among(writes[i], holding, edit is_holding)
+      holding = apply(chunk.batch(i * batch_size), writes[i], exact[i], known)
+      lanes = changes_among(writes[i], holding, edit is_holding, known)
       if lanes != 0 {
         changes.push(Choice { chunk: number, start: u16(i * batch_size), lanes })
       }
@@ -108,15 +116,6 @@ inline fn Timeline.find_changes(
   })
 
   changes
-}
-
-// Returns the writes whose bit in `holding` differs from that of the write before. `is_holding` is
-// the bit before the first, and becomes that of the last.
-inline fn changes_among(writes: u32, holding: u32, edit is_holding: Bool) -> u32 {
-  // The sum carries each write's bit across the gap to the next write.
-  carried = u64(~writes) + 2 * u64(holding) + u64(is_holding)
-  is_holding = carried >> 32 != 0
-  (u32.wrap(carried) & writes) ^ holding
 }
 
 pub inline fn Timeline.each_choice(self, choices: [Choice], visit: fn(Batch, u32)) {

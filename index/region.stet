@@ -5,6 +5,7 @@ import ./byte_set { ByteSet }
 import ./chunk {
   Batch, Chunk, Entry, Header, Index, Lane, batch_size, bits_between, each_bit, pack, steps_rise,
 }
+import ./replay { Replay, changes_among }
 import ./search { gallop, interpolate, no_answers }
 import ./span { Extent, Offset, region_size, whole_region }
 import ./storage {

@@ -407,3 +407,22 @@ proof fn Chunk.gap_is_skipped(
     prove not has_bit32(lanes, to - 1 - at)
   }
 }
+
+proof fn Batch.tags_are_alike(self) {
+  claim every k in 0..batch_size {
+    every entry: Entry {
+      if not @is_open() and @header.widths.tag == 0 and @has(k, entry) {
+        entry.shape.tag() == @header.base.shape.tag()
+      }
+    }
+  } by {
+    @header.tag_is_in_base(entry)
+  }
+}
+
+proof fn Header.tag_is_in_base(self, entry: Entry) {
+  require @fits(entry), @widths.suit(@base.shape), @widths.tag == 0
+  claim entry.shape.tag() == @base.shape.tag()
+
+  prove @widths.shape_mask() >> 32 == 0 by { cases @widths.first, @widths.length }
+}

@@ -2,7 +2,11 @@
 part of storage
 
 spec fn has_value(payloads: Payloads, value: u64, size: Size) -> Bool {
-  size <= 8 or payloads.has(value, size)
+  if size <= 8 {
+    every k in 0..8 { k < size or byte_of(value, k) == 0 }
+  } else {
+    payloads.has(value, size)
+  }
 }
 
 spec fn value_bytes(payloads: Payloads, value: u64, size: Size) -> [u8] {
@@ -34,7 +38,7 @@ proof fn word_is_loaded(word: u64, bytes: [u8], at: Size) {
   same_bytes_are_equal(word, bytes.load_le64(at))
 }
 
-proof fn same_bytes_are_equal(one: u64, other: u64) {
+pub proof fn same_bytes_are_equal(one: u64, other: u64) {
   require every k in 0..8 { byte_of(one, k) == byte_of(other, k) }
   claim one == other
 }
@@ -66,4 +70,14 @@ pub proof fn order_stays(earlier: Payloads, later: Payloads, entries: [Entry]) {
   }
 
   claim are_in_order(later, entries)
+}
+
+pub proof fn short_value_is_its_bytes(payloads: Payloads, entry: Entry) {
+  require is_kept(payloads, entry), entry.shape.tag() % 2 == 0, entry.shape.size() <= 8
+  claim every k in 0..8 {
+    byte_of(entry.value, k) == (meaning(payloads, entry).bytes.get(k) else 0)
+  }
+
+  unfold is_kept(payloads, entry)
+  unfold meaning(payloads, entry)
 }
