@@ -45,11 +45,19 @@ fn History.narrow_period(
 }
 
 simd fn History.changes(self, piece: Piece, value: [u8], since: Stamp, until: Stamp) -> Changes {
+  claim if value.size == piece.extent.size() { @are_changes(result, piece, value, since, until) }
+
+  watch: ProofOnly<Watch> = proof_only(@watch(piece, value))
+  proof @watch_is_right(piece, value, since)
   var choices = List<Choice>()
   if value.size <= 8 {
     (held, wanted) = (@word_in(piece, since), value.load_le64_padded())
+    proof if value.size == piece.extent.size() {
+      words_compare_as_bytes(held, watch.bytes(watch.position(since)), wanted, value)
+    }
+
     @regions.search(piece.region, @storage, timeline => {
-      choices = timeline.word_changes(piece.extent, since, until, held, wanted)
+      choices = timeline.word_changes(piece.extent, since, until, held, wanted, watch)
     })
 
     return Changes { was_holding: held == wanted, choices }
@@ -57,9 +65,10 @@ simd fn History.changes(self, piece: Piece, value: [u8], since: Stamp, until: St
 
   var held = List.filled(value.size, u8(0))
   @read_piece(piece, since, edit held)
+  prove if value.size == piece.extent.size() { held == watch.bytes(watch.position(since)) }
   was_holding = held == value
   @regions.search(piece.region, @storage, timeline => {
-    choices = timeline.changes(piece.extent, since, until, edit held, value)
+    choices = timeline.changes(piece.extent, since, until, edit held, value, watch)
   })
 
   Changes { was_holding, choices }

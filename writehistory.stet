@@ -6,14 +6,21 @@
 
 pub module
 
-part pieces, periods, proofs/recording, proofs/queries, proofs/writes, proofs/origins
+part pieces
+part periods
+part proofs/recording
+part proofs/queries
+part proofs/writes
+part proofs/origins
+part proofs/periods
 
 import masks
 import parallel
 import ./index/chunk { Batch, Entry, Lane, bits_between, take_lowest }
 import ./index/image { Image }
-import ./index/region { Choice, count_by, cut_divides }
+import ./index/region { Choice, Watch, count_by, cut_divides }
 import ./index/regions { Regions }
+import ./index/replay { words_compare_as_bytes }
 import ./index/span { Extent, Offset, Piece, Span, fits, region_size }
 import ./index/storage {
   Contents, Stamp, Storage, are_in_order, byte_from, is_before_cut, is_kept, is_part_of, meaning,

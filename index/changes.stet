@@ -9,10 +9,24 @@ const stage_size = 96
 
 // Adds cuts that divide the time between two others into stages of equal work, if it's long enough.
 pub fn Timeline.divide(self, since: Stamp, until: Stamp, edit cuts: List<Stamp>) {
+  spec is_sound = @is_valid() and old cuts == [since]
+
+  claim if is_sound {
+    are_stage_starts(@storage.payloads, @entries, cuts, since, until)
+  }
+
   if @region.closed.size <= stage_size { return }
   (start, end) = (@chunks_begun(since), @chunks_begun(until))
   stride = max(stage_size, (end - start).ceil_div(16))
-  for number in start + stride..end by stride { cuts.push(@first_stamp(number)) }
+  for number in start + stride..end by stride {
+    invariant if is_sound {
+      are_stage_starts(@storage.payloads, @entries, cuts, since, until)
+        and every cut in cuts { @position(cut) <= @start_of(number) }
+    }
+
+    proof if is_sound { @first_stamp_is_at_start(number) }
+    cuts.push(@first_stamp(number))
+  }
 }
 
 // Returns the entries between two cuts after which an extent began or ceased to hold the wanted
@@ -24,21 +38,29 @@ pub inline fn Timeline.changes(
   until: Stamp,
   edit held: [u8],
   wanted: [u8],
+  watch: ProofOnly<Watch>,
 ) -> List<Choice> {
+  spec is_sound = @is_watched(watch, extent)
+    and watch.wanted == wanted
+    and old held == watch.bytes(@position(since))
+
+  claim if is_sound {
+    watch.are_chosen(result, @layout(), @position(since), @position(until))
+  }
+
+  var progress = @begin_progress(watch, since)
   @find_changes(
     extent,
     since,
     until,
     held == wanted,
-    (batch, lanes, _, known) => replay.on_bytes(
-      @storage,
-      batch,
-      lanes,
-      extent,
-      edit held,
-      wanted,
-      known,
-    ),
+    watch,
+    edit progress,
+    (batch, lanes, _, known) => {
+      invariant if is_sound { progress.is_right and held == progress.bytes }
+
+      replay.on_bytes(@storage, batch, lanes, extent, edit held, wanted, known)
+    },
   )
 }
 
@@ -50,23 +72,34 @@ pub inline fn Timeline.word_changes(
   until: Stamp,
   before: u64,
   wanted: u64,
+  watch: ProofOnly<Watch>,
 ) -> List<Choice> {
-  var held = before
+  spec is_sound = @is_watched(watch, word)
+    and is_word(wanted, watch.wanted)
+    and watch.wanted.size == word.size()
+    and is_word(before, watch.bytes(@position(since)))
+
+  claim if is_sound {
+    watch.are_chosen(result, @layout(), @position(since), @position(until))
+  }
+
+  proof if is_sound {
+    replay.words_compare_as_bytes(before, watch.bytes(@position(since)), wanted, watch.wanted)
+  }
+
+  var held = before, progress = @begin_progress(watch, since)
   @find_changes(
     word,
     since,
     until,
     before == wanted,
-    (batch, lanes, exact, known) => replay.on_word(
-      @storage,
-      batch,
-      lanes,
-      exact,
-      word,
-      edit held,
-      wanted,
-      known,
-    ),
+    watch,
+    edit progress,
+    (batch, lanes, exact, known) => {
+      invariant if is_sound { progress.is_right and is_word(held, progress.bytes) }
+
+      replay.on_word(@storage, batch, lanes, exact, word, edit held, wanted, known)
+    },
   )
 }
 
@@ -79,43 +112,131 @@ inline fn Timeline.find_changes(
   since: Stamp,
   until: Stamp,
   was_holding: Bool,
+  watch: ProofOnly<Watch>,
+  edit progress: ProofOnly<Progress>,
   apply: fn(Batch, u32, u32, ProofOnly<Replay>) -> u32,
 ) -> List<Choice> {
-  var changes = List<Choice>(), is_holding = was_holding
+  spec from = @position(since)
+  spec is_sound = @is_watched(watch, extent)
+    and (old progress).bytes == watch.bytes(from)
+    and was_holding == watch.holds(from)
+
+  claim if is_sound and progress.is_right {
+    watch.are_chosen(result, @layout(), from, @position(until))
+  }
+
+  var changes = List<Choice>(), is_holding = was_holding, passed = empty_trail()
   var writes = [u32(0); large_chunk / batch_size], exact = [u32(0); large_chunk / batch_size]
-  known: ProofOnly<Replay> = proof_only(Replay { extent, entries: [], states: [], wanted: [] })
-  var passed = empty_trail()
+  spec var reached = from
   _ = @each_chunk(extent, since, until, edit passed, (number, chunk, start, end) => {
-    following = if end == chunk.size and number < @region.closed.size {
-      @chunk(number + 1)
-    } else {
-      Chunk.unpacked([])
+    invariant if is_sound { passed == overlapping(@entries, from, reached, extent) }
+    invariant if is_sound {
+      watch.is_reached(progress, changes, is_holding, @layout(), from, reached)
     }
 
-    (first, last) = (start / batch_size, end.ceil_div(batch_size))
-    for i in first..last {
-      at = i * batch_size
-      following.prefetch_batch(at)
-      batch = chunk.batch(at)
-      writes[i] = batch.overlapping(extent) & bits_between(start - at, end - at)
-      exact[i] = writes[i] & batch.matching(extent) & ~batch.odd_tags()
-      others = writes[i] & ~exact[i]
-      each_bit(others, k => @storage.prefetch(@storage.contents(batch, k), extent.first))
-    }
-
-    for i in first..last {
-      if writes[i] == 0 { continue }
-      holding = apply(chunk.batch(i * batch_size), writes[i], exact[i], known)
-      lanes = changes_among(writes[i], holding, edit is_holding, known)
-      if lanes != 0 {
-        changes.push(Choice { chunk: number, start: u16(i * batch_size), lanes })
+    @find_writes(number, chunk, start, end, extent, edit writes, edit exact)
+    spec low = @start_between(number, since, until)
+    spec high = @start_between(number + 1, since, until)
+    proof if is_sound { watch.same_writes_same_state(from, reached, low) }
+    for i in start / batch_size..end.ceil_div(batch_size) {
+      invariant if is_sound {
+        watch.is_reached(
+          progress,
+          changes,
+          is_holding,
+          @layout(),
+          from,
+          clamped(@start_of(number) + i * batch_size, low, high),
+        )
       }
+
+      spec at = @start_of(number) + i * batch_size
+      proof if is_sound {
+        @lanes_are_writes(watch, number, chunk, writes[i], exact[i], i * batch_size, since, until)
+      }
+
+      proof if is_sound { watch.replay_skips_others(writes[i], at, low, high) }
+      if writes[i] == 0 {
+        proof if is_sound { watch.no_writes_same_state(at, from, low, high) }
+        continue
+      }
+
+      batch = chunk.batch(i * batch_size)
+      known = @watch_batch(watch, number, i, since, until)
+      proof if is_sound { watch.replay_is_of(batch, writes[i], at, low, high) }
+      prove if is_sound {
+        every k, entry in known.entries { not has_bit32(exact[i], k) or is_exact(entry, extent) }
+      }
+
+      prove if is_sound { known.state(0) == progress.bytes }
+      holding = apply(batch, writes[i], exact[i], known)
+      note_progress(edit progress, known, writes[i], holding)
+      lanes = changes_among(writes[i], holding, edit is_holding, known)
+      choice = Choice { chunk: number, start: u16(i * batch_size), lanes }
+      proof if is_sound and progress.is_right {
+        watch.choice_is_added(changes, choice, @layout(), from, low, high)
+      }
+
+      if lanes != 0 { changes.push(choice) }
     }
 
+    spec reached = high
     true
   })
 
+  proof if is_sound {
+    watch.same_writes_same_state(from, reached, max(from, @position(until)))
+  }
+
   changes
+}
+
+// Finds the writes and the exact ones for each batch that has entries in `start..end`.
+inline fn Timeline.find_writes(
+  self,
+  number: Size,
+  chunk: Chunk,
+  start: Index,
+  end: Index,
+  extent: Extent,
+  edit writes: [u32],
+  edit exact: [u32],
+) {
+  spec is_sound = chunk.is_valid() and end <= chunk.size
+
+  claim if is_sound {
+    every i in start / batch_size..(end + 31) / batch_size {
+      i < min(writes.size, exact.size)
+        and are_lanes(writes[i], exact[i], chunk.entries(), i * batch_size, start, end, extent)
+    }
+  }
+
+  following = if end == chunk.size and number < @region.closed.size {
+    @chunk(number + 1)
+  } else {
+    Chunk.unpacked([])
+  }
+
+  for i in start / batch_size..end.ceil_div(batch_size) {
+    invariant if is_sound {
+      every j in start / batch_size..i {
+        j < min(writes.size, exact.size)
+          and are_lanes(writes[j], exact[j], chunk.entries(), j * batch_size, start, end, extent)
+      }
+    }
+
+    at = i * batch_size
+    following.prefetch_batch(at)
+    batch = chunk.batch(at)
+    writes[i] = batch.overlapping(extent) & bits_between(start - at, end - at)
+    exact[i] = writes[i] & batch.matching(extent) & ~batch.odd_tags()
+    prove if is_sound {
+      are_lanes(writes[i], exact[i], chunk.entries(), at, start, end, extent)
+    }
+
+    others = writes[i] & ~exact[i]
+    each_bit(others, k => @storage.prefetch(@storage.contents(batch, k), extent.first))
+  }
 }
 
 pub inline fn Timeline.each_choice(self, choices: [Choice], visit: fn(Batch, u32)) {

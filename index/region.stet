@@ -1,11 +1,11 @@
 // The stores that one region of memory received, filed by time in packed chunks.
-part timeline, changes, proofs/region, proofs/timeline
+part timeline, changes, proofs/region, proofs/timeline, proofs/changes
 
 import ./byte_set { ByteSet }
 import ./chunk {
   Batch, Chunk, Entry, Header, Index, Lane, batch_size, bits_between, each_bit, pack, steps_rise,
 }
-import ./replay { Replay, changes_among }
+import ./replay { Replay, changes_among, is_applied, is_exact, is_word }
 import ./search { gallop, interpolate, no_answers }
 import ./span { Extent, Offset, region_size, whole_region }
 import ./storage {

@@ -119,6 +119,13 @@ fn Filed.damage(edit self, number: Size, extent: Extent) {
   }
 }
 
+// Only proofs look at a watch.
+fn Filed.any_watch(self) -> ProofOnly<Watch> {
+  proof_only(
+    Watch { payloads: @storage.payloads, entries: [], extent: only(0), initial: [], wanted: [] }
+  )
+}
+
 fn Filed.steps_of(self, choices: [Choice]) -> List<Int> {
   var steps = List<Int>()
   @timeline()
@@ -151,10 +158,13 @@ test "no search unpacks a small, large or half-filled chunk that never touched i
     expect filed.last_steps(row, cut) == earlier.last_items(1).map(step => (200, step))
     expect filed.steps_between(word, cut, end.step) == later
 
-    expect filed.steps_of(timeline.word_changes(word, stamp(cut), end, u64(held) << 8, 0x100))
-      == later
+    expect filed.steps_of(
+      timeline.word_changes(word, stamp(cut), end, u64(held) << 8, 0x100, filed.any_watch())
+    ) == later
     zeros = List.filled(10, u8(0))
     var bytes = zeros + [held]
-    expect filed.steps_of(timeline.changes(row, stamp(cut), end, edit bytes, zeros + [1])) == later
+    expect filed.steps_of(
+      timeline.changes(row, stamp(cut), end, edit bytes, zeros + [1], filed.any_watch())
+    ) == later
   }
 }

@@ -6,7 +6,7 @@
 part proofs/regions
 
 import ./chunk { Entry }
-import ./region { Region, Timeline }
+import ./region { Layout, Region, Timeline }
 import ./storage { Stamp, Storage, are_in_order, has_stamp, is_kept, order_stays }
 
 const queue_size = 128
@@ -32,7 +32,12 @@ spec data Added { entries: List<Entry> }
 // Every entry that has been added to a region, in order.
 pub spec fn Regions.entries(self, number: u64) -> [Entry] { entries_for(@added, number) }
 
-// Whether each of those is either filed or queued, where a search will find it.
+pub spec fn Regions.layout(self, number: u64) -> Layout {
+  opaque
+  (@all.first_where(region => region.number == number) else unfiled).layout(@entries(number).size)
+}
+
+// Whether each entry is either filed or queued, where a search will find it.
 pub spec fn Regions.are_in(self, storage: Storage) -> Bool {
   opaque
 
@@ -213,6 +218,7 @@ pub inline fn Regions.search(self, number: u64, storage: Storage, visit: fn(Time
     if open.is_empty() { @entries(number) == [] } else { timeline.is_valid() }
   }
 
+  prove if @are_in(storage) { identical(timeline.layout(), @layout(number)) }
   if not open.is_empty() { visit(timeline) }
 }
 

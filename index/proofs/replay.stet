@@ -45,7 +45,7 @@ proof fn Replay.gap_changes_nothing(self, lanes: u32, start: Int, end: Int) {
   }
 }
 
-proof fn words_compare_as_bytes(one: u64, bytes: [u8], other: u64, other_bytes: [u8]) {
+pub proof fn words_compare_as_bytes(one: u64, bytes: [u8], other: u64, other_bytes: [u8]) {
   require is_word(one, bytes), is_word(other, other_bytes), bytes.size == other_bytes.size
   claim (one == other) == (bytes == other_bytes)
 
