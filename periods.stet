@@ -5,8 +5,13 @@ part of writehistory
 type Changes { was_holding: Bool, choices: List<Choice> }
 
 fn Changes.periods_begun(self) -> Size {
+  claim result == (choice_count(@choices) + Int(not @was_holding)) / 2
+
   (@choices.sum(choice => choice.lanes.count_ones()) + Int(not @was_holding)) / 2
 }
+
+// How far a stage's periods have been filled in. `count` counts those that have begun.
+data Filling { earlier_end: Write?, count: Int, is_holding: Bool }
 
 // Returns the parts of a period for which a piece held a value. `since` and `until` stand for the
 // period's open ends.
@@ -32,7 +37,12 @@ fn History.narrow_period(
   for i, stage in stages { bounds.push(bounds[i] + stage.periods_begun()) }
   var found = List.filled(bounds[stages.size], Period { began_by: none, ended_by: none })
   earlier_ends = parallel.map_parts(edit found, bounds, (i, edit periods) => {
-    @describe_changes(piece, stages[i], edit periods)
+    @describe_changes(
+      piece,
+      stages[i],
+      edit periods,
+      @flips_between(piece, value, cuts[i], cuts[i + 1]),
+    )
   })
 
   for i, write in earlier_ends {
@@ -81,45 +91,155 @@ simd fn History.describe_changes(
   piece: Piece,
   changes: Changes,
   edit periods: [Period],
+  flips: Trail,
 ) -> Write? {
-  var earlier_end: Write? = none, count = 0, is_holding = changes.was_holding
+  spec is_sound = are_choices_of(
+    changes.choices,
+    flips,
+    @regions.entries(piece.region),
+    @regions.layout(piece.region),
+  )
+    and (every entry in flips { is_kept(@storage.payloads, entry) })
+    and every period in old periods { period.began_by is none and period.ended_by is none }
+
+  claim if is_sound {
+    @edges(piece, flips, changes.was_holding).are_in(periods, result, flips.size)
+  }
+
+  edges: ProofOnly<Edges> = proof_only(@edges(piece, flips, changes.was_holding))
+  proof if is_sound {
+    region.choices_are_counted(
+      changes.choices,
+      flips,
+      @regions.entries(piece.region),
+      @regions.layout(piece.region),
+    )
+  }
+
+  var filling = Filling { earlier_end: none, count: 0, is_holding: changes.was_holding }
+  var done = trail.zero_count()
   @regions.search(piece.region, @storage, timeline => {
-    timeline.each_choice(changes.choices, (batch, lanes) => {
-      var rest = lanes
-      if is_holding {
-        write = @whole_write(piece, batch, take_lowest(edit rest))
-        if count > 0 { periods[count - 1].ended_by = write } else { earlier_end = write }
-      }
+    timeline.each_choice(changes.choices, flips, edit done, (batch, lanes, before) => {
+      invariant if is_sound { edges.are_filled(periods, filling, done.size) }
 
-      edit whole = periods[count..][..rest.count_ones() / 2]
-      count += whole.size
-      if whole.size > 1 and batch.are_alike(rest) and batch.odd_tags() == 0 {
-        // As with a lock, these writes differ only in their steps and writers.
-        like = @whole_write(piece, batch, rest.trailing_zeros())
-        fill_periods(edit whole, edit rest, k => Write {
-          ..like,
-          step: batch.step(k),
-          writer: batch.writer(k),
-        })
-      } else {
-        fill_periods(edit whole, edit rest, k => @whole_write(piece, batch, k))
-      }
-
-      is_holding = rest != 0
-      if is_holding {
-        periods[count].began_by = @whole_write(piece, batch, take_lowest(edit rest))
-        count += 1
-      }
+      @describe_batch(piece, batch, lanes, edit periods, edit filling, edges, before)
     })
   })
 
-  earlier_end
+  filling.earlier_end
+}
+
+inline fn History.describe_batch(
+  self,
+  piece: Piece,
+  batch: Batch,
+  lanes: u32,
+  edit periods: [Period],
+  edit filling: Filling,
+  edges: ProofOnly<Edges>,
+  before: ProofOnly<Count>,
+) {
+  spec is_sound = @owns(edges, piece)
+    and edges.are_filled(old periods, old filling, before.size)
+    and are_next(batch, lanes, edges.flips, before.size)
+
+  claim if is_sound {
+    edges.are_filled(periods, filling, before.size + lane_count(lanes))
+  }
+
+  var rest = lanes, done = before
+  if filling.is_holding {
+    write = @take_write(piece, batch, edit rest, none, edges, edit done)
+    if filling.count > 0 {
+      periods[filling.count - 1].ended_by = write
+    } else {
+      filling.earlier_end = write
+    }
+
+    filling.is_holding = false
+  }
+
+  prove if is_sound { edges.are_filled(periods, filling, done.size) }
+  spec (earlier, start) = (periods, filling.count)
+  size = rest.count_ones() / 2
+  prove size == lane_count(rest) / 2
+  edit whole = periods[filling.count..][..size]
+  filling.count += size
+  if size > 1 and batch.are_alike(rest) and batch.odd_tags() == 0 {
+    // As with a lock, these writes differ only in their steps and writers.
+    like = @whole_write(piece, batch, rest.trailing_zeros())
+    proof {
+      unfold are_next(batch, rest, edges.flips, done.size)
+      region.lowest_is_one_lane(rest)
+    }
+
+    prove if is_sound { edges.are_like(like, batch, rest) }
+    @fill_periods(piece, batch, edit rest, like, edit whole, edges, edit done)
+  } else {
+    @fill_periods(piece, batch, edit rest, none, edit whole, edges, edit done)
+  }
+
+  prove every i, period in periods { start <= i < start + size or period == earlier[i] }
+  prove if is_sound { edges.are_filled(periods, filling, done.size) }
+  if rest != 0 {
+    periods[filling.count].began_by = @take_write(piece, batch, edit rest, none, edges, edit done)
+    (filling.count, filling.is_holding) = (filling.count + 1, true)
+  }
 }
 
 // Takes two lanes for each period.
-inline fn fill_periods(edit periods: [Period], edit lanes: u32, write_in: fn(Lane) -> Write) {
-  for edit period in periods {
-    period.began_by = write_in(take_lowest(edit lanes))
-    period.ended_by = write_in(take_lowest(edit lanes))
+inline fn History.fill_periods(
+  self,
+  piece: Piece,
+  batch: Batch,
+  edit lanes: u32,
+  like: Write?,
+  edit periods: [Period],
+  edges: ProofOnly<Edges>,
+  edit done: ProofOnly<Count>,
+) {
+  spec is_sound = @can_take(piece, batch, old lanes, like, edges, (old done).size)
+
+  claim done.size == (old done).size + 2 * periods.size
+    and lane_count(lanes) == lane_count(old lanes) - 2 * periods.size
+  claim if is_sound {
+    are_next(batch, lanes, edges.flips, done.size) and edges.are_paired(periods, (old done).size)
   }
+
+  for at in 0..periods.size {
+    invariant done.size == (old done).size + 2 * at
+      and lane_count(lanes) == lane_count(old lanes) - 2 * at
+    invariant if is_sound {
+      @can_take(piece, batch, lanes, like, edges, done.size)
+        and edges.are_paired(periods[..at], (old done).size)
+    }
+
+    periods[at].began_by = @take_write(piece, batch, edit lanes, like, edges, edit done)
+    periods[at].ended_by = @take_write(piece, batch, edit lanes, like, edges, edit done)
+  }
+}
+
+// Takes the lowest lane, and returns its write. If `like` is given, that has all but its step and
+// its writer.
+inline fn History.take_write(
+  self,
+  piece: Piece,
+  batch: Batch,
+  edit lanes: u32,
+  like: Write?,
+  _edges: ProofOnly<Edges>,
+  edit done: ProofOnly<Count>,
+) -> Write {
+  claim done.size == (old done).size + 1 and lane_count(lanes) == lane_count(old lanes) - 1
+  claim if @can_take(piece, batch, old lanes, like, _edges, (old done).size) {
+    @can_take(piece, batch, lanes, like, _edges, done.size)
+      and _edges.has(result, (old done).size, done.size)
+  }
+
+  proof unfold are_next(batch, lanes, _edges.flips, done.size)
+  k = take_lowest(edit lanes)
+  proof region.lowest_is_one_lane(old lanes)
+  done = proof_only(Count { size: done.size + 1 })
+  other = like else return @whole_write(piece, batch, k)
+  Write { ..other, step: batch.step(k), writer: batch.writer(k) }
 }

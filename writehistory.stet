@@ -18,7 +18,9 @@ import masks
 import parallel
 import ./index/chunk { Batch, Entry, Lane, bits_between, take_lowest }
 import ./index/image { Image }
-import ./index/region { Choice, Watch, count_by, cut_divides }
+import ./index/region {
+  Choice, Watch, are_choices_of, are_next, choice_count, lane_count, count_by, cut_divides,
+}
 import ./index/regions { Regions }
 import ./index/replay { words_compare_as_bytes }
 import ./index/span { Extent, Offset, Piece, Span, fits, region_size }
@@ -28,7 +30,7 @@ import ./index/storage {
 }
 import ./index/partial_word { PartialWord }
 import ./index/payloads { Payloads }
-import ./index/trail { Trail, byte_at, empty_trail, first_in, last_in }
+import ./index/trail { Count, Trail, byte_at, empty_trail, first_in, last_in }
 
 // The machine's clock, such as a count of instructions. A step may make any number of stores.
 pub type Step = Int where it >= 0

@@ -201,6 +201,23 @@ spec fn Batch.have_value(self, found: u32, lanes: u32, rest: u32, wanted: u64) -
 
 // Whether some entries are known to have the same shape as each other.
 pub inline fn Batch.are_alike(self, lanes: u32) -> Bool {
+  claim every k in 0..batch_size {
+    every entry: Entry {
+      every lowest: Entry {
+        if result
+            and has_bit32(lanes, k)
+            and @has(k, entry)
+            and @has(lanes.trailing_zeros(), lowest) {
+          entry.shape.first() == lowest.shape.first()
+            and entry.shape.last() == lowest.shape.last()
+            and entry.shape.tag() == lowest.shape.tag()
+        }
+      }
+    }
+  }
+
+  proof @tags_are_alike()
+
   not @is_open()
     and @header.widths.tag == 0
     and lanes & ~@matching(@shape(lanes.trailing_zeros()).extent()) == 0
@@ -309,6 +326,10 @@ pub inline fn highest(lanes: u32) -> Lane {
 }
 
 pub inline fn take_lowest(edit lanes: u32) -> Lane {
+  claim old lanes != 0
+    and result == (old lanes).trailing_zeros()
+    and lanes == old lanes & (old lanes - 1)
+
   claim has_bit32(old lanes, result)
   claim every k in 0..batch_size {
     if k > result {

@@ -239,14 +239,41 @@ inline fn Timeline.find_writes(
   }
 }
 
-pub inline fn Timeline.each_choice(self, choices: [Choice], visit: fn(Batch, u32)) {
+// Visits each choice's batch and lanes. For proofs, `done` counts the lanes that have been visited.
+pub inline fn Timeline.each_choice(
+  self,
+  choices: [Choice],
+  _wanted: Trail,
+  edit done: ProofOnly<Count>,
+  visit: fn(Batch, u32, ProofOnly<Count>),
+) {
+  spec is_sound =
+    @is_valid() and are_choices_of(choices, _wanted, @entries, @layout()) and (old done).size == 0
+
+  claim if is_sound { done.size == _wanted.size }
+
+  proof if is_sound { choices_are_counted(choices, _wanted, @entries, @layout()) }
   var i = 0
   while i < choices.size {
+    invariant 0 <= i <= choices.size
+    invariant if is_sound { done.size == choice_count(choices[..i]) }
+
     number = choices[i].chunk
+    proof if is_sound { @choice_is_in_chunk(choices, i, _wanted) }
     chunk = @chunk(number)
     while i < choices.size and choices[i].chunk == number {
+      invariant 0 <= i <= choices.size
+      invariant if is_sound { done.size == choice_count(choices[..i]) }
+
       chunk.prefetch_batch(choices[i].start + 8 * batch_size)
-      visit(chunk.batch(choices[i].start), choices[i].lanes)
+      batch = chunk.batch(choices[i].start)
+      proof if is_sound {
+        @choice_is_in_chunk(choices, i, _wanted)
+        @choice_is_next(choices, i, _wanted, chunk, batch)
+      }
+
+      visit(batch, choices[i].lanes, done)
+      done = proof_only(Count { size: done.size + lane_count(choices[i].lanes) })
       i += 1
     }
   }

@@ -1,5 +1,5 @@
 // The stores that one region of memory received, filed by time in packed chunks.
-part timeline, changes, proofs/region, proofs/timeline, proofs/changes
+part timeline, changes, proofs/region, proofs/timeline, proofs/changes, proofs/choices
 
 import ./byte_set { ByteSet }
 import ./chunk {
@@ -14,7 +14,7 @@ import ./storage {
 }
 import ./partial_word { PartialWord }
 import ./payloads { Payloads }
-import ./trail { Trail, byte_at, empty_trail, first_in, last_in, newest, overlapping }
+import ./trail { Count, Trail, byte_at, empty_trail, first_in, last_in, newest, overlapping }
 import ./summaries { SetId, Summaries, none_refused }
 
 // A region's first chunks are small, since each region has one that isn't packed yet. A busy

@@ -127,9 +127,11 @@ fn Filed.any_watch(self) -> ProofOnly<Watch> {
 }
 
 fn Filed.steps_of(self, choices: [Choice]) -> List<Int> {
-  var steps = List<Int>()
-  @timeline()
-    .each_choice(choices, (batch, lanes) => each_bit(lanes, k => steps.push(batch.step(k))))
+  var steps = List<Int>(), done = trail.zero_count()
+  @timeline().each_choice(choices, empty_trail(), edit done, (batch, lanes, _) => {
+    each_bit(lanes, k => steps.push(batch.step(k)))
+  })
+
   steps
 }
 

@@ -34,6 +34,9 @@ pub spec fn Regions.entries(self, number: u64) -> [Entry] { entries_for(@added, 
 
 pub spec fn Regions.layout(self, number: u64) -> Layout {
   opaque
+
+  claim result.size == @entries(number).size
+
   (@all.first_where(region => region.number == number) else unfiled).layout(@entries(number).size)
 }
 

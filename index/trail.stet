@@ -12,6 +12,11 @@ pub inline fn extended(_seen: Trail, _entry: ProofOnly<Entry>) -> Trail {
   proof_only(_seen + [_entry])
 }
 
+// The size of a trail, for when its entries are known already.
+pub spec data Count { size: Int }
+
+pub inline fn zero_count() -> ProofOnly<Count> { proof_only(Count { size: 0 }) }
+
 pub spec fn byte_at(offset: Offset) -> Extent { Extent { first: offset, last: offset } }
 
 pub spec fn is_within(part: Extent, whole: Extent) -> Bool {

@@ -45,3 +45,78 @@ spec fn History.are_changes(
       watch.position(until),
     )
 }
+
+inline fn History.flips_between(
+  self,
+  _piece: Piece,
+  _value: [u8],
+  _since: Stamp,
+  _until: Stamp,
+) -> Trail {
+  spec watch = @watch(_piece, _value)
+  proof_only(watch.flips(watch.position(_since), watch.position(_until)))
+}
+
+// The entries that begin and end a stage's periods, in turn.
+spec data Edges { payloads: Payloads, region: u64, flips: List<Entry>, was_holding: Bool }
+
+spec fn History.edges(self, piece: Piece, flips: [Entry], was_holding: Bool) -> Edges {
+  Edges { payloads: @storage.payloads, region: piece.region, flips, was_holding }
+}
+
+spec fn History.owns(self, edges: Edges, piece: Piece) -> Bool {
+  identical(edges.payloads, @storage.payloads)
+    and edges.region == piece.region
+    and every entry in edges.flips { is_kept(edges.payloads, entry) }
+}
+
+// Whether a write is that of one of the first `count` flips, or is none if `at` isn't among them.
+spec fn Edges.has(self, found: Write?, at: Int, count: Int) -> Bool {
+  write = found else return not (0 <= at < count)
+  at < count and @flips.get(at) is some(entry) and write.describes(@payloads, @region, entry)
+}
+
+spec fn Edges.make(self, period: Period, at: Int, count: Int) -> Bool {
+  @has(period.began_by, at, count) and @has(period.ended_by, at + 1, count)
+}
+
+spec fn Edges.are_paired(self, periods: [Period], start: Int) -> Bool {
+  every i, period in periods { @make(period, start + 2 * i, start + 2 * i + 2) }
+}
+
+spec fn Edges.are_in(self, periods: [Period], earlier_end: Write?, count: Int) -> Bool {
+  @has(earlier_end, Int(@was_holding) - 1, count)
+    and every i, period in periods { @make(period, 2 * i + Int(@was_holding), count) }
+}
+
+spec fn Edges.are_filled(self, periods: [Period], filling: Filling, count: Int) -> Bool {
+  count >= 0
+    and @are_in(periods, filling.earlier_end, count)
+    and 2 * filling.count - Int(filling.is_holding) == count - Int(@was_holding)
+}
+
+spec fn Edges.are_like(self, like: Write, batch: Batch, lanes: u32) -> Bool {
+  every k in 0..32 {
+    every entry: Entry {
+      if has_bit32(lanes, k) and batch.has(k, entry) {
+        entry.shape.tag() == 2 * like.order
+          and entry.shape.size() == like.size
+          and like.address == @region * region_size + entry.shape.first()
+      }
+    }
+  }
+}
+
+spec fn History.can_take(
+  self,
+  piece: Piece,
+  batch: Batch,
+  lanes: u32,
+  like: Write?,
+  edges: Edges,
+  at: Int,
+) -> Bool {
+  @owns(edges, piece)
+    and are_next(batch, lanes, edges.flips, at)
+    and not (like is some(write) and not edges.are_like(write, batch, lanes))
+}

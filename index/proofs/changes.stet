@@ -61,7 +61,7 @@ spec fn Layout.start_of(self, number: Int) -> Int {
 spec fn Layout.has(self, choice: Choice) -> Bool {
   choice.chunk <= @closed and choice.start % batch_size == 0 and every k in 0..batch_size {
     not has_bit32(choice.lanes, k)
-      or @start_of(choice.chunk) + choice.start + k < @start_of(choice.chunk + 1)
+      or 0 <= @start_of(choice.chunk) + choice.start + k < min(@start_of(choice.chunk + 1), @size)
   }
 }
 
@@ -336,7 +336,8 @@ proof fn Watch.choice_is_added(
   require @are_chosen(choices, layout, from, clamped(at, low, high)),
     @are_flips(choice.lanes, at, low, high),
     0 <= from <= low
-  require choice.chunk <= layout.closed,
+  require layout.size == @entries.size,
+    choice.chunk <= layout.closed,
     choice.start % batch_size == 0,
     low == high or high <= layout.start_of(choice.chunk + 1)
 
