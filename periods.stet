@@ -13,6 +13,43 @@ fn Changes.periods_begun(self) -> Size {
 // How far a stage's periods have been filled in. `count` counts those that have begun.
 data Filling { earlier_end: Write?, count: Int, is_holding: Bool }
 
+// Does the same as `narrow_period` for each of several.
+inline fn History.narrow_periods(
+  self,
+  periods: [Period],
+  piece: Piece,
+  value: [u8],
+  since: When,
+  until: When,
+) -> List<Period> {
+  proved require value.size == piece.extent.size()
+  claim every cut: Stamp {
+    if is_in_window(cut, cut_at(since), cut_at(until)) {
+      cover(result, cut) == (cover(periods, cut) and @holds_by(start_of(piece), value, cut))
+    }
+  }
+
+  var narrowed = List<Period>()
+  for at, period in periods {
+    invariant every cut: Stamp {
+      if is_in_window(cut, cut_at(since), cut_at(until)) {
+        cover(narrowed, cut)
+          == (cover(periods[..at], cut) and @holds_by(start_of(piece), value, cut))
+      }
+    }
+
+    found = @narrow_period(period, piece, value, since, until)
+    proof {
+      covers_join(narrowed, found)
+      covers_join(periods[..at], [period])
+    }
+
+    if narrowed.is_empty() { narrowed = found } else { narrowed.append(found) }
+  }
+
+  narrowed
+}
+
 // Returns the parts of a period for which a piece held a value. `since` and `until` stand for the
 // period's open ends.
 fn History.narrow_period(
@@ -23,34 +60,75 @@ fn History.narrow_period(
   since: When,
   until: When,
 ) -> List<Period> {
+  proved require value.size == piece.extent.size()
+  claim every cut: Stamp {
+    if is_in_window(cut, cut_at(since), cut_at(until)) {
+      cover(result, cut) == (period.has_cut(cut) and @holds_by(start_of(piece), value, cut))
+    }
+  }
+
   start = cut_at(if period.began_by is some(write) { :after(write) } else { since })
   end = cut_at(if period.ended_by is some(write) { :before(write) } else { until })
 
   // A long search is divided into stages, which run on several cores.
   var cuts: List<Stamp> = [start]
   @regions.search(piece.region, @storage, timeline => timeline.divide(start, end, edit cuts))
+  prove region.are_stage_starts(@storage.payloads, @regions.entries(piece.region), cuts, start, end)
+  spec starts = cuts
   cuts.push(end)
   stages = parallel.filled_by(cuts.size - 1, i => @changes(piece, value, cuts[i], cuts[i + 1]))
+  plan: ProofOnly<Plan> = proof_only(@plan(piece, value, cuts))
+  proof @stages_follow_plan(piece, value, starts, end, stages)
+
+  var found = @join_stages(piece, stages, plan)
+  spec joined = found
+  if stages[0].was_holding { found[0].began_by = period.began_by }
+  if edit found.last() is some(last) and last.ended_by is none { last.ended_by = period.ended_by }
+  prove are_closed(found, joined, period)
+  prove every cut: Stamp {
+    if is_in_window(cut, cut_at(since), cut_at(until)) {
+      cover(found, cut) == (period.has_cut(cut) and @holds_by(start_of(piece), value, cut))
+    }
+  } by {
+    @periods_cover(piece, value, period, start, end, joined, found, cut)
+  }
+
+  found
+}
+
+// Returns the periods that some stages' changes make. The first and the last may have an open end.
+inline fn History.join_stages(
+  self,
+  piece: Piece,
+  stages: [Changes],
+  plan: ProofOnly<Plan>,
+) -> List<Period> {
+  proved require @are_stages(piece, stages, plan)
+  claim plan.edges.are_all_in(result)
 
   // Each stage fills in the periods that begin in it.
   var bounds: List<Int> = [Int(stages[0].was_holding)]
-  for i, stage in stages { bounds.push(bounds[i] + stage.periods_begun()) }
+  for i, stage in stages {
+    invariant bounds.size == i + 1 and every j, bound in bounds { bound == plan.bound(j) }
+
+    bounds.push(bounds[i] + stage.periods_begun())
+  }
+
   var found = List.filled(bounds[stages.size], Period { began_by: none, ended_by: none })
   earlier_ends = parallel.map_parts(edit found, bounds, (i, edit periods) => {
-    @describe_changes(
-      piece,
-      stages[i],
-      edit periods,
-      @flips_between(piece, value, cuts[i], cuts[i + 1]),
-    )
+    invariant plan.are_begun(found, i)
+
+    @describe_changes(piece, stages[i], edit periods, flips_of_stage(plan, i))
   })
 
+  prove every i, write in earlier_ends { plan.is_earlier_end(write, i) }
   for i, write in earlier_ends {
+    invariant found.size == plan.bound(stages.size)
+      and every at, period in found { plan.is_nearly_made(period, at, i) }
+
     if write is not none { found[bounds[i] - 1].ended_by = write }
   }
 
-  if stages[0].was_holding { found[0].began_by = period.began_by }
-  if edit found.last() is some(last) and last.ended_by is none { last.ended_by = period.ended_by }
   found
 }
 

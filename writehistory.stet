@@ -12,7 +12,7 @@ part proofs/recording
 part proofs/queries
 part proofs/writes
 part proofs/origins
-part proofs/periods
+part proofs/periods, proofs/stages
 
 import masks
 import parallel
@@ -80,6 +80,16 @@ spec fn Write.stamp(self) -> Stamp { Stamp { step: @step, order: @order } }
 // the search began, and `ended_by` is none if it still held it where the search ended.
 pub data Period { began_by: Write?, ended_by: Write? }
 
+pub spec fn Period.has(self, moment: When) -> Bool {
+  not (@began_by is some(first) and not first.is_done_by(moment))
+    and not (@ended_by is some(last) and last.is_done_by(moment))
+}
+
+// Whether a moment is from `since` to `until` by the machine's clock.
+pub spec fn is_during(moment: When, since: When, until: When) -> Bool {
+  is_in_window(stamp_at(moment), stamp_at(since), stamp_at(until))
+}
+
 // A range of bytes goes past the last 64-bit address.
 pub data PastEnd { address: u64, size: Size }
 
@@ -140,6 +150,23 @@ pub spec fn origin_of(last: Recorded?) -> Origin {
 // What the machine held at an address at a moment.
 pub spec fn History.byte_held(self, address: Int, at: When) -> u8 {
   @byte_after(@last_store(address, 1, at), address)
+}
+
+// Whether some periods cover just those moments of a window at which memory held a value.
+pub spec fn History.are_periods_of(
+  self,
+  periods: [Period],
+  address: u64,
+  value: [u8],
+  since: When,
+  until: When,
+) -> Bool {
+  every at: When {
+    if is_during(at, since, until) {
+      (any period in periods { period.has(at) })
+        == every i, byte in value { @byte_held(address + i, at) == byte }
+    }
+  }
 }
 
 spec fn History.byte_after(self, last: Recorded?, address: Int) -> u8 {
@@ -427,6 +454,11 @@ pub fn History.periods_holding_word(
   since: When = :start,
   until: When = :end,
 ) -> List<Period> fails PastEnd | TooWide {
+  claim fails == (address + width > 1 << 64 or value >= 1 << (8 * width))
+  claim if succeeds {
+    @are_periods_of(result, address, value.le_bytes()[..width], since, until)
+  }
+
   check_width(value, width)
   @periods_holding(address, value.le_bytes()[..width], since, until)
 }
@@ -439,19 +471,26 @@ pub fn History.periods_holding(
   since: When = :start,
   until: When = :end,
 ) -> List<Period> fails PastEnd {
+  claim fails == (address + value.size > 1 << 64)
+  claim if succeeds { @are_periods_of(result, address, value, since, until) }
+
   span = checked_span(address, value.size)
   if stamp_at(until).is_before(stamp_at(since)) { return [] }
 
   // Each piece is searched only during the periods for which all those below it matched.
   var periods: List<Period> = [Period { began_by: none, ended_by: none }]
   for number in 0..span.piece_count() {
-    piece = span.piece(number)
-    for period in periods.take() {
-      found = @narrow_period(period, piece, piece.share_of(value), since, until)
-      if periods.is_empty() { periods = found } else { periods.append(found) }
+    invariant every cut: Stamp {
+      if is_in_window(cut, cut_at(since), cut_at(until)) {
+        cover(periods, cut) == @holds_by(address, value[..lead_of(span, number)], cut)
+      }
     }
+
+    piece = span.piece(number)
+    periods = @narrow_periods(periods, piece, piece.share_of(value), since, until)
   }
 
+  proof @cuts_give_same_periods(periods, address, value, since, until)
   periods
 }
 

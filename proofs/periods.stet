@@ -1,4 +1,4 @@
-// Why the periods cover just the moments at which a value was held.
+// Why one stage's changes are paired into the right periods.
 part of writehistory
 
 spec fn History.watch(self, piece: Piece, value: [u8]) -> Watch {
@@ -44,17 +44,6 @@ spec fn History.are_changes(
       watch.position(since),
       watch.position(until),
     )
-}
-
-inline fn History.flips_between(
-  self,
-  _piece: Piece,
-  _value: [u8],
-  _since: Stamp,
-  _until: Stamp,
-) -> Trail {
-  spec watch = @watch(_piece, _value)
-  proof_only(watch.flips(watch.position(_since), watch.position(_until)))
 }
 
 // The entries that begin and end a stage's periods, in turn.
