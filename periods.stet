@@ -30,19 +30,8 @@ inline fn History.narrow_periods(
   }
 
   var narrowed = List<Period>()
-  for at, period in periods {
-    invariant every cut: Stamp {
-      if is_in_window(cut, cut_at(since), cut_at(until)) {
-        cover(narrowed, cut)
-          == (cover(periods[..at], cut) and @holds_by(start_of(piece), value, cut))
-      }
-    }
-
+  for period in periods {
     found = @narrow_period(period, piece, value, since, until)
-    proof {
-      covers_join(narrowed, found)
-      covers_join(periods[..at], [period])
-    }
 
     if narrowed.is_empty() { narrowed = found } else { narrowed.append(found) }
   }
@@ -153,7 +142,6 @@ simd fn History.changes(self, piece: Piece, value: [u8], since: Stamp, until: St
 
   var held = List.filled(value.size, u8(0))
   @read_piece(piece, since, edit held)
-  prove if value.size == piece.extent.size() { held == watch.bytes(watch.position(since)) }
   was_holding = held == value
   @regions.search(piece.region, @storage, timeline => {
     choices = timeline.changes(piece.extent, since, until, edit held, value, watch)
@@ -238,9 +226,7 @@ inline fn History.describe_batch(
   }
 
   prove if is_sound { edges.are_filled(periods, filling, done.size) }
-  spec (earlier, start) = (periods, filling.count)
   size = rest.count_ones() / 2
-  prove size == lane_count(rest) / 2
   edit whole = periods[filling.count..][..size]
   filling.count += size
   if size > 1 and batch.are_alike(rest) and batch.odd_tags() == 0 {
@@ -257,7 +243,6 @@ inline fn History.describe_batch(
     @fill_periods(piece, batch, edit rest, none, edit whole, edges, edit done)
   }
 
-  prove every i, period in periods { start <= i < start + size or period == earlier[i] }
   prove if is_sound { edges.are_filled(periods, filling, done.size) }
   if rest != 0 {
     periods[filling.count].began_by = @take_write(piece, batch, edit rest, none, edges, edit done)
@@ -314,7 +299,6 @@ inline fn History.take_write(
       and _edges.has(result, (old done).size, done.size)
   }
 
-  proof unfold are_next(batch, lanes, _edges.flips, done.size)
   k = take_lowest(edit lanes)
   proof region.lowest_is_one_lane(old lanes)
   done = proof_only(Count { size: done.size + 1 })

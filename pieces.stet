@@ -28,9 +28,7 @@ inline fn nearest_of(finds: [Write?], direction: Direction) -> Write? {
   claim is_nearest_of(result, finds, direction)
 
   var nearest: Write? = none
-  for at, found in finds {
-    invariant is_nearest_of(nearest, finds[..at], direction)
-
+  for found in finds {
     write = found else continue
     if nearest is some(other) and is_nearer(other, write, direction) { continue }
     nearest = write
@@ -172,6 +170,7 @@ simd fn History.read_piece(self, piece: Piece, cut: Stamp, edit bytes: [u8]) {
   @regions.search(piece.region, @storage, timeline => {
     visible.reserve(min(bytes.size, 256))
     is_covered = timeline.each_visible(piece.extent, cut, edit shown, (batch, k) => {
+      // Each entry that has been shown has its contents in the list.
       invariant are_contents_of(@storage.payloads, visible, shown)
 
       visible.push(@storage.contents(batch, k))
@@ -208,6 +207,7 @@ inline fn History.overlay(
   claim is_overlaid(@storage.payloads, bytes, old bytes, _shown, extent)
 
   for at, contents in reverse visible {
+    // Each byte is from the newest of the entries that have been copied.
     invariant is_overlaid(@storage.payloads, bytes, old bytes, _shown[at..], extent)
 
     proof trail.trail_begins(_shown, at)
@@ -224,7 +224,6 @@ inline fn History.few_origins(self, span: Span, cut: Stamp) -> List<Origin> {
   for number in 0..span.piece_count() {
     invariant origins.size
       == max(min(number * region_size - span.address % region_size, span.size), 0)
-    invariant every i, origin in origins { origin == @origin_by(span.address + i, cut) }
 
     spec earlier = origins
     var visited: ProofOnly<List<Origin>> = proof_only([])
@@ -244,12 +243,7 @@ inline fn push_copies(edit origins: List<Origin>, count: Size, origin: Origin) {
   claim every i, item in origins { item == ((old origins).get(i) else origin) }
 
   (end, group) = (origins.size + count, [origin; 4])
-  while origins.size < end {
-    invariant origins.size >= (old origins).size
-      and every i, item in origins { item == ((old origins).get(i) else origin) }
-
-    origins.extend(group)
-  }
+  while origins.size < end { origins.extend(group) }
 
   origins.truncate(end)
 }
@@ -323,8 +317,6 @@ simd fn History.each_origin(
       visited = proof_only(visited + range_list(start, at + k + 1).map(_ => origin))
       start = at + k + 1
     }
-
-    proof run_goes_on(ends, source_of, size, start, at, min(at + 32, size))
   }
 }
 
@@ -373,9 +365,6 @@ inline fn source_of_each_byte(sources: [Source], extent: Extent) -> List<u16> {
   var source_of = List.filled(size + 32, u16(sources.size))
   source_of[size] = u16.max_value()
   for at, source in reverse sources {
-    invariant source_of[size] == u16.max_value()
-    invariant every i in 0..size { source_of[i] == first_source(sources, at, extent.first + i) }
-
     source_of[source.extent.first - extent.first..][..source.extent.size()].fill(u16(at))
   }
 
@@ -393,7 +382,6 @@ fn History.written_pieces(self, span: Span) -> List<Piece> {
   first = span.address / region_size
   numbers = @regions.numbers_among(first, span.piece_count())
   pieces = numbers.map(number => span.piece(Int(number - first)))
-  prove every i, piece in pieces { piece.region == numbers[i] and is_piece_of(piece, span) }
   proof @pieces_suffice(span, numbers, pieces)
   pieces
 }

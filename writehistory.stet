@@ -216,9 +216,7 @@ pub fn History.new(initial: [Segment] = [], fill: u8 = 0) -> History fails PastE
   claim fails == initial.any(segment => segment.address + segment.bytes.size > 1 << 64)
 
   var image = Image.new(fill)
-  for at, segment in initial {
-    invariant every address: u64 { image.byte(address) == byte_in(initial[..at], fill, address) }
-
+  for segment in initial {
     image.load(checked_span(segment.address, segment.bytes.size), segment.bytes)
   }
 
@@ -250,7 +248,6 @@ pub fn History.record(edit self, step: Step, writer: u64, address: u64, bytes: [
 
   stamp = @next_stamp(step)
   store: ProofOnly<Recorded> = proof_only(@as_next(step, writer, address, bytes))
-  proof begin_filing(@regions, @storage, @stores, store)
   if simple_shape(address, bytes.size, stamp.order) is some(shape) {
     entry = Entry { step, writer, value: @storage.keep(bytes), shape }
     proof filing_goes_on(@regions, old @storage, @storage, @stores, store, address / region_size)
@@ -259,10 +256,8 @@ pub fn History.record(edit self, step: Step, writer: u64, address: u64, bytes: [
     for number in 0..span.piece_count() {
       invariant is_filed_below(@regions, @storage, @stores, store, address / region_size + number)
 
-      spec earlier = @storage
       piece = span.piece(number)
       entry = @storage.spill(stamp, writer, span, piece, bytes)
-      proof filing_goes_on(@regions, earlier, @storage, @stores, store, piece.region)
       file_entry(edit @regions, edit @storage, piece.region, entry, @stores, store)
     }
   }
@@ -298,7 +293,6 @@ pub fn History.record_word(
     proof begin_filing(@regions, @storage, @stores, store)
     entry = Entry { step, writer, value, shape }
     file_entry(edit @regions, edit @storage, address / region_size, entry, @stores, store)
-    proof end_filing(@regions, @storage, @stores, store, address / region_size + 1)
     @stores = proof_only(@stores + [store])
     (@last_step, @stores_in_last_step, @store_count) = (step, stamp.order + 1, @store_count + 1)
   } else {
@@ -325,10 +319,6 @@ inline fn file_entry(
 
   proof entry_is_next(regions, storage, earlier, store, number, entry)
   regions.add(number, entry, edit storage)
-  proof {
-    unfold is_filed_below(old regions, old storage, earlier, store, number)
-    unfold is_filed_below(regions, storage, earlier, store, number + 1)
-  }
 }
 
 // Returns the bytes that memory held at a moment.
@@ -400,9 +390,7 @@ pub fn History.previous_write(self, address: u64, size: Size, at: When) -> Write
   claim fails == (address + size > 1 << 64)
   claim if succeeds { result == @last_store(address, size, at)?.write }
 
-  found = @nearest_write(checked_span(address, size), cut_at(at), :backward)
-  proof @nearest_is_last(address, size, at, cut_at(at), found)
-  found
+  @nearest_write(checked_span(address, size), cut_at(at), :backward)
 }
 
 // Returns the first write to any byte of a range after a moment.
@@ -410,10 +398,7 @@ pub fn History.next_write(self, address: u64, size: Size, at: When) -> Write? fa
   claim fails == (address + size > 1 << 64)
   claim if succeeds { result == @writes_between(address, size, at, :end).first() }
 
-  found = @nearest_write(checked_span(address, size), cut_at(at), :forward)
-  proof @nearest_is_first(address, size, cut_at(at), cut_at(:end), found)
-  proof @cuts_give_same_writes(address, size, at, :end, cut_at(at), cut_at(:end))
-  found
+  @nearest_write(checked_span(address, size), cut_at(at), :forward)
 }
 
 // Returns the writes to any byte of a range between two moments, oldest first.

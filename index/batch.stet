@@ -177,8 +177,6 @@ pub inline fn Batch.having_value(self, lanes: u32, wanted: u64) -> u32 {
 
   var found: u32 = 0, rest = lanes
   while rest != 0 {
-    invariant @have_value(found, lanes, rest, wanted)
-
     k = take_lowest(edit rest)
     set_bit(edit found, k, @value(k) == wanted)
   }

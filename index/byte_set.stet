@@ -139,11 +139,7 @@ pub fn ByteSet.meets(self, other: ByteSet) -> Bool {
   claim result == any offset: Offset { @has(offset) and other.has(offset) }
 
   for i in 0..word_count {
-    if @words[i] & other.words[i] != 0 {
-      spec lowest = 64 * i + (@words[i] & other.words[i]).trailing_zeros()
-      prove @has(lowest) and other.has(lowest)
-      return true
-    }
+    if @words[i] & other.words[i] != 0 { return true }
   }
 
   false

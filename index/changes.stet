@@ -129,7 +129,6 @@ inline fn Timeline.find_changes(
   var writes = [u32(0); large_chunk / batch_size], exact = [u32(0); large_chunk / batch_size]
   spec var reached = from
   _ = @each_chunk(extent, since, until, edit passed, (number, chunk, start, end) => {
-    invariant if is_sound { passed == overlapping(@entries, from, reached, extent) }
     invariant if is_sound {
       watch.is_reached(progress, changes, is_holding, @layout(), from, reached)
     }
@@ -164,9 +163,6 @@ inline fn Timeline.find_changes(
       batch = chunk.batch(i * batch_size)
       known = @watch_batch(watch, number, i, since, until)
       proof if is_sound { watch.replay_is_of(batch, writes[i], at, low, high) }
-      prove if is_sound {
-        every k, entry in known.entries { not has_bit32(exact[i], k) or is_exact(entry, extent) }
-      }
 
       prove if is_sound { known.state(0) == progress.bytes }
       holding = apply(batch, writes[i], exact[i], known)
@@ -230,9 +226,6 @@ inline fn Timeline.find_writes(
     batch = chunk.batch(at)
     writes[i] = batch.overlapping(extent) & bits_between(start - at, end - at)
     exact[i] = writes[i] & batch.matching(extent) & ~batch.odd_tags()
-    prove if is_sound {
-      are_lanes(writes[i], exact[i], chunk.entries(), at, start, end, extent)
-    }
 
     others = writes[i] & ~exact[i]
     each_bit(others, k => @storage.prefetch(@storage.contents(batch, k), extent.first))
@@ -255,14 +248,12 @@ pub inline fn Timeline.each_choice(
   proof if is_sound { choices_are_counted(choices, _wanted, @entries, @layout()) }
   var i = 0
   while i < choices.size {
-    invariant 0 <= i <= choices.size
     invariant if is_sound { done.size == choice_count(choices[..i]) }
 
     number = choices[i].chunk
     proof if is_sound { @choice_is_in_chunk(choices, i, _wanted) }
     chunk = @chunk(number)
     while i < choices.size and choices[i].chunk == number {
-      invariant 0 <= i <= choices.size
       invariant if is_sound { done.size == choice_count(choices[..i]) }
 
       chunk.prefetch_batch(choices[i].start + 8 * batch_size)

@@ -141,17 +141,10 @@ pub simd fn pack(entries: [Entry], edit arena: Arena) -> Header {
   var header = plan(entries)
   header.position = arena.allocate(entries.size * Int(header.widths.total))
   for start in 0..entries.size by batch_size {
-    invariant arena.extends(old arena)
-      and arena.has(header.position, entries.size * header.widths.total)
     invariant if header.is_valid() { arena.holds(header.position, header.encoded(start)) }
 
-    spec before = arena
     at = start * Int(header.widths.total)
-    prove at + batch_size * header.widths.total <= entries.size * header.widths.total
     put_batch(header, entries[start..][..batch_size], edit arena.at(header.position)[at..][..slack])
-    prove every position in 0..header.position + at {
-      arena.byte(position) == before.byte(position)
-    }
 
     prove if header.is_valid() {
       arena.holds(header.position + at, header.columns(entries[start..start + batch_size]))
@@ -168,13 +161,7 @@ inline fn plan(entries: [Entry]) -> Header {
 
   head = entries[0]
   var writers: u64 = 0, values: u64 = 0, shapes: u64 = 0
-  for at, entry in entries {
-    invariant every i in 0..at { differs_within(entries[i].writer, head.writer, writers) }
-    invariant every i in 0..at { differs_within(entries[i].value, head.value, values) }
-    invariant every i in 0..at {
-      differs_within(entries[i].shape.bits, head.shape.bits, shapes)
-    }
-
+  for entry in entries {
     writers |= entry.writer ^ head.writer
     values |= entry.value ^ head.value
     shapes |= entry.shape.bits ^ head.shape.bits
@@ -218,15 +205,10 @@ inline fn plan(entries: [Entry]) -> Header {
   }
 
   proof shapes_fit(widths, shapes, head.shape.bits)
-  prove widths.suit(base.shape)
   prove every entry in entries {
     base.shape.bits | (entry.shape.bits & kept_shape) == entry.shape.bits
   } by {
     low_bytes_suffice(entry.shape.bits, head.shape.bits, shapes, kept_shape)
-  }
-
-  prove if steps_rise(entries) {
-    every entry in entries { 0 <= entry.step - head.step <= low_bytes[widths.step] }
   }
 
   Header { base, position: 0, widths, entries: proof_only(entries) }
@@ -265,7 +247,6 @@ inline fn put_column(
 
   if width == 0 { return }
   for k in 0..batch_size {
-    invariant every i in 0..min(column, out.size) { out[i] == (old out)[i] }
     invariant k == 0 or column + k * width <= out.size
     invariant every items: List<u64> {
       if are_fields(items, batch, field) {
@@ -320,8 +301,6 @@ pub inline fn Chunk.packed(header: Header, size: Index, arena: Arena) -> Chunk {
   claim if header.is_in(arena) and size == header.entries.size {
     result.is_valid() and result.entries() == header.entries
   }
-
-  proof if header.is_in(arena) { header.is_read_from(arena) }
 
   Chunk { header, bytes: arena.at(header.position), open: [], size }
 }
@@ -382,11 +361,6 @@ pub inline fn Chunk.count_before(self, step: Int, guess: Index) -> Index {
   if begun == 0 { return 0 }
   start = (begun - 1) * batch_size
   batch = @batch(start)
-  prove every count: Int {
-    if @has_before(step, count) {
-      start < count <= start + batch_size <= @size and batch.is_at(@entries(), start)
-    }
-  }
 
   answers = no_answers()
   start + bisect(1, batch_size, edit answers, k => {
@@ -523,7 +497,6 @@ pub inline fn Chunk.each_between(
   }
 
   var at = start & -batch_size
-  prove at == start / batch_size * batch_size
   while at < end {
     invariant at % batch_size == 0 and at >= 0 and start < at + batch_size
     invariant if is_sound {

@@ -80,12 +80,7 @@ inline fn droppable_zeros(bytes: [u8]) -> Size {
 
   if bytes.size < least_dropped { return 0 }
   var end = bytes.size
-  while end >= 8 and bytes.load_le64(end - 8) == 0 {
-    invariant every i in end..bytes.size { bytes[i] == 0 }
-
-    proof loaded_word_has_bytes(bytes, end - 8)
-    end -= 8
-  }
+  while end >= 8 and bytes.load_le64(end - 8) == 0 { end -= 8 }
 
   count = bytes.size - end - 8
   if count >= least_dropped { count } else { 0 }
@@ -122,11 +117,8 @@ pub inline fn Payloads.word(self, handle: Handle, size: Size, offset: Size) -> u
     }
   }
 
-  proof if @has(handle, size) { @arena.reads_back(position_of(handle)) }
-
   if offset < kept_size(handle, size) - (if handle >> dropped_shift == 0 { 0 } else { 8 }) {
     word = @at(handle).load_le64(offset)
-    proof loaded_word_has_bytes(@at(handle), offset)
     word
   } else {
     0
@@ -138,8 +130,6 @@ pub inline fn Payloads.read(self, handle: Handle, size: Size, offset: Size, edit
   claim if @has(handle, size) {
     every i in 0..to.size { to[i] == @byte(handle, size, offset + i) }
   }
-
-  proof if @has(handle, size) { @arena.reads_back(position_of(handle)) }
 
   kept = (kept_size(handle, size) - offset).clamp(0, to.size)
   if kept > 0 { to[..kept].copy_from(@at(handle)[offset..][..kept]) }

@@ -112,12 +112,7 @@ pub inline fn Region.add(
   }
 
   if @unpacked.size == @room { @make_room(edit storage, storage.stamp_of(entry), all) }
-  spec ready = self
   @unpacked.push(entry)
-  proof {
-    unfold ready.has_filed(all, storage)
-    unfold @has_filed(all, storage)
-  }
 }
 
 pub inline fn Region.open(self) -> [Entry] { @unpacked[@settled..] }
@@ -140,7 +135,6 @@ fn Region.make_room(edit self, edit storage: Storage, next: Stamp, all: ProofOnl
       and @unpacked.size < @room
   }
 
-  proof unfold @has_filed(all, storage)
   if @room >= small_chunk {
     if @closed.size < small_chunk_count {
       @close(edit storage, all)
@@ -153,7 +147,6 @@ fn Region.make_room(edit self, edit storage: Storage, next: Stamp, all: ProofOnl
 
   @room = @settled + (4 * @room).clamp(4, small_chunk)
   @unpacked.reserve_exact((if @settled > 0 { large_chunk } else { Int(@room) }) - @unpacked.size)
-  proof unfold @has_filed(all, storage)
 }
 
 // Packs the open chunk as a small one.
@@ -179,11 +172,7 @@ inline fn bytes_touched(entries: [Entry]) -> ByteSet {
   if entries.any(entry => entry.shape.size() == region_size) {
     touched.add(whole_region)
   } else {
-    for at, entry in entries {
-      invariant summarizes(touched, entries[..at])
-
-      touched.add(entry.shape.extent())
-    }
+    for entry in entries { touched.add(entry.shape.extent()) }
   }
 
   touched
@@ -195,12 +184,7 @@ inline fn Tally.add(edit self, entries: [Entry], edit touched: ByteSet) {
     @is_within(touched) and summarizes(touched, entries)
   }
 
-  for at, entry in entries {
-    invariant @summary == old @summary and touched.includes(old touched)
-    invariant if (old self).is_within(old touched) {
-      @is_within(touched) and summarizes(touched, entries[..at])
-    }
-
+  for entry in entries {
     if @longest[entry.shape.first()] < entry.shape.size() {
       @longest[entry.shape.first()] = u16(entry.shape.size())
       touched.add(entry.shape.extent())
@@ -231,12 +215,8 @@ fn Region.settle(edit self, edit storage: Storage, all: ProofOnly<List<Entry>>) 
   }
 
   edit touched = storage.sets.get(tally.summary)
-  prove if was_full {
-    tally.is_within(touched) and summarizes(touched, @unpacked[..@settled])
-  }
 
   tally.add(@unpacked[@settled..], edit touched)
-  prove if was_full { summarizes(touched, @unpacked) }
   @settled = u16(@unpacked.size % large_chunk)
   if @settled == 0 {
     tally.longest.fill(0)
@@ -284,8 +264,6 @@ fn Region.add_packed(
   claim @closed.size == (old @closed).size + 1 and @unpacked.is_empty()
   claim if was_ready { are_packed(@closed, @summaries, all, storage) }
 
-  proof unfold are_packed(@closed, @summaries, all, storage)
-  prove if was_ready { steps_rise(@unpacked) }
   header = pack(@unpacked, edit storage.chunks)
   @unpacked.clear()
   if @closed.size < hint_count and u32.of(header.position / hint_unit) is some(position) {
@@ -295,26 +273,13 @@ fn Region.add_packed(
   summary = storage.sets.add(touched, @closed.last()?.summary)
   @closed.push(Closed { header, first_order, summary })
   proof if was_ready { @summaries.stay_in((old storage).sets, storage.sets, none) }
-  prove if was_ready {
-    @summaries.chunks.size == @closed.size - 1
-      and identical(storage.sets.find(summary), some(touched))
-  }
-
-  prove if was_ready {
-    every number, id in @summaries.chunks { @closed[number].summary == id }
-  }
 
   @summaries.update(edit storage.sets, @closed.size, number => @closed[number].summary)
-  prove if was_ready {
-    @summaries.are_in(storage.sets) and @summaries.chunks == (old @summaries).chunks + [summary]
-  }
 
   proof if was_ready {
     prove @closed[@closed.size - 1].is_packed(@closed.size - 1, all, storage)
     prove every number, closed in old @closed { closed.is_packed(number, all, storage) } by {
       closed.stays_packed(number, all, old storage, storage, none)
     }
-
-    unfold are_packed(@closed, @summaries, all, storage)
   }
 }

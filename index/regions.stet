@@ -76,11 +76,9 @@ pub inline fn Regions.add(edit self, number: u64, entry: Entry, edit storage: St
     @are_in(storage) and identical(storage.payloads, (old storage).payloads)
   }
 
-  proof unfold @are_in(storage)
   @added = proof_only(@added.with_entry(number, Added { entries: @entries(number) + [entry] }))
   busy = @busy[hash(number, busy_bits)]
   if busy.number == number {
-    proof if is_next { (old self).busy_region_awaits(number, entry, storage) }
     @all[busy.position].add(entry, edit storage, proof_only(@entries(number)))
     proof if is_next {
       (old self).add_to_busy(self, number, entry, old storage, storage)
@@ -110,7 +108,6 @@ fn Regions.file_queue(edit self, edit storage: Storage) {
     }
 
     spec (earlier, earlier_storage) = (self, storage)
-    proof if was_full { @next_is_awaited(i, positions[i], storage) }
     @all[positions[i]].add(@queue[i], edit storage, proof_only(@entries(@all[positions[i]].number)))
     proof if was_full {
       earlier.file_next(self, i, positions[i], earlier_storage, storage)
@@ -124,11 +121,9 @@ fn Regions.file_queue(edit self, edit storage: Storage) {
   }
 
   @busy[hash(number, busy_bits)] = Busy { number, position }
-  proof unfold @are_filed(queue_size, storage)
   @queue.clear()
   @queued.clear()
   prove if was_full { @are_filed(0, storage) }
-  prove if was_full { @is_consistent(storage) }
 }
 
 // Returns the position of each queued entry's region, which is made if it's new.
@@ -144,8 +139,6 @@ inline fn Regions.find_queued(edit self, storage: Storage) -> [u32; queue_size] 
 
   var positions = [u32(0); queue_size]
   for i in 0..queue_size {
-    invariant @has_same_queue(old self)
-    invariant if was_full { @is_consistent(storage) }
     invariant if was_full {
       every j in 0..i { @numbers().get(positions[j]) == @queued[j] }
     }
@@ -175,15 +168,11 @@ fn Regions.make(edit self, number: u64, first: Stamp) -> u32 {
 
   spec numbers = @numbers()
   if 3 * @all.size >= 2 * @slots.size {
-    proof unfold is_table(@slots, @slot_bits, numbers, @all.size)
     (@slots, @slot_bits) = (List.filled(2 * @slots.size, vacant), @slot_bits + 1)
     for position in 0..@all.size {
       invariant if is_absent { is_table(@slots, @slot_bits, numbers, position) }
 
       slot = @slot_of(@all[position].number)
-      proof if is_absent {
-        table_takes(@slots, @slot_bits, numbers, numbers, position, slot)
-      }
 
       @slots[slot] = u32(position)
     }
@@ -197,7 +186,6 @@ fn Regions.make(edit self, number: u64, first: Stamp) -> u32 {
 
   @slots[slot] = position
   @all.push(Region.new(number, first))
-  prove @numbers() == numbers + [number]
   position
 }
 
@@ -238,10 +226,6 @@ fn Regions.with_queued(self, filed: [Entry], number: u64) -> List<Entry> {
 
   var entries = copy filed
   for i, other in @queued {
-    invariant if @queue.size == @queued.size {
-      entries == filed + waiting(@queue, @queued, number, 0, i)
-    }
-
     if other == number { entries.push(@queue[i]) }
   }
 
@@ -270,14 +254,10 @@ pub fn Regions.numbers_among(self, first: u64, count: Size) -> List<u64> {
         @entries(number) == [] or @numbers().has(number) or @queued.has(number)
       }
     }
-  } by {
-    unfold @are_in(storage)
   }
 
   prove every storage: Storage {
     if @are_in(storage) { @has_table() }
-  } by {
-    unfold @are_in(storage)
   }
 
   // A range can reach trillions of regions, so this goes through whichever are fewer.
@@ -311,7 +291,6 @@ pub fn Regions.numbers_among(self, first: u64, count: Size) -> List<u64> {
     numbers.push(region.number)
   }
 
-  prove if @has_table() { are_distinct(numbers) }
   numbers.into_filtered(number => number >= first and number - first < u64(count))
 }
 
@@ -327,10 +306,6 @@ inline fn Regions.slot_of(self, number: u64) -> Int {
   var slot = hash(number, @slot_bits)
   spec home = slot
   while @all.get(@slots[slot]) is some(region) and region.number != number {
-    invariant if @slots.size == 1 << @slot_bits and @all.size <= vacant {
-      0 <= slot < @slots.size and is_reached(@slots, home, slot)
-    }
-
     invariant if @has_table() {
       every other, position in @slots {
         if @numbers().get(position) == number { not is_between(home, other, slot) }
@@ -341,7 +316,6 @@ inline fn Regions.slot_of(self, number: u64) -> Int {
     slot = (slot + 1) & (@slots.size - 1)
   }
 
-  proof unfold is_table(@slots, @slot_bits, @numbers(), @all.size)
   slot
 }
 

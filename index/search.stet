@@ -63,7 +63,6 @@ pub inline fn gallop(
 
   var low = guess, high = guess, stride = 1
   while high < end and ask(high, edit answers, is_before) {
-    invariant 0 <= low <= high <= end
     invariant if stride == 1 { low == high } else { stride > 1 and low <= answers.last_yes + 1 }
 
     (low, high, stride) = (high + 1, min(high + stride, end), 2 * stride)

@@ -174,7 +174,6 @@ inline fn Storage.spilled_field(self, value: u64, number: Int) -> u64 {
   claim if @payloads.has(value, 32) { result == field(@payloads, value, number) }
 
   word = @payloads.word(value, 32, 8 * number)
-  proof if @payloads.has(value, 32) { word_is_loaded(word, @payloads.bytes(value, 32), 8 * number) }
   word
 }
 

@@ -117,7 +117,6 @@ pub fn Summaries.update(edit self, edit sets: Sets, count: Size, of_chunk: fn(In
 
   newest = of_chunk(count - 1)
   @chunks = proof_only(@chunks + [newest])
-  proof if was_valid { (old self).still_cover(old sets, self, sets) }
   var level = 0, size = count
   while size % fan_out == 0 {
     invariant sets.extends(old sets)

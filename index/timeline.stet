@@ -57,7 +57,6 @@ pub inline fn Timeline.last_store(self, number: u64, extent: Extent, cut: Stamp)
 
   // In the chunk that the cut divides, the entries that overlap may all come too late.
   while found is none {
-    invariant lacks(refused, extent)
     invariant if @is_valid() {
       @is_walked(seen, end, extent, cut)
         and is_store_of(@storage.payloads, number, first_in(seen, extent), found)
@@ -81,11 +80,6 @@ pub inline fn Timeline.last_store(self, number: u64, extent: Extent, cut: Stamp)
       extent,
       edit seen,
       (batch, k, _entry) => {
-        invariant if @is_valid() {
-          is_store_of(@storage.payloads, number, first_in(seen, extent), found)
-        }
-
-        proof trail.trail_grows(seen, _entry)
         found = @storage.store_at(number, batch, k)
         false
       },
@@ -173,7 +167,6 @@ pub inline fn Timeline.read_word(self, word: Extent, cut: Stamp) -> PartialWord 
       word,
       edit seen,
       (batch, k, _entry) => {
-        invariant found.has_size(word.size())
         invariant if @is_valid() {
           @is_word_of(found, seen, word) and are_found(seen, refused, word)
         }
@@ -183,8 +176,6 @@ pub inline fn Timeline.read_word(self, word: Extent, cut: Stamp) -> PartialWord 
         common = contents.extent.intersection(word)
         found.add(bits, mask, common.first - word.first, common.size())
         proof trail.trail_grows(seen, _entry)
-        prove found.has_size(word.size())
-        prove if @is_valid() { contents.are_of(@storage.payloads, _entry) }
         prove if @is_valid() { @is_word_of(found, seen + [_entry], word) }
         found.missing != 0 and @may_have(end, set => has_missing(set, word, found))
       },
@@ -336,11 +327,6 @@ inline fn Timeline.chunks_begun(self, cut: Stamp) -> Size {
     @start_of(max(result - 1, 0)) <= @position(cut) <= @start_of(result)
   }
 
-  proof if @is_valid() {
-    @first_stamp_divides(0, cut)
-    @first_stamp_divides(@region.closed.size, cut)
-  }
-
   if @region.open_first.is_before(cut) { return @region.closed.size + 1 }
   if @region.closed.is_empty() or cut.step < @region.first_step { return 0 }
 
@@ -412,7 +398,6 @@ inline fn Timeline.count_before(
     @share_divides(number, chunk, step_start)
     prove chunk.has_before(cut.step, @share(number, step_start))
     prove count == 0 or chunk.entries()[count - 1].step < cut.step
-    prove count <= expected
   }
 
   if cut.order == 0 { return count }
@@ -443,7 +428,6 @@ inline fn Timeline.last_chunk_before(
   claim if @is_valid() { @are_within((result else -1) + 1, end, refused) }
 
   if end > @region.closed.size { return @region.closed.size }
-  proof if @is_valid() { @has_summaries() }
   found = @region.summaries.last_before(
     end,
     @storage.sets,
@@ -466,7 +450,6 @@ inline fn Timeline.first_chunk_from(self, start: Size, extent: Extent) -> Size? 
   claim if @is_valid() and result is some(number) { @all_miss(start, number, extent) }
 
   if start > @region.closed.size { return none }
-  proof if @is_valid() { @has_summaries() }
   var refused = none_refused()
   found = @region.summaries.first_from(
     start,
@@ -505,8 +488,6 @@ inline fn Timeline.first_stamp(self, number: Size) -> Stamp {
 
 inline fn Timeline.chunk(self, number: Size) -> Chunk {
   claim if @has_chunk(number) { @is_chunk(number, result) }
-
-  proof if @has_chunk(number) { @chunk_is_filed(number) }
 
   closed = @region.closed.get(number) else return Chunk.unpacked(@open)
   if (@region.settled > 0) & (number == @region.closed.size - 1) {

@@ -80,10 +80,7 @@ pub proof fn misses_are_skipped(entries: [Entry], start: Int, end: Int, extent: 
     last_in(entries, end, extent) == last_in(entries, start, extent)
   }
 
-  if start < end {
-    misses_are_skipped(entries, start, end - 1, extent)
-    unfold last_in(entries, end, extent)
-  }
+  if start < end { misses_are_skipped(entries, start, end - 1, extent) }
 }
 
 pub proof fn hidden_are_skipped(
@@ -99,8 +96,6 @@ pub proof fn hidden_are_skipped(
     if is_within(part, extent) {
       newest(seen, entries, end, part) == newest(seen, entries, start, part)
     }
-  } by {
-    misses_are_skipped(entries, start, end, part)
   }
 }
 
@@ -108,11 +103,7 @@ pub proof fn newest_is_visited(seen: [Entry], entries: [Entry], at: Int) {
   require 0 <= at < entries.size
   claim every part: Extent {
     newest(seen + [entries[at]], entries, at, part) == newest(seen, entries, at + 1, part)
-  } by {
-    unfold last_in(entries, at + 1, part)
   }
-
-  trail_grows(seen, entries[at])
 }
 
 pub proof fn last_in_slice(
@@ -130,11 +121,7 @@ pub proof fn last_in_slice(
   claim last_in(entries, start + count, extent)
     == (last_in(slice, count, extent) else last_in(entries, start, extent))
 
-  if count > 0 {
-    last_in_slice(entries, slice, start, count - 1, extent)
-    unfold last_in(entries, start + count, extent)
-    unfold last_in(slice, count, extent)
-  }
+  if count > 0 { last_in_slice(entries, slice, start, count - 1, extent) }
 }
 
 // The entries in `start..end` that overlap an extent.

@@ -44,7 +44,6 @@ proof fn first_source_is_first_entry(
     == first_in(entries[start..], byte_at(offset))
 
   if start < entries.size {
-    trail.trail_begins(entries, start)
     first_source_is_first_entry(payloads, piece, sources, entries, start + 1, offset)
   }
 }
@@ -66,7 +65,6 @@ proof fn History.first_source_is_origin(
 
   first_source_is_first_entry(@storage.payloads, piece, sources, entries, 0, offset)
   @latest_entry_is_right(piece.region, byte_at(offset), cut)
-  unfold @origin_by(piece.region * region_size + offset, cut)
 }
 
 // Whether the bytes in `start..=last` have the same source.
@@ -97,10 +95,7 @@ proof fn run_goes_on(lanes: u32, source_of: [u16], size: Int, start: Int, at: In
   decreases last
   claim is_run(source_of, size, start, last)
 
-  if max(at, start) < last {
-    run_goes_on(lanes, source_of, size, start, at, last - 1)
-    prove not has_bit32(lanes, last - 1 - at)
-  }
+  if max(at, start) < last { run_goes_on(lanes, source_of, size, start, at, last - 1) }
 }
 
 spec fn is_in_pieces(pieces: [Piece], count: Int, at: Int) -> Bool {
@@ -127,7 +122,6 @@ proof fn History.other_bytes_are_initial(self, span: Span, pieces: [Piece], at: 
   require @are_written_pieces(pieces, span), 0 <= at < span.size
   claim is_in_pieces(pieces, pieces.size, at) or @origin_by(span.address + at, cut) is :initial
 
-  latest_is_nearest(@stores, span.address + at, 1, cut)
   if latest_among(@stores, span.address + at, 1, cut) is some(last) {
     prove last.write.reaches(u64(span.address + at) / region_size)
   }

@@ -23,9 +23,6 @@ proof fn History.watch_is_right(self, piece: Piece, value: [u8], cut: Stamp) {
   } by {
     @byte_is_held(piece.region, piece.extent.first + i, cut)
   }
-
-  unfold watch.bytes(watch.position(cut))
-  unfold @initial_bytes(piece)
 }
 
 spec fn History.are_changes(

@@ -133,7 +133,6 @@ proof fn last_entry_is_last_store(
 
   if stores.last() is some(last) {
     if last.write.reaches(number) {
-      prove entries[..count][..count - 1] == entries[..count - 1]
       last_entry_is_last_store(
         payloads,
         number,
@@ -143,9 +142,6 @@ proof fn last_entry_is_last_store(
         part,
         cut,
       )
-      cut_divides(payloads, entries, cut)
-      unfold stands_for(payloads, number, entries[count - 1], last)
-      unfold last_in(entries, count, part)
     } else {
       last_entry_is_last_store(
         payloads,
@@ -204,7 +200,6 @@ proof fn History.last_entry_is_nearest(self, piece: Piece, cut: Stamp, found: Wr
   claim @is_nearest(found, start_of(piece), piece.extent.size(), cut, :backward)
 
   @latest_entry_is_right(piece.region, piece.extent, cut)
-  prove found == latest_among(@stores, start_of(piece), piece.extent.size(), cut)?.write
   latest_is_nearest(@stores, start_of(piece), piece.extent.size(), cut)
 }
 
@@ -238,10 +233,6 @@ proof fn History.nearest_of_pieces(
 
   claim @is_nearest(nearest, span.address, span.size, cut, direction)
 
-  prove every i, piece in pieces {
-    is_nearest_among(finds[i], @stores, start_of(piece), piece.extent.size(), cut, direction)
-  }
-
   prove every at, store in @stores {
     if store.write.is_wanted(span.address, span.size, cut, direction) {
       nearest is some(write) and not is_nearer(store.write, write, direction)
@@ -253,20 +244,6 @@ proof fn History.nearest_of_pieces(
 
 spec fn is_cut_for(cut: Stamp, at: When) -> Bool {
   every write: Write { write.stamp().is_before(cut) == write.is_done_by(at) }
-}
-
-proof fn History.nearest_is_last(
-  self,
-  address: Int,
-  size: Int,
-  at: When,
-  cut: Stamp,
-  found: Write?,
-) {
-  require is_cut_for(cut, at), @is_nearest(found, address, size, cut, :backward)
-  claim found == @last_store(address, size, at)?.write
-
-  unfold @is_nearest(found, address, size, cut, :backward)
 }
 
 spec fn History.held(self, address: Int, cut: Stamp) -> u8 {
@@ -281,7 +258,6 @@ proof fn History.byte_is_held(self, number: u64, offset: Offset, cut: Stamp) {
       else @initial_byte(address))
 
   @latest_entry_is_right(number, byte_at(offset), cut)
-  unfold @held(address, cut)
 }
 
 proof fn History.cut_gives_same_store(self, address: Int, at: When, cut: Stamp) {

@@ -68,31 +68,10 @@ spec fn is_filed_below(
     }
 }
 
-proof fn one_more_store(
-  payloads: Payloads,
-  number: u64,
-  entries: [Entry],
-  earlier: [Recorded],
-  store: Recorded,
-) {
-  claim if not store.write.reaches(number) {
-    stand_for(payloads, number, entries, earlier + [store])
-      == stand_for(payloads, number, entries, earlier)
-  }
-}
-
 proof fn begin_filing(regions: Regions, storage: Storage, earlier: [Recorded], store: Recorded) {
   require is_index_of(regions, storage, earlier),
     are_recorded_before(earlier, store.write.step, store.write.order)
   claim is_filed_below(regions, storage, earlier, store, store.write.address / region_size)
-
-  prove every number: u64 {
-    if number < store.write.address / region_size {
-      stand_for(storage.payloads, number, regions.entries(number), earlier + [store])
-    }
-  } by {
-    one_more_store(storage.payloads, number, regions.entries(number), earlier, store)
-  }
 }
 
 proof fn end_filing(
@@ -105,13 +84,6 @@ proof fn end_filing(
   require is_filed_below(regions, storage, earlier, store, end)
   require store.write.size == 0 or store.write.address + store.write.size <= end * region_size
   claim is_index_of(regions, storage, earlier + [store])
-
-  unfold is_filed_below(regions, storage, earlier, store, end)
-  prove every number: u64 {
-    stand_for(storage.payloads, number, regions.entries(number), earlier + [store])
-  } by {
-    one_more_store(storage.payloads, number, regions.entries(number), earlier, store)
-  }
 }
 
 proof fn still_stand_for(
@@ -127,9 +99,7 @@ proof fn still_stand_for(
 
   if stores.last() is some(store) {
     if store.write.reaches(number) {
-      unfold stands_for(before, number, entries[entries.size - 1], store)
       meaning_stays(before, after, entries[entries.size - 1])
-      prove stands_for(after, number, entries[entries.size - 1], store)
       still_stand_for(before, after, number, entries[..entries.size - 1], stores[..stores.size - 1])
     } else {
       still_stand_for(before, after, number, entries, stores[..stores.size - 1])
@@ -148,7 +118,6 @@ proof fn filing_goes_on(
   require is_filed_below(regions, before, earlier, store, end), after.only_adds_payloads_to(before)
   claim is_filed_below(regions, after, earlier, store, end)
 
-  unfold is_filed_below(regions, before, earlier, store, end)
   regions.stay_in(before, after)
   prove every number: u64 {
     stand_for(
@@ -204,11 +173,7 @@ proof fn entry_is_next(
   claim are_in_order(storage.payloads, regions.entries(number) + [entry])
   claim stand_for(storage.payloads, number, regions.entries(number) + [entry], earlier + [store])
 
-  unfold is_filed_below(regions, storage, earlier, store, number)
-  unfold stands_for(storage.payloads, number, entry, store)
   each_entry_has_a_store(storage.payloads, number, regions.entries(number), earlier)
-  prove every other in regions.entries(number) { precedes(storage.payloads, other, entry) }
-  unfold are_in_order(storage.payloads, regions.entries(number))
 }
 
 spec fn are_in_time_order(stores: [Recorded]) -> Bool {

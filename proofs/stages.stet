@@ -105,9 +105,6 @@ proof fn History.stages_follow_plan(
   (watch, plan) = (@watch(piece, value), @plan(piece, value, cuts))
   from = watch.position(starts[0])
   times = cuts.map(cut => max(watch.position(cut), from))
-  prove every j in 0..times.size {
-    every i in 0..=j { from <= times[i] <= times[j] <= watch.entries.size }
-  }
 
   prove every i, start in plan.starts { start == watch.flips(from, times[i]).size }
   prove every j in 0..times.size {
@@ -202,23 +199,11 @@ proof fn cut_divides_flips(watch: Watch, start: Int, end: Int, cut: Stamp) {
 
   claim count <= watch.flips(start, end).size
     and watch.holds(time) == ((count + Int(watch.holds(start))) % 2 == 1)
-
-  cut_divides(watch.payloads, watch.entries, cut)
-  watch.flips_split(start, time, end)
-  flips_are_entries(watch, start, time)
-  flips_are_entries(watch, time, end)
-  flips_alternate(watch, start, time)
 }
 
 proof fn later_cut_has_more(watch: Watch, one: Stamp, other: Stamp) {
   require are_in_order(watch.payloads, watch.entries)
   claim other.is_before(one) or watch.position(one) <= watch.position(other)
-
-  cut_divides(watch.payloads, watch.entries, one)
-  cut_divides(watch.payloads, watch.entries, other)
-  if watch.entries.get(watch.position(other)) is some(entry) {
-    prove not is_before_cut(watch.payloads, entry, other)
-  }
 }
 
 proof fn History.periods_cover(
@@ -244,12 +229,8 @@ proof fn History.periods_cover(
   (first, total) = (Int(watch.holds(from)), watch.flips(from, to).size)
   passed = watch.flips(from, time).size + first
   cut_divides_flips(watch, from, to, cut)
-  later_cut_has_more(watch, start, cut)
   later_cut_has_more(watch, cut, start)
-  later_cut_has_more(watch, end, cut)
-  later_cut_has_more(watch, cut, end)
   @watch_is_right(piece, value, cut)
-  prove watch.holds(watch.position(cut)) == @holds_by(start_of(piece), value, cut)
   prove watch.flips(from, to) == watch.flips(from, watch.position(end))
   prove every at, period in closed {
     period.has_begun(cut) == if 2 * at < first { outer.has_begun(cut) } else { 2 * at < passed }
@@ -261,12 +242,6 @@ proof fn History.periods_cover(
   }
 
   if outer.has_cut(cut) and passed % 2 == 1 { prove closed[passed / 2].has_cut(cut) }
-}
-
-proof fn covers_join(some_periods: [Period], others: [Period]) {
-  claim every cut: Stamp {
-    cover(some_periods + others, cut) == (cover(some_periods, cut) or cover(others, cut))
-  }
 }
 
 // How many of a span's bytes are in its first pieces.
@@ -307,8 +282,6 @@ proof fn History.cuts_give_same_periods(
         == every i, byte in value { @byte_held(address + i, at) == byte }
     }
   } by {
-    prove is_in_window(cut_at(at), cut_at(since), cut_at(until))
-    prove cover(periods, cut_at(at)) == any period in periods { period.has(at) }
     @cuts_give_same_value(address, value, at)
   }
 }

@@ -156,7 +156,6 @@ proof fn found_entries_are_stores(
 
   if stores.last() is some(last) {
     if last.write.reaches(piece.region) {
-      prove entries[..count][..count - 1] == entries[..count - 1]
       found_entries_are_stores(
         payloads,
         piece,
@@ -166,7 +165,6 @@ proof fn found_entries_are_stores(
         since,
         until,
       )
-      cut_divides(payloads, entries, since)
       cut_divides(payloads, entries, until)
       unfold stands_for(payloads, piece.region, entries[count - 1], last)
     } else {
@@ -209,15 +207,7 @@ proof fn History.nearest_is_first(
   claim @is_nearest(found, address, size, cut, :forward)
     == (found == writes_among(@stores, address, size, cut, end).first())
 
-  writes = writes_among(@stores, address, size, cut, end)
   writes_are_those_recorded(@stores, address, size, cut, end)
-  prove every store in @stores {
-    if store.write.is_wanted(address, size, cut, :forward) { writes.has(store.write) }
-  }
-
-  prove writes.size == 0 or writes.has(writes[0])
-  prove is_nearest_among(writes.first(), @stores, address, size, cut, :forward)
-  unfold @is_nearest(found, address, size, cut, :forward)
 }
 
 proof fn History.first_entry_is_nearest(self, piece: Piece, cut: Stamp, end: Stamp, found: Write?) {
@@ -315,9 +305,5 @@ proof fn History.gathering_ends(
     prove write.reaches(max(write.address, span.address) / region_size)
   }
 
-  prove every write: Write { sorted.has(write) == writes.has(write) }
-  prove has_no_repeats(sorted)
-  prove every write in sorted { is_recorded(@stores, write) }
-  prove are_rising(sorted)
   same_members_sorted(sorted, writes, Write.is_before)
 }

@@ -34,14 +34,7 @@ proof fn ones_of_word(set: ByteSet, number: Int, k: Int) {
   claim set.count_below(64 * number + k) + ones(set.words[number] >> k)
     == set.count_below(64 * number + 64)
 
-  one_bit(set.words[number], k)
   if k < 63 { ones_of_word(set, number, k + 1) }
-}
-
-proof fn one_bit(word: u64, k: Int) {
-  require 0 <= k < 64
-  claim ones(word >> k)
-    == Int(has_bit(word, k)) + (if k < 63 { ones(word >> (k + 1)) } else { 0 }) by bits
 }
 
 proof fn ones_are_counted(set: ByteSet, count: Int) {

@@ -219,16 +219,6 @@ proof fn Watch.entry_is_applied(self, time: Int) {
   }
 
   claim @entries[time].shape.overlaps(@extent) or @bytes(time + 1) == @bytes(time)
-
-  prove every at in 0..@extent.size() {
-    @byte(time + 1, at)
-      == (byte_from(@payloads, @entries[time], @extent.first + at) else @byte(time, at))
-  } by {
-    unfold last_in(@entries, time + 1, byte_at(@extent.first + at))
-  }
-
-  unfold @bytes(time)
-  unfold @bytes(time + 1)
 }
 
 proof fn Watch.stays_quiet(self, from: Int, start: Int, end: Int) {
@@ -259,11 +249,8 @@ proof fn Watch.no_writes_same_state(self, at: Int, from: Int, low: Int, high: In
   spec end = clamped(at + batch_size, low, high)
   claim @bytes(end) == @bytes(start) and @flips(from, end) == @flips(from, start)
 
-  prove every i in start..end { not @entries[i].shape.overlaps(@extent) } by {
-    prove not has_bit32(0, i - at)
-  }
+  prove every i in start..end { not @entries[i].shape.overlaps(@extent) }
 
-  trail.none_overlap(@entries, start, end, @extent)
   @stays_quiet(from, start, end)
 }
 
@@ -274,8 +261,6 @@ proof fn Watch.replay_skips_others(self, lanes: u32, at: Int, low: Int, high: In
   prove every k in 0..batch_size {
     has_bit32(lanes, k)
       or @bytes(clamped(at + k + 1, low, high)) == @bytes(clamped(at + k, low, high))
-  } by {
-    if low <= at + k < high { @entry_is_applied(at + k) }
   }
 }
 
@@ -288,7 +273,6 @@ proof fn Watch.replay_is_of(self, batch: Batch, lanes: u32, at: Int, low: Int, h
   claim @replay(at, low, high).is_of(@payloads, batch, lanes)
 
   @replay_skips_others(lanes, at, low, high)
-  prove every entry in @entries { is_kept(@payloads, entry) }
   prove every k in 0..batch_size {
     if has_bit32(lanes, k) {
       is_applied(@payloads, @extent, @bytes(at + k), @entries[at + k], @bytes(at + k + 1))
@@ -318,7 +302,6 @@ proof fn Watch.flips_are_picked(self, lanes: u32, at: Int, low: Int, high: Int, 
       clamped(at + k + 1, low, high),
       clamped(at + batch_size, low, high),
     )
-    unfold @flips(clamped(at + k, low, high), clamped(at + k + 1, low, high)) 2
   }
 }
 
@@ -350,7 +333,6 @@ proof fn Watch.choice_is_added(
 
   @flips_are_picked(choice.lanes, at, low, high, 0)
   @flips_split(from, clamped(at, low, high), clamped(at + batch_size, low, high))
-  unfold are_choices_of(choices, @flips(from, clamped(at, low, high)), @entries, layout)
   prove layout.has(choice)
   gap_is_not_picked(@entries, at, 0, 0, batch_size)
 }
@@ -383,11 +365,6 @@ proof fn Timeline.first_stamp_is_at_start(self, number: Size) {
   claim @position(@first_stamp(number)) == @start_of(number)
 
   @chunk_is_filed(number)
-  @first_stamp_divides(number, @first_stamp(number))
-  cut_divides(@storage.payloads, @entries, @first_stamp(number))
-  unfold are_in_order(@storage.payloads, @entries)
-  prove @start_of(number) == 0
-    or is_before_cut(@storage.payloads, @entries[@start_of(number) - 1], @first_stamp(number))
 }
 
 proof fn Timeline.lanes_are_writes(

@@ -29,8 +29,6 @@ pub proof fn lowest_is_one_lane(lanes: u32) {
   } by bits
 
   claim every k in 0..32 { k >= lanes.trailing_zeros() or not has_bit32(lanes, k) } by bits
-
-  prove (lanes & (lanes - 1)).count_ones() == lanes.count_ones() - 1 by bits
 }
 
 proof fn same_lanes_pick_alike(entries: [Entry], at: Int, one: u32, other: u32, start: Int) {
@@ -50,7 +48,6 @@ proof fn lowest_is_picked_first(entries: [Entry], at: Int, lanes: u32) {
   claim picked(entries, at, lanes, 0)
     == [entries[at + lanes.trailing_zeros()]] + picked(entries, at, lanes & (lanes - 1), 0)
 
-  lowest_is_one_lane(lanes)
   gap_is_not_picked(entries, at, lanes, 0, lanes.trailing_zeros())
   gap_is_not_picked(entries, at, lanes & (lanes - 1), 0, lanes.trailing_zeros() + 1)
   same_lanes_pick_alike(entries, at, lanes, lanes & (lanes - 1), lanes.trailing_zeros() + 1)
@@ -61,12 +58,8 @@ proof fn lanes_are_counted(entries: [Entry], at: Int, lanes: u32) {
   decreases lane_count(lanes)
   claim picked(entries, at, lanes, 0).size == lane_count(lanes)
 
-  if lanes == 0 {
-    gap_is_not_picked(entries, at, 0, 0, batch_size)
-    return
-  }
+  if lanes == 0 { return }
 
-  lowest_is_one_lane(lanes)
   lowest_is_picked_first(entries, at, lanes)
   lanes_are_counted(entries, at, lanes & (lanes - 1))
 }
@@ -85,9 +78,7 @@ proof fn picked_are_next(
   decreases lane_count(lanes)
   claim are_next(batch, lanes, wanted, done.size)
 
-  unfold are_next(batch, lanes, wanted, done.size)
   if lanes == 0 { return }
-  lowest_is_one_lane(lanes)
   lowest_is_picked_first(entries, at, lanes)
   picked_are_next(
     batch,
@@ -134,9 +125,7 @@ pub proof fn choices_are_counted(
   claim wanted.size == choice_count(choices)
   claim entries.size > 0 or wanted.size == 0
 
-  unfold are_choices_of(choices, wanted, entries, layout)
   chosen_are_counted(entries, layout, choices)
-  if choices.size > 0 { lowest_is_one_lane(choices[0].lanes) }
 }
 
 proof fn Timeline.choice_is_in_chunk(self, choices: [Choice], i: Int, wanted: [Entry]) {
@@ -145,9 +134,6 @@ proof fn Timeline.choice_is_in_chunk(self, choices: [Choice], i: Int, wanted: [E
     and choices[i].start % batch_size == 0
     and choices[i].lanes != 0
   claim @start_of(choices[i].chunk) + choices[i].start < @start_of(choices[i].chunk + 1)
-
-  unfold are_choices_of(choices, wanted, @entries, @layout())
-  lowest_is_one_lane(choices[i].lanes)
 }
 
 proof fn Timeline.choice_is_next(
@@ -162,10 +148,8 @@ proof fn Timeline.choice_is_next(
   require @is_chunk(choices[i].chunk, chunk), batch.is_at(chunk.entries(), choices[i].start)
   claim are_next(batch, choices[i].lanes, wanted, choice_count(choices[..i]))
 
-  unfold are_choices_of(choices, wanted, @entries, @layout())
   first_choices_come_first(@entries, @layout(), choices, i + 1)
   chosen_are_counted(@entries, @layout(), choices[..i])
-  prove choices[..i + 1][..i] == choices[..i]
   picked_are_next(
     batch,
     @entries,

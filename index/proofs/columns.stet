@@ -100,10 +100,7 @@ spec fn has_item(bytes: [u8], at: Int, width: Width, item: u64) -> Bool {
 
 proof fn column_has_item(items: [u64], width: Width, k: Lane) {
   require items.size == batch_size
-  claim has_item(column_of(items, width), k * width, width, items[k]) by {
-    unfold column_of(items, width)
-    cases width
-  }
+  claim has_item(column_of(items, width), k * width, width, items[k])
 }
 
 spec fn differs_within(one: u64, other: u64, bits: u64) -> Bool { (one ^ other) & ~bits == 0 }
@@ -135,15 +132,6 @@ spec fn Header.matches(self, bytes: [u8]) -> Bool {
   @is_valid() and every i in 0..min(bytes.size, all.size) { bytes[i] == all[i] }
 }
 
-proof fn Header.is_read_from(self, arena: Arena) {
-  require @is_in(arena)
-  claim arena.at(@position).size > 0 and @matches(arena.at(@position))
-
-  prove @is_valid() and @encoded(@entries.size).size > 0
-
-  arena.reads_back(@position)
-}
-
 proof fn Header.has_batch(self, count: Int, start: Int) {
   require @is_valid(),
     0 <= start < count <= @entries.size,
@@ -162,13 +150,12 @@ proof fn item_reads_back(bytes: [u8], at: Size, width: Width, item: u64) {
   require has_item(bytes, at, width, item), at + 8 <= bytes.size
   claim bytes.load_le64(at) & low_bytes[width] == item & low_bytes[width]
 
-  loaded_word_has_bytes(bytes, at)
   same_low_bytes(bytes.load_le64(at), item, width)
 }
 
 proof fn same_low_bytes(one: u64, other: u64, width: Width) {
   require every k in 0..8 { k >= width or byte_of(one, k) == byte_of(other, k) }
-  claim one & low_bytes[width] == other & low_bytes[width] by { cases width }
+  claim one & low_bytes[width] == other & low_bytes[width]
 }
 
 // An item of a column, as a batch reads it.
@@ -183,7 +170,6 @@ proof fn column_reads_back(bytes: [u8], column: Size, items: [u64], width: Width
   require appears_at(bytes, column_of(items, width), column)
   claim item_at(bytes, column, width, k) == items[k] & low_bytes[width]
 
-  column_has_item(items, width, k)
   item_reads_back(bytes, column + k * width, width, items[k])
 }
 
@@ -207,12 +193,12 @@ spec fn Header.has_lane(self, bytes: [u8], k: Int, entry: Entry) -> Bool {
 
 proof fn Header.splits_into_columns(self, bytes: [u8], batch: [Entry]) {
   require appears_at(bytes, @columns(batch), 0)
-  claim @has_columns(bytes, batch) by { unfold @columns(batch) }
+  claim @has_columns(bytes, batch)
 }
 
 proof fn small_number_is_kept(number: u64, width: Width) {
   require number <= low_bytes[width]
-  claim number & low_bytes[width] == number by { cases width }
+  claim number & low_bytes[width] == number
 }
 
 proof fn Header.lane_reads_back(self, bytes: [u8], batch: [Entry], k: Lane) {
@@ -220,14 +206,9 @@ proof fn Header.lane_reads_back(self, bytes: [u8], batch: [Entry], k: Lane) {
   require @fits(batch[k]), @widths.suit(@base.shape)
   claim @has_lane(bytes, k, batch[k])
 
-  column_reads_back(bytes, 0, @firsts(batch), @widths.first, k)
   column_reads_back(bytes, @widths.lengths_at(), lengths_of(batch), @widths.length, k)
-  column_reads_back(bytes, @widths.steps_at(), @steps(batch), @widths.step, k)
-  column_reads_back(bytes, @widths.writers_at(), writers_of(batch), @widths.writer, k)
-  column_reads_back(bytes, @widths.values_at(), values_of(batch), @widths.value, k)
   column_reads_back(bytes, @widths.tags_at(), tags_of(batch), @widths.tag, k)
   small_number_is_kept(@steps(batch)[k], @widths.step)
-  unfold @has_lane(bytes, k, batch[k])
 }
 
 proof fn Header.batch_reads_back(self, all: [u8], start: Index, bytes: [u8]) {
@@ -237,7 +218,6 @@ proof fn Header.batch_reads_back(self, all: [u8], start: Index, bytes: [u8]) {
 
   batch = @entries[start..start + batch_size]
   @has_batch(@entries.size, start)
-  unfold @matches(all)
   @splits_into_columns(bytes, batch)
   prove every k in 0..batch_size { @has_lane(bytes, k, @entries[start + k]) } by {
     @lane_reads_back(bytes, batch, k)
@@ -255,7 +235,6 @@ proof fn Header.shape_reads_back(self, bytes: [u8], k: Lane, entry: Entry) {
   claim @widths.length != 0 or item_at(bytes, @widths.lengths_at(), @widths.length, k) == 0
   claim @widths.tag != 0 or item_at(bytes, @widths.tags_at(), @widths.tag, k) == 0
 
-  unfold @has_lane(bytes, k, entry)
   fields_join(
     entry.shape.bits,
     low_bytes[@widths.first],
@@ -305,8 +284,6 @@ proof fn Header.extent_reads_back(self, bytes: [u8], k: Lane, entry: Entry) {
       if @widths.length == 0 { 0 } else { bytes[batch_size + k] },
     )
   }
-
-  cases @widths.first, @widths.length
 }
 
 proof fn narrow_shape(
@@ -331,9 +308,6 @@ proof fn narrow_items(bytes: [u8], column: Size, k: Lane) {
   require bytes.size == slack, column <= 256
   claim item_at(bytes, column, 1, k) == bytes[column + k]
   claim item_at(bytes, column, 2, k) == bytes.load_le16(column + 2 * k)
-
-  loaded_word_has_bytes(bytes, column + k)
-  loaded_word_has_bytes(bytes, column + 2 * k)
 }
 
 // Whether a backward search that began at `end` has accounted for the entries from `rest` on.
@@ -402,10 +376,7 @@ proof fn Chunk.gap_is_skipped(
   decreases to
   claim overlapping(@entries(), start, to, extent) == overlapping(@entries(), start, from, extent)
 
-  if from < to {
-    @gap_is_skipped(lanes, at, start, from, to - 1, end, extent)
-    prove not has_bit32(lanes, to - 1 - at)
-  }
+  if from < to { @gap_is_skipped(lanes, at, start, from, to - 1, end, extent) }
 }
 
 proof fn Batch.tags_are_alike(self) {
@@ -424,5 +395,5 @@ proof fn Header.tag_is_in_base(self, entry: Entry) {
   require @fits(entry), @widths.suit(@base.shape), @widths.tag == 0
   claim entry.shape.tag() == @base.shape.tag()
 
-  prove @widths.shape_mask() >> 32 == 0 by { cases @widths.first, @widths.length }
+  prove @widths.shape_mask() >> 32 == 0
 }

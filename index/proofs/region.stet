@@ -121,9 +121,6 @@ pub proof fn Region.starts_empty(self, first: Stamp, all: [Entry], storage: Stor
     first.step <= all[0].step,
     are_in_order(storage.payloads, all)
   claim @has_filed(all, storage) and @count() == 0
-
-  prove @summaries.are_in(storage.sets)
-  prove are_packed(@closed[..0], @summaries, all, storage)
 }
 
 proof fn Closed.stays_packed(
@@ -139,9 +136,6 @@ proof fn Closed.stays_packed(
     later.extends(earlier, region)
   claim @is_packed(number, all, later)
 
-  unfold @is_packed(number, all, earlier)
-  unfold @is_packed(number, all, later)
-  @header.stays_in(earlier.chunks, later.chunks)
   order_stays(earlier.payloads, later.payloads, all)
 }
 
@@ -159,8 +153,6 @@ proof fn packed_chunks_stay(
   claim are_packed(chunks, summaries, all, later)
 
   unfold are_packed(chunks, summaries, all, earlier)
-  unfold are_packed(chunks, summaries, all, later)
-  summaries.stay_in(earlier.sets, later.sets, region)
   prove every number, closed in chunks { closed.is_packed(number, all, later) } by {
     closed.stays_packed(number, all, earlier, later, region)
   }
@@ -171,8 +163,6 @@ pub proof fn Region.stays_filed(self, all: [Entry], earlier: Storage, later: Sto
   require @is_start_of(all, earlier), later.extends(earlier, other), other != @number
   claim @is_start_of(all, later)
 
-  unfold @has_filed(all, earlier)
-  unfold @has_filed(all, later)
   order_stays(earlier.payloads, later.payloads, all)
   packed_chunks_stay(@closed[..@packed_count()], @summaries, all, earlier, later, other)
 }
@@ -180,15 +170,4 @@ pub proof fn Region.stays_filed(self, all: [Entry], earlier: Storage, later: Sto
 pub proof fn Region.awaits(self, all: [Entry], entry: Entry, storage: Storage) {
   require @is_start_of(all, storage), are_in_order(storage.payloads, all + [entry])
   claim @is_start_of(all + [entry], storage)
-
-  chunks = @closed[..@packed_count()]
-  unfold @has_filed(all, storage)
-  unfold @has_filed(all + [entry], storage)
-  unfold are_packed(chunks, @summaries, all, storage)
-  prove every number, closed in chunks { closed.is_packed(number, all + [entry], storage) } by {
-    unfold closed.is_packed(number, all, storage)
-    unfold closed.is_packed(number, all + [entry], storage)
-  }
-
-  prove are_packed(chunks, @summaries, all + [entry], storage)
 }

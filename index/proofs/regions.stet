@@ -60,15 +60,6 @@ proof fn table_takes(slots: [u32], bits: Int, numbers: [u64], later: [u64], coun
   require count < later.size <= vacant, 0 <= slot < slots.size, slots[slot] == vacant
   require is_reached(slots, hash(later[count], bits), slot)
   claim is_table(slots.with_item_at(slot, u32(count)), bits, later, count + 1)
-
-  filled = slots.with_item_at(slot, u32(count))
-  unfold is_table(slots, bits, numbers, count)
-  prove filled[slot] == count and is_reached(filled, hash(later[count], bits), slot)
-  prove every position in 0..count { is_found(filled, hash(later[position], bits), position) } by {
-    prove is_found(slots, hash(numbers[position], bits), position)
-  }
-
-  unfold is_table(filled, bits, later, count + 1)
 }
 
 // A region's entries in `start..end` of the queue.
@@ -198,7 +189,6 @@ proof fn still_lacks_only(
     other != region.number
   claim lacks_only(region, rest, all, after)
 
-  unfold lacks_only(region, rest, all, before)
   region.stays_filed(all, before, after, other)
 }
 
@@ -212,12 +202,6 @@ proof fn Regions.busy_region_awaits(self, number: u64, entry: Entry, storage: St
     and region.is_start_of(@entries(number) + [entry], storage)
     and region.count() == @entries(number).size
   claim @waiting_from(0, number) == []
-
-  unfold @are_in(storage)
-  busy = @all[@busy[hash(number, busy_bits)].position]
-  prove @waiting_from(0, number) == []
-  unfold lacks_only(busy, @waiting_from(0, number), @entries(number), storage)
-  busy.awaits(@entries(number), entry, storage)
 }
 
 proof fn Regions.add_to_busy(
@@ -235,13 +219,11 @@ proof fn Regions.add_to_busy(
   claim later.are_in(after)
 
   @busy_region_awaits(number, entry, before)
-  unfold @are_in(before)
   prove later.numbers() == @numbers()
   prove every at, region in later.all {
     lacks_only(region, later.waiting_from(0, region.number), later.entries(region.number), after)
   } by {
     if at != @busy[hash(number, busy_bits)].position {
-      prove @numbers()[at] != number
       still_lacks_only(
         region,
         @waiting_from(0, region.number),
@@ -252,8 +234,6 @@ proof fn Regions.add_to_busy(
       )
     }
   }
-
-  prove later.is_consistent(after)
 }
 
 proof fn Regions.add_to_queue(self, later: Regions, number: u64, entry: Entry, storage: Storage) {
@@ -265,7 +245,6 @@ proof fn Regions.add_to_queue(self, later: Regions, number: u64, entry: Entry, s
     later.queued == @queued + [number]
   claim later.is_consistent(storage) and later.are_in(storage)
 
-  unfold @are_in(storage)
   prove every other: u64 {
     later.waiting_from(0, other)
       == @waiting_from(0, other) + if other == number { [entry] } else { [] }
@@ -276,11 +255,8 @@ proof fn Regions.add_to_queue(self, later: Regions, number: u64, entry: Entry, s
   prove every region in @all {
     lacks_only(region, later.waiting_from(0, region.number), later.entries(region.number), storage)
   } by {
-    unfold lacks_only(region, @waiting_from(0, region.number), @entries(region.number), storage)
     if region.number == number { region.awaits(@entries(number), entry, storage) }
   }
-
-  prove later.is_consistent(storage)
 }
 
 proof fn Regions.add_region(self, later: Regions, at: Int, first: Stamp, storage: Storage) {
@@ -298,10 +274,7 @@ proof fn Regions.add_region(self, later: Regions, at: Int, first: Stamp, storage
   number = @queued[at]
   @none_wait_before(at, number)
   first_waits(@queue, @queued, number, at, @queue.size)
-  prove @entries(number)[0] == @queue[at]
-  unfold are_in_order(storage.payloads, @entries(number))
   later.all[@all.size].starts_empty(first, @entries(number), storage)
-  prove lacks_only(later.all[@all.size], @waiting_from(0, number), @entries(number), storage)
 }
 
 spec fn Regions.is_next(self, done: Int, position: Int, storage: Storage) -> Bool {
@@ -310,18 +283,6 @@ spec fn Regions.is_next(self, done: Int, position: Int, storage: Storage) -> Boo
     and @queue.size == @queued.size
     and @numbers().get(position) == @queued[done]
     and are_distinct(@numbers())
-}
-
-proof fn Regions.next_is_awaited(self, done: Int, position: Int, storage: Storage) {
-  require @is_next(done, position, storage)
-
-  spec all = @entries(@queued[done])
-  claim @all[position].is_start_of(all, storage)
-    and all.get(@all[position].count()) == @queue[done]
-    and all[@all[position].count() + 1..] == @waiting_from(done + 1, @queued[done])
-
-  unfold lacks_only(@all[position], @waiting_from(done, @queued[done]), all, storage)
-  first_waits(@queue, @queued, @queued[done], done, @queue.size)
 }
 
 proof fn Regions.file_next(
@@ -337,12 +298,10 @@ proof fn Regions.file_next(
     identical(later.added, @added)
   claim later.are_filed(done + 1, after)
 
-  @next_is_awaited(done, position, before)
   prove every at, region in later.all {
     lacks_only(region, @waiting_from(done + 1, region.number), @entries(region.number), after)
   } by {
     if at != position {
-      prove @numbers()[at] != @queued[done]
       first_waits(@queue, @queued, region.number, done, @queue.size)
       still_lacks_only(
         region,
@@ -360,7 +319,6 @@ pub proof fn Regions.stay_in(self, before: Storage, after: Storage) {
   require @are_in(before), after.only_adds_payloads_to(before)
   claim @are_in(after)
 
-  unfold @are_in(before)
   prove every number: u64 { are_in_order(after.payloads, @entries(number)) } by {
     order_stays(before.payloads, after.payloads, @entries(number))
   }
@@ -377,8 +335,6 @@ pub proof fn Regions.stay_in(self, before: Storage, after: Storage) {
       none,
     )
   }
-
-  prove @is_consistent(after)
 }
 
 proof fn Regions.search_finds_all(
@@ -400,12 +356,5 @@ proof fn Regions.search_finds_all(
     @entries(number) == []
   } else {
     region.goes_on_with(open, @entries(number), storage)
-  }
-
-  if 0 <= position < @all.size {
-    unfold lacks_only(region, @waiting_from(0, number), @entries(number), storage)
-    region.can_be_searched(@waiting_from(0, number), @entries(number), storage)
-  } else {
-    if @entries(number) != [] { region.stands_in(@entries(number), storage) }
   }
 }

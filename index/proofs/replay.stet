@@ -25,11 +25,7 @@ proof fn Replay.states_follow(self, writes: u32, holding: u32, states: u64, end:
     every k in 0..32 { follows(states, writes, holding, k) }
   claim every k in 0..=end { has_bit(states, k) == (@state(k) == @wanted) }
 
-  if end > 0 {
-    @states_follow(writes, holding, states, end - 1)
-    prove follows(states, writes, holding, end - 1)
-    if not has_bit32(writes, end - 1) { @gap_changes_nothing(writes, end - 1, end) }
-  }
+  if end > 0 { @states_follow(writes, holding, states, end - 1) }
 }
 
 proof fn Replay.gap_changes_nothing(self, lanes: u32, start: Int, end: Int) {
@@ -39,15 +35,10 @@ proof fn Replay.gap_changes_nothing(self, lanes: u32, start: Int, end: Int) {
   decreases end
   claim @state(end) == @state(start)
 
-  if start < end {
-    @gap_changes_nothing(lanes, start, end - 1)
-    unfold @skips_others(lanes)
-  }
+  if start < end { @gap_changes_nothing(lanes, start, end - 1) }
 }
 
 pub proof fn words_compare_as_bytes(one: u64, bytes: [u8], other: u64, other_bytes: [u8]) {
   require is_word(one, bytes), is_word(other, other_bytes), bytes.size == other_bytes.size
   claim (one == other) == (bytes == other_bytes)
-
-  if bytes == other_bytes { same_bytes_are_equal(one, other) }
 }

@@ -30,14 +30,6 @@ spec fn plain_value(payloads: Payloads, entry: Entry) -> u64 {
   if entry.shape.tag() == spilled { field(payloads, entry.value, 0) } else { entry.value }
 }
 
-proof fn word_is_loaded(word: u64, bytes: [u8], at: Size) {
-  require bytes.size == 32, at <= 24, every k in 0..8 { byte_of(word, k) == bytes[at + k] }
-  claim word == bytes.load_le64(at)
-
-  loaded_word_has_bytes(bytes, at)
-  same_bytes_are_equal(word, bytes.load_le64(at))
-}
-
 pub proof fn same_bytes_are_equal(one: u64, other: u64) {
   require every k in 0..8 { byte_of(one, k) == byte_of(other, k) }
   claim one == other
@@ -47,8 +39,6 @@ proof fn value_stays(earlier: Payloads, later: Payloads, value: u64, size: Size)
   require later.extends(earlier), has_value(earlier, value, size)
   claim has_value(later, value, size)
     and value_bytes(later, value, size) == value_bytes(earlier, value, size)
-
-  if size > 8 { later.keeps(earlier, value, size) }
 }
 
 // Adding payloads doesn't change what an entry means.
@@ -57,7 +47,6 @@ pub proof fn meaning_stays(earlier: Payloads, later: Payloads, entry: Entry) {
   claim is_kept(later, entry) and identical(meaning(later, entry), meaning(earlier, entry))
 
   if entry.shape.tag() == spilled { later.keeps(earlier, entry.value, 32) }
-  prove plain_value(later, entry) == plain_value(earlier, entry)
   value_stays(earlier, later, plain_value(earlier, entry), entry.shape.size())
 }
 
@@ -77,7 +66,4 @@ pub proof fn short_value_is_its_bytes(payloads: Payloads, entry: Entry) {
   claim every k in 0..8 {
     byte_of(entry.value, k) == (meaning(payloads, entry).bytes.get(k) else 0)
   }
-
-  unfold is_kept(payloads, entry)
-  unfold meaning(payloads, entry)
 }

@@ -75,6 +75,4 @@ proof fn Summaries.still_cover(self, sets: Sets, later: Summaries, later_sets: S
 pub proof fn Summaries.stay_in(self, earlier: Sets, later: Sets, region: u64?) {
   require @are_in(earlier), later.extends_except(earlier, region)
   claim @are_in(later)
-
-  @still_cover(earlier, self, later)
 }

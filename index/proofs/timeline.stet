@@ -38,9 +38,6 @@ pub proof fn cut_divides(payloads: Payloads, entries: [Entry], cut: Stamp) {
     is_kept(payloads, entry)
       and is_before_cut(payloads, entry, cut) == (i < count_by(payloads, entries, cut))
   }
-
-  unfold are_in_order(payloads, entries)
-  unfold count_by(payloads, entries, cut)
 }
 
 spec fn Timeline.position(self, cut: Stamp) -> Int { count_by(@storage.payloads, @entries, cut) }
@@ -56,8 +53,6 @@ proof fn Timeline.share_divides(self, number: Size, chunk: Chunk, cut: Stamp) {
     is_kept(@storage.payloads, entry)
       and is_before_cut(@storage.payloads, entry, cut) == (i < @share(number, cut))
   }
-
-  cut_divides(@storage.payloads, @entries, cut)
 }
 
 proof fn Timeline.chunk_is_filed(self, number: Size) {
@@ -83,8 +78,6 @@ proof fn Timeline.chunk_is_filed(self, number: Size) {
   claim has_stamp(@storage.payloads, entries[0], @first_stamp(number))
     or (number == 0 and not is_before_cut(@storage.payloads, entries[0], @first_stamp(number)))
 
-  unfold @region.goes_on_with(@open, @entries, @storage)
-  unfold @region.has_filed(@entries, @storage)
   if number < @region.packed_count() {
     unfold are_packed(
       @region.closed[..@region.packed_count()],
@@ -92,7 +85,6 @@ proof fn Timeline.chunk_is_filed(self, number: Size) {
       @entries,
       @storage,
     )
-    unfold @region.closed[number].is_packed(number, @entries, @storage)
   }
 }
 
@@ -107,19 +99,6 @@ proof fn Timeline.first_stamp_divides(self, number: Size, cut: Stamp) {
   claim if cut.step < @region.first_step { @position(cut) == 0 }
 
   @chunk_is_filed(number)
-  cut_divides(@storage.payloads, @entries, cut)
-  prove is_before_cut(@storage.payloads, @entries[@start_of(number)], cut)
-    == (@start_of(number) < @position(cut))
-}
-
-proof fn Timeline.has_summaries(self) {
-  require @is_valid()
-  claim @region.summaries.are_in(@storage.sets)
-    and @region.summaries.chunks.size <= @region.closed.size
-  claim every number, id in @region.summaries.chunks { @region.closed[number].summary == id }
-
-  unfold @region.has_filed(@entries, @storage)
-  unfold are_packed(@region.closed[..@region.packed_count()], @region.summaries, @entries, @storage)
 }
 
 // Whether a set has every byte that the chunks in `start..end` wrote.
@@ -210,8 +189,6 @@ proof fn Timeline.walk_enters(self, number: Size, chunk: Chunk, cut: Stamp) {
   } by {
     trail.last_in_slice(@entries, chunk.entries(), @start_of(number), @share(number, cut), part)
   }
-
-  @share_divides(number, chunk, cut)
 }
 
 pub proof fn Region.can_be_searched(self, rest: [Entry], all: [Entry], storage: Storage) {
@@ -219,17 +196,11 @@ pub proof fn Region.can_be_searched(self, rest: [Entry], all: [Entry], storage: 
   claim @settled <= @unpacked.size
     and @goes_on_with(@open() + rest, all, storage)
     and @open() + rest != []
-
-  unfold @has_filed(all, storage)
 }
 
 pub proof fn Region.stands_in(self, all: [Entry], storage: Storage) {
   require @is_new(Stamp { step: 0, order: 0 }), all.size > 0, are_in_order(storage.payloads, all)
   claim @goes_on_with(all, all, storage)
-
-  unfold are_in_order(storage.payloads, all)
-  @starts_empty(Stamp { step: 0, order: 0 }, all, storage)
-  unfold @has_filed(all, storage)
 }
 
 // Where a chunk begins, or the nearer of two cuts if it begins outside them.
@@ -372,10 +343,6 @@ proof fn Timeline.walk_leaves(
   @chunk_is_filed(number)
   prove every offset: Offset {
     if extent.has(offset) { @is_walked(seen, number, byte_at(offset), cut) }
-  } by {
-    trail.misses_are_skipped(chunk.entries(), 0, @share(number, cut), byte_at(offset))
-    prove first_in(seen, byte_at(offset))
-      == newest(earlier, chunk.entries(), @share(number, cut), byte_at(offset))
   }
 }
 
