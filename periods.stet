@@ -195,6 +195,7 @@ simd fn History.describe_changes(
   filling.earlier_end
 }
 
+// Does the same for the changes in one batch.
 inline fn History.describe_batch(
   self,
   piece: Piece,

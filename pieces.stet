@@ -215,6 +215,7 @@ inline fn History.overlay(
   }
 }
 
+// Lists the origins of a short span from start to end.
 inline fn History.few_origins(self, span: Span, cut: Stamp) -> List<Origin> {
   claim result.size == span.size
     and every i, origin in result { origin == @origin_by(span.address + i, cut) }
@@ -248,6 +249,7 @@ inline fn push_copies(edit origins: List<Origin>, count: Size, origin: Origin) {
   origins.truncate(end)
 }
 
+// Fills in just the written parts of a long one.
 inline fn History.many_origins(self, span: Span, cut: Stamp) -> List<Origin> {
   claim result.size == span.size
     and every i, origin in result { origin == @origin_by(span.address + i, cut) }

@@ -6,18 +6,22 @@
 
 pub module
 
+part terms
 part pieces
 part periods
 part proofs/recording
 part proofs/queries
 part proofs/writes
 part proofs/origins
-part proofs/periods, proofs/stages
+part proofs/periods
+part proofs/stages
 
 import masks
 import parallel
 import ./index/chunk { Batch, Entry, Lane, bits_between, take_lowest }
 import ./index/image { Image }
+import ./index/partial_word { PartialWord }
+import ./index/payloads { Payloads }
 import ./index/region {
   Choice, Watch, are_choices_of, are_next, choice_count, lane_count, count_by, cut_divides,
 }
@@ -28,8 +32,6 @@ import ./index/storage {
   Contents, Stamp, Storage, are_in_order, byte_from, is_before_cut, is_kept, is_part_of, meaning,
   meaning_stays, precedes, simple_shape,
 }
-import ./index/partial_word { PartialWord }
-import ./index/payloads { Payloads }
 import ./index/trail { Count, Trail, byte_at, empty_trail, first_in, last_in }
 
 // The machine's clock, such as a count of instructions. A step may make any number of stores.
@@ -41,12 +43,6 @@ pub type Width = Int where 1 <= it <= 8
 // Bytes that were in memory before the run.
 pub data Segment { address: u64, bytes: List<u8> }
 
-// The byte of the last segment that has an address, or else `fill`.
-pub spec fn byte_in(segments: [Segment], fill: u8, address: u64) -> u8 {
-  last = segments.last() else return fill
-  last.bytes.get(address - last.address) else byte_in(segments[..segments.size - 1], fill, address)
-}
-
 // A store that a query found. `order` counts the stores that its step had already made. The address
 // and the size are those of the whole store, even if the query asked about only some of its bytes.
 pub data Write { step: Step, order: Size, writer: u64, address: u64, size: Size }
@@ -57,38 +53,9 @@ pub type Origin = initial | written(Write)
 // A moment between two stores. `:end` is after all that have been recorded so far.
 pub type When = start | before_step(Int) | after_step(Int) | before(Write) | after(Write) | end
 
-// Whether a store had been made by a moment.
-pub spec fn Write.is_done_by(self, moment: When) -> Bool {
-  match moment {
-    :start => false
-    :before_step(step) => @step < step
-    :after_step(step) => @step <= step
-    :before(other) => @step < other.step or (@step == other.step and @order < other.order)
-    :after(other) => @step < other.step or (@step == other.step and @order <= other.order)
-    :end => true
-  }
-}
-
-// Whether a store wrote any byte of a range.
-pub spec fn Write.touches(self, address: Int, size: Int) -> Bool {
-  @size > 0 and size > 0 and @address < address + size and address < @address + @size
-}
-
-spec fn Write.stamp(self) -> Stamp { Stamp { step: @step, order: @order } }
-
 // An unbroken time for which memory held a value. `began_by` is none if it already held it where
 // the search began, and `ended_by` is none if it still held it where the search ended.
 pub data Period { began_by: Write?, ended_by: Write? }
-
-pub spec fn Period.has(self, moment: When) -> Bool {
-  not (@began_by is some(first) and not first.is_done_by(moment))
-    and not (@ended_by is some(last) and last.is_done_by(moment))
-}
-
-// Whether a moment is from `since` to `until` by the machine's clock.
-pub spec fn is_during(moment: When, since: When, until: When) -> Bool {
-  is_in_window(stamp_at(moment), stamp_at(since), stamp_at(until))
-}
 
 // A range of bytes goes past the last 64-bit address.
 pub data PastEnd { address: u64, size: Size }
@@ -129,79 +96,11 @@ pub type History {
   // Every store that was recorded, for claims to refer to. It takes no memory.
   pub readonly stores: ProofOnly<List<Recorded>> = proof_only([]),
 }
+  // Every query relies on this: the index has each part of each store, and nothing else.
   claim is_index_of(@regions, @storage, @stores)
   claim are_recorded_before(@stores, @last_step, @stores_in_last_step)
   claim @store_count == @stores.size and are_in_time_order(@stores)
   claim @stores_in_last_step == @stores.count(store => store.write.step == @last_step)
-
-pub spec data Recorded { write: Write, bytes: List<u8> }
-
-pub spec fn History.initial_byte(self, address: Int) -> u8 { @image.byte(address) }
-
-// The last store to any byte of a range that had been made by a moment.
-pub spec fn History.last_store(self, address: Int, size: Int, at: When) -> Recorded? {
-  @stores.last_where(store => store.write.touches(address, size) and store.write.is_done_by(at))
-}
-
-pub spec fn origin_of(last: Recorded?) -> Origin {
-  if last is some(store) { :written(store.write) } else { :initial }
-}
-
-// What the machine held at an address at a moment.
-pub spec fn History.byte_held(self, address: Int, at: When) -> u8 {
-  @byte_after(@last_store(address, 1, at), address)
-}
-
-// Whether some periods cover just those moments of a window at which memory held a value.
-pub spec fn History.are_periods_of(
-  self,
-  periods: [Period],
-  address: u64,
-  value: [u8],
-  since: When,
-  until: When,
-) -> Bool {
-  every at: When {
-    if is_during(at, since, until) {
-      (any period in periods { period.has(at) })
-        == every i, byte in value { @byte_held(address + i, at) == byte }
-    }
-  }
-}
-
-spec fn History.byte_after(self, last: Recorded?, address: Int) -> u8 {
-  if last is some(store) and store.bytes.get(address - store.write.address) is some(byte) {
-    byte
-  } else {
-    @initial_byte(address)
-  }
-}
-
-// The writes to any byte of a range between two moments, oldest first.
-pub spec fn History.writes_between(
-  self,
-  address: Int,
-  size: Int,
-  since: When,
-  until: When,
-) -> [Write] {
-  @stores
-    .map(store => store.write)
-    .filter(
-      write => write.touches(address, size)
-        and write.is_done_by(until)
-        and not write.is_done_by(since)
-    )
-}
-
-// What a store is recorded as, if it's the next one.
-pub spec fn History.as_next(self, step: Step, writer: u64, address: u64, bytes: [u8]) -> Recorded {
-  require bytes.size <= 1 << 56, step >= @last_step
-  claim result.write.order == @stores.count(store => store.write.step == step)
-
-  order = if step == @last_step { @stores_in_last_step } else { 0 }
-  Recorded { write: Write { step, order, writer, address, size: bytes.size }, bytes }
-}
 
 // Starts the history of a machine whose memory holds the given segments, and `fill` everywhere
 // else. Where segments overlap, the later one counts.

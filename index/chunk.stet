@@ -404,7 +404,8 @@ pub inline fn Chunk.prefetch_batch(self, start: Index) {
 }
 
 // Visits the entries before `end` that overlap an extent, newest first, while `visit` returns true.
-// It may leave out those whose bytes were all overwritten by one that it has visited.
+// It may leave out those whose bytes were all overwritten by one that it has visited. Returns false
+// as soon as `visit` does.
 pub inline fn Chunk.each_before(
   self,
   end: Index,
@@ -476,6 +477,7 @@ pub inline fn Chunk.each_before(
   true
 }
 
+// Gives a proof an entry, without unpacking it.
 inline fn Chunk.proof_entry(self, _index: Int) -> ProofOnly<Entry> {
   proof_only(@entries().get(_index) else @header.base)
 }

@@ -10,8 +10,8 @@ const fan_out = 16
 pub type SetId = Size
 
 // All regions' summaries. A busy region's chunks tend to touch the same bytes as each other, or
-// every byte, so those sets are shared.
-// A scratch set's owner is the number of the region that may change it.
+// every byte, so those sets are shared. A scratch set's owner is the number of the region that may
+// change it.
 pub type Sets { all: List<ByteSet>, full: SetId?, owners: ProofOnly<List<u64?>> = proof_only([]) }
   claim @owners.size == @all.size
   claim if @full is some(id) { id < @owners.size and @owners[id] is none }
@@ -66,7 +66,7 @@ pub fn Sets.add_scratch(edit self, _owner: u64) -> SetId {
 
 // Level 0 has a set for each chunk. Those are kept with the chunks, and `of_chunk` returns them.
 // Each level above has the union of every complete group of `fan_out` sets below it, so one test
-// there can skip a whole group.
+// there can skip a whole group. `chunks` lists level 0, for proofs.
 pub type Summaries {
   upper_levels: List<List<SetId>>,
   pub readonly chunks: ProofOnly<List<SetId>> = proof_only([]),
@@ -79,6 +79,7 @@ pub spec fn Summaries.are_in(self, sets: Sets) -> Bool {
     and every level in 0..=@upper_levels.size { @size(level + 1) == @size(level) / fan_out }
 }
 
+// Whether that's so, and `of_chunk` gives the right sets for the chunks before `end`.
 pub spec fn Summaries.agree_with(self, sets: Sets, of_chunk: fn(Int) -> SetId, end: Size) -> Bool {
   @are_in(sets) and every number, id in @chunks { number >= end or of_chunk(number) == id }
 }
