@@ -72,10 +72,24 @@ bench/main.stet times a run of small stores, and holds 300 million of them in 5.
 Finding periods goes through every chunk that touched the word between the two moments, so it's slower if the rest of the word's region is busy. Each region that's written costs over 300 bytes, and up to 8 KB for stores that aren't packed yet (140 KB once it's busy). So widely scattered stores take much more memory than these.
 
 ## What's proved
-- A store is refused exactly when its step goes back, it passes the last address, or its value doesn't fit its word. A refused store changes nothing.
-- Each piece that a range is cut into has just the range's bytes in that piece's region. That no piece is left out is only tested.
-- Merging two summaries keeps exactly the bytes of both, and comparing two never misses a byte that they share. Adding a range to a summary, removing one and looking one up are only tested.
+These hold for every run, on the code that ships. The claims are on the calls in writehistory.stet, and terms.stet defines their words from a plain list of the recorded stores.
 
-These are about calls that return. Indexes and arithmetic that the compiler can't show to be safe are checked at run time.
+- **Recording.** A store is refused exactly when its step goes back, it passes the last address, or its value doesn't fit its word. A refused store changes nothing. Any other is recorded whole, by `record` or `record_word`, even if it left the value unchanged.
+- **Contents.** Each byte from `read` or `read_word` is that of the last store to it by that moment. If there was none, it's that of the last initial segment that has it, or else the fill.
+- **Origins.** A byte is `:initial` exactly when nothing had written it yet. Otherwise its origin is the last store to it.
+- **Writers.** `previous_write` and `next_write` give the nearest store that touched the range, and none only if there's no such store. `writes` gives all those in its window, once each and oldest first.
+- **Periods.** A moment from `since` to `until` is in one of the periods exactly when memory held the value then.
+- A query fails only if its range passes the last address, or its value doesn't fit its word.
 
-**The answers to queries are only tested,** and so is the packing of chunks. Contents, origins, writers and periods are compared with a plain machine that copies its memory after every store (tests/model.tests), and on longer runs with a plain replay (test/generated_runs.stet). Contents and writers are also checked on a run of five million stores (test/large_run.stet), and checksums of the engine's answers are compared with those from an earlier design (test/engine.sh). That irrelevant chunks are skipped is tested by damaging them first.
+They rest on claims about each layer of index/, such as that packed columns, spilled stores and shortened payloads read back, that a summary has all of its chunk's bytes, and that a search skips no chunk that matters. The lemmas are in proofs/ and index/proofs/. Fields and parameters that are `ProofOnly` or a `Trail` aren't compiled.
+
+### Where the proofs stop
+- They're about calls that return. That no call panics or runs forever is only tested. Indexes and arithmetic that the compiler can't show to be safe are checked at run time.
+- The claim about periods says which moments they cover. It's only tested that they're in order, that none is empty, repeated or split by a rewrite of the same value, that an open end has no write, and that a backward window has no periods.
+- That claim orders two names for one moment as the code does, so that order is only tested (see NOTES.md).
+- They say nothing about time or memory. That irrelevant chunks are skipped is only tested.
+
+## What's tested
+- Contents, origins, writers and periods are compared with a plain machine that copies its memory after every store (tests/model.tests), and on longer runs with a plain replay (test/generated_runs.stet). Both include windows whose ends are two names for one moment. The replay covers searches for periods of up to 16 stages.
+- Contents and writers are checked on a run of five million stores (test/large_run.stet), and checksums of the engine's answers are compared with those from an earlier design (test/engine.sh).
+- Small, large and half-filled chunks that never touched some bytes are damaged, and each kind of search for those bytes has to give the same answer (index/region.tests).
