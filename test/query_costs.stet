@@ -1,6 +1,7 @@
-// No query may take far longer than it took to record the whole run. Both times are measured here,
-// so that the machine's speed doesn't matter.
-import writehistory { History, PastEnd }
+// No query may take far longer than it took to record the whole run, wherever the busy words of its
+// range are. Both times are measured here, so that the machine's speed doesn't matter.
+import random
+import writehistory { History, PastEnd, When }
 
 // A query's answer can be many times the size of the index, and other scripts run beside this one.
 const most_times_slower = 100
@@ -44,4 +45,45 @@ fn check_lock_at_start() {
   })
 }
 
-fn main() { check_lock_at_start() }
+// Where a buffer's locks are.
+type Layout = at_end | anywhere | across_edge | at_both_ends | in_every_page | at_start
+
+fn random_locks(edit rng: random.Rng, layout: Layout, pages: Int) -> List<u64> {
+  (first, last) = (rng.below(4088), 4096 * pages - 8 - rng.below(4088))
+  addresses: List<Int> = match layout {
+    :at_end => [last]
+    :anywhere => List.filled_by(1 + rng.below(8), _ => rng.below(last))
+    :across_edge => [4096 * (1 + rng.below(pages - 1)) - 4]
+    :at_both_ends => [first, last]
+    :in_every_page => List.filled_by(pages, page => 4096 * page + first)
+    :at_start => [first]
+  }
+
+  addresses.map(address => u64(address))
+}
+
+fn check_every_query(edit rng: random.Rng, layout: Layout) {
+  (pages, turns) = (2 + rng.below(1 << (1 + rng.below(9))), 50_000 + rng.below(50_000))
+  (size, what) = (4096 * pages, "{pages} pages with locks {layout}")
+  run = record_run(size, random_locks(edit rng, layout, pages), turns)
+  (history, at) = (run.history, When.after_step(rng.below(2 * turns)))
+
+  run.check_time("the contents of {what}", () => { _ = history.read(0, size, at) })
+  run.check_time("the origins of {what}", () => { _ = history.origins(0, size, at) })
+  run.check_time("the previous write to {what}", () => { _ = history.previous_write(0, size, at) })
+  run.check_time("the next write to {what}", () => { _ = history.next_write(0, size, at) })
+  run.check_time("the writes to {what}", () => { _ = history.writes(0, size) })
+  for moment in [When.start, at, When.end] {
+    contents = history.read(0, size, moment)
+    run.check_time("the periods of {what}", () => { _ = history.periods_holding(0, contents) })
+  }
+}
+
+fn main() {
+  var rng = random.new(1)
+  for layout in Layout.all {
+    for _ in 0..8 { check_every_query(edit rng, layout) }
+  }
+
+  check_lock_at_start()
+}
