@@ -13,30 +13,97 @@ fn Changes.periods_begun(self) -> Size {
 // How far a stage's periods have been filled in. `count` counts those that have begun.
 data Filling { earlier_end: Write?, count: Int, is_holding: Bool }
 
-// Does the same as `narrow_period` for each of several.
-inline fn History.narrow_periods(
+// Returns the parts of a period for which a span's pieces in `first..end` all held their shares of
+// a value. Each piece is searched just once, however many periods the others have. Halving them
+// keeps one piece's periods from being copied for every other piece.
+fn History.narrow_by_pieces(
   self,
-  periods: [Period],
-  piece: Piece,
+  period: Period,
+  span: Span,
+  first: Size,
+  end: Size,
   value: [u8],
   since: When,
   until: When,
 ) -> List<Period> {
-  proved require value.size == piece.extent.size()
+  proved require value.size == span.size, first <= end <= span.piece_count(), period.lasts()
+  decreases end - first
+  claim are_in_turn(result)
   claim every cut: Stamp {
     if is_in_window(cut, cut_at(since), cut_at(until)) {
-      cover(result, cut) == (cover(periods, cut) and @holds_by(start_of(piece), value, cut))
+      cover(result, cut) == (period.has_cut(cut) and @pieces_hold(span, first, end, value, cut))
     }
   }
 
-  var narrowed = List<Period>()
-  for period in periods {
-    found = @narrow_period(period, piece, value, since, until)
-
-    if narrowed.is_empty() { narrowed = found } else { narrowed.append(found) }
+  if first >= end { return [period] }
+  if first + 1 == end {
+    piece = span.piece(first)
+    return @narrow_period(period, piece, piece.share_of(value), since, until)
   }
 
-  narrowed
+  middle = (first + end) / 2
+  lower = @narrow_by_pieces(period, span, first, middle, value, since, until)
+  if lower.is_empty() { return [] }
+
+  // The upper half only matters from the first time that the lower one matched to the last.
+  outline = Period { began_by: lower[0].began_by, ended_by: lower[lower.size - 1].ended_by }
+  upper = @narrow_by_pieces(outline, span, middle, end, value, since, until)
+  common_periods(lower, upper)
+}
+
+// Returns the times that two lists of periods have in common. All three are oldest first.
+fn common_periods(ones: [Period], others: [Period]) -> List<Period> {
+  proved require are_in_turn(ones), are_in_turn(others)
+  claim are_in_turn(result)
+  claim every cut: Stamp {
+    cover(result, cut) == (cover(ones, cut) and cover(others, cut))
+  }
+
+  var common = List<Period>(), i = 0, j = 0
+  while i < ones.size and j < others.size {
+    invariant 0 <= i <= ones.size and 0 <= j <= others.size and are_in_turn(common)
+    invariant every period in common {
+      (i < ones.size and period.precedes(ones[i]))
+        or (j < others.size and period.precedes(others[j]))
+        or i == ones.size
+        or j == others.size
+    }
+
+    invariant every cut: Stamp {
+      (cover(ones, cut) and cover(others, cut))
+        == (cover(common, cut) or (cover_from(ones, i, cut) and cover_from(others, j, cut)))
+    }
+
+    both = ones[i].intersection(others[j])
+    if both.lasts() { common.push(both) }
+    if ones[i].ends_before(others[j]) { i += 1 } else { j += 1 }
+  }
+
+  common
+}
+
+inline fn Period.intersection(self, other: Period) -> Period {
+  Period {
+    began_by: if @begins_after(other) { @began_by } else { other.began_by },
+    ended_by: if @ends_before(other) { @ended_by } else { other.ended_by },
+  }
+}
+
+fn Period.begins_after(self, other: Period) -> Bool {
+  @began_by is some(write) and is_earlier(other.began_by, write)
+}
+
+fn Period.ends_before(self, other: Period) -> Bool {
+  @ended_by is some(write) and is_earlier(write, other.ended_by)
+}
+
+// One that ends with the write that begins it, or with an earlier one, has no moments.
+fn Period.lasts(self) -> Bool { is_earlier(@began_by, @ended_by) }
+
+// A missing `one` stands for the start of the search, and a missing `other` for its end.
+fn is_earlier(one: Write?, other: Write?) -> Bool {
+  (some(first), some(second)) = (one, other) else return true
+  first.is_before(second)
 }
 
 // Returns the parts of a period for which a piece held a value. `since` and `until` stand for the
@@ -49,7 +116,8 @@ fn History.narrow_period(
   since: When,
   until: When,
 ) -> List<Period> {
-  proved require value.size == piece.extent.size()
+  proved require value.size == piece.extent.size(), period.lasts()
+  claim are_in_turn(result)
   claim every cut: Stamp {
     if is_in_window(cut, cut_at(since), cut_at(until)) {
       cover(result, cut) == (period.has_cut(cut) and @holds_by(start_of(piece), value, cut))
@@ -74,6 +142,7 @@ fn History.narrow_period(
   if stages[0].was_holding { found[0].began_by = period.began_by }
   if edit found.last() is some(last) and last.ended_by is none { last.ended_by = period.ended_by }
   prove are_closed(found, joined, period)
+  proof @periods_take_turns(piece, value, period, start, end, joined, found)
   prove every cut: Stamp {
     if is_in_window(cut, cut_at(since), cut_at(until)) {
       cover(found, cut) == (period.has_cut(cut) and @holds_by(start_of(piece), value, cut))

@@ -361,19 +361,8 @@ pub fn History.periods_holding(
   span = checked_span(address, value.size)
   if stamp_at(until).is_before(stamp_at(since)) { return [] }
 
-  // Each piece is searched only during the periods for which all those below it matched.
-  var periods: List<Period> = [Period { began_by: none, ended_by: none }]
-  for number in 0..span.piece_count() {
-    invariant every cut: Stamp {
-      if is_in_window(cut, cut_at(since), cut_at(until)) {
-        cover(periods, cut) == @holds_by(address, value[..lead_of(span, number)], cut)
-      }
-    }
-
-    piece = span.piece(number)
-    periods = @narrow_periods(periods, piece, piece.share_of(value), since, until)
-  }
-
+  whole = Period { began_by: none, ended_by: none }
+  periods = @narrow_by_pieces(whole, span, 0, span.piece_count(), value, since, until)
   proof @cuts_give_same_periods(periods, address, value, since, until)
   periods
 }

@@ -155,6 +155,25 @@ test "a store across a region's edge is never seen half done" {
   expect history.periods_holding(4095, [1, 0]) == [] and history.periods_holding(4095, [0, 1]) == []
 }
 
+test "a value of many regions is held only while all of them have their shares" {
+  var history = History.new()
+  history.record(1, 0, 0, [1])
+  history.record(2, 0, 20_000, [1])
+  history.record(3, 0, 0, [0])
+  history.record(4, 0, 20_000, [0])
+  history.record(5, 0, 8191, [1, 0])
+  history.record(6, 0, 8191, [0, 1])  // This mends one region just as it spoils the next.
+  history.record(7, 0, 8192, [0])
+  history.record(8, 0, 12_287, [1, 1])
+  history.record(9, 0, 12_287, [0, 0])
+
+  zeros = List.filled(20_001, u8(0))
+  expect steps_of(history.periods_holding(0, zeros)) == [(none, 1), (4, 5), (7, 8), (9, none)]
+  expect steps_of(history.periods_holding(0, zeros, :after_step(4), :after_step(7)))
+    == [(none, 5), (7, none)]
+  expect steps_of(history.periods_holding(0, [])) == [(none, none)]
+}
+
 test "a value that lasted for only part of a step has a period" {
   var history = History.new()
   history.record(5, 0, 8, [1])

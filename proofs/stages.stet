@@ -183,6 +183,20 @@ spec fn cover(periods: [Period], cut: Stamp) -> Bool {
   any period in periods { period.has_cut(cut) }
 }
 
+spec fn cover_from(periods: [Period], start: Int, cut: Stamp) -> Bool {
+  any i, period in periods { i >= start and period.has_cut(cut) }
+}
+
+spec fn Period.precedes(self, other: Period) -> Bool {
+  @ended_by is some(end) and other.began_by is some(start) and end.is_before(start)
+}
+
+spec fn are_in_turn(periods: [Period]) -> Bool {
+  (every period in periods { period.lasts() }) and every j in 0..periods.size {
+    every i in 0..j { periods[i].precedes(periods[j]) }
+  }
+}
+
 spec fn History.holds_by(self, address: Int, value: [u8], cut: Stamp) -> Bool {
   every at in address..address + value.size { @held(at, cut) == value[at - address] }
 }
@@ -244,9 +258,66 @@ proof fn History.periods_cover(
   if outer.has_cut(cut) and passed % 2 == 1 { prove closed[passed / 2].has_cut(cut) }
 }
 
+proof fn flips_are_in_order(watch: Watch, start: Int, end: Int) {
+  require are_in_order(watch.payloads, watch.entries)
+  decreases end
+
+  spec flips = watch.flips(start, end)
+  claim every j in 0..flips.size {
+    every i in 0..j { precedes(watch.payloads, flips[i], flips[j]) }
+  }
+
+  if 0 <= start < end <= watch.entries.size {
+    flips_are_in_order(watch, start, end - 1)
+    flips_are_entries(watch, start, end - 1)
+  }
+}
+
+proof fn History.periods_take_turns(
+  self,
+  piece: Piece,
+  value: [u8],
+  outer: Period,
+  start: Stamp,
+  end: Stamp,
+  joined: [Period],
+  closed: [Period],
+) {
+  require @edges_between(piece, value, start, end).are_all_in(joined),
+    are_closed(closed, joined, outer)
+  require outer.lasts(), not outer.has_ended(end), outer.has_begun(start)
+  claim are_in_turn(closed)
+
+  watch = @watch(piece, value)
+  (from, to) = (watch.position(start), watch.position(end))
+  flips_are_in_order(watch, from, to)
+  flips_are_entries(watch, from, to)
+  cut_divides(watch.payloads, watch.entries, start)
+  cut_divides(watch.payloads, watch.entries, end)
+  prove every flip in watch.flips(from, to) {
+    is_kept(watch.payloads, flip)
+      and not is_before_cut(watch.payloads, flip, start)
+      and is_before_cut(watch.payloads, flip, end)
+  }
+}
+
 // How many of a span's bytes are in its first pieces.
 spec fn lead_of(span: Span, pieces: Int) -> Int {
   region.clamped(pieces * region_size - span.address % region_size, 0, span.size)
+}
+
+// Whether a span's pieces in `first..end` all held their shares of a value.
+spec fn History.pieces_hold(
+  self,
+  span: Span,
+  first: Int,
+  end: Int,
+  value: [u8],
+  cut: Stamp,
+) -> Bool {
+  every at in span.address + lead_of(span, first)..span.address + lead_of(span, end) {
+    value.get(at - span.address) == @held(at, cut)
+  }
 }
 
 proof fn History.cuts_give_same_value(self, address: u64, value: [u8], at: When) {
