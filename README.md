@@ -78,16 +78,15 @@ These hold for every run, on the code that ships. The claims are on the calls in
 - **Contents.** Each byte from `read` or `read_word` is that of the last store to it by that moment. If there was none, it's that of the last initial segment that has it, or else the fill.
 - **Origins.** A byte is `:initial` exactly when nothing had written it yet. Otherwise its origin is the last store to it.
 - **Writers.** `previous_write` and `next_write` give the nearest store that touched the range, and none only if there's no such store. `writes` gives all those in its window, once each and oldest first.
-- **Periods.** A moment from `since` to `until` is in one of the periods exactly when memory held the value then.
+- **Periods.** A moment from `since` to `until` is in one of the periods exactly when memory held the value then. They're oldest first, and none is empty, repeated or split by a rewrite of the same value. Each names the very stores that began and ended it, if those are in the window. A backward window has no periods.
 - A query fails only if its range passes the last address, or its value doesn't fit its word.
 
 They rest on claims about each layer of index/, such as that packed columns, spilled stores and shortened payloads read back, that a summary has all of its chunk's bytes, and that a search skips no chunk that matters. The lemmas are in proofs/ and index/proofs/. Fields and parameters that are `ProofOnly` or a `Trail` aren't compiled.
 
 ### Where the proofs stop
 - They're about calls that return. That no call panics or runs forever is only tested. Indexes and arithmetic that the compiler can't show to be safe are checked at run time.
-- The claim about periods says which moments they cover. It's only tested that they're in order, that none is empty, repeated or split by a rewrite of the same value, that an open end has no write, and that a backward window has no periods.
-- That claim orders two names for one moment as the code does, so that order is only tested (see NOTES.md).
-- They say nothing about time or memory. That irrelevant chunks are skipped is only tested.
+- The claim about periods orders two names for one moment as the code does, so that order is only tested (see NOTES.md).
+- They say nothing about time or memory. That irrelevant chunks are skipped, and that a query is quick, are only tested.
 
 ## What's tested
 - Contents, origins, writers and periods are compared with a plain machine that copies its memory after every store (tests/model.tests), and on longer runs with a plain replay (test/generated_runs.stet). Both include windows whose ends are two names for one moment. The replay covers searches for periods of up to 16 stages.

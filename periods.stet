@@ -27,8 +27,9 @@ fn History.narrow_by_pieces(
   until: When,
 ) -> List<Period> {
   proved require value.size == span.size, first <= end <= span.piece_count(), period.lasts()
+  proved require @has_edges(period, span, since, until)
   decreases end - first
-  claim are_in_turn(result)
+  claim are_in_turn(result) and every found in result { @has_edges(found, span, since, until) }
   claim every cut: Stamp {
     if is_in_window(cut, cut_at(since), cut_at(until)) {
       cover(result, cut) == (period.has_cut(cut) and @pieces_hold(span, first, end, value, cut))
@@ -54,7 +55,7 @@ fn History.narrow_by_pieces(
 // Returns the times that two lists of periods have in common. All three are oldest first.
 fn common_periods(ones: [Period], others: [Period]) -> List<Period> {
   proved require are_in_turn(ones), are_in_turn(others)
-  claim are_in_turn(result)
+  claim are_in_turn(result) and every period in result { period.has_ends_from(ones, others) }
   claim every cut: Stamp {
     cover(result, cut) == (cover(ones, cut) and cover(others, cut))
   }
@@ -62,6 +63,7 @@ fn common_periods(ones: [Period], others: [Period]) -> List<Period> {
   var common = List<Period>(), i = 0, j = 0
   while i < ones.size and j < others.size {
     invariant 0 <= i <= ones.size and 0 <= j <= others.size and are_in_turn(common)
+    invariant every period in common { period.has_ends_from(ones, others) }
     invariant every period in common {
       (i < ones.size and period.precedes(ones[i]))
         or (j < others.size and period.precedes(others[j]))
@@ -118,6 +120,7 @@ fn History.narrow_period(
 ) -> List<Period> {
   proved require value.size == piece.extent.size(), period.lasts()
   claim are_in_turn(result)
+    and every found in result { @is_part(found, period, piece, since, until) }
   claim every cut: Stamp {
     if is_in_window(cut, cut_at(since), cut_at(until)) {
       cover(result, cut) == (period.has_cut(cut) and @holds_by(start_of(piece), value, cut))
@@ -142,6 +145,7 @@ fn History.narrow_period(
   if stages[0].was_holding { found[0].began_by = period.began_by }
   if edit found.last() is some(last) and last.ended_by is none { last.ended_by = period.ended_by }
   prove are_closed(found, joined, period)
+  proof @edges_are_stores(piece, value, start, end, joined)
   proof @periods_take_turns(piece, value, period, start, end, joined, found)
   prove every cut: Stamp {
     if is_in_window(cut, cut_at(since), cut_at(until)) {

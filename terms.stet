@@ -91,7 +91,31 @@ pub spec fn is_during(moment: When, since: When, until: When) -> Bool {
   is_in_window(stamp_at(moment), stamp_at(since), stamp_at(until))
 }
 
-// Whether some periods cover just those moments of a window at which memory held a value.
+// Whether a period ends before another begins, and not with the write that begins it.
+pub spec fn Period.precedes(self, other: Period) -> Bool {
+  @ended_by is some(last) and other.began_by is some(first) and last.is_done_by(:before(first))
+}
+
+// Whether some periods are oldest first, and none is empty or meets another.
+pub spec fn are_in_turn(periods: [Period]) -> Bool {
+  (every period in periods {
+    if period.began_by is some(first) and period.ended_by is some(last) {
+      first.is_done_by(:before(last))
+    }
+  })
+    and every j in 0..periods.size {
+      every i in 0..j { periods[i].precedes(periods[j]) }
+    }
+}
+
+// Whether each of a period's ends is open, or is one of some writes.
+pub spec fn Period.is_bounded_by(self, writes: [Write]) -> Bool {
+  not (@began_by is some(first) and not writes.has(first))
+    and not (@ended_by is some(last) and not writes.has(last))
+}
+
+// Whether some periods cover just those moments of a window at which memory held a value, in turn,
+// and are begun and ended by the window's writes to it. Only one list is all of that.
 pub spec fn History.are_periods_of(
   self,
   periods: [Period],
@@ -100,10 +124,14 @@ pub spec fn History.are_periods_of(
   since: When,
   until: When,
 ) -> Bool {
-  every at: When {
-    if is_during(at, since, until) {
-      (any period in periods { period.has(at) })
-        == every i, byte in value { @byte_held(address + i, at) == byte }
+  if not is_during(since, since, until) { return periods.size == 0 }
+  writes = @writes_between(address, value.size, since, until)
+  are_in_turn(periods)
+    and (every period in periods { period.is_bounded_by(writes) })
+    and every at: When {
+      if is_during(at, since, until) {
+        (any period in periods { period.has(at) })
+          == every i, byte in value { @byte_held(address + i, at) == byte }
+      }
     }
-  }
 }

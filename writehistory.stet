@@ -363,7 +363,7 @@ pub fn History.periods_holding(
 
   whole = Period { began_by: none, ended_by: none }
   periods = @narrow_by_pieces(whole, span, 0, span.piece_count(), value, since, until)
-  proof @cuts_give_same_periods(periods, address, value, since, until)
+  proof @cuts_give_same_periods(periods, span, value, since, until)
   periods
 }
 

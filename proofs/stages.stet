@@ -187,13 +187,45 @@ spec fn cover_from(periods: [Period], start: Int, cut: Stamp) -> Bool {
   any i, period in periods { i >= start and period.has_cut(cut) }
 }
 
-spec fn Period.precedes(self, other: Period) -> Bool {
-  @ended_by is some(end) and other.began_by is some(start) and end.is_before(start)
+// Whether a period's end is open, or is a store to a range between two cuts.
+spec fn History.is_edge(
+  self,
+  edge: Write?,
+  address: Int,
+  size: Int,
+  start: Stamp,
+  end: Stamp,
+) -> Bool {
+  write = edge else return true
+  is_recorded(@stores, write) and write.is_between(address, size, start, end)
 }
 
-spec fn are_in_turn(periods: [Period]) -> Bool {
-  (every period in periods { period.lasts() }) and every j in 0..periods.size {
-    every i in 0..j { periods[i].precedes(periods[j]) }
+// Whether both of a period's ends are such.
+spec fn History.has_edges(self, period: Period, span: Span, since: When, until: When) -> Bool {
+  @is_edge(period.began_by, span.address, span.size, cut_at(since), cut_at(until))
+    and @is_edge(period.ended_by, span.address, span.size, cut_at(since), cut_at(until))
+}
+
+// Whether each of a period's ends is that of an outer one, or is a store to a piece during that.
+spec fn History.is_part(
+  self,
+  period: Period,
+  outer: Period,
+  piece: Piece,
+  since: When,
+  until: When,
+) -> Bool {
+  start = cut_at(if outer.began_by is some(write) { :after(write) } else { since })
+  end = cut_at(if outer.ended_by is some(write) { :before(write) } else { until })
+  (period.began_by == outer.began_by
+      or @is_edge(period.began_by, start_of(piece), piece.extent.size(), start, end))
+    and (period.ended_by == outer.ended_by
+      or @is_edge(period.ended_by, start_of(piece), piece.extent.size(), start, end))
+}
+
+spec fn Period.has_ends_from(self, ones: [Period], others: [Period]) -> Bool {
+  any one in ones {
+    any other in others { self == one.intersection(other) }
   }
 }
 
@@ -301,6 +333,49 @@ proof fn History.periods_take_turns(
   }
 }
 
+proof fn flips_overlap(watch: Watch, start: Int, end: Int) {
+  decreases end
+  claim every flip in watch.flips(start, end) {
+    flip.shape.first() <= watch.extent.last and watch.extent.first <= flip.shape.last()
+  }
+
+  if 0 <= start < end <= watch.entries.size {
+    flips_overlap(watch, start, end - 1)
+    unfold watch.bytes(end)
+    unfold watch.bytes(end - 1)
+  }
+}
+
+proof fn History.edges_are_stores(
+  self,
+  piece: Piece,
+  value: [u8],
+  start: Stamp,
+  end: Stamp,
+  joined: [Period],
+) {
+  require @edges_between(piece, value, start, end).are_all_in(joined)
+  claim every period in joined {
+    @is_edge(period.began_by, start_of(piece), piece.extent.size(), start, end)
+      and @is_edge(period.ended_by, start_of(piece), piece.extent.size(), start, end)
+  }
+
+  watch = @watch(piece, value)
+  (from, to) = (watch.position(start), watch.position(end))
+  flips_overlap(watch, from, to)
+  flips_are_entries(watch, from, to)
+  cut_divides(watch.payloads, watch.entries, start)
+  cut_divides(watch.payloads, watch.entries, end)
+  each_entry_has_a_store(watch.payloads, piece.region, watch.entries, @stores)
+  prove every flip in watch.flips(from, to) {
+    every write: Write {
+      if write.describes(watch.payloads, piece.region, flip) {
+        @is_edge(write, start_of(piece), piece.extent.size(), start, end)
+      }
+    }
+  }
+}
+
 // How many of a span's bytes are in its first pieces.
 spec fn lead_of(span: Span, pieces: Int) -> Int {
   region.clamped(pieces * region_size - span.address % region_size, 0, span.size)
@@ -334,11 +409,17 @@ proof fn History.cuts_give_same_value(self, address: u64, value: [u8], at: When)
 proof fn History.cuts_give_same_periods(
   self,
   periods: [Period],
-  address: u64,
+  span: Span,
   value: [u8],
   since: When,
   until: When,
 ) {
+  spec address = span.address
+
+  require value.size == span.size,
+    is_during(since, since, until),
+    are_in_turn(periods),
+    every period in periods { @has_edges(period, span, since, until) }
   require every cut: Stamp {
     if is_in_window(cut, cut_at(since), cut_at(until)) {
       cover(periods, cut) == @holds_by(address, value, cut)
@@ -347,6 +428,8 @@ proof fn History.cuts_give_same_periods(
 
   claim @are_periods_of(periods, address, value, since, until)
 
+  writes_are_those_recorded(@stores, address, value.size, cut_at(since), cut_at(until))
+  @cuts_give_same_writes(address, value.size, since, until, cut_at(since), cut_at(until))
   prove every at: When {
     if is_during(at, since, until) {
       (any period in periods { period.has(at) })
