@@ -62,8 +62,7 @@ fn common_periods(ones: [Period], others: [Period]) -> List<Period> {
 
   var common = List<Period>(), i = 0, j = 0
   while i < ones.size and j < others.size {
-    invariant 0 <= i <= ones.size and 0 <= j <= others.size and are_in_turn(common)
-    invariant every period in common { period.has_ends_from(ones, others) }
+    // Each period so far ended before one of the next two begins, so theirs will come after it.
     invariant every period in common {
       (i < ones.size and period.precedes(ones[i]))
         or (j < others.size and period.precedes(others[j]))
@@ -71,6 +70,7 @@ fn common_periods(ones: [Period], others: [Period]) -> List<Period> {
         or j == others.size
     }
 
+    // A moment that both lists have is either covered already, or in what's left of both.
     invariant every cut: Stamp {
       (cover(ones, cut) and cover(others, cut))
         == (cover(common, cut) or (cover_from(ones, i, cut) and cover_from(others, j, cut)))

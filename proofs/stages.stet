@@ -324,7 +324,6 @@ proof fn History.periods_take_turns(
   (from, to) = (watch.position(start), watch.position(end))
   flips_are_in_order(watch, from, to)
   flips_are_entries(watch, from, to)
-  cut_divides(watch.payloads, watch.entries, start)
   cut_divides(watch.payloads, watch.entries, end)
   prove every flip in watch.flips(from, to) {
     is_kept(watch.payloads, flip)
