@@ -8,6 +8,8 @@ SPEC.md doesn't describe the machine, so these are decisions that its owner may 
 - **What did memory start with?** An image that the caller gives, and one fill byte everywhere else, which is 0 by default.
 - **Which byte order has a word?** Little-endian. A big-endian machine uses the calls that take bytes.
 - **Must a history be saved?** It isn't. It lives in memory.
+- **Should `read` and `origins` refuse a huge range?** They don't. An answer that's too large for memory stops the caller's program, as a read of 2^50 bytes does. A limit would make that a failure, but someone has to choose it.
+- **Can a run be made to attack the index?** It's assumed not. Regions are found by a fixed hash, so 50,000 stores that are each 832,040 regions apart take 3 s to record, and not a few milliseconds. Spacings that are powers of two are fine.
 
 ## Rules that must always hold
 1. Memory that I read at a past step is what the machine held then, even after overlapping writes of different widths.
@@ -17,6 +19,7 @@ SPEC.md doesn't describe the machine, so these are decisions that its owner may 
 5. The periods that I'm given for a value cover every moment at which the word held it, and no other.
 6. A store is recorded whole, or else it's refused and changes nothing.
 7. A query doesn't unpack chunks that never touched my bytes.
+8. No query takes far longer than recording the run did, apart from the time for its range's size and its answer.
 
 ## Other rules
 - A value that lasted for only part of a step still has a period.
