@@ -1,15 +1,8 @@
 # Notes
 ## Open questions
-SPEC.md doesn't describe the machine, so these are decisions that its owner may want to change.
-- **What is a writer?** Any 64-bit number that the recorder chooses, such as a program counter.
-- **Can a step make several stores?** Yes. They happened in the order in which they were recorded.
-- **Is "at a step" before its stores or after them?** The caller says which, in every query.
-- **Which of two names for one moment is earlier?** The clock decides, even with no store between them. So a window from `:after(write)` to `:after_step(write.step)` has a period for the value that was held, but the window with those ends swapped has none, even if that write was its step's last. `:end` is later than every other name. `:before_step(n)` and `:before` its first store are at the same time, and so are `:after` a store and `:before` the next one of its step.
-- **What did memory start with?** An image that the caller gives, and one fill byte everywhere else, which is 0 by default.
-- **Which byte order has a word?** Little-endian. A big-endian machine uses the calls that take bytes.
-- **Must a history be saved?** It isn't. It lives in memory.
-- **Should `read` and `origins` refuse a huge range?** They don't. An answer that's too large for memory stops the caller's program, as a read of 2^50 bytes does. A limit would make that a failure, but someone has to choose it.
-- **Can a run be made to attack the index?** It's assumed not. Regions are found by a fixed hash, so 50,000 stores that are each 832,040 regions apart take 3 s to record, and not a few milliseconds. Spacings that are powers of two are fine.
+The ticket on saving leaves these open, so they're decisions that its owner may want to change.
+- **May a part follow a save, or parts that were cut at other places?** Yes, if the bytes before it hold just the history that it continues. So a save can replace the parts up to the same moment.
+- **Have two runs differed if only a store of no bytes did?** Yes, so their parts don't mix. Such a store takes no memory, but noticing that costs it a few nanoseconds, even if nothing is ever saved.
 
 ## Rules that must always hold
 1. Memory that I read at a past step is what the machine held then, even after overlapping writes of different widths.
@@ -20,8 +13,14 @@ SPEC.md doesn't describe the machine, so these are decisions that its owner may 
 6. A store is recorded whole, or else it's refused and changes nothing.
 7. A query doesn't unpack chunks that never touched my bytes.
 8. No query takes far longer than recording the run did, apart from the time for its range's size and its answer.
+9. A history that I load answers every query just as the saved one did, and still does after both record the same further stores.
+10. Cut or damaged bytes never crash my program, and never give me part of a store or a store that didn't happen.
 
 ## Other rules
+- A step's stores happened in the order in which they were recorded.
+- The clock orders two names for one moment, even with no store between them. So a window from `:after(write)` to `:after_step(write.step)` has a period for the value that was held, but the window with those ends swapped has none, even if that write was its step's last. `:end` is later than every other name. `:before_step(n)` and `:before` its first store are at the same time, and so are `:after` a store and `:before` the next one of its step.
+- `read` and `origins` have no limit on their range.
+- Runs are assumed not to be hostile.
 - A value that lasted for only part of a step still has a period.
 - A period has no `began_by` if the value was already there at `since`, and no `ended_by` if it was still there at `until`.
 - If `until` is before `since`, there are no writes and no periods.
@@ -31,3 +30,9 @@ SPEC.md doesn't describe the machine, so these are decisions that its owner may 
 - An empty range has no writes, and holds the empty value all the time.
 - Addresses don't wrap around.
 - Where initial segments overlap, the later one counts.
+- A save has the whole history, and doesn't affect the parts. A part has what no earlier part did, and is no bytes if that's nothing. A store of no bytes is something.
+- Loading fails at a part that's cut short, changed, of an unknown version or doesn't follow the bytes before it. Recovering stops there, and only fails if it's the first.
+- A loaded or recovered history's next part continues the good bytes that it came from.
+- A copy of a history takes its own parts, starting from where the original's had reached.
+- Runs haven't differed if their initial memory is the same, however it was divided into segments, and so are their fill and their stores.
+- Bytes that were saved by any version have to load in every later one.
