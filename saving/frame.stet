@@ -21,7 +21,7 @@ const size_at = 4
 const inverted_size_at = 12
 const follows_at = 20
 const reaches_at = 36
-const header_size = 52
+pub const header_size = 52
 const checksum_size = 8
 
 // A good part. `reaches` is its run's fingerprint at its end, and `size` includes its frame.

@@ -1,0 +1,74 @@
+fn body_of(take writer: Writer) -> List<u8> {
+  part = writer.finish(frame.nothing, frame.nothing)
+  frame.open(part, frame.nothing)?.body else panic("the part was just sealed")
+}
+
+test "the format, worked by hand" {
+  var writer = Writer.new()
+  writer.put_start(0xee, 1)
+  writer.put_segment(0x18, [7, 0, 0, 0])
+  writer.put_store(Head { step: 10, writer: 64, address: 3 }, "Margaret!\0")
+  writer.put_empty_stores(10, 300)
+  writer.put_store(Head { step: 11, writer: 63, address: u64.max_value() - 8 }, "Margaret!")
+  expect body_of(writer) == concat([
+    [0xee, 1, 0x18, 4, 2, 7],
+    [10, 10, 0x80, 1, 6, 18],
+    "Margaret!",
+    [0, 0, 0xac, 2],
+    [1, 9, 1, 23, 19, 17],
+  ])
+}
+
+// There are few patterns, so that blocks are often repeated.
+data Drawn { advance: u32, writer: u64, address: u64, pattern: Bool, used: u16, zeros: u16 }
+
+fn Drawn.bytes(self) -> List<u8> {
+  List.filled_by(@used % 9000, i => u8(if @pattern { i % 251 } else { 1 }))
+    + List.filled(@zeros % 9000, u8(0))
+}
+
+test "what's written is read back" (all: List<Drawn>) {
+  var writer = Writer.new(), expected = List<Item>(), step = 0
+  for drawn in all + all {
+    step += drawn.advance
+    head = Head { step, writer: drawn.writer, address: drawn.address }
+    if drawn.bytes().is_empty() {
+      writer.put_empty_stores(step, drawn.advance)
+      expected.push(:empty_stores(step, drawn.advance))
+    } else {
+      writer.put_store(head, drawn.bytes())
+      expected.push(:store(head))
+    }
+  }
+
+  body = body_of(writer)
+  var reader = Reader.new(body), bytes = List<u8>()
+  for i, drawn in all + all {
+    expect reader.item(edit bytes) == expected[i]
+    expect expected[i] is not :store(_) or bytes == drawn.bytes()
+  }
+
+  expect reader.is_at_end()
+}
+
+test "zeros and repeated pages take little room" {
+  var writer = Writer.new()
+  writer.put_store(no_head, List.filled(100 * block_size, u8(0)))
+  writer.put_store(no_head, List.filled(100 * block_size, u8(1)))
+  expect body_of(writer).size < block_size + 600
+}
+
+test "a malformed item is refused" {
+  body: List<u8> = each(
+    [0x80],  // A number is cut short.
+    [0xff, 0xff, 0xff, 0xff, 0xff, 0xff, 0xff, 0xff, 0xff, 1, 0, 1],  // The step is too large.
+    [0, 2, 0, 0, 4, 7],  // A block is cut short.
+    [0, 1, 0, 0, 4, 7, 7],  // A block is longer than its store.
+    [0, 1, 0, 0, 3, 5],  // A reference is to before the body.
+    [0, 2, 0, 0, 5, 1],  // A reference reaches its own block.
+    [0, 0xff, 0xff, 0xff, 0xff, 0xff, 0xff, 0x7f, 0, 0, 0],  // A huge store has one block.
+  )
+
+  var reader = Reader.new(body), bytes = List<u8>()
+  expect reader.item(edit bytes) fails Malformed {}
+}
