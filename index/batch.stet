@@ -104,6 +104,14 @@ pub inline fn Batch.shape(self, k: Lane) -> Shape {
   Shape { bits }
 }
 
+pub inline fn Batch.entry(self, k: Lane) -> Entry {
+  claim every entry: Entry {
+    if @has(k, entry) { result == entry }
+  }
+
+  Entry { step: @step(k), writer: @writer(k), value: @value(k), shape: @shape(k) }
+}
+
 // Whether a mask has the bits of just those entries whose shapes are wanted.
 pub spec fn Batch.is_selection(self, lanes: u32, is_wanted: fn(Shape) -> Bool) -> Bool {
   every k in 0..batch_size {

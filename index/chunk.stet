@@ -314,13 +314,7 @@ pub inline fn Chunk.unpacked(entries: [Entry]) -> Chunk {
 pub inline fn Chunk.entry(self, index: Index) -> Entry {
   claim if @is_valid() and index < @size { result == @entries()[index] }
 
-  (batch, k) = (@batch(index & -batch_size), index % batch_size)
-  Entry {
-    step: batch.step(k),
-    writer: batch.writer(k),
-    value: batch.value(k),
-    shape: batch.shape(k),
-  }
+  @batch(index & -batch_size).entry(index % batch_size)
 }
 
 // Whether just the first `count` entries are before a step.

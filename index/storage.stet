@@ -238,7 +238,17 @@ pub inline fn Storage.contents(self, batch: Batch, k: Lane) -> Contents {
     if batch.has(k, entry) and is_kept(@payloads, entry) { result.are_of(@payloads, entry) }
   }
 
-  (shape, value) = (batch.shape(k), batch.value(k))
+  @unspilled(batch.shape(k), batch.value(k))
+}
+
+// Does the same for an entry that has been unpacked.
+pub inline fn Storage.contents_of(self, entry: Entry) -> Contents {
+  claim if is_kept(@payloads, entry) { result.are_of(@payloads, entry) }
+
+  @unspilled(entry.shape, entry.value)
+}
+
+inline fn Storage.unspilled(self, shape: Shape, value: u64) -> Contents {
   Contents {
     extent: shape.extent(),
     value: if shape.tag() == spilled { @spilled_field(value, 0) } else { value },
