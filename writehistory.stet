@@ -9,6 +9,7 @@ pub module
 part terms
 part pieces
 part periods
+part parts
 part proofs/recording
 part proofs/queries
 part proofs/writes
@@ -20,6 +21,7 @@ import masks
 import parallel
 import ./index/chunk { Batch, Entry, Lane, bits_between, take_lowest }
 import ./index/image { Image }
+import ./index/merge
 import ./index/partial_word { PartialWord }
 import ./index/payloads { Payloads }
 import ./index/region {
@@ -33,6 +35,9 @@ import ./index/storage {
   meaning_stays, precedes, simple_shape,
 }
 import ./index/trail { Count, Trail, byte_at, empty_trail, first_in, last_in }
+import ./saving/body
+import ./saving/fingerprint { Fingerprint }
+import ./saving/frame
 
 // The machine's clock, such as a count of instructions. A step may make any number of stores.
 pub type Step = Int where it >= 0
@@ -66,6 +71,9 @@ pub data OutOfOrder { step: Step, last_step: Step }
 // A value has more bytes than its word.
 pub data TooWide { value: u64, width: Width }
 
+// Some saved bytes have a bad part, or no part. `good_bytes` counts those before it.
+pub data BadPart { good_bytes: Size }
+
 PastEnd is Shown {
   fn text(self) -> Text {
     "{@size} bytes at 0x{@address.hex(1)} go past the last address"
@@ -82,6 +90,10 @@ TooWide is Shown {
   fn text(self) -> Text { "0x{@value.hex(1)} doesn't fit in a {@width}-byte word" }
 }
 
+BadPart is Shown {
+  fn text(self) -> Text { "a saved history has no good part at byte {@good_bytes}" }
+}
+
 // How many regions are worth giving to another core.
 const regions_per_job = 64
 
@@ -90,6 +102,8 @@ pub type History {
   regions: Regions,
   storage: Storage,
   stores_in_last_step: Size,
+  // The stores of no bytes aren't kept, so their half of the run's fingerprint is.
+  empty_stores_hash: u64 = 0,
   pub readonly store_count: Size,
   // The step of the last store, or 0 if there are none.
   pub readonly last_step: Step,
@@ -151,6 +165,9 @@ pub fn History.record(edit self, step: Step, writer: u64, address: u64, bytes: [
     entry = Entry { step, writer, value: @storage.keep(bytes), shape }
     proof filing_goes_on(@regions, old @storage, @storage, @stores, store, address / region_size)
     file_entry(edit @regions, edit @storage, address / region_size, entry, @stores, store)
+  } else if bytes.is_empty() {
+    hash = fingerprint.of_store(step, stamp.order, writer, address, [])
+    @empty_stores_hash = @empty_stores_hash +% hash
   } else {
     for number in 0..span.piece_count() {
       invariant is_filed_below(@regions, @storage, @stores, store, address / region_size + number)
@@ -365,6 +382,17 @@ pub fn History.periods_holding(
   periods = @narrow_by_pieces(whole, span, 0, span.piece_count(), value, since, until)
   proof @cuts_give_same_periods(periods, span, value, since, until)
   periods
+}
+
+// Returns the whole history as bytes, for `load`.
+pub fn History.save(self) -> List<u8> { @first_part().0 }
+
+// Makes a history from a save.
+pub fn History.load(bytes: [u8]) -> History fails BadPart {
+  var (history, part) = start_from(bytes) else fail BadPart { good_bytes: 0 }
+  if part.size < bytes.size { fail BadPart { good_bytes: part.size } }
+  history.empty_stores_hash = part.reaches.empty_stores
+  history
 }
 
 // Returns a stamp that's after those of the stores that had happened by a moment, and no others.

@@ -2,10 +2,10 @@
 import ./span { Span }
 
 // This is smaller than a region, so that scattered segments don't each take one.
-const line_size = 256
+pub const line_size = 256
 
 // A line that nothing was loaded into has `fill` in every byte.
-pub type Image { fill: u8, lines: Map<u64, [u8; line_size]> }
+pub type Image { pub readonly fill: u8, lines: Map<u64, [u8; line_size]> }
 
 pub spec fn Image.byte(self, address: Int) -> u8 {
   if 0 <= address < 1 << 64 and @lines.get(u64(address) / line_size) is some(line) {
@@ -55,6 +55,13 @@ pub fn Image.read(self, address: u64, edit bytes: [u8]) {
 
     line = @lines.get(number) else return
     bytes[at..at + size].copy_from(line[offset..offset + size])
+  })
+}
+
+// Returns where the lines begin that have anything but the fill.
+pub fn Image.line_addresses(self) -> List<u64> {
+  @lines.filter_map((number, line) => {
+    if line.all(byte => byte == @fill) { none } else { some(number * line_size) }
   })
 }
 

@@ -181,3 +181,13 @@ spec fn are_in_time_order(stores: [Recorded]) -> Bool {
     every i in 0..j { stores[i].write.is_before(stores[j].write) }
   }
 }
+
+// Adds some stores of no bytes at one step. No answer depends on their writers or addresses.
+spec fn with_empty_stores(stores: [Recorded], step: Step, order: Size, count: Size) -> [Recorded] {
+  require order + count <= 1 << 56
+  decreases count
+
+  if count == 0 { return stores }
+  write = Write { step, order: order + count - 1, writer: 0, address: 0, size: 0 }
+  with_empty_stores(stores, step, order, count - 1) + [Recorded { write, bytes: [] }]
+}

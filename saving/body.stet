@@ -3,7 +3,8 @@
 must only panic explicitly
 
 import leb128
-import ./frame { Fingerprint }
+import ./fingerprint { Fingerprint }
+import ./frame
 
 // A store's bytes are written this many at a time.
 const block_size = 4096

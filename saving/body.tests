@@ -1,6 +1,6 @@
 fn body_of(take writer: Writer) -> List<u8> {
-  part = writer.finish(frame.nothing, frame.nothing)
-  frame.open(part, frame.nothing)?.body else panic("the part was just sealed")
+  part = writer.finish(fingerprint.nothing, fingerprint.nothing)
+  frame.open(part, fingerprint.nothing)?.body else panic("the part was just sealed")
 }
 
 test "the format, worked by hand" {

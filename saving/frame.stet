@@ -3,14 +3,7 @@
 must not panic
 
 import crc
-
-// Tells one run from another, as far as some moment. Each half is a sum of hashes, so it doesn't
-// depend on where the parts were cut. Stores of no bytes have their own, since the index can't list
-// them again.
-pub data Fingerprint { contents: u64, empty_stores: u64 }
-
-// What a first part follows.
-pub const nothing = Fingerprint { contents: 0, empty_stores: 0 }
+import ./fingerprint { Fingerprint }
 
 // "WHP", and then the format's version.
 const signature: u32 = 0x01_50_48_57

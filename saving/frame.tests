@@ -14,7 +14,7 @@ test "a sealed part opens, whatever comes after it" (body: List<u8>, rest: List<
 }
 
 test "a part only opens after what it follows" {
-  other = each(nothing, later, Fingerprint { ..earlier, empty_stores: 0 })
+  other = each(fingerprint.nothing, later, Fingerprint { ..earlier, empty_stores: 0 })
   expect open(sealed("body"), other) is none
 }
 

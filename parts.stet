@@ -1,0 +1,133 @@
+// Turns a history's stores into parts, and records them again from those. A loaded history is made
+// just as the saved one was, so it's as quick to search, and nothing in a part is trusted.
+part of writehistory
+
+// How far through a run a part has got: the stores before it, and the stamp that the next would
+// have if it were at the same step.
+data Progress { store_count: Size, next: Stamp }
+
+const no_progress = Progress { store_count: 0, next: Stamp { step: 0, order: 0 } }
+
+// Returns a first part, which has the whole history, and the fingerprint that it reaches.
+fn History.first_part(self) -> (List<u8>, Fingerprint) {
+  var writer = body.Writer.new(), hash = fingerprint.of_fill(@image.fill)
+  addresses = @image.line_addresses()
+  writer.put_start(@image.fill, addresses.size)
+  for address in addresses {
+    var line = [u8(0); image.line_size]
+    @image.read(address, edit line)
+    writer.put_segment(address, line)
+    hash = hash +% fingerprint.of_segment(address, line)
+  }
+
+  numbers = @regions.numbers_among(0, 1 << 52)
+  reaches = @put_stores(edit writer, no_progress, numbers, hash)
+  (writer.finish(fingerprint.nothing, reaches), reaches)
+}
+
+// Writes the stores from some point on, which are all in the given regions. Returns the whole run's
+// fingerprint, given the hash of its contents up to that point.
+fn History.put_stores(
+  self,
+  edit writer: body.Writer,
+  start: Progress,
+  numbers: [u64],
+  earlier_hash: u64,
+) -> Fingerprint {
+  var progress = start, hash = earlier_hash
+  merge.each_store(@regions, @storage, numbers, start.next, (store, bytes) => {
+    (step, order, address) = (store.step, store.order, store.address)
+    @put_empty_before(edit writer, edit progress, Stamp { step, order })
+    writer.put_store(body.Head { step, writer: store.writer, address }, bytes)
+    progress.advance(1)
+    hash = hash +% fingerprint.of_store(step, order, store.writer, address, bytes)
+  })
+
+  @put_empty_before(edit writer, edit progress, @next_stamp(@last_step))
+  Fingerprint { contents: hash, empty_stores: @empty_stores_hash }
+}
+
+// Writes the stores of no bytes that come before a stamp. The index doesn't have them, but they
+// left gaps in their steps' orders. Those that left no gap only show in the count of stores, so
+// they're all put just before the last step.
+inline fn History.put_empty_before(
+  self,
+  edit writer: body.Writer,
+  edit progress: Progress,
+  stamp: Stamp,
+) {
+  if stamp.step > progress.next.step {
+    if stamp.step == @last_step {
+      put_empty(
+        edit writer,
+        edit progress,
+        @store_count - @stores_in_last_step - progress.store_count,
+      )
+    }
+
+    progress.next = Stamp { step: stamp.step, order: 0 }
+  }
+
+  put_empty(edit writer, edit progress, stamp.order - progress.next.order)
+}
+
+inline fn put_empty(edit writer: body.Writer, edit progress: Progress, count: Size) {
+  if count == 0 { return }
+  writer.put_empty_stores(progress.next.step, count)
+  progress.advance(count)
+}
+
+inline fn Progress.advance(edit self, count: Size) {
+  @store_count += count
+  @next.order += count
+}
+
+// Makes a history from the first part of some bytes, and returns it with that part.
+fn start_from(bytes: [u8]) -> (History, frame.Part)? {
+  part = try frame.open(bytes, fingerprint.nothing)
+  history = from_first_body(part.body) catch _ { return none }
+  (history, part)
+}
+
+fn from_first_body(bytes: [u8]) -> History {
+  var reader = body.Reader.new(bytes), initial = List<Segment>()
+  (fill, segment_count) = reader.start()
+  for _ in 0..segment_count {
+    var contents = List<u8>()
+    address = reader.segment(edit contents)
+    initial.push(Segment { address, bytes: contents })
+  }
+
+  var history = History.new(initial, fill)
+  history.replay(edit reader)
+  history
+}
+
+// Records the rest of a body's stores.
+fn History.replay(edit self, edit reader: body.Reader) {
+  var bytes = List<u8>()
+  while not reader.is_at_end() {
+    match reader.item(edit bytes) {
+      :store(head) => {
+        if @store_count == Size.largest() { fail body.Malformed {} }
+        @record(head.step, head.writer, head.address, bytes)
+      }
+      :empty_stores(step, count) => {
+        if step < @last_step or count == 0 or count > Size.largest() - @store_count {
+          fail body.Malformed {}
+        }
+
+        @count_empty_stores(step, count)
+      }
+    }
+  }
+}
+
+// Does as much as recording that many stores of no bytes, apart from their hash.
+fn History.count_empty_stores(edit self, step: Step, count: Size) {
+  proved require step >= @last_step and 0 < count <= Size.largest() - @store_count
+
+  order = @next_stamp(step).order
+  @stores = proof_only(with_empty_stores(@stores, step, order, count))
+  (@last_step, @stores_in_last_step, @store_count) = (step, order + count, @store_count + count)
+}
