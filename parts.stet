@@ -2,11 +2,30 @@
 // just as the saved one was, so it's as quick to search, and nothing in a part is trusted.
 part of writehistory
 
+import hint
+
 // How far through a run a part has got: the stores before it, and the stamp that the next would
 // have if it were at the same step.
 data Progress { store_count: Size, next: Stamp }
 
 const no_progress = Progress { store_count: 0, next: Stamp { step: 0, order: 0 } }
+
+// Where the last part ended. `regions` has the numbers of those that have been written since, so
+// that the next part needn't look at the others.
+type Mark { progress: Progress, reaches: Fingerprint, regions: Set<u64> = Set() }
+
+fn Mark.note(edit self, span: Span) {
+  // This keeps it out of the way of those who record without taking parts.
+  hint.no_inline()
+
+  for number in 0..span.piece_count() { @regions.add(span.address / region_size + u64(number)) }
+}
+
+// Has the next part start after all the stores so far, whose fingerprint is given.
+fn History.mark_end(edit self, reaches: Fingerprint) {
+  progress = Progress { store_count: @store_count, next: @next_stamp(@last_step) }
+  @mark = Box.of(Mark { progress, reaches })
+}
 
 // Returns a first part, which has the whole history, and the fingerprint that it reaches.
 fn History.first_part(self) -> (List<u8>, Fingerprint) {
@@ -23,6 +42,13 @@ fn History.first_part(self) -> (List<u8>, Fingerprint) {
   numbers = @regions.numbers_among(0, 1 << 52)
   reaches = @put_stores(edit writer, no_progress, numbers, hash)
   (writer.finish(fingerprint.nothing, reaches), reaches)
+}
+
+// Does the same for a part that has the stores after a mark.
+fn History.next_part(self, mark: Mark) -> (List<u8>, Fingerprint) {
+  var writer = body.Writer.new()
+  reaches = @put_stores(edit writer, mark.progress, mark.regions.keys(), mark.reaches.contents)
+  (writer.finish(mark.reaches, reaches), reaches)
 }
 
 // Writes the stores from some point on, which are all in the given regions. Returns the whole run's
@@ -82,11 +108,23 @@ inline fn Progress.advance(edit self, count: Size) {
   @next.order += count
 }
 
-// Makes a history from the first part of some bytes, and returns it with that part.
-fn start_from(bytes: [u8]) -> (History, frame.Part)? {
-  part = try frame.open(bytes, fingerprint.nothing)
-  history = from_first_body(part.body) catch _ { return none }
-  (history, part)
+// The part that begins here has a good frame, but a body that no history could have written.
+data MalformedPart { start: Size }
+
+// Loads the parts up to the first whose frame is bad, and returns their size too.
+fn load_front(bytes: [u8]) -> (History, Size) fails BadPart | MalformedPart {
+  first = frame.open(bytes, fingerprint.nothing) else fail BadPart { good_bytes: 0 }
+  var history = from_first_body(first.body) catch _ { fail BadPart { good_bytes: 0 } }
+  var end = first.size, reaches = first.reaches
+  while frame.open(bytes[end..], reaches) is some(part) {
+    var reader = body.Reader.new(part.body)
+    history.replay(edit reader) catch _ { fail MalformedPart { start: end } }
+    (end, reaches) = (end + part.size, part.reaches)
+  }
+
+  history.empty_stores_hash = reaches.empty_stores
+  history.mark_end(reaches)
+  (history, end)
 }
 
 fn from_first_body(bytes: [u8]) -> History {

@@ -104,6 +104,8 @@ pub type History {
   stores_in_last_step: Size,
   // The stores of no bytes aren't kept, so their half of the run's fingerprint is.
   empty_stores_hash: u64 = 0,
+  // Where the next part starts, once a part has been taken or loaded.
+  mark: Box<Mark>? = none,
   pub readonly store_count: Size,
   // The step of the last store, or 0 if there are none.
   pub readonly last_step: Step,
@@ -178,6 +180,7 @@ pub fn History.record(edit self, step: Step, writer: u64, address: u64, bytes: [
     }
   }
 
+  if edit @mark is some(mark) { mark.note(span) }
   proof end_filing(@regions, @storage, @stores, store, address / region_size + span.piece_count())
   @stores = proof_only(@stores + [store])
   (@last_step, @stores_in_last_step, @store_count) = (step, stamp.order + 1, @store_count + 1)
@@ -209,6 +212,7 @@ pub fn History.record_word(
     proof begin_filing(@regions, @storage, @stores, store)
     entry = Entry { step, writer, value, shape }
     file_entry(edit @regions, edit @storage, address / region_size, entry, @stores, store)
+    if edit @mark is some(mark) { mark.note(Span { address, size: width }) }
     @stores = proof_only(@stores + [store])
     (@last_step, @stores_in_last_step, @store_count) = (step, stamp.order + 1, @store_count + 1)
   } else {
@@ -384,15 +388,38 @@ pub fn History.periods_holding(
   periods
 }
 
-// Returns the whole history as bytes, for `load`.
+// Returns the whole history as bytes. They count as a first part, and don't affect `take_part`.
 pub fn History.save(self) -> List<u8> { @first_part().0 }
 
-// Makes a history from a save.
+// Returns what no earlier part has held, to be appended to those. The first part has the initial
+// contents too. After that, a part with nothing new is no bytes.
+pub fn History.take_part(edit self) -> List<u8> {
+  if @mark?.progress.store_count == @store_count { return [] }
+  (part, reaches) = if @mark is some(mark) { @next_part(mark) } else { @first_part() }
+  @mark_end(reaches)
+  part
+}
+
+// Makes a history from a save, or from parts that are joined in order. Its next part continues
+// those bytes.
 pub fn History.load(bytes: [u8]) -> History fails BadPart {
-  var (history, part) = start_from(bytes) else fail BadPart { good_bytes: 0 }
-  if part.size < bytes.size { fail BadPart { good_bytes: part.size } }
-  history.empty_stores_hash = part.reaches.empty_stores
+  (history, good_bytes) = History.recover(bytes)
+  if good_bytes < bytes.size { fail BadPart { good_bytes } }
   history
+}
+
+// Loads the good parts at the front of some bytes, such as a file that a crash left, and returns
+// their size too. The history's next part continues those, so cut off the rest before appending it.
+pub fn History.recover(bytes: [u8]) -> (History, Size) fails BadPart {
+  var end = bytes.size
+  loop {
+    // A part may pass its checksum and still be malformed. Then some of its stores have been
+    // recorded, so this starts again without it.
+    return load_front(bytes[..end]) catch MalformedPart(part) {
+      end = part.start
+      continue
+    }
+  }
 }
 
 // Returns a stamp that's after those of the stores that had happened by a moment, and no others.

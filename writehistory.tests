@@ -1,3 +1,5 @@
+import crc
+
 const top = u64.max_value()
 
 // Three stores of different widths, by writers 1, 2 and 3, that overlap across a region's edge.
@@ -185,4 +187,71 @@ test "the end of a step is before the start of the next" {
   history = overlapping()
   expect history.periods_holding(8, [0], :after_step(5), :before_step(6)).size == 1
   expect history.periods_holding(8, [0], :before_step(6), :after_step(5)) == []
+}
+
+// Returns the parts of a short run that has every kind of item and block.
+fn varied_parts() -> List<List<u8>> {
+  var history = History.new([Segment { address: 8, bytes: [7] }], fill: 0), parts = List<List<u8>>()
+  for step in [3, 1 << 62] {
+    history.record(step, 1, 0xffc, "across an edge")
+    history.record(step, 2, 0, [])
+    history.record(step + 1, 3, top - 13, "across an edge")
+    parts.push(history.take_part())
+  }
+
+  parts
+}
+
+// No accident is likely to do this, so these are the only tests that reach the checks of a body.
+fn with_right_checksum(take part: List<u8>) -> List<u8> {
+  part.store_le64(part.size - 8, crc.crc64(0, part[..part.size - 8]))
+  part
+}
+
+test "a damaged body with the right checksum is loaded whole or not at all" {
+  (parts, damaged) = (varied_parts(), each(0, 1))
+  (before, size) = (parts[..damaged].join([]), parts[damaged].size)
+  for at in frame.header_size..size - 8 {
+    for byte in [u8(0), 1, 2, 3, 29, 0x7f, 0x80, 0xff] {
+      var part = copy parts[damaged]
+      part[at] = byte
+      (history, good_bytes) = History.recover(before + with_right_checksum(part)) catch e {
+        expect damaged == 0 and e.good_bytes == 0
+        continue
+      }
+
+      if good_bytes == before.size + size { continue }
+      expect good_bytes == before.size and history.save() == History.load(before).save()
+    }
+  }
+}
+
+test "a part that no history could have written is bad, with all of its stores" {
+  var history = overlapping(), writer = body.Writer.new()
+  first = history.take_part()
+  match each(0..6) {
+    0 => writer.put_store(body.Head { step: 29, writer: 0, address: 0 }, [1])
+    1 => writer.put_empty_stores(29, 1)
+    2 => writer.put_empty_stores(30, 0)
+    3 => writer.put_empty_stores(30, Size.largest())
+    4 => writer.put_empty_stores(30, Size.largest() - 3)
+    else => {
+      writer.put_store(body.Head { step: 30, writer: 0, address: 0 }, [1])
+      writer.put_store(body.Head { step: 30, writer: 0, address: top }, [1, 2])
+    }
+  }
+
+  writer.put_store(body.Head { step: 31, writer: 0, address: 0 }, [1])
+  reaches = try history.mark?.reaches
+  (recovered, good_bytes) = History.recover(first + writer.finish(reaches, reaches))
+  expect good_bytes == first.size and recovered.save() == first
+}
+
+test "a step of billions of stores is saved in a few bytes" {
+  var history = History.new()
+  history.count_empty_stores(5, 1 << 40)
+  history.record(5, 1, 8, [1])
+  save = history.save()
+  expect save.size < 100
+  expect History.load(save).writes(8, 1).map(write => write.order) == [1 << 40]
 }

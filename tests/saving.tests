@@ -64,6 +64,7 @@ test "a save that's cut short or has a changed byte has no good bytes" {
     changed[at] ^= flipped
     for bytes in [save[..at], changed[..]] {
       expect History.load(bytes) fails BadPart { good_bytes: 0 }
+      expect History.recover(bytes) fails BadPart { good_bytes: 0 }
     }
   }
 }
@@ -71,6 +72,129 @@ test "a save that's cut short or has a changed byte has no good bytes" {
 test "a stray byte after a save is a bad part" {
   save = run_a().save()
   expect History.load(save + [0]) fails BadPart { good_bytes } and good_bytes == save.size
+  (history, good_bytes) = History.recover(save + [0])
+  expect good_bytes == save.size and history.store_count == 3 and history.save() == save
+}
+
+test "a first part has the initial contents, and a part with nothing new is no bytes" {
+  var saved = start_of_a()
+  var history = History.load(saved.take_part())
+  expect history.store_count == 0 and history.last_step == 0
+  expect history.read(0x17, 2, :end) == [0xee, 7]
+  expect history.origins(0x17, 2, :end) == [:initial, :initial]
+  expect saved.take_part() == [] and history.take_part() == []
+}
+
+data RunB { p1: List<u8>, save: List<u8>, p2: List<u8>, p3: List<u8> }
+
+fn run_b(first_writer: u64 = 1) -> RunB {
+  var history = History.new()
+  history.record(5, first_writer, 0xffc, [1, 2, 3, 4, 5, 6, 7, 8])
+  p1 = history.take_part()
+  history.record(5, 2, 0xfff, [0xff, 0xff])
+  save = history.save()
+  p2 = history.take_part()
+  history.record(6, 3, u64.max_value(), [9])
+  RunB { p1, save, p2, p3: history.take_part() }
+}
+
+test "parts load when they're joined in order, and a save counts as a first part" {
+  RunB { p1, save, p2, p3 } = run_b()
+  history = History.load(each(p1 + p2, save) + p3)
+  expect history.store_count == 3
+  expect history.read(0xffc, 8, :end) == [1, 2, 3, 0xff, 0xff, 6, 7, 8]
+  expect history.read(u64.max_value(), 1, :end) == [9]
+  expect history.writes(0x1000, 1) == [
+    Write { step: 5, order: 0, writer: 1, address: 0xffc, size: 8 },
+    Write { step: 5, order: 1, writer: 2, address: 0xfff, size: 2 },
+  ]
+
+  expect History.load(p1).store_count == 1 and History.load(save).store_count == 2
+}
+
+test "a recovered history's next part continues the good bytes" {
+  RunB { p1, p2, .. } = run_b()
+  torn = p1 + p2[..p2.size - 1]
+  expect History.load(torn) fails BadPart { good_bytes } and good_bytes == p1.size
+  var (history, good_bytes) = History.recover(torn)
+  expect good_bytes == p1.size and history.store_count == 1
+  expect history.read(0xfff, 1, :end) == [4]
+
+  history.record(5, 4, 0xffc, [0xaa])
+  loaded = History.load(p1 + history.take_part())
+  expect loaded.store_count == 2
+  expect loaded.previous_write(0xffc, 1, :end)
+    == Write { step: 5, order: 1, writer: 4, address: 0xffc, size: 1 }
+}
+
+fn expect_bad_after(good: [u8], rest: [u8]) {
+  expect History.load(good + rest) fails BadPart { good_bytes } and good_bytes == good.size
+  if good.is_empty() {
+    expect History.recover(rest) fails BadPart { good_bytes: 0 }
+  } else {
+    (history, good_bytes) = History.recover(good + rest)
+    expect good_bytes == good.size and history.save() == History.load(good).save()
+  }
+}
+
+test "a part is bad if one was left out, repeated or moved, or it's from another run" {
+  RunB { p1, save, p2, p3 } = run_b()
+  expect_bad_after([], p2)
+  expect_bad_after(p1, p3)
+  expect_bad_after(p1, p3 + p2)
+  expect_bad_after(p1, p1)
+  expect_bad_after(p1, save)
+  expect_bad_after(save, p2)
+  expect_bad_after(p1 + p2, p2)
+  expect_bad_after(p1, run_b(first_writer: 9).p2)
+  expect_bad_after(p1 + p2, run_b(first_writer: 9).p3)
+}
+
+// Each number makes one difference in the first part. The second has the same store in all of them.
+fn parts_that_differ(difference: Int) -> (List<u8>, List<u8>) {
+  d = List.filled_by(13, i => u8(i == difference))
+  var history = History.new([Segment { address: 8 + d[1], bytes: [9 + d[2]] }], fill: d[3])
+  history.record(1 + d[4], 2 + d[5], 3 + d[6], List.filled(9 + d[7], u8(0)) + [d[8]])
+  history.record(3 + d[9], 4 + d[10], 5 + d[11], [])
+  if d[12] == 1 { history.record(5, 0, 0, []) }
+  history.record(6, 7, 8, [9])
+  first = history.take_part()
+  history.record(7, 8, 9, [10])
+  (first, history.take_part())
+}
+
+test "any difference between two runs keeps their parts apart" {
+  (one, other) = (each(0..13), each(0..13))
+  (first, second) = (parts_that_differ(one).0, parts_that_differ(other).1)
+  if one == other {
+    expect History.load(first + second).last_step == 7
+  } else {
+    expect_bad_after(first, second)
+  }
+}
+
+test "runs haven't differed if only their segments' bounds did" {
+  var one = History.new([Segment { address: 255, bytes: [1, 2] }])
+  var other = History.new([
+    Segment { address: 256, bytes: [2] + List.filled(1000, u8(0)) },
+    Segment { address: 255, bytes: [1] },
+  ])
+
+  _ = other.take_part()
+  other.record(1, 2, 3, [4])
+  expect History.load(one.take_part() + other.take_part()).store_count == 1
+}
+
+test "a copy takes its own parts, and a refused store makes none" {
+  var history = run_a()
+  first = history.take_part()
+  expect history.record(24, 1, 2, [3]) fails OutOfOrder { .. }
+  expect history.take_part() == []
+
+  history.record(25, 1, 2, [])
+  var twin = copy history
+  second = history.take_part()
+  expect twin.take_part() == second and History.load(first + second).store_count == 4
 }
 
 expect "{BadPart { good_bytes: 70 }}" == "a saved history has no good part at byte 70"
