@@ -25,6 +25,11 @@ pub fn page_address(number: Int) -> u64 { pool + u64(number * page_size) }
 
 // Records a run, which is the same every time.
 pub fn record(edit history: History, updates: Int) {
+  record_with(edit history, updates, (edit _, _) => {})
+}
+
+// Does the same, and passes the history to `after_update` with the number of each update.
+pub fn record_with(edit history: History, updates: Int, after_update: fn(edit History, Int)) {
   var rng = random.new(1), step = 0, log_end = 0
   noise = rng.bytes(noise_size + page_size)
   for update in 1..=updates {
@@ -65,5 +70,6 @@ pub fn record(edit history: History, updates: Int) {
     history.record_word(step, writer: 0x40_3090, address: page, width: 8, value: u64(update))
     step += 5
     history.record_word(step, writer: 0x40_1040, address: lock, width: 8, value: 0)
+    after_update(edit history, update)
   }
 }
