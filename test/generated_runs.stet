@@ -191,12 +191,18 @@ fn add_stores(
   }
 }
 
-fn compare_run(edit rng: random.Rng, habit: Habit, pace: Pace) {
-  var history = History.new(fill: fill), plain = Replay { stores: [] }
+fn compare_run(edit rng: random.Rng, habit: Habit, pace: Pace, is_reloaded: Bool) {
+  var history = History.new(fill: fill), plain = Replay { stores: [] }, parts = List<u8>()
 
   // Queries are made between these batches of stores.
   for count in [300, 20_000, 130_000] {
     add_stores(edit history, edit plain, edit rng, habit, pace, count)
+    if is_reloaded {
+      parts.append(history.take_part())
+      history = History.load(parts)
+      if history.store_count != plain.stores.size { panic("a loaded history has the wrong count") }
+    }
+
     for i in 0..24 {
       range = random_range(edit rng, if i % 4 == 0 { :rows } else { habit })
       slack = if i % 3 == 0 { rng.below(6) } else { 0 }
@@ -238,10 +244,14 @@ fn compare_stages(edit rng: random.Rng, habit: Habit, pace: Pace, count: Int) {
 fn main() {
   var rng = random.new(1)
   for habit in Habit.all {
-    for pace in Pace.all { compare_run(edit rng, habit, pace) }
+    for pace in Pace.all { compare_run(edit rng, habit, pace, is_reloaded: false) }
   }
 
   compare_stages(edit rng, :mixed_widths, :bursts, 1_500_000)
   compare_stages(edit rng, :across_edge, :steady, 2_000_000)
   compare_stages(edit rng, :two_words, :long_steps, 6_500_000)
+
+  for habit in Habit.all {
+    for pace in Pace.all { compare_run(edit rng, habit, pace, is_reloaded: true) }
+  }
 }

@@ -1,6 +1,6 @@
 // Compares every query with a plain machine that keeps a copy of its memory after each store.
 import random
-import writehistory { History, Origin, Period, Segment, When, Write }
+import writehistory { BadPart, History, Origin, Period, Segment, When, Write }
 
 const memory_size = 1024
 
@@ -96,8 +96,14 @@ fn random_run(edit rng: random.Rng, base: u64, store_count: Int) -> (History, Ma
   image = List.filled_by(300, _ => u8(rng.below(2)))
   var history = History.new([Segment { address: base + 200, bytes: image }], fill: 1)
   memory = List.filled(200, u8(1)) + image + List.filled(memory_size - 500, u8(1))
-  var machine = Machine { base, writes: [], memories: [memory] }, step = 0
-  for _ in 0..store_count {
+  var machine = Machine { base, writes: [], memories: [memory] }
+  add_stores(edit rng, edit history, edit machine, store_count)
+  (history, machine)
+}
+
+fn add_stores(edit rng: random.Rng, edit history: History, edit machine: Machine, count: Int) {
+  var step = machine.writes.last()?.step else 0
+  for _ in 0..count {
     step += rng.below(if rng.chance(0.9) { 3 } else { 1 << rng.below(52) })
     writer = rng.next() >> rng.below(64)
     range = random_range(edit rng, 0.9)
@@ -105,15 +111,13 @@ fn random_run(edit rng: random.Rng, base: u64, store_count: Int) -> (History, Ma
     // With so few values, words often return to an old one, and stores often change nothing.
     bytes = List.filled_by(range.size, _ => u8(rng.below(if rng.chance(0.95) { 2 } else { 256 })))
     machine.store(step, writer, range.start, bytes)
-    address = base + u64(range.start)
+    address = machine.base + u64(range.start)
     if 1 <= bytes.size <= 8 and rng.chance(0.5) {
       history.record_word(step, writer, address, bytes.size, bytes.load_le64_padded())
     } else {
       history.record(step, writer, address, bytes)
     }
   }
-
-  (history, machine)
 }
 
 fn compare_at(history: History, machine: Machine, range: Range, at: When) {
@@ -175,7 +179,11 @@ fn compare_names(history: History, machine: Machine, range: Range, count: Int) {
 fn compare_run(seed: u32, base: u64, store_count: Int, query_count: Int) {
   var rng = random.new(seed)
   (history, machine) = random_run(edit rng, base, store_count)
-  for _ in 0..query_count {
+  compare_queries(edit rng, history, machine, query_count)
+}
+
+fn compare_queries(edit rng: random.Rng, history: History, machine: Machine, count: Int) {
+  for _ in 0..count {
     range = random_range(edit rng, 0.4)
     (one, other) = (machine.random_moment(edit rng), machine.random_moment(edit rng))
     compare_at(history, machine, range, one)
@@ -202,4 +210,107 @@ test "a window between two names for one moment agrees with the plain machine" {
   for count in 0..=800 {
     compare_names(history, machine, random_range(edit rng, 0.8), count)
   }
+}
+
+// What a recorder does next. Damage is at a position in its file, which wraps around.
+type Action = record(u8) | take_part | replace_file_by_save | restart | cut(u16) | change(u16, u8)
+
+// `ends` has, for each part in the file, where it ends and the count of the stores by then.
+type Recorder { history: History, machine: Machine, file: List<u8>, ends: List<(Int, Int)> }
+
+fn Recorder.take_part(edit self) {
+  part = @history.take_part()
+  expect part.is_empty() == (@ends.last()?.1 == @machine.writes.size)
+  @file.extend(part)
+  @ends.push((@file.size, @machine.writes.size))
+}
+
+// Starts again from the file, whose first damage is at a position. The machine goes back too.
+fn Recorder.recover(edit self, damaged: [u8], position: Int) {
+  kept = @ends.filter(((end, _)) => end <= position)
+  (good_bytes, count) = kept.last() else {
+    expect History.load(damaged) fails BadPart { good_bytes: 0 }
+    expect History.recover(damaged) fails BadPart { good_bytes: 0 }
+    return
+  }
+
+  if good_bytes < damaged.size {
+    expect History.load(damaged) fails BadPart { good_bytes: found } and found == good_bytes
+  }
+
+  (history, size) = History.recover(damaged)
+  expect size == good_bytes
+  (@history, @ends) = (history, kept)
+  @file.truncate(good_bytes)
+  @machine.writes.truncate(count)
+  @machine.memories.truncate(count + 1)
+}
+
+fn Recorder.act(edit self, edit rng: random.Rng, action: Action) {
+  match action {
+    :record(count) => add_stores(edit rng, edit @history, edit @machine, count % 40)
+    :take_part => @take_part()
+    :replace_file_by_save => {
+      @take_part()
+      @file = @history.save()
+      @ends = [(@file.size, @machine.writes.size)]
+    }
+    :restart => {
+      @take_part()
+      save = @history.save()
+      @history = History.load(@file)
+      expect @history.save() == save
+    }
+    :cut(back) => {
+      size = @file.size - back % (@file.size + 1)
+      @recover(copy @file[..size], size)
+    }
+    :change(back, flipped) => {
+      var damaged = copy @file
+      position = @file.size - 1 - back % @file.size
+      damaged[position] ^= max(flipped, 1)
+      @recover(damaged, position)
+    }
+  }
+}
+
+fn compare_recorder(seed: u32, base: u64, actions: [Action]) {
+  var rng = random.new(seed)
+  (history, machine) = random_run(edit rng, base, rng.below(3))
+  var recorder = Recorder { history, machine, file: [], ends: [] }
+  recorder.take_part()
+  for action in actions {
+    recorder.act(edit rng, action)
+    expect recorder.history.store_count == recorder.machine.writes.size
+    expect recorder.history.last_step == (recorder.machine.writes.last()?.step else 0)
+    compare_between(
+      recorder.history,
+      recorder.machine,
+      Range { start: 0, size: 1024 },
+      :start,
+      :end,
+    )
+    compare_queries(edit rng, recorder.history, recorder.machine, 2)
+  }
+}
+
+test "a run that's saved, damaged and recovered agrees with the plain machine" (
+  seed: u32,
+  actions: List<Action>,
+) {
+  compare_recorder(seed, each(u64(0), across_edge), actions)
+}
+
+test "so does a long one, with parts of a few stores each" {
+  seed = each(u32(1), 2, 3)
+  var rng = random.new(seed)
+  actions = List.filled_by(400, _ => match rng.below(12) {
+    0 => Action.restart
+    1 => :cut(u16(rng.below(200)))
+    2 => :change(u16(rng.below(200)), u8(rng.below(256)))
+    3..=6 => :take_part
+    else => :record(u8(rng.below(6)))
+  })
+
+  compare_recorder(seed, each(across_edge, u64.max_value() - (memory_size - 1)), actions)
 }
