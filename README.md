@@ -36,6 +36,10 @@ demo/main.stet is a whole program to start from. Run it with `stet run demo/main
 | `next_write(address, size, at)` | Returns the first one after it. |
 | `writes(address, size, since, until)` | Returns all of those between two moments, oldest first. |
 | `periods_holding(address, bytes, since, until)` | Returns the periods for which memory held a value, with the writes that began and ended each. |
+| `save()` | Returns the whole history as bytes. |
+| `take_part()` | Returns the bytes for what no earlier part has held. |
+| `History.load(bytes)` | Makes a history from a save, or from parts joined in order. |
+| `History.recover(bytes)` | Loads the good parts at the front, and returns the history and the number of good bytes. |
 
 `record_word`, `read_word` and `periods_holding_word` do the same for a little-endian word of 1 to 8 bytes, which needn't be aligned. `since` and `until` default to the whole run.
 
@@ -44,11 +48,82 @@ demo/main.stet is a whole program to start from. Run it with `stet run demo/main
 - **Steps** may skip numbers or repeat, but can't go back. You can make queries while you're still recording.
 - **A store that left the value unchanged** is a write like any other, but doesn't end a period.
 - **A call fails** with `OutOfOrder` if the step goes back, `PastEnd` if a range passes the last 64-bit address, and `TooWide` if a value doesn't fit its word.
+- **`read` and `origins` have no limit.** An answer that's too large for memory stops your program, as a read of 2^50 bytes does.
+- **Runs are assumed not to be hostile.** Regions are found by a fixed hash, so 50,000 stores that are each 832,040 regions apart take 3 s to record, and not a few milliseconds. Spacings that are powers of two are fine.
+
+## Saving
+The calls give and take bytes, and you keep those where you like. This program (demo/recorder) appends parts to a file as it goes:
+
+```stet
+// Records a machine that counts, and appends a part to run.history every thousand steps.
+import io
+import debug/writehistory { History }
+
+fn main() {
+  var history = History.new(), file = io.open_appender("run.history")
+  file.cut_to(0)  // This is a new run.
+  for step in 1..=1_000_000 {
+    history.record_word(step, writer: 0x400, address: 0x18, width: 8, value: u64(step))
+    if step % 1000 == 0 {
+      file.add(history.take_part())
+      file.sync()  // Without this, a part outlasts a crash but not a power cut.
+    }
+  }
+}
+```
+
+And this one (demo/recovery) recovers the file, even if the recorder was killed halfway through a part:
+
+```stet
+// Recovers what the recorder left in run.history, and records one more store there.
+import io
+import debug/writehistory { History }
+
+fn main() {
+  var file = io.open_appender("run.history")
+  var (history, good_bytes) = History.recover(file.file.read_all())
+  Console.print("At step {history.last_step}, the count was {history.read_word(0x18, 8, :end)}.")
+
+  file.cut_to(good_bytes)  // The next part has to come straight after the good ones.
+  history.record_word(history.last_step + 1, writer: 0x440, address: 0x18, width: 8, value: 0)
+  file.add(history.take_part())
+  file.sync()
+}
+```
+
+- **The first part** has the initial contents and the fill. After that, a part with nothing new is no bytes. A part may end in the middle of a step. Each is only given once, so if you can't write one, keep it to try again, or start a new file with a save.
+- **A save** counts as a first part, and doesn't affect the parts. If you save just as you take a part, the later parts can follow that save.
+- **A loaded history** is the history as it was when its last part was taken, and you can go on recording. Its next part continues the good bytes that it came from.
+- **A part is bad** if it's cut short, changed, of an unknown version, or doesn't follow the bytes before it, because one was left out, repeated or moved, or its run had differed by then. Stray bytes are a bad part too. A single changed byte is always noticed, and other accidents have to get past a 64-bit check. Forgery isn't noticed.
+- **`load` fails** with `BadPart { good_bytes }` if there's a bad part or no part. `recover` only does if there's no good first part. Bytes that stop exactly between parts are simply an earlier history.
+
+### The format
+This is version 1, which later versions will load too. A part has these fields, whose numbers are little-endian.
+
+| Bytes | Field |
+|-:|-|
+| 4 | `WHP`, and then the version, 1 |
+| 8 | The body's size |
+| 8 | That size with every bit flipped |
+| 16 | The fingerprint that the part follows, which the one before it has to have reached. A first part has zeros. |
+| 16 | The fingerprint that it reaches |
+| any | The body |
+| 8 | The CRC-64 (xz's) of all the fields above |
+
+The body's numbers are unsigned LEB128. A first part's begins with the fill as one byte, and the number of initial segments. Each of those has its address, its size and its blocks. The rest of any body is a list of items, oldest first.
+
+- **A store** has its step less the last item's, its size, its writer less the last store's, its address less the last store's, and its blocks. All three begin at 0 in each part. The writer's and the address's differences wrap at 64 bits, and are in zigzag form (0, -1, 1, -2 and so on).
+- **Stores of no bytes** have their step less the last item's, a 0, and their count. A history keeps no more of them than the counts and orders show, so any that came after the last store with bytes in their step, except in the part's last step, are listed just before that last step.
+- **A block** stands for the next 4,096 bytes, or the rest. It gives the first n of them, and the others are zeros. It's either the number 2n and then those bytes, or else 2n + 1 and then how far before this block's start they can be found in the body.
+
+A fingerprint is two 64-bit sums, which wrap. The first adds up hashes of the fill, of each aligned 256 bytes of initial memory that aren't all the fill (address and bytes), and of each store that has bytes (step, order, writer, address and bytes). The second is of the stores that have none. A hash starts at 0, and for each number, becomes SplitMix64's next output from the state `hash ^ number`. Bytes count as their size, and then their 8-byte words, padded with zeros. Loading compares fingerprints, and doesn't work them out again.
 
 ## How it works
 Memory is divided into regions of 4 KB. Each keeps its stores in order, in chunks of 256, or of 4,096 once it's busy. A chunk keeps only how its stores differ from each other, in columns of a fixed width, so 32 of them can be searched at once (index/chunk.stet). The bytes of longer stores are kept apart, and only once if they're soon stored again.
 
 A chunk's summary has a bit for each byte that it touched, and each group of 16 summaries has its own, and so on up. A query guesses where its moment is from the step, searches outward from there, and then uses the summaries to jump to the chunks that touched its bytes. A region's last few hundred stores have no summary yet, and are searched directly. Searches of wide ranges, and for a busy word's periods, use several cores.
+
+Saving merges the regions' stores back into the order in which they happened (index/merge.stet), and loading records them again, so a loaded history has the same index. Once a part has been taken or loaded, a history notes which regions are written, and its next part only searches those, from where the last one ended.
 
 ## Speed
 bench/engine/main.stet records and searches a storage engine's run of 3 million row updates over a 16 MB pool. On four cores it takes 2.6 s and 1.3 GB, of which 0.3 GB is one answer. Most of a small query's time is spent waiting for memory.
@@ -66,6 +141,8 @@ bench/engine/main.stet records and searches a storage engine's run of 3 million 
 | A lock's 3 million periods | 15 ms |
 | The previous or next write to anywhere in the pool | 0.5 ms |
 | Reading the whole pool | 5 ms |
+
+test/saved_engine.stet saves that run in 3.6 s and loads it in 2.2 s, on a machine that takes 1.2 s to record it. The save has 0.89 GB, and the history 1.02 GB. A part takes 60 bytes more than its stores do, and about a microsecond if it has just one.
 
 bench/main.stet times a run of small stores, and holds 300 million of them in 5.4 GB, with its answers. bench/unusual/main.stet times tiny and odd runs.
 

@@ -1,0 +1,15 @@
+// Records a machine that counts, and appends a part to run.history every thousand steps.
+import io
+import writehistory { History }
+
+fn main() {
+  var history = History.new(), file = io.open_appender("run.history")
+  file.cut_to(0)  // This is a new run.
+  for step in 1..=1_000_000 {
+    history.record_word(step, writer: 0x400, address: 0x18, width: 8, value: u64(step))
+    if step % 1000 == 0 {
+      file.add(history.take_part())
+      file.sync()  // Without this, a part outlasts a crash but not a power cut.
+    }
+  }
+}
