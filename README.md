@@ -157,12 +157,15 @@ These hold for every run, on the code that ships. The claims are on the calls in
 - **Writers.** `previous_write` and `next_write` give the nearest store that touched the range, and none only if there's no such store. `writes` gives all those in its window, once each and oldest first.
 - **Periods.** A moment from `since` to `until` is in one of the periods exactly when memory held the value then. They're oldest first, and none is empty, repeated or split by a rewrite of the same value. Each names the very stores that began and ended it, if those are in the window. A backward window has no periods.
 - A query fails only if its range passes the last address, or its value doesn't fit its word.
+- **Taking a part** changes no answer. A history that's loaded is a sound index of the stores that were read, so all of the above holds for it.
+- **Damage.** The bytes that `load` accepts, or that `recover` calls good, are a first part and the whole parts that follow it. A part with a changed byte is never among them, and nor is one that's cut short or follows another fingerprint (saving/frame.stet). Reading a part's frame and its items can't panic, whatever the bytes are.
 
 They rest on claims about each layer of index/, such as that packed columns, spilled stores and shortened payloads read back, that a summary has all of its chunk's bytes, and that a search skips no chunk that matters. The lemmas are in proofs/ and index/proofs/. Fields and parameters that are `ProofOnly` or a `Trail` aren't compiled.
 
 ### Where the proofs stop
 - They're about calls that return. That no call panics or runs forever is only tested. Indexes and arithmetic that the compiler can't show to be safe are checked at run time.
 - The claim about periods orders two names for one moment as the code does, so that order is only tested (see NOTES.md).
+- That the stores which are loaded are those that were saved is only tested. So are that loading doesn't stop before the first bad part, the good bytes in a failure, and that runs which differ have different fingerprints.
 - They say nothing about time or memory. That irrelevant chunks are skipped, and that a query is quick, are only tested.
 
 ## What's tested
@@ -170,3 +173,6 @@ They rest on claims about each layer of index/, such as that packed columns, spi
 - Contents and writers are checked on a run of five million stores (test/large_run.stet), and checksums of the engine's answers are compared with those from an earlier design (test/engine.sh).
 - Each kind of query is timed on buffers of up to 2 MB, with busy words in several places, and may take at most 100 times as long as recording the run did (test/query_costs.stet).
 - Small, large and half-filled chunks that never touched some bytes are damaged, and each kind of search for those bytes has to give the same answer (index/region.tests).
+- A recorder takes parts, saves, restarts, and recovers from cuts and changed bytes, and is compared with the plain machine after each (tests/model.tests). Longer runs are reloaded as they go, and compared with the replay.
+- Parts that are missing, repeated, moved or from another run are refused (tests/saving.tests), and so are malformed ones with the right checksum (writehistory.tests). A sample from version 1 has to load (tests/version_1.tests).
+- The engine's run is saved and loaded at its full size, within ten seconds each, and in 100 parts at a tenth of that (test/saved_engine.stet). A part's time and size are limited after three million stores (test/part_costs.stet), and the two programs above are run on a torn file (test/recovery.sh).

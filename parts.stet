@@ -111,12 +111,19 @@ inline fn Progress.advance(edit self, count: Size) {
 // The part that begins here has a good frame, but a body that no history could have written.
 data MalformedPart { start: Size }
 
-// Loads the parts up to the first whose frame is bad, and returns their size too.
-fn load_front(bytes: [u8]) -> (History, Size) fails BadPart | MalformedPart {
+// Loads the parts up to `limit` or the first whose frame is bad, and returns their size too.
+fn load_front(bytes: [u8], limit: Size) -> (History, Size) fails BadPart | MalformedPart {
+  claim if succeeds { are_good_parts(bytes, result.1) }
+
   first = frame.open(bytes, fingerprint.nothing) else fail BadPart { good_bytes: 0 }
   var history = from_first_body(first.body) catch _ { fail BadPart { good_bytes: 0 } }
   var end = first.size, reaches = first.reaches
-  while frame.open(bytes[end..], reaches) is some(part) {
+  while end < limit and frame.open(bytes[end..], reaches) is some(part) {
+    invariant are_good_parts(bytes, end)
+    invariant every later: Int {
+      if frame.are_parts(bytes, end, later, reaches) { are_good_parts(bytes, later) }
+    }
+
     var reader = body.Reader.new(part.body)
     history.replay(edit reader) catch _ { fail MalformedPart { start: end } }
     (end, reaches) = (end + part.size, part.reaches)

@@ -135,3 +135,11 @@ pub spec fn History.are_periods_of(
       }
     }
 }
+
+// Whether the first `size` of some bytes are a first part and any that follow it, all of them whole
+// and with the right checksums.
+pub spec fn are_good_parts(bytes: [u8], size: Int) -> Bool {
+  require bytes.size <= 1 << 48
+
+  frame.are_parts(bytes, 0, size, fingerprint.nothing)
+}

@@ -394,6 +394,10 @@ pub fn History.save(self) -> List<u8> { @first_part().0 }
 // Returns what no earlier part has held, to be appended to those. The first part has the initial
 // contents too. After that, a part with nothing new is no bytes.
 pub fn History.take_part(edit self) -> List<u8> {
+  // Every answer is claimed in terms of these, so none changes.
+  claim @stores == old @stores and identical(@image, old @image)
+  claim @store_count == old @store_count and @last_step == old @last_step
+
   if @mark?.progress.store_count == @store_count { return [] }
   (part, reaches) = if @mark is some(mark) { @next_part(mark) } else { @first_part() }
   @mark_end(reaches)
@@ -403,6 +407,8 @@ pub fn History.take_part(edit self) -> List<u8> {
 // Makes a history from a save, or from parts that are joined in order. Its next part continues
 // those bytes.
 pub fn History.load(bytes: [u8]) -> History fails BadPart {
+  claim if succeeds { are_good_parts(bytes, bytes.size) }
+
   (history, good_bytes) = History.recover(bytes)
   if good_bytes < bytes.size { fail BadPart { good_bytes } }
   history
@@ -411,12 +417,14 @@ pub fn History.load(bytes: [u8]) -> History fails BadPart {
 // Loads the good parts at the front of some bytes, such as a file that a crash left, and returns
 // their size too. The history's next part continues those, so cut off the rest before appending it.
 pub fn History.recover(bytes: [u8]) -> (History, Size) fails BadPart {
-  var end = bytes.size
+  claim if succeeds { are_good_parts(bytes, result.1) }
+
+  var limit: Size = bytes.size
   loop {
     // A part may pass its checksum and still be malformed. Then some of its stores have been
     // recorded, so this starts again without it.
-    return load_front(bytes[..end]) catch MalformedPart(part) {
-      end = part.start
+    return load_front(bytes, limit) catch MalformedPart(part) {
+      limit = part.start
       continue
     }
   }

@@ -116,10 +116,16 @@ pub fn Reader.new(body: [u8]) -> Reader { Reader { body, at: 0, last: no_head } 
 pub fn Reader.is_at_end(self) -> Bool { @at == @body.size }
 
 // Reads a first part's fill, and the number of its segments.
-pub fn Reader.start(edit self) -> (u8, Size) { (@next_bytes(1)[0], @size()) }
+pub fn Reader.start(edit self) -> (u8, Size) {
+  claim never panics
+
+  (@next_bytes(1)[0], @size())
+}
 
 // Reads a segment into `bytes`, and returns its address.
 pub fn Reader.segment(edit self, edit bytes: List<u8>) -> u64 {
+  claim never panics
+
   address = @number()
   @blocks(@size(), edit bytes)
   address
@@ -127,6 +133,8 @@ pub fn Reader.segment(edit self, edit bytes: List<u8>) -> u64 {
 
 // Reads an item. If it's a store, `bytes` become what it wrote.
 pub inline fn Reader.item(edit self, edit bytes: List<u8>) -> Item {
+  claim never panics
+
   advance = @number()
   if advance > u64(Int.max_value() - @last.step) { fail Malformed {} }
   @last.step += Int(advance)

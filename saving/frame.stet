@@ -30,6 +30,10 @@ pub fn blank_header() -> List<u8> {
 // Fills in a part's header, and appends its checksum.
 pub fn seal(edit bytes: List<u8>, follows: Fingerprint, reaches: Fingerprint) {
   require bytes.size >= header_size
+  claim open(bytes, follows) is some(part)
+    and part.body == (old bytes)[header_size..]
+    and part.reaches == reaches
+    and part.size == bytes.size
 
   body_size = u64(bytes.size - header_size)
   bytes.store_le32(0, signature)
@@ -45,6 +49,9 @@ pub fn seal(edit bytes: List<u8>, follows: Fingerprint, reaches: Fingerprint) {
 // Returns the part at the front of some bytes, if it's good and follows a run with that
 // fingerprint.
 pub fn open(bytes: [u8], follows: Fingerprint) -> Part? {
+  claim never panics
+  claim if result is some(part) { 0 < part.size <= bytes.size }
+
   if bytes.size < header_size + checksum_size or bytes.load_le32(0) != signature { return none }
   body_size = bytes.load_le64(size_at)
   if bytes.load_le64(inverted_size_at) != ~body_size { return none }
@@ -64,4 +71,42 @@ fn fingerprint_at(bytes: [u8], at: Size) -> Fingerprint {
   require at + 16 <= bytes.size
 
   Fingerprint { contents: bytes.load_le64(at), empty_stores: bytes.load_le64(at + 8) }
+}
+
+// A good part with any one byte changed is bad, whatever comes before or after it.
+pub proof fn change_is_noticed(bytes: [u8], follows: Fingerprint, at: Size, byte: u8) {
+  require open(bytes, follows) is some(part) and at < part.size and byte != bytes[at]
+  claim every other: Fingerprint { open(bytes.with_item_at(at, byte), other) is none }
+
+  end = header_size + Int(bytes.load_le64(size_at))
+  if at < end {
+    crc.crc64_shows_change(0, bytes[..end], at, byte)
+    prove bytes.with_item_at(at, byte)[..end] == bytes[..end].with_item_at(at, byte)
+  } else {
+    prove bytes.with_item_at(at, byte)[..end] == bytes[..end]
+  }
+}
+
+// So is one that's cut short. A cut after its end makes no difference to it.
+pub proof fn cut_is_noticed(bytes: [u8], follows: Fingerprint, size: Size) {
+  require size <= bytes.size
+  claim if open(bytes, follows) is some(part) {
+    open(bytes[..size], follows) == if size < part.size { none } else { some(part) }
+  }
+}
+
+// A good part is bad after a run with any other fingerprint.
+pub proof fn wrong_place_is_noticed(bytes: [u8], follows: Fingerprint, other: Fingerprint) {
+  require open(bytes, follows) is not none, other != follows
+  claim open(bytes, other) is none
+}
+
+// Whether the bytes in `start..end` are one or more good parts, each of which follows the last.
+pub spec fn are_parts(bytes: [u8], start: Int, end: Int, follows: Fingerprint) -> Bool {
+  require 0 <= start <= bytes.size <= 1 << 48
+  decreases bytes.size - start
+  claim if result { start < end <= bytes.size }
+
+  part = open(bytes[start..], follows) else return false
+  start + part.size == end or are_parts(bytes, start + part.size, end, part.reaches)
 }
