@@ -79,12 +79,7 @@ pub proof fn change_is_noticed(bytes: [u8], follows: Fingerprint, at: Size, byte
   claim every other: Fingerprint { open(bytes.with_item_at(at, byte), other) is none }
 
   end = header_size + Int(bytes.load_le64(size_at))
-  if at < end {
-    crc.crc64_shows_change(0, bytes[..end], at, byte)
-    prove bytes.with_item_at(at, byte)[..end] == bytes[..end].with_item_at(at, byte)
-  } else {
-    prove bytes.with_item_at(at, byte)[..end] == bytes[..end]
-  }
+  if at < end { crc.crc64_shows_change(0, bytes[..end], at, byte) }
 }
 
 // So is one that's cut short. A cut after its end makes no difference to it.
