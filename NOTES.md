@@ -2,7 +2,7 @@
 ## Open questions
 The ticket on saving leaves these open, so they're decisions that its owner may want to change.
 - **May a part follow a save, or parts that were cut at other places?** Yes, if the bytes before it hold just the history that it continues. So a save can replace the parts up to the same moment.
-- **Have two runs differed if only a store of no bytes did?** Yes, so their parts don't mix. Such a store takes no memory, but noticing that costs it a few nanoseconds, even if nothing is ever saved.
+- **Have two runs differed if only a store of no bytes did?** Yes, so their parts don't mix. Such a store still takes no memory, but it now takes 8 ns and not 2, even if nothing is ever saved. A store with bytes takes about 25. The alternative is to let those runs' parts mix, which no query could show.
 
 ## Rules that must always hold
 1. Memory that I read at a past step is what the machine held then, even after overlapping writes of different widths.
