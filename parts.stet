@@ -2,8 +2,6 @@
 // just as the saved one was, so it's as quick to search, and nothing in a part is trusted.
 part of writehistory
 
-import hint
-
 // How far through a run a part has got: the stores before it, and the stamp that the next would
 // have if it were at the same step.
 data Progress { store_count: Size, next: Stamp }
@@ -15,9 +13,6 @@ const no_progress = Progress { store_count: 0, next: Stamp { step: 0, order: 0 }
 type Mark { progress: Progress, reaches: Fingerprint, regions: Set<u64> = Set() }
 
 fn Mark.note(edit self, span: Span) {
-  // This keeps it out of the way of those who record without taking parts.
-  hint.no_inline()
-
   for number in 0..span.piece_count() { @regions.add(span.address / region_size + u64(number)) }
 }
 
