@@ -56,12 +56,21 @@ fn History.put_stores(
   earlier_hash: u64,
 ) -> Fingerprint {
   var progress = start, hash = earlier_hash
-  merge.each_store(@regions, @storage, numbers, start.next, (store, bytes) => {
+  merge.each_store(@regions, @storage, numbers, start.next, (store, written) => {
     (step, order, address) = (store.step, store.order, store.address)
     @put_empty_before(edit writer, edit progress, Stamp { step, order })
-    writer.put_store(body.Head { step, writer: store.writer, address }, bytes)
     progress.advance(1)
-    hash = hash +% fingerprint.of_store(step, order, store.writer, address, bytes)
+    head = body.Head { step, writer: store.writer, address }
+    match written {
+      :word(value) => {
+        writer.put_word(head, store.size, value)
+        hash = hash +% fingerprint.of_word(step, order, store.writer, address, store.size, value)
+      }
+      :bytes(bytes) => {
+        writer.put_store(head, bytes)
+        hash = hash +% fingerprint.of_store(step, order, store.writer, address, bytes)
+      }
+    }
   })
 
   @put_empty_before(edit writer, edit progress, @next_stamp(@last_step))

@@ -1,5 +1,5 @@
 // Lists the stores again in the order in which they happened, by merging their regions' entries.
-import ./chunk { Entry }
+import ./chunk { Entry, low_bytes }
 import ./regions { Regions }
 import ./span { region_size, whole_region }
 import ./storage { Stamp, Storage, Store }
@@ -14,6 +14,9 @@ const end_of_run = Stamp { step: Int.max_value(), order: Int.max_value() }
 // before the others, or none if there are no more.
 type Source { number: u64, entries: List<Entry> = [], used: Size = 0, rest: Stamp? }
 
+// What a store wrote. Most of those of up to eight bytes come as words, which is much quicker.
+pub type Written = word(u64) | bytes([u8])
+
 // A source's position, and the stamp of its next entry.
 data Turn { stamp: Stamp, position: Size }
 
@@ -26,7 +29,7 @@ pub inline fn each_store(
   storage: Storage,
   numbers: [u64],
   since: Stamp,
-  visit: fn(Store, [u8]),
+  visit: fn(Store, Written),
 ) {
   var sources = numbers.map(number => Source { number, rest: since }), turns = Heap<Turn>()
   for position in 0..sources.size {
@@ -40,13 +43,18 @@ pub inline fn each_store(
     edit source = sources[position]
     entry = source.entries[source.used]
     (store, extent) = (storage.store_of(source.number, entry), entry.shape.extent())
-    if bytes.size < store.size { bytes.grow_to(store.size, 0) }
-    lead = Int(source.number * region_size + u64(extent.first) - store.address)
-    storage.copy_into(storage.contents_of(entry), extent, edit bytes[lead..][..extent.size()])
-    gathered += extent.size()
-    if gathered == store.size {
-      visit(store, bytes[..store.size])
-      gathered = 0
+    contents = storage.contents_of(entry)
+    if store.size <= 8 and extent.size() == store.size {
+      visit(store, :word(contents.value & low_bytes[store.size]))
+    } else {
+      if bytes.size < store.size { bytes.grow_to(store.size, 0) }
+      lead = Int(source.number * region_size + u64(extent.first) - store.address)
+      storage.copy_into(contents, extent, edit bytes[lead..][..extent.size()])
+      gathered += extent.size()
+      if gathered == store.size {
+        visit(store, :bytes(bytes[..store.size]))
+        gathered = 0
+      }
     }
 
     source.used += 1
@@ -55,7 +63,15 @@ pub inline fn each_store(
     } else {
       turns.pop(is_sooner)
     }
+
+    // A quiet region's entries have left the processor's cache by the time that its turn comes.
+    for turn in turns.unordered().first_items(3) { sources[turn.position].prefetch() }
   }
+}
+
+inline fn Source.prefetch(self) {
+  @entries.prefetch(@used)
+  @entries.prefetch(@used + 2)
 }
 
 inline fn Source.next_stamp(edit self, regions: Regions, storage: Storage) -> Stamp? {

@@ -46,7 +46,12 @@ fn Run.expect_merged_from(self, first: Int) {
   }
 
   var found = List<Made>()
-  each_store(@regions, @storage, @regions.numbers_among(0, 1 << 52), since, (store, bytes) => {
+  each_store(@regions, @storage, @regions.numbers_among(0, 1 << 52), since, (store, written) => {
+    bytes: List<u8> = match written {
+      :word(value) => copy value.le_bytes()[..store.size]
+      :bytes(all) => copy all
+    }
+
     found.push(Made { store, bytes })
   })
 

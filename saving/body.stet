@@ -47,11 +47,26 @@ pub fn Writer.put_segment(edit self, address: u64, bytes: [u8]) {
 pub inline fn Writer.put_store(edit self, head: Head, bytes: [u8]) {
   require bytes.size > 0
 
+  @put_head(head, bytes.size)
+  @put_blocks(bytes)
+}
+
+// Writes just what `put_store` would for a word's bytes, without a branch on how many are zeros.
+pub inline fn Writer.put_word(edit self, head: Head, size: Size, value: u64) {
+  require 0 < size <= 8, value.bit_width() <= 8 * size
+
+  @put_head(head, size)
+  kept = (value.bit_width() + 7) / 8
+  @out.push(u8(2 * kept))
+  @out.put_le64(value)
+  @out.truncate(@out.size - 8 + kept)
+}
+
+inline fn Writer.put_head(edit self, head: Head, size: Size) {
   @put_step(head.step)
-  leb128.put(edit @out, u64(bytes.size))
+  leb128.put(edit @out, u64(size))
   leb128.put_zigzag(edit @out, Int.wrap(head.writer -% @last.writer))
   leb128.put_zigzag(edit @out, Int.wrap(head.address -% @last.address))
-  @put_blocks(bytes)
   @last = head
 }
 

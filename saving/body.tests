@@ -51,6 +51,23 @@ test "what's written is read back" (all: List<Drawn>) {
   expect reader.is_at_end()
 }
 
+test "a word is written and hashed just as its bytes are" (number: u64, head: Head) {
+  size = each(1..=8)
+  bytes = number.le_bytes()[..size]
+  var one = Writer.new(), other = Writer.new()
+  one.put_word(head, size, bytes.load_le64_padded())
+  other.put_store(head, bytes)
+  expect body_of(one) == body_of(other)
+  expect fingerprint.of_word(
+    head.step,
+    1,
+    head.writer,
+    head.address,
+    size,
+    bytes.load_le64_padded(),
+  ) == fingerprint.of_store(head.step, 1, head.writer, head.address, bytes)
+}
+
 test "zeros and repeated pages take little room" {
   var writer = Writer.new()
   writer.put_store(no_head, List.filled(100 * block_size, u8(0)))

@@ -16,8 +16,23 @@ pub fn of_fill(fill: u8) -> u64 { absorb(0, fill) }
 pub fn of_segment(address: u64, bytes: [u8]) -> u64 { absorb_bytes(absorb(0, address), bytes) }
 
 pub inline fn of_store(step: Int, order: Int, writer: u64, address: u64, bytes: [u8]) -> u64 {
-  stamp = absorb(absorb(0, u64.wrap(step)), u64.wrap(order))
-  absorb_bytes(absorb(absorb(stamp, writer), address), bytes)
+  absorb_bytes(of_head(step, order, writer, address), bytes)
+}
+
+// Returns the same for a store of one to eight bytes, given as a word.
+pub inline fn of_word(
+  step: Int,
+  order: Int,
+  writer: u64,
+  address: u64,
+  size: Size,
+  value: u64,
+) -> u64 {
+  absorb(absorb(of_head(step, order, writer, address), u64(size)), value)
+}
+
+inline fn of_head(step: Int, order: Int, writer: u64, address: u64) -> u64 {
+  absorb(absorb(absorb(absorb(0, u64.wrap(step)), u64.wrap(order)), writer), address)
 }
 
 inline fn absorb(hash: u64, number: u64) -> u64 {
