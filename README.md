@@ -142,7 +142,7 @@ bench/engine/main.stet records and searches a storage engine's run of 3 million 
 | The previous or next write to anywhere in the pool | 0.5 ms |
 | Reading the whole pool | 5 ms |
 
-test/saved_engine.stet saves that run in 3.6 s and loads it in 2.2 s, on a machine that takes 1.2 s to record it. The save has 0.89 GB, and the history 1.02 GB. A part takes 60 bytes more than its stores do, and about a microsecond if it has just one. Saving is slower if stores are spread evenly over many regions: 20 million over 256 MB take 12 s.
+slow/saving_time.stet saves that run in 3 s and loads it in 2 s, on a machine that takes 1 s to record it. The save has 0.89 GB, and the history 1.02 GB. A part takes 60 bytes more than its stores do, and about a microsecond if it has just one. Saving is slower if stores are spread evenly over many regions: 20 million over 256 MB take 7 s.
 
 bench/main.stet times a run of small stores, and holds 300 million of them in 5.4 GB, with its answers. bench/unusual/main.stet times tiny and odd runs.
 
@@ -175,4 +175,4 @@ They rest on claims about each layer of index/, such as that packed columns, spi
 - Small, large and half-filled chunks that never touched some bytes are damaged, and each kind of search for those bytes has to give the same answer (index/region.tests).
 - A recorder takes parts, saves, restarts, and recovers from cuts and changed bytes, and is compared with the plain machine after each (tests/model.tests). Longer runs are reloaded as they go, and compared with the replay.
 - Parts that are missing, repeated, moved or from another run are refused (tests/saving.tests), and so are malformed ones with the right checksum (writehistory.tests). A sample from version 1 has to load (tests/version_1.tests).
-- The engine's run is saved and loaded at its full size, within ten seconds each, and a run a tenth as long in 100 parts (test/saved_engine.stet). A part's time and size are limited after three million stores (test/part_costs.stet), and the two programs above are run on a torn file (test/recovery.sh).
+- The engine's run is saved and loaded at its full size, and a run a tenth as long in 100 parts (test/saved_engine.stet). The limit of ten seconds for each is in slow/saving_time.stet, which has to be run by hand. A part's time and size are limited after three million stores (test/part_costs.stet), and the two programs above are run on a torn file (test/recovery.sh).

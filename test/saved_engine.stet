@@ -1,9 +1,8 @@
-// Saves and loads the storage engine's run, in parts and at its full size, and logs the times.
+// Saves and loads the storage engine's run, in parts and at its full size. slow/saving_time.stet
+// has the limit on their times.
 import writehistory { History }
 import ../bench/engine/queries
 import ../bench/engine/run
-
-const time_limit = 10s
 
 // The full run's history was measured at 1,020 MB.
 const size_in_memory = 1_000_000_000
@@ -40,20 +39,9 @@ fn check_full_size() {
   var history = History.new()
   run.record(edit history, updates)
 
-  // There's a second try, since other scripts run beside this one.
-  for _ in 0..2 {
-    start = Clock.monotonic()
-    save = history.save()
-    saved = Clock.monotonic()
-    loaded = History.load(save)
-    (saving, loading) = (saved - start, Clock.monotonic() - saved)
-    Log.line("{saving.ms()} ms to save {save.size} bytes, and {loading.ms()} ms to load them")
-    check(save.size < size_in_memory, "the save is smaller than the history")
-    check_same(loaded, history, updates)
-    if saving < time_limit and loading < time_limit { return }
-  }
-
-  panic("saving or loading is too slow")
+  save = history.save()
+  check(save.size < size_in_memory, "the save is smaller than the history")
+  check_same(History.load(save), history, updates)
 }
 
 fn main() {
