@@ -1,8 +1,7 @@
 # Notes
 ## Open questions
-The ticket on saving leaves these open, so they're decisions that its owner may want to change.
-- **May a part follow a save, or parts that were cut at other places?** Yes, if the bytes before it hold just the history that it continues. So a save can replace the parts up to the same moment.
-- **Have two runs differed if only a store of no bytes did?** Yes, so their parts don't mix. Such a store still takes no memory, but it now takes 8 ns and not 2, even if nothing is ever saved. A store with bytes takes about 25. The alternative is to let those runs' parts mix, which no query could show.
+The ticket on giving initial contents doesn't mention saving, so this is a decision that its owner may want to change.
+- **Is giving initial contents something new for a part, if they end up as they were at the last one?** No, since runs are told apart only by what they hold. So if one part changes them and the next only changes them back, that pair can be left out or repeated unnoticed. What loads is still the history as it was when the last of those parts was taken.
 
 ## Rules that must always hold
 1. Memory that I read at a past step is what the machine held then, even after overlapping writes of different widths.
@@ -15,6 +14,8 @@ The ticket on saving leaves these open, so they're decisions that its owner may 
 8. No query takes far longer than recording the run did, apart from the time for its range's size and its answer.
 9. A history that I load answers every query just as the saved one did, and still does after both record the same further stores.
 10. Cut or damaged bytes never crash my program, and never give me part of a store or a store that didn't happen.
+11. My queries get the same answers whether I gave the initial contents at the start or later.
+12. Giving initial contents never hides or changes a store.
 
 ## Other rules
 - A step's stores happened in the order in which they were recorded.
@@ -29,10 +30,14 @@ The ticket on saving leaves these open, so they're decisions that its owner may 
 - A store of no bytes is accepted and counted, but no query finds it.
 - An empty range has no writes, and holds the empty value all the time.
 - Addresses don't wrap around.
-- Where initial segments overlap, the later one counts.
-- A save has the whole history, and doesn't affect the parts. A part has what no earlier part did, and is no bytes if that's nothing. A store of no bytes is something.
+- Where initial segments overlap, the later one counts. One that's given after the start counts as the last so far, at every moment, and isn't a store.
+- A segment that passes the last address is refused, and changes nothing. One of no bytes is accepted, and changes nothing.
+- Giving a segment takes time that goes with its own size. Someone who never gives one after the start loses no speed or memory.
+- A save has the whole history, and doesn't affect the parts. A part has what no earlier part did, and is no bytes if that's nothing. A store of no bytes is something, and so is a change to the initial contents.
+- A part may follow any bytes that hold just the history that it continues, such as a save, or parts that were cut at other places.
 - Loading fails at a part that's cut short, changed, of an unknown version or doesn't follow the bytes before it. Recovering stops there, and only fails if it's the first.
 - A loaded or recovered history's next part continues the good bytes that it came from.
 - A copy of a history takes its own parts, starting from where the original's had reached.
-- Runs haven't differed if their initial memory is the same, however it was divided into segments, and so are their fill and their stores.
+- Runs haven't differed if their initial memory is the same, however it was divided into segments and whenever those were given, and so are their fill and their stores.
+- Runs have differed even if only a store of no bytes did, so their parts don't mix.
 - Bytes that were saved by any version have to load in every later one.
