@@ -128,8 +128,7 @@ fn load_front(bytes: [u8], limit: Size) -> (History, Size) fails BadPart | Malfo
       if frame.are_parts(bytes, end, later, reaches) { are_good_parts(bytes, later) }
     }
 
-    var reader = body.Reader.new(part.body)
-    history.replay(edit reader) catch _ { fail MalformedPart { start: end } }
+    history.add_later_part(part) catch _ { fail MalformedPart { start: end } }
     (end, reaches) = (end + part.size, part.reaches)
   }
 
@@ -150,6 +149,16 @@ fn from_first_body(bytes: [u8]) -> History {
   var history = History.new(initial, fill)
   history.replay(edit reader)
   history
+}
+
+fn History.add_later_part(edit self, part: frame.Part) {
+  var reader = body.Reader.new(part.body), bytes = List<u8>()
+  for _ in 0..reader.later_start(part.version) {
+    address = reader.segment(edit bytes)
+    @image.load(checked_span(address, bytes.size), bytes)
+  }
+
+  @replay(edit reader)
 }
 
 // Records the rest of a body's stores.

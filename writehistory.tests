@@ -247,6 +247,24 @@ test "a part that no history could have written is bad, with all of its stores" 
   expect good_bytes == first.size and recovered.save() == first
 }
 
+test "a later part's segments are loaded, unless anything in it is malformed" {
+  var history = overlapping(), writer = body.Writer.new()
+  first = history.take_part()
+  (address, step) = each((top - 1, 30), (top, 30), (top - 1, 29))
+  writer.put_later_start(2)
+  writer.put_segment(0xffc, [7])
+  writer.put_segment(address, [1, 2])
+  writer.put_store(body.Head { step, writer: 0, address: 0 }, [1])
+  reaches = try history.mark?.reaches
+  (recovered, good_bytes) = History.recover(first + writer.finish(reaches, reaches))
+  if address == top or step == 29 {
+    expect good_bytes == first.size and recovered.save() == first
+  } else {
+    expect recovered.read(0xffc, 1, :start) == [7] and recovered.read(address, 2, :end) == [1, 2]
+    expect recovered.store_count == 4
+  }
+}
+
 test "a step of billions of stores is saved in a few bytes" {
   var history = History.new()
   history.count_empty_stores(5, 1 << 40)

@@ -25,16 +25,26 @@ const no_head = Head { step: 0, writer: 0, address: 0 }
 pub type Item = store(Head) | empty_stores(Int, Size)
 
 // `out` is the part so far. `recent` has the positions there of some earlier blocks, by their hash.
-pub type Writer { out: List<u8>, last: Head, recent: [Size; 1 << slot_bits] }
-  where out.size >= frame.header_size
+pub type Writer {
+  out: List<u8>,
+  version: frame.Version,
+  last: Head,
+  recent: [Size; 1 << slot_bits],
+} where out.size >= frame.header_size
 
 pub fn Writer.new() -> Writer {
-  Writer { out: frame.blank_header(), last: no_head, recent: [0; 1 << slot_bits] }
+  Writer { out: frame.blank_header(), version: 1, last: no_head, recent: [0; 1 << slot_bits] }
 }
 
 // Begins a first part. That many segments have to come next.
 pub fn Writer.put_start(edit self, fill: u8, segment_count: Size) {
   @out.push(fill)
+  leb128.put(edit @out, u64(segment_count))
+}
+
+// Begins a later part that has segments. That many have to come next.
+pub fn Writer.put_later_start(edit self, segment_count: Size) {
+  @version = 2
   leb128.put(edit @out, u64(segment_count))
 }
 
@@ -120,7 +130,7 @@ inline fn without_last_zeros(bytes: [u8]) -> [u8] {
 // Returns the whole part.
 pub fn Writer.finish(take self, follows: Fingerprint, reaches: Fingerprint) -> List<u8> {
   var bytes = take @out
-  frame.seal(edit bytes, follows, reaches)
+  frame.seal(edit bytes, @version, follows, reaches)
   bytes
 }
 
@@ -135,6 +145,13 @@ pub fn Reader.start(edit self) -> (u8, Size) {
   claim never panics
 
   (@next_bytes(1)[0], @size())
+}
+
+// Reads the number of a later part's segments.
+pub fn Reader.later_start(edit self, version: frame.Version) -> Size {
+  claim never panics
+
+  if version == 1 { 0 } else { @size() }
 }
 
 // Reads a segment into `bytes`, and returns its address.

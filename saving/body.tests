@@ -19,6 +19,17 @@ test "the format, worked by hand" {
   ])
 }
 
+test "a later part with segments, worked by hand" {
+  var writer = Writer.new()
+  writer.put_later_start(1)
+  writer.put_segment(0x100, [7, 0, 0, 0])
+  writer.put_store(Head { step: 10, writer: 1, address: 3 }, [9])
+  bytes = writer.finish(fingerprint.nothing, fingerprint.nothing)
+  part = try frame.open(bytes, fingerprint.nothing)
+  expect bytes.starts_with(concat(["WHP", [2]]))
+  expect part.body == concat([[1], [0x80, 2, 4, 2, 7], [10, 1, 2, 6, 2, 9]])
+}
+
 // There are few patterns, so that blocks are often repeated.
 data Drawn { advance: u32, writer: u64, address: u64, pattern: Bool, used: u16, zeros: u16 }
 

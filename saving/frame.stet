@@ -5,11 +5,15 @@ must not panic
 import crc
 import ./fingerprint { Fingerprint }
 
+// A part has the lowest version that can hold it. In version 2, a later part has segments too.
+pub type Version = u8 where 1 <= it <= 2
+
 // "WHP", and then the format's version.
-const signature: u32 = 0x01_50_48_57
+fn signature(version: Version) -> u32 { 0x50_48_57 + (u32(version) << 24) }
 
 // Where the header's fields are. The size is there twice, since a checksum is only sure to notice a
 // changed byte if it's looked for in the right place.
+const version_at = 3
 const size_at = 4
 const inverted_size_at = 12
 const follows_at = 20
@@ -18,7 +22,7 @@ pub const header_size = 52
 const checksum_size = 8
 
 // A good part. `reaches` is its run's fingerprint at its end, and `size` includes its frame.
-pub data Part { body: [u8], reaches: Fingerprint, size: Size }
+pub data Part { version: Version, body: [u8], reaches: Fingerprint, size: Size }
 
 // Starts a part. Its body is appended to this, and then it's sealed.
 pub fn blank_header() -> List<u8> {
@@ -28,15 +32,16 @@ pub fn blank_header() -> List<u8> {
 }
 
 // Fills in a part's header, and appends its checksum.
-pub fn seal(edit bytes: List<u8>, follows: Fingerprint, reaches: Fingerprint) {
+pub fn seal(edit bytes: List<u8>, version: Version, follows: Fingerprint, reaches: Fingerprint) {
   require bytes.size >= header_size
   claim open(bytes, follows) is some(part)
+    and part.version == version
     and part.body == (old bytes)[header_size..]
     and part.reaches == reaches
     and part.size == bytes.size
 
   body_size = u64(bytes.size - header_size)
-  bytes.store_le32(0, signature)
+  bytes.store_le32(0, signature(version))
   bytes.store_le64(size_at, body_size)
   bytes.store_le64(inverted_size_at, ~body_size)
   bytes.store_le64(follows_at, follows.contents)
@@ -52,7 +57,9 @@ pub fn open(bytes: [u8], follows: Fingerprint) -> Part? {
   claim never panics
   claim if result is some(part) { 0 < part.size <= bytes.size }
 
-  if bytes.size < header_size + checksum_size or bytes.load_le32(0) != signature { return none }
+  if bytes.size < header_size + checksum_size { return none }
+  version = try Version.of(bytes[version_at])
+  if bytes.load_le32(0) != signature(version) { return none }
   body_size = bytes.load_le64(size_at)
   if bytes.load_le64(inverted_size_at) != ~body_size { return none }
   if body_size > u64(bytes.size - header_size - checksum_size) { return none }
@@ -61,6 +68,7 @@ pub fn open(bytes: [u8], follows: Fingerprint) -> Part? {
   if bytes.load_le64(end) != crc.crc64(0, bytes[..end]) { return none }
   if fingerprint_at(bytes, follows_at) != follows { return none }
   Part {
+    version,
     body: bytes[header_size..end],
     reaches: fingerprint_at(bytes, reaches_at),
     size: end + checksum_size,
