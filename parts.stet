@@ -9,12 +9,34 @@ data Progress { store_count: Size, next: Stamp }
 const no_progress = Progress { store_count: 0, next: Stamp { step: 0, order: 0 } }
 
 // Where the last part ended. `regions` has the numbers of those that have been written since, so
-// that the next part needn't look at the others.
-type Mark { progress: Progress, reaches: Fingerprint, regions: Set<u64> = Set() }
+// that the next part needn't look at the others. `lines` has the addresses of the lines of initial
+// contents that have been set since, with the hashes that they had then.
+type Mark {
+  progress: Progress,
+  reaches: Fingerprint,
+  regions: Set<u64> = Set(),
+  lines: Map<u64, u64> = Map(),
+}
 
 fn Mark.note(edit self, span: Span) {
   for number in 0..span.piece_count() { @regions.add(span.address / region_size + u64(number)) }
 }
+
+// This has to come before the span's initial contents are changed.
+fn Mark.note_initial(edit self, initial: Image, span: Span) {
+  image.each_line(span.address, span.size, (number, _, _, _) => {
+    address = number * image.line_size
+    _ = @lines.get_or_insert_by(address, () => line_hash(initial, address))
+  })
+}
+
+// Returns what a line adds to the fingerprint. That doesn't depend on when or how it was given.
+fn line_hash(initial: Image, address: u64) -> u64 {
+  line = initial.line(address)
+  if line == [initial.fill; image.line_size] { 0 } else { fingerprint.of_segment(address, line) }
+}
+
+fn History.has_stores_after(self, mark: Mark) -> Bool { @store_count > mark.progress.store_count }
 
 // Has the next part start after all the stores so far, whose fingerprint is given.
 fn History.mark_end(edit self, reaches: Fingerprint) {
@@ -28,8 +50,7 @@ fn History.first_part(self) -> (List<u8>, Fingerprint) {
   addresses = @image.line_addresses()
   writer.put_start(@image.fill, addresses.size)
   for address in addresses {
-    var line = [u8(0); image.line_size]
-    @image.read(address, edit line)
+    line = @image.line(address)
     writer.put_segment(address, line)
     hash = hash +% fingerprint.of_segment(address, line)
   }
@@ -39,10 +60,21 @@ fn History.first_part(self) -> (List<u8>, Fingerprint) {
   (writer.finish(fingerprint.nothing, reaches), reaches)
 }
 
-// Does the same for a part that has the stores after a mark.
+// Does the same for a part that has what's new since a mark, and is no bytes if that's nothing.
 fn History.next_part(self, mark: Mark) -> (List<u8>, Fingerprint) {
+  var changed = List<u64>(), hash = mark.reaches.contents
+  for address, earlier in mark.lines {
+    later = line_hash(@image, address)
+    if later != earlier { changed.push(address) }
+    hash = hash -% earlier +% later
+  }
+
+  if changed.is_empty() and not @has_stores_after(mark) { return ([], mark.reaches) }
+
   var writer = body.Writer.new()
-  reaches = @put_stores(edit writer, mark.progress, mark.regions.keys(), mark.reaches.contents)
+  if not changed.is_empty() { writer.put_later_start(changed.size) }
+  for address in changed { writer.put_segment(address, @image.line(address)) }
+  reaches = @put_stores(edit writer, mark.progress, mark.regions.keys(), hash)
   (writer.finish(mark.reaches, reaches), reaches)
 }
 

@@ -145,6 +145,15 @@ pub fn History.new(initial: [Segment] = [], fill: u8 = 0) -> History fails PastE
   }
 }
 
+// Makes some bytes the initial contents at an address, as if they'd been the last segment that the
+// history was started with. This isn't a store. Where bytes have already been written, it says what
+// they held before that.
+pub fn History.set_initial(edit self, address: u64, bytes: [u8]) fails PastEnd {
+  span = checked_span(address, bytes.size)
+  if edit @mark is some(mark) { mark.note_initial(@image, span) }
+  @image.load(span, bytes)
+}
+
 // Records a store of any size. `writer` is whatever says who made it, such as a program counter.
 // Stores have to be recorded in the order in which they happened.
 pub fn History.record(edit self, step: Step, writer: u64, address: u64, bytes: [u8])
@@ -392,13 +401,13 @@ pub fn History.periods_holding(
 pub fn History.save(self) -> List<u8> { @first_part().0 }
 
 // Returns what no earlier part has held, to be appended to those. The first part has the initial
-// contents too. After that, a part with nothing new is no bytes.
+// contents too, and a later one has any changes to them. A part with nothing new is no bytes.
 pub fn History.take_part(edit self) -> List<u8> {
   // Every answer is claimed in terms of these, so none changes.
   claim @stores == old @stores and identical(@image, old @image)
   claim @store_count == old @store_count and @last_step == old @last_step
 
-  if @mark?.progress.store_count == @store_count { return [] }
+  if @mark is some(mark) and not @has_stores_after(mark) and mark.lines.is_empty() { return [] }
   (part, reaches) = if @mark is some(mark) { @next_part(mark) } else { @first_part() }
   @mark_end(reaches)
   part

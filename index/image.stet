@@ -58,6 +58,13 @@ pub fn Image.read(self, address: u64, edit bytes: [u8]) {
   })
 }
 
+// Returns the line that begins at an address.
+pub fn Image.line(self, address: u64) -> [u8; line_size] {
+  var line = [u8(0); line_size]
+  @read(address, edit line)
+  line
+}
+
 // Returns where the lines begin that have anything but the fill.
 pub fn Image.line_addresses(self) -> List<u64> {
   @lines.filter_map((number, line) => {
@@ -67,7 +74,7 @@ pub fn Image.line_addresses(self) -> List<u64> {
 
 // Visits a range's part in each line: the line's number, where the part begins in the line and in
 // the range, and its size.
-inline fn each_line(address: u64, size: Size, visit: fn(u64, Int, Int, Int)) {
+pub inline fn each_line(address: u64, size: Size, visit: fn(u64, Int, Int, Int)) {
   var at = 0
   while at < size {
     offset = Int((address + u64(at)) % line_size)
