@@ -13,8 +13,8 @@ fn Range.address(self) -> u64 { base + u64(@start) }
 
 data Store { write: Write, start: Int, bytes: List<u8> }
 
-// Its queries take a moment as a count of stores.
-type Replay { stores: List<Store> }
+// Its queries take a moment as a count of stores. Memory starts as `initial`, and then the fill.
+type Replay { stores: List<Store>, initial: List<u8> = [] }
 
 // Visits the bytes of a range that a store wrote, each with its position in the range.
 fn Store.each_byte(self, range: Range, visit: fn(Int, u8)) {
@@ -28,7 +28,7 @@ fn Store.touches(self, range: Range) -> Bool {
 }
 
 fn Replay.read(self, range: Range, count: Int) -> List<u8> {
-  var bytes = List.filled(range.size, fill)
+  var bytes = List.filled_by(range.size, at => @initial.get(range.start + at) else fill)
   for store in @stores[..count] {
     store.each_byte(range, (at, byte) => { bytes[at] = byte })
   }
@@ -142,6 +142,13 @@ fn add_store(
   plain.stores.push(Store { write, start: at.start, bytes })
 }
 
+fn give_segment(edit history: History, edit plain: Replay, edit rng: random.Rng, at: Range) {
+  bytes = List.filled_by(at.size, _ => u8(rng.below(3)))
+  history.set_initial(at.address(), bytes)
+  if plain.initial.is_empty() { plain.initial = List.filled(memory_size, fill) }
+  plain.initial[at.start..][..at.size].copy_from(bytes)
+}
+
 fn check(is_right: Bool, what: Str, range: Range) {
   if not is_right { panic("the history is wrong about {what} of {range}") }
 }
@@ -191,12 +198,23 @@ fn add_stores(
   }
 }
 
-fn compare_run(edit rng: random.Rng, habit: Habit, pace: Pace, is_reloaded: Bool) {
+fn compare_run(
+  edit rng: random.Rng,
+  habit: Habit,
+  pace: Pace,
+  is_reloaded: Bool,
+  segment_count: Int = 0,
+) {
   var history = History.new(fill: fill), plain = Replay { stores: [] }, parts = List<u8>()
 
   // Queries are made between these batches of stores.
   for count in [300, 20_000, 130_000] {
     add_stores(edit history, edit plain, edit rng, habit, pace, count)
+    for i in 0..segment_count {
+      range = random_range(edit rng, if i % 2 == 0 { :rows } else { habit })
+      give_segment(edit history, edit plain, edit rng, range)
+    }
+
     if is_reloaded {
       parts.append(history.take_part())
       history = History.load(parts)
@@ -253,5 +271,11 @@ fn main() {
 
   for habit in Habit.all {
     for pace in Pace.all { compare_run(edit rng, habit, pace, is_reloaded: true) }
+  }
+
+  for habit in Habit.all {
+    for is_reloaded in [false, true] {
+      compare_run(edit rng, habit, :bursts, is_reloaded, segment_count: 100)
+    }
   }
 }

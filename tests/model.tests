@@ -22,6 +22,18 @@ fn Machine.store(edit self, step: Int, writer: u64, start: Int, bytes: [u8]) {
   @writes.push(Write { step, order, writer, address: @base + u64(start), size: bytes.size })
 }
 
+// Runs the same stores again, from other initial contents.
+fn Machine.rerun(edit self, initial: [u8]) {
+  var memory = copy initial
+  for count, write in @writes {
+    start = Int(write.address - @base)
+    @memories[count] = memory
+    memory[start..][..write.size].copy_from(@memories[count + 1][start..][..write.size])
+  }
+
+  @memories[@writes.size] = memory
+}
+
 fn Machine.stores_by(self, moment: When) -> Int {
   match moment {
     :start => 0
@@ -120,6 +132,17 @@ fn add_stores(edit rng: random.Rng, edit history: History, edit machine: Machine
   }
 }
 
+// Some of these are all the fill, so that a whole line can go back to it.
+fn give_segment(edit rng: random.Rng, edit history: History, edit machine: Machine) {
+  (range, is_fill) = (random_range(edit rng, 0.3), rng.chance(0.3))
+  bytes = List.filled_by(range.size, _ => u8(if is_fill { 1 } else { rng.below(2) }))
+  history.set_initial(machine.base + u64(range.start), bytes)
+
+  var initial = copy machine.memories[0]
+  initial[range.start..][..range.size].copy_from(bytes)
+  machine.rerun(initial)
+}
+
 fn compare_at(history: History, machine: Machine, range: Range, at: When) {
   (address, count) = (machine.base + u64(range.start), machine.stores_by(at))
   expect history.read(address, range.size, at) == machine.read(range, count)
@@ -212,23 +235,67 @@ test "a window between two names for one moment agrees with the plain machine" {
   }
 }
 
-// What a recorder does next. Damage is at a position in its file, which wraps around.
-type Action = record(u8) | take_part | replace_file_by_save | restart | cut(u16) | change(u16, u8)
+fn compare_given(seed: u32, base: u64, segment_count: Int, most_between: Int) {
+  var rng = random.new(seed)
+  var (history, machine) = random_run(edit rng, base, 0)
+  for _ in 0..segment_count {
+    count = rng.below(most_between + 1)
+    add_stores(edit rng, edit history, edit machine, count)
+    give_segment(edit rng, edit history, edit machine)
+    compare_queries(edit rng, history, machine, 4)
+  }
+}
 
-// `ends` has, for each part in the file, where it ends and the count of the stores by then.
-type Recorder { history: History, machine: Machine, file: List<u8>, ends: List<(Int, Int)> }
+test "a run that's given initial contents as it goes agrees with the plain machine" (
+  seed: u32,
+  segment_count: u8,
+) {
+  compare_given(seed, each(u64(0), across_edge), segment_count / 8, most_between: 7)
+}
+
+test "so does one that has packed many chunks by then" {
+  base = each(u64(0), across_edge, u64.max_value() - (memory_size - 1))
+  compare_given(4, base, 40, most_between: 200)
+}
+
+// What a recorder does next. Damage is at a position in its file, which wraps around.
+type Action =
+  | record(u8)
+  | give
+  | take_part
+  | replace_file_by_save
+  | restart
+  | cut(u16)
+  | change(u16, u8)
+
+// How far a run has got.
+data State { store_count: Int, initial: List<u8> }
+
+fn Machine.state(self) -> State { State { store_count: @writes.size, initial: @memories[0] } }
+
+// `ends` has, for each part in the file, where it ends and the run's state by then.
+type Recorder {
+  history: History,
+  machine: Machine,
+  file: List<u8>,
+  ends: List<(Int, State)>,
+  has_given: Bool = false,
+}
+
+fn fingerprint_reached(part: [u8]) -> [u8] { part[36..52] }
 
 fn Recorder.take_part(edit self) {
   part = @history.take_part()
-  expect part.is_empty() == (@ends.last()?.1 == @machine.writes.size)
+  expect part.is_empty() or fingerprint_reached(part) == fingerprint_reached(@history.save())
+  expect part.is_empty() == (@ends.last()?.1 == @machine.state())
   @file.extend(part)
-  @ends.push((@file.size, @machine.writes.size))
+  @ends.push((@file.size, @machine.state()))
 }
 
 // Starts again from the file, whose first damage is at a position. The machine goes back too.
 fn Recorder.recover(edit self, damaged: [u8], position: Int) {
   kept = @ends.filter(((end, _)) => end <= position)
-  (good_bytes, count) = kept.last() else {
+  (good_bytes, state) = kept.last() else {
     expect History.load(damaged) fails BadPart { good_bytes: 0 }
     expect History.recover(damaged) fails BadPart { good_bytes: 0 }
     return
@@ -242,24 +309,34 @@ fn Recorder.recover(edit self, damaged: [u8], position: Int) {
   expect size == good_bytes
   (@history, @ends) = (history, kept)
   @file.truncate(good_bytes)
-  @machine.writes.truncate(count)
-  @machine.memories.truncate(count + 1)
+  @machine.writes.truncate(state.store_count)
+  @machine.memories.truncate(state.store_count + 1)
+  @machine.rerun(state.initial)
 }
 
 fn Recorder.act(edit self, edit rng: random.Rng, action: Action) {
   match action {
     :record(count) => add_stores(edit rng, edit @history, edit @machine, count % 40)
+    :give => {
+      give_segment(edit rng, edit @history, edit @machine)
+      @has_given = true
+    }
     :take_part => @take_part()
     :replace_file_by_save => {
       @take_part()
       @file = @history.save()
-      @ends = [(@file.size, @machine.writes.size)]
+      @ends = [(@file.size, @machine.state())]
     }
     :restart => {
       @take_part()
       save = @history.save()
       @history = History.load(@file)
-      expect @history.save() == save
+
+      // A save lists lines in the order in which they were first given, and a part leaves out a
+      // new line that's all the fill. So after loading, that line may be listed later.
+      again = @history.save()
+      expect fingerprint_reached(again) == fingerprint_reached(save)
+      expect again == save or @has_given
     }
     :cut(back) => {
       size = @file.size - back % (@file.size + 1)
@@ -290,6 +367,7 @@ fn compare_recorder(seed: u32, base: u64, actions: [Action]) {
       :start,
       :end,
     )
+    expect recorder.history.read(base, memory_size, :start) == recorder.machine.memories[0]
     compare_queries(edit rng, recorder.history, recorder.machine, 2)
   }
 }
@@ -302,14 +380,15 @@ test "a run that's saved, damaged and recovered agrees with the plain machine" (
 }
 
 test "so does a long one, with parts of a few stores each" {
-  seed = each(u32(1), 2, 3)
+  (seed, is_giving) = (each(u32(1), 2, 3), each(false, true))
   var rng = random.new(seed)
-  actions = List.filled_by(400, _ => match rng.below(12) {
+  actions = List.filled_by(400, _ => match rng.below(if is_giving { 16 } else { 12 }) {
     0 => Action.restart
     1 => :cut(u16(rng.below(200)))
     2 => :change(u16(rng.below(200)), u8(rng.below(256)))
     3..=6 => :take_part
-    else => :record(u8(rng.below(6)))
+    7..=11 => :record(u8(rng.below(6)))
+    else => :give
   })
 
   compare_recorder(seed, each(across_edge, u64.max_value() - (memory_size - 1)), actions)
