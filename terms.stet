@@ -65,8 +65,13 @@ pub spec fn byte_in(segments: [Segment], fill: u8, address: u64) -> u8 {
   last.bytes.get(address - last.address) else byte_in(segments[..segments.size - 1], fill, address)
 }
 
-// What an address held before the run. `History.new` claims what that is.
+// What an address held before the run. `History.new` and `set_initial` claim what that is.
 pub spec fn History.initial_byte(self, address: Int) -> u8 { @image.byte(address) }
+
+// Whether the initial contents are those that `History.new` makes of some segments and a fill.
+pub spec fn History.starts_as(self, segments: [Segment], fill: u8) -> Bool {
+  every address: u64 { @initial_byte(address) == byte_in(segments, fill, address) }
+}
 
 // What the machine held at an address at a moment.
 pub spec fn History.byte_held(self, address: Int, at: When) -> u8 {

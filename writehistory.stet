@@ -149,6 +149,33 @@ pub fn History.new(initial: [Segment] = [], fill: u8 = 0) -> History fails PastE
 // history was started with. This isn't a store. Where bytes have already been written, it says what
 // they held before that.
 pub fn History.set_initial(edit self, address: u64, bytes: [u8]) fails PastEnd {
+  claim fails == (address + bytes.size > 1 << 64)
+  claim if fails { identical(self, old self) }
+  claim if succeeds {
+    every other: u64 {
+      @initial_byte(other) == (bytes.get(other - address) else (old self).initial_byte(other))
+    }
+  }
+
+  // Every answer is claimed in terms of the stores and the initial bytes. So it makes no difference
+  // whether a segment is given here or to `History.new`.
+  claim @stores == old @stores and @store_count == old @store_count and @last_step == old @last_step
+  claim every segments: List<Segment>, fill: u8 {
+    if succeeds and (old self).starts_as(segments, fill) {
+      @starts_as(segments + [Segment { address, bytes }], fill)
+    }
+  }
+
+  // No store is hidden, at any moment.
+  claim every other: u64, at: When {
+    if (old self).last_store(other, 1, at) is not none {
+      @byte_held(other, at) == (old self).byte_held(other, at)
+    }
+  } by {
+    number = other / region_size
+    stores_have_bytes(@storage.payloads, number, @regions.entries(number), @stores)
+  }
+
   span = checked_span(address, bytes.size)
   if edit @mark is some(mark) { mark.note_initial(@image, span) }
   @image.load(span, bytes)

@@ -35,6 +35,24 @@ spec fn stand_for(payloads: Payloads, number: u64, entries: [Entry], stores: [Re
     and stand_for(payloads, number, entries[..entries.size - 1], earlier)
 }
 
+// A store that's in the index has a byte for each address that it touched.
+proof fn stores_have_bytes(payloads: Payloads, number: u64, entries: [Entry], stores: [Recorded]) {
+  require stand_for(payloads, number, entries, stores)
+  decreases stores.size
+  claim every store in stores {
+    if store.write.reaches(number) { store.bytes.size == store.write.size }
+  }
+
+  store = stores.last() else return
+  earlier = stores[..stores.size - 1]
+  if store.write.reaches(number) {
+    unfold stands_for(payloads, number, entries[entries.size - 1], store)
+    stores_have_bytes(payloads, number, entries[..entries.size - 1], earlier)
+  } else {
+    stores_have_bytes(payloads, number, entries, earlier)
+  }
+}
+
 spec fn is_index_of(regions: Regions, storage: Storage, stores: [Recorded]) -> Bool {
   regions.are_in(storage) and every number: u64 {
     stand_for(storage.payloads, number, regions.entries(number), stores)
