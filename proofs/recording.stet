@@ -46,7 +46,6 @@ proof fn stores_have_bytes(payloads: Payloads, number: u64, entries: [Entry], st
   store = stores.last() else return
   earlier = stores[..stores.size - 1]
   if store.write.reaches(number) {
-    unfold stands_for(payloads, number, entries[entries.size - 1], store)
     stores_have_bytes(payloads, number, entries[..entries.size - 1], earlier)
   } else {
     stores_have_bytes(payloads, number, entries, earlier)
