@@ -29,6 +29,7 @@ demo/main.stet is a whole program to start from. Run it with `stet run demo/main
 | Call | What it does |
 |-|-|
 | `History.new(initial, fill)` | Starts a history. Memory holds the `initial` segments, and `fill` elsewhere. By default it's all zeros. |
+| `set_initial(address, bytes)` | Makes those bytes the initial contents there, at any time. |
 | `record(step, writer, address, bytes)` | Records a store of any size. |
 | `read(address, size, at)` | Returns what memory held at a moment. |
 | `origins(address, size, at)` | Says for each byte whether it was `:initial`, or which write it came from. |
@@ -50,6 +51,27 @@ demo/main.stet is a whole program to start from. Run it with `stet run demo/main
 - **A call fails** with `OutOfOrder` if the step goes back, `PastEnd` if a range passes the last 64-bit address, and `TooWide` if a value doesn't fit its word.
 - **`read` and `origins` have no limit.** An answer that's too large for memory stops your program, as a read of 2^50 bytes does.
 - **Runs are assumed not to be hostile.** Regions are found by a fixed hash, so 50,000 stores that are each 832,040 regions apart take 3 s to record, and not a few milliseconds. Spacings that are powers of two are fine.
+
+## Giving initial contents later
+Use `set_initial` if you don't know all of the initial contents at the start, or they're too large to copy. For example, if the machine maps a database file, give each page when it's first touched.
+
+```stet
+import debug/writehistory { History }
+
+test "a page is given when it's first touched" {
+  var history = History.new(fill: 0xee)
+  history.record(step: 10, writer: 0x400, address: 0x1001, bytes: "dd")
+  history.set_initial(0x1000, "Old row")  // This is what the file had, before that store.
+
+  expect history.read(0x1000, 7, :start) == "Old row"
+  expect history.read(0x1000, 7, :end) == "Odd row"
+  expect history.store_count == 1
+}
+```
+
+- **Every query then answers** as if that segment had been the last one passed to `History.new`, even about earlier moments. Where segments overlap, the later one counts.
+- **It isn't a store.** No search finds it, and it never hides one. Where bytes have been written already, give what they held before their first write, and not what they hold now.
+- **Saves have it,** and so does the next part, even if there's no new store.
 
 ## Saving
 The calls give and take bytes, and you keep those where you like. This program (demo/recorder) appends parts to a file as it goes:
@@ -91,18 +113,18 @@ fn main() {
 }
 ```
 
-- **The first part** has the initial contents and the fill. After that, a part with nothing new is no bytes. A part may end in the middle of a step. Each is only given once, so if you can't write one, keep it to try again, or start a new file with a save.
+- **The first part** has the initial contents and the fill. A later one has any changes to those contents. A part with nothing new is no bytes, and contents that are as they were at the last part aren't new. A part may end in the middle of a step. Each is only given once, so if you can't write one, keep it to try again, or start a new file with a save.
 - **A save** counts as a first part, and doesn't affect the parts. If you save just as you take a part, the later parts can follow that save.
 - **A loaded history** is the history as it was when its last part was taken, and you can go on recording. Its next part continues the good bytes that it came from.
-- **A part is bad** if it's cut short, changed, of an unknown version, or doesn't follow the bytes before it, because one was left out, repeated or moved, or its run had differed by then. Stray bytes are a bad part too. A single changed byte is always noticed, and other accidents have to get past a 64-bit check. Forgery isn't noticed.
+- **A part is bad** if it's cut short, changed, of an unknown version, or doesn't follow the bytes before it, because one was left out, repeated or moved, or its run had differed by then. Runs haven't differed if they only gave the same initial contents at different times. So two parts that only change those and change them back aren't missed. Stray bytes are a bad part too. A single changed byte is always noticed, and other accidents have to get past a 64-bit check. Forgery isn't noticed.
 - **`load` fails** with `BadPart { good_bytes }` if there's a bad part or no part. `recover` only does if there's no good first part. Bytes that stop exactly between parts are simply an earlier history.
 
 ### The format
-This is version 1, which later versions will load too. A part has these fields, whose numbers are little-endian.
+There are two versions, which later ones will load too. A part is version 2 if it's a later part that changes the initial contents, and otherwise version 1. It has these fields, whose numbers are little-endian.
 
 | Bytes | Field |
 |-:|-|
-| 4 | `WHP`, and then the version, 1 |
+| 4 | `WHP`, and then the version, 1 or 2 |
 | 8 | The body's size |
 | 8 | That size with every bit flipped |
 | 16 | The fingerprint that the part follows, which the one before it has to have reached. A first part has zeros. |
@@ -110,7 +132,7 @@ This is version 1, which later versions will load too. A part has these fields, 
 | any | The body |
 | 8 | The CRC-64 (xz's) of all the fields above |
 
-The body's numbers are unsigned LEB128. A first part's begins with the fill as one byte, and the number of initial segments. Each of those has its address, its size and its blocks. The rest of any body is a list of items, oldest first.
+The body's numbers are unsigned LEB128. A first part's begins with the fill as one byte, and the number of initial segments. In version 2, a later part's begins with a number of segments too, which replace the initial contents where they are. Each segment has its address, its size and its blocks. The rest of any body is a list of items, oldest first.
 
 - **A store** has its step less the last item's, its size, its writer less the last store's, its address less the last store's, and its blocks. All three begin at 0 in each part. The writer's and the address's differences wrap at 64 bits, and are in zigzag form (0, -1, 1, -2 and so on).
 - **Stores of no bytes** have their step less the last item's, a 0, and their count. A history keeps no more of them than the counts and orders show, so any that came after the last store with bytes in their step, except in the part's last step, are listed just before that last step.
@@ -124,6 +146,8 @@ Memory is divided into regions of 4 KB. Each keeps its stores in order, in chunk
 A chunk's summary has a bit for each byte that it touched, and each group of 16 summaries has its own, and so on up. A query guesses where its moment is from the step, searches outward from there, and then uses the summaries to jump to the chunks that touched its bytes. A region's last few hundred stores have no summary yet, and are searched directly. Searches of wide ranges, and for a busy word's periods, use several cores.
 
 Saving merges the regions' stores back into the order in which they happened (index/merge.stet), and loading records them again, so a loaded history has the same index. Once a part has been taken or loaded, a history notes which regions are written, and its next part only searches those, from where the last one ended.
+
+Initial contents are kept apart from the stores, in aligned lines of 256 bytes, and a query reads them for the bytes that nothing had written yet. So giving more doesn't touch the index. The next part has each line that changed, whole, and its fingerprint has that line's new hash in place of the old one.
 
 ## Speed
 bench/engine/main.stet records and searches a storage engine's run of 3 million row updates over a 16 MB pool. On four cores it takes 2.6 s and 1.3 GB, of which 0.3 GB is one answer. Most of a small query's time is spent waiting for memory.
@@ -144,6 +168,8 @@ bench/engine/main.stet records and searches a storage engine's run of 3 million 
 
 slow/saving_time.stet saves that run in 3 s and loads it in 2 s, on a machine that takes 1 s to record it. The save has 0.89 GB, and the history 1.02 GB. A part takes 60 bytes more than its stores do, and about a microsecond if it has just one. Saving is slower if stores are spread evenly over many regions: 20 million over 256 MB take 7 s.
 
+test/initial_costs.stet gives 50,000 pages of 4 KB, with a store to each, in 0.3 s. That time is for the calls together: the table of lines doubles when it's full, so a rare call is slow. The slowest took 0.03 s while 200 MB were given, and 0.2 s for 2 GB.
+
 bench/main.stet times a run of small stores, and holds 300 million of them in 5.4 GB, with its answers. bench/unusual/main.stet times tiny and odd runs.
 
 Finding periods goes through every chunk that touched the word between the two moments, so it's slower if the rest of the word's region is busy. A long value takes one such search for each of its regions. Each region that's written costs over 300 bytes, and up to 8 KB for stores that aren't packed yet (140 KB once it's busy). So widely scattered stores take much more memory than these.
@@ -152,6 +178,7 @@ Finding periods goes through every chunk that touched the word between the two m
 These hold for every run, on the code that ships. The claims are on the calls in writehistory.stet, and terms.stet defines their words from a plain list of the recorded stores.
 
 - **Recording.** A store is refused exactly when its step goes back, it passes the last address, or its value doesn't fit its word. A refused store changes nothing. Any other is recorded whole, by `record` or `record_word`, even if it left the value unchanged.
+- **Giving initial contents.** A segment is refused exactly when it passes the last address, and then changes nothing. Any other leaves the initial contents as `History.new` would have made them with that segment last, so the rules below give the same answers either way. The stores, their orders, their count and the last step stay as they were, and so does every byte at every moment after its first write.
 - **Contents.** Each byte from `read` or `read_word` is that of the last store to it by that moment. If there was none, it's that of the last initial segment that has it, or else the fill.
 - **Origins.** A byte is `:initial` exactly when nothing had written it yet. Otherwise its origin is the last store to it.
 - **Writers.** `previous_write` and `next_write` give the nearest store that touched the range, and none only if there's no such store. `writes` gives all those in its window, once each and oldest first.
@@ -165,14 +192,15 @@ They rest on claims about each layer of index/, such as that packed columns, spi
 ### Where the proofs stop
 - They're about calls that return. That no call panics or runs forever is only tested. Indexes and arithmetic that the compiler can't show to be safe are checked at run time.
 - The claim about periods orders two names for one moment as the code does, so that order is only tested (see NOTES.md).
-- That the stores which are loaded are those that were saved is only tested. So are that loading doesn't stop before the first bad part, the good bytes in a failure, and that runs which differ have different fingerprints.
-- They say nothing about time or memory. That irrelevant chunks are skipped, and that a query is quick, are only tested.
+- That the stores and initial contents which are loaded are those that were saved is only tested. So are that loading doesn't stop before the first bad part, the good bytes in a failure, and that runs which differ have different fingerprints.
+- They say nothing about time or memory. That irrelevant chunks are skipped, and that a query or `set_initial` is quick, are only tested.
 
 ## What's tested
-- Contents, origins, writers and periods are compared with a plain machine that copies its memory after every store (tests/model.tests), and on longer runs with a plain replay (test/generated_runs.stet). Both include windows whose ends are two names for one moment. The replay covers searches for periods of up to 16 stages.
+- Contents, origins, writers and periods are compared with a plain machine that copies its memory after every store (tests/model.tests), and on longer runs with a plain replay (test/generated_runs.stet). Both include windows whose ends are two names for one moment, and runs that are given initial contents as they go. The replay covers searches for periods of up to 16 stages.
 - Contents and writers are checked on a run of five million stores (test/large_run.stet), and checksums of the engine's answers are compared with those from an earlier design (test/engine.sh).
 - Each kind of query is timed on buffers of up to 2 MB, with busy words in several places, and may take at most 100 times as long as recording the run did (test/query_costs.stet).
 - Small, large and half-filled chunks that never touched some bytes are damaged, and each kind of search for those bytes has to give the same answer (index/region.tests).
-- A recorder takes parts, saves, restarts, and recovers from cuts and changed bytes, and is compared with the plain machine after each (tests/model.tests). Longer runs are reloaded as they go, and compared with the replay.
-- Parts that are missing, repeated, moved or from another run are refused (tests/saving.tests), and so are malformed ones with the right checksum (writehistory.tests). A sample from version 1 has to load (tests/version_1.tests).
+- A recorder gives initial contents, takes parts, saves, restarts, and recovers from cuts and changed bytes, and is compared with the plain machine after each (tests/model.tests). Longer runs are reloaded as they go, and compared with the replay.
+- Parts that are missing, repeated, moved or from another run are refused (tests/saving.tests), and so are malformed ones with the right checksum (writehistory.tests). A sample from each version has to load (tests/version_1.tests and tests/version_2.tests).
+- Giving 50,000 pages has to take under ten seconds, and after that a word and its part have to be quick and small (test/initial_costs.stet). tests/initial.tests has the other cases of giving initial contents.
 - The engine's run is saved and loaded at its full size, and a run a tenth as long in 100 parts (test/saved_engine.stet). The limit of ten seconds for each is in slow/saving_time.stet, which has to be run by hand. A part's time and size are limited after three million stores (test/part_costs.stet), and the two programs above are run on a torn file (test/recovery.sh).
