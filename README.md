@@ -116,7 +116,7 @@ fn main() {
 - **The first part** has the initial contents and the fill. A later one has any changes to those contents. A part with nothing new is no bytes, and contents that are as they were at the last part aren't new. A part may end in the middle of a step. Each is only given once, so if you can't write one, keep it to try again, or start a new file with a save.
 - **A save** counts as a first part, and doesn't affect the parts. If you save just as you take a part, the later parts can follow that save.
 - **A loaded history** is the history as it was when its last part was taken, and you can go on recording. Its next part continues the good bytes that it came from.
-- **A part is bad** if it's cut short, changed, of an unknown version, or doesn't follow the bytes before it, because one was left out, repeated or moved, or its run had differed by then. Runs haven't differed if they only gave the same initial contents at different times. So two parts that only change those and change them back aren't missed. Stray bytes are a bad part too. A single changed byte is always noticed, and other accidents have to get past a 64-bit check. Forgery isn't noticed.
+- **A part is bad** if it's cut short, changed, of an unknown version, or doesn't follow the bytes before it, because one was left out, repeated or moved, or its run had differed by then. Runs haven't differed if they only gave the same initial contents at different times. And if two parts only change those and then change them back, the pair can be left out or repeated. Stray bytes are a bad part too. A single changed byte is always noticed, and other accidents have to get past a 64-bit check. Forgery isn't noticed.
 - **`load` fails** with `BadPart { good_bytes }` if there's a bad part or no part. `recover` only does if there's no good first part. Bytes that stop exactly between parts are simply an earlier history.
 
 ### The format
