@@ -178,21 +178,23 @@ Finding periods goes through every chunk that touched the word between the two m
 These hold for every run, on the code that ships. The claims are on the calls in writehistory.stet, and terms.stet defines their words from a plain list of the recorded stores.
 
 - **Recording.** A store is refused exactly when its step goes back, it passes the last address, or its value doesn't fit its word. A refused store changes nothing. Any other is recorded whole, by `record` or `record_word`, even if it left the value unchanged.
-- **Giving initial contents.** A segment is refused exactly when it passes the last address, and then changes nothing. Any other leaves the initial contents as `History.new` would have made them with that segment last, so the rules below give the same answers either way. The stores, their orders, their count and the last step stay as they were, and so does every byte at every moment after its first write.
+- **Giving initial contents.** A segment is refused exactly when it passes the last address, and then changes nothing. Any other leaves the initial contents as `History.new` would have made them with that segment last, so the rules below give the same answers either way. The stores, their orders, their count and the last step stay as they were. No store is hidden: from its first write on, a byte reads as it did before.
 - **Contents.** Each byte from `read` or `read_word` is that of the last store to it by that moment. If there was none, it's that of the last initial segment that has it, or else the fill.
 - **Origins.** A byte is `:initial` exactly when nothing had written it yet. Otherwise its origin is the last store to it.
 - **Writers.** `previous_write` and `next_write` give the nearest store that touched the range, and none only if there's no such store. `writes` gives all those in its window, once each and oldest first.
 - **Periods.** A moment from `since` to `until` is in one of the periods exactly when memory held the value then. They're oldest first, and none is empty, repeated or split by a rewrite of the same value. Each names the very stores that began and ended it, if those are in the window. A backward window has no periods.
-- A query fails only if its range passes the last address, or its value doesn't fit its word.
-- **Taking a part** changes no answer. A history that's loaded is a sound index of the stores that were read, so all of the above holds for it.
-- **Damage.** The bytes that `load` accepts, or that `recover` calls good, are a first part and the whole parts that follow it. A part with a changed byte is never among them, and nor is one that's cut short or follows another fingerprint (saving/frame.stet). Reading a part's frame and its items can't panic, whatever the bytes are.
+- **A query fails** only if its range passes the last address, or its value doesn't fit its word.
+- **Taking a part** changes no answer.
+- **A loaded history** keeps all of the rules above, for the stores and initial contents that it loaded. That those are the ones you saved is only tested.
+- **Damage.** The bytes that `load` accepts, or that `recover` calls good, are whole parts with the right checksums. They begin with a first part, and each later one follows the fingerprint that the one before it reached. A part is never accepted if just one of its bytes was changed, or if the bytes end partway through it (saving/frame.stet). Decoding a part can't panic, whatever its bytes are.
 
 They rest on claims about each layer of index/, such as that packed columns, spilled stores and shortened payloads read back, that a summary has all of its chunk's bytes, and that a search skips no chunk that matters. The lemmas are in proofs/ and index/proofs/. Fields and parameters that are `ProofOnly` or a `Trail` aren't compiled.
 
 ### Where the proofs stop
-- They're about calls that return. That no call panics or runs forever is only tested. Indexes and arithmetic that the compiler can't show to be safe are checked at run time.
-- The claim about periods orders two names for one moment as the code does, so that order is only tested (see NOTES.md).
-- That the stores and initial contents which are loaded are those that were saved is only tested. So are that loading doesn't stop before the first bad part, the good bytes in a failure, and that runs which differ have different fingerprints.
+- They're about calls that return. That no call panics or runs forever is only tested, even for `load` and `recover`, which record what they decode. Indexes and arithmetic that the compiler can't show to be safe are checked at run time.
+- If no store lies between a window's ends, as with `:end` and `:after_step(last_step)`, the claim about periods takes the code's word for whether the window is backward. That's only tested. NOTES.md has the rule, and REVIEWS.md a case that breaks it.
+- It's only tested that loading accepts every good part before the first bad one, and that a failure's `good_bytes` is right.
+- Other damage is caught by 64-bit checks, so noticing it is very likely but not proved. That goes for several changed bytes in a part, a torn part with more bytes after it, and a part that's left out, repeated, moved or from another run. "Saving" gives a case that isn't noticed.
 - They say nothing about time or memory. That irrelevant chunks are skipped, and that a query or `set_initial` is quick, are only tested.
 
 ## What's tested
