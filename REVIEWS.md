@@ -23,3 +23,36 @@ All of these gave the right answers, in reasonable time.
 - 600,000 given pages with a part after each, stores of 512 MB, and a step with over 2^31 stores, mostly empty, through saving and loading.
 - A part torn at each byte with the next part after it, a torn first part, and a file reached through a link.
 - `stet add` into a new project, and README.md's two tests there.
+
+## 2027-01-08, a second review, at b1fabca
+I looked where the first review didn't, and found two more bugs. I found no wrong answer. The first review's bug and gaps still stand.
+
+### Bugs
+1. **A program that loads a history can't be released.** In a new `tool` project, run `stet add DIR debug/writehistory`, remove the starter's rules, tests and `limits` block, and make this src/main.stet. Then run `stet release`.
+   ```stet
+   import debug/writehistory { History }
+
+   fn main() { Console.print("{History.load(History.new().save()).store_count}") }
+   ```
+   - **Right answer:** a release. SPEC.md asks for a package that other programs import, and README.md offers `load` and `recover` to them.
+   - **What it did:** after about 40 s, `release: FAILED: the claim at deps/debug.writehistory/writehistory.stet:116 isn't proved.` It says that `History.count_empty_stores` couldn't be proved to preserve it, and that the search reached its limit.
+   - All three of the loading programs that I tried to release failed so, including README.md's recovery program. README.md's recorder and demo/main.stet, which don't load, were released.
+   - The caller's `stet prove --thorough` fails too. It didn't help to pass `--thorough` to the release, to run `stet prove deps` first, or to copy in this project's saved proof for that function.
+   - `stet build`, `stet prove deps` and this package's own `stet release` all pass, so none of them shows it.
+2. **A search for periods can run out of memory, even if its answer is empty.** On a new history, take and release a lock at the start of an 8 KB page, with `record_word(step, 1, 0x2000, 8, u64(1 - step % 2))` for each step in `0..600_000_000`. That takes 7 s and 2.3 GB. Then call `periods_holding(0x2000, List.filled(8191, u8(0)) + [1])`.
+   - **Right answer:** `[]`, since the last byte was never 1. README.md only warns of an answer that's too large for memory.
+   - **What it did:** on a machine with 23 GB, the program stopped with "The program ran out of memory", which loses any history that it hasn't saved. With 300 million stores, the size of README.md's own benchmark, it returned `[]` and peaked at 15 GB. A 4 KB value at that address needed no extra memory.
+   - One unaligned word can be as costly. Store 1 and `1 << 32` in turn in the 8 bytes at 4092, 100 million times in all, and then 0. Finding the two periods of 0 peaked at 10.5 GB and took 2.9 s. At address 4088 it peaked at 0.8 GB and took 0.05 s.
+
+### For the owner to decide
+1. **Starting a new file with a save can lose the rest of the run.** README.md advises that when a part can't be written. It only works if nothing has changed since that part was taken, which README.md only implies, in its next point. In its recorder, I dropped the part at step 2,000, started a new file with a save at step 2,001, and appended the other 998 parts. No call failed while recording. But `load` then failed, and `recover` gave 2,001 of the million stores. demo/recovery cut the file from 8 MB to 14 KB, and exited with 0. Should that advice say to call `take_part` just before the save?
+2. **Some ordinary spacings slow recording too,** though far less than README.md's example. A million stores that were 32 MB + 64 KB apart took 5.3 s, against 0.4 s at 32 MB. The worst power of two that I found was 256 MB, where 1.4 million took 2.6 s, against 0.25 s at 4 KB.
+
+### What else I tried
+All of these gave the right answers.
+- A reader and a writer of the format, made from README.md's description, on 150 random runs. The bodies, checksums and fingerprints agreed, and the package loaded and continued my writer's files.
+- Saves and parts from the code at 130ada4 and 90cfc1f, loaded and continued by today's.
+- Queries from 100 tasks at once and inside a caller's `parallel.map`, on one core and on four.
+- A copy of a history that went a different way from its original, with parts from each.
+- Moments at the smallest and largest steps, made-up writes with an order of 2^56, searches of 2^56 bytes, and each failure's message.
+- A caller built as a Python library and called from four threads, compared with the native build. JavaScript and Wasm builds compile, but I didn't run them.
