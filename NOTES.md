@@ -1,8 +1,6 @@
 # Notes
 ## Open questions
-The ticket on giving initial contents leaves these open, so they're decisions that its owner may want to change.
-- **Is giving initial contents something new for a part, if they end up as they were at the last one?** No, since runs are told apart only by what they hold. So if one part changes them and the next only changes them back, that pair can be left out or repeated unnoticed. What loads is still the history as it was when the last of those parts was taken.
-- **Does every single call have to be quick, however much was given before?** No, only the calls together, as with recording. A rare one waits while a table doubles, for up to 0.2 s by the time that 2 GB have been given. Avoiding that would take another structure for the initial contents, which every history's reads use.
+None.
 
 ## Rules that must always hold
 1. Memory that I read at a past step is what the machine held then, even after overlapping writes of different widths.
@@ -33,9 +31,9 @@ The ticket on giving initial contents leaves these open, so they're decisions th
 - Addresses don't wrap around.
 - Where initial segments overlap, the later one counts. One that's given after the start counts as the last so far, at every moment, and isn't a store.
 - A segment that passes the last address is refused, and changes nothing. One of no bytes is accepted, and changes nothing.
-- Giving a segment takes time that goes with its own size, on average. Someone who never gives one after the start loses no speed or memory.
-- A save has the whole history, and doesn't affect the parts. A part has what no earlier part did, and is no bytes if that's nothing. A store of no bytes is something, and so is a change to the initial contents.
-- A part may follow any bytes that hold just the history that it continues, such as a save, or parts that were cut at other places.
+- Giving a segment takes time that goes with its own size, on average. As with recording, only the calls together have to be quick, so a rare one may wait while a table doubles. Someone who never gives one after the start loses no speed or memory.
+- A save has the whole history, and doesn't affect the parts. A part has what no earlier part did, and is no bytes if that's nothing. A store of no bytes is something, and so is a change to the initial contents, unless they end up as they were at the last part.
+- A part may follow any bytes that hold just the history that it continues, even if that repeats it or leaves others out. Those may be a save, or parts that were cut at other places.
 - Loading fails at a part that's cut short, changed, of an unknown version or doesn't follow the bytes before it. Recovering stops there, and only fails if it's the first.
 - A loaded or recovered history's next part continues the good bytes that it came from.
 - A copy of a history takes its own parts, starting from where the original's had reached.

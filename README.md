@@ -116,7 +116,8 @@ fn main() {
 - **The first part** has the initial contents and the fill. A later one has any changes to those contents. A part with nothing new is no bytes, and contents that are as they were at the last part aren't new. A part may end in the middle of a step. Each is only given once, so if you can't write one, keep it to try again, or start a new file with a save.
 - **A save** counts as a first part, and doesn't affect the parts. If you save just as you take a part, the later parts can follow that save.
 - **A loaded history** is the history as it was when its last part was taken, and you can go on recording. Its next part continues the good bytes that it came from.
-- **A part is bad** if it's cut short, changed, of an unknown version, or doesn't follow the bytes before it, because one was left out, repeated or moved, or its run had differed by then. Runs haven't differed if they only gave the same initial contents at different times. And if two parts only change those and then change them back, the pair can be left out or repeated. Stray bytes are a bad part too. A single changed byte is always noticed, and other accidents have to get past a 64-bit check. Forgery isn't noticed.
+- **A part may follow** any bytes that hold just the history that it continues, even if that repeats it or leaves others out. For example, any number of parts that only change the initial contents, and end with them as they began, can be left out. It makes no difference when the initial contents were given.
+- **A part is bad** if it's cut short, changed or of an unknown version, or if the bytes before it hold any other history, as they usually do when a part was left out, repeated or moved, or is from another run. Stray bytes are a bad part too. A single changed byte is always noticed, and other accidents have to get past a 64-bit check. Forgery isn't noticed.
 - **`load` fails** with `BadPart { good_bytes }` if there's a bad part or no part. `recover` only does if there's no good first part. Bytes that stop exactly between parts are simply an earlier history.
 
 ### The format
@@ -194,7 +195,7 @@ They rest on claims about each layer of index/, such as that packed columns, spi
 - They're about calls that return. That no call panics or runs forever is only tested, even for `load` and `recover`, which record what they decode. Indexes and arithmetic that the compiler can't show to be safe are checked at run time.
 - If no store lies between a window's ends, as with `:end` and `:after_step(last_step)`, the claim about periods takes the code's word for whether the window is backward. That's only tested. NOTES.md has the rule, and REVIEWS.md a case that breaks it.
 - It's only tested that loading accepts every good part before the first bad one, and that a failure's `good_bytes` is right.
-- Other damage is caught by 64-bit checks, so noticing it is very likely but not proved. That goes for several changed bytes in a part, a torn part with more bytes after it, and a part that's left out, repeated, moved or from another run. "Saving" gives a case that isn't noticed.
+- Other damage is caught by 64-bit checks, so noticing it is very likely but not proved. That goes for several changed bytes in a part, a torn part with more bytes after it, and a part that follows some other history than the one that it continues.
 - They say nothing about time or memory. That irrelevant chunks are skipped, and that a query or `set_initial` is quick, are only tested.
 
 ## What's tested
