@@ -15,6 +15,7 @@ None.
 10. Cut or damaged bytes never crash my program, and never give me part of a store or a store that didn't happen.
 11. My queries get the same answers whether I gave the initial contents at the start or later.
 12. Giving initial contents never hides or changes a store.
+13. If I keep and recover my file as README.md shows, every part that I wrote whole either loads or follows damage, and no saved byte is thrown away.
 
 ## Other rules
 - A step's stores happened in the order in which they were recorded.

@@ -82,8 +82,8 @@ import io
 import debug/writehistory { History }
 
 fn main() {
+  if io.exists("run.history") { move_last_run() }
   var history = History.new(), file = io.open_appender("run.history")
-  file.cut_to(0)  // This is a new run.
   for step in 1..=1_000_000 {
     history.record_word(step, writer: 0x400, address: 0x18, width: 8, value: u64(step))
     if step % 1000 == 0 {
@@ -92,9 +92,16 @@ fn main() {
     }
   }
 }
+
+fn move_last_run() {
+  var number = 1
+  while io.exists("run.history.old-{number}") { number += 1 }
+  io.rename_new("run.history", "run.history.old-{number}")
+  Console.print("Moved the last run to run.history.old-{number}.")
+}
 ```
 
-And this one (demo/recovery) recovers the file, even if the recorder was killed halfway through a part:
+And this one (demo/recovery) recovers the file, even if the recorder was killed halfway through a part. It can't tell that from other damage, so it first sets aside whatever it's going to cut off. If it can't, it fails and leaves the file as it was:
 
 ```stet
 // Recovers what the recorder left in run.history, and records one more store there.
@@ -103,13 +110,23 @@ import debug/writehistory { History }
 
 fn main() {
   var file = io.open_appender("run.history")
-  var (history, good_bytes) = History.recover(file.file.read_all())
+  bytes = file.file.read_all()
+  var (history, good_bytes) = History.recover(bytes)
   Console.print("At step {history.last_step}, the count was {history.read_word(0x18, 8, :end)}.")
 
+  if good_bytes < bytes.size { set_aside(bytes[good_bytes..]) }
   file.cut_to(good_bytes)  // The next part has to come straight after the good ones.
   history.record_word(history.last_step + 1, writer: 0x440, address: 0x18, width: 8, value: 0)
   file.add(history.take_part())
   file.sync()
+}
+
+// Keeps some bytes in a new file, safe from a power cut. They may have many undamaged parts.
+fn set_aside(bytes: [u8]) {
+  var number = 1
+  while io.exists("run.history.aside-{number}") { number += 1 }
+  io.save_new("run.history.aside-{number}", bytes)
+  io.write_stdout("Set {bytes.size} bytes aside in run.history.aside-{number}.\n")
 }
 ```
 
@@ -206,4 +223,5 @@ They rest on claims about each layer of index/, such as that packed columns, spi
 - A recorder gives initial contents, takes parts, saves, restarts, and recovers from cuts and changed bytes, and is compared with the plain machine after each (tests/model.tests). Longer runs are reloaded as they go, and compared with the replay.
 - Parts that are missing, repeated, moved or from another run are refused (tests/saving.tests), and so are malformed ones with the right checksum (writehistory.tests). A sample from each version has to load (tests/version_1.tests and tests/version_2.tests).
 - Giving 50,000 pages has to take under ten seconds, and after that a word and its part have to be quick and small (test/initial_costs.stet). tests/initial.tests has the other cases of giving initial contents.
-- The engine's run is saved and loaded at its full size, and a run a tenth as long in 100 parts (test/saved_engine.stet). The limit of ten seconds for each is in slow/saving_time.stet, which has to be run by hand. A part's time and size are limited after three million stores (test/part_costs.stet), and the two programs above are run on a torn file (test/recovery.sh).
+- The engine's run is saved and loaded at its full size, and a run a tenth as long in 100 parts (test/saved_engine.stet). The limit of ten seconds for each is in slow/saving_time.stet, which has to be run by hand. A part's time and size are limited after three million stores (test/part_costs.stet).
+- The recorder and the recovery program are run on torn and changed files (test/recovery.sh). Recovery has to keep every byte, whatever the damage is and wherever the disk fails or the power is cut (demo/recovery/main.tests).
