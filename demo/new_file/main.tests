@@ -30,3 +30,47 @@ test "a file that's started a store after a lost part has the whole run" {
   expect loaded.read_word(0x18, 8, :end) == 1_000_000
   expect loaded.read(0x100, 1, :end) == [0x0a]
 }
+
+// A store comes a number of steps after the last. Both kinds of bytes go just below a region's
+// edge.
+type Action = record(steps: u8, bytes: List<u8>) | give(List<u8>) | take_part | reload
+
+// Returns the parts that were taken.
+fn act(edit history: History, actions: [Action]) -> List<u8> {
+  var parts = List<u8>()
+  for action in actions {
+    match action {
+      :record(steps, bytes) => history.record(history.last_step + steps, 0x400, 4094, bytes)
+      :give(bytes) => history.set_initial(4093, bytes)
+      :take_part | :reload => parts.append(history.take_part())
+    }
+
+    if action is :reload { history = History.load(history.save()) }
+  }
+
+  parts
+}
+
+test "a new file has the whole run, whatever came before it" (
+  earlier: List<Action>,
+  later: List<Action>,
+) {
+  var history = History.new()
+  _ = act(edit history, earlier)
+  var file = start_file(edit history, "new.history")
+  file.add(act(edit history, later + [:take_part]))
+
+  loaded = History.load(io.read("new.history"))
+  expect loaded.store_count == history.store_count and loaded.last_step == history.last_step
+  writes = history.writes(0, 8192)
+  expect loaded.writes(0, 8192) == writes
+  for at in writes.map(write => writehistory.When.before(write)) + [:end] {
+    expect loaded.read(0, 8192, at) == history.read(0, 8192, at)
+  }
+}
+
+test "a new file never takes an old one's place" {
+  Fs.files["new.history"] = [1, 2, 3]
+  expect main() == 1
+  expect io.read("new.history") == [1, 2, 3]
+}
