@@ -130,8 +130,37 @@ fn set_aside(bytes: [u8]) {
 }
 ```
 
-- **The first part** has the initial contents and the fill. A later one has any changes to those contents. A part with nothing new is no bytes, and contents that are as they were at the last part aren't new. A part may end in the middle of a step. Each is only given once, so if you can't write one, keep it to try again, or start a new file with a save.
-- **A save** counts as a first part, and doesn't affect the parts. If you save just as you take a part, the later parts can follow that save.
+Each part is only given once. If you can't write one, you can go on in a new file, at once or later. Take a part, drop it, and then save, with nothing recorded or given in between, as `start_file` does here (demo/new_file):
+
+```stet
+// Loses a part, and goes on recording in new.history.
+import io
+import debug/writehistory { History }
+
+// Saves the whole history in a new file, to which the later parts can be appended.
+fn start_file(edit history: History, path: Path) -> io.Appender {
+  // The next part has to start just where the save ends. The save has all that this one does.
+  _ = history.take_part()
+  io.save_new(path, history.save())
+  io.open_appender(path)
+}
+
+fn main() {
+  var history = History.new()
+  history.record_word(step: 1, writer: 0x400, address: 0x18, width: 8, value: 1)
+  _ = history.take_part()  // Suppose that this couldn't be written.
+  history.record_word(step: 2, writer: 0x400, address: 0x18, width: 8, value: 2)
+
+  var file = start_file(edit history, "new.history")
+  history.record_word(step: 3, writer: 0x400, address: 0x18, width: 8, value: 3)
+  file.add(history.take_part())
+  file.sync()
+  Console.print("new.history has {History.load(io.read("new.history")).store_count} stores.")
+}
+```
+
+- **The first part** has the initial contents and the fill. A later one has any changes to those contents. A part with nothing new is no bytes, and contents that are as they were at the last part aren't new. A part may end in the middle of a step.
+- **A save** counts as a first part, and doesn't affect the parts. So the later parts can only follow it if nothing had changed since a part was taken.
 - **A loaded history** is the history as it was when its last part was taken, and you can go on recording. Its next part continues the good bytes that it came from.
 - **A part may follow** any bytes that hold just the history that it continues, even if that repeats it or leaves others out. For example, any number of parts that only change the initial contents, and end with them as they began, can be left out. It makes no difference when the initial contents were given.
 - **A part is bad** if it's cut short, changed or of an unknown version, or if the bytes before it hold any other history, as they usually do when a part was left out, repeated or moved, or is from another run. Stray bytes are a bad part too. A single changed byte is always noticed, and other accidents have to get past a 64-bit check. Forgery isn't noticed.
@@ -224,4 +253,4 @@ They rest on claims about each layer of index/, such as that packed columns, spi
 - Parts that are missing, repeated, moved or from another run are refused (tests/saving.tests), and so are malformed ones with the right checksum (writehistory.tests). A sample from each version has to load (tests/version_1.tests and tests/version_2.tests).
 - Giving 50,000 pages has to take under ten seconds, and after that a word and its part have to be quick and small (test/initial_costs.stet). tests/initial.tests has the other cases of giving initial contents.
 - The engine's run is saved and loaded at its full size, and a run a tenth as long in 100 parts (test/saved_engine.stet). The limit of ten seconds for each is in slow/saving_time.stet, which has to be run by hand. A part's time and size are limited after three million stores (test/part_costs.stet).
-- The recorder and the recovery program are run on torn and changed files (test/recovery.sh). Recovery has to keep every byte, whatever the damage is and wherever the disk fails or the power is cut (demo/recovery/main.tests).
+- The recorder and the recovery program are run on torn and changed files (test/recovery.sh). Recovery has to keep every byte, whatever the damage is and wherever the disk fails or the power is cut (demo/recovery/main.tests). A new file has to have the whole run, whatever came before it (demo/new_file/main.tests), and this page has to show those very programs (test/readme.stet).

@@ -4,6 +4,8 @@ import writehistory { History }
 
 // Saves the whole history in a new file, to which the later parts can be appended.
 fn start_file(edit history: History, path: Path) -> io.Appender {
+  // The next part has to start just where the save ends. The save has all that this one does.
+  _ = history.take_part()
   io.save_new(path, history.save())
   io.open_appender(path)
 }
