@@ -15,9 +15,8 @@ else
 fi > "$project/src/main.stet"
 
 cd "$project"
-head -n 1 package.stet > unlimited  # The starter's limits don't allow files.
-mv unlimited package.stet
 stet add "$package" debug/writehistory
+stet needs src/main.stet --fix  # This lets the program use its own files.
 stet prove --thorough
 stet release -o out/program
 [ $# -gt 0 ] || [ "$(out/program)" = 0 ]
