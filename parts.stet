@@ -218,6 +218,20 @@ fn History.count_empty_stores(edit self, step: Step, count: Size) {
   proved require step >= @last_step and 0 < count <= Size.largest() - @store_count
 
   order = @next_stamp(step).order
+
+  // Without this step the search is long, and fails in some of the programs that use the package.
+  prove every number: u64 {
+    stand_for(
+      @storage.payloads,
+      number,
+      @regions.entries(number),
+      with_empty_stores(@stores, step, order, count),
+    )
+  } by {
+    entries = @regions.entries(number)
+    empty_stores_need_no_entries(@storage.payloads, number, entries, @stores, step, order, count)
+  }
+
   @stores = proof_only(with_empty_stores(@stores, step, order, count))
   (@last_step, @stores_in_last_step, @store_count) = (step, order + count, @store_count + count)
 }

@@ -208,3 +208,22 @@ spec fn with_empty_stores(stores: [Recorded], step: Step, order: Size, count: Si
   write = Write { step, order: order + count - 1, writer: 0, address: 0, size: 0 }
   with_empty_stores(stores, step, order, count - 1) + [Recorded { write, bytes: [] }]
 }
+
+// A store of no bytes reaches no region, so it has no entry.
+proof fn empty_stores_need_no_entries(
+  payloads: Payloads,
+  number: u64,
+  entries: [Entry],
+  stores: [Recorded],
+  step: Step,
+  order: Size,
+  count: Size,
+) {
+  require stand_for(payloads, number, entries, stores), order + count <= 1 << 56
+  decreases count
+  claim stand_for(payloads, number, entries, with_empty_stores(stores, step, order, count))
+
+  if count > 0 {
+    empty_stores_need_no_entries(payloads, number, entries, stores, step, order, count - 1)
+  }
+}
