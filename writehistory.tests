@@ -189,6 +189,15 @@ test "the end of a step is before the start of the next" {
   expect history.periods_holding(8, [0], :before_step(6), :after_step(5)) == []
 }
 
+test "the end is later than the end of the last possible step" {
+  var history = History.new()
+  history.record(10, 0, 8, [7])
+  last = When.after_step(Int.max_value())
+  expect history.periods_holding(8, [7], :end, last) == []
+  expect steps_of(history.periods_holding(8, [7], last, :end)) == [(none, none)]
+  expect steps_of(history.periods_holding(8, [7], :end, :end)) == [(none, none)]
+}
+
 // Returns the parts of a short run that has every kind of item and block.
 fn varied_parts() -> List<List<u8>> {
   var history = History.new([Segment { address: 8, bytes: [7] }], fill: 0), parts = List<List<u8>>()
