@@ -91,9 +91,37 @@ pub spec fn Period.has(self, moment: When) -> Bool {
     and not (@ended_by is some(last) and last.is_done_by(moment))
 }
 
-// Whether a moment is from `since` to `until` by the machine's clock.
+// The step that a moment is in. The end comes after the last possible one.
+pub spec fn When.step(self) -> Int {
+  match self {
+    :start => Int.min_value()
+    :before_step(step) | :after_step(step) => step
+    :before(write) | :after(write) => write.step
+    :end => Int.max_value() + 1
+  }
+}
+
+// Whether a moment is later than another by the machine's clock, even with no store between them.
+pub spec fn When.is_later_than(self, other: When) -> Bool {
+  if @step() != other.step() { return @step() > other.step() }
+  match self {
+    :start | :before_step(_) | :end => false
+    :before(write) => {
+      write.order > 0 and not Write { ..write, order: write.order - 1 }.is_done_by(other)
+    }
+    :after(write) => not write.is_done_by(other)
+    :after_step(_) => other is not :after_step(_)
+  }
+}
+
+// Whether a moment is from `since` to `until` by that clock.
 pub spec fn is_during(moment: When, since: When, until: When) -> Bool {
-  is_in_window(stamp_at(moment), stamp_at(since), stamp_at(until))
+  opaque
+
+  // The code's stamps put any two moments in the clock's order.
+  claim result == is_in_window(stamp_at(moment), stamp_at(since), stamp_at(until))
+
+  not since.is_later_than(moment) and not moment.is_later_than(until)
 }
 
 // Whether a period ends before another begins, and not with the write that begins it.
