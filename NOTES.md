@@ -1,6 +1,6 @@
 # Notes
 ## Open questions
-None.
+- **Should `:start` be earlier than `:before_step` of the smallest Int, as `:end` is later than every other name?** They're at the same time, so a window between them has a period either way round. No rule says otherwise.
 
 ## Rules that must always hold
 1. Memory that I read at a past step is what the machine held then, even after overlapping writes of different widths.

@@ -229,7 +229,7 @@ These hold for every run, on the code that ships. The claims are on the calls in
 - **Contents.** Each byte from `read` or `read_word` is that of the last store to it by that moment. If there was none, it's that of the last initial segment that has it, or else the fill.
 - **Origins.** A byte is `:initial` exactly when nothing had written it yet. Otherwise its origin is the last store to it.
 - **Writers.** `previous_write` and `next_write` give the nearest store that touched the range, and none only if there's no such store. `writes` gives all those in its window, once each and oldest first.
-- **Periods.** A moment from `since` to `until` is in one of the periods exactly when memory held the value then. They're oldest first, and none is empty, repeated or split by a rewrite of the same value. Each names the very stores that began and ended it, if those are in the window. A backward window has no periods.
+- **Periods.** A moment from `since` to `until` is in one of the periods exactly when memory held the value then. They're oldest first, and none is empty, repeated or split by a rewrite of the same value. Each names the very stores that began and ended it, if those are in the window. A backward window has no periods, even if no store lies between its ends.
 - **A query fails** only if its range passes the last address, or its value doesn't fit its word.
 - **Taking a part** changes no answer.
 - **A loaded history** keeps all of the rules above, for the stores and initial contents that it loaded. That those are the ones you saved is only tested.
@@ -239,7 +239,6 @@ They rest on claims about each layer of index/, such as that packed columns, spi
 
 ### Where the proofs stop
 - They're about calls that return. That no call panics or runs forever is only tested, even for `load` and `recover`, which record what they decode. Indexes and arithmetic that the compiler can't show to be safe are checked at run time.
-- If no store lies between a window's ends, as with `:end` and `:after_step(last_step)`, the claim about periods takes the code's word for whether the window is backward. That's only tested. NOTES.md has the rule, and REVIEWS.md a case that breaks it.
 - It's only tested that loading accepts every good part before the first bad one, and that a failure's `good_bytes` is right.
 - Other damage is caught by 64-bit checks, so noticing it is very likely but not proved. That goes for several changed bytes in a part, a torn part with more bytes after it, and a part that follows some other history than the one that it continues.
 - They say nothing about time or memory. That irrelevant chunks are skipped, and that a query or `set_initial` is quick, are only tested.

@@ -473,7 +473,7 @@ fn stamp_at(moment: When) -> Stamp {
   match moment {
     :start => Stamp { step: Int.min_value(), order: 0 }
     :before_step(step) => Stamp { step, order: 0 }
-    :after_step(step) => Stamp { step, order: Int.max_value() }
+    :after_step(step) => Stamp { step, order: Int.max_value() - 1 }  // The end is later still.
     :before(write) => Stamp { step: write.step, order: write.order }
     :after(write) => Stamp { step: write.step, order: write.order + 1 }
     :end => Stamp { step: Int.max_value(), order: Int.max_value() }
