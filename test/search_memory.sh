@@ -1,0 +1,8 @@
+#!/bin/sh
+# Limits the memory of searches for periods, each in a process of its own.
+set -e
+stet build bench/memory/main.stet -o tmp/memory
+for search in page word; do
+  echo "$search"
+  tmp/memory "$search"
+done
