@@ -13,92 +13,6 @@ fn Changes.periods_begun(self) -> Size {
 // How far a stage's periods have been filled in. `count` counts those that have begun.
 data Filling { earlier_end: Write?, count: Int, is_holding: Bool }
 
-// Returns the parts of a period for which a span's pieces in `first..end` all held their shares of
-// a value. Each piece is searched just once, however many periods the others have. Halving them
-// keeps one piece's periods from being copied for every other piece.
-fn History.narrow_by_pieces(
-  self,
-  period: Period,
-  span: Span,
-  first: Size,
-  end: Size,
-  value: [u8],
-  since: When,
-  until: When,
-) -> List<Period> {
-  proved require value.size == span.size, first <= end <= span.piece_count(), period.lasts()
-  proved require @has_edges(period, span, since, until)
-  decreases end - first
-  claim are_in_turn(result) and every found in result { @has_edges(found, span, since, until) }
-  claim every cut: Stamp {
-    if is_in_window(cut, cut_at(since), cut_at(until)) {
-      cover(result, cut) == (period.has_cut(cut) and @pieces_hold(span, first, end, value, cut))
-    }
-  }
-
-  if first >= end { return [period] }
-  if first + 1 == end {
-    piece = span.piece(first)
-    return @narrow_period(period, piece, piece.share_of(value), since, until)
-  }
-
-  middle = (first + end) / 2
-  lower = @narrow_by_pieces(period, span, first, middle, value, since, until)
-  if lower.is_empty() { return [] }
-
-  // The upper half only matters from the first time that the lower one matched to the last.
-  outline = Period { began_by: lower[0].began_by, ended_by: lower[lower.size - 1].ended_by }
-  upper = @narrow_by_pieces(outline, span, middle, end, value, since, until)
-  common_periods(lower, upper)
-}
-
-// Returns the times that two lists of periods have in common. All three are oldest first.
-fn common_periods(ones: [Period], others: [Period]) -> List<Period> {
-  proved require are_in_turn(ones), are_in_turn(others)
-  claim are_in_turn(result) and every period in result { period.has_ends_from(ones, others) }
-  claim every cut: Stamp {
-    cover(result, cut) == (cover(ones, cut) and cover(others, cut))
-  }
-
-  var common = List<Period>(), i = 0, j = 0
-  while i < ones.size and j < others.size {
-    // Each period so far ended before one of the next two begins, so theirs will come after it.
-    invariant every period in common {
-      (i < ones.size and period.precedes(ones[i]))
-        or (j < others.size and period.precedes(others[j]))
-        or i == ones.size
-        or j == others.size
-    }
-
-    // A moment that both lists have is either covered already, or in what's left of both.
-    invariant every cut: Stamp {
-      (cover(ones, cut) and cover(others, cut))
-        == (cover(common, cut) or (cover_from(ones, i, cut) and cover_from(others, j, cut)))
-    }
-
-    both = ones[i].intersection(others[j])
-    if both.lasts() { common.push(both) }
-    if ones[i].ends_before(others[j]) { i += 1 } else { j += 1 }
-  }
-
-  common
-}
-
-inline fn Period.intersection(self, other: Period) -> Period {
-  Period {
-    began_by: if @begins_after(other) { @began_by } else { other.began_by },
-    ended_by: if @ends_before(other) { @ended_by } else { other.ended_by },
-  }
-}
-
-fn Period.begins_after(self, other: Period) -> Bool {
-  @began_by is some(write) and is_earlier(other.began_by, write)
-}
-
-fn Period.ends_before(self, other: Period) -> Bool {
-  @ended_by is some(write) and is_earlier(write, other.ended_by)
-}
-
 // One that ends with the write that begins it, or with an earlier one, has no moments.
 fn Period.lasts(self) -> Bool { is_earlier(@began_by, @ended_by) }
 
@@ -108,54 +22,34 @@ fn is_earlier(one: Write?, other: Write?) -> Bool {
   first.is_before(second)
 }
 
-// Returns the parts of a period for which a piece held a value. `since` and `until` stand for the
-// period's open ends.
-fn History.narrow_period(
+// Returns the periods between two cuts for which a piece held a value.
+fn History.periods_of_piece(
   self,
-  period: Period,
   piece: Piece,
   value: [u8],
-  since: When,
-  until: When,
+  start: Stamp,
+  end: Stamp,
 ) -> List<Period> {
-  proved require value.size == piece.extent.size(), period.lasts()
-  claim are_in_turn(result)
-    and every found in result { @is_part(found, period, piece, since, until) }
-  claim every cut: Stamp {
-    if is_in_window(cut, cut_at(since), cut_at(until)) {
-      cover(result, cut) == (period.has_cut(cut) and @holds_by(start_of(piece), value, cut))
-    }
-  }
+  (stages, plan) = @stages(piece, value, start, end)
+  @join_stages(piece, stages, plan)
+}
 
-  start = cut_at(if period.began_by is some(write) { :after(write) } else { since })
-  end = cut_at(if period.ended_by is some(write) { :before(write) } else { until })
-
-  // A long search is divided into stages, which run on several cores.
+// Finds a piece's changes. A long search is divided into stages, which run on several cores.
+fn History.stages(
+  self,
+  piece: Piece,
+  value: [u8],
+  start: Stamp,
+  end: Stamp,
+) -> (List<Changes>, ProofOnly<Plan>) {
   var cuts: List<Stamp> = [start]
   @regions.search(piece.region, @storage, timeline => timeline.divide(start, end, edit cuts))
   prove region.are_stage_starts(@storage.payloads, @regions.entries(piece.region), cuts, start, end)
   spec starts = cuts
   cuts.push(end)
   stages = parallel.filled_by(cuts.size - 1, i => @changes(piece, value, cuts[i], cuts[i + 1]))
-  plan: ProofOnly<Plan> = proof_only(@plan(piece, value, cuts))
   proof @stages_follow_plan(piece, value, starts, end, stages)
-
-  var found = @join_stages(piece, stages, plan)
-  spec joined = found
-  if stages[0].was_holding { found[0].began_by = period.began_by }
-  if edit found.last() is some(last) and last.ended_by is none { last.ended_by = period.ended_by }
-  prove are_closed(found, joined, period)
-  proof @edges_are_stores(piece, value, start, end, joined)
-  proof @periods_take_turns(piece, value, period, start, end, joined, found)
-  prove every cut: Stamp {
-    if is_in_window(cut, cut_at(since), cut_at(until)) {
-      cover(found, cut) == (period.has_cut(cut) and @holds_by(start_of(piece), value, cut))
-    }
-  } by {
-    @periods_cover(piece, value, period, start, end, joined, found, cut)
-  }
-
-  found
+  (stages, proof_only(@plan(piece, value, cuts)))
 }
 
 // Returns the periods that some stages' changes make. The first and the last may have an open end.

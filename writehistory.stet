@@ -9,6 +9,7 @@ pub module
 part terms
 part pieces
 part periods
+part tracks
 part parts
 part proofs/recording
 part proofs/queries
@@ -418,8 +419,12 @@ pub fn History.periods_holding(
   span = checked_span(address, value.size)
   if stamp_at(until).is_before(stamp_at(since)) { return [] }
 
-  whole = Period { began_by: none, ended_by: none }
-  periods = @narrow_by_pieces(whole, span, 0, span.piece_count(), value, since, until)
+  periods = if span.piece_count() == 1 {
+    @periods_of_piece(span.piece(0), value, cut_at(since), cut_at(until))
+  } else {
+    @periods_of_span(span, value, cut_at(since), cut_at(until))
+  }
+
   proof @cuts_give_same_periods(periods, span, value, since, until)
   periods
 }

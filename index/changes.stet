@@ -269,3 +269,9 @@ pub inline fn Timeline.each_choice(
     }
   }
 }
+
+pub inline fn Timeline.batch_of(self, choice: Choice) -> Batch {
+  chunk = @chunk(choice.chunk)
+  chunk.prefetch_batch(choice.start + 8 * batch_size)
+  chunk.batch(choice.start)
+}

@@ -206,29 +206,6 @@ spec fn History.has_edges(self, period: Period, span: Span, since: When, until: 
     and @is_edge(period.ended_by, span.address, span.size, cut_at(since), cut_at(until))
 }
 
-// Whether each of a period's ends is that of an outer one, or is a store to a piece during that.
-spec fn History.is_part(
-  self,
-  period: Period,
-  outer: Period,
-  piece: Piece,
-  since: When,
-  until: When,
-) -> Bool {
-  start = cut_at(if outer.began_by is some(write) { :after(write) } else { since })
-  end = cut_at(if outer.ended_by is some(write) { :before(write) } else { until })
-  (period.began_by == outer.began_by
-      or @is_edge(period.began_by, start_of(piece), piece.extent.size(), start, end))
-    and (period.ended_by == outer.ended_by
-      or @is_edge(period.ended_by, start_of(piece), piece.extent.size(), start, end))
-}
-
-spec fn Period.has_ends_from(self, ones: [Period], others: [Period]) -> Bool {
-  any one in ones {
-    any other in others { self == one.intersection(other) }
-  }
-}
-
 spec fn History.holds_by(self, address: Int, value: [u8], cut: Stamp) -> Bool {
   every at in address..address + value.size { @held(at, cut) == value[at - address] }
 }

@@ -16,6 +16,12 @@ data Store { write: Write, start: Int, bytes: List<u8> }
 // Its queries take a moment as a count of stores. Memory starts as `initial`, and then the fill.
 type Replay { stores: List<Store>, initial: List<u8> = [] }
 
+fn Replay.add(edit self, step: Int, writer: u64, start: Int, take bytes: List<u8>) {
+  order = if @stores.last()?.write is some(last) and last.step == step { last.order + 1 } else { 0 }
+  write = Write { step, order, writer, address: base + u64(start), size: bytes.size }
+  @stores.push(Store { write, start, bytes })
+}
+
 // Visits the bytes of a range that a store wrote, each with its position in the range.
 fn Store.each_byte(self, range: Range, visit: fn(Int, u8)) {
   for at in max(@start, range.start)..min(@start + @bytes.size, range.start + range.size) {
@@ -126,20 +132,13 @@ fn add_store(
   bytes =
     List.filled_by(at.size, i => u8(if i < used and rng.chance(0.1) { rng.below(256) } else { 0 }))
   writer = rng.next() >> (if rng.chance(0.001) { rng.below(64) } else { 58 })
-  order = if plain.stores.last() is some(last) and last.write.step == step {
-    last.write.order + 1
-  } else {
-    0
-  }
-
   if 1 <= at.size <= 8 and rng.chance(0.5) {
     history.record_word(step, writer, at.address(), at.size, bytes.load_le64_padded())
   } else {
     history.record(step, writer, at.address(), bytes)
   }
 
-  write = Write { step, order, writer, address: at.address(), size: at.size }
-  plain.stores.push(Store { write, start: at.start, bytes })
+  plain.add(step, writer, at.start, bytes)
 }
 
 fn give_segment(edit history: History, edit plain: Replay, edit rng: random.Rng, at: Range) {
@@ -259,6 +258,29 @@ fn compare_stages(edit rng: random.Rng, habit: Habit, pace: Pace, count: Int) {
   }
 }
 
+// Takes and releases locks in many regions and across their edges, a few at a time, so that the
+// whole buffer has many periods and its regions have many more.
+fn compare_locks(edit rng: random.Rng, pages: Int, pace: Pace) {
+  var history = History.new(fill: fill), plain = Replay { stores: [] }, taken = List<Int>()
+  for _ in 0..1 + rng.below(1 << rng.below(16)) {
+    is_taking = rng.below(3) >= taken.size
+    if is_taking {
+      taken.push(4096 * rng.below(1 + rng.below(pages)) + 4093 + rng.below(3))
+    }
+
+    start = if is_taking { taken[taken.size - 1] } else { taken.swap_remove(rng.below(taken.size)) }
+    step = history.last_step + step_change(edit rng, pace)
+    bytes = List.filled(2, fill + u8(is_taking))
+    history.record(step, 0, base + u64(start), bytes)
+    plain.add(step, 0, start, bytes)
+  }
+
+  for _ in 0..4 {
+    range = Range { start: rng.below(4096), size: 4096 * pages }
+    compare(history, plain, edit rng, range)
+  }
+}
+
 fn main() {
   var rng = random.new(1)
   for habit in Habit.all {
@@ -277,5 +299,9 @@ fn main() {
     for is_reloaded in [false, true] {
       compare_run(edit rng, habit, :bursts, is_reloaded, segment_count: 100)
     }
+  }
+
+  for pages in [1, 2, 3, 5, 9, 40] {
+    for turn in 0..30 { compare_locks(edit rng, pages, Pace.all[turn % 3]) }
   }
 }
