@@ -4,10 +4,16 @@ part of writehistory
 // The writes between two cuts after which a piece began or ceased to hold a value.
 type Changes { was_holding: Bool, choices: List<Choice> }
 
+fn Changes.count(self) -> Size {
+  claim result == choice_count(@choices)
+
+  @choices.sum(choice => choice.lanes.count_ones())
+}
+
 fn Changes.periods_begun(self) -> Size {
   claim result == (choice_count(@choices) + Int(not @was_holding)) / 2
 
-  (@choices.sum(choice => choice.lanes.count_ones()) + Int(not @was_holding)) / 2
+  (@count() + Int(not @was_holding)) / 2
 }
 
 // How far a stage's periods have been filled in. `count` counts those that have begun.
@@ -30,8 +36,20 @@ fn History.periods_of_piece(
   start: Stamp,
   end: Stamp,
 ) -> List<Period> {
+  proved require value.size == piece.extent.size()
+  claim @are_periods_between(result, start_of(piece), value, start, end)
+
   (stages, plan) = @stages(piece, value, start, end)
-  @join_stages(piece, stages, plan)
+  found = @join_stages(piece, stages, plan)
+  proof @edges_are_stores(piece, value, start, end)
+  proof @periods_take_turns(piece, value, start, end, found)
+  prove every cut: Stamp {
+    if is_in_window(cut, start, end) { cover(found, cut) == @holds_by(start_of(piece), value, cut) }
+  } by {
+    @periods_cover(piece, value, start, end, found, cut)
+  }
+
+  found
 }
 
 // Finds a piece's changes. A long search is divided into stages, which run on several cores.
@@ -42,6 +60,10 @@ fn History.stages(
   start: Stamp,
   end: Stamp,
 ) -> (List<Changes>, ProofOnly<Plan>) {
+  proved require value.size == piece.extent.size()
+  claim result.0.size > 0 and @are_stages(piece, result.0, result.1)
+  claim identical(result.1.edges, @edges_between(piece, value, start, end))
+
   var cuts: List<Stamp> = [start]
   @regions.search(piece.region, @storage, timeline => timeline.divide(start, end, edit cuts))
   prove region.are_stage_starts(@storage.payloads, @regions.entries(piece.region), cuts, start, end)

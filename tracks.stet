@@ -6,7 +6,7 @@
 part of writehistory
 
 // A piece's changes during a whole search. There are `count` of them, which are numbered from 0.
-type Track { piece: Piece, changes: Changes, count: Size }
+type Track { piece: Piece, changes: Changes, count: Size, edges: ProofOnly<Edges> }
 
 // The writes of a track's changes from `first` on. `choice` is where unpacking stopped, and
 // `before` counts the changes in the choices before that one.
@@ -29,8 +29,25 @@ fn History.periods_of_span(
   since: Stamp,
   until: Stamp,
 ) -> List<Period> {
+  proved require value.size == span.size
+  claim @are_periods_between(result, span.address, value, since, until)
+
   var tracks = List<Track>(), start = since, end = until
   for number in 0..span.piece_count() {
+    invariant every track in tracks {
+      @is_track(track) and @are_stores(track.edges, span.address, span.size, since, until)
+    }
+
+    // The tracks say when the pieces so far all matched, and that's only from `start` to `end`.
+    invariant not start.is_before(since) and not until.is_before(end)
+    invariant every cut: Stamp {
+      if is_in_window(cut, since, until) {
+        all_hold(tracks, cut) == @pieces_hold(span, number, value, cut)
+          and (is_in_window(cut, start, end) or not all_hold(tracks, cut))
+      }
+    }
+
+    proof @next_piece_holds(span, number, value)
     piece = span.piece(number)
     track = @track(piece, piece.share_of(value), start, end)
     if track.count == 0 {
@@ -53,35 +70,113 @@ fn History.periods_of_span(
 }
 
 fn History.track(self, piece: Piece, value: [u8], start: Stamp, end: Stamp) -> Track {
-  (stages, _) = @stages(piece, value, start, end)
-  choices = stages.flat_map(stage => stage.choices)
-  count = choices.sum(choice => choice.lanes.count_ones())
-  Track { piece, changes: Changes { was_holding: stages[0].was_holding, choices }, count }
+  proved require value.size == piece.extent.size()
+  claim @is_track(result) and @are_stores(result.edges, start_of(piece), value.size, start, end)
+  claim every cut: Stamp {
+    if is_in_window(cut, start, end) {
+      result.edges.hold(cut) == @holds_by(start_of(piece), value, cut)
+    }
+  } by {
+    @edges_show_value(piece, value, start, end, cut)
+  }
+
+  (stages, plan) = @stages(piece, value, start, end)
+  var changes = Changes { was_holding: stages[0].was_holding, choices: [] }
+  for i, stage in stages {
+    invariant @are_choices_before(piece, changes.choices, plan, i)
+
+    proof @stage_is_joined(piece, changes.choices, stages, plan, i)
+    changes.choices.extend(stage.choices)
+  }
+
+  spec watch = @watch(piece, value)
+  proof {
+    @edges_are_stores(piece, value, start, end)
+    flips_are_in_order(watch, watch.position(start), watch.position(end))
+    region.choices_are_counted(
+      changes.choices,
+      plan.edges.flips,
+      watch.entries,
+      @regions.layout(piece.region),
+    )
+  }
+
+  count = changes.count()
+  Track { piece, changes, count, edges: proof_only(plan.edges) }
 }
 
 // Returns the periods for which some tracks' pieces all held their shares, oldest first. Once
 // `most_ended` of them have ended, one with no end stands for any others.
 simd fn History.common_periods(self, tracks: [Track], most_ended: Size?) -> List<Period> {
+  proved require every track in tracks { @is_track(track) }
+  claim are_in_turn(result)
+  claim every period in result {
+    is_change(period.began_by, tracks) and is_change(period.ended_by, tracks)
+  }
+
+  claim every cut: Stamp {
+    if all_hold(tracks, cut) {
+      cover(result, cut)
+    } else {
+      most_ended is not none or not cover(result, cut)
+    }
+  }
+
   var unpacked = List.filled(tracks.size, Unpacked {}), endings = Heap<Ending>()
 
   // Each track has a current period, and this began the latest of those.
   var began_by: Write? = none
   for at, track in tracks {
+    invariant are_unpacked(unpacked, tracks) and is_change(began_by, tracks)
+    invariant is_heap(endings.items(), ends_sooner)
+      and are_endings(endings.items(), tracks, at, began_by)
+
+    // No track's piece holds its share before its first period.
+    invariant every cut: Stamp { is_passed(began_by, cut) or not all_hold(tracks, cut) }
+
+    spec earlier = endings.items()
+    spec earlier_start = began_by
     change = Int(not track.changes.was_holding)
     if change > track.count { return [] }
     stamp = @enter_period(track, change, edit unpacked[at], edit began_by)
     endings.push(Ending { track: at, change, stamp }, ends_sooner)
+    proof ending_is_added(
+      earlier,
+      Ending { track: at, change, stamp },
+      endings.items(),
+      tracks,
+      earlier_start,
+      began_by,
+    )
   }
 
   var periods = List<Period>()
   while endings.peek() is some(Ending { track: at, change, .. }) {
+    invariant are_unpacked(unpacked, tracks) and is_change(began_by, tracks)
+    invariant is_heap(endings.items(), ends_sooner)
+      and are_endings(endings.items(), tracks, tracks.size, began_by)
+    invariant are_periods_before(periods, tracks, began_by)
+
+    spec earlier = endings.items()
+    proof first_ends_soonest(earlier, earlier.size)
+    proof first_ending_ends_period(earlier, tracks, began_by)
     track = tracks[at]
     if change == track.count or periods.size == most_ended { break }
     period = Period { began_by, ended_by: @change(track, change, edit unpacked[at]) }
+    spec listed = periods
     if period.lasts() { periods.push(period) }
     if change + 1 == track.count { return periods }
     stamp = @enter_period(track, change + 2, edit unpacked[at], edit began_by)
     endings.replace_first(Ending { track: at, change: change + 2, stamp }, ends_sooner)
+    proof period_is_added(listed, period, tracks, earlier[0], began_by)
+    proof ending_is_replaced(
+      earlier,
+      Ending { track: at, change: change + 2, stamp },
+      endings.items(),
+      tracks,
+      period.began_by,
+      began_by,
+    )
   }
 
   periods.push(Period { began_by, ended_by: none })
@@ -97,6 +192,13 @@ inline fn History.enter_period(
   edit unpacked: Unpacked,
   edit began_by: Write?,
 ) -> Stamp {
+  proved require @is_track(track), unpacked.is_of(track), change <= track.count
+  claim unpacked.is_of(track) and track.has_stamp(change, result)
+  claim began_by == old began_by or track.edges.has(began_by, change - 1, track.count)
+  claim every cut: Stamp {
+    is_passed(began_by, cut) == (is_passed(old began_by, cut) and track.edges.passed(cut) >= change)
+  }
+
   if change > 0 {
     write = @change(track, change - 1, edit unpacked)
     if is_earlier(began_by, write) { began_by = write }
@@ -108,22 +210,39 @@ inline fn History.enter_period(
 
 // Returns the write of one of a track's changes. They have to be asked for in order.
 inline fn History.change(self, track: Track, number: Size, edit unpacked: Unpacked) -> Write {
+  proved require @is_track(track), unpacked.is_of(track)
+  claim unpacked.is_of(track) and track.edges.has(result, number, track.count)
+  claim track.has_stamp(number, result.stamp()) by { change_has_stamp(track, number, result) }
+
   if number >= unpacked.first + unpacked.writes.size { @unpack(track, number, edit unpacked) }
   unpacked.writes[number - unpacked.first]
 }
 
 simd fn History.unpack(self, track: Track, first: Size, edit unpacked: Unpacked) {
+  require first >= unpacked.before
+  proved require @is_track(track), unpacked.is_of(track)
+  claim unpacked.is_of(track)
+
   // A region keeps room for up to 256 of its stores unpacked, and this takes less memory than that.
   limit = min(track.count, 256).ceil_div(2)
   unpacked.first = first
   unpacked.writes.clear()
   unpacked.writes.reserve_exact(limit)
+  choices = track.changes.choices
+  flips: Trail = proof_only(track.edges.flips)
   @regions.search(track.piece.region, @storage, timeline => {
-    while track.changes.choices.get(unpacked.choice) is some(choice) {
-      batch = timeline.batch_of(choice)
-      var lanes = choice.lanes, number = unpacked.before
+    while unpacked.choice < choices.size {
+      invariant unpacked.is_of(track) and unpacked.has_reached(first, unpacked.before)
+
+      batch = timeline.chosen_batch(choices, unpacked.choice, flips)
+      var lanes = choices[unpacked.choice].lanes, number = unpacked.before
       while lanes != 0 {
+        invariant unpacked.is_of(track) and unpacked.has_reached(first, number)
+        invariant are_next(batch, lanes, flips, number)
+        invariant number + lane_count(lanes) == choice_count(choices[..unpacked.choice + 1])
+
         if unpacked.writes.size == limit { return }
+        proof region.lowest_is_one_lane(lanes)
         k = take_lowest(edit lanes)
         if number >= first { unpacked.writes.push(@whole_write(track.piece, batch, k)) }
         number += 1

@@ -17,6 +17,7 @@ part proofs/writes
 part proofs/origins
 part proofs/periods
 part proofs/stages
+part proofs/tracks
 
 import masks
 import parallel
@@ -425,7 +426,7 @@ pub fn History.periods_holding(
     @periods_of_span(span, value, cut_at(since), cut_at(until))
   }
 
-  proof @cuts_give_same_periods(periods, span, value, since, until)
+  proof @cuts_give_same_periods(periods, address, value, since, until)
   periods
 }
 

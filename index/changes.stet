@@ -270,8 +270,18 @@ pub inline fn Timeline.each_choice(
   }
 }
 
-pub inline fn Timeline.batch_of(self, choice: Choice) -> Batch {
-  chunk = @chunk(choice.chunk)
-  chunk.prefetch_batch(choice.start + 8 * batch_size)
-  chunk.batch(choice.start)
+// Returns the batch of one of some choices.
+pub inline fn Timeline.chosen_batch(self, choices: [Choice], i: Size, _wanted: Trail) -> Batch {
+  spec is_sound = @is_valid() and are_choices_of(choices, _wanted, @entries, @layout())
+
+  claim i < choices.size
+  claim if is_sound { are_next(result, choices[i].lanes, _wanted, choice_count(choices[..i])) }
+
+  Choice { chunk: number, start, .. } = choices[i]
+  proof if is_sound { @choice_is_in_chunk(choices, i, _wanted) }
+  chunk = @chunk(number)
+  chunk.prefetch_batch(start + 8 * batch_size)
+  batch = chunk.batch(start)
+  proof if is_sound { @choice_is_next(choices, i, _wanted, chunk, batch) }
+  batch
 }

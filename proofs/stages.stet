@@ -157,14 +157,6 @@ spec fn Edges.are_all_in(self, periods: [Period]) -> Bool {
     and every at, period in periods { @make(period, 2 * at - Int(@was_holding), @flips.size) }
 }
 
-// Whether the open ends of some periods have been given those of an outer one.
-spec fn are_closed(closed: [Period], periods: [Period], outer: Period) -> Bool {
-  closed.size == periods.size and every at, period in closed {
-    period.began_by == (periods[at].began_by else outer.began_by)
-      and period.ended_by == (periods[at].ended_by else outer.ended_by)
-  }
-}
-
 spec fn is_in_window(cut: Stamp, start: Stamp, end: Stamp) -> Bool {
   not cut.is_before(start) and not end.is_before(cut)
 }
@@ -183,10 +175,6 @@ spec fn cover(periods: [Period], cut: Stamp) -> Bool {
   any period in periods { period.has_cut(cut) }
 }
 
-spec fn cover_from(periods: [Period], start: Int, cut: Stamp) -> Bool {
-  any i, period in periods { i >= start and period.has_cut(cut) }
-}
-
 // Whether a period's end is open, or is a store to a range between two cuts.
 spec fn History.is_edge(
   self,
@@ -201,13 +189,36 @@ spec fn History.is_edge(
 }
 
 // Whether both of a period's ends are such.
-spec fn History.has_edges(self, period: Period, span: Span, since: When, until: When) -> Bool {
-  @is_edge(period.began_by, span.address, span.size, cut_at(since), cut_at(until))
-    and @is_edge(period.ended_by, span.address, span.size, cut_at(since), cut_at(until))
+spec fn History.has_edges(
+  self,
+  period: Period,
+  address: Int,
+  size: Int,
+  start: Stamp,
+  end: Stamp,
+) -> Bool {
+  @is_edge(period.began_by, address, size, start, end)
+    and @is_edge(period.ended_by, address, size, start, end)
 }
 
 spec fn History.holds_by(self, address: Int, value: [u8], cut: Stamp) -> Bool {
   every at in address..address + value.size { @held(at, cut) == value[at - address] }
+}
+
+// Says as much as `are_periods_of`, for a window between two cuts.
+spec fn History.are_periods_between(
+  self,
+  periods: [Period],
+  address: Int,
+  value: [u8],
+  start: Stamp,
+  end: Stamp,
+) -> Bool {
+  are_in_turn(periods)
+    and (every period in periods { @has_edges(period, address, value.size, start, end) })
+    and every cut: Stamp {
+      if is_in_window(cut, start, end) { cover(periods, cut) == @holds_by(address, value, cut) }
+    }
 }
 
 // The flips that are before a cut come first, and their count says whether the value was held.
@@ -233,48 +244,58 @@ proof fn History.periods_cover(
   self,
   piece: Piece,
   value: [u8],
-  outer: Period,
   start: Stamp,
   end: Stamp,
   joined: [Period],
-  closed: [Period],
   cut: Stamp,
 ) {
-  require value.size == piece.extent.size(),
-    @edges_between(piece, value, start, end).are_all_in(joined),
-    are_closed(closed, joined, outer)
-  require outer.has_begun(cut) != cut.is_before(start), outer.has_ended(cut) == end.is_before(cut)
-  claim cover(closed, cut) == (outer.has_cut(cut) and @holds_by(start_of(piece), value, cut))
+  require value.size == piece.extent.size(), is_in_window(cut, start, end)
+  require @edges_between(piece, value, start, end).are_all_in(joined)
+  claim cover(joined, cut) == @holds_by(start_of(piece), value, cut)
+
+  edges = @edges_between(piece, value, start, end)
+  passed = edges.passed(cut) + Int(edges.was_holding)
+  @edges_show_value(piece, value, start, end, cut)
+  cut_divides(edges.payloads, edges.flips, cut)
+  prove every at, period in joined { period.has_begun(cut) == (2 * at < passed) }
+  prove every at, period in joined { period.has_ended(cut) == (2 * at + 1 < passed) }
+  if passed % 2 == 1 { prove joined[passed / 2].has_cut(cut) }
+}
+
+// How many of the edges are before a cut.
+spec fn Edges.passed(self, cut: Stamp) -> Int { count_by(@payloads, @flips, cut) }
+
+spec fn Edges.hold(self, cut: Stamp) -> Bool { (@passed(cut) + Int(@was_holding)) % 2 == 1 }
+
+proof fn History.edges_show_value(
+  self,
+  piece: Piece,
+  value: [u8],
+  start: Stamp,
+  end: Stamp,
+  cut: Stamp,
+) {
+  require value.size == piece.extent.size(), is_in_window(cut, start, end)
+
+  spec edges = @edges_between(piece, value, start, end)
+  claim are_in_order(edges.payloads, edges.flips)
+  claim edges.hold(cut) == @holds_by(start_of(piece), value, cut)
 
   watch = @watch(piece, value)
-  (from, to) = (watch.position(start), max(watch.position(start), watch.position(end)))
-  time = region.clamped(watch.position(cut), from, to)
-  (first, total) = (Int(watch.holds(from)), watch.flips(from, to).size)
-  passed = watch.flips(from, time).size + first
+  (from, time, to) = (watch.position(start), watch.position(cut), watch.position(end))
+  later_cut_has_more(watch, start, cut)
+  later_cut_has_more(watch, cut, end)
+  flips_are_in_order(watch, from, to)
   cut_divides_flips(watch, from, to, cut)
-  later_cut_has_more(watch, cut, start)
+  cut_divides(edges.payloads, edges.flips, cut)
+  prove edges.passed(cut) == watch.flips(from, time).size
   @watch_is_right(piece, value, cut)
-  prove watch.flips(from, to) == watch.flips(from, watch.position(end))
-  prove every at, period in closed {
-    period.has_begun(cut) == if 2 * at < first { outer.has_begun(cut) } else { 2 * at < passed }
-  }
-
-  prove every at, period in closed {
-    period.has_ended(cut)
-      == if 2 * at + 1 >= total + first { outer.has_ended(cut) } else { 2 * at + 1 < passed }
-  }
-
-  if outer.has_cut(cut) and passed % 2 == 1 { prove closed[passed / 2].has_cut(cut) }
 }
 
 proof fn flips_are_in_order(watch: Watch, start: Int, end: Int) {
   require are_in_order(watch.payloads, watch.entries)
   decreases end
-
-  spec flips = watch.flips(start, end)
-  claim every j in 0..flips.size {
-    every i in 0..j { precedes(watch.payloads, flips[i], flips[j]) }
-  }
+  claim are_in_order(watch.payloads, watch.flips(start, end))
 
   if 0 <= start < end <= watch.entries.size {
     flips_are_in_order(watch, start, end - 1)
@@ -286,27 +307,15 @@ proof fn History.periods_take_turns(
   self,
   piece: Piece,
   value: [u8],
-  outer: Period,
   start: Stamp,
   end: Stamp,
   joined: [Period],
-  closed: [Period],
 ) {
-  require @edges_between(piece, value, start, end).are_all_in(joined),
-    are_closed(closed, joined, outer)
-  require outer.lasts(), not outer.has_ended(end), outer.has_begun(start)
-  claim are_in_turn(closed)
+  require @edges_between(piece, value, start, end).are_all_in(joined)
+  claim are_in_turn(joined)
 
   watch = @watch(piece, value)
-  (from, to) = (watch.position(start), watch.position(end))
-  flips_are_in_order(watch, from, to)
-  flips_are_entries(watch, from, to)
-  cut_divides(watch.payloads, watch.entries, end)
-  prove every flip in watch.flips(from, to) {
-    is_kept(watch.payloads, flip)
-      and not is_before_cut(watch.payloads, flip, start)
-      and is_before_cut(watch.payloads, flip, end)
-  }
+  flips_are_in_order(watch, watch.position(start), watch.position(end))
 }
 
 proof fn flips_overlap(watch: Watch, start: Int, end: Int) {
@@ -322,19 +331,27 @@ proof fn flips_overlap(watch: Watch, start: Int, end: Int) {
   }
 }
 
-proof fn History.edges_are_stores(
+// Whether each edge is a store to a range between two cuts.
+spec fn History.are_stores(
   self,
-  piece: Piece,
-  value: [u8],
+  edges: Edges,
+  address: Int,
+  size: Int,
   start: Stamp,
   end: Stamp,
-  joined: [Period],
-) {
-  require @edges_between(piece, value, start, end).are_all_in(joined)
-  claim every period in joined {
-    @is_edge(period.began_by, start_of(piece), piece.extent.size(), start, end)
-      and @is_edge(period.ended_by, start_of(piece), piece.extent.size(), start, end)
+) -> Bool {
+  every flip in edges.flips {
+    every write: Write {
+      if write.describes(edges.payloads, edges.region, flip) {
+        @is_edge(write, address, size, start, end)
+      }
+    }
   }
+}
+
+proof fn History.edges_are_stores(self, piece: Piece, value: [u8], start: Stamp, end: Stamp) {
+  spec edges = @edges_between(piece, value, start, end)
+  claim @are_stores(edges, start_of(piece), piece.extent.size(), start, end)
 
   watch = @watch(piece, value)
   (from, to) = (watch.position(start), watch.position(end))
@@ -343,13 +360,6 @@ proof fn History.edges_are_stores(
   cut_divides(watch.payloads, watch.entries, start)
   cut_divides(watch.payloads, watch.entries, end)
   each_entry_has_a_store(watch.payloads, piece.region, watch.entries, @stores)
-  prove every flip in watch.flips(from, to) {
-    every write: Write {
-      if write.describes(watch.payloads, piece.region, flip) {
-        @is_edge(write, start_of(piece), piece.extent.size(), start, end)
-      }
-    }
-  }
 }
 
 // How many of a span's bytes are in its first pieces.
@@ -357,18 +367,25 @@ spec fn lead_of(span: Span, pieces: Int) -> Int {
   region.clamped(pieces * region_size - span.address % region_size, 0, span.size)
 }
 
-// Whether a span's pieces in `first..end` all held their shares of a value.
-spec fn History.pieces_hold(
-  self,
-  span: Span,
-  first: Int,
-  end: Int,
-  value: [u8],
-  cut: Stamp,
-) -> Bool {
-  every at in span.address + lead_of(span, first)..span.address + lead_of(span, end) {
+// Whether a span's first pieces all held their shares of a value.
+spec fn History.pieces_hold(self, span: Span, pieces: Int, value: [u8], cut: Stamp) -> Bool {
+  every at in span.address..span.address + lead_of(span, pieces) {
     value.get(at - span.address) == @held(at, cut)
   }
+}
+
+proof fn History.next_piece_holds(self, span: Span, number: Size, value: [u8]) {
+  require value.size == span.size, number < span.piece_count()
+
+  spec piece = span.piece(number)
+  spec share = value[piece.lead..piece.lead + piece.extent.size()]
+  claim every cut: Stamp {
+    @pieces_hold(span, number + 1, value, cut)
+      == (@pieces_hold(span, number, value, cut) and @holds_by(start_of(piece), share, cut))
+  }
+
+  prove lead_of(span, number) == piece.lead
+  prove lead_of(span, number + 1) == piece.lead + piece.extent.size()
 }
 
 proof fn History.cuts_give_same_value(self, address: u64, value: [u8], at: When) {
@@ -385,23 +402,13 @@ proof fn History.cuts_give_same_value(self, address: u64, value: [u8], at: When)
 proof fn History.cuts_give_same_periods(
   self,
   periods: [Period],
-  span: Span,
+  address: u64,
   value: [u8],
   since: When,
   until: When,
 ) {
-  spec address = span.address
-
-  require value.size == span.size,
-    is_during(since, since, until),
-    are_in_turn(periods),
-    every period in periods { @has_edges(period, span, since, until) }
-  require every cut: Stamp {
-    if is_in_window(cut, cut_at(since), cut_at(until)) {
-      cover(periods, cut) == @holds_by(address, value, cut)
-    }
-  }
-
+  require is_during(since, since, until)
+  require @are_periods_between(periods, address, value, cut_at(since), cut_at(until))
   claim @are_periods_of(periods, address, value, since, until)
 
   writes_are_those_recorded(@stores, address, value.size, cut_at(since), cut_at(until))

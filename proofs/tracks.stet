@@ -1,0 +1,242 @@
+// Why merging tracks gives just the periods that their pieces have in common.
+part of writehistory
+
+spec fn Track.is_valid(self) -> Bool {
+  are_in_order(@edges.payloads, @edges.flips)
+    and @count == @edges.flips.size
+    and @changes.was_holding == @edges.was_holding
+}
+
+spec fn History.is_track(self, track: Track) -> Bool {
+  number = track.piece.region
+  track.is_valid()
+    and identical(track.edges.payloads, @storage.payloads)
+    and track.edges.region == number
+    and are_choices_of(
+      track.changes.choices,
+      track.edges.flips,
+      @regions.entries(number),
+      @regions.layout(number),
+    )
+}
+
+// Whether some choices are those of the stages before a given one.
+spec fn History.are_choices_before(
+  self,
+  piece: Piece,
+  choices: [Choice],
+  plan: Plan,
+  stage: Int,
+) -> Bool {
+  0 <= plan.start(stage) <= plan.edges.flips.size
+    and are_choices_of(
+      choices,
+      plan.edges.flips[..plan.start(stage)],
+      @regions.entries(piece.region),
+      @regions.layout(piece.region),
+    )
+}
+
+proof fn History.stage_is_joined(
+  self,
+  piece: Piece,
+  choices: [Choice],
+  stages: [Changes],
+  plan: Plan,
+  i: Int,
+) {
+  require 0 <= i < stages.size, @are_stages(piece, stages, plan)
+  require @are_choices_before(piece, choices, plan, i)
+  claim @are_choices_before(piece, choices + stages[i].choices, plan, i + 1)
+
+  earlier = plan.edges.flips[..plan.start(i)]
+  (entries, layout) = (@regions.entries(piece.region), @regions.layout(piece.region))
+  region.choices_are_joined(choices, earlier, stages[i].choices, plan.flips(i), entries, layout)
+  prove plan.start(i) <= plan.start(i + 1) <= plan.edges.flips.size
+  prove earlier + plan.flips(i) == plan.edges.flips[..plan.start(i + 1)]
+}
+
+spec fn all_hold(tracks: [Track], cut: Stamp) -> Bool {
+  every track in tracks { track.edges.hold(cut) }
+}
+
+// Whether a period's end is open, or is one of the tracks' changes.
+spec fn is_change(edge: Write?, tracks: [Track]) -> Bool {
+  write = edge else return true
+  any track in tracks {
+    any flip in track.edges.flips {
+      write.describes(track.edges.payloads, track.edges.region, flip)
+    }
+  }
+}
+
+spec fn Unpacked.is_of(self, track: Track) -> Bool {
+  @choice <= track.changes.choices.size
+    and @before == choice_count(track.changes.choices[..@choice])
+    and every i, write in @writes { track.edges.has(write, @first + i, track.count) }
+}
+
+spec fn Unpacked.has_reached(self, first: Int, number: Int) -> Bool {
+  @first == first and @writes.size == max(number - first, 0)
+}
+
+spec fn are_unpacked(unpacked: [Unpacked], tracks: [Track]) -> Bool {
+  unpacked.size == tracks.size and every i, one in unpacked { one.is_of(tracks[i]) }
+}
+
+// Whether a stamp is before just those cuts that one of a track's changes is.
+spec fn Track.has_stamp(self, change: Int, stamp: Stamp) -> Bool {
+  every cut: Stamp { stamp.is_before(cut) == (change < @edges.passed(cut)) }
+}
+
+proof fn change_has_stamp(track: Track, number: Int, write: Write) {
+  require track.is_valid(), track.edges.has(write, number, track.count)
+  claim every cut: Stamp {
+    write.stamp().is_before(cut) == (number < track.edges.passed(cut))
+  } by {
+    cut_divides(track.edges.payloads, track.edges.flips, cut)
+  }
+}
+
+spec fn is_passed(began_by: Write?, cut: Stamp) -> Bool {
+  Period { began_by, ended_by: none }.has_begun(cut)
+}
+
+spec fn Ending.is_in(self, tracks: [Track]) -> Bool {
+  tracks.get(@track) is some(track)
+    and @change <= track.count
+    and (@change + Int(track.edges.was_holding)) % 2 == 1
+    and track.has_stamp(@change, @stamp)
+}
+
+// Whether the period that it ends had begun by a cut.
+spec fn Ending.has_begun(self, tracks: [Track], cut: Stamp) -> Bool {
+  tracks.get(@track) is some(track) and track.edges.passed(cut) >= @change
+}
+
+// Whether each of the first `count` tracks has a current period, and a write began the latest.
+spec fn are_endings(endings: [Ending], tracks: [Track], count: Int, began_by: Write?) -> Bool {
+  opaque
+  (every ending in endings { ending.is_in(tracks) })
+    and (every at in 0..count {
+      any ending in endings { ending.track == at }
+    })
+    and every cut: Stamp {
+      is_passed(began_by, cut) == every ending in endings { ending.has_begun(tracks, cut) }
+    }
+}
+
+proof fn ending_is_added(
+  earlier: [Ending],
+  next: Ending,
+  later: [Ending],
+  tracks: [Track],
+  earlier_start: Write?,
+  start: Write?,
+) {
+  require are_endings(earlier, tracks, next.track, earlier_start), next.is_in(tracks)
+  require is_permutation(later, earlier + [next])
+  require every cut: Stamp {
+    is_passed(start, cut) == (is_passed(earlier_start, cut) and next.has_begun(tracks, cut))
+  }
+
+  claim are_endings(later, tracks, next.track + 1, start)
+}
+
+proof fn ending_is_replaced(
+  earlier: [Ending],
+  next: Ending,
+  later: [Ending],
+  tracks: [Track],
+  earlier_start: Write?,
+  start: Write?,
+) {
+  require are_endings(earlier, tracks, tracks.size, earlier_start), next.is_in(tracks)
+  require earlier.size > 0, next.track == earlier[0].track, next.change >= earlier[0].change
+  require is_permutation(later, earlier.with_item_at(0, next))
+  require every cut: Stamp {
+    is_passed(start, cut) == (is_passed(earlier_start, cut) and next.has_begun(tracks, cut))
+  }
+
+  claim are_endings(later, tracks, tracks.size, start)
+}
+
+proof fn first_ends_soonest(endings: [Ending], count: Int) {
+  require is_heap(endings, ends_sooner), count <= endings.size
+  decreases count
+  claim every i in 0..count { not ends_sooner(endings[i], endings[0]) }
+
+  if count > 0 { first_ends_soonest(endings, count - 1) }
+}
+
+// From the latest of the current periods' starts to the soonest of their ends, they all hold.
+proof fn first_ending_ends_period(endings: [Ending], tracks: [Track], began_by: Write?) {
+  require are_endings(endings, tracks, tracks.size, began_by), endings.size > 0
+  require every ending in endings { not ends_sooner(ending, endings[0]) }
+  claim endings[0].is_in(tracks)
+  claim every cut: Stamp {
+    if is_passed(began_by, cut) {
+      endings[0].has_begun(tracks, cut)
+        and (endings[0].stamp.is_before(cut) or all_hold(tracks, cut))
+    }
+  }
+}
+
+// Whether some periods are all those that the tracks had in common before a write.
+spec fn are_periods_before(periods: [Period], tracks: [Track], began_by: Write?) -> Bool {
+  are_in_turn(periods)
+    and (every period in periods {
+      period.precedes(Period { began_by, ended_by: none })
+        and is_change(period.began_by, tracks)
+        and is_change(period.ended_by, tracks)
+    })
+    and every cut: Stamp {
+      cover(periods, cut) == (all_hold(tracks, cut) and not is_passed(began_by, cut))
+    }
+}
+
+// A track's piece doesn't hold its share from the end of one period to the start of its next, so a
+// common period that it ends is the only one before that.
+proof fn period_is_added(
+  earlier: [Period],
+  period: Period,
+  tracks: [Track],
+  ending: Ending,
+  start: Write?,
+) {
+  require are_periods_before(earlier, tracks, period.began_by), ending.is_in(tracks)
+
+  spec track = tracks[ending.track]
+
+  require track.is_valid(), ending.change + 1 < track.count
+  require is_change(period.began_by, tracks),
+    track.edges.has(period.ended_by, ending.change, track.count)
+  require every cut: Stamp {
+    if is_passed(period.began_by, cut) { ending.stamp.is_before(cut) or all_hold(tracks, cut) }
+  }
+
+  require every cut: Stamp {
+    is_passed(start, cut)
+      == (is_passed(period.began_by, cut) and track.edges.passed(cut) >= ending.change + 2)
+  }
+
+  claim are_periods_before(if period.lasts() { earlier + [period] } else { earlier }, tracks, start)
+
+  last = period.ended_by else return
+  change_has_stamp(track, ending.change, last)
+  after = Stamp { step: last.step, order: last.order + 1 }
+  cut_divides(track.edges.payloads, track.edges.flips, after)
+  prove precedes(
+    track.edges.payloads,
+    track.edges.flips[ending.change],
+    track.edges.flips[ending.change + 1],
+  )
+  prove not is_passed(start, after)
+  next = start else return
+  prove is_passed(period.began_by, Stamp { step: next.step, order: next.order + 1 })
+  prove is_change(period.ended_by, tracks)
+  prove every cut: Stamp {
+    period.has_cut(cut)
+      == (all_hold(tracks, cut) and is_passed(period.began_by, cut) and not is_passed(start, cut))
+  }
+}
