@@ -83,6 +83,7 @@ fn History.track(self, piece: Piece, value: [u8], start: Stamp, end: Stamp) -> T
   (stages, plan) = @stages(piece, value, start, end)
   var changes = Changes { was_holding: stages[0].was_holding, choices: [] }
   for i, stage in stages {
+    // The choices so far are those of the stages so far.
     invariant @are_choices_before(piece, changes.choices, plan, i)
 
     proof @stage_is_joined(piece, changes.choices, stages, plan, i)
@@ -128,6 +129,8 @@ simd fn History.common_periods(self, tracks: [Track], most_ended: Size?) -> List
   var began_by: Write? = none
   for at, track in tracks {
     invariant are_unpacked(unpacked, tracks) and is_change(began_by, tracks)
+
+    // Each track so far is in its first period.
     invariant is_heap(endings.items(), ends_sooner)
       and are_endings(endings.items(), tracks, at, began_by)
 
@@ -158,6 +161,8 @@ simd fn History.common_periods(self, tracks: [Track], most_ended: Size?) -> List
     invariant are_periods_before(periods, tracks, began_by)
 
     spec earlier = endings.items()
+
+    // No other track's current period ends before this one's does.
     proof first_ends_soonest(earlier, earlier.size)
     proof first_ending_ends_period(earlier, tracks, began_by)
     track = tracks[at]
@@ -212,6 +217,8 @@ inline fn History.enter_period(
 inline fn History.change(self, track: Track, number: Size, edit unpacked: Unpacked) -> Write {
   proved require @is_track(track), unpacked.is_of(track)
   claim unpacked.is_of(track) and track.edges.has(result, number, track.count)
+
+  // The changes are in order, so this one is before just those cuts that have more before them.
   claim track.has_stamp(number, result.stamp()) by { change_has_stamp(track, number, result) }
 
   if number >= unpacked.first + unpacked.writes.size { @unpack(track, number, edit unpacked) }

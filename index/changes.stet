@@ -278,6 +278,8 @@ pub inline fn Timeline.chosen_batch(self, choices: [Choice], i: Size, _wanted: T
   claim if is_sound { are_next(result, choices[i].lanes, _wanted, choice_count(choices[..i])) }
 
   Choice { chunk: number, start, .. } = choices[i]
+
+  // The timeline has that chunk.
   proof if is_sound { @choice_is_in_chunk(choices, i, _wanted) }
   chunk = @chunk(number)
   chunk.prefetch_batch(start + 8 * batch_size)

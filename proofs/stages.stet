@@ -383,9 +383,6 @@ proof fn History.next_piece_holds(self, span: Span, number: Size, value: [u8]) {
     @pieces_hold(span, number + 1, value, cut)
       == (@pieces_hold(span, number, value, cut) and @holds_by(start_of(piece), share, cut))
   }
-
-  prove lead_of(span, number) == piece.lead
-  prove lead_of(span, number + 1) == piece.lead + piece.extent.size()
 }
 
 proof fn History.cuts_give_same_value(self, address: u64, value: [u8], at: When) {

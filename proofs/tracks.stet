@@ -52,8 +52,6 @@ proof fn History.stage_is_joined(
   earlier = plan.edges.flips[..plan.start(i)]
   (entries, layout) = (@regions.entries(piece.region), @regions.layout(piece.region))
   region.choices_are_joined(choices, earlier, stages[i].choices, plan.flips(i), entries, layout)
-  prove plan.start(i) <= plan.start(i + 1) <= plan.edges.flips.size
-  prove earlier + plan.flips(i) == plan.edges.flips[..plan.start(i + 1)]
 }
 
 spec fn all_hold(tracks: [Track], cut: Stamp) -> Bool {
@@ -231,10 +229,6 @@ proof fn period_is_added(
     track.edges.flips[ending.change],
     track.edges.flips[ending.change + 1],
   )
-  prove not is_passed(start, after)
-  next = start else return
-  prove is_passed(period.began_by, Stamp { step: next.step, order: next.order + 1 })
-  prove is_change(period.ended_by, tracks)
   prove every cut: Stamp {
     period.has_cut(cut)
       == (all_hold(tracks, cut) and is_passed(period.began_by, cut) and not is_passed(start, cut))
