@@ -110,6 +110,12 @@ simd fn History.add_writes(
   proof @entries_are_writes(piece, since, until, found)
 }
 
+fn sort_writes(edit writes: [Write]) {
+  claim is_permutation(writes, old writes) and are_sorted(writes)
+
+  writes.sort_by(write => (write.step, write.order))
+}
+
 // If the store and the range both begin in lower regions, one of those reports it.
 inline fn is_reported_by(piece: Piece, write: Write) -> Bool {
   piece.lead == 0 or write.address / region_size == piece.region

@@ -380,8 +380,10 @@ pub fn History.writes(
     @add_writes(piece, start, end, edit writes)
   }
 
+  // One piece's writes are in order already.
+  prove span.piece_count() > 1 or pieces.size <= 1
   spec gathered = writes
-  if span.piece_count() > 1 { writes.sort_by(write => (write.step, write.order)) }
+  if span.piece_count() > 1 { sort_writes(edit writes) }
   proof @gathering_ends(gathered, writes, span, pieces, start, end)
   proof @cuts_give_same_writes(address, size, since, until, start, end)
   writes

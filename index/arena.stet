@@ -44,6 +44,11 @@ pub spec fn Arena.extends(self, earlier: Arena) -> Bool {
   }
 }
 
+pub proof fn Arena.holds_both(self, start: Int, first: [u8], second: [u8]) {
+  require @holds(start, first), @holds(start + first.size, second)
+  claim @holds(start, first + second)
+}
+
 pub proof fn Arena.reads_back(self, position: Position) {
   require @byte(position) is not none
   claim @at(position).size > 0

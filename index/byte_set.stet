@@ -78,6 +78,8 @@ pub inline fn ByteSet.remove(edit self, extent: Extent) -> Int {
     ones_are_counted(old self, word_count)
   }
 
+  // Clearing each word's mask removes just the extent.
+  proof masks_remove_bytes(old self, self, extent)
   proof subset_is_smaller(self, old self, region_size)
   count
 }

@@ -275,7 +275,9 @@ pub inline fn Timeline.chosen_batch(self, choices: [Choice], i: Size, _wanted: T
   spec is_sound = @is_valid() and are_choices_of(choices, _wanted, @entries, @layout())
 
   claim i < choices.size
-  claim if is_sound { are_next(result, choices[i].lanes, _wanted, choice_count(choices[..i])) }
+  claim if is_sound {
+    are_next(result, choices[i].lanes, _wanted, choice_count(choices[..i]))
+  }
 
   Choice { chunk: number, start, .. } = choices[i]
 

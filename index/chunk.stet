@@ -149,6 +149,15 @@ pub simd fn pack(entries: [Entry], edit arena: Arena) -> Header {
     prove if header.is_valid() {
       arena.holds(header.position + at, header.columns(entries[start..start + batch_size]))
     }
+
+    // The earlier batches are as they were, and this one comes straight after them.
+    proof if header.is_valid() {
+      arena.holds_both(
+        header.position,
+        header.encoded(start),
+        header.columns(entries[start..start + batch_size]),
+      )
+    }
   }
 
   header

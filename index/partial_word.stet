@@ -45,6 +45,13 @@ pub inline fn PartialWord.add(edit self, bits: u64, mask: u64, start: Size, size
     has_bit(@missing, k) == (has_bit(old @missing, k) and not (start <= k < start + size))
   }
 
+  // Each byte is worked out by itself.
+  prove every k in 0..8 {
+    byte_of(@known | mask, k) == byte_of(@known, k) | byte_of(mask, k)
+      and byte_of(@value | (bits & ~@known), k)
+        == byte_of(@value, k) | (byte_of(bits, k) & ~byte_of(@known, k))
+  } by bits
+
   @missing &= ~bits_for(start, size)
   (@value, @known) = (@value | (bits & ~@known), @known | mask)
 }

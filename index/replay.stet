@@ -161,8 +161,18 @@ pub inline fn on_word(
     k = take_lowest(edit rest)
     proof if is_sound { _replay.gap_changes_nothing(lanes, reached, k) }
     (bits, mask) = storage.bits_in(storage.contents(batch, k), word)
+    spec earlier = held
     held = overwritten(held, bits, mask)
     proof if is_sound {
+      word_follows(
+        storage.payloads,
+        word,
+        _replay.state(k),
+        _replay.entries[k],
+        _replay.state(k + 1),
+        earlier,
+        held,
+      )
       words_compare_as_bytes(held, _replay.state(k + 1), wanted, _replay.wanted)
     }
 

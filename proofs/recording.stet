@@ -203,6 +203,12 @@ spec fn are_in_time_order(stores: [Recorded]) -> Bool {
 spec fn with_empty_stores(stores: [Recorded], step: Step, order: Size, count: Size) -> [Recorded] {
   require order + count <= 1 << 56
   decreases count
+  claim result.size == stores.size + count
+  claim result.count(store => store.write.step == step)
+    == stores.count(store => store.write.step == step) + count
+  claim if are_recorded_before(stores, step, order) and are_in_time_order(stores) {
+    are_recorded_before(result, step, order + count) and are_in_time_order(result)
+  }
 
   if count == 0 { return stores }
   write = Write { step, order: order + count - 1, writer: 0, address: 0, size: 0 }

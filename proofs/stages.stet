@@ -287,8 +287,22 @@ proof fn History.edges_show_value(
   later_cut_has_more(watch, cut, end)
   flips_are_in_order(watch, from, to)
   cut_divides_flips(watch, from, to, cut)
-  cut_divides(edges.payloads, edges.flips, cut)
-  prove edges.passed(cut) == watch.flips(from, time).size
+  first_ones_are_counted(edges.payloads, edges.flips, cut, watch.flips(from, time).size)
+  @watch_shows_value(piece, value, cut)
+}
+
+proof fn first_ones_are_counted(payloads: Payloads, entries: [Entry], cut: Stamp, count: Int) {
+  require 0 <= count <= entries.size
+  require every i, entry in entries { is_before_cut(payloads, entry, cut) == (i < count) }
+  claim count_by(payloads, entries, cut) == count
+}
+
+proof fn History.watch_shows_value(self, piece: Piece, value: [u8], cut: Stamp) {
+  require value.size == piece.extent.size()
+
+  spec watch = @watch(piece, value)
+  claim watch.holds(watch.position(cut)) == @holds_by(start_of(piece), value, cut)
+
   @watch_is_right(piece, value, cut)
 }
 

@@ -41,6 +41,12 @@ spec fn are_rising(writes: [Write]) -> Bool {
   }
 }
 
+spec fn are_sorted(writes: [Write]) -> Bool {
+  every j in 0..writes.size {
+    every i in 0..j { not writes[j].is_before(writes[i]) }
+  }
+}
+
 spec fn has_no_repeats(writes: [Write]) -> Bool {
   every j in 0..writes.size {
     every i in 0..j { writes[i] != writes[j] }
@@ -292,10 +298,7 @@ proof fn History.gathering_ends(
 ) {
   require @are_gathered(gathered, span, pieces, pieces.size, since, until),
     @are_written_pieces(pieces, span)
-  require is_permutation(sorted, gathered),
-    every j in 0..sorted.size {
-      every i in 0..j { not sorted[j].is_before(sorted[i]) }
-    }
+  require is_permutation(sorted, gathered), are_sorted(sorted) or are_rising(sorted)
 
   spec writes = writes_among(@stores, span.address, span.size, since, until)
   claim sorted == writes

@@ -22,6 +22,17 @@ proof fn masks_find_bytes(set: ByteSet, extent: Extent) {
   }
 }
 
+proof fn masks_remove_bytes(before: ByteSet, after: ByteSet, extent: Extent) {
+  require every i in 0..word_count { after.words[i] == before.words[i] & ~mask(extent, i) }
+  claim every offset: Offset {
+    after.has(offset) == (before.has(offset) and not extent.has(offset))
+  } by {
+    (i, k) = (offset / 64, offset % 64)
+    prove has_bit(after.words[i], k)
+      == (has_bit(before.words[i], k) and not has_bit(mask(extent, i), k))
+  }
+}
+
 spec fn ones(word: u64) -> Int { word.count_ones() }
 
 proof fn ones_split(word: u64, bits: u64) {

@@ -165,11 +165,21 @@ proof fn chosen_are_joined(entries: [Entry], layout: Layout, earlier: [Choice], 
   claim chosen(entries, layout, earlier + later)
     == chosen(entries, layout, earlier) + chosen(entries, layout, later)
 
-  if later.size > 0 { chosen_are_joined(entries, layout, earlier, later[..later.size - 1]) }
+  if later.size > 0 {
+    chosen_are_joined(entries, layout, earlier, later[..later.size - 1])
+  }
 }
 
-pub proof fn choices_are_joined(earlier: [Choice], first: [Entry], later: [Choice], rest: [Entry], entries: [Entry], layout: Layout) {
-  require are_choices_of(earlier, first, entries, layout), are_choices_of(later, rest, entries, layout)
+pub proof fn choices_are_joined(
+  earlier: [Choice],
+  first: [Entry],
+  later: [Choice],
+  rest: [Entry],
+  entries: [Entry],
+  layout: Layout,
+) {
+  require are_choices_of(earlier, first, entries, layout),
+    are_choices_of(later, rest, entries, layout)
   claim are_choices_of(earlier + later, first + rest, entries, layout)
 
   chosen_are_joined(entries, layout, earlier, later)

@@ -42,3 +42,25 @@ pub proof fn words_compare_as_bytes(one: u64, bytes: [u8], other: u64, other_byt
   require is_word(one, bytes), is_word(other, other_bytes), bytes.size == other_bytes.size
   claim (one == other) == (bytes == other_bytes)
 }
+
+proof fn word_follows(
+  payloads: Payloads,
+  word: Extent,
+  before: [u8],
+  entry: Entry,
+  after: [u8],
+  earlier: u64,
+  later: u64,
+) {
+  require is_applied(payloads, word, before, entry, after), is_word(earlier, before)
+  require every k in 0..8 {
+    byte_of(later, k)
+      == if k < word.size() {
+        byte_from(payloads, entry, word.first + k) else byte_of(earlier, k)
+      } else {
+        byte_of(earlier, k)
+      }
+  }
+
+  claim is_word(later, after)
+}
