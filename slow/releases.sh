@@ -47,3 +47,35 @@ release_calls() {
 while read -r call; do release_calls "$call" < /dev/null; done < tmp/calls.txt
 release_calls "$(cat tmp/calls.txt)"
 for program in demo/main.stet demo/*/main.stet; do release "$program"; done
+
+# A program whose own claims rely on the package's has to prove all of those too.
+cat > tmp/calls.stet <<'END'
+import writehistory { History, Origin, Period, Write, origin_of }
+
+fn contents(history: History) -> (List<u8>, u64, List<Origin>) {
+  claim if succeeds { result.0[0] == history.byte_held(8, :end) }
+  claim if succeeds { byte_of(result.1, 0) == history.byte_held(8, :end) }
+  claim if succeeds { result.2[0] == origin_of(history.last_store(8, 1, :end)) }
+
+  (history.read(8, 1, :end), history.read_word(8, 1, :end), history.origins(8, 1, :end))
+}
+
+fn writers(history: History) -> (Write?, Write?, List<Write>) {
+  claim if succeeds { result.0 == history.last_store(8, 1, :end)?.write }
+  claim if succeeds { result.1 == result.2.first() }
+
+  (history.previous_write(8, 1, :end), history.next_write(8, 1, :start), history.writes(8, 1))
+}
+
+fn periods(history: History, value: [u8]) -> List<Period> {
+  claim if succeeds { history.are_periods_of(result, 8, value, :start, :end) }
+
+  history.periods_holding(8, value)
+}
+
+fn main() {
+  history = History.load(History.new().save())
+  Console.print("{contents(history).1} {writers(history).2.size} {periods(history, [0]).size}")
+}
+END
+release tmp/calls.stet
