@@ -16,11 +16,14 @@
 11. My queries get the same answers whether I gave the initial contents at the start or later.
 12. Giving initial contents never hides or changes a store.
 13. If I keep and recover my file as README.md shows, every part that I wrote whole either loads or follows damage, and no saved byte is thrown away.
+14. Using the package never stops my program from being released.
+15. Apart from its value and its answer, a search for periods never needs much more memory than the history itself takes.
 
 ## Other rules
 - A step's stores happened in the order in which they were recorded.
 - The clock orders two names for one moment, even with no store between them. So a window from `:after(write)` to `:after_step(write.step)` has a period for the value that was held, but the window with those ends swapped has none, even if that write was its step's last. `:end` is later than every other name. `:before_step(n)` and `:before` its first store are at the same time, and so are `:after` a store and `:before` the next one of its step.
 - `read` and `origins` have no limit on their range.
+- Apart from its value, its answer and a small fixed amount, a search for periods takes at most as much memory again as the history does, for any value at any address.
 - Runs are assumed not to be hostile.
 - A value that lasted for only part of a step still has a period.
 - A period has no `began_by` if the value was already there at `since`, and no `ended_by` if it was still there at `until`.

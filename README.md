@@ -192,6 +192,8 @@ Memory is divided into regions of 4 KB. Each keeps its stores in order, in chunk
 
 A chunk's summary has a bit for each byte that it touched, and each group of 16 summaries has its own, and so on up. A query guesses where its moment is from the step, searches outward from there, and then uses the summaries to jump to the chunks that touched its bytes. A region's last few hundred stores have no summary yet, and are searched directly. Searches of wide ranges, and for a busy word's periods, use several cores.
 
+A value that's in several regions is searched for once in each. That finds the writes at which the region's share began or ceased to match, as a mask for each 32 stores. Those are unpacked a few at a time and merged, so only the whole value's periods are ever listed (tracks.stet).
+
 Saving merges the regions' stores back into the order in which they happened (index/merge.stet), and loading records them again, so a loaded history has the same index. Once a part has been taken or loaded, a history notes which regions are written, and its next part only searches those, from where the last one ended.
 
 Initial contents are kept apart from the stores, in aligned lines of 256 bytes, and a query reads them for the bytes that nothing had written yet. So giving more doesn't touch the index. The next part has each line that changed, whole, and its fingerprint has that line's new hash in place of the old one.
@@ -219,7 +221,9 @@ test/initial_costs.stet gives 50,000 pages of 4 KB, with a store to each, in 0.3
 
 bench/main.stet times a run of small stores, and holds 300 million of them in 5.4 GB, with its answers. bench/unusual/main.stet times tiny and odd runs.
 
-Finding periods goes through every chunk that touched the word between the two moments, so it's slower if the rest of the word's region is busy. A long value takes one such search for each of its regions. Each region that's written costs over 300 bytes, and up to 8 KB for stores that aren't packed yet (140 KB once it's busy). So widely scattered stores take much more memory than these.
+Finding periods goes through every chunk that touched the word between the two moments, so it's slower if the rest of the word's region is busy. A long value takes one such search for each of its regions. Apart from its value, its answer and a few megabytes, a search takes at most as much memory again as the history does. Each period of an answer takes 96 bytes.
+
+Each region that's written costs over 300 bytes, and up to 8 KB for stores that aren't packed yet (140 KB once it's busy). So widely scattered stores take much more memory than these.
 
 ## What's proved
 These hold for every run, on the code that ships. The claims are on the calls in writehistory.stet, and terms.stet defines their words from a plain list of the recorded stores.
@@ -241,15 +245,17 @@ They rest on claims about each layer of index/, such as that packed columns, spi
 - They're about calls that return. That no call panics or runs forever is only tested, even for `load` and `recover`, which record what they decode. Indexes and arithmetic that the compiler can't show to be safe are checked at run time.
 - It's only tested that loading accepts every good part before the first bad one, and that a failure's `good_bytes` is right.
 - Other damage is caught by 64-bit checks, so noticing it is very likely but not proved. That goes for several changed bytes in a part, a torn part with more bytes after it, and a part that follows some other history than the one that it continues.
-- They say nothing about time or memory. That irrelevant chunks are skipped, and that a query or `set_initial` is quick, are only tested.
+- They say nothing about time or memory. That irrelevant chunks are skipped, that a query or `set_initial` is quick, and that a search for periods keeps within its memory, are only tested.
 
 ## What's tested
-- Contents, origins, writers and periods are compared with a plain machine that copies its memory after every store (tests/model.tests), and on longer runs with a plain replay (test/generated_runs.stet). Both include windows whose ends are two names for one moment, and runs that are given initial contents as they go. The replay covers searches for periods of up to 16 stages.
+- Contents, origins, writers and periods are compared with a plain machine that copies its memory after every store (tests/model.tests), and on longer runs with a plain replay (test/generated_runs.stet). Both include windows whose ends are two names for one moment, and runs that are given initial contents as they go. The replay covers searches for periods of up to 16 stages, and of values with locks in up to 40 regions.
 - Contents and writers are checked on a run of five million stores (test/large_run.stet), and checksums of the engine's answers are compared with those from an earlier design (test/engine.sh).
 - Each kind of query is timed on buffers of up to 2 MB, with busy words in several places, and may take at most 100 times as long as recording the run did (test/query_costs.stet).
+- A search for periods has to keep within its memory on runs of 100 million stores, and on drawn runs with values of up to 400 MB, whose answers are tiny or huge (test/search_memory.sh).
 - Small, large and half-filled chunks that never touched some bytes are damaged, and each kind of search for those bytes has to give the same answer (index/region.tests).
 - A recorder gives initial contents, takes parts, saves, restarts, and recovers from cuts and changed bytes, and is compared with the plain machine after each (tests/model.tests). Longer runs are reloaded as they go, and compared with the replay.
 - Parts that are missing, repeated, moved or from another run are refused (tests/saving.tests), and so are malformed ones with the right checksum (writehistory.tests). A sample from each version has to load (tests/version_1.tests and tests/version_2.tests).
 - Giving 50,000 pages has to take under ten seconds, and after that a word and its part have to be quick and small (test/initial_costs.stet). tests/initial.tests has the other cases of giving initial contents.
 - The engine's run is saved and loaded at its full size, and a run a tenth as long in 100 parts (test/saved_engine.stet). The limit of ten seconds for each is in slow/saving_time.stet, which has to be run by hand. A part's time and size are limited after three million stores (test/part_costs.stet).
 - The recorder and the recovery program are run on torn and changed files (test/recovery.sh). Recovery has to keep every byte, whatever the damage is and wherever the disk fails or the power is cut (demo/recovery/main.tests). A new file has to have the whole run, whatever came before it (demo/new_file/main.tests), and this page has to show those very programs (test/readme.stet).
+- A new project that adds the package and loads a history has to pass its thorough proofs and be released (test/release.sh). slow/releases.sh does that for each call alone, for all of them, for the demo's programs and for one whose claims rely on the package's. Run it by hand after changing a proof, since a user's release searches for each proof again.
