@@ -198,6 +198,31 @@ test "the end is later than the end of the last possible step" {
   expect steps_of(history.periods_holding(8, [7], :end, :end)) == [(none, none)]
 }
 
+test "the start is at the same time as the start of the first possible step" {
+  (history, first) = (History.new(), When.before_step(Int.min_value()))
+  expect steps_of(history.periods_holding(8, [0], :start, first)) == [(none, none)]
+  expect steps_of(history.periods_holding(8, [0], first, :start)) == [(none, none)]
+  expect history.periods_holding(8, [0], :before_step(Int.min_value() + 1), :start) == []
+}
+
+test "the end of a step is later than its last write, even for the value of no bytes" {
+  var history = History.new()
+  history.record(10, 1, 8, [7])
+  write = try history.previous_write(8, 1, :end)
+  expect steps_of(history.periods_holding(8, [], :after(write), :after_step(10))) == [(none, none)]
+  expect history.periods_holding(8, [], :after_step(10), :after(write)) == []
+}
+
+test "a value's second region can end the last of its first region's many periods" {
+  var history = History.new()
+  for step in 1..=20 { history.record(step, 1, 4095, [u8(step % 2)]) }
+  history.record(21, 1, 4096, [1])
+
+  periods = steps_of(history.periods_holding(4095, [0, 0]))
+  expect periods.size == 11 and periods[0] == (none, 1)
+  for i in 1..11 { expect periods[i] == (2 * i, 2 * i + 1) }
+}
+
 // Returns the parts of a short run that has every kind of item and block.
 fn varied_parts() -> List<List<u8>> {
   var history = History.new([Segment { address: 8, bytes: [7] }], fill: 0), parts = List<List<u8>>()

@@ -49,6 +49,16 @@ Set 7983324 bytes aside in run.history.aside-1.
 END
 head -c 13870 run.history | cat - run.history.aside-1 | cmp - flipped
 
+# Not even the first part is whole.
+start_again
+head -c 100 whole > run.history
+status=0
+../recovery 2> printed || status=$?
+test "$status" = 1
+grep -q "a saved history has no good part at byte 0$" printed
+head -c 100 whole | cmp - run.history
+test "$(echo run.history*)" = run.history
+
 # A new run doesn't write over the last one.
 start_again
 ../recorder > printed

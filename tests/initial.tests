@@ -125,3 +125,20 @@ test "runs haven't differed if they only gave their initial contents at differen
   save = run_c([Segment { address: 8, bytes: [byte] }]).save()
   expect History.load(save + parts_giving(byte).2).read(8, 2, :end) == [byte, 5]
 }
+
+test "parts that end with the initial contents as they began can be left out or repeated" {
+  var history = History.new()
+  p0 = history.take_part()
+  history.set_initial(100, [1])
+  p1 = history.take_part()
+  history.set_initial(100, [0])
+  p2 = history.take_part()
+  history.record(1, 1, 101, [5])
+  p3 = history.take_part()
+
+  skipping = History.load(p0 + p3)
+  expect skipping.store_count == 1 and skipping.read(100, 2, :end) == [0, 5]
+  repeating = History.load(p0 + p1 + p2 + p1)
+  expect repeating.store_count == 0 and repeating.read(100, 2, :end) == [1, 0]
+  expect History.load(p0 + p1 + p3) fails BadPart { good_bytes } and good_bytes == p0.size + p1.size
+}

@@ -197,4 +197,19 @@ test "a copy takes its own parts, and a refused store makes none" {
   expect twin.take_part() == second and History.load(first + second).store_count == 4
 }
 
+test "a copy that goes another way has parts that don't mix with its original's" {
+  var history = History.new()
+  history.record(1, 1, 8, [1])
+  first = history.take_part()
+  var twin = copy history
+  history.record(2, 1, 8, [2])
+  twin.record(2, 1, 8, [3])
+  (second, twins_second) = (history.take_part(), twin.take_part())
+
+  expect History.load(first + second).read(8, 1, :end) == [2]
+  expect History.load(first + twins_second).read(8, 1, :end) == [3]
+  expect_bad_after(first + second, twins_second)
+  expect History.recover(first + second + twins_second).0.read(8, 1, :end) == [2]
+}
+
 expect "{BadPart { good_bytes: 70 }}" == "a saved history has no good part at byte 70"
