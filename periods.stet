@@ -1,17 +1,21 @@
-// Finds the periods for which memory held a value.
+// Finds the periods for which one piece held a value. tracks.stet combines several pieces.
+//
+// A "change" is a write after which the piece began or ceased to hold the value, so its changes
+// begin and end its periods in turn. The index finds them as a mask for each batch of entries, and
+// they're then unpacked into writes.
 part of writehistory
 
-// The writes between two cuts after which a piece began or ceased to hold a value.
-type Changes { was_holding: Bool, choices: List<Choice> }
+// A piece's changes between two cuts, and whether it held the value at the first.
+type Changes { was_holding: Bool, masks: List<ChangeMask> }
 
 fn Changes.count(self) -> Size {
-  claim result == choice_count(@choices)
+  claim result == change_count(@masks)
 
-  @choices.sum(choice => choice.lanes.count_ones())
+  @masks.sum(mask => mask.lanes.count_ones())
 }
 
 fn Changes.periods_begun(self) -> Size {
-  claim result == (choice_count(@choices) + Int(not @was_holding)) / 2
+  claim result == (change_count(@masks) + Int(not @was_holding)) / 2
 
   (@count() + Int(not @was_holding)) / 2
 }
@@ -41,7 +45,7 @@ fn History.periods_of_piece(
 
   (stages, plan) = @stages(piece, value, start, end)
   found = @join_stages(piece, stages, plan)
-  proof @edges_are_stores(piece, value, start, end)
+  proof @changes_are_stores(piece, value, start, end)
   proof @periods_take_turns(piece, value, start, end, found)
   prove every cut: Stamp {
     if is_in_window(cut, start, end) { cover(found, cut) == @holds_by(start_of(piece), value, cut) }
@@ -62,7 +66,7 @@ fn History.stages(
 ) -> (List<Changes>, ProofOnly<Plan>) {
   proved require value.size == piece.extent.size()
   claim result.0.size > 0 and @are_stages(piece, result.0, result.1)
-  claim identical(result.1.edges, @edges_between(piece, value, start, end))
+  claim identical(result.1.known, @known_between(piece, value, start, end))
 
   var cuts: List<Stamp> = [start]
   @regions.search(piece.region, @storage, timeline => timeline.divide(start, end, edit cuts))
@@ -82,7 +86,7 @@ inline fn History.join_stages(
   plan: ProofOnly<Plan>,
 ) -> List<Period> {
   proved require @are_stages(piece, stages, plan)
-  claim plan.edges.are_all_in(result)
+  claim plan.known.are_all_in(result)
 
   // Each stage fills in the periods that begin in it.
   var bounds: List<Int> = [Int(stages[0].was_holding)]
@@ -96,7 +100,7 @@ inline fn History.join_stages(
   earlier_ends = parallel.map_parts(edit found, bounds, (i, edit periods) => {
     invariant plan.are_begun(found, i)
 
-    @describe_changes(piece, stages[i], edit periods, flips_of_stage(plan, i))
+    @describe_changes(piece, stages[i], edit periods, entries_of_stage(plan, i))
   })
 
   prove every i, write in earlier_ends { plan.is_earlier_end(write, i) }
@@ -115,7 +119,7 @@ simd fn History.changes(self, piece: Piece, value: [u8], since: Stamp, until: St
 
   watch: ProofOnly<Watch> = proof_only(@watch(piece, value))
   proof @watch_is_right(piece, value, since)
-  var choices = List<Choice>()
+  var masks = List<ChangeMask>()
   if value.size <= 8 {
     (held, wanted) = (@word_in(piece, since), value.load_le64_padded())
     proof if value.size == piece.extent.size() {
@@ -123,20 +127,20 @@ simd fn History.changes(self, piece: Piece, value: [u8], since: Stamp, until: St
     }
 
     @regions.search(piece.region, @storage, timeline => {
-      choices = timeline.word_changes(piece.extent, since, until, held, wanted, watch)
+      masks = timeline.word_changes(piece.extent, since, until, held, wanted, watch)
     })
 
-    return Changes { was_holding: held == wanted, choices }
+    return Changes { was_holding: held == wanted, masks }
   }
 
   var held = List.filled(value.size, u8(0))
   @read_piece(piece, since, edit held)
   was_holding = held == value
   @regions.search(piece.region, @storage, timeline => {
-    choices = timeline.changes(piece.extent, since, until, edit held, value, watch)
+    masks = timeline.changes(piece.extent, since, until, edit held, value, watch)
   })
 
-  Changes { was_holding, choices }
+  Changes { was_holding, masks }
 }
 
 // Fills in the periods that some changes begin. Returns the write that ended an earlier period, if
@@ -146,26 +150,26 @@ simd fn History.describe_changes(
   piece: Piece,
   changes: Changes,
   edit periods: [Period],
-  flips: Trail,
+  entries: Trail,
 ) -> Write? {
-  spec is_sound = are_choices_of(
-    changes.choices,
-    flips,
+  spec is_sound = are_masks_of(
+    changes.masks,
+    entries,
     @regions.entries(piece.region),
     @regions.layout(piece.region),
   )
-    and (every entry in flips { is_kept(@storage.payloads, entry) })
+    and (every entry in entries { is_kept(@storage.payloads, entry) })
     and every period in old periods { period.began_by is none and period.ended_by is none }
 
   claim if is_sound {
-    @edges(piece, flips, changes.was_holding).are_in(periods, result, flips.size)
+    @known_changes(piece, entries, changes.was_holding).are_in(periods, result, entries.size)
   }
 
-  edges: ProofOnly<Edges> = proof_only(@edges(piece, flips, changes.was_holding))
+  known: ProofOnly<KnownChanges> = proof_only(@known_changes(piece, entries, changes.was_holding))
   proof if is_sound {
-    region.choices_are_counted(
-      changes.choices,
-      flips,
+    region.masks_are_counted(
+      changes.masks,
+      entries,
       @regions.entries(piece.region),
       @regions.layout(piece.region),
     )
@@ -174,10 +178,10 @@ simd fn History.describe_changes(
   var filling = Filling { earlier_end: none, count: 0, is_holding: changes.was_holding }
   var done = trail.zero_count()
   @regions.search(piece.region, @storage, timeline => {
-    timeline.each_choice(changes.choices, flips, edit done, (batch, lanes, before) => {
-      invariant if is_sound { edges.are_filled(periods, filling, done.size) }
+    timeline.each_mask(changes.masks, entries, edit done, (batch, lanes, before) => {
+      invariant if is_sound { known.are_filled(periods, filling, done.size) }
 
-      @describe_batch(piece, batch, lanes, edit periods, edit filling, edges, before)
+      @describe_batch(piece, batch, lanes, edit periods, edit filling, known, before)
     })
   })
 
@@ -192,20 +196,20 @@ inline fn History.describe_batch(
   lanes: u32,
   edit periods: [Period],
   edit filling: Filling,
-  edges: ProofOnly<Edges>,
+  known: ProofOnly<KnownChanges>,
   before: ProofOnly<Count>,
 ) {
-  spec is_sound = @owns(edges, piece)
-    and edges.are_filled(old periods, old filling, before.size)
-    and are_next(batch, lanes, edges.flips, before.size)
+  spec is_sound = @owns(known, piece)
+    and known.are_filled(old periods, old filling, before.size)
+    and are_next(batch, lanes, known.entries, before.size)
 
   claim if is_sound {
-    edges.are_filled(periods, filling, before.size + lane_count(lanes))
+    known.are_filled(periods, filling, before.size + lane_count(lanes))
   }
 
   var rest = lanes, done = before
   if filling.is_holding {
-    write = @take_write(piece, batch, edit rest, none, edges, edit done)
+    write = @take_write(piece, batch, edit rest, none, known, edit done)
     if filling.count > 0 {
       periods[filling.count - 1].ended_by = write
     } else {
@@ -215,7 +219,7 @@ inline fn History.describe_batch(
     filling.is_holding = false
   }
 
-  prove if is_sound { edges.are_filled(periods, filling, done.size) }
+  prove if is_sound { known.are_filled(periods, filling, done.size) }
   size = rest.count_ones() / 2
   edit whole = periods[filling.count..][..size]
   filling.count += size
@@ -223,19 +227,19 @@ inline fn History.describe_batch(
     // As with a lock, these writes differ only in their steps and writers.
     like = @whole_write(piece, batch, rest.trailing_zeros())
     proof {
-      unfold are_next(batch, rest, edges.flips, done.size)
+      unfold are_next(batch, rest, known.entries, done.size)
       region.lowest_is_one_lane(rest)
     }
 
-    prove if is_sound { edges.are_like(like, batch, rest) }
-    @fill_periods(piece, batch, edit rest, like, edit whole, edges, edit done)
+    prove if is_sound { known.are_like(like, batch, rest) }
+    @fill_periods(piece, batch, edit rest, like, edit whole, known, edit done)
   } else {
-    @fill_periods(piece, batch, edit rest, none, edit whole, edges, edit done)
+    @fill_periods(piece, batch, edit rest, none, edit whole, known, edit done)
   }
 
-  prove if is_sound { edges.are_filled(periods, filling, done.size) }
+  prove if is_sound { known.are_filled(periods, filling, done.size) }
   if rest != 0 {
-    periods[filling.count].began_by = @take_write(piece, batch, edit rest, none, edges, edit done)
+    periods[filling.count].began_by = @take_write(piece, batch, edit rest, none, known, edit done)
     (filling.count, filling.is_holding) = (filling.count + 1, true)
   }
 }
@@ -248,27 +252,27 @@ inline fn History.fill_periods(
   edit lanes: u32,
   like: Write?,
   edit periods: [Period],
-  edges: ProofOnly<Edges>,
+  known: ProofOnly<KnownChanges>,
   edit done: ProofOnly<Count>,
 ) {
-  spec is_sound = @can_take(piece, batch, old lanes, like, edges, (old done).size)
+  spec is_sound = @can_take(piece, batch, old lanes, like, known, (old done).size)
 
   claim done.size == (old done).size + 2 * periods.size
     and lane_count(lanes) == lane_count(old lanes) - 2 * periods.size
   claim if is_sound {
-    are_next(batch, lanes, edges.flips, done.size) and edges.are_paired(periods, (old done).size)
+    are_next(batch, lanes, known.entries, done.size) and known.are_paired(periods, (old done).size)
   }
 
   for at in 0..periods.size {
     invariant done.size == (old done).size + 2 * at
       and lane_count(lanes) == lane_count(old lanes) - 2 * at
     invariant if is_sound {
-      @can_take(piece, batch, lanes, like, edges, done.size)
-        and edges.are_paired(periods[..at], (old done).size)
+      @can_take(piece, batch, lanes, like, known, done.size)
+        and known.are_paired(periods[..at], (old done).size)
     }
 
-    periods[at].began_by = @take_write(piece, batch, edit lanes, like, edges, edit done)
-    periods[at].ended_by = @take_write(piece, batch, edit lanes, like, edges, edit done)
+    periods[at].began_by = @take_write(piece, batch, edit lanes, like, known, edit done)
+    periods[at].ended_by = @take_write(piece, batch, edit lanes, like, known, edit done)
   }
 }
 
@@ -280,13 +284,13 @@ inline fn History.take_write(
   batch: Batch,
   edit lanes: u32,
   like: Write?,
-  _edges: ProofOnly<Edges>,
+  _known: ProofOnly<KnownChanges>,
   edit done: ProofOnly<Count>,
 ) -> Write {
   claim done.size == (old done).size + 1 and lane_count(lanes) == lane_count(old lanes) - 1
-  claim if @can_take(piece, batch, old lanes, like, _edges, (old done).size) {
-    @can_take(piece, batch, lanes, like, _edges, done.size)
-      and _edges.has(result, (old done).size, done.size)
+  claim if @can_take(piece, batch, old lanes, like, _known, (old done).size) {
+    @can_take(piece, batch, lanes, like, _known, done.size)
+      and _known.has(result, (old done).size, done.size)
   }
 
   k = take_lowest(edit lanes)

@@ -6,11 +6,12 @@
 part of writehistory
 
 // A piece's changes during a whole search. There are `count` of them, which are numbered from 0.
-type Track { piece: Piece, changes: Changes, count: Size, edges: ProofOnly<Edges> }
+// `known` lists their entries, for proofs.
+type Track { piece: Piece, changes: Changes, count: Size, known: ProofOnly<KnownChanges> }
 
-// The writes of a track's changes from `first` on. `choice` is where unpacking stopped, and
-// `before` counts the changes in the choices before that one.
-type Unpacked { first: Size = 0, writes: List<Write> = [], choice: Size = 0, before: Size = 0 }
+// The writes of a track's changes from `first` on. `mask` is where unpacking stopped, and
+// `before` counts the changes in the masks before that one.
+type Unpacked { first: Size = 0, writes: List<Write> = [], mask: Size = 0, before: Size = 0 }
 
 // Where a track's current period ends: the number of that change, and its stamp. If the period
 // doesn't end, they're the count of changes and the end of the run.
@@ -35,7 +36,7 @@ fn History.periods_of_span(
   var tracks = List<Track>(), start = since, end = until
   for number in 0..span.piece_count() {
     invariant every track in tracks {
-      @is_track(track) and @are_stores(track.edges, span.address, span.size, since, until)
+      @is_track(track) and @are_stores(track.known, span.address, span.size, since, until)
     }
 
     // The tracks say when the pieces so far all matched, and that's only from `start` to `end`.
@@ -71,39 +72,39 @@ fn History.periods_of_span(
 
 fn History.track(self, piece: Piece, value: [u8], start: Stamp, end: Stamp) -> Track {
   proved require value.size == piece.extent.size()
-  claim @is_track(result) and @are_stores(result.edges, start_of(piece), value.size, start, end)
+  claim @is_track(result) and @are_stores(result.known, start_of(piece), value.size, start, end)
   claim every cut: Stamp {
     if is_in_window(cut, start, end) {
-      result.edges.hold(cut) == @holds_by(start_of(piece), value, cut)
+      result.known.hold(cut) == @holds_by(start_of(piece), value, cut)
     }
   } by {
-    @edges_show_value(piece, value, start, end, cut)
+    @changes_show_value(piece, value, start, end, cut)
   }
 
   (stages, plan) = @stages(piece, value, start, end)
-  var changes = Changes { was_holding: stages[0].was_holding, choices: [] }
+  var changes = Changes { was_holding: stages[0].was_holding, masks: [] }
   for i, stage in stages {
-    // The choices so far are those of the stages so far.
-    invariant @are_choices_before(piece, changes.choices, plan, i)
+    // The masks so far are those of the stages so far.
+    invariant @are_masks_before(piece, changes.masks, plan, i)
 
-    proof @stage_is_joined(piece, changes.choices, stages, plan, i)
-    changes.choices.extend(stage.choices)
+    proof @stage_is_joined(piece, changes.masks, stages, plan, i)
+    changes.masks.extend(stage.masks)
   }
 
   spec watch = @watch(piece, value)
   proof {
-    @edges_are_stores(piece, value, start, end)
-    flips_are_in_order(watch, watch.position(start), watch.position(end))
-    region.choices_are_counted(
-      changes.choices,
-      plan.edges.flips,
+    @changes_are_stores(piece, value, start, end)
+    changes_are_in_order(watch, watch.position(start), watch.position(end))
+    region.masks_are_counted(
+      changes.masks,
+      plan.known.entries,
       watch.entries,
       @regions.layout(piece.region),
     )
   }
 
   count = changes.count()
-  Track { piece, changes, count, edges: proof_only(plan.edges) }
+  Track { piece, changes, count, known: proof_only(plan.known) }
 }
 
 // Returns the periods for which some tracks' pieces all held their shares, oldest first. Once
@@ -199,9 +200,9 @@ inline fn History.enter_period(
 ) -> Stamp {
   proved require @is_track(track), unpacked.is_of(track), change <= track.count
   claim unpacked.is_of(track) and track.has_stamp(change, result)
-  claim began_by == old began_by or track.edges.has(began_by, change - 1, track.count)
+  claim began_by == old began_by or track.known.has(began_by, change - 1, track.count)
   claim every cut: Stamp {
-    is_passed(began_by, cut) == (is_passed(old began_by, cut) and track.edges.passed(cut) >= change)
+    is_passed(began_by, cut) == (is_passed(old began_by, cut) and track.known.passed(cut) >= change)
   }
 
   if change > 0 {
@@ -216,7 +217,7 @@ inline fn History.enter_period(
 // Returns the write of one of a track's changes. They have to be asked for in order.
 inline fn History.change(self, track: Track, number: Size, edit unpacked: Unpacked) -> Write {
   proved require @is_track(track), unpacked.is_of(track)
-  claim unpacked.is_of(track) and track.edges.has(result, number, track.count)
+  claim unpacked.is_of(track) and track.known.has(result, number, track.count)
 
   // The changes are in order, so this one is before just those cuts that have more before them.
   claim track.has_stamp(number, result.stamp()) by { change_has_stamp(track, number, result) }
@@ -235,18 +236,18 @@ simd fn History.unpack(self, track: Track, first: Size, edit unpacked: Unpacked)
   unpacked.first = first
   unpacked.writes.clear()
   unpacked.writes.reserve_exact(limit)
-  choices = track.changes.choices
-  flips: Trail = proof_only(track.edges.flips)
+  masks = track.changes.masks
+  entries: Trail = proof_only(track.known.entries)
   @regions.search(track.piece.region, @storage, timeline => {
-    while unpacked.choice < choices.size {
+    while unpacked.mask < masks.size {
       invariant unpacked.is_of(track) and unpacked.has_reached(first, unpacked.before)
 
-      batch = timeline.chosen_batch(choices, unpacked.choice, flips)
-      var lanes = choices[unpacked.choice].lanes, number = unpacked.before
+      batch = timeline.batch_of(masks, unpacked.mask, entries)
+      var lanes = masks[unpacked.mask].lanes, number = unpacked.before
       while lanes != 0 {
         invariant unpacked.is_of(track) and unpacked.has_reached(first, number)
-        invariant are_next(batch, lanes, flips, number)
-        invariant number + lane_count(lanes) == choice_count(choices[..unpacked.choice + 1])
+        invariant are_next(batch, lanes, entries, number)
+        invariant number + lane_count(lanes) == change_count(masks[..unpacked.mask + 1])
 
         if unpacked.writes.size == limit { return }
         proof region.lowest_is_one_lane(lanes)
@@ -255,7 +256,7 @@ simd fn History.unpack(self, track: Track, first: Size, edit unpacked: Unpacked)
         number += 1
       }
 
-      (unpacked.choice, unpacked.before) = (unpacked.choice + 1, number)
+      (unpacked.mask, unpacked.before) = (unpacked.mask + 1, number)
     }
   })
 }

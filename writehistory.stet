@@ -27,7 +27,7 @@ import ./index/merge
 import ./index/partial_word { PartialWord }
 import ./index/payloads { Payloads }
 import ./index/region {
-  Choice, Watch, are_choices_of, are_next, choice_count, lane_count, count_by, cut_divides,
+  ChangeMask, Watch, are_masks_of, are_next, change_count, lane_count, count_by, cut_divides,
 }
 import ./index/regions { Regions }
 import ./index/replay { words_compare_as_bytes }

@@ -1,8 +1,9 @@
-// Finds the writes after which some of a region's bytes began or ceased to hold a value.
+// Finds "changes", which are the writes after which some of a region's bytes began or ceased to
+// hold a value. Every store may be one, so they're returned as masks, and aren't unpacked.
 part of region
 
-// Some of the entries in one batch of a chunk. Bit k stands for the one at `start + k`.
-pub data Choice { chunk: Size, start: u16, lanes: u32 }
+// The changes in one batch of a chunk. Bit k of `lanes` is set if the entry at `start + k` is one.
+pub data ChangeMask { chunk: Size, start: u16, lanes: u32 }
 
 // How many chunks are worth giving to another core.
 const stage_size = 96
@@ -29,8 +30,8 @@ pub fn Timeline.divide(self, since: Stamp, until: Stamp, edit cuts: List<Stamp>)
   }
 }
 
-// Returns the entries between two cuts after which an extent began or ceased to hold the wanted
-// value. `held` is what it held at the first cut.
+// Returns an extent's changes between two cuts, for the wanted value. `held` is what it held at the
+// first cut.
 pub inline fn Timeline.changes(
   self,
   extent: Extent,
@@ -39,13 +40,13 @@ pub inline fn Timeline.changes(
   edit held: [u8],
   wanted: [u8],
   watch: ProofOnly<Watch>,
-) -> List<Choice> {
+) -> List<ChangeMask> {
   spec is_sound = @is_watched(watch, extent)
     and watch.wanted == wanted
     and old held == watch.bytes(@position(since))
 
   claim if is_sound {
-    watch.are_chosen(result, @layout(), @position(since), @position(until))
+    watch.are_masked(result, @layout(), @position(since), @position(until))
   }
 
   var progress = @begin_progress(watch, since)
@@ -73,14 +74,14 @@ pub inline fn Timeline.word_changes(
   before: u64,
   wanted: u64,
   watch: ProofOnly<Watch>,
-) -> List<Choice> {
+) -> List<ChangeMask> {
   spec is_sound = @is_watched(watch, word)
     and is_word(wanted, watch.wanted)
     and watch.wanted.size == word.size()
     and is_word(before, watch.bytes(@position(since)))
 
   claim if is_sound {
-    watch.are_chosen(result, @layout(), @position(since), @position(until))
+    watch.are_masked(result, @layout(), @position(since), @position(until))
   }
 
   proof if is_sound {
@@ -115,22 +116,22 @@ inline fn Timeline.find_changes(
   watch: ProofOnly<Watch>,
   edit progress: ProofOnly<Progress>,
   apply: fn(Batch, u32, u32, ProofOnly<Replay>) -> u32,
-) -> List<Choice> {
+) -> List<ChangeMask> {
   spec from = @position(since)
   spec is_sound = @is_watched(watch, extent)
     and (old progress).bytes == watch.bytes(from)
     and was_holding == watch.holds(from)
 
   claim if is_sound and progress.is_right {
-    watch.are_chosen(result, @layout(), from, @position(until))
+    watch.are_masked(result, @layout(), from, @position(until))
   }
 
-  var changes = List<Choice>(), is_holding = was_holding, passed = empty_trail()
+  var masks = List<ChangeMask>(), is_holding = was_holding, passed = empty_trail()
   var writes = [u32(0); large_chunk / batch_size], exact = [u32(0); large_chunk / batch_size]
   spec var reached = from
   _ = @each_chunk(extent, since, until, edit passed, (number, chunk, start, end) => {
     invariant if is_sound {
-      watch.is_reached(progress, changes, is_holding, @layout(), from, reached)
+      watch.is_reached(progress, masks, is_holding, @layout(), from, reached)
     }
 
     @find_writes(number, chunk, start, end, extent, edit writes, edit exact)
@@ -141,7 +142,7 @@ inline fn Timeline.find_changes(
       invariant if is_sound {
         watch.is_reached(
           progress,
-          changes,
+          masks,
           is_holding,
           @layout(),
           from,
@@ -168,12 +169,12 @@ inline fn Timeline.find_changes(
       holding = apply(batch, writes[i], exact[i], known)
       note_progress(edit progress, known, writes[i], holding)
       lanes = changes_among(writes[i], holding, edit is_holding, known)
-      choice = Choice { chunk: number, start: u16(i * batch_size), lanes }
+      mask = ChangeMask { chunk: number, start: u16(i * batch_size), lanes }
       proof if is_sound and progress.is_right {
-        watch.choice_is_added(changes, choice, @layout(), from, low, high)
+        watch.mask_is_added(masks, mask, @layout(), from, low, high)
       }
 
-      if lanes != 0 { changes.push(choice) }
+      if lanes != 0 { masks.push(mask) }
     }
 
     spec reached = high
@@ -184,7 +185,7 @@ inline fn Timeline.find_changes(
     watch.same_writes_same_state(from, reached, max(from, @position(until)))
   }
 
-  changes
+  masks
 }
 
 // Finds the writes and the exact ones for each batch that has entries in `start..end`.
@@ -232,60 +233,60 @@ inline fn Timeline.find_writes(
   }
 }
 
-// Visits each choice's batch and lanes. For proofs, `done` counts the lanes that have been visited.
-pub inline fn Timeline.each_choice(
+// Visits each mask's batch and lanes. For proofs, `done` counts the lanes that have been visited.
+pub inline fn Timeline.each_mask(
   self,
-  choices: [Choice],
+  masks: [ChangeMask],
   _wanted: Trail,
   edit done: ProofOnly<Count>,
   visit: fn(Batch, u32, ProofOnly<Count>),
 ) {
   spec is_sound =
-    @is_valid() and are_choices_of(choices, _wanted, @entries, @layout()) and (old done).size == 0
+    @is_valid() and are_masks_of(masks, _wanted, @entries, @layout()) and (old done).size == 0
 
   claim if is_sound { done.size == _wanted.size }
 
-  proof if is_sound { choices_are_counted(choices, _wanted, @entries, @layout()) }
+  proof if is_sound { masks_are_counted(masks, _wanted, @entries, @layout()) }
   var i = 0
-  while i < choices.size {
-    invariant if is_sound { done.size == choice_count(choices[..i]) }
+  while i < masks.size {
+    invariant if is_sound { done.size == change_count(masks[..i]) }
 
-    number = choices[i].chunk
-    proof if is_sound { @choice_is_in_chunk(choices, i, _wanted) }
+    number = masks[i].chunk
+    proof if is_sound { @mask_is_in_chunk(masks, i, _wanted) }
     chunk = @chunk(number)
-    while i < choices.size and choices[i].chunk == number {
-      invariant if is_sound { done.size == choice_count(choices[..i]) }
+    while i < masks.size and masks[i].chunk == number {
+      invariant if is_sound { done.size == change_count(masks[..i]) }
 
-      chunk.prefetch_batch(choices[i].start + 8 * batch_size)
-      batch = chunk.batch(choices[i].start)
+      chunk.prefetch_batch(masks[i].start + 8 * batch_size)
+      batch = chunk.batch(masks[i].start)
       proof if is_sound {
-        @choice_is_in_chunk(choices, i, _wanted)
-        @choice_is_next(choices, i, _wanted, chunk, batch)
+        @mask_is_in_chunk(masks, i, _wanted)
+        @mask_is_next(masks, i, _wanted, chunk, batch)
       }
 
-      visit(batch, choices[i].lanes, done)
-      done = proof_only(Count { size: done.size + lane_count(choices[i].lanes) })
+      visit(batch, masks[i].lanes, done)
+      done = proof_only(Count { size: done.size + lane_count(masks[i].lanes) })
       i += 1
     }
   }
 }
 
-// Returns the batch of one of some choices.
-pub inline fn Timeline.chosen_batch(self, choices: [Choice], i: Size, _wanted: Trail) -> Batch {
-  spec is_sound = @is_valid() and are_choices_of(choices, _wanted, @entries, @layout())
+// Returns the batch of one of some masks.
+pub inline fn Timeline.batch_of(self, masks: [ChangeMask], i: Size, _wanted: Trail) -> Batch {
+  spec is_sound = @is_valid() and are_masks_of(masks, _wanted, @entries, @layout())
 
-  claim i < choices.size
+  claim i < masks.size
   claim if is_sound {
-    are_next(result, choices[i].lanes, _wanted, choice_count(choices[..i]))
+    are_next(result, masks[i].lanes, _wanted, change_count(masks[..i]))
   }
 
-  Choice { chunk: number, start, .. } = choices[i]
+  ChangeMask { chunk: number, start, .. } = masks[i]
 
   // The timeline has that chunk.
-  proof if is_sound { @choice_is_in_chunk(choices, i, _wanted) }
+  proof if is_sound { @mask_is_in_chunk(masks, i, _wanted) }
   chunk = @chunk(number)
   chunk.prefetch_batch(start + 8 * batch_size)
   batch = chunk.batch(start)
-  proof if is_sound { @choice_is_next(choices, i, _wanted, chunk, batch) }
+  proof if is_sound { @mask_is_next(masks, i, _wanted, chunk, batch) }
   batch
 }

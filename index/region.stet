@@ -1,5 +1,5 @@
 // The stores that one region of memory received, filed by time in packed chunks.
-part timeline, changes, proofs/region, proofs/timeline, proofs/changes, proofs/choices
+part timeline, changes, proofs/region, proofs/timeline, proofs/changes, proofs/masks
 
 import ./byte_set { ByteSet }
 import ./chunk {

@@ -126,9 +126,9 @@ fn Filed.any_watch(self) -> ProofOnly<Watch> {
   )
 }
 
-fn Filed.steps_of(self, choices: [Choice]) -> List<Int> {
+fn Filed.steps_of(self, masks: [ChangeMask]) -> List<Int> {
   var steps = List<Int>(), done = trail.zero_count()
-  @timeline().each_choice(choices, empty_trail(), edit done, (batch, lanes, _) => {
+  @timeline().each_mask(masks, empty_trail(), edit done, (batch, lanes, _) => {
     each_bit(lanes, k => steps.push(batch.step(k)))
   })
 

@@ -35,53 +35,58 @@ spec fn History.are_changes(
 ) -> Bool {
   watch = @watch(piece, value)
   changes.was_holding == watch.holds(watch.position(since))
-    and watch.are_chosen(
-      changes.choices,
+    and watch.are_masked(
+      changes.masks,
       @regions.layout(piece.region),
       watch.position(since),
       watch.position(until),
     )
 }
 
-// The entries that begin and end a stage's periods, in turn.
-spec data Edges { payloads: Payloads, region: u64, flips: List<Entry>, was_holding: Bool }
+// What proofs know of some changes. Where the code has masks, this has a plain list of entries.
+spec data KnownChanges { payloads: Payloads, region: u64, entries: List<Entry>, was_holding: Bool }
 
-spec fn History.edges(self, piece: Piece, flips: [Entry], was_holding: Bool) -> Edges {
-  Edges { payloads: @storage.payloads, region: piece.region, flips, was_holding }
+spec fn History.known_changes(
+  self,
+  piece: Piece,
+  entries: [Entry],
+  was_holding: Bool,
+) -> KnownChanges {
+  KnownChanges { payloads: @storage.payloads, region: piece.region, entries, was_holding }
 }
 
-spec fn History.owns(self, edges: Edges, piece: Piece) -> Bool {
-  identical(edges.payloads, @storage.payloads)
-    and edges.region == piece.region
-    and every entry in edges.flips { is_kept(edges.payloads, entry) }
+spec fn History.owns(self, known: KnownChanges, piece: Piece) -> Bool {
+  identical(known.payloads, @storage.payloads)
+    and known.region == piece.region
+    and every entry in known.entries { is_kept(known.payloads, entry) }
 }
 
-// Whether a write is that of one of the first `count` flips, or is none if `at` isn't among them.
-spec fn Edges.has(self, found: Write?, at: Int, count: Int) -> Bool {
+// Whether a write is that of one of the first `count` changes, or is none if `at` isn't one.
+spec fn KnownChanges.has(self, found: Write?, at: Int, count: Int) -> Bool {
   write = found else return not (0 <= at < count)
-  at < count and @flips.get(at) is some(entry) and write.describes(@payloads, @region, entry)
+  at < count and @entries.get(at) is some(entry) and write.describes(@payloads, @region, entry)
 }
 
-spec fn Edges.make(self, period: Period, at: Int, count: Int) -> Bool {
+spec fn KnownChanges.make(self, period: Period, at: Int, count: Int) -> Bool {
   @has(period.began_by, at, count) and @has(period.ended_by, at + 1, count)
 }
 
-spec fn Edges.are_paired(self, periods: [Period], start: Int) -> Bool {
+spec fn KnownChanges.are_paired(self, periods: [Period], start: Int) -> Bool {
   every i, period in periods { @make(period, start + 2 * i, start + 2 * i + 2) }
 }
 
-spec fn Edges.are_in(self, periods: [Period], earlier_end: Write?, count: Int) -> Bool {
+spec fn KnownChanges.are_in(self, periods: [Period], earlier_end: Write?, count: Int) -> Bool {
   @has(earlier_end, Int(@was_holding) - 1, count)
     and every i, period in periods { @make(period, 2 * i + Int(@was_holding), count) }
 }
 
-spec fn Edges.are_filled(self, periods: [Period], filling: Filling, count: Int) -> Bool {
+spec fn KnownChanges.are_filled(self, periods: [Period], filling: Filling, count: Int) -> Bool {
   count >= 0
     and @are_in(periods, filling.earlier_end, count)
     and 2 * filling.count - Int(filling.is_holding) == count - Int(@was_holding)
 }
 
-spec fn Edges.are_like(self, like: Write, batch: Batch, lanes: u32) -> Bool {
+spec fn KnownChanges.are_like(self, like: Write, batch: Batch, lanes: u32) -> Bool {
   every k in 0..32 {
     every entry: Entry {
       if has_bit32(lanes, k) and batch.has(k, entry) {
@@ -99,10 +104,10 @@ spec fn History.can_take(
   batch: Batch,
   lanes: u32,
   like: Write?,
-  edges: Edges,
+  known: KnownChanges,
   at: Int,
 ) -> Bool {
-  @owns(edges, piece)
-    and are_next(batch, lanes, edges.flips, at)
-    and not (like is some(write) and not edges.are_like(write, batch, lanes))
+  @owns(known, piece)
+    and are_next(batch, lanes, known.entries, at)
+    and not (like is some(write) and not known.are_like(write, batch, lanes))
 }

@@ -1,32 +1,38 @@
 // Why stages join up, into periods that cover just the moments at which a value was held.
 part of writehistory
 
-// The edges of a whole search. Item i of `starts` counts those before stage i.
-spec data Plan { edges: Edges, starts: List<Int> }
+// The changes of a whole search. Item i of `starts` counts those before stage i.
+spec data Plan { known: KnownChanges, starts: List<Int> }
 
 spec fn Plan.start(self, stage: Int) -> Int { @starts.get(stage) else 0 }
 
 spec fn Plan.is_holding(self, stage: Int) -> Bool {
-  (@start(stage) + Int(@edges.was_holding)) % 2 == 1
+  (@start(stage) + Int(@known.was_holding)) % 2 == 1
 }
 
 // How many periods begin before a stage.
-spec fn Plan.bound(self, stage: Int) -> Int { (@start(stage) + Int(@edges.was_holding) + 1) / 2 }
+spec fn Plan.bound(self, stage: Int) -> Int { (@start(stage) + Int(@known.was_holding) + 1) / 2 }
 
-spec fn Plan.flips(self, stage: Int) -> [Entry] {
+spec fn Plan.entries(self, stage: Int) -> [Entry] {
   (start, end) = (@start(stage), @start(stage + 1))
-  if 0 <= start <= end <= @edges.flips.size { @edges.flips[start..end] } else { [] }
+  if 0 <= start <= end <= @known.entries.size { @known.entries[start..end] } else { [] }
 }
 
-inline fn flips_of_stage(_plan: ProofOnly<Plan>, _stage: Int) -> Trail {
-  proof_only(_plan.flips(_stage))
+inline fn entries_of_stage(_plan: ProofOnly<Plan>, _stage: Int) -> Trail {
+  proof_only(_plan.entries(_stage))
 }
 
-spec fn History.edges_between(self, piece: Piece, value: [u8], start: Stamp, end: Stamp) -> Edges {
+spec fn History.known_between(
+  self,
+  piece: Piece,
+  value: [u8],
+  start: Stamp,
+  end: Stamp,
+) -> KnownChanges {
   watch = @watch(piece, value)
-  @edges(
+  @known_changes(
     piece,
-    watch.flips(watch.position(start), watch.position(end)),
+    watch.changes(watch.position(start), watch.position(end)),
     watch.holds(watch.position(start)),
   )
 }
@@ -35,48 +41,48 @@ spec fn History.plan(self, piece: Piece, value: [u8], cuts: [Stamp]) -> Plan {
   require cuts.size > 0
 
   Plan {
-    edges: @edges_between(piece, value, cuts[0], cuts[cuts.size - 1]),
-    starts: cuts.map(cut => @edges_between(piece, value, cuts[0], cut).flips.size),
+    known: @known_between(piece, value, cuts[0], cuts[cuts.size - 1]),
+    starts: cuts.map(cut => @known_between(piece, value, cuts[0], cut).entries.size),
   }
 }
 
 spec fn History.is_stage(self, piece: Piece, stage: Changes, plan: Plan, i: Int) -> Bool {
   stage.was_holding == plan.is_holding(i)
-    and choice_count(stage.choices) == plan.start(i + 1) - plan.start(i)
-    and are_choices_of(
-      stage.choices,
-      plan.flips(i),
+    and change_count(stage.masks) == plan.start(i + 1) - plan.start(i)
+    and are_masks_of(
+      stage.masks,
+      plan.entries(i),
       @regions.entries(piece.region),
       @regions.layout(piece.region),
     )
 }
 
 spec fn History.are_stages(self, piece: Piece, stages: [Changes], plan: Plan) -> Bool {
-  @owns(plan.edges, piece)
+  @owns(plan.known, piece)
     and plan.starts.size == stages.size + 1
     and plan.start(0) == 0
-    and plan.start(stages.size) == plan.edges.flips.size
+    and plan.start(stages.size) == plan.known.entries.size
     and (every j in 0..plan.starts.size {
       every i in 0..j { plan.starts[i] <= plan.starts[j] }
     })
     and every i, stage in stages { @is_stage(piece, stage, plan, i) }
 }
 
-proof fn flips_alternate(watch: Watch, start: Int, end: Int) {
+proof fn changes_alternate(watch: Watch, start: Int, end: Int) {
   require 0 <= start <= end <= watch.entries.size
   decreases end
-  claim watch.holds(end) == ((watch.flips(start, end).size + Int(watch.holds(start))) % 2 == 1)
+  claim watch.holds(end) == ((watch.changes(start, end).size + Int(watch.holds(start))) % 2 == 1)
 
-  if start < end { flips_alternate(watch, start, end - 1) }
+  if start < end { changes_alternate(watch, start, end - 1) }
 }
 
-proof fn flips_are_entries(watch: Watch, start: Int, end: Int) {
+proof fn changes_are_entries(watch: Watch, start: Int, end: Int) {
   decreases end
-  claim every flip in watch.flips(start, end) {
-    any i, entry in watch.entries { start <= i < end and entry == flip }
+  claim every change in watch.changes(start, end) {
+    any i, entry in watch.entries { start <= i < end and entry == change }
   }
 
-  if 0 <= start < end { flips_are_entries(watch, start, end - 1) }
+  if 0 <= start < end { changes_are_entries(watch, start, end - 1) }
 }
 
 proof fn History.stages_follow_plan(
@@ -106,41 +112,41 @@ proof fn History.stages_follow_plan(
   from = watch.position(starts[0])
   times = cuts.map(cut => max(watch.position(cut), from))
 
-  prove every i, start in plan.starts { start == watch.flips(from, times[i]).size }
+  prove every i, start in plan.starts { start == watch.changes(from, times[i]).size }
   prove every j in 0..times.size {
     every i in 0..j { plan.starts[i] <= plan.starts[j] }
   } by {
-    watch.flips_split(from, times[i], times[j])
+    watch.changes_split(from, times[i], times[j])
   }
 
   prove every i, stage in stages { @is_stage(piece, stage, plan, i) } by {
-    watch.flips_split(from, times[i], times[i + 1])
-    watch.flips_split(from, times[i + 1], times[stages.size])
-    flips_alternate(watch, from, times[i])
-    prove plan.flips(i) == watch.flips(watch.position(cuts[i]), watch.position(cuts[i + 1]))
-    region.choices_are_counted(
-      stage.choices,
-      plan.flips(i),
+    watch.changes_split(from, times[i], times[i + 1])
+    watch.changes_split(from, times[i + 1], times[stages.size])
+    changes_alternate(watch, from, times[i])
+    prove plan.entries(i) == watch.changes(watch.position(cuts[i]), watch.position(cuts[i + 1]))
+    region.masks_are_counted(
+      stage.masks,
+      plan.entries(i),
       watch.entries,
       @regions.layout(piece.region),
     )
   }
 
-  flips_are_entries(watch, from, watch.position(end))
+  changes_are_entries(watch, from, watch.position(end))
   cut_divides(@storage.payloads, watch.entries, end)
 }
 
 // Whether a period is right, unless it still lacks an end that a stage from `next` on has.
 spec fn Plan.is_nearly_made(self, period: Period, at: Int, next: Int) -> Bool {
-  (edge, count) = (2 * at - Int(@edges.was_holding), @edges.flips.size)
-  @edges.has(period.began_by, edge, count)
-    and (@edges.has(period.ended_by, edge + 1, count)
-      or (edge + 1 < count and any i, start in @starts { i >= next and start == edge + 1 }))
+  (change, count) = (2 * at - Int(@known.was_holding), @known.entries.size)
+  @known.has(period.began_by, change, count)
+    and (@known.has(period.ended_by, change + 1, count)
+      or (change + 1 < count and any i, start in @starts { i >= next and start == change + 1 }))
 }
 
 spec fn Plan.are_begun(self, periods: [Period], stages: Int) -> Bool {
   every at, period in periods {
-    if at < @bound(stages) and (at > 0 or not @edges.was_holding) {
+    if at < @bound(stages) and (at > 0 or not @known.was_holding) {
       @is_nearly_made(period, at, 0)
     } else {
       period.began_by is none and period.ended_by is none
@@ -149,12 +155,12 @@ spec fn Plan.are_begun(self, periods: [Period], stages: Int) -> Bool {
 }
 
 spec fn Plan.is_earlier_end(self, write: Write?, stage: Int) -> Bool {
-  @edges.has(write, if @is_holding(stage) { @start(stage) } else { -1 }, @start(stage + 1))
+  @known.has(write, if @is_holding(stage) { @start(stage) } else { -1 }, @start(stage + 1))
 }
 
-spec fn Edges.are_all_in(self, periods: [Period]) -> Bool {
-  periods.size == (@flips.size + Int(@was_holding) + 1) / 2
-    and every at, period in periods { @make(period, 2 * at - Int(@was_holding), @flips.size) }
+spec fn KnownChanges.are_all_in(self, periods: [Period]) -> Bool {
+  periods.size == (@entries.size + Int(@was_holding) + 1) / 2
+    and every at, period in periods { @make(period, 2 * at - Int(@was_holding), @entries.size) }
 }
 
 spec fn is_in_window(cut: Stamp, start: Stamp, end: Stamp) -> Bool {
@@ -176,20 +182,20 @@ spec fn cover(periods: [Period], cut: Stamp) -> Bool {
 }
 
 // Whether a period's end is open, or is a store to a range between two cuts.
-spec fn History.is_edge(
+spec fn History.is_period_end(
   self,
-  edge: Write?,
+  found: Write?,
   address: Int,
   size: Int,
   start: Stamp,
   end: Stamp,
 ) -> Bool {
-  write = edge else return true
+  write = found else return true
   is_recorded(@stores, write) and write.is_between(address, size, start, end)
 }
 
 // Whether both of a period's ends are such.
-spec fn History.has_edges(
+spec fn History.has_ends_between(
   self,
   period: Period,
   address: Int,
@@ -197,8 +203,8 @@ spec fn History.has_edges(
   start: Stamp,
   end: Stamp,
 ) -> Bool {
-  @is_edge(period.began_by, address, size, start, end)
-    and @is_edge(period.ended_by, address, size, start, end)
+  @is_period_end(period.began_by, address, size, start, end)
+    and @is_period_end(period.ended_by, address, size, start, end)
 }
 
 spec fn History.holds_by(self, address: Int, value: [u8], cut: Stamp) -> Bool {
@@ -215,23 +221,23 @@ spec fn History.are_periods_between(
   end: Stamp,
 ) -> Bool {
   are_in_turn(periods)
-    and (every period in periods { @has_edges(period, address, value.size, start, end) })
+    and (every period in periods { @has_ends_between(period, address, value.size, start, end) })
     and every cut: Stamp {
       if is_in_window(cut, start, end) { cover(periods, cut) == @holds_by(address, value, cut) }
     }
 }
 
-// The flips that are before a cut come first, and their count says whether the value was held.
-proof fn cut_divides_flips(watch: Watch, start: Int, end: Int, cut: Stamp) {
+// The changes that are before a cut come first, and their count says whether the value was held.
+proof fn cut_divides_changes(watch: Watch, start: Int, end: Int, cut: Stamp) {
   require are_in_order(watch.payloads, watch.entries), 0 <= start <= end <= watch.entries.size
 
   spec time = region.clamped(watch.position(cut), start, end)
-  spec count = watch.flips(start, time).size
-  claim every i, flip in watch.flips(start, end) {
-    is_kept(watch.payloads, flip) and is_before_cut(watch.payloads, flip, cut) == (i < count)
+  spec count = watch.changes(start, time).size
+  claim every i, change in watch.changes(start, end) {
+    is_kept(watch.payloads, change) and is_before_cut(watch.payloads, change, cut) == (i < count)
   }
 
-  claim count <= watch.flips(start, end).size
+  claim count <= watch.changes(start, end).size
     and watch.holds(time) == ((count + Int(watch.holds(start))) % 2 == 1)
 }
 
@@ -250,24 +256,24 @@ proof fn History.periods_cover(
   cut: Stamp,
 ) {
   require value.size == piece.extent.size(), is_in_window(cut, start, end)
-  require @edges_between(piece, value, start, end).are_all_in(joined)
+  require @known_between(piece, value, start, end).are_all_in(joined)
   claim cover(joined, cut) == @holds_by(start_of(piece), value, cut)
 
-  edges = @edges_between(piece, value, start, end)
-  passed = edges.passed(cut) + Int(edges.was_holding)
-  @edges_show_value(piece, value, start, end, cut)
-  cut_divides(edges.payloads, edges.flips, cut)
+  known = @known_between(piece, value, start, end)
+  passed = known.passed(cut) + Int(known.was_holding)
+  @changes_show_value(piece, value, start, end, cut)
+  cut_divides(known.payloads, known.entries, cut)
   prove every at, period in joined { period.has_begun(cut) == (2 * at < passed) }
   prove every at, period in joined { period.has_ended(cut) == (2 * at + 1 < passed) }
   if passed % 2 == 1 { prove joined[passed / 2].has_cut(cut) }
 }
 
-// How many of the edges are before a cut.
-spec fn Edges.passed(self, cut: Stamp) -> Int { count_by(@payloads, @flips, cut) }
+// How many of the changes are before a cut.
+spec fn KnownChanges.passed(self, cut: Stamp) -> Int { count_by(@payloads, @entries, cut) }
 
-spec fn Edges.hold(self, cut: Stamp) -> Bool { (@passed(cut) + Int(@was_holding)) % 2 == 1 }
+spec fn KnownChanges.hold(self, cut: Stamp) -> Bool { (@passed(cut) + Int(@was_holding)) % 2 == 1 }
 
-proof fn History.edges_show_value(
+proof fn History.changes_show_value(
   self,
   piece: Piece,
   value: [u8],
@@ -277,17 +283,17 @@ proof fn History.edges_show_value(
 ) {
   require value.size == piece.extent.size(), is_in_window(cut, start, end)
 
-  spec edges = @edges_between(piece, value, start, end)
-  claim are_in_order(edges.payloads, edges.flips)
-  claim edges.hold(cut) == @holds_by(start_of(piece), value, cut)
+  spec known = @known_between(piece, value, start, end)
+  claim are_in_order(known.payloads, known.entries)
+  claim known.hold(cut) == @holds_by(start_of(piece), value, cut)
 
   watch = @watch(piece, value)
   (from, time, to) = (watch.position(start), watch.position(cut), watch.position(end))
   later_cut_has_more(watch, start, cut)
   later_cut_has_more(watch, cut, end)
-  flips_are_in_order(watch, from, to)
-  cut_divides_flips(watch, from, to, cut)
-  first_ones_are_counted(edges.payloads, edges.flips, cut, watch.flips(from, time).size)
+  changes_are_in_order(watch, from, to)
+  cut_divides_changes(watch, from, to, cut)
+  first_ones_are_counted(known.payloads, known.entries, cut, watch.changes(from, time).size)
   @watch_shows_value(piece, value, cut)
 }
 
@@ -306,14 +312,14 @@ proof fn History.watch_shows_value(self, piece: Piece, value: [u8], cut: Stamp) 
   @watch_is_right(piece, value, cut)
 }
 
-proof fn flips_are_in_order(watch: Watch, start: Int, end: Int) {
+proof fn changes_are_in_order(watch: Watch, start: Int, end: Int) {
   require are_in_order(watch.payloads, watch.entries)
   decreases end
-  claim are_in_order(watch.payloads, watch.flips(start, end))
+  claim are_in_order(watch.payloads, watch.changes(start, end))
 
   if 0 <= start < end <= watch.entries.size {
-    flips_are_in_order(watch, start, end - 1)
-    flips_are_entries(watch, start, end - 1)
+    changes_are_in_order(watch, start, end - 1)
+    changes_are_entries(watch, start, end - 1)
   }
 }
 
@@ -325,52 +331,52 @@ proof fn History.periods_take_turns(
   end: Stamp,
   joined: [Period],
 ) {
-  require @edges_between(piece, value, start, end).are_all_in(joined)
+  require @known_between(piece, value, start, end).are_all_in(joined)
   claim are_in_turn(joined)
 
   watch = @watch(piece, value)
-  flips_are_in_order(watch, watch.position(start), watch.position(end))
+  changes_are_in_order(watch, watch.position(start), watch.position(end))
 }
 
-proof fn flips_overlap(watch: Watch, start: Int, end: Int) {
+proof fn changes_overlap(watch: Watch, start: Int, end: Int) {
   decreases end
-  claim every flip in watch.flips(start, end) {
-    flip.shape.first() <= watch.extent.last and watch.extent.first <= flip.shape.last()
+  claim every change in watch.changes(start, end) {
+    change.shape.first() <= watch.extent.last and watch.extent.first <= change.shape.last()
   }
 
   if 0 <= start < end <= watch.entries.size {
-    flips_overlap(watch, start, end - 1)
+    changes_overlap(watch, start, end - 1)
     unfold watch.bytes(end)
     unfold watch.bytes(end - 1)
   }
 }
 
-// Whether each edge is a store to a range between two cuts.
+// Whether each change is a store to a range between two cuts.
 spec fn History.are_stores(
   self,
-  edges: Edges,
+  known: KnownChanges,
   address: Int,
   size: Int,
   start: Stamp,
   end: Stamp,
 ) -> Bool {
-  every flip in edges.flips {
+  every change in known.entries {
     every write: Write {
-      if write.describes(edges.payloads, edges.region, flip) {
-        @is_edge(write, address, size, start, end)
+      if write.describes(known.payloads, known.region, change) {
+        @is_period_end(write, address, size, start, end)
       }
     }
   }
 }
 
-proof fn History.edges_are_stores(self, piece: Piece, value: [u8], start: Stamp, end: Stamp) {
-  spec edges = @edges_between(piece, value, start, end)
-  claim @are_stores(edges, start_of(piece), piece.extent.size(), start, end)
+proof fn History.changes_are_stores(self, piece: Piece, value: [u8], start: Stamp, end: Stamp) {
+  spec known = @known_between(piece, value, start, end)
+  claim @are_stores(known, start_of(piece), piece.extent.size(), start, end)
 
   watch = @watch(piece, value)
   (from, to) = (watch.position(start), watch.position(end))
-  flips_overlap(watch, from, to)
-  flips_are_entries(watch, from, to)
+  changes_overlap(watch, from, to)
+  changes_are_entries(watch, from, to)
   cut_divides(watch.payloads, watch.entries, start)
   cut_divides(watch.payloads, watch.entries, end)
   each_entry_has_a_store(watch.payloads, piece.region, watch.entries, @stores)

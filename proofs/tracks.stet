@@ -2,36 +2,36 @@
 part of writehistory
 
 spec fn Track.is_valid(self) -> Bool {
-  are_in_order(@edges.payloads, @edges.flips)
-    and @count == @edges.flips.size
-    and @changes.was_holding == @edges.was_holding
+  are_in_order(@known.payloads, @known.entries)
+    and @count == @known.entries.size
+    and @changes.was_holding == @known.was_holding
 }
 
 spec fn History.is_track(self, track: Track) -> Bool {
   number = track.piece.region
   track.is_valid()
-    and identical(track.edges.payloads, @storage.payloads)
-    and track.edges.region == number
-    and are_choices_of(
-      track.changes.choices,
-      track.edges.flips,
+    and identical(track.known.payloads, @storage.payloads)
+    and track.known.region == number
+    and are_masks_of(
+      track.changes.masks,
+      track.known.entries,
       @regions.entries(number),
       @regions.layout(number),
     )
 }
 
-// Whether some choices are those of the stages before a given one.
-spec fn History.are_choices_before(
+// Whether some masks are those of the stages before a given one.
+spec fn History.are_masks_before(
   self,
   piece: Piece,
-  choices: [Choice],
+  masks: [ChangeMask],
   plan: Plan,
   stage: Int,
 ) -> Bool {
-  0 <= plan.start(stage) <= plan.edges.flips.size
-    and are_choices_of(
-      choices,
-      plan.edges.flips[..plan.start(stage)],
+  0 <= plan.start(stage) <= plan.known.entries.size
+    and are_masks_of(
+      masks,
+      plan.known.entries[..plan.start(stage)],
       @regions.entries(piece.region),
       @regions.layout(piece.region),
     )
@@ -40,38 +40,38 @@ spec fn History.are_choices_before(
 proof fn History.stage_is_joined(
   self,
   piece: Piece,
-  choices: [Choice],
+  masks: [ChangeMask],
   stages: [Changes],
   plan: Plan,
   i: Int,
 ) {
   require 0 <= i < stages.size, @are_stages(piece, stages, plan)
-  require @are_choices_before(piece, choices, plan, i)
-  claim @are_choices_before(piece, choices + stages[i].choices, plan, i + 1)
+  require @are_masks_before(piece, masks, plan, i)
+  claim @are_masks_before(piece, masks + stages[i].masks, plan, i + 1)
 
-  earlier = plan.edges.flips[..plan.start(i)]
+  earlier = plan.known.entries[..plan.start(i)]
   (entries, layout) = (@regions.entries(piece.region), @regions.layout(piece.region))
-  region.choices_are_joined(choices, earlier, stages[i].choices, plan.flips(i), entries, layout)
+  region.masks_are_joined(masks, earlier, stages[i].masks, plan.entries(i), entries, layout)
 }
 
 spec fn all_hold(tracks: [Track], cut: Stamp) -> Bool {
-  every track in tracks { track.edges.hold(cut) }
+  every track in tracks { track.known.hold(cut) }
 }
 
 // Whether a period's end is open, or is one of the tracks' changes.
-spec fn is_change(edge: Write?, tracks: [Track]) -> Bool {
-  write = edge else return true
+spec fn is_change(found: Write?, tracks: [Track]) -> Bool {
+  write = found else return true
   any track in tracks {
-    any flip in track.edges.flips {
-      write.describes(track.edges.payloads, track.edges.region, flip)
+    any change in track.known.entries {
+      write.describes(track.known.payloads, track.known.region, change)
     }
   }
 }
 
 spec fn Unpacked.is_of(self, track: Track) -> Bool {
-  @choice <= track.changes.choices.size
-    and @before == choice_count(track.changes.choices[..@choice])
-    and every i, write in @writes { track.edges.has(write, @first + i, track.count) }
+  @mask <= track.changes.masks.size
+    and @before == change_count(track.changes.masks[..@mask])
+    and every i, write in @writes { track.known.has(write, @first + i, track.count) }
 }
 
 spec fn Unpacked.has_reached(self, first: Int, number: Int) -> Bool {
@@ -84,15 +84,15 @@ spec fn are_unpacked(unpacked: [Unpacked], tracks: [Track]) -> Bool {
 
 // Whether a stamp is before just those cuts that one of a track's changes is.
 spec fn Track.has_stamp(self, change: Int, stamp: Stamp) -> Bool {
-  every cut: Stamp { stamp.is_before(cut) == (change < @edges.passed(cut)) }
+  every cut: Stamp { stamp.is_before(cut) == (change < @known.passed(cut)) }
 }
 
 proof fn change_has_stamp(track: Track, number: Int, write: Write) {
-  require track.is_valid(), track.edges.has(write, number, track.count)
+  require track.is_valid(), track.known.has(write, number, track.count)
   claim every cut: Stamp {
-    write.stamp().is_before(cut) == (number < track.edges.passed(cut))
+    write.stamp().is_before(cut) == (number < track.known.passed(cut))
   } by {
-    cut_divides(track.edges.payloads, track.edges.flips, cut)
+    cut_divides(track.known.payloads, track.known.entries, cut)
   }
 }
 
@@ -103,13 +103,13 @@ spec fn is_passed(began_by: Write?, cut: Stamp) -> Bool {
 spec fn Ending.is_in(self, tracks: [Track]) -> Bool {
   tracks.get(@track) is some(track)
     and @change <= track.count
-    and (@change + Int(track.edges.was_holding)) % 2 == 1
+    and (@change + Int(track.known.was_holding)) % 2 == 1
     and track.has_stamp(@change, @stamp)
 }
 
 // Whether the period that it ends had begun by a cut.
 spec fn Ending.has_begun(self, tracks: [Track], cut: Stamp) -> Bool {
-  tracks.get(@track) is some(track) and track.edges.passed(cut) >= @change
+  tracks.get(@track) is some(track) and track.known.passed(cut) >= @change
 }
 
 // Whether each of the first `count` tracks has a current period, and a write began the latest.
@@ -208,14 +208,14 @@ proof fn period_is_added(
 
   require track.is_valid(), ending.change + 1 < track.count
   require is_change(period.began_by, tracks),
-    track.edges.has(period.ended_by, ending.change, track.count)
+    track.known.has(period.ended_by, ending.change, track.count)
   require every cut: Stamp {
     if is_passed(period.began_by, cut) { ending.stamp.is_before(cut) or all_hold(tracks, cut) }
   }
 
   require every cut: Stamp {
     is_passed(start, cut)
-      == (is_passed(period.began_by, cut) and track.edges.passed(cut) >= ending.change + 2)
+      == (is_passed(period.began_by, cut) and track.known.passed(cut) >= ending.change + 2)
   }
 
   claim are_periods_before(if period.lasts() { earlier + [period] } else { earlier }, tracks, start)
@@ -223,11 +223,11 @@ proof fn period_is_added(
   last = period.ended_by else return
   change_has_stamp(track, ending.change, last)
   after = Stamp { step: last.step, order: last.order + 1 }
-  cut_divides(track.edges.payloads, track.edges.flips, after)
+  cut_divides(track.known.payloads, track.known.entries, after)
   prove precedes(
-    track.edges.payloads,
-    track.edges.flips[ending.change],
-    track.edges.flips[ending.change + 1],
+    track.known.payloads,
+    track.known.entries[ending.change],
+    track.known.entries[ending.change + 1],
   )
   prove every cut: Stamp {
     period.has_cut(cut)

@@ -1,4 +1,4 @@
-// Why the entries that are chosen are just those that began or ended a value.
+// Why the masks that are found have just the entries that began or ended a value.
 part of region
 
 // An extent that's watched for a value, as proofs see it. A time is a count of entries.
@@ -30,19 +30,19 @@ pub spec fn Watch.bytes(self, time: Int) -> [u8] {
 pub spec fn Watch.holds(self, time: Int) -> Bool { @bytes(time) == @wanted }
 
 // The entries in `start..end` that began or ended the value.
-pub spec fn Watch.flips(self, start: Int, end: Int) -> [Entry] {
+pub spec fn Watch.changes(self, start: Int, end: Int) -> [Entry] {
   decreases end
 
   if not (0 <= start < end <= @entries.size) { return [] }
-  @flips(start, end - 1) + if @holds(end - 1) != @holds(end) { [@entries[end - 1]] } else { [] }
+  @changes(start, end - 1) + if @holds(end - 1) != @holds(end) { [@entries[end - 1]] } else { [] }
 }
 
-pub proof fn Watch.flips_split(self, start: Int, middle: Int, end: Int) {
+pub proof fn Watch.changes_split(self, start: Int, middle: Int, end: Int) {
   require 0 <= start <= middle <= end <= @entries.size
   decreases end
-  claim @flips(start, end) == @flips(start, middle) + @flips(middle, end)
+  claim @changes(start, end) == @changes(start, middle) + @changes(middle, end)
 
-  if middle < end { @flips_split(start, middle, end - 1) }
+  if middle < end { @changes_split(start, middle, end - 1) }
 }
 
 // Where a region's chunks begin among its entries.
@@ -58,10 +58,10 @@ spec fn Layout.start_of(self, number: Int) -> Int {
   if number > @closed { @size } else { min(chunk_start(number), @open_start) }
 }
 
-spec fn Layout.has(self, choice: Choice) -> Bool {
-  choice.chunk <= @closed and choice.start % batch_size == 0 and every k in 0..batch_size {
-    not has_bit32(choice.lanes, k)
-      or 0 <= @start_of(choice.chunk) + choice.start + k < min(@start_of(choice.chunk + 1), @size)
+spec fn Layout.has(self, mask: ChangeMask) -> Bool {
+  mask.chunk <= @closed and mask.start % batch_size == 0 and every k in 0..batch_size {
+    not has_bit32(mask.lanes, k)
+      or 0 <= @start_of(mask.chunk) + mask.start + k < min(@start_of(mask.chunk + 1), @size)
   }
 }
 
@@ -74,34 +74,34 @@ spec fn picked(entries: [Entry], at: Int, lanes: u32, start: Int) -> [Entry] {
     + picked(entries, at, lanes, start + 1)
 }
 
-spec fn chosen(entries: [Entry], layout: Layout, choices: [Choice]) -> [Entry] {
-  last = choices.last() else return []
-  chosen(entries, layout, choices[..choices.size - 1])
+spec fn masked(entries: [Entry], layout: Layout, masks: [ChangeMask]) -> [Entry] {
+  last = masks.last() else return []
+  masked(entries, layout, masks[..masks.size - 1])
     + picked(entries, layout.start_of(last.chunk) + last.start, last.lanes, 0)
 }
 
-pub spec fn are_choices_of(
-  choices: [Choice],
+pub spec fn are_masks_of(
+  masks: [ChangeMask],
   wanted: [Entry],
   entries: [Entry],
   layout: Layout,
 ) -> Bool {
   opaque
 
-  claim choices.size > 0 or result == (wanted.size == 0)
+  claim masks.size > 0 or result == (wanted.size == 0)
 
-  (every choice in choices { choice.lanes != 0 and layout.has(choice) })
-    and chosen(entries, layout, choices) == wanted
+  (every mask in masks { mask.lanes != 0 and layout.has(mask) })
+    and masked(entries, layout, masks) == wanted
 }
 
-pub spec fn Watch.are_chosen(
+pub spec fn Watch.are_masked(
   self,
-  choices: [Choice],
+  masks: [ChangeMask],
   layout: Layout,
   start: Int,
   end: Int,
 ) -> Bool {
-  are_choices_of(choices, @flips(start, end), @entries, layout)
+  are_masks_of(masks, @changes(start, end), @entries, layout)
 }
 
 spec fn Timeline.is_watched(self, watch: Watch, extent: Extent) -> Bool {
@@ -139,7 +139,7 @@ inline fn note_progress(
 spec fn Watch.is_reached(
   self,
   progress: Progress,
-  choices: [Choice],
+  masks: [ChangeMask],
   is_holding: Bool,
   layout: Layout,
   start: Int,
@@ -148,7 +148,7 @@ spec fn Watch.is_reached(
   start <= time <= @entries.size
     and progress.bytes == @bytes(time)
     and (not progress.is_right
-      or (is_holding == @holds(time) and @are_chosen(choices, layout, start, time)))
+      or (is_holding == @holds(time) and @are_masked(masks, layout, start, time)))
 }
 
 pub spec fn clamped(time: Int, low: Int, high: Int) -> Int { max(min(time, high), low) }
@@ -225,7 +225,7 @@ proof fn Watch.stays_quiet(self, from: Int, start: Int, end: Int) {
   require 0 <= from <= start <= end <= @entries.size,
     overlapping(@entries, start, end, @extent) == []
   decreases end
-  claim @bytes(end) == @bytes(start) and @flips(from, end) == @flips(from, start)
+  claim @bytes(end) == @bytes(start) and @changes(from, end) == @changes(from, start)
 
   if start < end {
     @stays_quiet(from, start, end - 1)
@@ -236,7 +236,7 @@ proof fn Watch.stays_quiet(self, from: Int, start: Int, end: Int) {
 proof fn Watch.same_writes_same_state(self, from: Int, one: Int, other: Int) {
   require 0 <= from <= min(one, other), max(one, other) <= @entries.size
   require overlapping(@entries, from, one, @extent) == overlapping(@entries, from, other, @extent)
-  claim @bytes(one) == @bytes(other) and @flips(from, one) == @flips(from, other)
+  claim @bytes(one) == @bytes(other) and @changes(from, one) == @changes(from, other)
 
   trail.overlapping_splits(@entries, from, min(one, other), max(one, other), @extent)
   @stays_quiet(from, min(one, other), max(one, other))
@@ -247,7 +247,7 @@ proof fn Watch.no_writes_same_state(self, at: Int, from: Int, low: Int, high: In
 
   spec start = clamped(at, low, high)
   spec end = clamped(at + batch_size, low, high)
-  claim @bytes(end) == @bytes(start) and @flips(from, end) == @flips(from, start)
+  claim @bytes(end) == @bytes(start) and @changes(from, end) == @changes(from, start)
 
   prove every i in start..end { not @entries[i].shape.overlaps(@extent) }
 
@@ -282,22 +282,22 @@ proof fn Watch.replay_is_of(self, batch: Batch, lanes: u32, at: Int, low: Int, h
   }
 }
 
-spec fn Watch.are_flips(self, lanes: u32, at: Int, low: Int, high: Int) -> Bool {
+spec fn Watch.are_changes(self, lanes: u32, at: Int, low: Int, high: Int) -> Bool {
   0 <= low <= high <= @entries.size and every k in 0..batch_size {
     has_bit32(lanes, k)
       == (@holds(clamped(at + k, low, high)) != @holds(clamped(at + k + 1, low, high)))
   }
 }
 
-proof fn Watch.flips_are_picked(self, lanes: u32, at: Int, low: Int, high: Int, k: Int) {
-  require @are_flips(lanes, at, low, high), 0 <= k <= batch_size
+proof fn Watch.changes_are_picked(self, lanes: u32, at: Int, low: Int, high: Int, k: Int) {
+  require @are_changes(lanes, at, low, high), 0 <= k <= batch_size
   decreases batch_size - k
   claim picked(@entries, at, lanes, k)
-    == @flips(clamped(at + k, low, high), clamped(at + batch_size, low, high))
+    == @changes(clamped(at + k, low, high), clamped(at + batch_size, low, high))
 
   if k < batch_size {
-    @flips_are_picked(lanes, at, low, high, k + 1)
-    @flips_split(
+    @changes_are_picked(lanes, at, low, high, k + 1)
+    @changes_split(
       clamped(at + k, low, high),
       clamped(at + k + 1, low, high),
       clamped(at + batch_size, low, high),
@@ -305,35 +305,35 @@ proof fn Watch.flips_are_picked(self, lanes: u32, at: Int, low: Int, high: Int, 
   }
 }
 
-proof fn Watch.choice_is_added(
+proof fn Watch.mask_is_added(
   self,
-  choices: [Choice],
-  choice: Choice,
+  masks: [ChangeMask],
+  mask: ChangeMask,
   layout: Layout,
   from: Int,
   low: Int,
   high: Int,
 ) {
-  spec at = layout.start_of(choice.chunk) + choice.start
+  spec at = layout.start_of(mask.chunk) + mask.start
 
-  require @are_chosen(choices, layout, from, clamped(at, low, high)),
-    @are_flips(choice.lanes, at, low, high),
+  require @are_masked(masks, layout, from, clamped(at, low, high)),
+    @are_changes(mask.lanes, at, low, high),
     0 <= from <= low
   require layout.size == @entries.size,
-    choice.chunk <= layout.closed,
-    choice.start % batch_size == 0,
-    low == high or high <= layout.start_of(choice.chunk + 1)
+    mask.chunk <= layout.closed,
+    mask.start % batch_size == 0,
+    low == high or high <= layout.start_of(mask.chunk + 1)
 
-  claim @are_chosen(
-    if choice.lanes == 0 { choices } else { choices + [choice] },
+  claim @are_masked(
+    if mask.lanes == 0 { masks } else { masks + [mask] },
     layout,
     from,
     clamped(at + batch_size, low, high),
   )
 
-  @flips_are_picked(choice.lanes, at, low, high, 0)
-  @flips_split(from, clamped(at, low, high), clamped(at + batch_size, low, high))
-  prove layout.has(choice)
+  @changes_are_picked(mask.lanes, at, low, high, 0)
+  @changes_split(from, clamped(at, low, high), clamped(at + batch_size, low, high))
+  prove layout.has(mask)
   gap_is_not_picked(@entries, at, 0, 0, batch_size)
 }
 

@@ -1,4 +1,4 @@
-// Why choices lead back to the entries that were chosen.
+// Why masks lead back to the changes that they were made from.
 part of region
 
 // Whether a batch's lanes, lowest first, have the items of a list from `at` on.
@@ -90,97 +90,97 @@ proof fn picked_are_next(
   )
 }
 
-proof fn first_choices_come_first(entries: [Entry], layout: Layout, choices: [Choice], count: Int) {
-  require 0 <= count <= choices.size
-  decreases choices.size
-  claim chosen(entries, layout, choices[..count]).is_prefix_of(chosen(entries, layout, choices))
+proof fn first_masks_come_first(entries: [Entry], layout: Layout, masks: [ChangeMask], count: Int) {
+  require 0 <= count <= masks.size
+  decreases masks.size
+  claim masked(entries, layout, masks[..count]).is_prefix_of(masked(entries, layout, masks))
 
-  if count < choices.size {
-    first_choices_come_first(entries, layout, choices[..choices.size - 1], count)
+  if count < masks.size {
+    first_masks_come_first(entries, layout, masks[..masks.size - 1], count)
   }
 }
 
-pub spec fn choice_count(choices: [Choice]) -> Int {
-  choices.sum(choice => lane_count(choice.lanes))
-}
+pub spec fn change_count(masks: [ChangeMask]) -> Int { masks.sum(mask => lane_count(mask.lanes)) }
 
-proof fn chosen_are_counted(entries: [Entry], layout: Layout, choices: [Choice]) {
-  require layout.size == entries.size, every choice in choices { layout.has(choice) }
-  decreases choices.size
-  claim chosen(entries, layout, choices).size == choice_count(choices)
+proof fn masked_are_counted(entries: [Entry], layout: Layout, masks: [ChangeMask]) {
+  require layout.size == entries.size, every mask in masks { layout.has(mask) }
+  decreases masks.size
+  claim masked(entries, layout, masks).size == change_count(masks)
 
-  if choices.last() is some(last) {
-    chosen_are_counted(entries, layout, choices[..choices.size - 1])
+  if masks.last() is some(last) {
+    masked_are_counted(entries, layout, masks[..masks.size - 1])
     lanes_are_counted(entries, layout.start_of(last.chunk) + last.start, last.lanes)
   }
 }
 
-pub proof fn choices_are_counted(
-  choices: [Choice],
+pub proof fn masks_are_counted(
+  masks: [ChangeMask],
   wanted: [Entry],
   entries: [Entry],
   layout: Layout,
 ) {
-  require are_choices_of(choices, wanted, entries, layout), layout.size == entries.size
-  claim wanted.size == choice_count(choices)
+  require are_masks_of(masks, wanted, entries, layout), layout.size == entries.size
+  claim wanted.size == change_count(masks)
   claim entries.size > 0 or wanted.size == 0
 
-  chosen_are_counted(entries, layout, choices)
+  masked_are_counted(entries, layout, masks)
 }
 
-proof fn Timeline.choice_is_in_chunk(self, choices: [Choice], i: Int, wanted: [Entry]) {
-  require @is_valid(), are_choices_of(choices, wanted, @entries, @layout()), 0 <= i < choices.size
-  claim @has_chunk(choices[i].chunk)
-    and choices[i].start % batch_size == 0
-    and choices[i].lanes != 0
-  claim @start_of(choices[i].chunk) + choices[i].start < @start_of(choices[i].chunk + 1)
+proof fn Timeline.mask_is_in_chunk(self, masks: [ChangeMask], i: Int, wanted: [Entry]) {
+  require @is_valid(), are_masks_of(masks, wanted, @entries, @layout()), 0 <= i < masks.size
+  claim @has_chunk(masks[i].chunk) and masks[i].start % batch_size == 0 and masks[i].lanes != 0
+  claim @start_of(masks[i].chunk) + masks[i].start < @start_of(masks[i].chunk + 1)
 }
 
-proof fn Timeline.choice_is_next(
+proof fn Timeline.mask_is_next(
   self,
-  choices: [Choice],
+  masks: [ChangeMask],
   i: Int,
   wanted: [Entry],
   chunk: Chunk,
   batch: Batch,
 ) {
-  require are_choices_of(choices, wanted, @entries, @layout()), 0 <= i < choices.size
-  require @is_chunk(choices[i].chunk, chunk), batch.is_at(chunk.entries(), choices[i].start)
-  claim are_next(batch, choices[i].lanes, wanted, choice_count(choices[..i]))
+  require are_masks_of(masks, wanted, @entries, @layout()), 0 <= i < masks.size
+  require @is_chunk(masks[i].chunk, chunk), batch.is_at(chunk.entries(), masks[i].start)
+  claim are_next(batch, masks[i].lanes, wanted, change_count(masks[..i]))
 
-  first_choices_come_first(@entries, @layout(), choices, i + 1)
-  chosen_are_counted(@entries, @layout(), choices[..i])
+  first_masks_come_first(@entries, @layout(), masks, i + 1)
+  masked_are_counted(@entries, @layout(), masks[..i])
   picked_are_next(
     batch,
     @entries,
-    @start_of(choices[i].chunk) + choices[i].start,
-    choices[i].lanes,
-    chosen(@entries, @layout(), choices[..i]),
+    @start_of(masks[i].chunk) + masks[i].start,
+    masks[i].lanes,
+    masked(@entries, @layout(), masks[..i]),
     wanted,
   )
 }
 
-proof fn chosen_are_joined(entries: [Entry], layout: Layout, earlier: [Choice], later: [Choice]) {
+proof fn masked_are_joined(
+  entries: [Entry],
+  layout: Layout,
+  earlier: [ChangeMask],
+  later: [ChangeMask],
+) {
   decreases later.size
-  claim chosen(entries, layout, earlier + later)
-    == chosen(entries, layout, earlier) + chosen(entries, layout, later)
+  claim masked(entries, layout, earlier + later)
+    == masked(entries, layout, earlier) + masked(entries, layout, later)
 
   if later.size > 0 {
-    chosen_are_joined(entries, layout, earlier, later[..later.size - 1])
+    masked_are_joined(entries, layout, earlier, later[..later.size - 1])
   }
 }
 
-pub proof fn choices_are_joined(
-  earlier: [Choice],
+pub proof fn masks_are_joined(
+  earlier: [ChangeMask],
   first: [Entry],
-  later: [Choice],
+  later: [ChangeMask],
   rest: [Entry],
   entries: [Entry],
   layout: Layout,
 ) {
-  require are_choices_of(earlier, first, entries, layout),
-    are_choices_of(later, rest, entries, layout)
-  claim are_choices_of(earlier + later, first + rest, entries, layout)
+  require are_masks_of(earlier, first, entries, layout), are_masks_of(later, rest, entries, layout)
+  claim are_masks_of(earlier + later, first + rest, entries, layout)
 
-  chosen_are_joined(entries, layout, earlier, later)
+  masked_are_joined(entries, layout, earlier, later)
 }
