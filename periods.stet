@@ -23,15 +23,6 @@ fn Changes.periods_begun(self) -> Size {
 // How far a stage's periods have been filled in. `count` counts those that have begun.
 data Filling { earlier_end: Write?, count: Int, is_holding: Bool }
 
-// One that ends with the write that begins it, or with an earlier one, has no moments.
-fn Period.lasts(self) -> Bool { is_earlier(@began_by, @ended_by) }
-
-// A missing `one` stands for the start of the search, and a missing `other` for its end.
-fn is_earlier(one: Write?, other: Write?) -> Bool {
-  (some(first), some(second)) = (one, other) else return true
-  first.is_before(second)
-}
-
 // Returns the periods between two cuts for which a piece held a value.
 fn History.periods_of_piece(
   self,

@@ -19,6 +19,15 @@ data Ending { track: Size, change: Size, stamp: Stamp }
 
 inline fn ends_sooner(one: Ending, other: Ending) -> Bool { one.stamp.is_before(other.stamp) }
 
+// A period that ends with the write that begins it, or with an earlier one, has no moments.
+fn Period.lasts(self) -> Bool { is_earlier(@began_by, @ended_by) }
+
+// A missing `one` stands for the start of the search, and a missing `other` for its end.
+fn is_earlier(one: Write?, other: Write?) -> Bool {
+  (some(first), some(second)) = (one, other) else return true
+  first.is_before(second)
+}
+
 // How many periods are worth listing just to find when the last one ends.
 const few_periods = 8
 
@@ -231,8 +240,8 @@ simd fn History.unpack(self, track: Track, first: Size, edit unpacked: Unpacked)
   proved require @is_track(track), unpacked.is_of(track)
   claim unpacked.is_of(track)
 
-  // A region keeps room for up to 256 of its stores unpacked, and this takes less memory than that.
-  limit = min(track.count, 256).ceil_div(2)
+  // A region keeps room for up to a small chunk of unpacked stores, and this takes less memory.
+  limit = min(track.count, region.small_chunk).ceil_div(2)
   unpacked.first = first
   unpacked.writes.clear()
   unpacked.writes.reserve_exact(limit)

@@ -15,6 +15,8 @@ part proofs/recording
 part proofs/queries
 part proofs/writes
 part proofs/origins
+part proofs/windows
+part proofs/changes
 part proofs/periods
 part proofs/stages
 part proofs/tracks

@@ -19,7 +19,7 @@ import ./summaries { SetId, Summaries, none_refused }
 
 // A region's first chunks are small, since each region has one that isn't packed yet. A busy
 // region's later ones are large, so that their headers stay in the processor's cache.
-const small_chunk = 256
+pub const small_chunk = 256
 const small_chunk_count = 64
 const large_chunk = 4096
 

@@ -234,3 +234,26 @@ proof fn period_is_added(
       == (all_hold(tracks, cut) and is_passed(period.began_by, cut) and not is_passed(start, cut))
   }
 }
+
+// How many of a span's bytes are in its first pieces.
+spec fn lead_of(span: Span, pieces: Int) -> Int {
+  region.clamped(pieces * region_size - span.address % region_size, 0, span.size)
+}
+
+// Whether a span's first pieces all held their shares of a value.
+spec fn History.pieces_hold(self, span: Span, pieces: Int, value: [u8], cut: Stamp) -> Bool {
+  every at in span.address..span.address + lead_of(span, pieces) {
+    value.get(at - span.address) == @held(at, cut)
+  }
+}
+
+proof fn History.next_piece_holds(self, span: Span, number: Size, value: [u8]) {
+  require value.size == span.size, number < span.piece_count()
+
+  spec piece = span.piece(number)
+  spec share = value[piece.lead..piece.lead + piece.extent.size()]
+  claim every cut: Stamp {
+    @pieces_hold(span, number + 1, value, cut)
+      == (@pieces_hold(span, number, value, cut) and @holds_by(start_of(piece), share, cut))
+  }
+}
