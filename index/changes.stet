@@ -234,37 +234,31 @@ inline fn Timeline.find_writes(
 }
 
 // Visits each mask's batch and lanes. For proofs, `done` counts the lanes that have been visited.
+// A busy word has many masks in each chunk, so this only finds their chunk once.
 pub inline fn Timeline.each_mask(
   self,
   masks: [ChangeMask],
-  _wanted: Trail,
+  wanted: Trail,
   edit done: ProofOnly<Count>,
   visit: fn(Batch, u32, ProofOnly<Count>),
 ) {
   spec is_sound =
-    @is_valid() and are_masks_of(masks, _wanted, @entries, @layout()) and (old done).size == 0
+    @is_valid() and are_masks_of(masks, wanted, @entries, @layout()) and (old done).size == 0
 
-  claim if is_sound { done.size == _wanted.size }
+  claim if is_sound { done.size == wanted.size }
 
-  proof if is_sound { masks_are_counted(masks, _wanted, @entries, @layout()) }
+  proof if is_sound { masks_are_counted(masks, wanted, @entries, @layout()) }
   var i = 0
   while i < masks.size {
     invariant if is_sound { done.size == change_count(masks[..i]) }
 
     number = masks[i].chunk
-    proof if is_sound { @mask_is_in_chunk(masks, i, _wanted) }
+    proof if is_sound { @mask_is_in_chunk(masks, i, wanted) }
     chunk = @chunk(number)
     while i < masks.size and masks[i].chunk == number {
       invariant if is_sound { done.size == change_count(masks[..i]) }
 
-      chunk.prefetch_batch(masks[i].start + 8 * batch_size)
-      batch = chunk.batch(masks[i].start)
-      proof if is_sound {
-        @mask_is_in_chunk(masks, i, _wanted)
-        @mask_is_next(masks, i, _wanted, chunk, batch)
-      }
-
-      visit(batch, masks[i].lanes, done)
+      visit(@batch_in(chunk, masks, i, wanted), masks[i].lanes, done)
       done = proof_only(Count { size: done.size + lane_count(masks[i].lanes) })
       i += 1
     }
@@ -272,21 +266,44 @@ pub inline fn Timeline.each_mask(
 }
 
 // Returns the batch of one of some masks.
-pub inline fn Timeline.batch_of(self, masks: [ChangeMask], i: Size, _wanted: Trail) -> Batch {
-  spec is_sound = @is_valid() and are_masks_of(masks, _wanted, @entries, @layout())
+pub inline fn Timeline.batch_of(self, masks: [ChangeMask], i: Size, wanted: Trail) -> Batch {
+  spec is_sound = @is_valid() and are_masks_of(masks, wanted, @entries, @layout())
 
   claim i < masks.size
+  claim if is_sound {
+    are_next(result, masks[i].lanes, wanted, change_count(masks[..i]))
+  }
+
+  number = masks[i].chunk
+
+  // The timeline has that chunk.
+  proof if is_sound { @mask_is_in_chunk(masks, i, wanted) }
+  chunk = @chunk(number)
+  @batch_in(chunk, masks, i, wanted)
+}
+
+// Does the same, given the mask's chunk, and starts to load a later batch.
+inline fn Timeline.batch_in(
+  self,
+  chunk: Chunk,
+  masks: [ChangeMask],
+  i: Size,
+  _wanted: Trail,
+) -> Batch {
+  spec is_sound = are_masks_of(masks, _wanted, @entries, @layout())
+    and i < masks.size
+    and @is_chunk(masks[i].chunk, chunk)
+
   claim if is_sound {
     are_next(result, masks[i].lanes, _wanted, change_count(masks[..i]))
   }
 
-  ChangeMask { chunk: number, start, .. } = masks[i]
+  chunk.prefetch_batch(masks[i].start + 8 * batch_size)
+  batch = chunk.batch(masks[i].start)
+  proof if is_sound {
+    @mask_is_in_chunk(masks, i, _wanted)
+    @mask_is_next(masks, i, _wanted, chunk, batch)
+  }
 
-  // The timeline has that chunk.
-  proof if is_sound { @mask_is_in_chunk(masks, i, _wanted) }
-  chunk = @chunk(number)
-  chunk.prefetch_batch(start + 8 * batch_size)
-  batch = chunk.batch(start)
-  proof if is_sound { @mask_is_next(masks, i, _wanted, chunk, batch) }
   batch
 }
