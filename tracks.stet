@@ -19,6 +19,10 @@ data Ending { track: Size, change: Size, stamp: Stamp }
 
 inline fn ends_sooner(one: Ending, other: Ending) -> Bool { one.stamp.is_before(other.stamp) }
 
+// Some tracks' pieces only all held their shares after one write and before another. Either is none
+// if no such write is known.
+data Bounds { after: Write?, before: Write? }
+
 // A period that ends with the write that begins it, or with an earlier one, has no moments.
 fn Period.lasts(self) -> Bool { is_earlier(@began_by, @ended_by) }
 
@@ -69,14 +73,13 @@ fn History.periods_of_span(
     // that takes a merge, so it's only done when the tracks have doubled.
     tracks.push(track)
     if tracks.size.count_ones() == 1 and number + 1 < span.piece_count() {
-      found = @common_periods(tracks, most_ended: few_periods)
-      if found.is_empty() { return [] }
-      if found[0].began_by is some(write) { start = cut_at(:after(write)) }
-      if found[found.size - 1].ended_by is some(write) { end = cut_at(:before(write)) }
+      bounds = @common_bounds(tracks) else return []
+      if bounds.after is some(write) { start = cut_at(:after(write)) }
+      if bounds.before is some(write) { end = cut_at(:before(write)) }
     }
   }
 
-  @common_periods(tracks, most_ended: none)
+  @common_periods(tracks)
 }
 
 fn History.track(self, piece: Piece, value: [u8], start: Stamp, end: Stamp) -> Track {
@@ -116,21 +119,58 @@ fn History.track(self, piece: Piece, value: [u8], start: Stamp, end: Stamp) -> T
   Track { piece, changes, count, known: proof_only(plan.known) }
 }
 
-// Returns the periods for which some tracks' pieces all held their shares, oldest first. Once
-// `most_ended` of them have ended, one with no end stands for any others.
-simd fn History.common_periods(self, tracks: [Track], most_ended: Size?) -> List<Period> {
+// Returns the periods for which some tracks' pieces all held their shares, oldest first.
+fn History.common_periods(self, tracks: [Track]) -> List<Period> {
   proved require every track in tracks { @is_track(track) }
-  claim are_in_turn(result)
-  claim every period in result {
-    is_change(period.began_by, tracks) and is_change(period.ended_by, tracks)
+  claim are_common_periods(result, tracks)
+
+  var periods = List<Period>(), visited: ProofOnly<List<Period>> = proof_only([])
+  _ = @each_common_period(tracks, edit visited, period => {
+    invariant periods == visited
+
+    periods.push(period)
+    true
+  })
+
+  periods
+}
+
+// Returns bounds on those periods, or none if there are none. It only looks at the first few.
+fn History.common_bounds(self, tracks: [Track]) -> Bounds? {
+  proved require every track in tracks { @is_track(track) }
+  claim if result is some(bounds) {
+    is_change(bounds.after, tracks) and is_change(bounds.before, tracks)
   }
 
   claim every cut: Stamp {
-    if all_hold(tracks, cut) {
-      cover(result, cut)
-    } else {
-      most_ended is not none or not cover(result, cut)
-    }
+    if all_hold(tracks, cut) { result is some(bounds) and bounds.have(cut) }
+  }
+
+  var periods = List<Period>(), visited: ProofOnly<List<Period>> = proof_only([])
+  are_all = @each_common_period(tracks, edit visited, period => {
+    invariant periods == visited
+
+    periods.push(period)
+    periods.size < few_periods
+  })
+
+  (first, last) = (try periods.first(), try periods.last())
+  Bounds { after: first.began_by, before: if are_all { last.ended_by } else { none } }
+}
+
+// Visits those periods, oldest first, for as long as `visit` returns true. Returns false if it may
+// have left some out. For proofs, `visited` lists those that it didn't.
+simd fn History.each_common_period(
+  self,
+  tracks: [Track],
+  edit visited: ProofOnly<List<Period>>,
+  visit: fn(Period) -> Bool,
+) -> Bool {
+  proved require visited.size == 0, every track in tracks { @is_track(track) }
+  claim if result {
+    are_common_periods(visited, tracks)
+  } else {
+    are_first_periods(visited, tracks)
   }
 
   var unpacked = List.filled(tracks.size, Unpacked {}), endings = Heap<Ending>()
@@ -150,7 +190,7 @@ simd fn History.common_periods(self, tracks: [Track], most_ended: Size?) -> List
     spec earlier = endings.items()
     spec earlier_start = began_by
     change = Int(not track.changes.was_holding)
-    if change > track.count { return [] }
+    if change > track.count { return true }
     stamp = @enter_period(track, change, edit unpacked[at], edit began_by)
     endings.push(Ending { track: at, change, stamp }, ends_sooner)
     proof ending_is_added(
@@ -163,12 +203,11 @@ simd fn History.common_periods(self, tracks: [Track], most_ended: Size?) -> List
     )
   }
 
-  var periods = List<Period>()
   while endings.peek() is some(Ending { track: at, change, .. }) {
     invariant are_unpacked(unpacked, tracks) and is_change(began_by, tracks)
     invariant is_heap(endings.items(), ends_sooner)
       and are_endings(endings.items(), tracks, tracks.size, began_by)
-    invariant are_periods_before(periods, tracks, began_by)
+    invariant are_periods_before(visited, tracks, began_by)
 
     spec earlier = endings.items()
 
@@ -176,11 +215,12 @@ simd fn History.common_periods(self, tracks: [Track], most_ended: Size?) -> List
     proof first_ends_soonest(earlier, earlier.size)
     proof first_ending_ends_period(earlier, tracks, began_by)
     track = tracks[at]
-    if change == track.count or periods.size == most_ended { break }
+    if change == track.count { break }
     period = Period { began_by, ended_by: @change(track, change, edit unpacked[at]) }
-    spec listed = periods
-    if period.lasts() { periods.push(period) }
-    if change + 1 == track.count { return periods }
+    spec listed = visited
+    goes_on = not period.lasts() or visit(period)
+    visited = proof_only(if period.lasts() { visited + [period] } else { visited })
+    if change + 1 == track.count { return true }
     stamp = @enter_period(track, change + 2, edit unpacked[at], edit began_by)
     endings.replace_first(Ending { track: at, change: change + 2, stamp }, ends_sooner)
     proof period_is_added(listed, period, tracks, earlier[0], began_by)
@@ -192,10 +232,14 @@ simd fn History.common_periods(self, tracks: [Track], most_ended: Size?) -> List
       period.began_by,
       began_by,
     )
+
+    if not goes_on { return false }
   }
 
-  periods.push(Period { began_by, ended_by: none })
-  periods
+  last = Period { began_by, ended_by: none }
+  _ = visit(last)
+  visited = proof_only(visited + [last])
+  true
 }
 
 // Goes on to the period that one of a track's changes ends, and returns the stamp of that end.

@@ -100,6 +100,10 @@ spec fn is_passed(began_by: Write?, cut: Stamp) -> Bool {
   Period { began_by, ended_by: none }.has_begun(cut)
 }
 
+spec fn Bounds.have(self, cut: Stamp) -> Bool {
+  Period { began_by: @after, ended_by: @before }.has_cut(cut)
+}
+
 spec fn Ending.is_in(self, tracks: [Track]) -> Bool {
   tracks.get(@track) is some(track)
     and @change <= track.count
@@ -180,13 +184,29 @@ proof fn first_ending_ends_period(endings: [Ending], tracks: [Track], began_by: 
   }
 }
 
+spec fn Period.is_between_changes(self, tracks: [Track]) -> Bool {
+  is_change(@began_by, tracks) and is_change(@ended_by, tracks)
+}
+
+// Whether some periods are all those that the tracks had in common.
+spec fn are_common_periods(periods: [Period], tracks: [Track]) -> Bool {
+  are_in_turn(periods)
+    and (every period in periods { period.is_between_changes(tracks) })
+    and every cut: Stamp { cover(periods, cut) == all_hold(tracks, cut) }
+}
+
+// Whether the tracks had nothing in common before the first of some periods.
+spec fn are_first_periods(periods: [Period], tracks: [Track]) -> Bool {
+  first = periods.first() else return false
+  is_change(first.began_by, tracks)
+    and every cut: Stamp { first.has_begun(cut) or not all_hold(tracks, cut) }
+}
+
 // Whether some periods are all those that the tracks had in common before a write.
 spec fn are_periods_before(periods: [Period], tracks: [Track], began_by: Write?) -> Bool {
   are_in_turn(periods)
     and (every period in periods {
-      period.precedes(Period { began_by, ended_by: none })
-        and is_change(period.began_by, tracks)
-        and is_change(period.ended_by, tracks)
+      period.precedes(Period { began_by, ended_by: none }) and period.is_between_changes(tracks)
     })
     and every cut: Stamp {
       cover(periods, cut) == (all_hold(tracks, cut) and not is_passed(began_by, cut))
