@@ -53,8 +53,6 @@ inline fn History.nearest_in(self, piece: Piece, cut: Stamp, direction: Directio
   }
 }
 
-fn Write.is_before(self, other: Write) -> Bool { (@step, @order) < (other.step, other.order) }
-
 simd fn History.previous_in(self, piece: Piece, cut: Stamp) -> Write? {
   claim @is_nearest(result, start_of(piece), piece.extent.size(), cut, :backward)
 
@@ -72,7 +70,7 @@ simd fn History.next_in(self, piece: Piece, cut: Stamp) -> Write? {
 
   var found: Write? = none, seen = empty_trail()
   @regions.search(piece.region, @storage, timeline => {
-    _ = timeline.scan(piece.extent, cut, cut_at(:end), edit seen, (batch, k) => {
+    _ = timeline.scan(piece.extent, cut, end_of_run, edit seen, (batch, k) => {
       invariant found is none and seen.size == 0
 
       found = @whole_write(piece, batch, k)
@@ -80,7 +78,7 @@ simd fn History.next_in(self, piece: Piece, cut: Stamp) -> Write? {
     })
   })
 
-  proof @first_entry_is_nearest(piece, cut, cut_at(:end), found)
+  proof @first_entry_is_nearest(piece, cut, end_of_run, found)
   found
 }
 
@@ -113,7 +111,7 @@ simd fn History.add_writes(
 fn sort_writes(edit writes: [Write]) {
   claim is_permutation(writes, old writes) and are_sorted(writes)
 
-  writes.sort_by(write => (write.step, write.order))
+  writes.sort_with(Write.is_before)
 }
 
 // If the store and the range both begin in lower regions, one of those reports it.

@@ -119,7 +119,7 @@ pub spec fn is_during(moment: When, since: When, until: When) -> Bool {
   opaque
 
   // The code's stamps put any two moments in the clock's order.
-  claim result == is_in_window(stamp_at(moment), stamp_at(since), stamp_at(until))
+  claim result == is_in_window(clock_time(moment), clock_time(since), clock_time(until))
 
   not since.is_later_than(moment) and not moment.is_later_than(until)
 }

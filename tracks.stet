@@ -263,8 +263,8 @@ inline fn History.enter_period(
     if is_earlier(began_by, write) { began_by = write }
   }
 
-  if change == track.count { return stamp_at(:end) }
-  stamp_at(:before(@change(track, change, edit unpacked)))
+  if change == track.count { return end_of_run }
+  stamp_of(@change(track, change, edit unpacked))
 }
 
 // Returns the write of one of a track's changes. They have to be asked for in order.

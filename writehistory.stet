@@ -7,6 +7,7 @@
 pub module
 
 part terms
+part clock
 part pieces
 part periods
 part tracks
@@ -35,8 +36,8 @@ import ./index/regions { Regions }
 import ./index/replay { words_compare_as_bytes }
 import ./index/span { Extent, Offset, Piece, Span, fits, region_size }
 import ./index/storage {
-  Contents, Stamp, Storage, are_in_order, byte_from, is_before_cut, is_kept, is_part_of, meaning,
-  meaning_stays, precedes, simple_shape,
+  Contents, Stamp, Storage, are_in_order, byte_from, end_of_run, is_before_cut, is_kept, is_part_of,
+  meaning, meaning_stays, precedes, simple_shape,
 }
 import ./index/trail { Count, Trail, byte_at, empty_trail, first_in, last_in }
 import ./saving/body
@@ -422,7 +423,7 @@ pub fn History.periods_holding(
   claim if succeeds { @are_periods_of(result, address, value, since, until) }
 
   span = checked_span(address, value.size)
-  if stamp_at(until).is_before(stamp_at(since)) { return [] }
+  if until.is_before(since) { return [] }
 
   periods = if span.piece_count() == 1 {
     @periods_of_piece(span.piece(0), value, cut_at(since), cut_at(until))
@@ -473,30 +474,6 @@ pub fn History.recover(bytes: [u8]) -> (History, Size) fails BadPart {
       limit = part.start
       continue
     }
-  }
-}
-
-// Returns a stamp that's after those of the stores that had happened by a moment, and no others.
-fn stamp_at(moment: When) -> Stamp {
-  claim every write: Write { write.stamp().is_before(result) == write.is_done_by(moment) }
-
-  match moment {
-    :start => Stamp { step: Int.min_value(), order: 0 }
-    :before_step(step) => Stamp { step, order: 0 }
-    :after_step(step) => Stamp { step, order: Int.max_value() - 1 }  // The end is later still.
-    :before(write) => Stamp { step: write.step, order: write.order }
-    :after(write) => Stamp { step: write.step, order: write.order + 1 }
-    :end => Stamp { step: Int.max_value(), order: Int.max_value() }
-  }
-}
-
-// Returns another such stamp, with an order of 0 if it can, since that's quicker to search for.
-fn cut_at(moment: When) -> Stamp {
-  claim every write: Write { write.stamp().is_before(result) == write.is_done_by(moment) }
-
-  match moment {
-    :after_step(step) if step < Int.max_value() => Stamp { step: step + 1, order: 0 }
-    else => stamp_at(moment)
   }
 }
 

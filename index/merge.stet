@@ -2,13 +2,11 @@
 import ./chunk { Entry, low_bytes }
 import ./regions { Regions }
 import ./span { region_size, whole_region }
-import ./storage { Stamp, Storage, Store }
+import ./storage { Stamp, Storage, Store, end_of_run }
 import ./trail { empty_trail }
 
 // How many of a region's entries are unpacked at a time.
 const lookahead = 64
-
-const end_of_run = Stamp { step: Int.max_value(), order: Int.max_value() }
 
 // A region's next few entries, of which the first `used` have been merged. `rest` is a cut that's
 // before the others, or none if there are no more.

@@ -19,6 +19,9 @@ pub inline fn Stamp.is_before(self, other: Stamp) -> Bool {
   @step < other.step or (@step == other.step and @order < other.order)
 }
 
+// This is after every store's stamp.
+pub const end_of_run = Stamp { step: Int.max_value(), order: Int.max_value() }
+
 pub data Storage { chunks: Arena, payloads: Payloads, sets: Sets }
 
 pub fn Storage.new() -> Storage {
