@@ -2,12 +2,6 @@
 // just as the saved one was, so it's as quick to search, and nothing in a part is trusted.
 part of writehistory
 
-// How far through a run a part has got: the stores before it, and the stamp that the next would
-// have if it were at the same step.
-data Progress { store_count: Size, next: Stamp }
-
-const no_progress = Progress { store_count: 0, next: Stamp { step: 0, order: 0 } }
-
 // Where the last part ended. `regions` has the numbers of those that have been written since, so
 // that the next part needn't look at the others. `lines` has the addresses of the lines of initial
 // contents that have been set since, with the hashes that they had then.
@@ -40,8 +34,7 @@ fn History.has_stores_after(self, mark: Mark) -> Bool { @store_count > mark.prog
 
 // Has the next part start after all the stores so far, whose fingerprint is given.
 fn History.mark_end(edit self, reaches: Fingerprint) {
-  progress = Progress { store_count: @store_count, next: @next_stamp(@last_step) }
-  @mark = Box.of(Mark { progress, reaches })
+  @mark = Box.of(Mark { progress: @progress(), reaches })
 }
 
 // Returns a first part, which has the whole history, and the fingerprint that it reaches.
@@ -88,10 +81,10 @@ fn History.put_stores(
   earlier_hash: u64,
 ) -> Fingerprint {
   var progress = start, hash = earlier_hash
-  merge.each_store(@regions, @storage, numbers, start.next, (store, written) => {
+  merge.each_store(@regions, @storage, numbers, start.cut(), (store, written) => {
     (step, order, address) = (store.step, store.order, store.address)
     @put_empty_before(edit writer, edit progress, Stamp { step, order })
-    progress.advance(1)
+    progress.advance(step, 1)
     head = body.Head { step, writer: store.writer, address }
     match written {
       :word(value) => {
@@ -105,7 +98,7 @@ fn History.put_stores(
     }
   })
 
-  @put_empty_before(edit writer, edit progress, @next_stamp(@last_step))
+  @put_empty_before(edit writer, edit progress, @progress().cut())
   Fingerprint { contents: hash, empty_stores: @empty_stores_hash }
 }
 
@@ -118,30 +111,19 @@ inline fn History.put_empty_before(
   edit progress: Progress,
   stamp: Stamp,
 ) {
-  if stamp.step > progress.next.step {
-    if stamp.step == @last_step {
-      put_empty(
-        edit writer,
-        edit progress,
-        @store_count - @stores_in_last_step - progress.store_count,
-      )
-    }
-
-    progress.next = Stamp { step: stamp.step, order: 0 }
+  if stamp.step == @last_step and progress.last_step < @last_step {
+    count = @store_count - @stores_in_last_step - progress.store_count
+    put_empty(edit writer, edit progress, progress.last_step, count)
   }
 
-  put_empty(edit writer, edit progress, stamp.order - progress.next.order)
+  gap = stamp.order - progress.next_stamp(stamp.step).order
+  put_empty(edit writer, edit progress, stamp.step, gap)
 }
 
-inline fn put_empty(edit writer: body.Writer, edit progress: Progress, count: Size) {
+inline fn put_empty(edit writer: body.Writer, edit progress: Progress, step: Step, count: Size) {
   if count == 0 { return }
-  writer.put_empty_stores(progress.next.step, count)
-  progress.advance(count)
-}
-
-inline fn Progress.advance(edit self, count: Size) {
-  @store_count += count
-  @next.order += count
+  writer.put_empty_stores(step, count)
+  progress.advance(step, count)
 }
 
 // The part that begins here has a good frame, but a body that no history could have written.
@@ -202,36 +184,18 @@ fn History.replay(edit self, edit reader: body.Reader) {
         if @store_count == Size.largest() { fail body.Malformed {} }
         @record(head.step, head.writer, head.address, bytes)
       }
-      :empty_stores(step, count) => {
-        if step < @last_step or count == 0 or count > Size.largest() - @store_count {
-          fail body.Malformed {}
-        }
-
-        @count_empty_stores(step, count)
-      }
+      :empty_stores(step, count) => @count_empty_stores(step, count)
     }
   }
 }
 
 // Does as much as recording that many stores of no bytes, apart from their hash.
-fn History.count_empty_stores(edit self, step: Step, count: Size) {
-  proved require step >= @last_step and 0 < count <= Size.largest() - @store_count
+fn History.count_empty_stores(edit self, step: Int, count: Size) {
+  claim never panics
 
-  order = @next_stamp(step).order
-
-  // Without this step the search is long, and fails in some of the programs that use the package.
-  prove every number: u64 {
-    stand_for(
-      @storage.payloads,
-      number,
-      @regions.entries(number),
-      with_empty_stores(@stores, step, order, count),
-    )
-  } by {
-    entries = @regions.entries(number)
-    empty_stores_need_no_entries(@storage.payloads, number, entries, @stores, step, order, count)
+  if step < @last_step or count == 0 or count > Size.largest() - @store_count {
+    fail body.Malformed {}
   }
 
-  @stores = proof_only(with_empty_stores(@stores, step, order, count))
-  (@last_step, @stores_in_last_step, @store_count) = (step, order + count, @store_count + count)
+  @count_stores(step, count)
 }

@@ -202,29 +202,29 @@ pub fn History.record(edit self, step: Step, writer: u64, address: u64, bytes: [
   if step < @last_step { fail OutOfOrder { step, last_step: @last_step } }
   span = checked_span(address, bytes.size)
 
-  stamp = @next_stamp(step)
+  (stamp, earlier) = (@progress().next_stamp(step), @stores)
   store: ProofOnly<Recorded> = proof_only(@as_next(step, writer, address, bytes))
+  @count_stores(step, 1)
   if simple_shape(address, bytes.size, stamp.order) is some(shape) {
     entry = Entry { step, writer, value: @storage.keep(bytes), shape }
-    proof filing_goes_on(@regions, old @storage, @storage, @stores, store, address / region_size)
-    file_entry(edit @regions, edit @storage, address / region_size, entry, @stores, store)
+    proof filing_goes_on(@regions, old @storage, @storage, earlier, store, address / region_size)
+    file_entry(edit @regions, edit @storage, address / region_size, entry, earlier, store)
   } else if bytes.is_empty() {
     hash = fingerprint.of_store(step, stamp.order, writer, address, [])
     @empty_stores_hash = @empty_stores_hash +% hash
   } else {
     for number in 0..span.piece_count() {
-      invariant is_filed_below(@regions, @storage, @stores, store, address / region_size + number)
+      invariant is_filed_below(@regions, @storage, earlier, store, address / region_size + number)
 
       piece = span.piece(number)
       entry = @storage.spill(stamp, writer, span, piece, bytes)
-      file_entry(edit @regions, edit @storage, piece.region, entry, @stores, store)
+      file_entry(edit @regions, edit @storage, piece.region, entry, earlier, store)
     }
   }
 
   if edit @mark is some(mark) { mark.note(span) }
-  proof end_filing(@regions, @storage, @stores, store, address / region_size + span.piece_count())
-  @stores = proof_only(@stores + [store])
-  (@last_step, @stores_in_last_step, @store_count) = (step, stamp.order + 1, @store_count + 1)
+  proof end_filing(@regions, @storage, earlier, store, address / region_size + span.piece_count())
+  @stores = proof_only(earlier + [store])
 }
 
 // Records a store of one word.
@@ -246,23 +246,22 @@ pub fn History.record_word(
   claim identical(@image, old @image)
 
   check_width(value, width)
-  stamp = @next_stamp(step)
+  (stamp, earlier) = (@progress().next_stamp(step), @stores)
+
+  // `record` would do the same, but most of a run's stores are words inside one region. Such a word
+  // is its entry's value already, so it's quicker not to turn it into bytes and back.
   if step >= @last_step and simple_shape(address, width, stamp.order) is some(shape) {
     store: ProofOnly<Recorded> =
       proof_only(@as_next(step, writer, address, value.le_bytes()[..width]))
-    proof begin_filing(@regions, @storage, @stores, store)
+    @count_stores(step, 1)
+    proof begin_filing(@regions, @storage, earlier, store)
     entry = Entry { step, writer, value, shape }
-    file_entry(edit @regions, edit @storage, address / region_size, entry, @stores, store)
+    file_entry(edit @regions, edit @storage, address / region_size, entry, earlier, store)
     if edit @mark is some(mark) { mark.note(Span { address, size: width }) }
-    @stores = proof_only(@stores + [store])
-    (@last_step, @stores_in_last_step, @store_count) = (step, stamp.order + 1, @store_count + 1)
+    @stores = proof_only(earlier + [store])
   } else {
     @record(step, writer, address, value.le_bytes()[..width])
   }
-}
-
-inline fn History.next_stamp(self, step: Step) -> Stamp {
-  Stamp { step, order: if step == @last_step { @stores_in_last_step } else { 0 } }
 }
 
 // Adds the entry for a store's next piece. `earlier` are the stores before that one.
