@@ -1,5 +1,5 @@
-// Turns a history's stores into parts, and records them again from those. A loaded history is made
-// just as the saved one was, so it's as quick to search, and nothing in a part is trusted.
+// Turns a history's initial contents and stores into parts, and back. A loaded history is made just
+// as the saved one was, so it's as quick to search, and nothing in a part is trusted.
 part of writehistory
 
 // Where the last part ended. `regions` has the numbers of those that have been written since, so
@@ -10,6 +10,8 @@ type Mark {
   reaches: Fingerprint,
   regions: Set<u64> = Set(),
   lines: Map<u64, u64> = Map(),
+  // What changing those lines adds to the fingerprint. `prepare_part` works this out.
+  added_by_lines: u64 = 0,
 }
 
 fn Mark.note(edit self, span: Span) {
@@ -20,17 +22,34 @@ fn Mark.note(edit self, span: Span) {
 fn Mark.note_initial(edit self, initial: Image, span: Span) {
   image.each_line(span.address, span.size, (number, _, _, _) => {
     address = number * image.line_size
-    _ = @lines.get_or_insert_by(address, () => line_hash(initial, address))
+    _ = @lines.get_or_insert_by(address, () => line_hash(initial.line(address)))
   })
 }
 
-// Returns what a line adds to the fingerprint. That doesn't depend on when or how it was given.
-fn line_hash(initial: Image, address: u64) -> u64 {
-  line = initial.line(address)
-  if line == [initial.fill; image.line_size] { 0 } else { fingerprint.of_segment(address, line) }
+// Drops the lines that are as they were, and returns whether the next part would have anything.
+inline fn Mark.prepare_part(edit self, initial: Image, store_count: Size) -> Bool {
+  if not @lines.is_empty() { @keep_changed_lines(initial) }
+  store_count > @progress.store_count or not @lines.is_empty()
 }
 
-fn History.has_stores_after(self, mark: Mark) -> Bool { @store_count > mark.progress.store_count }
+fn Mark.keep_changed_lines(edit self, initial: Image) {
+  var added: u64 = 0
+  @lines.retain((address, earlier) => {
+    later = line_hash(initial.line(address))
+    added = added -% earlier +% later
+    later != earlier
+  })
+
+  @added_by_lines = added
+
+  // With nothing new the mark stays, and a large table would slow its next few lines.
+  if @lines.is_empty() { @lines = Map() }
+}
+
+// Returns what a line adds to the fingerprint. That doesn't depend on when or how it was given.
+fn line_hash(line: image.Line) -> u64 {
+  if line.is_all_fill { 0 } else { fingerprint.of_segment(line.address, line.bytes) }
+}
 
 // Has the next part start after all the stores so far, whose fingerprint is given.
 fn History.mark_end(edit self, reaches: Fingerprint) {
@@ -44,29 +63,22 @@ fn History.first_part(self) -> (List<u8>, Fingerprint) {
   writer.put_start(@image.fill, addresses.size)
   for address in addresses {
     line = @image.line(address)
-    writer.put_segment(address, line)
-    hash = hash +% fingerprint.of_segment(address, line)
+    writer.put_segment(address, line.bytes)
+    hash = hash +% line_hash(line)
   }
 
-  numbers = @regions.numbers_among(0, 1 << 52)
+  numbers = @regions.numbers_among(0, region_count)
   reaches = @put_stores(edit writer, no_progress, numbers, hash)
   (writer.finish(fingerprint.nothing, reaches), reaches)
 }
 
-// Does the same for a part that has what's new since a mark, and is no bytes if that's nothing.
+// Does the same for a part that has what's new since a mark, after `prepare_part`.
 fn History.next_part(self, mark: Mark) -> (List<u8>, Fingerprint) {
-  var changed = List<u64>(), hash = mark.reaches.contents
-  for address, earlier in mark.lines {
-    later = line_hash(@image, address)
-    if later != earlier { changed.push(address) }
-    hash = hash -% earlier +% later
-  }
-
-  if changed.is_empty() and not @has_stores_after(mark) { return ([], mark.reaches) }
-
   var writer = body.Writer.new()
-  if not changed.is_empty() { writer.put_later_start(changed.size) }
-  for address in changed { writer.put_segment(address, @image.line(address)) }
+  if not mark.lines.is_empty() { writer.put_later_start(mark.lines.size) }
+  for address, _ in mark.lines { writer.put_segment(address, @image.line(address).bytes) }
+
+  hash = mark.reaches.contents +% mark.added_by_lines
   reaches = @put_stores(edit writer, mark.progress, mark.regions.keys(), hash)
   (writer.finish(mark.reaches, reaches), reaches)
 }
@@ -134,7 +146,7 @@ fn load_front(bytes: [u8], limit: Size) -> (History, Size) fails BadPart | Malfo
   claim if succeeds { are_good_parts(bytes, result.1) }
 
   first = frame.open(bytes, fingerprint.nothing) else fail BadPart { good_bytes: 0 }
-  var history = from_first_body(first.body) catch _ { fail BadPart { good_bytes: 0 } }
+  var history = from_first_part(first) catch _ { fail BadPart { good_bytes: 0 } }
   var end = first.size, reaches = first.reaches
   while end < limit and frame.open(bytes[end..], reaches) is some(part) {
     invariant are_good_parts(bytes, end)
@@ -151,33 +163,28 @@ fn load_front(bytes: [u8], limit: Size) -> (History, Size) fails BadPart | Malfo
   (history, end)
 }
 
-fn from_first_body(bytes: [u8]) -> History {
-  var reader = body.Reader.new(bytes), initial = List<Segment>()
+fn from_first_part(part: frame.Part) -> History {
+  var reader = body.Reader.new(part.body)
   (fill, segment_count) = reader.start()
-  for _ in 0..segment_count {
-    var contents = List<u8>()
-    address = reader.segment(edit contents)
-    initial.push(Segment { address, bytes: contents })
-  }
-
-  var history = History.new(initial, fill)
-  history.replay(edit reader)
+  var history = History.new(fill: fill)
+  history.replay(edit reader, segment_count)
   history
 }
 
 fn History.add_later_part(edit self, part: frame.Part) {
-  var reader = body.Reader.new(part.body), bytes = List<u8>()
-  for _ in 0..reader.later_start(part.version) {
-    address = reader.segment(edit bytes)
-    @image.load(checked_span(address, bytes.size), bytes)
-  }
-
-  @replay(edit reader)
+  var reader = body.Reader.new(part.body)
+  segment_count = reader.later_start(part.version)
+  @replay(edit reader, segment_count)
 }
 
-// Records the rest of a body's stores.
-fn History.replay(edit self, edit reader: body.Reader) {
+// Gives a body's segments as initial contents, and records the stores that follow them.
+fn History.replay(edit self, edit reader: body.Reader, segment_count: Size) {
   var bytes = List<u8>()
+  for _ in 0..segment_count {
+    address = reader.segment(edit bytes)
+    @set_initial(address, bytes)
+  }
+
   while not reader.is_at_end() {
     match reader.item(edit bytes) {
       :store(head) => {

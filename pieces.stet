@@ -111,7 +111,7 @@ simd fn History.add_writes(
 fn sort_writes(edit writes: [Write]) {
   claim is_permutation(writes, old writes) and are_sorted(writes)
 
-  writes.sort_with(Write.is_before)
+  writes.sort_by(stamp_of)
 }
 
 // If the store and the range both begin in lower regions, one of those reports it.

@@ -34,7 +34,7 @@ import ./index/region {
 }
 import ./index/regions { Regions }
 import ./index/replay { words_compare_as_bytes }
-import ./index/span { Extent, Offset, Piece, Span, fits, region_size }
+import ./index/span { Extent, Offset, Piece, Span, fits, region_count, region_size }
 import ./index/storage {
   Contents, Stamp, Storage, are_in_order, byte_from, end_of_run, is_before_cut, is_kept, is_part_of,
   meaning, meaning_stays, precedes, simple_shape,
@@ -444,7 +444,7 @@ pub fn History.take_part(edit self) -> List<u8> {
   claim @stores == old @stores and identical(@image, old @image)
   claim @store_count == old @store_count and @last_step == old @last_step
 
-  if @mark is some(mark) and not @has_stores_after(mark) and mark.lines.is_empty() { return [] }
+  if edit @mark is some(mark) and not mark.prepare_part(@image, @store_count) { return [] }
   (part, reaches) = if @mark is some(mark) { @next_part(mark) } else { @first_part() }
   @mark_end(reaches)
   part

@@ -4,6 +4,9 @@ import ./span { Span }
 // This is smaller than a region, so that scattered segments don't each take one.
 pub const line_size = 256
 
+// An aligned line. One that's all the fill is no different from one that nothing was loaded into.
+pub data Line { address: u64, bytes: [u8; line_size], is_all_fill: Bool }
+
 // A line that nothing was loaded into has `fill` in every byte.
 pub type Image { pub readonly fill: u8, lines: Map<u64, [u8; line_size]> }
 
@@ -59,18 +62,19 @@ pub fn Image.read(self, address: u64, edit bytes: [u8]) {
 }
 
 // Returns the line that begins at an address.
-pub fn Image.line(self, address: u64) -> [u8; line_size] {
-  var line = [u8(0); line_size]
-  @read(address, edit line)
-  line
+pub inline fn Image.line(self, address: u64) -> Line {
+  bytes = @lines.get(address / line_size) else [@fill; line_size]
+  Line { address, bytes, is_all_fill: @is_all_fill(bytes) }
 }
 
 // Returns where the lines begin that have anything but the fill.
 pub fn Image.line_addresses(self) -> List<u64> {
-  @lines.filter_map((number, line) => {
-    if line.all(byte => byte == @fill) { none } else { some(number * line_size) }
+  @lines.filter_map((number, bytes) => {
+    if @is_all_fill(bytes) { none } else { some(number * line_size) }
   })
 }
+
+inline fn Image.is_all_fill(self, bytes: [u8; line_size]) -> Bool { bytes == [@fill; line_size] }
 
 // Visits a range's part in each line: the line's number, where the part begins in the line and in
 // the range, and its size.

@@ -1,5 +1,5 @@
 import random
-import ./span { Span }
+import ./span { Span, region_count }
 import ./storage { simple_shape }
 
 data Made { store: Store, bytes: List<u8> }
@@ -46,14 +46,20 @@ fn Run.expect_merged_from(self, first: Int) {
   }
 
   var found = List<Made>()
-  each_store(@regions, @storage, @regions.numbers_among(0, 1 << 52), since, (store, written) => {
-    bytes: List<u8> = match written {
-      :word(value) => copy value.le_bytes()[..store.size]
-      :bytes(all) => copy all
-    }
+  each_store(
+    @regions,
+    @storage,
+    @regions.numbers_among(0, region_count),
+    since,
+    (store, written) => {
+      bytes: List<u8> = match written {
+        :word(value) => copy value.le_bytes()[..store.size]
+        :bytes(all) => copy all
+      }
 
-    found.push(Made { store, bytes })
-  })
+      found.push(Made { store, bytes })
+    },
+  )
 
   expect found == @made[first..]
 }

@@ -1,5 +1,5 @@
 import ./chunk { Shape }
-import ./span { Extent }
+import ./span { Extent, region_count }
 import ./trail { empty_trail }
 
 const first_byte = Extent { first: 0, last: 0 }
@@ -30,5 +30,5 @@ test "entries are found in order, whether filed or queued" (count: u8, stride: u
 
   for number, steps in expected { expect regions.steps_in(number, storage) == steps }
   expect regions.steps_in(other, storage).is_empty() != expected.has(other)
-  expect regions.numbers_among(0, 1 << 52).sorted() == expected.keys().sorted()
+  expect regions.numbers_among(0, region_count).sorted() == expected.keys().sorted()
 }

@@ -2,6 +2,9 @@
 
 pub const region_size = 4096
 
+// How many regions the 64-bit addresses make.
+pub const region_count = (1 << 64) / region_size
+
 // A byte's position in its region.
 pub type Offset = Int where 0 <= it < region_size
 

@@ -15,6 +15,8 @@ import ./summaries { Sets }
 // When a store happened. `order` counts the stores that its step had already made.
 pub data Stamp { step: Int, order: Int }
 
+Stamp is Ordered
+
 pub inline fn Stamp.is_before(self, other: Stamp) -> Bool {
   @step < other.step or (@step == other.step and @order < other.order)
 }

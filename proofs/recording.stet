@@ -11,7 +11,7 @@ spec fn stands_for(payloads: Payloads, number: u64, entry: Entry, store: Recorde
     and store.write.is_made_of(payloads, number, entry)
     and store.write.reaches(number)
     and store.write.size == store.bytes.size
-    and number < 1 << 52
+    and number < region_count
     and entry.shape.first() == max(start, 0)
     and entry.shape.last() + 1 == min(start + store.write.size, region_size)
     and meaning(payloads, entry).bytes
