@@ -10,7 +10,7 @@
 //
 // A step is kept less the chunk's first. Of any other field, a column has just the low bytes in
 // which the entries differ, and the header has the rest. All numbers are little-endian.
-part batch, proofs/columns
+part batch, proofs/columns, proofs/chunk
 
 import masks
 import ./arena { Arena, Position, slack }

@@ -21,17 +21,6 @@ pub type Timeline {
 // first stamp may be earlier than theirs.
 pub spec fn Timeline.is_valid(self) -> Bool { @region.goes_on_with(@open, @entries, @storage) }
 
-pub spec fn Region.goes_on_with(self, open: [Entry], all: [Entry], storage: Storage) -> Bool {
-  opaque
-
-  claim if result { @has_filed(all, storage) }
-
-  @has_filed(all, storage)
-    and open == all[@open_start()..]
-    and (has_stamp(storage.payloads, open[0], @open_first)
-      or (@closed.is_empty() and not is_before_cut(storage.payloads, open[0], @open_first)))
-}
-
 pub inline fn Timeline.new(
   region: Region,
   open: [Entry],

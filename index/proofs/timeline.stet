@@ -1,6 +1,18 @@
 // Where a timeline's chunks and cuts fall among its entries.
 part of region
 
+// Whether `all` is what the region has closed, followed by `open`.
+pub spec fn Region.goes_on_with(self, open: [Entry], all: [Entry], storage: Storage) -> Bool {
+  opaque
+
+  claim if result { @has_filed(all, storage) }
+
+  @has_filed(all, storage)
+    and open == all[@open_start()..]
+    and (has_stamp(storage.payloads, open[0], @open_first)
+      or (@closed.is_empty() and not is_before_cut(storage.payloads, open[0], @open_first)))
+}
+
 spec fn Timeline.has_chunk(self, number: Int) -> Bool {
   @is_valid() and 0 <= number <= @region.closed.size
 }
