@@ -49,14 +49,6 @@ pub proof fn Arena.holds_both(self, start: Int, first: [u8], second: [u8]) {
   claim @holds(start, first + second)
 }
 
-pub proof fn Arena.reads_back(self, position: Position) {
-  require @byte(position) is not none
-  claim @at(position).size > 0
-  claim every i, found in @at(position) {
-    if @byte(position + i) is some(byte) { found == byte }
-  }
-}
-
 pub fn Arena.new() -> Arena { Arena { blocks: [], next: 0, room: 0 } }
 
 pub inline fn Arena.allocate(edit self, size: Size) -> Position {

@@ -105,11 +105,6 @@ pub spec fn Header.is_in(self, arena: Arena) -> Bool {
   @is_valid() and arena.holds(@position, @encoded(@entries.size))
 }
 
-pub proof fn Header.stays_in(self, earlier: Arena, later: Arena) {
-  require @is_in(earlier), later.extends(earlier)
-  claim @is_in(later)
-}
-
 pub spec fn steps_rise(entries: [Entry]) -> Bool {
   every j in 0..entries.size {
     every i in 0..=j { 0 <= entries[i].step <= entries[j].step }

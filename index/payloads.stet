@@ -120,8 +120,7 @@ pub inline fn Payloads.word(self, handle: Handle, size: Size, offset: Size) -> u
   // With this outside the branch, several words of one payload share the work of finding it.
   bytes = @at(handle)
   if offset < kept_size(handle, size) - (if handle >> dropped_shift == 0 { 0 } else { 8 }) {
-    word = bytes.load_le64(offset)
-    word
+    bytes.load_le64(offset)
   } else {
     0
   }

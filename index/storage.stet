@@ -178,8 +178,7 @@ inline fn Storage.spilled_field(self, value: u64, number: Int) -> u64 {
   proved require 0 <= number < 4
   claim if @payloads.has(value, 32) { result == field(@payloads, value, number) }
 
-  word = @payloads.word(value, 32, 8 * number)
-  word
+  @payloads.word(value, 32, 8 * number)
 }
 
 pub inline fn Storage.stamp_of(self, entry: Entry) -> Stamp {

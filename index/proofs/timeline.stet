@@ -203,18 +203,6 @@ proof fn Timeline.walk_enters(self, number: Size, chunk: Chunk, cut: Stamp) {
   }
 }
 
-pub proof fn Region.can_be_searched(self, rest: [Entry], all: [Entry], storage: Storage) {
-  require @is_start_of(all, storage), all[@count()..] == rest
-  claim @settled <= @unpacked.size
-    and @goes_on_with(@open() + rest, all, storage)
-    and @open() + rest != []
-}
-
-pub proof fn Region.stands_in(self, all: [Entry], storage: Storage) {
-  require @is_new(Stamp { step: 0, order: 0 }), all.size > 0, are_in_order(storage.payloads, all)
-  claim @goes_on_with(all, all, storage)
-}
-
 // Where a chunk begins, or the nearer of two cuts if it begins outside them.
 spec fn Timeline.start_between(self, number: Int, since: Stamp, until: Stamp) -> Int {
   max(min(@start_of(number), @position(until)), @position(since))
