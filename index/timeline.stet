@@ -2,11 +2,32 @@
 //
 // A query gives a point in the run as a "cut", which is a Stamp. The stores that had happened by
 // then are those whose stamps are before it.
+//
+// Much of this file is only for proofs, and never runs. Besides the claims, invariants and proof
+// steps, that goes for these, even where they look like ordinary variables and arguments:
+//
+//   seen, shown, passed  trails, which list the entries that a search has visited (./trail)
+//   refused              the bytes of the summaries that it has skipped (./summaries)
+//   answers              what a bisection has been told so far (./search)
+//   is_sound             the condition under which a function's claims hold
+//
+// `stet doc index/timeline.stet --code` prints the file without its claims and steps.
 part of region
 
 // How many entries a search starts to load in the direction that it's going, and in the other.
 const far = 128
 const near = 40
+
+// A guess at a cut's place may be a little off. So a search starts to load this many chunks'
+// headers on each side of it, and this many cache lines of entries each way.
+const headers_behind = 2
+const headers_ahead = 3
+const lines_each_way = 12
+const cache_line = 64
+
+// Testing a chunk's summary costs much more than passing over a hidden entry. So a search only asks
+// whether it can leave the chunk after this many of those.
+const hidden_per_test = 8
 
 // A region's stores, for searching. `open` is the region's open chunk, followed by any entries that
 // are still to be added to it.
@@ -42,7 +63,7 @@ pub inline fn Timeline.last_store(self, number: u64, extent: Extent, cut: Stamp)
   }
 
   var end = @chunks_begun(cut), found: Store? = none
-  var seen = empty_trail(), refused = none_refused()
+  var seen = empty_trail(), refused = none_refused()  // Only for proofs.
 
   // In the chunk that the cut divides, the entries that overlap may all come too late.
   while found is none {
@@ -100,7 +121,7 @@ pub inline fn Timeline.scan(
     if result { seen == whole } else { seen.is_prefix_of(whole) and seen.size > 0 }
   }
 
-  var passed = empty_trail()
+  var passed = empty_trail()  // Only for proofs.
   @each_chunk(extent, since, until, edit passed, (_, chunk, start, end) => {
     invariant if is_sound { seen == passed }
 
@@ -128,7 +149,7 @@ pub inline fn Timeline.read_word(self, word: Extent, cut: Stamp) -> PartialWord 
   }
 
   var found = PartialWord.new(word.size()), end = @chunks_begun(cut)
-  var seen = empty_trail(), refused = none_refused()
+  var seen = empty_trail(), refused = none_refused()  // Only for proofs.
   while found.missing != 0 {
     invariant found.has_size(word.size())
     invariant if @is_valid() {
@@ -211,7 +232,7 @@ pub inline fn Timeline.each_visible(
 
   var missing = ByteSet.of(extent), missing_count: Int = extent.size(), end = @chunks_begun(cut)
   var hidden = 0  // Counts the entries that later ones had wholly overwritten.
-  var seen = empty_trail(), refused = none_refused()
+  var seen = empty_trail(), refused = none_refused()  // Only for proofs.
   while missing_count > 0 {
     invariant missing_count == missing.size()
     invariant if is_sound { @bytes_are_walked(seen, end, extent, cut) }
@@ -254,7 +275,7 @@ pub inline fn Timeline.each_visible(
         // The rest of the chunk may only have bytes that were already found.
         prove if is_sound { @are_shown(shown, seen + [entry], missing, extent) }
         hidden += 1
-        return hidden % 8 != 0 or @may_have(end, set => set.meets(missing))
+        return hidden % hidden_per_test != 0 or @may_have(end, set => set.meets(missing))
       }
 
       visit(batch, k)
@@ -323,14 +344,14 @@ inline fn Timeline.chunks_begun(self, cut: Stamp) -> Size {
   entries = entries_in(count - Int(@region.settled > 0)) + @region.settled
   index = interpolate(cut.step, @region.first_step, @region.open_first.step, entries)
   guess = chunk_of(index)
-  for k in -2..4 { @region.closed.prefetch(guess + k) }
+  for k in -headers_behind..=headers_ahead { @region.closed.prefetch(guess + k) }
   if guess < hint_count {
     bytes = @storage.chunks.at(Int(@region.hints[guess]) * hint_unit)
     middle = (index % small_chunk) * @region.hinted_entry_size
-    for line in -12..12 { bytes.prefetch(middle + 64 * line) }
+    for line in -lines_each_way..lines_each_way { bytes.prefetch(middle + cache_line * line) }
   }
 
-  var answers = no_answers()
+  var answers = no_answers()  // Only for proofs.
   gallop(guess, count, edit answers, number => {
     invariant if @is_valid() {
       @start_of(max(answers.last_yes, 0)) <= @position(cut) <= @start_of(answers.first_no)
@@ -393,7 +414,7 @@ inline fn Timeline.count_before(
 
   // The cut is inside a step.
   rest = chunk.size - count
-  var answers = no_answers()
+  var answers = no_answers()  // Only for proofs.
   count + gallop(0, rest, edit answers, i => {
     invariant if is_its_chunk { answers.allow(expected - count) }
 
@@ -439,7 +460,7 @@ inline fn Timeline.first_chunk_from(self, start: Size, extent: Extent) -> Size? 
   claim if @is_valid() and result is some(number) { @all_miss(start, number, extent) }
 
   if start > @region.closed.size { return none }
-  var refused = none_refused()
+  var refused = none_refused()  // Only for proofs.
   found = @region.summaries.first_from(
     start,
     @region.closed.size,
