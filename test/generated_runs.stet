@@ -2,6 +2,7 @@
 // long and too wide for the machine in tests/model.tests.
 import random
 import writehistory { History, Origin, Period, When, Write }
+import ./support/checks { check }
 
 const base: u64 = 0xffff_f000
 const memory_size = 2 << 20
@@ -148,8 +149,8 @@ fn give_segment(edit history: History, edit plain: Replay, edit rng: random.Rng,
   plain.initial[at.start..][..at.size].copy_from(bytes)
 }
 
-fn check(is_right: Bool, what: Str, range: Range) {
-  if not is_right { panic("the history is wrong about {what} of {range}") }
+fn check_answer(is_right: Bool, what: Str, range: Range) {
+  check(is_right, "the history is right about {what} of {range}")
 }
 
 fn compare(history: History, plain: Replay, edit rng: random.Rng, range: Range) {
@@ -159,26 +160,36 @@ fn compare(history: History, plain: Replay, edit rng: random.Rng, range: Range) 
   (until, last) = if other.1 > one.1 { other } else { one }
 
   bytes = plain.read(range, last)
-  check(history.read(address, size, until) == bytes, "the contents", range)
+  check_answer(history.read(address, size, until) == bytes, "the contents", range)
   if 1 <= size <= 8 {
-    check(history.read_word(address, size, until) == bytes.load_le64_padded(), "the word", range)
+    word = bytes.load_le64_padded()
+    check_answer(history.read_word(address, size, until) == word, "the word", range)
   }
 
-  check(history.origins(address, size, until) == plain.origins(range, last), "the origins", range)
+  origins = plain.origins(range, last)
+  check_answer(history.origins(address, size, until) == origins, "the origins", range)
   previous = plain.stores[..last].last_where(store => store.touches(range))?.write
-  check(history.previous_write(address, size, until) == previous, "the previous write", range)
+  check_answer(
+    history.previous_write(address, size, until) == previous,
+    "the previous write",
+    range,
+  )
   next = plain.stores[first..].first_where(store => store.touches(range))?.write
-  check(history.next_write(address, size, since) == next, "the next write", range)
+  check_answer(history.next_write(address, size, since) == next, "the next write", range)
   writes = plain.stores[first..last].filter(store => store.touches(range)).map(store => store.write)
-  check(history.writes(address, size, since, until) == writes, "the writes", range)
+  check_answer(history.writes(address, size, since, until) == writes, "the writes", range)
   periods = plain.periods(range, bytes, first, last)
-  check(history.periods_holding(address, bytes, since, until) == periods, "the periods", range)
+  check_answer(
+    history.periods_holding(address, bytes, since, until) == periods,
+    "the periods",
+    range,
+  )
 
   (earliest, latest) = plain.names_after(last)
   for (from, to) in [(earliest, until), (until, latest), (earliest, latest)] {
-    check(history.writes(address, size, from, to) == [], "one moment's writes", range)
+    check_answer(history.writes(address, size, from, to) == [], "one moment's writes", range)
     found = history.periods_holding(address, bytes, from, to)
-    check(found == [Period { began_by: none, ended_by: none }], "one moment's period", range)
+    check_answer(found == [Period { began_by: none, ended_by: none }], "one moment's period", range)
   }
 }
 
@@ -252,7 +263,11 @@ fn compare_stages(edit rng: random.Rng, habit: Habit, pace: Pace, count: Int) {
     for ((since, first), (until, last)) in windows {
       for value in [List.filled(size, u8(0)), plain.read(range, first)] {
         found = history.periods_holding(range.address(), value, since, until)
-        check(found == plain.periods(range, value, first, last), "a long run's periods", range)
+        check_answer(
+          found == plain.periods(range, value, first, last),
+          "a long run's periods",
+          range,
+        )
       }
     }
   }

@@ -1,15 +1,12 @@
 // Giving initial contents takes time that goes with their own size, and so does their part.
 import random
 import writehistory { History }
+import ./support/checks { check, check_time }
 
 const page_count = 50_000
 const turn_count = 200
 
-fn check(is_right: Bool, what: Str) {
-  if not is_right { panic("it's not so that {what}") }
-}
-
-// This is the ticket's case: each page is given just before it's first written.
+// Gives each page just before it's first written, as a machine that maps a file would.
 fn touch_pages(edit history: History) {
   start = Clock.monotonic()
   page = List.filled(4096, u8(0x55))
@@ -33,29 +30,16 @@ fn check_answers(history: History) {
   check(history.origins(address + 4, 4, :end).all(origin => origin is :initial), "that's initial")
 }
 
-// Returns how long it takes to give a word and take its part, many times.
-fn time_turns(edit history: History, edit rng: random.Rng) -> Duration {
-  start = Clock.monotonic()
-  for turn in 0..turn_count {
-    address = if turn % 2 == 0 { u64(4096 * rng.below(page_count)) } else { rng.next() / 16 * 8 }
-    history.set_initial(address, rng.next().le_bytes())
-    check(60 < history.take_part().size < 350, "a word's part has just its line")
-  }
-
-  Clock.monotonic() - start
-}
-
-// The turns are compared with a save, so that the machine's speed doesn't matter. They have a
-// second try, in case it was busy.
+// The turns are compared with a save, so that the machine's speed doesn't matter.
 fn check_turns(edit history: History, saving_time: Duration) {
   var rng = random.new(1)
-  for _ in 0..2 {
-    time = time_turns(edit history, edit rng)
-    Log.line("{turn_count} words and their parts took {time}, and a save took {saving_time}")
-    if time * 10 < saving_time { return }
-  }
-
-  panic("giving a word is too slow")
+  check_time("{turn_count} words and their parts", saving_time / 10, () => {
+    for turn in 0..turn_count {
+      address = if turn % 2 == 0 { u64(4096 * rng.below(page_count)) } else { rng.next() / 16 * 8 }
+      history.set_initial(address, rng.next().le_bytes())
+      check(60 < history.take_part().size < 350, "a word's part has just its line")
+    }
+  })
 }
 
 fn main() {

@@ -1,12 +1,9 @@
 // Records five million stores, and then replays them on flat memory, comparing along the way.
 import writehistory { History }
 import ../bench/workload { Workload, flag, pool_size }
+import ./support/checks { check }
 
 const store_count = 5_000_000
-
-fn check(is_right: Bool, what: Str) {
-  if not is_right { panic("the history is wrong about {what}") }
-}
 
 fn main() {
   var history = History.new(), run = Workload.new()
@@ -24,14 +21,17 @@ fn main() {
 
     if made % 997 == 0 {
       write = history.previous_write(address, width, :after_step(step))
-      check(write?.step == step and write?.writer == writer, "a previous write")
-      check(history.next_write(address, width, :before_step(step)) == write, "a next write")
-      check(history.read_word(address, width, :after_step(step)) == value, "a word")
-      check(history.read_word(flag, 1, :after_step(step)) == 1, "the flag")
+      check(write?.step == step and write?.writer == writer, "a previous write is right")
+      check(
+        history.next_write(address, width, :before_step(step)) == write,
+        "a next write is right",
+      )
+      check(history.read_word(address, width, :after_step(step)) == value, "a word is right")
+      check(history.read_word(flag, 1, :after_step(step)) == 1, "the flag is right")
     }
 
     if made % 1_000_000 == 0 {
-      check(history.read(0, pool_size, :after_step(step)) == pool, "the pool")
+      check(history.read(0, pool_size, :after_step(step)) == pool, "the pool is right")
     }
   }
 }

@@ -2,30 +2,19 @@
 // The times are compared with that of a save, so that the machine's speed doesn't matter.
 import random
 import writehistory { History }
+import ./support/checks { check, check_time }
 
 const part_count = 200
 
-// Returns how long it takes to record a store and take its part, many times.
-fn time_parts(edit history: History, edit rng: random.Rng) -> Duration {
-  start = Clock.monotonic()
-  for turn in 0..part_count {
-    address = if turn % 2 == 0 { 8 } else { rng.next() / 2 }
-    history.record_word(history.last_step, 1, address, 8, rng.next())
-    if history.take_part().size > 100 { panic("a part of one word is too large") }
-  }
-
-  Clock.monotonic() - start
-}
-
-// The parts have a second try, in case the machine was busy.
+// Records a store and takes its part, many times.
 fn check_parts(edit history: History, edit rng: random.Rng, saving_time: Duration) {
-  for _ in 0..2 {
-    time = time_parts(edit history, edit rng)
-    Log.line("{part_count} parts took {time}, and a save took {saving_time}")
-    if time * 10 < saving_time { return }
-  }
-
-  panic("parts are too slow")
+  check_time("{part_count} parts", saving_time / 10, () => {
+    for turn in 0..part_count {
+      address = if turn % 2 == 0 { 8 } else { rng.next() / 2 }
+      history.record_word(history.last_step, 1, address, 8, rng.next())
+      check(history.take_part().size <= 100, "a part of one word has at most 100 bytes")
+    }
+  })
 }
 
 fn main() {

@@ -1,12 +1,14 @@
 // No query may take far longer than it took to record the whole run, wherever the busy words of its
 // range are. Both times are measured here, so that the machine's speed doesn't matter.
 import random
-import writehistory { History, PastEnd, When }
+import writehistory { History, When }
+import ./support/checks { check, check_time }
 
 // A query's answer can be many times the size of the index, and other scripts run beside this one.
 const most_times_slower = 100
 
-type Run { history: History, recording_time: Duration }
+// `limit` is the time that each query has.
+type Run { history: History, limit: Duration }
 
 // Fills a buffer a word at a time. After that, only its locks are taken and released, in turn.
 fn record_run(size: Size, locks: [u64], turns: Int) -> Run {
@@ -19,29 +21,16 @@ fn record_run(size: Size, locks: [u64], turns: Int) -> Run {
     history.record_word(2 * turn + 2, 3, lock, 8, 0)
   }
 
-  Run { history, recording_time: Clock.monotonic() - start }
-}
-
-// A query has a second try, in case the machine was busy.
-fn Run.check_time(self, what: Str, query: fn() fails PastEnd) {
-  for _ in 0..2 {
-    start = Clock.monotonic()
-    query()
-    time = Clock.monotonic() - start
-    if time <= @recording_time * most_times_slower { return }
-    Log.line("{what} took {time}, and recording took {@recording_time}")
-  }
-
-  panic("a query is too slow")
+  Run { history, limit: (Clock.monotonic() - start) * most_times_slower }
 }
 
 fn check_lock_at_start() {
   (size, turns) = (1 << 20, 10_000)
-  run = record_run(size, [0], turns)
-  contents = run.history.read(0, size, :end)
-  run.check_time("the periods of a buffer that begins with a lock", () => {
-    periods = run.history.periods_holding(0, contents)
-    if periods.size != turns + 1 { panic("each release begins a period, as the filling does") }
+  Run { history, limit } = record_run(size, [0], turns)
+  contents = history.read(0, size, :end)
+  check_time("the periods of a buffer that begins with a lock", limit, () => {
+    periods = history.periods_holding(0, contents)
+    check(periods.size == turns + 1, "each release begins a period, as the filling does")
   })
 }
 
@@ -65,17 +54,20 @@ fn random_locks(edit rng: random.Rng, layout: Layout, pages: Int) -> List<u64> {
 fn check_every_query(edit rng: random.Rng, layout: Layout) {
   (pages, turns) = (2 + rng.below(1 << (1 + rng.below(9))), 50_000 + rng.below(50_000))
   (size, what) = (4096 * pages, "{pages} pages with locks {layout}")
-  run = record_run(size, random_locks(edit rng, layout, pages), turns)
-  (history, at) = (run.history, When.after_step(rng.below(2 * turns)))
+  Run { history, limit } = record_run(size, random_locks(edit rng, layout, pages), turns)
+  at = When.after_step(rng.below(2 * turns))
 
-  run.check_time("the contents of {what}", () => { _ = history.read(0, size, at) })
-  run.check_time("the origins of {what}", () => { _ = history.origins(0, size, at) })
-  run.check_time("the previous write to {what}", () => { _ = history.previous_write(0, size, at) })
-  run.check_time("the next write to {what}", () => { _ = history.next_write(0, size, at) })
-  run.check_time("the writes to {what}", () => { _ = history.writes(0, size) })
+  check_time("the contents of {what}", limit, () => { _ = history.read(0, size, at) })
+  check_time("the origins of {what}", limit, () => { _ = history.origins(0, size, at) })
+  check_time("the previous write to {what}", limit, () => {
+    _ = history.previous_write(0, size, at)
+  })
+
+  check_time("the next write to {what}", limit, () => { _ = history.next_write(0, size, at) })
+  check_time("the writes to {what}", limit, () => { _ = history.writes(0, size) })
   for moment in [When.start, at, When.end] {
     contents = history.read(0, size, moment)
-    run.check_time("the periods of {what}", () => { _ = history.periods_holding(0, contents) })
+    check_time("the periods of {what}", limit, () => { _ = history.periods_holding(0, contents) })
   }
 }
 

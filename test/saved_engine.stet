@@ -3,13 +3,10 @@
 import writehistory { History }
 import ../bench/engine/queries
 import ../bench/engine/run
+import ./support/checks { check }
 
 // The full run's history was measured at 1,020 MB.
 const size_in_memory = 1_000_000_000
-
-fn check(is_right: Bool, what: Str) {
-  if not is_right { panic("it's not so that {what}") }
-}
 
 fn check_same(loaded: History, original: History, updates: Int) {
   check(loaded.store_count == original.store_count, "the counts of stores are the same")
