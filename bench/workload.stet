@@ -1,4 +1,5 @@
-// Makes up the stores of a long run that's shaped like a storage engine's.
+// Makes up an endless run of small stores, of one to eight bytes each. It returns them one at a
+// time, so that a test can replay them on plain memory too.
 import random
 
 // The buffer pool begins at address 0.

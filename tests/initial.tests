@@ -1,12 +1,12 @@
-// Gives initial contents after a run has begun. The first five tests are the cases of the ticket
-// that asked for it.
+// Gives initial contents after a run has begun, and checks the answers and the parts that follow.
 import writehistory { BadPart, History, PastEnd, Period, Segment, Write }
 
 const top = u64.max_value()
 const first_write = Write { step: 10, order: 0, writer: 0x400, address: 0x1001, size: 2 }
 const second_write = Write { step: 20, order: 0, writer: 0x440, address: 0x1001, size: 2 }
 
-fn run_c(initial: [Segment] = []) -> History {
+// A run of those two writes, over a fill of 0xee.
+fn word_written_twice(initial: [Segment] = []) -> History {
   var history = History.new(initial, fill: 0xee)
   history.record(10, 0x400, 0x1001, [1, 2])
   history.record(20, 0x440, 0x1001, [0x0b, 0x0c])
@@ -14,7 +14,7 @@ fn run_c(initial: [Segment] = []) -> History {
 }
 
 test "initial contents count at every moment, under the stores" {
-  var history = run_c()
+  var history = word_written_twice()
   expect history.read(0x1000, 5, :start) == [0xee; 5]
   history.set_initial(0x1000, [0x0a, 0x0b, 0x0c, 0x0d])
   expect history.read(0x1000, 5, :start) == [0x0a, 0x0b, 0x0c, 0x0d, 0xee]
@@ -25,7 +25,7 @@ test "initial contents count at every moment, under the stores" {
 }
 
 test "giving them isn't a store" {
-  var history = run_c()
+  var history = word_written_twice()
   history.set_initial(0x1000, [0x0a, 0x0b, 0x0c, 0x0d])
   expect history.store_count == 2 and history.last_step == 20
   expect history.writes(0x1000, 1) == []
@@ -35,7 +35,7 @@ test "giving them isn't a store" {
 }
 
 test "periods follow them" {
-  var history = run_c()
+  var history = word_written_twice()
   value: List<u8> = [0x0a, 0x0b, 0x0c, 0x0d]
   expect history.periods_holding(0x1000, value) == []
   history.set_initial(0x1000, value)
@@ -55,7 +55,7 @@ test "the later bytes count, even if they're the fill" {
 }
 
 test "they may reach the last address, but not pass it" {
-  var history = run_c()
+  var history = word_written_twice()
   expect history.set_initial(top, [1, 2]) fails PastEnd { address, size: 2 } and address == top
   expect history.read(top, 1, :end) == [0xee]
   history.set_initial(top, [])
@@ -65,7 +65,7 @@ test "they may reach the last address, but not pass it" {
 }
 
 test "the next part has them, even with no new store, and so does a save" {
-  var history = run_c()
+  var history = word_written_twice()
   first = history.take_part()
   if each(false, true) { history = History.load(first) }
   history.set_initial(0xfff, [7, 8, 9])
@@ -83,14 +83,14 @@ test "the next part has them, even with no new store, and so does a save" {
 }
 
 test "a part can put the fill back" {
-  var history = run_c([Segment { address: 8, bytes: [1] }])
+  var history = word_written_twice([Segment { address: 8, bytes: [1] }])
   first = history.take_part()
   history.set_initial(8, [0xee])
   expect History.load(first + history.take_part()).read(8, 1, :start) == [0xee]
 }
 
 test "what leaves them as they were is nothing new for a part" {
-  var history = run_c([Segment { address: 8, bytes: [1] }])
+  var history = word_written_twice([Segment { address: 8, bytes: [1] }])
   _ = history.take_part()
   match each(0..5) {
     0 => history.set_initial(8, [])
@@ -103,9 +103,9 @@ test "what leaves them as they were is nothing new for a part" {
   expect history.take_part() == []
 }
 
-// Returns three parts of run C. The second only gives a byte, and the third only stores one.
+// Returns three parts of a run. The second only gives a byte, and the third only stores one.
 fn parts_giving(byte: u8) -> (List<u8>, List<u8>, List<u8>) {
-  var history = run_c([Segment { address: 8, bytes: [1] }])
+  var history = word_written_twice([Segment { address: 8, bytes: [1] }])
   first = history.take_part()
   history.set_initial(8, [byte])
   second = history.take_part()
@@ -122,7 +122,7 @@ test "a part that gives them can't be left out, repeated, moved or swapped for a
 
 test "runs haven't differed if they only gave their initial contents at different times" {
   byte = each(u8(2), 0xee)
-  save = run_c([Segment { address: 8, bytes: [byte] }]).save()
+  save = word_written_twice([Segment { address: 8, bytes: [byte] }]).save()
   expect History.load(save + parts_giving(byte).2).read(8, 2, :end) == [byte, 5]
 }
 

@@ -1,12 +1,14 @@
-// Saves histories and loads them again, mostly as in the cases of the ticket that asked for it.
+// Saves histories, whole and in parts, and loads them again from good bytes and bad ones.
 import writehistory { BadPart, History, OutOfOrder, Segment, Write }
 
-fn start_of_a() -> History {
+// An account has an eight-byte name at 0x10, and then its balance, which starts as 7.
+fn account() -> History {
   History.new([Segment { address: 0x18, bytes: [7, 0, 0, 0] }], fill: 0xee)
 }
 
-fn run_a() -> History {
-  var history = start_of_a()
+// Its balance is set to 1000 twice, and then a name that's too long overwrites the lowest byte.
+fn overrun_account() -> History {
+  var history = account()
   history.record_word(10, 0x400, 0x18, 4, 1000)
   history.record_word(20, 0x440, 0x18, 4, 1000)
   history.record(25, 0x480, 0x10, "Margaret\0")
@@ -14,7 +16,7 @@ fn run_a() -> History {
 }
 
 test "a save loads with its stores, its initial contents and its fill" {
-  history = History.load(run_a().save())
+  history = History.load(overrun_account().save())
   expect history.store_count == 3 and history.last_step == 25
   expect history.read_word(0x18, 4, :start) == 7
   expect history.read_word(0x18, 4, :after_step(20)) == 1000
@@ -26,14 +28,14 @@ test "a save loads with its stores, its initial contents and its fill" {
 }
 
 test "a write that was found before saving names the same moment" {
-  culprit = try run_a().previous_write(0x18, 4, :end)
-  history = History.load(run_a().save())
+  culprit = try overrun_account().previous_write(0x18, 4, :end)
+  history = History.load(overrun_account().save())
   expect history.read_word(0x18, 4, :before(culprit)) == 1000
   expect history.read_word(0x18, 4, :after(culprit)) == 768
 }
 
 test "a last store of no bytes is saved, and recording goes on within its step" {
-  var saved = run_a()
+  var saved = overrun_account()
   saved.record(30, 1, 0x18, [])
   var history = History.load(saved.save())
   expect history.store_count == 4 and history.last_step == 30
@@ -58,7 +60,7 @@ test "the first and last addresses, steps and writers are saved" {
 
 test "a save that's cut short or has a changed byte has no good bytes" {
   flipped = each(u8(1), 0x80, 0xff)
-  save = run_a().save()
+  save = overrun_account().save()
   for at in 0..save.size {
     var changed = copy save
     changed[at] ^= flipped
@@ -70,14 +72,14 @@ test "a save that's cut short or has a changed byte has no good bytes" {
 }
 
 test "a stray byte after a save is a bad part" {
-  save = run_a().save()
+  save = overrun_account().save()
   expect History.load(save + [0]) fails BadPart { good_bytes } and good_bytes == save.size
   (history, good_bytes) = History.recover(save + [0])
   expect good_bytes == save.size and history.store_count == 3 and history.save() == save
 }
 
 test "a first part has the initial contents, and a part with nothing new is no bytes" {
-  var saved = start_of_a()
+  var saved = account()
   var history = History.load(saved.take_part())
   expect history.store_count == 0 and history.last_step == 0
   expect history.read(0x17, 2, :end) == [0xee, 7]
@@ -85,9 +87,10 @@ test "a first part has the initial contents, and a part with nothing new is no b
   expect saved.take_part() == [] and history.take_part() == []
 }
 
-data RunB { p1: List<u8>, save: List<u8>, p2: List<u8>, p3: List<u8> }
+// A run's parts, with one store in each, and a save that was made just before the second.
+data ThreeParts { p1: List<u8>, save: List<u8>, p2: List<u8>, p3: List<u8> }
 
-fn run_b(first_writer: u64 = 1) -> RunB {
+fn three_parts(first_writer: u64 = 1) -> ThreeParts {
   var history = History.new()
   history.record(5, first_writer, 0xffc, [1, 2, 3, 4, 5, 6, 7, 8])
   p1 = history.take_part()
@@ -95,11 +98,11 @@ fn run_b(first_writer: u64 = 1) -> RunB {
   save = history.save()
   p2 = history.take_part()
   history.record(6, 3, u64.max_value(), [9])
-  RunB { p1, save, p2, p3: history.take_part() }
+  ThreeParts { p1, save, p2, p3: history.take_part() }
 }
 
 test "parts load when they're joined in order, and a save counts as a first part" {
-  RunB { p1, save, p2, p3 } = run_b()
+  ThreeParts { p1, save, p2, p3 } = three_parts()
   history = History.load(each(p1 + p2, save) + p3)
   expect history.store_count == 3
   expect history.read(0xffc, 8, :end) == [1, 2, 3, 0xff, 0xff, 6, 7, 8]
@@ -113,7 +116,7 @@ test "parts load when they're joined in order, and a save counts as a first part
 }
 
 test "a recovered history's next part continues the good bytes" {
-  RunB { p1, p2, .. } = run_b()
+  ThreeParts { p1, p2, .. } = three_parts()
   torn = p1 + p2[..p2.size - 1]
   expect History.load(torn) fails BadPart { good_bytes } and good_bytes == p1.size
   var (history, good_bytes) = History.recover(torn)
@@ -138,7 +141,7 @@ fn expect_bad_after(good: [u8], rest: [u8]) {
 }
 
 test "a part is bad if one was left out, repeated or moved, or it's from another run" {
-  RunB { p1, save, p2, p3 } = run_b()
+  ThreeParts { p1, save, p2, p3 } = three_parts()
   expect_bad_after([], p2)
   expect_bad_after(p1, p3)
   expect_bad_after(p1, p3 + p2)
@@ -146,8 +149,8 @@ test "a part is bad if one was left out, repeated or moved, or it's from another
   expect_bad_after(p1, save)
   expect_bad_after(save, p2)
   expect_bad_after(p1 + p2, p2)
-  expect_bad_after(p1, run_b(first_writer: 9).p2)
-  expect_bad_after(p1 + p2, run_b(first_writer: 9).p3)
+  expect_bad_after(p1, three_parts(first_writer: 9).p2)
+  expect_bad_after(p1 + p2, three_parts(first_writer: 9).p3)
 }
 
 // Each number makes one difference in the first part. The second has the same store in all of them.
@@ -186,7 +189,7 @@ test "runs haven't differed if only their segments' bounds did" {
 }
 
 test "a copy takes its own parts, and a refused store makes none" {
-  var history = run_a()
+  var history = overrun_account()
   first = history.take_part()
   expect history.record(24, 1, 2, [3]) fails OutOfOrder { .. }
   expect history.take_part() == []

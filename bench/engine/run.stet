@@ -1,4 +1,5 @@
-// Makes up the stores of a storage engine that updates rows in a pool of pages.
+// Makes up the stores of a storage engine that updates rows in a pool of pages. Unlike
+// ../workload, it has a lock and a log, and stores whole rows and pages as well as words.
 import random
 import writehistory { History }
 
