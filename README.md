@@ -166,65 +166,6 @@ fn main() {
 - **A part is bad** if it's cut short, changed or of an unknown version, or if the bytes before it hold any other history, as they usually do when a part was left out, repeated or moved, or is from another run. Stray bytes are a bad part too. A single changed byte is always noticed, and other accidents have to get past a 64-bit check. Forgery isn't noticed.
 - **`load` fails** with `BadPart { good_bytes }` if there's a bad part or no part. `recover` only does if there's no good first part. Bytes that stop exactly between parts are simply an earlier history.
 
-### The format
-There are two versions, which later ones will load too. A part is version 2 if it's a later part that changes the initial contents, and otherwise version 1. It has these fields, whose numbers are little-endian.
-
-| Bytes | Field |
-|-:|-|
-| 4 | `WHP`, and then the version, 1 or 2 |
-| 8 | The body's size |
-| 8 | That size with every bit flipped |
-| 16 | The fingerprint that the part follows, which the one before it has to have reached. A first part has zeros. |
-| 16 | The fingerprint that it reaches |
-| any | The body |
-| 8 | The CRC-64 (xz's) of all the fields above |
-
-The body's numbers are unsigned LEB128. A first part's begins with the fill as one byte, and the number of initial segments. In version 2, a later part's begins with a number of segments too, which replace the initial contents where they are. Each segment has its address, its size and its blocks. The rest of any body is a list of items, oldest first.
-
-- **A store** has its step less the last item's, its size, its writer less the last store's, its address less the last store's, and its blocks. All three begin at 0 in each part. The writer's and the address's differences wrap at 64 bits, and are in zigzag form (0, -1, 1, -2 and so on).
-- **Stores of no bytes** have their step less the last item's, a 0, and their count. A history keeps no more of them than the counts and orders show, so any that came after the last store with bytes in their step, except in the part's last step, are listed just before that last step.
-- **A block** stands for the next 4,096 bytes, or the rest. It gives the first n of them, and the others are zeros. It's either the number 2n and then those bytes, or else 2n + 1 and then how far before this block's start they can be found in the body.
-
-A fingerprint is two 64-bit sums, which wrap. The first adds up hashes of the fill, of each aligned 256 bytes of initial memory that aren't all the fill (address and bytes), and of each store that has bytes (step, order, writer, address and bytes). The second is of the stores that have none. A hash starts at 0, and for each number, becomes SplitMix64's next output from the state `hash ^ number`. Bytes count as their size, and then their 8-byte words, padded with zeros. Loading compares fingerprints, and doesn't work them out again.
-
-## How it works
-Memory is divided into regions of 4 KB. Each keeps its stores in order, in chunks of 256, or of 4,096 once it's busy. A chunk keeps only how its stores differ from each other, in columns of a fixed width, so 32 of them can be searched at once (index/chunk.stet). The bytes of longer stores are kept apart, and only once if they're soon stored again.
-
-A chunk's summary has a bit for each byte that it touched, and each group of 16 summaries has its own, and so on up. A query guesses where its moment is from the step, searches outward from there, and then uses the summaries to jump to the chunks that touched its bytes. A region's last few hundred stores have no summary yet, and are searched directly. Searches of wide ranges, and for a busy word's periods, use several cores.
-
-A value that's in several regions is searched for once in each. That finds the writes at which the region's share began or ceased to match, as a mask for each 32 stores. Those are unpacked a few at a time and merged, so only the whole value's periods are ever listed (tracks.stet).
-
-Saving merges the regions' stores back into the order in which they happened (index/merge.stet), and loading records them again, so a loaded history has the same index. Once a part has been taken or loaded, a history notes which regions are written, and its next part only searches those, from where the last one ended.
-
-Initial contents are kept apart from the stores, in aligned lines of 256 bytes, and a query reads them for the bytes that nothing had written yet. So giving more doesn't touch the index. The next part has each line that changed, whole, and its fingerprint has that line's new hash in place of the old one.
-
-## Speed
-bench/engine/main.stet records and searches a storage engine's run of 3 million row updates over a 16 MB pool. On four cores it takes 2.6 s and 1.3 GB, of which 0.3 GB is one answer. Most of a small query's time is spent waiting for memory.
-
-| | Time |
-|-|-:|
-| Making and recording 45 million stores | 0.7 s |
-| Reading a word | 0.5 µs |
-| Finding a word's previous or next write | 0.4 µs |
-| Reading a 4 KB page | 3.6 µs |
-| A page's origins | 5.8 µs |
-| A page's writes in a hundredth of the run | 0.7 µs |
-| The periods of a page's word | 5.7 µs |
-| The one period of a counter that got 3 million stores | 1.5 ms |
-| A lock's 3 million periods | 15 ms |
-| The previous or next write to anywhere in the pool | 0.5 ms |
-| Reading the whole pool | 5 ms |
-
-slow/saving_time.stet saves that run in 3 s and loads it in 2 s, on a machine that takes 1 s to record it. The save has 0.89 GB, and the history 1.02 GB. A part takes 60 bytes more than its stores do, and about a microsecond if it has just one. Saving is slower if stores are spread evenly over many regions: 20 million over 256 MB take 7 s.
-
-test/initial_costs.stet gives 50,000 pages of 4 KB, with a store to each, in 0.3 s. That time is for the calls together: the table of lines doubles when it's full, so a rare call is slow. The slowest took 0.03 s while 200 MB were given, and 0.2 s for 2 GB.
-
-bench/main.stet times a run of small stores, and holds 300 million of them in 5.4 GB, with its answers. bench/unusual/main.stet times tiny and odd runs.
-
-Finding periods goes through every chunk that touched the word between the two moments, so it's slower if the rest of the word's region is busy. A long value takes one such search for each of its regions. Apart from its value, its answer and a few megabytes, a search takes at most as much memory again as the history does. Each period of an answer takes 96 bytes.
-
-Each region that's written costs over 300 bytes, and up to 8 KB for stores that aren't packed yet (140 KB once it's busy). So widely scattered stores take much more memory than these.
-
 ## What's proved
 These hold for every run, on the code that ships. The claims are on the calls in writehistory.stet, and terms.stet defines their words from a plain list of the recorded stores.
 
@@ -239,23 +180,14 @@ These hold for every run, on the code that ships. The claims are on the calls in
 - **A loaded history** keeps all of the rules above, for the stores and initial contents that it loaded. That those are the ones you saved is only tested.
 - **Damage.** The bytes that `load` accepts, or that `recover` calls good, are whole parts with the right checksums. They begin with a first part, and each later one follows the fingerprint that the one before it reached. A part is never accepted if just one of its bytes was changed, or if the bytes end partway through it (saving/frame.stet). Decoding a part can't panic, whatever its bytes are.
 
-They rest on claims about each layer of index/, such as that packed columns, spilled stores and shortened payloads read back, that a summary has all of its chunk's bytes, and that a search skips no chunk that matters. The lemmas are in proofs/ and index/proofs/. Fields and parameters that are `ProofOnly` or a `Trail` aren't compiled.
-
 ### Where the proofs stop
 - They're about calls that return. That no call panics or runs forever is only tested, even for `load` and `recover`, which record what they decode. Indexes and arithmetic that the compiler can't show to be safe are checked at run time.
 - It's only tested that loading accepts every good part before the first bad one, and that a failure's `good_bytes` is right.
 - Other damage is caught by 64-bit checks, so noticing it is very likely but not proved. That goes for several changed bytes in a part, a torn part with more bytes after it, and a part that follows some other history than the one that it continues.
 - They say nothing about time or memory. That irrelevant chunks are skipped, that a query or `set_initial` is quick, and that a search for periods keeps within its memory, are only tested.
 
-## What's tested
-- Contents, origins, writers and periods are compared with a plain machine that copies its memory after every store (tests/model.tests), and on longer runs with a plain replay (test/generated_runs.stet). Both include windows whose ends are two names for one moment, and runs that are given initial contents as they go. The replay covers searches for periods of up to 16 stages, and of values with locks in up to 40 regions.
-- Contents and writers are checked on a run of five million stores (test/large_run.stet), and checksums of the engine's answers are compared with those from an earlier design (test/engine.sh).
-- Each kind of query is timed on buffers of up to 2 MB, with busy words in several places, and may take at most 100 times as long as recording the run did (test/query_costs.stet).
-- A search for periods has to keep within its memory on runs of 100 million stores, and on drawn runs with values of up to 400 MB, whose answers are tiny or huge (test/search_memory.sh).
-- Small, large and half-filled chunks that never touched some bytes are damaged, and each kind of search for those bytes has to give the same answer (index/region.tests).
-- A recorder gives initial contents, takes parts, saves, restarts, and recovers from cuts and changed bytes, and is compared with the plain machine after each (tests/model.tests). Longer runs are reloaded as they go, and compared with the replay.
-- Parts that are missing, repeated, moved or from another run are refused (tests/saving.tests), and so are malformed ones with the right checksum (writehistory.tests). A sample from each version has to load (tests/version_1.tests and tests/version_2.tests).
-- Giving 50,000 pages has to take under ten seconds, and after that a word and its part have to be quick and small (test/initial_costs.stet). tests/initial.tests has the other cases of giving initial contents.
-- The engine's run is saved and loaded at its full size, and a run a tenth as long in 100 parts (test/saved_engine.stet). The limit of ten seconds for each is in slow/saving_time.stet, which has to be run by hand. A part's time and size are limited after three million stores (test/part_costs.stet).
-- The recorder and the recovery program are run on torn and changed files (test/recovery.sh). Recovery has to keep every byte, whatever the damage is and wherever the disk fails or the power is cut (demo/recovery/main.tests). A new file has to have the whole run, whatever came before it (demo/new_file/main.tests), and this page has to show those very programs (test/readme.stet).
-- A new project that adds the package and loads a history has to pass its thorough proofs and be released (test/release.sh). slow/releases.sh does that for each call alone, for all of them, for the demo's programs and for one whose claims rely on the package's. Run it by hand after changing a proof, since a user's release searches for each proof again.
+## Reference
+- [docs/format.md](docs/format.md) gives the bytes of saves and parts.
+- [docs/design.md](docs/design.md) explains how the index works.
+- [docs/speed.md](docs/speed.md) has the timings, and names the benchmarks.
+- [docs/tests.md](docs/tests.md) says what each test covers.

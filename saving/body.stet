@@ -1,5 +1,5 @@
 // A part's body, which lists its stores in the order in which they happened. It says nothing about
-// the index, so that the index can change. README.md has the format.
+// the index, so that the index can change. docs/format.md has the format.
 must only panic explicitly
 
 import leb128

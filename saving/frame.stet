@@ -1,5 +1,5 @@
 // The frame around each part, which shows whether it's whole, unchanged and in its place.
-// README.md has the format.
+// docs/format.md has the format.
 must not panic
 
 import crc
