@@ -11,4 +11,5 @@
 - Giving 50,000 pages has to take under ten seconds, and after that a word and its part have to be quick and small (test/initial_costs.stet). tests/initial.tests has the other cases of giving initial contents.
 - The engine's run is saved and loaded at its full size, and a run a tenth as long in 100 parts (test/saved_engine.stet). The limit of ten seconds for each is in slow/saving_time.stet, which has to be run by hand. A part's time and size are limited after three million stores (test/part_costs.stet).
 - The recorder and the recovery program are run on torn and changed files (test/recovery.sh). Recovery has to keep every byte, whatever the damage is and wherever the disk fails or the power is cut (demo/recovery/main.tests). A new file has to have the whole run, whatever came before it (demo/new_file/main.tests), and README.md has to show those very programs (test/readme.stet).
+- README.md's first program has to print what it shows, in a new project, and its test has to pass there (test/readme_examples.sh).
 - A new project that adds the package and loads a history has to pass its thorough proofs and be released (test/release.sh). slow/releases.sh does that for each call alone, for all of them, for the demo's programs and for one whose claims rely on the package's. Run it by hand after changing a proof, since a user's release searches for each proof again.
